@@ -1,0 +1,26 @@
+// Levels of fire danger, and how long a cell may go unseen at each.
+import json { Json }
+import time
+
+pub type Danger = low | moderate | high | very_high | extreme
+pub Danger is Json
+
+pub type Interval = time.Seconds where it >= 1s, "must be at least 1 second"
+
+pub data Intervals {
+  low: Interval = 30m,
+  moderate: Interval = 15m,
+  high: Interval = 5m,
+  very_high: Interval = 2m,
+  extreme: Interval = 1m,
+} where low >= moderate >= high >= very_high >= extreme, "can't grow as the danger rises"
+
+pub fn Intervals.at(self, danger: Danger) -> Interval {
+  match danger {
+    :low => @low
+    :moderate => @moderate
+    :high => @high
+    :very_high => @very_high
+    :extreme => @extreme
+  }
+}

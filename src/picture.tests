@@ -1,0 +1,36 @@
+import random
+import ./sample_pictures { drawn, fog, ridge }
+
+test "ground shows detail, and sky and fog don't" {
+  expect clarity(drawn(32, 32, (x, y) => (x + y) % 2 * 255)) == 100
+  expect clarity(ridge()) is some(percent) and 55 <= percent <= 60
+  expect clarity(fog()) == 0
+}
+
+test "the noise of a dark picture isn't detail" {
+  var rng = random.new(2)
+  expect clarity(drawn(640, 480, (_, _) => rng.below(30))) == 0
+}
+
+test "a caption doesn't make fog clear" {
+  captioned = drawn(100, 70, (x, y) => if 3 <= y < 7 and x % 7 < 3 { 0 } else { 200 })
+  expect clarity(captioned) is some(percent) and percent < 15
+}
+
+test "a header may have comments, and another value for white" {
+  pixels = List.filled_by(1024, i => u8(i % 2))
+  expect clarity(concat(["P5 # by a camera\n32 32\n#\n15\n", pixels])) == 100
+  expect clarity(concat(["P5 32 32 255\n", pixels])) == 0
+}
+
+test "a picture that's cut off, too small or of another kind is refused" {
+  expect clarity(ridge()[..1000]) is none
+  expect clarity(drawn(31, 40, (_, _) => 0)) is none
+  header = each("", "P6 32 32 255\n", "P5 32 32 0\n", "P5 32 32 256\n", "P5 #", "P5 32 32 255x")
+  expect clarity(concat([header, List.filled(1024, u8(0))])) is none
+}
+
+test "no header makes it panic" (width: Int, height: Int, white: u8, rest: List<u8>) {
+  _ = clarity(concat(["P5", rest]))
+  _ = clarity(concat(["P5 {width} {height} {white}\n", rest]))
+}

@@ -1,0 +1,19 @@
+// Pictures for the tests.
+import random
+
+pub fn drawn(width: Int, height: Int, shade: fn(Int, Int) -> Int) -> List<u8> {
+  var file = concat(["P5\n{width} {height}\n255\n"])
+  for y in 0..height {
+    for x in 0..width { file.push(u8(shade(x, y))) }
+  }
+
+  file
+}
+
+// An empty sky above rough ground.
+pub fn ridge() -> List<u8> {
+  var rng = random.new(1)
+  drawn(32, 32, (_, y) => if y < 14 { 220 } else { 60 + rng.below(60) })
+}
+
+pub fn fog() -> List<u8> { drawn(32, 32, (_, y) => 240 - 5 * y) }

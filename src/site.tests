@@ -1,0 +1,49 @@
+import server/scenarios { CommandResult, run_command, write_file }
+import ./main
+
+with scenarios
+
+const good_site = """
+  \{
+    "cells": \{"ridge": "high", "creek": "low"},
+    "cameras": \{
+      "north": \{"url": "http://north.example", "views": [
+        \{"preset": 1, "cells": ["ridge"]}, \{"preset": 2, "cells": ["ridge", "creek"]}
+      ]},
+      "south": \{"url": "http://south.example", "views": [\{"preset": 7, "cells": ["creek"]}]}
+    },
+    "tuning": \{"settle_seconds": 1.5, "revisit_seconds": \{"extreme": 30}}
+  }
+  """
+
+fn check(text: Str) -> CommandResult {
+  write_file("site.json", text)
+  run_command("check site.json")
+}
+
+test "a good site is summed up" {
+  scenarios.run(main.main, autostart: false, () => {
+    expect check(good_site) == CommandResult { stdout: "cameras: 2, views: 3, cells: 2\n" }
+  })
+}
+
+test "a mistake in the site is named" {
+  (right, wrong, message) = each(
+    (`["creek"]`, `["crek"]`, "camera south covers an unknown cell, crek"),
+    (`["creek"]`, `[]`, "camera south has no cells at preset 7"),
+    (`{"preset": 7, "cells": ["creek"]}`, "", "camera south has no views"),
+    (`"preset": 2`, `"preset": 1`, "camera north lists preset 1 twice"),
+    ("http://south", "ftp://south", "camera south needs an http or https URL"),
+    ("south.example", "NORTH.example:80/", "camera south has the same URL as another camera"),
+    (`"south":`, `"north":`, ":8: a value appears twice"),
+    (`"south":`, `"so\nuth":`, "must be printable text"),
+    (`"high"`, `"severe"`, ":2: a value must be low, moderate, high, very_high or extreme"),
+    ("1.5", "0", "must be at least 1 second"),
+    ("30", "121", "can't grow as the danger rises"),
+    ("settle_seconds", "setle_seconds", "setle_seconds"),
+  )
+  scenarios.run(main.main, autostart: false, () => {
+    result = check(good_site.replace(right, wrong))
+    expect result.exit_code == 2 and result.stderr.contains(message)
+  })
+}
