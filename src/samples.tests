@@ -1,4 +1,6 @@
 // Values that the tests of several modules share.
+import web
+import ./site { Camera, View }
 import ./sighting { Evidence, Photo, Rest, Status }
 
 // Evidence that only just passes.
@@ -6,4 +8,13 @@ pub fn good_evidence(preset: Int, asked_at: MonotonicTime) -> Evidence {
   before = Status { clock_ms: 1100, resting: Rest { preset, since_ms: 1000 }, held: false }
   photo = Photo { taken_ms: 3000, clarity: 25 }
   Evidence { preset, asked_at, before, photo, after: Status { ..before, clock_ms: 3000 } }
+}
+
+// A camera whose presets are numbered from 1, and cover these cells.
+pub fn camera_with(name: Str, views: [List<Size>]) -> Camera {
+  Camera {
+    name,
+    address: web.site("http://camera.example") catch _ { panic("the URL is valid") },
+    views: List.filled_by(views.size, at => View { preset: at + 1, cells: views[at] }),
+  }
 }

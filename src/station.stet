@@ -1,0 +1,62 @@
+// What the patrol knows about one camera: who has it, whether it answers, and which views work.
+import ./custody { Custody }
+import ./site { Camera }
+
+// Once this many views that were working have failed in a row, the whole camera is taken to have
+// failed, without waiting for each of the others to be tried.
+const failures_for_breakdown = 2
+
+// After a failed recheck, a camera's working views get this many times as long as it took.
+const recheck_pause_factor = 3
+
+pub table Fault | description: Str {
+  unclear       | "no clear picture"
+  stuck         | "stuck"
+  stale         | "stale picture"
+  no_picture    | "no readable picture"
+  no_answer     | "stopped answering"
+}
+
+pub type Link = unknown | lost(reason: Text) | online | held_at_controls
+pub data Trouble { fault: Fault, at: MonotonicTime }
+
+// `trouble` is how the last visit failed, if it did.
+pub data ViewState { preset: Int, cells: List<Size>, trouble: Trouble? = none }
+
+pub type Station {
+  pub readonly name: Text,
+  pub readonly views: List<ViewState>,
+  pub custody: Custody,
+  pub link: Link = :unknown,
+  pub readonly breakdown: Fault? = none,
+  pub readonly rechecks_resume: MonotonicTime,
+  failures_in_a_row: Int = 0,
+}
+
+pub fn Station.new(camera: Camera, now: MonotonicTime) -> Station {
+  views = camera.views.map(view => ViewState { preset: view.preset, cells: view.cells })
+  Station { name: camera.name, views, custody: Custody(now), rechecks_resume: now }
+}
+
+// Whether the patrol may use it. One that has broken down is still used, to find when it recovers.
+pub fn Station.is_free(self) -> Bool { @link is :online and @custody.holder is none }
+
+// Whether it counts as covering the cells of its working views.
+pub fn Station.is_available(self) -> Bool { @is_free() and @breakdown is none }
+
+pub fn Station.note_success(edit self, view: Size) {
+  @views[view].trouble = none
+  @breakdown = none
+  @failures_in_a_row = 0
+}
+
+pub fn Station.note_failure(edit self, view: Size, trouble: Trouble, time_taken: Duration) {
+  if @views[view].trouble is none {
+    @failures_in_a_row += 1
+  } else {
+    @rechecks_resume = trouble.at + time_taken * recheck_pause_factor
+  }
+
+  @views[view].trouble = trouble
+  if @failures_in_a_row >= failures_for_breakdown { @breakdown = trouble.fault }
+}
