@@ -1,0 +1,58 @@
+// Chooses a camera's next view.
+//
+// Cells aren't assigned to cameras. Each camera turns to the most urgent cell that it can see, so
+// when one drops out, its cells grow urgent and draw the others.
+import ./danger { Danger, Interval, Intervals }
+import ./station { Station }
+
+// The urgency of a cell that has just fallen due.
+pub const due: i128 = 1_000_000
+
+// How much of its interval a cell has waited, in millionths.
+pub fn urgency(waited: Duration, interval: Interval) -> i128 {
+  due * waited.micros() / interval.micros()
+}
+
+pub proof fn more_danger_is_never_less_urgent(
+  waited: Duration,
+  intervals: Intervals,
+  lower: Danger,
+  higher: Danger,
+) {
+  require waited >= 0s and Int(lower) <= Int(higher)
+  claim urgency(waited, intervals.at(lower)) <= urgency(waited, intervals.at(higher))
+}
+
+// Returns a position in `station.views`, or none if the camera should stay still for now.
+pub fn choose_view(
+  station: Station,
+  now: MonotonicTime,
+  recheck: Duration,
+  urgency_of: fn(Size) -> i128,
+) -> Size? {
+  if not station.is_free() { return none }
+  working = most_urgent_view(station, urgency_of)
+  if working is not none and now < station.rechecks_resume { return working }
+  view_to_recheck(station, now - recheck) else working
+}
+
+// A view is ranked by its most urgent cell, so a wide view can't keep a narrow one waiting. The
+// total only breaks ties.
+fn most_urgent_view(station: Station, urgency_of: fn(Size) -> i128) -> Size? {
+  var ranked = List<(Size, (i128, i128))>()
+  for at, view in station.views {
+    if view.trouble is not none { continue }
+    urgencies = view.cells.map(cell => urgency_of(cell))
+    ranked.push((at, (urgencies.max() else panic("every view has cells"), urgencies.sum())))
+  }
+
+  ranked.max_by(((_, rank)) => rank).map(((at, _)) => at)
+}
+
+// Returns the view that failed longest ago, if that was no later than `failed_by`.
+fn view_to_recheck(station: Station, failed_by: MonotonicTime) -> Size? {
+  oldest =
+    try station.views.find_min_by(view => view.trouble?.at else MonotonicTime.distant_future())
+  trouble = try station.views[oldest].trouble
+  if trouble.at <= failed_by { oldest } else { none }
+}
