@@ -1,6 +1,8 @@
 // Values that the tests of several modules share.
 import web
-import ./site { Camera, View }
+import ./danger { Danger }
+import ./patrol { Patrol, Visit }
+import ./site { Camera, Cell, Site, Tuning, View }
 import ./sighting { Evidence, Photo, Rest, Status }
 
 // Evidence that only just passes.
@@ -17,4 +19,17 @@ pub fn camera_with(name: Str, views: [List<Size>]) -> Camera {
     address: web.site("http://camera.example") catch _ { panic("the URL is valid") },
     views: List.filled_by(views.size, at => View { preset: at + 1, cells: views[at] }),
   }
+}
+
+// A patrol whose cameras have all answered. Its cells are named c0, c1 and so on.
+pub fn patrol_of(dangers: [Danger], cameras: [Camera], now: MonotonicTime) -> Patrol {
+  cells = List.filled_by(dangers.size, at => Cell { name: "c{at}", danger: dangers[at] })
+  var patrol = Patrol(Site { cells, cameras }, now)
+  for camera in 0..cameras.size { patrol.set_link(camera, :online) }
+  patrol
+}
+
+// Ends a visit with a good picture.
+pub fn succeed(edit patrol: Patrol, visit: Visit, now: MonotonicTime) {
+  patrol.end_visit(visit, :seen(sighting.confirm(good_evidence(visit.preset, now), Tuning {})), now)
 }

@@ -1,0 +1,45 @@
+// When each cell was last seen. Only a Sighting can change that.
+import ./sighting { Sighting }
+import ./station { ViewState }
+
+pub type LastSeen { pub readonly times: List<MonotonicTime?> }
+
+pub fn LastSeen.new(cell_count: Size) -> LastSeen {
+  claim every time in result.times { time is none }
+
+  LastSeen { times: List.filled(cell_count, none) }
+}
+
+pub fn LastSeen.record(edit self, view: ViewState, sighting: Sighting) {
+  require sighting.preset == view.preset
+  claim @times.size == old @times.size
+  claim every cell, time in @times {
+    if view.cells.has(cell) {
+      is_later_of(time, (old @times)[cell], sighting.at)
+    } else {
+      time == (old @times)[cell]
+    }
+  }
+
+  for at, cell in view.cells {
+    invariant @times.size == old @times.size
+    invariant every other, time in @times {
+      if view.cells[..at].has(other) {
+        is_later_of(time, (old @times)[other], sighting.at)
+      } else {
+        time == (old @times)[other]
+      }
+    }
+
+    // A slow camera's picture may arrive after a newer one from another camera.
+    @times[cell] = max(@times[cell] else sighting.at, sighting.at)
+  }
+}
+
+spec fn is_later_of(
+  time: MonotonicTime?,
+  previous: MonotonicTime?,
+  sighted: MonotonicTime,
+) -> Bool {
+  if previous is some(seen) and seen > sighted { time == seen } else { time == sighted }
+}

@@ -1,0 +1,103 @@
+// The state of the whole patrol. It's given the time, and doesn't wait or call anything outside.
+import ./custody
+import ./last_seen { LastSeen }
+import ./planner
+import ./sighting { Sighting }
+import ./site { Cell, Site, Tuning }
+import ./station { Fault, Link, Station, Trouble }
+
+// Cameras and cells are known by their positions in the Site.
+pub type Patrol {
+  pub readonly tuning: Tuning,
+  pub readonly cells: List<Cell>,
+  pub readonly last_seen: LastSeen,
+  pub readonly stations: List<Station>,
+  started: MonotonicTime,
+  visits_under_way: List<Int>,  // how many cameras are about to see each cell
+}
+
+// One camera's trip to one view.
+pub data Visit { camera: Size, view: Size, preset: Int, is_recheck: Bool, began: MonotonicTime }
+
+// A visit is interrupted when a dispatcher takes the camera, or the program stops.
+pub type Outcome = seen(Sighting) | failed(Fault) | interrupted
+
+pub fn Patrol.new(site: Site, now: MonotonicTime) -> Patrol {
+  Patrol {
+    tuning: site.tuning,
+    cells: site.cells,
+    last_seen: LastSeen(site.cells.size),
+    stations: site.cameras.map(camera => Station(camera, now)),
+    started: now,
+    visits_under_way: List.filled(site.cells.size, 0),
+  }
+}
+
+pub fn Patrol.set_link(edit self, camera: Size, link: Link) { @stations[camera].link = link }
+
+pub fn Patrol.is_free(self, camera: Size) -> Bool { @stations[camera].is_free() }
+
+// Asks to send one move to a camera now.
+pub fn Patrol.permit_move(edit self, camera: Size, now: MonotonicTime) -> Bool {
+  claim result == (@stations[camera].custody.holder is none and @stations[camera].link is :online)
+  claim if result {
+    @stations[camera].custody.quiet_at() >= now + custody.move_lifetime
+  }
+
+  edit station = @stations[camera]
+  station.link is :online and station.custody.permit_move(now)
+}
+
+pub fn Patrol.note_move_answered(edit self, camera: Size) {
+  @stations[camera].custody.note_move_answered()
+}
+
+// Chooses a camera's next visit, which has to be passed to `end_visit` when it's over.
+pub fn Patrol.begin_visit(edit self, camera: Size, now: MonotonicTime) -> Visit? {
+  station = @stations[camera]
+  view = try planner.choose_view(station, now, @tuning.recheck, cell => @urgency(cell, now))
+  chosen = station.views[view]
+  visit = Visit {
+    camera,
+    view,
+    preset: chosen.preset,
+    is_recheck: chosen.trouble is not none,
+    began: now,
+  }
+
+  @count_under_way(visit, 1)
+  visit
+}
+
+pub fn Patrol.end_visit(edit self, visit: Visit, outcome: Outcome, now: MonotonicTime) {
+  claim outcome is :seen(_) or @last_seen.times == old @last_seen.times
+
+  @count_under_way(visit, -1)
+  edit station = @stations[visit.camera]
+  match outcome {
+    :seen(sighting) => {
+      @last_seen.record(station.views[visit.view], sighting)
+      station.note_success(visit.view)
+    }
+    :failed(fault) =>
+      station.note_failure(visit.view, Trouble { fault, at: now }, now - visit.began)
+    :interrupted => {}
+  }
+}
+
+// A recheck is likely to fail, so other cameras don't count on it.
+fn Patrol.count_under_way(edit self, visit: Visit, change: Int) {
+  if visit.is_recheck { return }
+  for cell in @stations[visit.camera].views[visit.view].cells { @visits_under_way[cell] += change }
+}
+
+fn Patrol.urgency(self, cell: Size, now: MonotonicTime) -> i128 {
+  interval = @tuning.revisit.at(@cells[cell].danger)
+  urgency = match @last_seen.times[cell] {
+    some(seen) => planner.urgency(now - seen, interval)
+    none => planner.due + planner.urgency(now - @started, interval)
+  }
+
+  // A cell that another camera is turning to still counts for half, since it may never get there.
+  if @visits_under_way[cell] > 0 { urgency / 2 } else { urgency }
+}

@@ -1,0 +1,82 @@
+import ./danger { Danger }
+import ./samples { camera_with, patrol_of, succeed }
+
+const visit_time = 5s
+
+// Runs all the cameras side by side, and returns the visits that they made.
+fn Patrol.sweep(edit self, edit now: MonotonicTime, rounds: Int) -> List<Visit> {
+  var made = List<Visit>()
+  for _ in 0..rounds {
+    var visits = List<Visit>()
+    for camera in 0..@stations.size {
+      if @begin_visit(camera, now) is some(visit) { visits.push(visit) }
+    }
+
+    now += visit_time
+    for visit in visits { succeed(edit self, visit, now) }
+    made.append(visits)
+  }
+
+  made
+}
+
+test "cells are revisited more often as the danger rises" {
+  var now = Clock.monotonic()
+  var patrol = patrol_of(Danger.all, [camera_with("north", [[0], [1], [2], [3], [4]])], now)
+  visits = patrol.sweep(edit now, 500)
+  counts = List.filled_by(5, view => visits.count(visit => visit.view == view))
+  expect 1 < counts[0] < counts[1] < counts[2] < counts[3] < counts[4]
+}
+
+type FewDangers = List<Danger> where 1 <= it.size <= 8
+
+test "a camera that has the time lets no cell fall overdue" (dangers: FewDangers) {
+  var now = Clock.monotonic()
+  views = List<List<Size>>.filled_by(dangers.size, cell => [cell])
+  var patrol = patrol_of(dangers, [camera_with("north", views)], now)
+  _ = patrol.sweep(edit now, dangers.size)
+  for _ in 0..400 {
+    for cell, level in dangers {
+      expect patrol.last_seen.times[cell] is some(seen)
+        and now + visit_time - seen <= patrol.tuning.revisit.at(level)
+    }
+
+    _ = patrol.sweep(edit now, 1)
+  }
+}
+
+test "two cameras don't turn to the same cell" {
+  var now = Clock.monotonic()
+  cameras = [camera_with("north", [[0], [1]]), camera_with("south", [[0], [1]])]
+  var patrol = patrol_of([:high, :high], cameras, now)
+  expect patrol.sweep(edit now, 1).map(visit => visit.view).sorted() == [0, 1]
+}
+
+test "a busy camera takes over a shared cell only while the other is lost" {
+  var now = Clock.monotonic()
+  cameras = [camera_with("north", [[0]]), camera_with("south", [[0], [1], [2]])]
+  var patrol = patrol_of([:high, :high, :high], cameras, now)
+  for (link, expected) in [(Link.online, 0), (:lost("down"), 10), (:online, 0)] {
+    patrol.set_link(0, link)
+    visits = patrol.sweep(edit now, 30)
+    expect visits.count(visit => visit.camera == 1 and visit.view == 0) == expected
+  }
+}
+
+test "a visit that fails or is interrupted sees nothing" {
+  now = Clock.monotonic()
+  var patrol = patrol_of([:high], [camera_with("north", [[0]])], now)
+  visit = patrol.begin_visit(0, now) else panic("the camera is free")
+  patrol.end_visit(visit, each(:failed(:unclear), :interrupted), now)
+  expect patrol.last_seen.times == [none] and patrol.visits_under_way == [0]
+}
+
+test "a picture that arrives late doesn't hide a newer one" {
+  now = Clock.monotonic()
+  var patrol = patrol_of([:high], [camera_with("north", [[0]]), camera_with("south", [[0]])], now)
+  slow = patrol.begin_visit(0, now) else panic("the camera is free")
+  quick = patrol.begin_visit(1, now) else panic("the camera is free")
+  succeed(edit patrol, quick, now + 9s)
+  succeed(edit patrol, slow, now + 3s)
+  expect patrol.last_seen.times[0] == now + 9s
+}
