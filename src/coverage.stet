@@ -41,7 +41,7 @@ fn clear_flags(cells: [Size], edit flags: [Bool]) {
   for cell in cells { flags[cell] = false }
 }
 
-spec fn can_see(station: Station, cell: Int) -> Bool {
+pub spec fn can_see(station: Station, cell: Int) -> Bool {
   station.link is :online
     and station.custody.holder is none
     and station.breakdown is none

@@ -1,0 +1,139 @@
+// What people are shown: when each cell was last seen, and how each camera is doing.
+import time
+import unicode
+import ./coverage
+import ./danger { Danger }
+import ./patrol { Patrol }
+import ./station { Fault, Station }
+
+pub data Report { cells: List<CellRow>, cameras: List<CameraRow> }
+
+pub data CellRow {
+  name: Text,
+  danger: Danger,
+  age: Duration?,  // none if it hasn't been seen yet
+  is_overdue: Bool,
+  is_uncovered: Bool,
+}
+
+pub data CameraRow { name: Text, is_available: Bool, condition: Text }
+
+pub const cell_headings: List<Text> = ["CELL", "DANGER", "LAST SEEN (UTC)", "AGE", "STATE"]
+pub const camera_headings: List<Text> = ["CAMERA", "CONDITION"]
+
+pub fn of(patrol: Patrol, now: MonotonicTime) -> Report {
+  Report { cells: cell_rows(patrol, now), cameras: patrol.stations.map(camera_row) }
+}
+
+fn cell_rows(patrol: Patrol, now: MonotonicTime) -> List<CellRow> {
+  claim result.size == patrol.cells.size
+  claim every cell, row in result { row.name == patrol.cells[cell].name }
+  claim every cell, row in result {
+    row.is_uncovered == not any station in patrol.stations { coverage.can_see(station, cell) }
+  }
+
+  claim every cell, row in result {
+    row.is_overdue
+      != (patrol.last_seen.times[cell] is some(seen)
+        and now - seen <= patrol.tuning.revisit.at(patrol.cells[cell].danger))
+  }
+
+  uncovered = coverage.find_uncovered(patrol.stations, patrol.cells.size)
+  List.filled_by(patrol.cells.size, at => {
+    cell = patrol.cells[at]
+    age = patrol.last_seen.times[at].map(seen => now - seen)
+    is_overdue = if age is some(waited) {
+      waited > patrol.tuning.revisit.at(cell.danger)
+    } else {
+      true
+    }
+
+    CellRow { name: cell.name, danger: cell.danger, age, is_overdue, is_uncovered: uncovered[at] }
+  })
+}
+
+fn camera_row(station: Station) -> CameraRow {
+  CameraRow {
+    name: station.name,
+    is_available: station.is_available(),
+    condition: condition(station),
+  }
+}
+
+fn condition(station: Station) -> Text {
+  if station.custody.holder is some(holder) { return "held by {holder}" }
+  match station.link {
+    :unknown => return "connecting"
+    :lost(reason) => return "lost: {reason}"
+    :held_at_controls => return "held at its own controls"
+    :online => {}
+  }
+
+  if station.breakdown is some(fault) { return "failed: {fault.description}" }
+
+  var text = "patrolling"
+  for fault in Fault.all {
+    presets =
+      station.views.filter(view => view.trouble?.fault == fault).map(view => "{view.preset}")
+    if not presets.is_empty() {
+      text.add("; {fault.description} at preset {presets.join(", ")}")
+    }
+  }
+
+  text
+}
+
+// Puts what needs attention first, and otherwise keeps the site file's order.
+pub fn Report.worst_first(self) -> Report {
+  Report {
+    cells: @cells.sorted_by(row => (not row.is_uncovered, not row.is_overdue)),
+    cameras: @cameras.sorted_by(row => row.is_available),
+  }
+}
+
+pub fn Report.summary(self) -> Text {
+  overdue = @cells.count(row => row.is_overdue)
+  uncovered = @cells.count(row => row.is_uncovered)
+  available = @cameras.count(row => row.is_available)
+  "Cells: {@cells.size}, overdue: {overdue}, uncovered: {uncovered}. "
+    + "Cameras available: {available} of {@cameras.size}."
+}
+
+pub fn Report.tables(self, now: Moment) -> Text {
+  cells = unicode.format_table([cell_headings] + @cells.map(row => row.columns(now)), [
+    :left,
+    :left,
+    :left,
+    :right,
+  ])
+  cameras = unicode.format_table([camera_headings] + @cameras.map(row => row.columns()), [])
+  "{@summary()}\n\n{cells}\n{cameras}"
+}
+
+pub fn CameraRow.columns(self) -> List<Text> { [@name, @condition] }
+
+pub fn CellRow.columns(self, now: Moment) -> List<Text> {
+  age = @age else return [@name, @danger.name, "not yet", "-", @state()]
+  [@name, @danger.name, date_and_time(now - age), short_age(age), @state()]
+}
+
+pub fn CellRow.state(self) -> Text {
+  match (@is_overdue, @is_uncovered) {
+    (false, false) => "ok"
+    (true, false) => "OVERDUE"
+    (false, true) => "UNCOVERED"
+    (true, true) => "UNCOVERED OVERDUE"
+  }
+}
+
+pub fn date_and_time(moment: Moment) -> Text {
+  clock = time.time_of_day(moment)
+  "{time.date(moment)} {clock.hour.zero_pad(2)}:{clock.minute.zero_pad(2)}:{clock.second.zero_pad(2)}"
+}
+
+fn short_age(age: Duration) -> Text {
+  seconds = age.seconds()
+  if age < 1m { return "{seconds}s" }
+  if age < 1h { return "{seconds / 60}m{(seconds % 60).zero_pad(2)}s" }
+  "{seconds / 3600}h{(seconds / 60 % 60).zero_pad(2)}m"
+}

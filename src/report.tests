@@ -1,0 +1,43 @@
+import ./samples { camera_with, patrol_of, succeed }
+
+expect [59s, 61s, 3599s, 26h + 5m].map(short_age) == ["59s", "1m01s", "59m59s", "26h05m"]
+
+test "a cell is overdue until it's seen, and again just after its interval" {
+  now = Clock.monotonic()
+  var patrol = patrol_of([:extreme], [camera_with("north", [[0]])], now)
+  expect of(patrol, now).cells[0].is_overdue
+
+  visit = patrol.begin_visit(0, now) else panic("the camera is free")
+  succeed(edit patrol, visit, now)
+  expect not of(patrol, now + 1m).cells[0].is_overdue
+  expect of(patrol, now + 1m + 1ms).cells[0].is_overdue
+}
+
+test "the tables put the worst first" {
+  now = Clock.monotonic()
+  cameras = [camera_with("north", [[0, 1], [3]]), camera_with("south", [[2]])]
+  var patrol = patrol_of([:low, :extreme, :high, :moderate], cameras, now)
+  for camera in 0..2 {
+    visit = patrol.begin_visit(camera, now) else panic("the camera is free")
+    succeed(edit patrol, visit, now)
+  }
+
+  foggy = patrol.begin_visit(0, now) else panic("the camera is free")
+  patrol.end_visit(foggy, :failed(:unclear), now)
+  patrol.set_link(1, :lost("timed out"))
+
+  expect of(patrol, now + 90s).worst_first().tables(Moment.epoch() + 1h) == """
+    Cells: 4, overdue: 2, uncovered: 2. Cameras available: 1 of 2.
+
+    CELL  DANGER    LAST SEEN (UTC)        AGE  STATE
+    c3    moderate  not yet                  -  UNCOVERED OVERDUE
+    c2    high      1970-01-01 00:58:30  1m30s  UNCOVERED
+    c1    extreme   1970-01-01 00:58:30  1m30s  OVERDUE
+    c0    low       1970-01-01 00:58:30  1m30s  ok
+
+    CAMERA  CONDITION
+    south   lost: timed out
+    north   patrolling; no clear picture at preset 2
+
+    """
+}
