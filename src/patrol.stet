@@ -2,6 +2,7 @@
 import ./custody
 import ./last_seen { LastSeen }
 import ./planner
+import ./report
 import ./sighting { Sighting }
 import ./site { Cell, Site, Tuning }
 import ./station { Fault, Link, Station, Trouble }
@@ -101,3 +102,5 @@ fn Patrol.urgency(self, cell: Size, now: MonotonicTime) -> i128 {
   // A cell that another camera is turning to still counts for half, since it may never get there.
   if @visits_under_way[cell] > 0 { urgency / 2 } else { urgency }
 }
+
+pub fn Patrol.report(self, now: MonotonicTime) -> report.Report { report.of(self, now) }

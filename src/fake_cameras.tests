@@ -1,0 +1,76 @@
+// Two cameras for the scenario tests. Both can see the saddle, and neither can see the gulch.
+import json
+import server/scenarios { FakeResponse, PeerRequest, Peers, peer_address }
+import ./sample_pictures
+import ./sighting { Rest, Status }
+
+const turn_ms = 2000
+const ridge_picture = sample_pictures.ridge()
+const fog_picture = sample_pictures.fog()
+
+pub fn site_file() -> Text {
+  """
+    \{
+      "cells": \{"ridge": "high", "saddle": "extreme", "creek": "high", "flats": "high", "gulch": "low"},
+      "cameras": \{
+        "north": \{"url": "{peer_address("north")}", "views": [
+          \{"preset": 1, "cells": ["ridge"]}, \{"preset": 2, "cells": ["saddle"]}
+        ]},
+        "south": \{"url": "{peer_address("south")}", "views": [
+          \{"preset": 3, "cells": ["saddle"]}, \{"preset": 4, "cells": ["creek"]},
+          \{"preset": 5, "cells": ["flats"]}
+        ]}
+      }
+    }
+    """
+}
+
+pub data FakeCamera {
+  is_foggy: Bool = false,
+  preset: Int = 0,
+  arrives_ms: Int = 0,
+  moves: List<Int> = [],   // the preset of each move that it accepted
+  photos: List<Int> = [],  // and of each picture
+}
+
+pub shared type FakeCameras {
+  pub north: FakeCamera = FakeCamera {},
+  pub south: FakeCamera = FakeCamera {},
+}
+
+pub FakeCameras is Peers {
+  fn respond(edit self, request: PeerRequest) -> FakeResponse {
+    if request.peer == "north" { @north.respond(request) } else { @south.respond(request) }
+  }
+}
+
+fn FakeCamera.respond(edit self, request: PeerRequest) -> FakeResponse {
+  clock_ms = (request.at - 7h).ms()  // Its clock needn't agree with the patrol's.
+  match request.route {
+    ["GET", "status"] => FakeResponse { body: json.encode(@status(clock_ms)) }
+    ["POST", "move"] if clock_ms > request.int_at("expires_ms") => FakeResponse { status: 409 }
+    ["POST", "move"] => @move(request.int_at("preset"), clock_ms)
+    ["GET", "picture"] => @picture(clock_ms)
+    else => FakeResponse { status: 404 }
+  }
+}
+
+fn FakeCamera.status(self, clock_ms: Int) -> Status {
+  rest = Rest { preset: @preset, since_ms: @arrives_ms }
+  Status { clock_ms, resting: if clock_ms >= @arrives_ms { rest } else { none }, held: false }
+}
+
+fn FakeCamera.move(edit self, preset: Int, clock_ms: Int) -> FakeResponse {
+  @moves.push(preset)
+  @preset = preset
+  @arrives_ms = clock_ms + turn_ms
+  FakeResponse {}
+}
+
+fn FakeCamera.picture(edit self, clock_ms: Int) -> FakeResponse {
+  @photos.push(@preset)
+  FakeResponse {
+    headers: [("Taken-Ms", "{clock_ms}")],
+    binary_body: if @is_foggy { fog_picture } else { ridge_picture },
+  }
+}

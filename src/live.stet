@@ -1,0 +1,12 @@
+// The patrol's state, as all the tasks share it.
+import ./patrol { Patrol }
+
+pub shared port Live = Patrol {
+  set_link,
+  is_free,
+  permit_move,
+  note_move_answered,
+  begin_visit,
+  end_visit,
+  report,
+}

@@ -1,0 +1,117 @@
+// The task that drives one camera. Each camera has its own, so a slow one holds up no other.
+import tasks
+import ./camera_api { CameraApi }
+import ./live { Live }
+import ./patrol { Outcome, Visit }
+import ./sighting { Evidence, Flaw, Sighting, Status }
+import ./site { Tuning }
+import ./station { Fault }
+
+const max_attempts = 3
+const poll_interval = 500ms
+const idle_pause = 2s
+
+// Waiting a little longer than the settling time allows for a clock that runs slow, and for a
+// camera that answers with the latest frame of its video.
+const settle_margin = 250ms
+
+pub data Sweeper { camera: Size, api: CameraApi, tuning: Tuning }
+
+data Reading { status: Status, asked_at: MonotonicTime }
+data Interrupted {}
+
+// Patrols until the task is canceled.
+pub fn Sweeper.run(self) {
+  while not tasks.is_canceled() {
+    if Live.begin_visit(@camera, Clock.monotonic()) is some(visit) {
+      outcome = @make_visit(visit)
+      Live.end_visit(visit, outcome, Clock.monotonic())
+    } else {
+      @stand_by()
+    }
+  }
+}
+
+fn Sweeper.stand_by(self) {
+  _ = @read_status() catch _ {}  // It has recorded why the camera can't be used.
+  _ = tasks.sleep(idle_pause)
+}
+
+fn Sweeper.make_visit(self, visit: Visit) -> Outcome {
+  var attempts_left = if visit.is_recheck { 1 } else { max_attempts }
+  loop {
+    attempts_left -= 1
+    seen = @attempt(visit.preset) catch e {
+      match e {
+        Interrupted(_) => return :interrupted
+        Fault(fault) => if fault is :stuck and attempts_left > 0 {
+          continue
+        } else {
+          return :failed(fault)
+        }
+      }
+    }
+
+    return :seen(seen)
+  }
+}
+
+fn Sweeper.attempt(self, preset: Int) -> Sighting {
+  arrival = @turn_to(preset)
+  pause(@tuning.settle + settle_margin)
+  picture: sighting.Photo? = @api.photo() catch _ { none }
+
+  // This comes before any verdict on the picture, so that a takeover isn't counted as a fault.
+  after = @read_status().status
+  photo = picture else fail Fault.no_picture
+  evidence = Evidence { preset, asked_at: arrival.asked_at, before: arrival.status, photo, after }
+  sighting.confirm(evidence, @tuning) catch flaw { fail fault_for(flaw) }
+}
+
+table fault_for(flaw: Flaw) -> Fault {
+  :unconfirmed => :stuck
+  :stale       => :stale
+  :unclear     => :unclear
+}
+
+// Returns the first reading that has the camera at rest at the preset.
+fn Sweeper.turn_to(self, preset: Int) -> Reading {
+  var reading = @read_status()
+  if reading.is_at(preset) { return reading }
+
+  @send_move(preset, reading.status)
+  deadline = Clock.monotonic() + @tuning.move_timeout
+  while not reading.is_at(preset) {
+    if reading.asked_at >= deadline { fail Fault.stuck }
+    pause(poll_interval)
+    reading = @read_status()
+  }
+
+  reading
+}
+
+// `latest` has to be read before the permit is given, or the move could outlive the permit.
+fn Sweeper.send_move(self, preset: Int, latest: Status) {
+  if not Live.permit_move(@camera, Clock.monotonic()) { fail Interrupted {} }
+  if @api.move(preset, latest) { Live.note_move_answered(@camera) }
+}
+
+// Records what the camera says, and fails unless the patrol may go on using it.
+fn Sweeper.read_status(self) -> Reading {
+  asked_at = Clock.monotonic()
+  status = @api.status() catch e {
+    if tasks.is_canceled() { fail Interrupted {} }
+    Live.set_link(@camera, :lost(e.operator_message()))
+    fail Fault.no_answer
+  }
+
+  Live.set_link(@camera, if status.held { :held_at_controls } else { :online })
+  if not Live.is_free(@camera) { fail Interrupted {} }
+  Reading { status, asked_at }
+}
+
+fn Reading.is_at(self, preset: Int) -> Bool { @status.resting?.preset == preset }
+
+fn pause(duration: Duration) {
+  if tasks.sleep(duration) is not :woke { fail Interrupted {} }
+}
