@@ -5,6 +5,7 @@ import ./sample_pictures
 import ./sighting { Rest, Status }
 
 const turn_ms = 2000
+const settle_ms = 2000
 const ridge_picture = sample_pictures.ridge()
 const fog_picture = sample_pictures.fog()
 
@@ -27,8 +28,13 @@ pub fn site_file() -> Text {
 
 pub data FakeCamera {
   is_foggy: Bool = false,
+  is_held_at_controls: Bool = false,
+  is_bumped_by_pictures: Bool = false,  // it turns away and back as each picture is taken
+  picture_lag_ms: Int = 0,
+  moves_to_ignore: Int = 0,
   preset: Int = 0,
   arrives_ms: Int = 0,
+  shaky_photos: Int = 0,
   moves: List<Int> = [],   // the preset of each move that it accepted
   photos: List<Int> = [],  // and of each picture
 }
@@ -57,20 +63,31 @@ fn FakeCamera.respond(edit self, request: PeerRequest) -> FakeResponse {
 
 fn FakeCamera.status(self, clock_ms: Int) -> Status {
   rest = Rest { preset: @preset, since_ms: @arrives_ms }
-  Status { clock_ms, resting: if clock_ms >= @arrives_ms { rest } else { none }, held: false }
+  Status {
+    clock_ms,
+    resting: if clock_ms >= @arrives_ms { rest } else { none },
+    held: @is_held_at_controls,
+  }
 }
 
 fn FakeCamera.move(edit self, preset: Int, clock_ms: Int) -> FakeResponse {
   @moves.push(preset)
-  @preset = preset
-  @arrives_ms = clock_ms + turn_ms
+  if @moves_to_ignore > 0 {
+    @moves_to_ignore -= 1
+  } else {
+    @preset = preset
+    @arrives_ms = clock_ms + turn_ms
+  }
+
   FakeResponse {}
 }
 
 fn FakeCamera.picture(edit self, clock_ms: Int) -> FakeResponse {
+  if clock_ms < @arrives_ms + settle_ms { @shaky_photos += 1 }
   @photos.push(@preset)
+  if @is_bumped_by_pictures { @arrives_ms = clock_ms }
   FakeResponse {
-    headers: [("Taken-Ms", "{clock_ms}")],
+    headers: [("Taken-Ms", "{clock_ms - @picture_lag_ms}")],
     binary_body: if @is_foggy { fog_picture } else { ridge_picture },
   }
 }

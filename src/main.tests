@@ -27,6 +27,7 @@ test "the cameras see every cell that they cover" {
     for cell in ["ridge", "saddle", "creek", "flats"] { expect state_of(process, cell) == "ok" }
     expect state_of(process, "gulch") == "UNCOVERED OVERDUE"
     expect state_of(process, "north") == "patrolling"
+    expect Peers.north.shaky_photos == 0 and Peers.south.shaky_photos == 0
   })
 }
 
@@ -41,5 +42,76 @@ test "a camera in fog sees nothing, and returns when the fog lifts" {
     Peers.north.is_foggy = false
     wait(1m)
     expect state_of(process, "north") == "patrolling" and state_of(process, "ridge") == "ok"
+  })
+}
+
+test "a stuck move is tried again" {
+  Peers.north.moves_to_ignore = 2
+  with_patrol(process => {
+    wait(1m)
+    expect Peers.north.moves[..4] == [2, 2, 2, 1]
+    expect not process.stdout().contains("stuck")
+  })
+}
+
+test "a jammed camera's cells are uncovered until it turns again" {
+  Peers.north.moves_to_ignore = 100
+  with_patrol(process => {
+    wait(3m)
+    expect state_of(process, "north") == "failed: stuck"
+    expect state_of(process, "ridge") == "UNCOVERED OVERDUE"
+    expect Peers.north.photos.is_empty()
+
+    Peers.north.moves_to_ignore = 0
+    wait(1m)
+    expect state_of(process, "ridge") == "ok"
+  })
+}
+
+test "old pictures don't count" {
+  Peers.north.picture_lag_ms = 3000
+  with_patrol(process => {
+    wait(30s)
+    expect state_of(process, "north") == "failed: stale picture"
+    expect state_of(process, "ridge") == "UNCOVERED OVERDUE"
+  })
+}
+
+test "a picture doesn't count if the camera moved meanwhile" {
+  Peers.north.is_bumped_by_pictures = true
+  with_patrol(process => {
+    wait(1m)
+    expect Peers.north.photos.has(1) and state_of(process, "ridge") == "UNCOVERED OVERDUE"
+  })
+}
+
+test "a lost camera's cells go to the other, until it's back" {
+  with_patrol(process => {
+    wait(30s)
+    set_peer("north", each(:down, :stall, :status(500)))
+    wait(2m)
+    expect state_of(process, "north").starts_with("lost: ")
+    expect state_of(process, "ridge") == "UNCOVERED"
+    expect process.stdout().count("saddle: ok") == 1 and state_of(process, "saddle") == "ok"
+
+    set_peer("north", :ok)
+    wait(30s)
+    expect state_of(process, "north") == "patrolling" and state_of(process, "ridge") == "ok"
+  })
+}
+
+test "a camera that's taken at its own controls is left alone" {
+  with_patrol(process => {
+    wait(30s)
+    Peers.north.is_held_at_controls = true
+    moves = Peers.north.moves.size
+    wait(1m)
+    expect Peers.north.moves.size == moves
+    expect state_of(process, "north") == "held at its own controls"
+    expect state_of(process, "ridge") == "UNCOVERED"
+
+    Peers.north.is_held_at_controls = false
+    wait(10s)
+    expect Peers.north.moves.size > moves and state_of(process, "north") == "patrolling"
   })
 }
