@@ -3,28 +3,41 @@
 // Keeps mountaintop cameras sweeping fire-prone land. README.md describes the commands.
 import cli
 import client
+import error
 import io
+import net
 import settings
+import system
 import tasks
 import ./camera_api { CameraApi }
 import ./change_log
+import ./control
+import ./dispatch { Request }
 import ./live { Live }
 import ./patrol { Patrol }
 import ./site { Site }
 import ./sweep { Sweeper }
 
 // Keeps mountaintop cameras sweeping fire-prone land.
-data Options { command: Command }
+data Options {
+  data: cli.File?,    // where run keeps its state (default: data)
+  socket: cli.File?,  // where the running patrol takes commands (default: patrol.sock)
+  command: Command,
+}
 
 type Command =
   | check(site: cli.File)  // check a site file, without calling any camera
   | run(site: cli.File)    // patrol until stopped
+  | status                 // print when each cell was last seen
 
-Options is cli.Cli { command as "COMMAND" }
+Options is cli.Cli {
+  data as "--data FOLDER", socket as "--socket PATH", command as "COMMAND"
+}
 
 fn load_site() -> Site {
   settings.load(() => match cli.given<Options>().command {
     :check(file) | :run(file) => site.read(file.path())
+    else => panic("only check and run load a site")
   })
 }
 
@@ -43,17 +56,34 @@ fn sweep_all(layout: Site) {
   }
 }
 
-fn run() {
+fn run(folder: Path, socket: Path) {
   layout = load_site()
+  io.make_folders(folder)
+  _lock = io.lock("{folder}/", 0s) catch io.Error { reason: :busy, .. } {
+    fail error.other("another patrol is using {folder.display()}")
+  }
+
+  listener = net.listen_at(socket)
   with Live = Patrol(layout, Clock.monotonic()) {
-    tasks.cancel_when(change_log.run, () => sweep_all(layout))
+    tasks.cancel_when(change_log.run, () => {
+      _ = tasks.all(() => control.serve(listener), () => sweep_all(layout))
+    })
+  }
+}
+
+fn ask(socket: Path, request: Request) {
+  match control.ask(socket, request) {
+    :done(output) => io.write_stdout(output)
+    :failed(reason) => fail error.other("{system.unquoted_line(reason)}")
   }
 }
 
 fn perform(options: Options) {
+  socket = options.socket?.path() else "patrol.sock"
   match options.command {
     :check(_) => check()
-    :run(_) => run()
+    :run(_) => run(options.data?.path() else "data", socket)
+    :status => ask(socket, :status)
   }
 }
 

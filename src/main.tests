@@ -1,5 +1,7 @@
 // These tests run the real main against fake cameras, on a simulated network, disk and clock.
-import server/scenarios { HostProcess, Peers, set_peer, start_command, wait, write_file }
+import server/scenarios {
+  CommandResult, HostProcess, Peers, run_command, set_peer, start_command, wait, write_file,
+}
 import ./fake_cameras { FakeCameras }
 
 with scenarios
@@ -19,6 +21,10 @@ fn state_of(process: HostProcess, name: Str) -> Text {
   lines = process.stdout()
   line = lines.lines().last_where(line => line.contains(" {name}: ")) else return "not logged"
   line.cut_text(" {name}: ").1 else panic("the line has the name")
+}
+
+fn refusal(reason: Str) -> CommandResult {
+  CommandResult { exit_code: 1, stderr: "patrol: {reason}\n" }
 }
 
 test "the cameras see every cell that they cover" {
@@ -113,5 +119,30 @@ test "a camera that's taken at its own controls is left alone" {
     Peers.north.is_held_at_controls = false
     wait(10s)
     expect Peers.north.moves.size > moves and state_of(process, "north") == "patrolling"
+  })
+}
+
+test "status prints the tables of the running patrol" {
+  with_patrol(_ => {
+    wait(30s)
+    result = run_command("status")
+    lines = result.stdout.lines()
+    expect result.exit_code == 0 and lines.size == 12
+    expect lines[0] == "Cells: 5, overdue: 1, uncovered: 1. Cameras available: 2 of 2."
+    expect lines[3].starts_with("gulch") and lines[3].ends_with("UNCOVERED OVERDUE")
+  })
+}
+
+test "status fails when no patrol is running" {
+  scenarios.run(main, autostart: false, () => {
+    result = run_command("status")
+    expect result.exit_code == 1 and result.stderr.contains("can't reach a running patrol")
+  })
+}
+
+test "a second patrol can't use the same folder" {
+  with_patrol(_ => {
+    wait(1s)
+    expect run_command("run site.json") == refusal("another patrol is using data")
   })
 }
