@@ -1,15 +1,66 @@
 // What dispatchers can ask of a running patrol.
 import json { Json }
+import tasks
+import ./custody { HeldByOther }
 import ./live { Live }
+import ./patrol { UnknownName }
+import ./site { Name }
 
-pub type Request = | status
+const handover_poll_interval = 50ms
+
+pub type Request =
+  | status
+  | hold(camera: Name, dispatcher: Name)
+  | release(camera: Name, dispatcher: Name)
+
 pub Request is Json
 
 pub type Reply = done(output: Text) | failed(reason: Text)
 pub Reply is Json
 
+data HoldEnded {}
+
 pub fn handle(request: Request) -> Reply {
+  output = carry_out(request) catch e {
+    return :failed(match e {
+      UnknownName(:camera(name)) => "there's no camera named {name}"
+      HeldByOther(held) => "that camera is held by {held.holder}"
+      NoAnswer(_) => "the patrol is stopping"
+      HoldEnded(_) => "the hold was released before the camera could be handed over"
+    })
+  }
+
+  :done(output)
+}
+
+fn carry_out(request: Request) -> Text {
   match request {
-    :status => :done(Live.report(Clock.monotonic()).worst_first().tables(Clock.now()))
+    :status => Live.report(Clock.monotonic()).worst_first().tables(Clock.now())
+    :hold(camera, dispatcher) => {
+      Live.hold(camera, dispatcher)
+      wait_for_handover(camera, dispatcher)
+      "{camera} is held by {dispatcher}\n"
+    }
+    :release(camera, dispatcher) => {
+      Live.release(camera, dispatcher)
+      "{camera} is released\n"
+    }
+  }
+}
+
+// Waits until no move that the patrol has sent can still start.
+fn wait_for_handover(camera: Str, dispatcher: Str) {
+  claim if succeeds {
+    last Live.custody_of(camera) returned current
+      and current.holder == dispatcher
+      and last Clock.monotonic returned now
+      and now >= current.quiet_at()
+  }
+
+  loop {
+    current = Live.custody_of(camera)
+    if current.holder != dispatcher { fail HoldEnded {} }
+    if Clock.monotonic() >= current.quiet_at() { return }
+    if tasks.sleep(handover_poll_interval) is not :woke { fail NoAnswer {} }
   }
 }

@@ -28,6 +28,7 @@ pub fn site_file() -> Text {
 
 pub data FakeCamera {
   is_foggy: Bool = false,
+  is_borrowed: Bool = false,  // a dispatcher has been told that it's theirs
   is_held_at_controls: Bool = false,
   is_bumped_by_pictures: Bool = false,  // it turns away and back as each picture is taken
   picture_lag_ms: Int = 0,
@@ -71,6 +72,7 @@ fn FakeCamera.status(self, clock_ms: Int) -> Status {
 }
 
 fn FakeCamera.move(edit self, preset: Int, clock_ms: Int) -> FakeResponse {
+  expect not @is_borrowed  // The patrol never moves a camera that a dispatcher holds.
   @moves.push(preset)
   if @moves_to_ignore > 0 {
     @moves_to_ignore -= 1

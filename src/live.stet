@@ -4,6 +4,9 @@ import ./patrol { Patrol }
 pub shared port Live = Patrol {
   set_link,
   is_free,
+  custody_of,
+  hold,
+  release,
   permit_move,
   note_move_answered,
   begin_visit,

@@ -15,8 +15,11 @@ import ./control
 import ./dispatch { Request }
 import ./live { Live }
 import ./patrol { Patrol }
-import ./site { Site }
+import ./site { Name, Site }
 import ./sweep { Sweeper }
+
+// Every move goes through the one function that asks for a permit.
+claim never uses CameraApi.move except [Sweeper.send_move]
 
 // Keeps mountaintop cameras sweeping fire-prone land.
 data Options {
@@ -26,9 +29,14 @@ data Options {
 }
 
 type Command =
-  | check(site: cli.File)  // check a site file, without calling any camera
-  | run(site: cli.File)    // patrol until stopped
-  | status                 // print when each cell was last seen
+  | check(site: cli.File)              // check a site file, without calling any camera
+  | run(site: cli.File)                // patrol until stopped
+  | status                             // print when each cell was last seen
+  | hold(camera: Name, Dispatcher)     // borrow a camera
+  | release(camera: Name, Dispatcher)  // give it back
+
+data Dispatcher { name: Name }  // who is asking
+Dispatcher is cli.Cli { name as "--by NAME" }
 
 Options is cli.Cli {
   data as "--data FOLDER", socket as "--socket PATH", command as "COMMAND"
@@ -84,6 +92,8 @@ fn perform(options: Options) {
     :check(_) => check()
     :run(_) => run(options.data?.path() else "data", socket)
     :status => ask(socket, :status)
+    :hold(camera, dispatcher) => ask(socket, :hold(camera, dispatcher.name))
+    :release(camera, dispatcher) => ask(socket, :release(camera, dispatcher.name))
   }
 }
 

@@ -1,6 +1,8 @@
 // These tests run the real main against fake cameras, on a simulated network, disk and clock.
+import tasks
 import server/scenarios {
-  CommandResult, HostProcess, Peers, run_command, set_peer, start_command, wait, write_file,
+  Behavior, set_peer_behavior, CommandResult, HostProcess, Peers, run_command, set_peer,
+  start_command, wait, write_file,
 }
 import ./fake_cameras { FakeCameras }
 
@@ -25,6 +27,16 @@ fn state_of(process: HostProcess, name: Str) -> Text {
 
 fn refusal(reason: Str) -> CommandResult {
   CommandResult { exit_code: 1, stderr: "patrol: {reason}\n" }
+}
+
+fn borrow_north() {
+  expect run_command("hold north --by Ann") == CommandResult { stdout: "north is held by Ann\n" }
+  Peers.north.is_borrowed = true
+}
+
+fn return_north() {
+  Peers.north.is_borrowed = false
+  expect run_command("release north --by Ann") == CommandResult { stdout: "north is released\n" }
 }
 
 test "the cameras see every cell that they cover" {
@@ -144,5 +156,72 @@ test "a second patrol can't use the same folder" {
   with_patrol(_ => {
     wait(1s)
     expect run_command("run site.json") == refusal("another patrol is using data")
+  })
+}
+
+test "a camera that's borrowed at any point of a visit stays put, and the other covers for it" {
+  with_patrol(process => {
+    wait(20s + 700ms * each(0..7))
+    asked = Clock.monotonic()
+    borrow_north()
+    expect Clock.monotonic() - asked < 1s
+    wait(90s)
+    expect state_of(process, "north") == "held by Ann"
+    expect state_of(process, "ridge") == "UNCOVERED" and state_of(process, "saddle") == "ok"
+
+    moves = Peers.north.moves.size
+    return_north()
+    wait(10s)
+    expect Peers.north.moves.size > moves and state_of(process, "north") == "patrolling"
+  })
+}
+
+test "a move that's delayed on its way doesn't turn a borrowed camera" {
+  with_patrol(_ => {
+    wait(20s)
+    set_peer_behavior("north", Behavior { path: "/move", response: :late(each(7s, 9s, 25s)) })
+    wait(5s)
+    borrow_north()
+    wait(40s)
+  })
+}
+
+test "a borrowed camera stays put however its calls fail" {
+  with_patrol(process => {
+    wait(12s)
+    set_peer("north", :flaky(20))
+    for _ in 0..10 {
+      wait(25s)
+      borrow_north()
+      wait(15s)
+      return_north()
+    }
+
+    set_peer("north", :ok)
+    wait(2m)
+    expect state_of(process, "north") == "patrolling" and state_of(process, "ridge") == "ok"
+  })
+}
+
+test "of several dispatchers who ask at once, one gets the camera" {
+  with_patrol(_ => {
+    wait(1s)
+    names = ["Ann", "Bob", "Cy"]
+    results = tasks.map(names, name => run_command("hold north --by {name}"))
+    winner = results.find_where(result => result.exit_code == 0) else panic("nobody got it")
+    expect results.count(result => result == refusal("that camera is held by {names[winner]}")) == 2
+  })
+}
+
+test "a hold or a release that can't be granted says why" {
+  with_patrol(_ => {
+    wait(1s)
+    waiting = start_command("hold north --by Ann")
+    wait(1s)
+    expect run_command("hold east --by Bob") == refusal("there's no camera named east")
+    expect run_command("release north --by Bob") == refusal("that camera is held by Ann")
+
+    return_north()
+    expect waiting.wait_for_exit(1s) == 1 and waiting.stderr().contains("released before")
   })
 }

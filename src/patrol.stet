@@ -1,5 +1,5 @@
 // The state of the whole patrol. It's given the time, and doesn't wait or call anything outside.
-import ./custody
+import ./custody { Custody, HeldByOther }
 import ./last_seen { LastSeen }
 import ./planner
 import ./report
@@ -16,12 +16,22 @@ pub type Patrol {
   started: MonotonicTime,
   visits_under_way: List<Int>,  // how many cameras are about to see each cell
 }
+  // Nothing but a release ends a hold.
+  claim every method except [release] { keeps_holds(old @stations, @stations) }
+
+spec fn keeps_holds(before: [Station], after: [Station]) -> Bool {
+  after.size == before.size and every at, was in before {
+    was.custody.holder is none or after[at].custody.holder == was.custody.holder
+  }
+}
 
 // One camera's trip to one view.
 pub data Visit { camera: Size, view: Size, preset: Int, is_recheck: Bool, began: MonotonicTime }
 
 // A visit is interrupted when a dispatcher takes the camera, or the program stops.
 pub type Outcome = seen(Sighting) | failed(Fault) | interrupted
+
+pub type UnknownName = | camera(Text)
 
 pub fn Patrol.new(site: Site, now: MonotonicTime) -> Patrol {
   Patrol {
@@ -37,6 +47,33 @@ pub fn Patrol.new(site: Site, now: MonotonicTime) -> Patrol {
 pub fn Patrol.set_link(edit self, camera: Size, link: Link) { @stations[camera].link = link }
 
 pub fn Patrol.is_free(self, camera: Size) -> Bool { @stations[camera].is_free() }
+
+fn Patrol.find_camera(self, name: Str) -> Size {
+  @stations.find_where(station => station.name == name) else fail UnknownName.camera(name)
+}
+
+pub fn Patrol.custody_of(self, camera: Str) -> Custody fails UnknownName {
+  @stations[@find_camera(camera)].custody
+}
+
+pub fn Patrol.hold(edit self, camera: Str, dispatcher: Str) fails UnknownName | HeldByOther {
+  claim if succeeds {
+    any station in @stations {
+      station.name == camera and station.custody.holder == dispatcher
+    }
+  }
+
+  @stations[@find_camera(camera)].custody.hold(dispatcher)
+}
+
+pub fn Patrol.release(edit self, camera: Str, dispatcher: Str) fails UnknownName | HeldByOther {
+  claim every at, was in old @stations {
+    @stations[at].custody.holder == was.custody.holder
+      or (was.name == camera and was.custody.holder == dispatcher)
+  }
+
+  @stations[@find_camera(camera)].custody.release(dispatcher)
+}
 
 // Asks to send one move to a camera now.
 pub fn Patrol.permit_move(edit self, camera: Size, now: MonotonicTime) -> Bool {
