@@ -2,6 +2,7 @@
 import json { Json }
 import tasks
 import ./custody { HeldByOther }
+import ./danger { Danger }
 import ./live { Live }
 import ./patrol { UnknownName }
 import ./site { Name }
@@ -12,6 +13,7 @@ pub type Request =
   | status
   | hold(camera: Name, dispatcher: Name)
   | release(camera: Name, dispatcher: Name)
+  | danger(level: Danger, cells: List<Text>)
 
 pub Request is Json
 
@@ -24,6 +26,7 @@ pub fn handle(request: Request) -> Reply {
   output = carry_out(request) catch e {
     return :failed(match e {
       UnknownName(:camera(name)) => "there's no camera named {name}"
+      UnknownName(:cell(name)) => "there's no cell named {name}"
       HeldByOther(held) => "that camera is held by {held.holder}"
       NoAnswer(_) => "the patrol is stopping"
       HoldEnded(_) => "the hold was released before the camera could be handed over"
@@ -44,6 +47,10 @@ fn carry_out(request: Request) -> Text {
     :release(camera, dispatcher) => {
       Live.release(camera, dispatcher)
       "{camera} is released\n"
+    }
+    :danger(level, cells) => {
+      Live.set_danger(level, cells)
+      "danger is {level.name} in {cells.size.with_noun("cell", "cells")}\n"
     }
   }
 }

@@ -7,6 +7,7 @@ pub shared port Live = Patrol {
   custody_of,
   hold,
   release,
+  set_danger,
   permit_move,
   note_move_answered,
   begin_visit,

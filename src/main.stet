@@ -12,6 +12,7 @@ import tasks
 import ./camera_api { CameraApi }
 import ./change_log
 import ./control
+import ./danger { Danger }
 import ./dispatch { Request }
 import ./live { Live }
 import ./patrol { Patrol }
@@ -29,11 +30,14 @@ data Options {
 }
 
 type Command =
-  | check(site: cli.File)              // check a site file, without calling any camera
-  | run(site: cli.File)                // patrol until stopped
-  | status                             // print when each cell was last seen
-  | hold(camera: Name, Dispatcher)     // borrow a camera
-  | release(camera: Name, Dispatcher)  // give it back
+  | check(site: cli.File)                    // check a site file, without calling any camera
+  | run(site: cli.File)                      // patrol until stopped
+  | status                                   // print when each cell was last seen
+  | hold(camera: Name, Dispatcher)           // borrow a camera
+  | release(camera: Name, Dispatcher)        // give it back
+  | danger(level: Danger, cells: CellNames)  // set the fire danger of cells
+
+type CellNames = List<Text> where it.size > 0
 
 data Dispatcher { name: Name }  // who is asking
 Dispatcher is cli.Cli { name as "--by NAME" }
@@ -94,6 +98,7 @@ fn perform(options: Options) {
     :status => ask(socket, :status)
     :hold(camera, dispatcher) => ask(socket, :hold(camera, dispatcher.name))
     :release(camera, dispatcher) => ask(socket, :release(camera, dispatcher.name))
+    :danger(level, cells) => ask(socket, :danger(level, cells))
   }
 }
 

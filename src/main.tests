@@ -225,3 +225,27 @@ test "a hold or a release that can't be granted says why" {
     expect waiting.wait_for_exit(1s) == 1 and waiting.stderr().contains("released before")
   })
 }
+
+fn recent_photos_of_creek() -> Int {
+  Peers.south.photos.last_items(20).count(preset => preset == 4)
+}
+
+test "raising a cell's danger brings the camera back more often" {
+  with_patrol(_ => {
+    wait(2m)
+    before = recent_photos_of_creek()
+    expect run_command("danger extreme creek")
+      == CommandResult { stdout: "danger is extreme in 1 cell\n" }
+    wait(2m)
+    expect recent_photos_of_creek() > before
+  })
+}
+
+test "a misspelled cell leaves the danger of the others alone" {
+  with_patrol(_ => {
+    wait(1s)
+    expect run_command("danger moderate creek flatts") == refusal("there's no cell named flatts")
+    expect not run_command("status").stdout.contains("moderate")
+    expect run_command("danger severe creek").exit_code == 2
+  })
+}

@@ -1,5 +1,6 @@
 // The state of the whole patrol. It's given the time, and doesn't wait or call anything outside.
 import ./custody { Custody, HeldByOther }
+import ./danger { Danger }
 import ./last_seen { LastSeen }
 import ./planner
 import ./report
@@ -13,6 +14,7 @@ pub type Patrol {
   pub readonly cells: List<Cell>,
   pub readonly last_seen: LastSeen,
   pub readonly stations: List<Station>,
+  cell_positions: Map<Text, Size>,
   started: MonotonicTime,
   visits_under_way: List<Int>,  // how many cameras are about to see each cell
 }
@@ -31,14 +33,18 @@ pub data Visit { camera: Size, view: Size, preset: Int, is_recheck: Bool, began:
 // A visit is interrupted when a dispatcher takes the camera, or the program stops.
 pub type Outcome = seen(Sighting) | failed(Fault) | interrupted
 
-pub type UnknownName = | camera(Text)
+pub type UnknownName = camera(Text) | cell(Text)
 
 pub fn Patrol.new(site: Site, now: MonotonicTime) -> Patrol {
+  var cell_positions = Map<Text, Size>()
+  for at, cell in site.cells { cell_positions[cell.name] = at }
+
   Patrol {
     tuning: site.tuning,
     cells: site.cells,
     last_seen: LastSeen(site.cells.size),
     stations: site.cameras.map(camera => Station(camera, now)),
+    cell_positions,
     started: now,
     visits_under_way: List.filled(site.cells.size, 0),
   }
@@ -73,6 +79,12 @@ pub fn Patrol.release(edit self, camera: Str, dispatcher: Str) fails UnknownName
   }
 
   @stations[@find_camera(camera)].custody.release(dispatcher)
+}
+
+// Changes nothing unless every name is known.
+pub fn Patrol.set_danger(edit self, level: Danger, names: [Text]) fails UnknownName {
+  positions = names.map(name => @cell_positions.get(name) else fail UnknownName.cell(name))
+  for cell in positions { @cells[cell].danger = level }
 }
 
 // Asks to send one move to a camera now.
