@@ -3,27 +3,28 @@
 import error
 import json { Json }
 import net
+import semaphore
 import streams
 import system
 import tasks
-import ./dispatch { Reply, Request }
+import ./dispatch { Reply, Request, SaveTurns }
 
 const client_timeout = 10s
 const reply_timeout = 1m
 
 // Answers requests until it's canceled.
-pub fn serve(listener: net.Conn) {
-  tasks.workers(
-    () => listener.next_client(),
-    caller => {
-      answer(caller) catch e { Log.line("a command went unanswered: {e}") }
-    },
-  )
+pub fn serve(listener: net.Conn, orders_file: Path) {
+  with SaveTurns = semaphore.Semaphore.new(1) {
+    tasks.workers(
+      () => listener.next_client(),
+      caller => answer(caller, orders_file) catch e { Log.line("a command went unanswered: {e}") },
+    )
+  }
 }
 
-fn answer(caller: net.Conn) {
+fn answer(caller: net.Conn, orders_file: Path) {
   request = tasks.limit_waits(client_timeout, () => receive<Request>(caller))
-  reply = dispatch.handle(request)
+  reply = dispatch.handle(request, orders_file)
   tasks.limit_waits(client_timeout, () => caller.add("{json.encode(reply)}\n"))
 }
 

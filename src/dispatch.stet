@@ -1,5 +1,7 @@
 // What dispatchers can ask of a running patrol.
+import io
 import json { Json }
+import semaphore
 import tasks
 import ./custody { HeldByOther }
 import ./danger { Danger }
@@ -22,13 +24,17 @@ pub Reply is Json
 
 data HoldEnded {}
 
-pub fn handle(request: Request) -> Reply {
-  output = carry_out(request) catch e {
+// Saves take turns, so that older orders can't overwrite newer ones.
+pub shared port SaveTurns = semaphore.Semaphore
+
+pub fn handle(request: Request, orders_file: Path) -> Reply {
+  output = carry_out(request, orders_file) catch e {
     return :failed(match e {
       UnknownName(:camera(name)) => "there's no camera named {name}"
       UnknownName(:cell(name)) => "there's no cell named {name}"
       HeldByOther(held) => "that camera is held by {held.holder}"
-      NoAnswer(_) => "the patrol is stopping"
+      io.Error(cause) => "that has taken effect, but a restart may undo it, so try again: {cause}"
+      NoAnswer(_) | tasks.CancelReason(_) => "the patrol is stopping"
       HoldEnded(_) => "the hold was released before the camera could be handed over"
     })
   }
@@ -36,23 +42,32 @@ pub fn handle(request: Request) -> Reply {
   :done(output)
 }
 
-fn carry_out(request: Request) -> Text {
+fn carry_out(request: Request, orders_file: Path) -> Text {
+  claim if succeeds and request is not :status { io.save returned _ }
+
   match request {
     :status => Live.report(Clock.monotonic()).worst_first().tables(Clock.now())
     :hold(camera, dispatcher) => {
       Live.hold(camera, dispatcher)
+      save_orders(orders_file)
       wait_for_handover(camera, dispatcher)
       "{camera} is held by {dispatcher}\n"
     }
     :release(camera, dispatcher) => {
       Live.release(camera, dispatcher)
+      save_orders(orders_file)
       "{camera} is released\n"
     }
     :danger(level, cells) => {
       Live.set_danger(level, cells)
+      save_orders(orders_file)
       "danger is {level.name} in {cells.size.with_noun("cell", "cells")}\n"
     }
   }
+}
+
+fn save_orders(file: Path) {
+  semaphore.with_permit(SaveTurns, () => Live.orders().save(file))
 }
 
 // Waits until no move that the patrol has sent can still start.

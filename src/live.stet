@@ -8,6 +8,7 @@ pub shared port Live = Patrol {
   hold,
   release,
   set_danger,
+  orders,
   permit_move,
   note_move_answered,
   begin_visit,

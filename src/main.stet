@@ -15,7 +15,8 @@ import ./control
 import ./danger { Danger }
 import ./dispatch { Request }
 import ./live { Live }
-import ./patrol { Patrol }
+import ./orders
+import ./patrol { Patrol, UnknownName }
 import ./site { Name, Site }
 import ./sweep { Sweeper }
 
@@ -68,6 +69,15 @@ fn sweep_all(layout: Site) {
   }
 }
 
+fn resume(layout: Site, orders_file: Path) -> Patrol {
+  var state = Patrol(layout, Clock.monotonic())
+  state.restore(orders.load(orders_file)) catch UnknownName(:camera(name)) {
+    fail error.other("camera {name} is held, so put it back in the site file until it's released")
+  }
+
+  state
+}
+
 fn run(folder: Path, socket: Path) {
   layout = load_site()
   io.make_folders(folder)
@@ -75,10 +85,12 @@ fn run(folder: Path, socket: Path) {
     fail error.other("another patrol is using {folder.display()}")
   }
 
+  orders_file: Path = "{folder}/orders.json"
+  state = resume(layout, orders_file)
   listener = net.listen_at(socket)
-  with Live = Patrol(layout, Clock.monotonic()) {
+  with Live = state {
     tasks.cancel_when(change_log.run, () => {
-      _ = tasks.all(() => control.serve(listener), () => sweep_all(layout))
+      _ = tasks.all(() => control.serve(listener, orders_file), () => sweep_all(layout))
     })
   }
 }

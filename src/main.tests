@@ -1,8 +1,8 @@
 // These tests run the real main against fake cameras, on a simulated network, disk and clock.
 import tasks
 import server/scenarios {
-  Behavior, set_peer_behavior, CommandResult, HostProcess, Peers, run_command, set_peer,
-  start_command, wait, write_file,
+  Behavior, set_peer_behavior, CommandResult, power_loss, read_file, set_disk_fault, HostProcess,
+  Peers, run_command, set_peer, start_command, wait, write_file,
 }
 import ./fake_cameras { FakeCameras }
 
@@ -247,5 +247,69 @@ test "a misspelled cell leaves the danger of the others alone" {
     expect run_command("danger moderate creek flatts") == refusal("there's no cell named flatts")
     expect not run_command("status").stdout.contains("moderate")
     expect run_command("danger severe creek").exit_code == 2
+  })
+}
+
+test "holds, releases and danger that were ordered at once all survive a power loss" {
+  with_patrol(_ => {
+    wait(15s)
+    expect run_command("hold south --by Bob").exit_code == 0
+    _ = simulate(
+      only: [],
+      () => tasks.all(
+        borrow_north,
+        () => run_command("release south --by Bob"),
+        () => run_command("danger moderate creek"),
+      ),
+    )
+
+    power_loss()
+    process = start_command("run site.json")
+    wait(10s)
+    expect state_of(process, "north") == "held by Ann"
+      and state_of(process, "south") == "patrolling"
+    expect run_command("status").stdout.contains("creek   moderate")
+    process.signal(:kill)
+  })
+}
+
+test "a move from before a crash doesn't turn a borrowed camera" {
+  with_patrol(first => {
+    wait(20s)
+    set_peer_behavior("north", Behavior { path: "/move", response: :late(9s) })
+    wait(5s)
+    first.signal(:kill)
+    set_peer("north", :ok)
+
+    second = start_command("run site.json")
+    wait(1s)
+    borrow_north()
+    wait(20s)
+    second.signal(:kill)
+  })
+}
+
+test "a hold that can't be saved says so, and still stops the patrol's moves" {
+  with_patrol(process => {
+    wait(15s)
+    set_disk_fault(:full)
+    result = run_command("hold north --by Ann")
+    expect result.exit_code == 1 and result.stderr.contains("a restart may undo it")
+    wait(2s)
+    expect state_of(process, "north") == "held by Ann"
+  })
+}
+
+test "the patrol doesn't start if it can't tell which cameras are held" {
+  (saved, message) = each(
+    (`{"holds": {"no`, "is damaged"),
+    (`{}`, "is damaged"),
+    (`{"holds": {"east": "Ann"}, "danger": {}}`, "camera east is held"),
+  )
+  scenarios.run(main, autostart: false, files: [("data/orders.json", saved.bytes)], () => {
+    write_file("site.json", fake_cameras.site_file())
+    result = run_command("run site.json")
+    expect result.exit_code == 1 and result.stderr.contains(message)
+    expect Peers.north.moves.is_empty()
   })
 }

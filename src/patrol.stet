@@ -2,6 +2,7 @@
 import ./custody { Custody, HeldByOther }
 import ./danger { Danger }
 import ./last_seen { LastSeen }
+import ./orders { Orders }
 import ./planner
 import ./report
 import ./sighting { Sighting }
@@ -15,6 +16,7 @@ pub type Patrol {
   pub readonly last_seen: LastSeen,
   pub readonly stations: List<Station>,
   cell_positions: Map<Text, Size>,
+  danger_orders: Map<Text, Danger> = Map(),
   started: MonotonicTime,
   visits_under_way: List<Int>,  // how many cameras are about to see each cell
 }
@@ -85,6 +87,24 @@ pub fn Patrol.release(edit self, camera: Str, dispatcher: Str) fails UnknownName
 pub fn Patrol.set_danger(edit self, level: Danger, names: [Text]) fails UnknownName {
   positions = names.map(name => @cell_positions.get(name) else fail UnknownName.cell(name))
   for cell in positions { @cells[cell].danger = level }
+  for name in names { @danger_orders[name] = level }
+}
+
+pub fn Patrol.orders(self) -> Orders {
+  var current = Orders { holds: Map(), danger: @danger_orders }
+  for station in @stations {
+    if station.custody.holder is some(holder) { current.holds[station.name] = holder }
+  }
+
+  current
+}
+
+// Fails if a held camera has left the site, since it may only have been renamed.
+pub fn Patrol.restore(edit self, saved: Orders) {
+  for camera, dispatcher in saved.holds { @hold(camera, dispatcher) }
+  for cell, level in saved.danger {
+    if @cell_positions.has(cell) { @set_danger(level, [cell]) }
+  }
 }
 
 // Asks to send one move to a camera now.

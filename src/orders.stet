@@ -1,0 +1,23 @@
+// What dispatchers have ordered, which is saved so that a restart doesn't undo it.
+import error
+import io
+import json { Json }
+import ./danger { Danger }
+import ./site { Name }
+
+pub data Orders {
+  holds: Map<Text, Name>,     // the dispatcher of each camera that's held
+  danger: Map<Text, Danger>,  // the level of each cell that was set by a command
+}
+
+Orders is Json { is_saved = true }
+
+pub fn load(file: Path) -> Orders {
+  saved = io.read(file) catch io.Error { reason: :missing, .. } {
+    return Orders { holds: Map(), danger: Map() }
+  }
+
+  json.decode<Orders>(saved) catch e { fail error.other("{file.display()} is damaged: {e}") }
+}
+
+pub fn Orders.save(self, file: Path) { io.save(file, json.encode(self)) }
