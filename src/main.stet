@@ -17,6 +17,7 @@ import ./dispatch { Request }
 import ./live { Live }
 import ./orders
 import ./patrol { Patrol, UnknownName }
+import ./screen
 import ./site { Name, Site }
 import ./sweep { Sweeper }
 
@@ -89,9 +90,17 @@ fn run(folder: Path, socket: Path) {
   state = resume(layout, orders_file)
   listener = net.listen_at(socket)
   with Live = state {
-    tasks.cancel_when(change_log.run, () => {
+    show_during(() => {
       _ = tasks.all(() => control.serve(listener, orders_file), () => sweep_all(layout))
     })
+  }
+}
+
+fn show_during(work: concurrent fn()) {
+  if screen.is_possible() {
+    screen.show_during(work)
+  } else {
+    tasks.cancel_when(change_log.run, work)
   }
 }
 

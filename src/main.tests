@@ -1,5 +1,6 @@
 // These tests run the real main against fake cameras, on a simulated network, disk and clock.
 import tasks
+import extra/tui
 import server/scenarios {
   Behavior, set_peer_behavior, CommandResult, power_loss, read_file, set_disk_fault, HostProcess,
   Peers, run_command, set_peer, start_command, wait, write_file,
@@ -311,5 +312,33 @@ test "the patrol doesn't start if it can't tell which cameras are held" {
     result = run_command("run site.json")
     expect result.exit_code == 1 and result.stderr.contains(message)
     expect Peers.north.moves.is_empty()
+  })
+}
+
+fn screen_row(process: HostProcess, name: Str) -> Text {
+  var pane = tui.Pane.new(80, 24, 0)
+  _ = pane.push(process.terminal_output().bytes)
+  text = pane.frame(0).text()
+  text.lines().first_where(line => line.contains(name)) else "not shown"
+}
+
+test "a terminal gets a live table, until Ctrl-C" {
+  scenarios.run(main, autostart: false, () => {
+    write_file("site.json", fake_cameras.site_file())
+    process = start_command("run site.json", has_terminal: true)
+    wait(2s)
+    expect screen_row(process, "ridge").contains("not yet")
+
+    wait(20s)
+    expect screen_row(process, "ridge").contains("2027-03-01 09:00:")
+    expect screen_row(process, "gulch").contains("UNCOVERED OVERDUE")
+
+    borrow_north()
+    wait(2s)
+    expect screen_row(process, "north").contains("held by Ann")
+    expect screen_row(process, "ridge").contains("UNCOVERED")
+
+    process.type_bytes([3])
+    expect process.wait_for_exit(1s) == 0
   })
 }
