@@ -29,7 +29,7 @@ pub fn Custody.new(now: MonotonicTime) -> Custody {
 fn expiry(sent: MonotonicTime) -> MonotonicTime { sent + (move_lifetime + clock_margin) }
 
 // Fails if anyone else holds the camera.
-pub fn Custody.check_free_for(self, dispatcher: Str) {
+fn Custody.check_free_for(self, dispatcher: Str) {
   if @holder is some(holder) and holder != dispatcher { fail HeldByOther { holder } }
 }
 

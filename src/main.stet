@@ -41,7 +41,10 @@ type Command =
 
 type CellNames = List<Text> where it.size > 0
 
-data Dispatcher { name: Name }  // who is asking
+data Dispatcher {
+  name: Name,  // who is asking
+}
+
 Dispatcher is cli.Cli { name as "--by NAME" }
 
 Options is cli.Cli {

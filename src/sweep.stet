@@ -7,7 +7,7 @@ import ./sighting { Evidence, Flaw, Sighting, Status }
 import ./site { Tuning }
 import ./station { Fault }
 
-const max_attempts = 3
+const max_retries = 2
 const poll_interval = 500ms
 const idle_pause = 2s
 
@@ -37,26 +37,28 @@ fn Sweeper.stand_by(self) {
   _ = tasks.sleep(idle_pause)
 }
 
+// A recheck gets a single attempt, so that a bad view takes little of the camera's time.
 fn Sweeper.make_visit(self, visit: Visit) -> Outcome {
-  var attempts_left = if visit.is_recheck { 1 } else { max_attempts }
-  loop {
-    attempts_left -= 1
-    seen = @attempt(visit.preset) catch e {
-      match e {
-        Interrupted(_) => return :interrupted
-        Fault(fault) => if fault is :stuck and attempts_left > 0 {
-          continue
-        } else {
-          return :failed(fault)
-        }
-      }
-    }
+  retries = if visit.is_recheck { 0 } else { max_retries }
+  var outcome = @attempt(visit.preset)
+  for _ in 0..retries {
+    if outcome is not :failed(:stuck) { break }
+    outcome = @attempt(visit.preset)
+  }
 
-    return :seen(seen)
+  outcome
+}
+
+fn Sweeper.attempt(self, preset: Int) -> Outcome {
+  Outcome.seen(@photograph(preset)) catch e {
+    match e {
+      Interrupted(_) => :interrupted
+      Fault(fault) => :failed(fault)
+    }
   }
 }
 
-fn Sweeper.attempt(self, preset: Int) -> Sighting {
+fn Sweeper.photograph(self, preset: Int) -> Sighting {
   arrival = @turn_to(preset)
   pause(@tuning.settle + settle_margin)
   picture: sighting.Photo? = @api.photo() catch _ { none }
