@@ -96,6 +96,15 @@ test "old pictures don't count" {
   })
 }
 
+test "a camera that answers but sends no picture has failed" {
+  with_patrol(process => {
+    set_peer_behavior("north", Behavior { path: "/picture", response: each(:stall, :status(500)) })
+    wait(3m)
+    expect state_of(process, "north") == "failed: no readable picture"
+    expect state_of(process, "ridge") == "UNCOVERED OVERDUE" and state_of(process, "saddle") == "ok"
+  })
+}
+
 test "a picture doesn't count if the camera moved meanwhile" {
   Peers.north.is_bumped_by_pictures = true
   with_patrol(process => {

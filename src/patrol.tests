@@ -80,3 +80,10 @@ test "a picture that arrives late doesn't hide a newer one" {
   succeed(edit patrol, slow, now + 3s)
   expect patrol.last_seen.times[0] == now + 9s
 }
+
+test "saved danger is restored, apart from cells that have left the site" {
+  var patrol = patrol_of([:low, :low], [], Clock.monotonic())
+  patrol.restore(Orders { holds: Map(), danger: Map.of_pairs([("gone", :high), ("c1", :extreme)]) })
+  expect patrol.cells.map(cell => cell.danger) == [:low, :extreme]
+  expect patrol.orders().danger.keys() == ["c1"]
+}
