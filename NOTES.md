@@ -7,6 +7,8 @@
   threshold is a guess that needs tuning on the agency's own pictures.
 - **How often is often enough?** The default revisit time for each level of danger is a guess too.
 - **Who looks for the smoke?** SPEC.md asks only for the patrol, so pictures are judged and dropped.
+- **Should a hold halt a turn that has already started?** It doesn't. The camera finishes that turn
+  unless the dispatcher steers it elsewhere.
 
 ## Rules that must always hold
 1. A cell counts as seen only after a fresh, clear picture from a confirmed position.
@@ -15,3 +17,25 @@
 4. A cell that has waited longer than its fire danger allows is shown as overdue.
 5. Higher fire danger never makes a cell less urgent.
 6. A camera that fails, fogs over or is borrowed doesn't stop the others, which take over its cells.
+
+## Other rules
+- Cameras sweep without pause, even when nothing is due. Danger sets each cell's share of the visits.
+- A hold stops new moves at once, but `hold` may take 11 seconds to succeed: it waits out any move
+  that went unanswered, including one that may have been sent just before a restart.
+- A hold never expires. Anyone else's hold or release is refused, and names aren't verified.
+- Repeating a hold, or releasing a camera that nobody holds, succeeds.
+- An order that can't be saved still takes effect, but its command fails and says so.
+- The patrol won't start if its saved orders are damaged, or hold a camera that has left the site file.
+- A danger level that was set by a command overrides the site file's from then on.
+- The site file is read once, at the start. Two cameras can't share a URL.
+- Sightings aren't saved, so after a start every cell is overdue until it's seen.
+- A sighting is dated from just before the settling wait, so it's never newer than its picture.
+- A view is taken to work until a visit to it fails, and then not until a visit succeeds.
+- A stuck move is tried three times in all. So is a visit during which the camera was moved.
+- When two working views fail with no success in between, the whole camera counts as failed until
+  any view works. Darkness is treated as fog is.
+- A view that failed is rechecked with a single attempt. Rechecks that fail take at most about a
+  quarter of the time of a camera that still has working views.
+- A camera is lost when it gives no valid status, in at most two tries of 5 seconds. It's asked again
+  every 2 seconds. Each try at a picture has 30 seconds.
+- The patrol goes on while nobody reads its log, but stops if the log can't be written.
