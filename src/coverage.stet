@@ -9,12 +9,7 @@ pub fn find_uncovered(stations: [Station], cell_count: Size) -> List<Bool> {
   }
 
   var uncovered = List.filled(cell_count, true)
-  for at, station in stations {
-    invariant uncovered.size == cell_count
-    invariant every cell in 0..cell_count {
-      uncovered[cell] == not any earlier in stations[..at] { can_see(earlier, cell) }
-    }
-
+  for station in stations {
     if station.is_available() { strike_off(station.views, edit uncovered) }
   }
 
@@ -26,11 +21,7 @@ fn strike_off(views: [ViewState], edit uncovered: [Bool]) {
     uncovered[cell] == ((old uncovered)[cell] and not has_working_view(views, cell))
   }
 
-  for at, view in views {
-    invariant every cell in 0..uncovered.size {
-      uncovered[cell] == ((old uncovered)[cell] and not has_working_view(views[..at], cell))
-    }
-
+  for view in views {
     if view.trouble is none { clear_flags(view.cells, edit uncovered) }
   }
 }

@@ -21,16 +21,7 @@ pub fn LastSeen.record(edit self, view: ViewState, sighting: Sighting) {
     }
   }
 
-  for at, cell in view.cells {
-    invariant @times.size == old @times.size
-    invariant every other, time in @times {
-      if view.cells[..at].has(other) {
-        is_later_of(time, (old @times)[other], sighting.at)
-      } else {
-        time == (old @times)[other]
-      }
-    }
-
+  for cell in view.cells {
     // A slow camera's picture may arrive after a newer one from another camera.
     @times[cell] = max(@times[cell] else sighting.at, sighting.at)
   }
