@@ -16,6 +16,8 @@ pub data Intervals {
 } where low >= moderate >= high >= very_high >= extreme, "can't grow as the danger rises"
 
 pub fn Intervals.at(self, danger: Danger) -> Interval {
+  claim result == [@low, @moderate, @high, @very_high, @extreme][Int(danger)]
+
   match danger {
     :low => @low
     :moderate => @moderate
