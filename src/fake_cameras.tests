@@ -1,14 +1,15 @@
-// Two cameras for the scenario tests. Both can see the saddle, and neither can see the gulch.
+// Two cameras for the scenario tests.
 import json
 import server/scenarios { FakeResponse, PeerRequest, Peers, peer_address }
+import ./danger { Danger }
 import ./sample_pictures
 import ./sighting { Rest, Status }
 
-const turn_ms = 2000
 const settle_ms = 2000
 const ridge_picture = sample_pictures.ridge()
 const fog_picture = sample_pictures.fog()
 
+// Both cameras can see the saddle, and neither can see the gulch.
 pub fn site_file() -> Text {
   """
     \{
@@ -26,6 +27,20 @@ pub fn site_file() -> Text {
     """
 }
 
+// North's presets 1, 2 and so on cover c1, c2 and so on. South is left out unless it's given cells.
+pub fn numbered_site_file(dangers: [Danger], south_cells: [Int] = []) -> Text {
+  numbers = List.filled_by(dangers.size, at => at + 1)
+  cells = numbers.map(number => "\"c{number}\": \"{dangers[number - 1].name}\"")
+  var cameras: List<Text> = [camera_entry("north", numbers)]
+  if not south_cells.is_empty() { cameras.push(camera_entry("south", south_cells)) }
+  "\{\"cells\": \{{cells.join(", ")}}, \"cameras\": \{{cameras.join(", ")}}}"
+}
+
+fn camera_entry(name: Str, cells: [Int]) -> Text {
+  views = List.filled_by(cells.size, at => "\{\"preset\": {at + 1}, \"cells\": [\"c{cells[at]}\"]}")
+  "\"{name}\": \{\"url\": \"{peer_address(name)}\", \"views\": [{views.join(", ")}]}"
+}
+
 pub data FakeCamera {
   is_foggy: Bool = false,
   is_borrowed: Bool = false,  // a dispatcher has been told that it's theirs
@@ -33,6 +48,9 @@ pub data FakeCamera {
   is_bumped_by_pictures: Bool = false,  // it turns away and back as each picture is taken
   picture_lag_ms: Int = 0,
   moves_to_ignore: Int = 0,
+  bad_presets: List<Int> = [],  // it ignores every move to these
+  jams_at: Int? = none,         // once it's at this preset, it ignores every move
+  turn_ms: Int = 2000,
   preset: Int = 0,
   arrives_ms: Int = 0,
   shaky_photos: Int = 0,
@@ -76,9 +94,9 @@ fn FakeCamera.move(edit self, preset: Int, clock_ms: Int) -> FakeResponse {
   @moves.push(preset)
   if @moves_to_ignore > 0 {
     @moves_to_ignore -= 1
-  } else {
+  } else if @jams_at != @preset and not @bad_presets.has(preset) {
     @preset = preset
-    @arrives_ms = clock_ms + turn_ms
+    @arrives_ms = clock_ms + @turn_ms
   }
 
   FakeResponse {}

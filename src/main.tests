@@ -5,14 +5,16 @@ import server/scenarios {
   Behavior, set_peer_behavior, CommandResult, power_loss, read_file, set_disk_fault, HostProcess,
   Peers, run_command, set_peer, start_command, wait, write_file,
 }
-import ./fake_cameras { FakeCameras }
+import ./fake_cameras { FakeCameras, numbered_site_file }
 
 with scenarios
 with Peers = FakeCameras {}
 
-fn with_patrol(story: fn(HostProcess)) {
+fn with_patrol(story: fn(HostProcess)) { with_site(fake_cameras.site_file(), story) }
+
+fn with_site(site_file: Str, story: fn(HostProcess)) {
   scenarios.run(main, autostart: false, () => {
-    write_file("site.json", fake_cameras.site_file())
+    write_file("site.json", site_file)
     process = start_command("run site.json")
     story(process)
     process.signal(:kill)
@@ -84,6 +86,96 @@ test "a jammed camera's cells are uncovered until it turns again" {
     Peers.north.moves_to_ignore = 0
     wait(1m)
     expect state_of(process, "ridge") == "ok"
+  })
+}
+
+fn summary() -> Text { run_command("status").stdout.cut('\n').0 }
+
+fn wait_until(limit: Duration, condition: fn() -> Bool) {
+  deadline = Clock.monotonic() + limit
+  while not condition() {
+    wait(1s)
+    expect Clock.monotonic() <= deadline
+  }
+}
+
+// Waits, and returns what the log said meanwhile.
+fn log_during(process: HostProcess, duration: Duration) -> Text {
+  start = process.stdout().size
+  wait(duration)
+  process.stdout()[start..]
+}
+
+// Lets north see every cell, and returns as it reaches the preset where it jams.
+fn jam_north(process: HostProcess, preset: Int) {
+  Peers.north.turn_ms = 1000
+  Peers.south.turn_ms = 1000
+  wait(1m)
+  expect summary().contains("overdue: 0, uncovered: 0.")
+  expect state_of(process, "north") == "patrolling"
+  Peers.north.jams_at = preset
+  wait_until(10m, () => Peers.north.preset == preset)
+}
+
+const one_extreme_of_twelve =
+  List.filled_by(12, at => if at == 0 { Danger.extreme } else { Danger.moderate })
+
+test "a camera that jams at its most urgent cell covers nothing until it turns again" {
+  with_site(numbered_site_file(one_extreme_of_twelve), process => {
+    jam_north(process, 1)
+    wait_until(3m, () => state_of(process, "north") == "failed: stuck")
+    for _ in 0..30 {
+      expect summary().ends_with("uncovered: 12. Cameras available: 0 of 1.")
+      log = log_during(process, 1m)
+      expect log.lines().all(line => line.contains("UNCOVERED"))
+    }
+
+    Peers.north.jams_at = none
+    wait(4m)
+    expect state_of(process, "north") == "patrolling"
+    for cell in 1..=12 { expect state_of(process, "c{cell}") == "ok" }
+  })
+}
+
+test "a camera that jams among equal cells stays failed, and can still be held" {
+  with_site(numbered_site_file(List.filled(12, Danger.high)), process => {
+    jam_north(process, 1)
+    wait_until(3m, () => state_of(process, "north") == "failed: stuck")
+    expect not log_during(process, 30m).contains("camera north")
+
+    borrow_north()
+    moves = Peers.north.moves.size
+    wait(3m)
+    expect Peers.north.moves.size == moves
+
+    return_north()
+    wait(2m)
+    expect Peers.north.moves.size > moves and state_of(process, "north") == "failed: stuck"
+  })
+}
+
+test "another camera keeps covering the cells that it shares with a jammed one" {
+  with_site(numbered_site_file(one_extreme_of_twelve, south_cells: [5, 6]), process => {
+    jam_north(process, 1)
+    wait(3m)
+    expect summary().ends_with("uncovered: 10. Cameras available: 1 of 2.")
+    for cell in ["c5", "c6"] {
+      expect state_of(process, cell) == "ok" and process.stdout().count("{cell}: ok") == 1
+    }
+  })
+}
+
+test "two bad presets don't condemn a camera that makes every other turn" {
+  Peers.north.turn_ms = 1000
+  Peers.north.bad_presets = [2, 3]
+  with_site(numbered_site_file(List.filled(6, Danger.high)), process => {
+    wait(10m)
+    expect state_of(process, "north") == "patrolling; stuck at preset 2, 3"
+    for cell in 1..=6 {
+      expect state_of(process, "c{cell}") == if cell is 2 | 3 { "UNCOVERED OVERDUE" } else { "ok" }
+    }
+
+    expect log_during(process, 30m) == ""
   })
 }
 
