@@ -48,8 +48,9 @@ pub data FakeCamera {
   is_bumped_by_pictures: Bool = false,  // it turns away and back as each picture is taken
   picture_lag_ms: Int = 0,
   moves_to_ignore: Int = 0,
-  bad_presets: List<Int> = [],  // it ignores every move to these
-  jams_at: Int? = none,         // once it's at this preset, it ignores every move
+  bad_presets: List<Int> = [],         // it ignores every move to these
+  jams_at: Int? = none,                // once it's at this preset, it ignores every move
+  jams_between_presets: Bool = false,  // it starts a turn and never arrives
   turn_ms: Int = 2000,
   preset: Int = 0,
   arrives_ms: Int = 0,
@@ -81,10 +82,13 @@ fn FakeCamera.respond(edit self, request: PeerRequest) -> FakeResponse {
 }
 
 fn FakeCamera.status(self, clock_ms: Int) -> Status {
-  rest = Rest { preset: @preset, since_ms: @arrives_ms }
   Status {
     clock_ms,
-    resting: if clock_ms >= @arrives_ms { rest } else { none },
+    resting: if clock_ms >= @arrives_ms {
+      Rest { preset: @preset, since_ms: @arrives_ms }
+    } else {
+      none
+    },
     held: @is_held_at_controls,
   }
 }
@@ -94,6 +98,8 @@ fn FakeCamera.move(edit self, preset: Int, clock_ms: Int) -> FakeResponse {
   @moves.push(preset)
   if @moves_to_ignore > 0 {
     @moves_to_ignore -= 1
+  } else if @jams_between_presets {
+    @arrives_ms = Int.max_value()
   } else if @jams_at != @preset and not @bad_presets.has(preset) {
     @preset = preset
     @arrives_ms = clock_ms + @turn_ms

@@ -179,6 +179,75 @@ test "two bad presets don't condemn a camera that makes every other turn" {
   })
 }
 
+// With only two presets, a jam at one of them looks like a single bad preset.
+type SiteDangers = List<Danger> where 3 <= it.size <= 6
+type Disturbance = quiet | fog | outage | hold | hold_at_controls | new_danger(cell: u8, Danger)
+type Disturbances = List<Disturbance> where it.size <= 4
+
+fn disturb_north(disturbance: Disturbance, cell_count: Int) {
+  match disturbance {
+    :quiet => wait(2m)
+    :fog => {
+      Peers.north.is_foggy = true
+      wait(2m)
+      Peers.north.is_foggy = false
+    }
+    :outage => {
+      set_peer("north", :down)
+      wait(30s)
+      set_peer("north", :ok)
+    }
+    :hold => {
+      borrow_north()
+      wait(90s)
+      return_north()
+    }
+    :hold_at_controls => {
+      Peers.north.is_held_at_controls = true
+      wait(30s)
+      Peers.north.is_held_at_controls = false
+    }
+    :new_danger(cell, level) =>
+      expect run_command("danger {level.name} c{cell % cell_count + 1}").exit_code == 0
+  }
+
+  wait(1m)
+}
+
+test "a camera that can't turn covers nothing, wherever it stopped and whatever happens next" (
+  dangers: SiteDangers,
+  place: u8?,
+  disturbances: Disturbances,
+) {
+  with_site(numbered_site_file(dangers), process => {
+    if place is some(number) {
+      jam_north(process, number % dangers.size + 1)
+    } else {
+      wait(1m)
+      Peers.north.jams_between_presets = true
+    }
+
+    wait(4m)
+    for disturbance in disturbances + [Disturbance.quiet] {
+      expect state_of(process, "north") == "failed: stuck"
+      expect summary().ends_with("uncovered: {dangers.size}. Cameras available: 0 of 1.")
+
+      start = process.stdout().size
+      disturb_north(disturbance, dangers.size)
+      for line in process.stdout()[start..].lines() {
+        expect not line.contains("patrolling")
+        expect line.contains("camera north") or line.contains("UNCOVERED")
+      }
+    }
+
+    Peers.north.jams_at = none
+    Peers.north.jams_between_presets = false
+    wait(4m)
+    expect state_of(process, "north") == "patrolling"
+    expect summary().ends_with("overdue: 0, uncovered: 0. Cameras available: 1 of 1.")
+  })
+}
+
 test "old pictures don't count" {
   Peers.north.picture_lag_ms = 3000
   with_patrol(process => {
