@@ -9,14 +9,19 @@
 - **Who looks for the smoke?** SPEC.md asks only for the patrol, so pictures are judged and dropped.
 - **Should a hold halt a turn that has already started?** It doesn't. The camera finishes that turn
   unless the dispatcher steers it elsewhere.
+- **Should a jam be inferred from views that had already failed?** It isn't, since the rule asks for
+  two that were working. So a camera with two presets, or one that jams while fog has failed all its
+  views, can read "patrolling; stuck at preset …". The cells of those presets are still uncovered.
 
 ## Rules that must always hold
 1. A cell counts as seen only after a fresh, clear picture from a confirmed position.
-2. The patrol never moves a camera that a dispatcher holds, even after a restart.
+2. The patrol never moves a camera that a dispatcher holds, jammed or not, even after a restart.
 3. Every cell that no available camera can see is listed as uncovered, and no other cell is.
 4. A cell that has waited longer than its fire danger allows is shown as overdue.
 5. Higher fire danger never makes a cell less urgent.
 6. A camera that fails, fogs over or is borrowed doesn't stop the others, which take over its cells.
+7. A camera that's known to be jammed covers no cell until it has turned again, wherever it stopped
+   and whatever the dangers are.
 
 ## Other rules
 - Cameras sweep without pause, even when nothing is due. Danger sets each cell's share of the visits.
@@ -34,6 +39,11 @@
 - A stuck move is tried three times in all. So is a visit during which the camera was moved.
 - When two working views fail with no success in between, the whole camera counts as failed until
   any view works. Darkness is treated as fog is.
+- A camera is jammed once visits to two views that were working have ended stuck, with no completed
+  turn in between. It then reads "failed: stuck", even in fog, until it completes a turn.
+- A turn is completed when a camera reports resting at the preset that the patrol last sent it to,
+  however late. A picture isn't a turn, and nor is being steered elsewhere by a dispatcher.
+- Jams aren't saved, so after a restart a jam has to be found again.
 - A view that failed is rechecked with a single attempt. Rechecks that fail take at most about a
   quarter of the time of a camera that still has working views.
 - A camera is lost when it gives no valid status, in at most two tries of 5 seconds. It's asked again

@@ -36,6 +36,7 @@ pub spec fn can_see(station: Station, cell: Int) -> Bool {
   station.link is :online
     and station.custody.holder is none
     and station.breakdown is none
+    and not station.mobility.is_jammed
     and has_working_view(station.views, cell)
 }
 

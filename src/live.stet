@@ -3,6 +3,7 @@ import ./patrol { Patrol }
 
 pub shared port Live = Patrol {
   set_link,
+  note_position,
   is_free,
   custody_of,
   hold,
@@ -10,6 +11,7 @@ pub shared port Live = Patrol {
   set_danger,
   orders,
   permit_move,
+  note_move,
   note_move_answered,
   begin_visit,
   end_visit,

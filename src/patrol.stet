@@ -22,11 +22,17 @@ pub type Patrol {
 }
   // Nothing but a release ends a hold.
   claim every method except [release] { keeps_holds(old @stations, @stations) }
+  // Nothing but a camera's position ends its jam.
+  claim every method except [note_position] { keeps_jams(old @stations, @stations) }
 
 spec fn keeps_holds(before: [Station], after: [Station]) -> Bool {
   after.size == before.size and every at, was in before {
     was.custody.holder is none or after[at].custody.holder == was.custody.holder
   }
+}
+
+spec fn keeps_jams(before: [Station], after: [Station]) -> Bool {
+  every at, was in before { after[at].mobility.is_jammed or not was.mobility.is_jammed }
 }
 
 // One camera's trip to one view.
@@ -53,6 +59,17 @@ pub fn Patrol.new(site: Site, now: MonotonicTime) -> Patrol {
 }
 
 pub fn Patrol.set_link(edit self, camera: Size, link: Link) { @stations[camera].link = link }
+
+pub fn Patrol.note_position(edit self, camera: Size, preset: Int?) {
+  // A jam ends only when that camera has reached the preset that it was sent to.
+  claim every at, was in old @stations {
+    if was.mobility.is_jammed and not @stations[at].mobility.is_jammed {
+      at == camera and preset is not none and preset == was.mobility.turning_to
+    }
+  }
+
+  @stations[camera].mobility.note_position(preset)
+}
 
 pub fn Patrol.is_free(self, camera: Size) -> Bool { @stations[camera].is_free() }
 
@@ -116,6 +133,10 @@ pub fn Patrol.permit_move(edit self, camera: Size, now: MonotonicTime) -> Bool {
 
   edit station = @stations[camera]
   station.link is :online and station.custody.permit_move(now)
+}
+
+pub fn Patrol.note_move(edit self, camera: Size, preset: Int) {
+  @stations[camera].mobility.note_move(preset)
 }
 
 pub fn Patrol.note_move_answered(edit self, camera: Size) {

@@ -69,7 +69,8 @@ fn condition(station: Station) -> Text {
     :online => {}
   }
 
-  if station.breakdown is some(fault) { return "failed: {fault.description}" }
+  failure: Fault? = if station.mobility.is_jammed { :stuck } else { station.breakdown }
+  if failure is some(fault) { return "failed: {fault.description}" }
 
   var text = "patrolling"
   for fault in Fault.all {

@@ -1,5 +1,7 @@
-// What the patrol knows about one camera: who has it, whether it answers, and which views work.
+// What the patrol knows about one camera: who has it, whether it answers and turns, and which views
+// work.
 import ./custody { Custody }
+import ./mobility { Mobility }
 import ./site { Camera }
 
 // Once this many views that were working have failed in a row, the whole camera is taken to have
@@ -28,6 +30,7 @@ pub type Station {
   pub readonly views: List<ViewState>,
   pub custody: Custody,
   pub link: Link = :unknown,
+  pub mobility: Mobility = Mobility(),
   pub readonly breakdown: Fault? = none,
   pub readonly rechecks_resume: MonotonicTime,
   failures_in_a_row: Int = 0,
@@ -42,17 +45,32 @@ pub fn Station.new(camera: Camera, now: MonotonicTime) -> Station {
 pub fn Station.is_free(self) -> Bool { @link is :online and @custody.holder is none }
 
 // Whether it counts as covering the cells of its working views.
-pub fn Station.is_available(self) -> Bool { @is_free() and @breakdown is none }
+pub fn Station.is_available(self) -> Bool {
+  @is_free() and @breakdown is none and not @mobility.is_jammed
+}
 
 pub fn Station.note_success(edit self, view: Size) {
+  // A picture doesn't show that the camera can turn.
+  claim @mobility == old @mobility
+
   @views[view].trouble = none
   @breakdown = none
   @failures_in_a_row = 0
 }
 
 pub fn Station.note_failure(edit self, view: Size, trouble: Trouble, time_taken: Duration) {
+  // The second working view to end stuck since the camera last turned makes it jammed.
+  claim if trouble.fault is :stuck and (old @views)[view].trouble is none {
+    @mobility.first_stuck == (old @mobility.first_stuck else @views[view].preset)
+      and @mobility.is_jammed
+        == (old @mobility.is_jammed or @mobility.first_stuck != @views[view].preset)
+  } else {
+    @mobility == old @mobility
+  }
+
   if @views[view].trouble is none {
     @failures_in_a_row += 1
+    if trouble.fault is :stuck { @mobility.note_stuck(@views[view].preset) }
   } else {
     @rechecks_resume = trouble.at + time_taken * recheck_pause_factor
   }

@@ -37,3 +37,46 @@ test "two views that fail in a row do, until any view works" {
   expect station.is_available()
   expect station.views.map(view => view.trouble is none) == [false, true, true]
 }
+
+fn Station.stick(edit self, view: Size) {
+  @mobility.note_move(@views[view].preset)
+  @note_failure(view, Trouble { fault: :stuck, at: Clock.monotonic() }, 1m)
+}
+
+test "two stuck views jam a camera, whatever pictures it sends, until it completes a turn" {
+  var station = online_station()
+  station.mobility.note_position(1)
+  for view in [1, 2] {
+    expect station.is_available()
+    station.stick(view)
+    station.note_success(0)
+  }
+
+  // It strains and falls back to where it was.
+  station.mobility.note_position(none)
+  station.mobility.note_position(1)
+  expect not station.is_available()
+
+  station.mobility.note_position(3)
+  expect station.is_available()
+}
+
+test "a turn between two stuck views shows that the camera isn't jammed" {
+  var station = online_station()
+  station.stick(1)
+  station.mobility.note_move(1)
+  station.mobility.note_position(1)
+  station.stick(2)
+  expect not station.mobility.is_jammed
+}
+
+test "one view can't jam a camera, even if it works in between" {
+  var station = online_station()
+  station.mobility.note_position(1)
+  for _ in 0..3 {
+    station.stick(0)
+    station.note_success(0)
+  }
+
+  expect station.is_available()
+}

@@ -99,6 +99,7 @@ fn Sweeper.send_move(self, preset: Int, latest: Status) {
   claim before Live.note_move_answered(_) { CameraApi.move returned true }
 
   if not Live.permit_move(@camera, Clock.monotonic()) { fail Interrupted {} }
+  Live.note_move(@camera, preset)
   if @api.move(preset, latest) { Live.note_move_answered(@camera) }
 }
 
@@ -112,6 +113,7 @@ fn Sweeper.read_status(self) -> Reading {
   }
 
   Live.set_link(@camera, if status.held { :held_at_controls } else { :online })
+  Live.note_position(@camera, status.resting?.preset)
   if not Live.is_free(@camera) { fail Interrupted {} }
   Reading { status, asked_at }
 }

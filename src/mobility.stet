@@ -1,0 +1,42 @@
+// Whether a camera can turn. Only its position shows that: a jammed camera may still answer, accept
+// moves and send clear pictures of whatever it faces.
+
+pub type Mobility {
+  pub readonly resting_at: Int? = none,   // the preset where its latest status had it
+  pub readonly turning_to: Int? = none,   // the preset of its latest move, until it gets there
+  pub readonly first_stuck: Int? = none,  // the first working view to end stuck since it turned
+  pub readonly is_jammed: Bool = false,
+}
+  // Staying where it is never counts as a turn.
+  claim @turning_to is none or @turning_to != @resting_at
+  // Nothing but a new position ends a jam.
+  claim every method except [note_position] { @is_jammed or not old @is_jammed }
+
+pub fn Mobility.new() -> Mobility { Mobility {} }
+
+pub fn Mobility.note_move(edit self, preset: Int) {
+  @turning_to = if preset == @resting_at { none } else { preset }
+}
+
+// Takes the preset from a status, or none if the camera isn't resting at one.
+pub fn Mobility.note_position(edit self, preset: Int?) {
+  claim if preset is not none and preset == old @turning_to {
+    not @is_jammed and @first_stuck is none
+  } else {
+    @is_jammed == old @is_jammed and @first_stuck == old @first_stuck
+  }
+
+  claim if old @is_jammed and not @is_jammed { preset is not none and preset != old @resting_at }
+
+  if preset is not none and preset == @turning_to { self = Mobility {} }
+  @resting_at = preset
+}
+
+// Records that a visit to a view that was working has ended stuck.
+pub fn Mobility.note_stuck(edit self, preset: Int) {
+  if @first_stuck is none {
+    @first_stuck = preset
+  } else if @first_stuck != preset {
+    @is_jammed = true
+  }
+}
