@@ -137,11 +137,22 @@ test "a camera that jams at its most urgent cell covers nothing until it turns a
   })
 }
 
+test "a jammed camera keeps the extreme cell in front of it from falling overdue" {
+  with_site(numbered_site_file(one_extreme_of_twelve), process => {
+    jam_north(process, 1)
+    wait_until(3m, () => state_of(process, "north") == "failed: stuck")
+    wait(1m)
+    expect state_of(process, "c1") == "UNCOVERED"
+    expect not log_during(process, 30m).contains("c1:")
+  })
+}
+
 test "a camera that jams among equal cells stays failed, and can still be held" {
   with_site(numbered_site_file(List.filled(12, Danger.high)), process => {
     jam_north(process, 1)
     wait_until(3m, () => state_of(process, "north") == "failed: stuck")
     expect not log_during(process, 30m).contains("camera north")
+    expect process.stdout().count("c1: UNCOVERED OVERDUE") == 0
 
     borrow_north()
     moves = Peers.north.moves.size
