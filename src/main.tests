@@ -259,6 +259,39 @@ test "a camera that can't turn covers nothing, wherever it stopped and whatever 
   })
 }
 
+type Places = List<u8> where 1 <= it.size <= 3
+
+test "a jammed camera keeps up with the cell that it faces, and keeps trying every other preset" (
+  dangers: SiteDangers,
+  places: Places,
+) {
+  presets = places.map(number => number % dangers.size + 1)
+  with_site(numbered_site_file(dangers), process => {
+    jam_north(process, presets[0])
+    wait_until(4m, () => state_of(process, "north") == "failed: stuck")
+    for preset in presets {
+      if preset != Peers.north.preset {
+        // Ann cranks it round by hand, which doesn't mend it.
+        borrow_north()
+        Peers.north.preset = preset
+        Peers.north.jams_at = preset
+        wait(30s)
+        return_north()
+      }
+
+      expect run_command("danger extreme c{preset}").exit_code == 0
+      wait(10s)  // This is time for one picture, and not for a stuck move.
+      expect not state_of(process, "c{preset}").contains("OVERDUE")
+
+      moves = Peers.north.moves.size
+      expect not log_during(process, 8m).contains("c{preset}: UNCOVERED OVERDUE")
+      for other in 1..=dangers.size {
+        expect other == preset or Peers.north.moves[moves..].has(other)
+      }
+    }
+  })
+}
+
 test "old pictures don't count" {
   Peers.north.picture_lag_ms = 3000
   with_patrol(process => {
