@@ -42,7 +42,7 @@
 - A camera is jammed once visits to two views that were working have ended stuck, with no completed
   turn in between. It then reads "failed: stuck", even in fog, until it completes a turn.
 - A turn is completed when a camera reports resting at the preset that the patrol last sent it to,
-  however late. A picture isn't a turn, and nor is being steered elsewhere by a dispatcher.
+  however late. A picture isn't a turn, and nor is any movement that ends while the camera is held.
 - Jams aren't saved, so after a restart a jam has to be found again.
 - A view that failed is rechecked with a single attempt. Rechecks that fail take at most about a
   quarter of the time of a camera that still has working views.

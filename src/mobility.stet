@@ -18,6 +18,8 @@ pub fn Mobility.note_move(edit self, preset: Int) {
   @turning_to = if preset == @resting_at { none } else { preset }
 }
 
+pub fn Mobility.forget_move(edit self) { @turning_to = none }
+
 // Takes the preset from a status, or none if the camera isn't resting at one.
 pub fn Mobility.note_position(edit self, preset: Int?) {
   claim if preset is not none and preset == old @turning_to {

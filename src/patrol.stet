@@ -61,14 +61,17 @@ pub fn Patrol.new(site: Site, now: MonotonicTime) -> Patrol {
 pub fn Patrol.set_link(edit self, camera: Size, link: Link) { @stations[camera].link = link }
 
 pub fn Patrol.note_position(edit self, camera: Size, preset: Int?) {
-  // A jam ends only when that camera has reached the preset that it was sent to.
+  // A jam ends only when that camera has reached the preset that it was sent to, and isn't held.
   claim every at, was in old @stations {
     if was.mobility.is_jammed and not @stations[at].mobility.is_jammed {
-      at == camera and preset is not none and preset == was.mobility.turning_to
+      at == camera and was.is_free() and preset is not none and preset == was.mobility.turning_to
     }
   }
 
-  @stations[camera].mobility.note_position(preset)
+  // Wherever a held camera ends up may be the dispatcher's doing.
+  edit station = @stations[camera]
+  if not station.is_free() { station.mobility.forget_move() }
+  station.mobility.note_position(preset)
 }
 
 pub fn Patrol.is_free(self, camera: Size) -> Bool { @stations[camera].is_free() }

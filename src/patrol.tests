@@ -81,6 +81,29 @@ test "a picture that arrives late doesn't hide a newer one" {
   expect patrol.last_seen.times[0] == now + 9s
 }
 
+test "a jam doesn't end because a dispatcher steers the camera to where it was last sent" {
+  now = Clock.monotonic()
+  var patrol = patrol_of([:low, :low], [camera_with("north", [[0], [1]])], now)
+  for _ in 0..2 {
+    visit = patrol.begin_visit(0, now) else panic("the camera is free")
+    patrol.end_visit(visit, :failed(:stuck), now)
+  }
+
+  patrol.note_move(0, 1)
+  if each(true, false) {
+    patrol.hold("north", "Ann")
+  } else {
+    patrol.set_link(0, :held_at_controls)
+  }
+
+  patrol.note_position(0, 1)
+
+  patrol.release("north", "Ann")
+  patrol.set_link(0, :online)
+  patrol.note_position(0, 1)
+  expect patrol.stations[0].mobility.is_jammed
+}
+
 test "saved danger is restored, apart from cells that have left the site" {
   var patrol = patrol_of([:low, :low], [], Clock.monotonic())
   patrol.restore(Orders { holds: Map(), danger: Map.of_pairs([("gone", :high), ("c1", :extreme)]) })
