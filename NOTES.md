@@ -43,6 +43,11 @@
   turn in between. It then reads "failed: stuck", even in fog, until it completes a turn.
 - A turn is completed when a camera reports resting at the preset that the patrol last sent it to,
   however late. A picture isn't a turn, and nor is any movement that ends while the camera is held.
+- A jammed camera that rests at one of its presets goes on taking pictures there. They count as seen,
+  though the cells stay uncovered. With the default settings, an extreme cell there isn't left to fall
+  overdue while its pictures are good.
+- A jammed camera tries its other presets in rotation, starting with those that haven't failed. Each
+  try is a single attempt, and follows a picture of the view that it faces, if that view works.
 - Jams aren't saved, so after a restart a jam has to be found again.
 - A view that failed is rechecked with a single attempt. Rechecks that fail take at most about a
   quarter of the time of a camera that still has working views.

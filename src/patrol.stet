@@ -35,7 +35,7 @@ spec fn keeps_jams(before: [Station], after: [Station]) -> Bool {
   every at, was in before { after[at].mobility.is_jammed or not was.mobility.is_jammed }
 }
 
-// One camera's trip to one view.
+// One camera's trip to one view. It's a recheck if the view has failed or the camera is jammed.
 pub data Visit { camera: Size, view: Size, preset: Int, is_recheck: Bool, began: MonotonicTime }
 
 // A visit is interrupted when a dispatcher takes the camera, or the program stops.
@@ -148,14 +148,16 @@ pub fn Patrol.note_move_answered(edit self, camera: Size) {
 
 // Chooses a camera's next visit, which has to be passed to `end_visit` when it's over.
 pub fn Patrol.begin_visit(edit self, camera: Size, now: MonotonicTime) -> Visit? {
+  choice = planner.choose_view(@stations[camera], now, @tuning.recheck, cell => @urgency(cell, now))
+  @stations[camera].last_choice = choice
+  view = try choice
   station = @stations[camera]
-  view = try planner.choose_view(station, now, @tuning.recheck, cell => @urgency(cell, now))
   chosen = station.views[view]
   visit = Visit {
     camera,
     view,
     preset: chosen.preset,
-    is_recheck: chosen.trouble is not none,
+    is_recheck: chosen.trouble is not none or station.mobility.is_jammed,
     began: now,
   }
 

@@ -3,7 +3,7 @@
 // Cells aren't assigned to cameras. Each camera turns to the most urgent cell that it can see, so
 // when one drops out, its cells grow urgent and draw the others.
 import ./danger { Danger, Interval, Intervals }
-import ./station { Station }
+import ./station { Station, ViewState }
 
 // The urgency of a cell that has just fallen due.
 pub const due: i128 = 1_000_000
@@ -31,9 +31,28 @@ pub fn choose_view(
   urgency_of: fn(Size) -> i128,
 ) -> Size? {
   if not station.is_free() { return none }
+  if station.mobility.is_jammed { return view_while_jammed(station, now, recheck) }
   working = most_urgent_view(station, urgency_of)
   if working is not none and now < station.rechecks_resume { return working }
   view_to_recheck(station, now - recheck) else working
+}
+
+// A jammed camera photographs the view that it faces before each try at another, so that view waits
+// for one stuck move at most. The others take turns, since any of them can end the jam.
+fn view_while_jammed(station: Station, now: MonotonicTime, recheck: Duration) -> Size? {
+  var faced: Size? = none, others = List<Size>()
+  for at, view in station.views {
+    if last_failure(view) > now - recheck { continue }
+    if view.preset == station.mobility.resting_at { faced = at } else { others.push(at) }
+  }
+
+  may_try_another = station.last_choice == faced and now >= station.rechecks_resume
+  if faced is not none and not may_try_another { return faced }
+  others.min_by(at => last_failure(station.views[at])) else faced
+}
+
+fn last_failure(view: ViewState) -> MonotonicTime {
+  view.trouble?.at else MonotonicTime.distant_past()
 }
 
 // A view is ranked by its most urgent cell, so a wide view can't keep a narrow one waiting. The

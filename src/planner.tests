@@ -45,3 +45,49 @@ test "slow rechecks give way to working views, if there are any" {
   expect choose(station, now + 29s, [1, 9]) is none
   expect choose(station, now + 31s, [1, 9]) == 0
 }
+
+// A camera with four views that has jammed on its way to the second and the third.
+fn jammed_station(resting_at: Int?, now: MonotonicTime) -> Station {
+  var station = online_station([[0], [1], [2], [3]])
+  station.mobility.note_position(resting_at)
+  for view in [1, 2] {
+    station.note_failure(view, Trouble { fault: :stuck, at: now }, 1m)
+  }
+
+  station
+}
+
+test "a jammed camera photographs the view that it faces before each try at another" {
+  now = Clock.monotonic()
+  var station = jammed_station(1, now)
+  station.last_choice = each(none, 2)
+  expect choose(station, now + 1m, [1, 9, 9, 9]) == 0
+
+  station.last_choice = 0
+  expect choose(station, now + 1m, [9, 1, 1, 1]) == 3
+
+  station.note_failure(3, Trouble { fault: :stuck, at: now + 1s }, 20s)
+  expect choose(station, now + 29s, [9, 1, 1, 1]) == 0
+  expect choose(station, now + 30s, [9, 1, 1, 1]) == 1
+}
+
+test "a jammed camera's rechecks give way to the view that it faces, if it faces one" {
+  now = Clock.monotonic()
+  for (resting_at, expected) in [(some(1), 0), (none, 3)] {
+    var station = jammed_station(resting_at, now)
+    station.note_failure(0, Trouble { fault: :unclear, at: now - 1m }, 5s)
+    station.note_failure(3, Trouble { fault: :stuck, at: now - 2m }, 20s)
+    station.note_failure(1, Trouble { fault: :stuck, at: now }, 20s)
+    station.last_choice = 0
+    expect choose(station, now + 59s, [1, 1, 1, 1]) == expected
+    expect choose(station, now + 60s, [1, 1, 1, 1]) == 3
+  }
+}
+
+test "fog at the view that a jammed camera faces is rechecked as usual, ahead of the others" {
+  now = Clock.monotonic()
+  var station = jammed_station(1, now)
+  station.note_failure(0, Trouble { fault: :unclear, at: now + 1s }, 5s)
+  expect choose(station, now + 30s, [9, 1, 1, 1]) == 3
+  expect choose(station, now + 31s, [1, 9, 9, 9]) == 0
+}

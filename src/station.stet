@@ -31,6 +31,7 @@ pub type Station {
   pub custody: Custody,
   pub link: Link = :unknown,
   pub mobility: Mobility = Mobility(),
+  pub last_choice: Size? = none,  // the view of its latest visit, or none if it has stood by since
   pub readonly breakdown: Fault? = none,
   pub readonly rechecks_resume: MonotonicTime,
   failures_in_a_row: Int = 0,
