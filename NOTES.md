@@ -10,8 +10,9 @@
 - **Should a hold halt a turn that has already started?** It doesn't. The camera finishes that turn
   unless the dispatcher steers it elsewhere.
 - **Should a jam be inferred from views that had already failed?** It isn't, since the rule asks for
-  two that were working. So a camera with two presets, or one that jams while fog has failed all its
-  views, can read "patrolling; stuck at preset …". The cells of those presets are still uncovered.
+  two that were working. So a camera with two presets, or one that jams before its views have
+  recovered from fog or an earlier jam, can read "patrolling; stuck at preset …" and count as
+  available. The cells of those presets are still uncovered.
 
 ## Rules that must always hold
 1. A cell counts as seen only after a fresh, clear picture from a confirmed position.

@@ -120,6 +120,19 @@ fn jam_north(process: HostProcess, preset: Int) {
 const one_extreme_of_twelve =
   List.filled_by(12, at => if at == 0 { Danger.extreme } else { Danger.moderate })
 
+test "check accepts the sites where cameras jam" {
+  (site_file, stdout) = each(
+    (numbered_site_file(one_extreme_of_twelve), "cameras: 1, views: 12, cells: 12\n"),
+    (numbered_site_file(List.filled(12, Danger.high)), "cameras: 1, views: 12, cells: 12\n"),
+    (numbered_site_file(one_extreme_of_twelve, [5, 6]), "cameras: 2, views: 14, cells: 12\n"),
+    (numbered_site_file(List.filled(6, Danger.high)), "cameras: 1, views: 6, cells: 6\n"),
+  )
+  scenarios.run(main, autostart: false, () => {
+    write_file("site.json", site_file)
+    expect run_command("check site.json") == CommandResult { stdout }
+  })
+}
+
 test "a camera that jams at its most urgent cell covers nothing until it turns again" {
   with_site(numbered_site_file(one_extreme_of_twelve), process => {
     jam_north(process, 1)
