@@ -5,7 +5,7 @@ import ./station { ViewState }
 pub type LastSeen { pub readonly times: List<MonotonicTime?> }
 
 pub fn LastSeen.new(cell_count: Size) -> LastSeen {
-  claim every time in result.times { time is none }
+  claim result.times.size == cell_count and every time in result.times { time is none }
 
   LastSeen { times: List.filled(cell_count, none) }
 }

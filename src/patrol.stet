@@ -20,6 +20,7 @@ pub type Patrol {
   started: MonotonicTime,
   visits_under_way: List<Int>,  // how many cameras are about to see each cell
 }
+  claim @last_seen.times.size == @cells.size and @visits_under_way.size == @cells.size
   // Nothing but a release ends a hold.
   claim every method except [release] { keeps_holds(old @stations, @stations) }
   // Nothing but a camera's position ends its jam.
@@ -148,6 +149,30 @@ pub fn Patrol.note_move_answered(edit self, camera: Size) {
 
 // Chooses a camera's next visit, which has to be passed to `end_visit` when it's over.
 pub fn Patrol.begin_visit(edit self, camera: Size, now: MonotonicTime) -> Visit? {
+  // A camera that's free to patrol never stands idle, and one that isn't is left alone.
+  claim if not (old @stations)[camera].is_free() { result is none }
+  claim if planner.can_patrol((old @stations)[camera]) { result is not none }
+  claim if result is some(visit) {
+    station = (old @stations)[camera]
+    visit.camera == camera
+      and visit.view < station.views.size
+      and visit.preset == station.views[visit.view].preset
+      and visit.is_recheck
+        == (station.views[visit.view].trouble is not none or station.mobility.is_jammed)
+  }
+
+  // Rechecks aside, it turns to the most urgent cell of its working views, whoever else can see it.
+  claim if result is some(visit) and not visit.is_recheck {
+    views = (old @stations)[camera].views
+    any chosen in views[visit.view].cells {
+      every view in views {
+        view.trouble is not none or every cell in view.cells {
+          (old self).urgency(cell, now) <= (old self).urgency(chosen, now)
+        }
+      }
+    }
+  }
+
   choice = planner.choose_view(@stations[camera], now, @tuning.recheck, cell => @urgency(cell, now))
   @stations[camera].last_choice = choice
   view = try choice
@@ -188,6 +213,17 @@ fn Patrol.count_under_way(edit self, visit: Visit, change: Int) {
 }
 
 fn Patrol.urgency(self, cell: Size, now: MonotonicTime) -> i128 {
+  // A cell that has time in hand never outranks one that's due, unless a camera is on its way
+  // there.
+  claim if @has_time_in_hand(cell, now) {
+    result < planner.due
+  } else if now >= @started and @visits_under_way[cell] == 0 {
+    result >= planner.due
+  }
+
+  // A camera that's on its way, and never gets there, can't keep the others off for ever.
+  claim if @waited(cell, now).micros() >= 2 * @interval(cell).micros() { result >= planner.due }
+
   interval = @tuning.revisit.at(@cells[cell].danger)
   urgency = match @last_seen.times[cell] {
     some(seen) => planner.urgency(now - seen, interval)
@@ -196,6 +232,43 @@ fn Patrol.urgency(self, cell: Size, now: MonotonicTime) -> i128 {
 
   // A cell that another camera is turning to still counts for half, since it may never get there.
   if @visits_under_way[cell] > 0 { urgency / 2 } else { urgency }
+}
+
+spec fn Patrol.interval(self, cell: Size) -> Duration { @tuning.revisit.at(@cells[cell].danger) }
+
+spec fn Patrol.waited(self, cell: Size, now: MonotonicTime) -> Duration {
+  now - (@last_seen.times[cell] else @started)
+}
+
+spec fn Patrol.has_time_in_hand(self, cell: Size, now: MonotonicTime) -> Bool {
+  @last_seen.times[cell] is some(seen) and now - seen < @interval(cell)
+}
+
+// Higher danger never lowers a cell's urgency, and nor does a longer wait. This compares two cells
+// of one patrol, or one cell before and after its danger is raised.
+pub proof fn more_danger_is_never_less_urgent(
+  calm: Patrol,
+  calm_cell: Size,
+  tense: Patrol,
+  tense_cell: Size,
+  now: MonotonicTime,
+) {
+  require calm.tuning == tense.tuning
+  require calm_cell < calm.cells.size and tense_cell < tense.cells.size
+  require Int(calm.cells[calm_cell].danger) <= Int(tense.cells[tense_cell].danger)
+  require 0s <= calm.waited(calm_cell, now) <= tense.waited(tense_cell, now)
+  require calm.last_seen.times[calm_cell] is not none or tense.last_seen.times[tense_cell] is none
+  require calm.visits_under_way[calm_cell] >= tense.visits_under_way[tense_cell]
+  claim calm.urgency(calm_cell, now) <= tense.urgency(tense_cell, now)
+
+  (lower, higher) = (calm.cells[calm_cell].danger, tense.cells[tense_cell].danger)
+  waited = tense.waited(tense_cell, now)
+  planner.a_longer_wait_is_never_less_urgent(
+    calm.waited(calm_cell, now),
+    waited,
+    calm.tuning.revisit.at(lower),
+  )
+  planner.more_danger_is_never_less_urgent(waited, calm.tuning.revisit, lower, higher)
 }
 
 pub fn Patrol.report(self, now: MonotonicTime) -> report.Report { report.of(self, now) }

@@ -28,6 +28,21 @@ test "cells are revisited more often as the danger rises" {
   expect 1 < counts[0] < counts[1] < counts[2] < counts[3] < counts[4]
 }
 
+test "a cell is due until it's first seen, and counts for half while a camera turns to it" {
+  now = Clock.monotonic()
+  var patrol = patrol_of([:extreme], [camera_with("north", [[0]])], now)
+  expect patrol.urgency(0, now + 30s) == 1_500_000
+
+  visit = patrol.begin_visit(0, now) else panic("the camera is free")
+  expect patrol.urgency(0, now + 30s) == 750_000
+
+  succeed(edit patrol, visit, now)
+  expect patrol.urgency(0, now + 30s) == 500_000
+
+  patrol.set_danger(:high, ["c0"])
+  expect patrol.urgency(0, now + 30s) == 100_000
+}
+
 type FewDangers = List<Danger> where 1 <= it.size <= 8
 
 test "a camera that has the time lets no cell fall overdue" (dangers: FewDangers) {

@@ -23,6 +23,22 @@ pub proof fn more_danger_is_never_less_urgent(
   claim urgency(waited, intervals.at(lower)) <= urgency(waited, intervals.at(higher))
 }
 
+pub proof fn a_longer_wait_is_never_less_urgent(
+  shorter: Duration,
+  longer: Duration,
+  interval: Interval,
+) {
+  require 0s <= shorter <= longer
+  claim urgency(shorter, interval) <= urgency(longer, interval)
+}
+
+pub spec fn can_patrol(station: Station) -> Bool {
+  station.link is :online
+    and station.custody.holder is none
+    and not station.mobility.is_jammed
+    and any view in station.views { view.trouble is none }
+}
+
 // Returns a position in `station.views`, or none if the camera should stay still for now.
 pub fn choose_view(
   station: Station,
@@ -58,8 +74,32 @@ fn last_failure(view: ViewState) -> MonotonicTime {
 // A view is ranked by its most urgent cell, so a wide view can't keep a narrow one waiting. The
 // total only breaks ties.
 fn most_urgent_view(station: Station, urgency_of: fn(Size) -> i128) -> Size? {
+  claim (result is none) == every view in station.views { view.trouble is not none }
+  claim if result is some(best) {
+    best < station.views.size
+      and station.views[best].trouble is none
+      and any chosen in station.views[best].cells {
+        every view in station.views {
+          view.trouble is not none
+            or every cell in view.cells { urgency_of(cell) <= urgency_of(chosen) }
+        }
+      }
+  }
+
   var ranked = List<(Size, (i128, i128))>()
   for at, view in station.views {
+    invariant every entry in ranked {
+      entry.0 < at
+        and station.views[entry.0].trouble is none
+        and any cell in station.views[entry.0].cells { urgency_of(cell) == entry.1.0 }
+    }
+
+    invariant every done in station.views[..at] {
+      done.trouble is not none or any entry in ranked {
+        every cell in done.cells { urgency_of(cell) <= entry.1.0 }
+      }
+    }
+
     if view.trouble is not none { continue }
     urgencies = view.cells.map(cell => urgency_of(cell))
     ranked.push((at, (urgencies.max() else panic("every view has cells"), urgencies.sum())))
