@@ -27,7 +27,7 @@ pub fn LastSeen.record(edit self, view: ViewState, sighting: Sighting) {
   }
 }
 
-spec fn is_later_of(
+pub spec fn is_later_of(
   time: MonotonicTime?,
   previous: MonotonicTime?,
   sighted: MonotonicTime,

@@ -25,6 +25,13 @@ pub type Patrol {
   claim every method except [release] { keeps_holds(old @stations, @stations) }
   // Nothing but a camera's position ends its jam.
   claim every method except [note_position] { keeps_jams(old @stations, @stations) }
+  // Nothing changes which cells a preset covers.
+  claim every method { keeps_layout(old @stations, @stations) }
+  // Nothing but the end of a visit marks a cell as seen, or a view or a camera as failed or
+  // working.
+  claim every method except [end_visit] {
+    @last_seen.times == old @last_seen.times and keeps_verdicts(old @stations, @stations)
+  }
 
 spec fn keeps_holds(before: [Station], after: [Station]) -> Bool {
   after.size == before.size and every at, was in before {
@@ -36,6 +43,23 @@ spec fn keeps_jams(before: [Station], after: [Station]) -> Bool {
   every at, was in before { after[at].mobility.is_jammed or not was.mobility.is_jammed }
 }
 
+spec fn keeps_layout(before: [Station], after: [Station]) -> Bool {
+  every at, was in before {
+    after[at].name == was.name
+      and after[at].views.size == was.views.size
+      and every position, view in was.views {
+        after[at].views[position].preset == view.preset
+          and after[at].views[position].cells == view.cells
+      }
+  }
+}
+
+spec fn keeps_verdicts(before: [Station], after: [Station]) -> Bool {
+  every at, was in before {
+    after[at].views == was.views and after[at].failures_in_a_row == was.failures_in_a_row
+  }
+}
+
 // One camera's trip to one view. It's a recheck if the view has failed or the camera is jammed.
 pub data Visit { camera: Size, view: Size, preset: Int, is_recheck: Bool, began: MonotonicTime }
 
@@ -45,6 +69,12 @@ pub type Outcome = seen(Sighting) | failed(Fault) | interrupted
 pub type UnknownName = camera(Text) | cell(Text)
 
 pub fn Patrol.new(site: Site, now: MonotonicTime) -> Patrol {
+  claim result.cells == site.cells and result.tuning == site.tuning
+  claim every time in result.last_seen.times { time is none }
+  claim every count in result.visits_under_way { count == 0 }
+  claim result.stations.size == site.cameras.size
+  claim every at, camera in site.cameras { station.is_new(result.stations[at], camera) }
+
   var cell_positions = Map<Text, Size>()
   for at, cell in site.cells { cell_positions[cell.name] = at }
 
@@ -173,6 +203,11 @@ pub fn Patrol.begin_visit(edit self, camera: Size, now: MonotonicTime) -> Visit?
     }
   }
 
+  claim every cell, count in @visits_under_way {
+    added = if result is some(visit) { share_in(visit, old @stations, cell) } else { 0 }
+    count == (old @visits_under_way)[cell] + added
+  }
+
   choice = planner.choose_view(@stations[camera], now, @tuning.recheck, cell => @urgency(cell, now))
   @stations[camera].last_choice = choice
   view = try choice
@@ -191,7 +226,28 @@ pub fn Patrol.begin_visit(edit self, camera: Size, now: MonotonicTime) -> Visit?
 }
 
 pub fn Patrol.end_visit(edit self, visit: Visit, outcome: Outcome, now: MonotonicTime) {
+  require visit.view < @stations[visit.camera].views.size
   claim outcome is :seen(_) or @last_seen.times == old @last_seen.times
+
+  // A sighting marks all the cells of the view that it was taken at, and no others.
+  claim if outcome is :seen(sighting) {
+    view = (old @stations)[visit.camera].views[visit.view]
+    sighting.preset == view.preset and every cell, time in @last_seen.times {
+      if view.cells.has(cell) {
+        last_seen.is_later_of(time, (old @last_seen.times)[cell], sighting.at)
+      } else {
+        time == (old @last_seen.times)[cell]
+      }
+    }
+  }
+
+  claim every at, was in old @stations { at == visit.camera or identical(@stations[at], was) }
+  claim follows_visit((old @stations)[visit.camera], @stations[visit.camera], visit.view, outcome)
+
+  // However it ends, no cell goes on waiting for it.
+  claim every cell, count in @visits_under_way {
+    count == (old @visits_under_way)[cell] - share_in(visit, old @stations, cell)
+  }
 
   @count_under_way(visit, -1)
   edit station = @stations[visit.camera]
@@ -206,10 +262,41 @@ pub fn Patrol.end_visit(edit self, visit: Visit, outcome: Outcome, now: Monotoni
   }
 }
 
+// What a visit to one of its views does to all that decides which cells a camera covers.
+spec fn follows_visit(was: Station, station: Station, view: Size, outcome: Outcome) -> Bool {
+  was_working = was.views[view].trouble is none
+  station.link == was.link
+    and every at, other in was.views { at == view or station.views[at] == other }
+    and match outcome {
+      :seen(_) => station.views[view].trouble is none
+        and station.failures_in_a_row == 0
+        and station.mobility == was.mobility
+      :failed(fault) => station.views[view].trouble?.fault == fault
+        and station.failures_in_a_row == was.failures_in_a_row + (if was_working { 1 } else { 0 })
+        and station.mobility.is_jammed
+          == (was.mobility.is_jammed
+            or (was_working
+              and fault is :stuck
+              and was.mobility.first_stuck is some(first)
+              and first != was.views[view].preset))
+      :interrupted => identical(station, was)
+    }
+}
+
 // A recheck is likely to fail, so other cameras don't count on it.
 fn Patrol.count_under_way(edit self, visit: Visit, change: Int) {
+  claim every cell, count in @visits_under_way {
+    count == (old @visits_under_way)[cell] + change * share_in(visit, @stations, cell)
+  }
+
   if visit.is_recheck { return }
   for cell in @stations[visit.camera].views[visit.view].cells { @visits_under_way[cell] += change }
+}
+
+// What a visit adds to a cell's count of the visits under way.
+spec fn share_in(visit: Visit, stations: [Station], cell: Int) -> Int {
+  if visit.is_recheck { return 0 }
+  stations[visit.camera].views[visit.view].cells.count(each => each == cell)
 }
 
 fn Patrol.urgency(self, cell: Size, now: MonotonicTime) -> i128 {

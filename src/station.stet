@@ -34,10 +34,27 @@ pub type Station {
   pub last_choice: Size? = none,  // the view of its latest visit, or none if it has stood by since
   pub readonly breakdown: Fault? = none,
   pub readonly rechecks_resume: MonotonicTime,
-  failures_in_a_row: Int = 0,
+  pub readonly failures_in_a_row: Int = 0,  // of views that were working
+}
+  claim (@breakdown is none) == (@failures_in_a_row < 2)
+
+// A camera starts with the site file's views, and covers nothing until it has answered.
+pub spec fn is_new(station: Station, camera: Camera) -> Bool {
+  station.name == camera.name
+    and station.link is :unknown
+    and station.failures_in_a_row == 0
+    and not station.mobility.is_jammed
+    and station.views.size == camera.views.size
+    and every at, view in camera.views {
+      station.views[at].preset == view.preset
+        and station.views[at].cells == view.cells
+        and station.views[at].trouble is none
+    }
 }
 
 pub fn Station.new(camera: Camera, now: MonotonicTime) -> Station {
+  claim is_new(result, camera)
+
   views = camera.views.map(view => ViewState { preset: view.preset, cells: view.cells })
   Station { name: camera.name, views, custody: Custody(now), rechecks_resume: now }
 }
