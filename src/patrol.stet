@@ -25,6 +25,10 @@ pub type Patrol {
   claim every method except [release] { keeps_holds(old @stations, @stations) }
   // Nothing but a camera's position ends its jam.
   claim every method except [note_position] { keeps_jams(old @stations, @stations) }
+  // Nothing but a status, or the lack of one, says whether a camera is answering.
+  claim every method except [set_link] {
+    every at, was in old @stations { @stations[at].link == was.link }
+  }
   // Nothing changes which cells a preset covers.
   claim every method { keeps_layout(old @stations, @stations) }
   // Nothing but the end of a visit marks a cell as seen, or a view or a camera as failed or
@@ -89,7 +93,13 @@ pub fn Patrol.new(site: Site, now: MonotonicTime) -> Patrol {
   }
 }
 
-pub fn Patrol.set_link(edit self, camera: Size, link: Link) { @stations[camera].link = link }
+pub fn Patrol.set_link(edit self, camera: Size, link: Link) {
+  claim every at, was in old @stations {
+    @stations[at].link == if at == camera { link } else { was.link }
+  }
+
+  @stations[camera].link = link
+}
 
 pub fn Patrol.note_position(edit self, camera: Size, preset: Int?) {
   // A jam ends only when that camera has reached the preset that it was sent to, and isn't held.
@@ -265,22 +275,20 @@ pub fn Patrol.end_visit(edit self, visit: Visit, outcome: Outcome, now: Monotoni
 // What a visit to one of its views does to all that decides which cells a camera covers.
 spec fn follows_visit(was: Station, station: Station, view: Size, outcome: Outcome) -> Bool {
   was_working = was.views[view].trouble is none
-  station.link == was.link
-    and every at, other in was.views { at == view or station.views[at] == other }
-    and match outcome {
-      :seen(_) => station.views[view].trouble is none
-        and station.failures_in_a_row == 0
-        and station.mobility == was.mobility
-      :failed(fault) => station.views[view].trouble?.fault == fault
-        and station.failures_in_a_row == was.failures_in_a_row + (if was_working { 1 } else { 0 })
-        and station.mobility.is_jammed
-          == (was.mobility.is_jammed
-            or (was_working
-              and fault is :stuck
-              and was.mobility.first_stuck is some(first)
-              and first != was.views[view].preset))
-      :interrupted => identical(station, was)
-    }
+  every at, other in was.views { at == view or station.views[at] == other } and match outcome {
+    :seen(_) => station.views[view].trouble is none
+      and station.failures_in_a_row == 0
+      and station.mobility == was.mobility
+    :failed(fault) => station.views[view].trouble?.fault == fault
+      and station.failures_in_a_row == was.failures_in_a_row + (if was_working { 1 } else { 0 })
+      and station.mobility.is_jammed
+        == (was.mobility.is_jammed
+          or (was_working
+            and fault is :stuck
+            and was.mobility.first_stuck is some(first)
+            and first != was.views[view].preset))
+    :interrupted => identical(station, was)
+  }
 }
 
 // A recheck is likely to fail, so other cameras don't count on it.

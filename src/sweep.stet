@@ -22,6 +22,14 @@ data Interrupted {}
 
 // Patrols until the task is canceled.
 pub fn Sweeper.run(self) {
+  // What's recorded of a visit is how that visit turned out.
+  claim before Live.end_visit(ended, outcome, _) {
+    last Live.begin_visit(@camera, _) returned some(begun)
+      and begun == ended
+      and last Sweeper.make_visit(_, ended) returned made
+      and made == outcome
+  }
+
   while not tasks.is_canceled() {
     if Live.begin_visit(@camera, Clock.monotonic()) is some(visit) {
       outcome = @make_visit(visit)
@@ -39,6 +47,17 @@ fn Sweeper.stand_by(self) {
 
 // A recheck gets a single attempt, so that a bad view takes little of the camera's time.
 fn Sweeper.make_visit(self, visit: Visit) -> Outcome {
+  claim before Sweeper.attempt(_, preset) { preset == visit.preset }
+  claim last Sweeper.attempt returned outcome and outcome == result
+
+  // Only a stuck visit is tried again, and it's given up only after three attempts in all.
+  claim before Sweeper.attempt(_, _) {
+    Sweeper.attempt never called or last Sweeper.attempt returned :failed(:stuck)
+  }
+
+  claim Sweeper.attempt.calls.size <= if visit.is_recheck { 1 } else { 3 }
+  claim if result is :failed(:stuck) and not visit.is_recheck { Sweeper.attempt.calls.size == 3 }
+
   retries = if visit.is_recheck { 0 } else { max_retries }
   var outcome = @attempt(visit.preset)
   for _ in 0..retries {
@@ -50,6 +69,12 @@ fn Sweeper.make_visit(self, visit: Visit) -> Outcome {
 }
 
 fn Sweeper.attempt(self, preset: Int) -> Outcome {
+  claim if result is :seen(sighting) { Sweeper.photograph(self, preset) returned sighting }
+  claim every Sweeper.photograph(_, _) returned sighting { result == :seen(sighting) }
+  claim every Sweeper.photograph(_, _) failed problem {
+    if problem is Fault(fault) { result == :failed(fault) } else { result is :interrupted }
+  }
+
   Outcome.seen(@photograph(preset)) catch e {
     match e {
       Interrupted(_) => :interrupted
@@ -59,6 +84,24 @@ fn Sweeper.attempt(self, preset: Int) -> Outcome {
 }
 
 fn Sweeper.photograph(self, preset: Int) -> Sighting {
+  // What's judged is the camera's own picture, between a status from before it and one from after.
+  claim if succeeds {
+    last sighting.confirm(_, @tuning) returned confirmed and confirmed == result
+  }
+
+  claim before CameraApi.photo(_) { Sweeper.turn_to returned _ }
+  claim before sighting.confirm(evidence, _) {
+    evidence.preset == preset
+      and last Sweeper.turn_to returned arrival
+      and evidence.before == arrival.status
+      and evidence.asked_at == arrival.asked_at
+      and last CameraApi.photo(@api) returned photo
+      and evidence.photo == photo
+      and after CameraApi.photo(_) returned _ {
+        last CameraApi.status(@api) returned status and evidence.after == status
+      }
+  }
+
   arrival = @turn_to(preset)
   pause(@tuning.settle + settle_margin)
   picture: sighting.Photo? = @api.photo() catch _ { none }
@@ -78,6 +121,10 @@ table fault_for(flaw: Flaw) -> Fault {
 
 // Returns the first reading that has the camera at rest at the preset.
 fn Sweeper.turn_to(self, preset: Int) -> Reading {
+  claim if succeeds {
+    last Sweeper.read_status returned reading and reading == result
+  }
+
   var reading = @read_status()
   if reading.is_at(preset) { return reading }
 
@@ -105,6 +152,22 @@ fn Sweeper.send_move(self, preset: Int, latest: Status) {
 
 // Records what the camera says, and fails unless the patrol may go on using it.
 fn Sweeper.read_status(self) -> Reading {
+  claim if succeeds {
+    last CameraApi.status(@api) returned status and status == result.status
+  }
+
+  // What's recorded of a camera is what it answered, or that it didn't.
+  claim after CameraApi.status(_) returned status {
+    Live.set_link(@camera, if status.held { :held_at_controls } else { :online }) called
+      and Live.note_position(@camera, status.resting?.preset) called
+  }
+
+  claim if fails Fault.no_answer {
+    any Live.set_link(camera, link) returned _ { camera == @camera and link is :lost(_) }
+  }
+
+  claim Live.set_link.calls.size <= 1 and Live.note_position.calls.size <= 1
+
   asked_at = Clock.monotonic()
   status = @api.status() catch e {
     if tasks.is_canceled() { fail Interrupted {} }
