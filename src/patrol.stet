@@ -21,6 +21,13 @@ pub type Patrol {
   visits_under_way: List<Int>,  // how many cameras are about to see each cell
 }
   claim @last_seen.times.size == @cells.size and @visits_under_way.size == @cells.size
+  claim has_distinct_names(@stations)
+  claim every name, at in @cell_positions { at < @cells.size and @cells[at].name == name }
+  claim every cell in @cells { @cell_positions.has(cell.name) }
+  // The danger that's saved for a cell is the one in force.
+  claim every name, level in @danger_orders {
+    @cell_positions.get(name) is some(at) and @cells[at].danger == level
+  }
   // Nothing but a release ends a hold.
   claim every method except [release] { keeps_holds(old @stations, @stations) }
   // Nothing but a camera's position ends its jam.
@@ -36,6 +43,12 @@ pub type Patrol {
   claim every method except [end_visit] {
     @last_seen.times == old @last_seen.times and keeps_verdicts(old @stations, @stations)
   }
+
+spec fn has_distinct_names(stations: [Station]) -> Bool {
+  every at, station in stations {
+    every other in stations[..at] { other.name != station.name }
+  }
+}
 
 spec fn keeps_holds(before: [Station], after: [Station]) -> Bool {
   after.size == before.size and every at, was in before {
@@ -122,6 +135,10 @@ fn Patrol.find_camera(self, name: Str) -> Size {
 }
 
 pub fn Patrol.custody_of(self, camera: Str) -> Custody fails UnknownName {
+  claim every station in @stations {
+    station.name != camera or (succeeds and result == station.custody)
+  }
+
   @stations[@find_camera(camera)].custody
 }
 
@@ -132,13 +149,24 @@ pub fn Patrol.hold(edit self, camera: Str, dispatcher: Str) fails UnknownName | 
     }
   }
 
+  claim every at, was in old @stations {
+    if was.name == camera and (was.custody.holder else dispatcher) == dispatcher {
+      succeeds
+    } else {
+      @stations[at].custody.holder == was.custody.holder
+    }
+  }
+
   @stations[@find_camera(camera)].custody.hold(dispatcher)
 }
 
 pub fn Patrol.release(edit self, camera: Str, dispatcher: Str) fails UnknownName | HeldByOther {
   claim every at, was in old @stations {
-    @stations[at].custody.holder == was.custody.holder
-      or (was.name == camera and was.custody.holder == dispatcher)
+    if was.name == camera and (was.custody.holder else dispatcher) == dispatcher {
+      succeeds and @stations[at].custody.holder is none
+    } else {
+      @stations[at].custody.holder == was.custody.holder
+    }
   }
 
   @stations[@find_camera(camera)].custody.release(dispatcher)
@@ -146,12 +174,36 @@ pub fn Patrol.release(edit self, camera: Str, dispatcher: Str) fails UnknownName
 
 // Changes nothing unless every name is known.
 pub fn Patrol.set_danger(edit self, level: Danger, names: [Text]) fails UnknownName {
+  claim succeeds == every name in names {
+    any cell in old @cells { cell.name == name }
+  }
+
+  claim if fails { identical(self, old self) }
+  claim if succeeds {
+    every name in names { @danger_orders.get(name) == level }
+  }
+
+  claim every name: Text {
+    names.has(name) or @danger_orders.get(name) == (old @danger_orders).get(name)
+  }
+
+  claim every at, was in old @cells { names.has(was.name) or @cells[at] == was }
+
   positions = names.map(name => @cell_positions.get(name) else fail UnknownName.cell(name))
-  for cell in positions { @cells[cell].danger = level }
-  for name in names { @danger_orders[name] = level }
+  for at, name in names {
+    @cells[positions[at]].danger = level
+    @danger_orders[name] = level
+  }
 }
 
 pub fn Patrol.orders(self) -> Orders {
+  claim every station in @stations { result.holds.get(station.name) == station.custody.holder }
+  claim every name, _ in result.holds {
+    any station in @stations { station.name == name }
+  }
+
+  claim result.danger == @danger_orders
+
   var current = Orders { holds: Map(), danger: @danger_orders }
   for station in @stations {
     if station.custody.holder is some(holder) { current.holds[station.name] = holder }
@@ -162,6 +214,20 @@ pub fn Patrol.orders(self) -> Orders {
 
 // Fails if a held camera has left the site, since it may only have been renamed.
 pub fn Patrol.restore(edit self, saved: Orders) {
+  claim if succeeds {
+    every camera, dispatcher in saved.holds {
+      any station in @stations {
+        station.name == camera and station.custody.holder == dispatcher
+      }
+    }
+  }
+
+  claim if succeeds {
+    every cell, level in saved.danger {
+      not @cell_positions.has(cell) or @danger_orders.get(cell) == level
+    }
+  }
+
   for camera, dispatcher in saved.holds { @hold(camera, dispatcher) }
   for cell, level in saved.danger {
     if @cell_positions.has(cell) { @set_danger(level, [cell]) }

@@ -25,6 +25,10 @@ Tuning is Json {
 }
 
 pub data Site { cells: List<Cell>, cameras: List<Camera>, tuning: Tuning = Tuning {} }
+  where every at, camera in cameras {
+    every other in cameras[..at] { other.name != camera.name }
+  }
+
 pub data Cell { name: Text, danger: Danger }
 pub data Camera { name: Text, address: web.Site, views: List<View> }
 
