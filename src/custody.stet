@@ -18,6 +18,11 @@ pub type Custody {
 }
   // Nothing but a release ends a hold, or passes it to someone else.
   claim every method except [release] { old @holder is none or @holder == old @holder }
+  // Only an answer can bring a handover forward, and never past the moves before the latest.
+  claim every method except [note_move_answered] { @quiet_at() >= (old self).quiet_at() }
+  claim every method {
+    @quiet_at() >= @earlier_moves_expire >= old @earlier_moves_expire
+  }
 
 // An earlier run of the patrol may have sent a move just before `now`.
 pub fn Custody.new(now: MonotonicTime) -> Custody {
@@ -53,6 +58,7 @@ pub fn Custody.permit_move(edit self, now: MonotonicTime) -> Bool {
   claim result == (@holder is none)
   claim @quiet_at() >= (old self).quiet_at()
   claim if result { @quiet_at() >= now + move_lifetime }
+  claim if result { @earlier_moves_expire >= (old self).quiet_at() }
 
   if @holder is not none { return false }
   @earlier_moves_expire = @quiet_at()

@@ -28,6 +28,8 @@ data HoldEnded {}
 pub shared port SaveTurns = semaphore.Semaphore
 
 pub fn handle(request: Request, orders_file: Path) -> Reply {
+  claim (result is :done(_)) == carry_out(request, orders_file) returned _
+
   output = carry_out(request, orders_file) catch e {
     return :failed(match e {
       UnknownName(:camera(name)) => "there's no camera named {name}"
@@ -44,6 +46,30 @@ pub fn handle(request: Request, orders_file: Path) -> Reply {
 
 fn carry_out(request: Request, orders_file: Path) -> Text {
   claim if succeeds and request is not :status { io.save returned _ }
+
+  // It gives the order that was asked for, and no other.
+  claim before Live.hold(camera, dispatcher) { request == :hold(camera, dispatcher) }
+  claim before Live.release(camera, dispatcher) { request == :release(camera, dispatcher) }
+  claim before Live.set_danger(level, cells) {
+    request is :danger(asked, named) and level == asked and cells == named
+  }
+
+  claim if succeeds and request is not :status {
+    Live.hold returned _ or Live.release returned _ or Live.set_danger returned _
+  }
+
+  // It succeeds only once the orders have been read again, after this one, and saved.
+  claim if succeeds {
+    (after Live.hold(_, _) returned _ { has_saved_orders(orders_file) })
+      and (after Live.release(_, _) returned _ { has_saved_orders(orders_file) })
+      and (after Live.set_danger(_, _) returned _ { has_saved_orders(orders_file) })
+  }
+
+  claim if succeeds {
+    after Live.hold(camera, dispatcher) returned _ {
+      wait_for_handover(camera, dispatcher) returned _
+    }
+  }
 
   match request {
     :status => Live.report(Clock.monotonic()).worst_first().tables(Clock.now())
@@ -62,6 +88,14 @@ fn carry_out(request: Request, orders_file: Path) -> Text {
       Live.set_danger(level, cells)
       save_orders(orders_file)
       "danger is {level.name} in {cells.size.with_noun("cell", "cells")}\n"
+    }
+  }
+}
+
+spec fn has_saved_orders(file: Path) -> Bool {
+  any Live.orders() returned current {
+    any io.save(path, contents, durable) returned _ {
+      path == file and durable and json.spells(contents, current)
     }
   }
 }

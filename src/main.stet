@@ -6,6 +6,7 @@ import client
 import error
 import io
 import net
+import semaphore
 import settings
 import system
 import tasks
@@ -15,7 +16,7 @@ import ./control
 import ./danger { Danger }
 import ./dispatch { Request }
 import ./live { Live }
-import ./orders
+import ./orders { Orders }
 import ./patrol { Patrol, UnknownName }
 import ./screen
 import ./site { Name, Site }
@@ -23,6 +24,15 @@ import ./sweep { Sweeper }
 
 // Every move goes through the one function that asks for a permit.
 claim never uses CameraApi.move except [Sweeper.send_move]
+
+// Only a dispatcher's request releases a camera, and only one function saves the orders.
+claim never uses Live.release except [dispatch.carry_out]
+claim never uses io.save except [dispatch.save_orders]
+
+// What's saved was read in the same turn, so older orders can't overwrite newer ones.
+claim before Orders.save(saved, _) inside semaphore.with_permit {
+  any Patrol.orders(_) returned current { identical(current, saved) }
+}
 
 // Keeps mountaintop cameras sweeping fire-prone land.
 data Options {
@@ -74,6 +84,14 @@ fn sweep_all(layout: Site) {
 }
 
 fn resume(layout: Site, orders_file: Path) -> Patrol {
+  claim if succeeds {
+    last orders.load(orders_file) returned saved and every camera, dispatcher in saved.holds {
+      any station in result.stations {
+        station.name == camera and station.custody.holder == dispatcher
+      }
+    }
+  }
+
   var state = Patrol(layout, Clock.monotonic())
   state.restore(orders.load(orders_file)) catch UnknownName(:camera(name)) {
     fail error.other("camera {name} is held, so put it back in the site file until it's released")

@@ -13,6 +13,18 @@ pub data Orders {
 Orders is Json { is_saved = true }
 
 pub fn load(file: Path) -> Orders {
+  // What was saved reads back the same.
+  claim every saved: Orders {
+    every io.read(path, _) returned contents {
+      path == file and (not json.spells(contents, saved) or (succeeds and result == saved))
+    }
+  }
+
+  // Only a missing file is taken to mean that nothing is held.
+  claim if succeeds {
+    io.read returned _ or io.read failed io.Error { reason: :missing, .. }
+  }
+
   saved = io.read(file) catch io.Error { reason: :missing, .. } {
     return Orders { holds: Map(), danger: Map() }
   }
