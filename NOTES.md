@@ -9,6 +9,9 @@
 - **Who looks for the smoke?** SPEC.md asks only for the patrol, so pictures are judged and dropped.
 - **Should a hold halt a turn that has already started?** It doesn't. The camera finishes that turn
   unless the dispatcher steers it elsewhere.
+- **Should a first look go ahead of a cell that's about to fall overdue?** It does, since a cell that
+  hasn't been seen is overdue already. So after a start, a camera whose whole sweep takes longer than
+  an extreme cell's minute can let that cell fall overdue again before the sweep is done.
 - **Should a jam be inferred from views that had already failed?** It isn't, since the rule asks for
   two that were working. So a camera with two presets, or one that jams before its views have
   recovered from fog or an earlier jam, can read "patrolling; stuck at preset …" and count as

@@ -1,4 +1,5 @@
 // Values that the tests of several modules share.
+import random { Rng }
 import web
 import ./danger { Danger }
 import ./patrol { Patrol, Visit }
@@ -32,4 +33,12 @@ pub fn patrol_of(dangers: [Danger], cameras: [Camera], now: MonotonicTime) -> Pa
 // Ends a visit with a good picture.
 pub fn succeed(edit patrol: Patrol, visit: Visit, now: MonotonicTime) {
   patrol.end_visit(visit, :seen(sighting.confirm(good_evidence(visit.preset, now), Tuning {})), now)
+}
+
+// Views of one to four cells each, which may overlap and needn't cover every cell.
+pub fn draw_views(edit rng: Rng, view_count: Size, cell_count: Size) -> List<List<Size>> {
+  widest = 1 + rng.below(4)
+  List.filled_by(view_count, _ => {
+    Set.of(List<Size>.filled_by(1 + rng.below(widest), _ => rng.below(cell_count))).keys()
+  })
 }

@@ -1,0 +1,145 @@
+// These tests draw whole sites, and run the Patrol on them from the start, with no network. Each
+// camera keeps its own pace, and what counts is how long each cell goes between pictures.
+import random { Rng }
+import ./danger { Danger, Intervals }
+import ./patrol { Patrol, Visit }
+import ./samples { camera_with, draw_views, patrol_of, succeed }
+
+// A camera has the time if it could visit each view as often as its cells need in this share of it.
+const busy_percent = 50
+const slowest_visit = 10s
+const stuck_visit = 61s
+const run_time = 40m
+
+type Mishap = lost | borrowed | fog | jam
+data Spell { mishap: Mishap, from: Duration, until: Duration }
+
+data Runner {
+  views: List<List<Size>>,
+  visit_time: Duration,
+  spell: Spell? = none,
+  visit: Visit? = none,
+  busy_until: Duration = 0s,
+}
+
+fn interval(level: Danger) -> Duration { Intervals {}.at(level) }
+
+// The longest that a visit may take, if this many cameras are to have the time for these views.
+fn time_per_visit(views: [List<Size>], dangers: [Danger], cameras: Int = 1) -> Duration {
+  per_hour = views.sum(cells => cells.map(cell => 1h / interval(dangers[cell])).max() else 0)
+  min(1h * cameras * busy_percent / 100 / per_hour, slowest_visit)
+}
+
+// Most cells of a site have one danger, so that they tend to fall due together.
+fn draw_dangers(edit rng: Rng, count: Size) -> List<Danger> {
+  usual = Danger.all[rng.below(5)]
+  List.filled_by(count, _ => if rng.below(3) == 0 { Danger.all[rng.below(5)] } else { usual })
+}
+
+fn draw_spell(edit rng: Rng) -> Spell {
+  from = 1s * rng.below(if rng.below(3) == 0 { 60 } else { 1200 })
+  Spell { mishap: Mishap.all[rng.below(4)], from, until: from + 1s * rng.below(1200) }
+}
+
+// Ends the camera's visit, if it has one, and begins the next. Returns the cells that it saw.
+fn Runner.step(edit self, edit patrol: Patrol, camera: Size, start: MonotonicTime) -> List<Size> {
+  now = start + @busy_until
+  mishap: Mishap? = if @spell is some(spell) and spell.from <= @busy_until < spell.until {
+    spell.mishap
+  } else {
+    none
+  }
+
+  var seen = List<Size>()
+  if @visit is some(visit) {
+    match mishap {
+      none => {
+        patrol.note_move(camera, visit.preset)
+        patrol.note_position(camera, visit.preset)
+        succeed(edit patrol, visit, now)
+        seen = @views[visit.view]
+      }
+      some(:lost) => patrol.end_visit(visit, :failed(:no_answer), now)
+      some(:borrowed) => patrol.end_visit(visit, :interrupted, now)
+      some(:fog) => patrol.end_visit(visit, :failed(:unclear), now)
+      some(:jam) => patrol.end_visit(visit, :failed(:stuck), now)
+    }
+  }
+
+  patrol.set_link(camera, if mishap == :lost { :lost("down") } else { :online })
+  if mishap == :borrowed {
+    patrol.hold("{camera}", "Ann")
+  } else {
+    patrol.release("{camera}", "Ann")
+  }
+
+  @visit = patrol.begin_visit(camera, now)
+  @busy_until += if mishap == :jam { stuck_visit } else { @visit_time }
+  seen
+}
+
+// Returns the times at which each cell was seen.
+fn run(dangers: [Danger], take runners: List<Runner>) -> List<List<Duration>> {
+  start = Clock.monotonic()
+  cameras = List.filled_by(runners.size, at => camera_with("{at}", runners[at].views))
+  var patrol = patrol_of(dangers, cameras, start)
+  var sightings = List.filled(dangers.size, List<Duration>())
+  while runners.find_min_by(runner => runner.busy_until) is some(camera)
+      and runners[camera].busy_until < run_time {
+    at = runners[camera].busy_until
+    for cell in runners[camera].step(edit patrol, camera, start) { sightings[cell].push(at) }
+  }
+
+  sightings
+}
+
+// `sweep` is how long it takes to visit every view once.
+fn expect_on_time(times: [Duration], level: Danger, sweep: Duration) {
+  expect times.first() is some(first) and first <= sweep * 2
+  for at, seen in times {
+    next = times.get(at + 1) else run_time
+
+    // Cells that haven't been seen yet go first, so a long first sweep may keep this one waiting.
+    is_held_up = sweep >= interval(level) and next <= sweep * 2
+    expect next - seen <= if is_held_up { interval(level) * 2 } else { interval(level) }
+  }
+}
+
+test "a camera that has the time keeps up with all its cells, whatever becomes of the others" (
+  seed: u32,
+) {
+  var rng = random.new(seed)
+  dangers = draw_dangers(edit rng, 1 + rng.below(48))
+  runners = List.filled_by(1 + rng.below(4), camera => {
+    views = draw_views(edit rng, 1 + rng.below(32), dangers.size)
+    spell: Spell? = if camera == 0 or rng.below(4) == 0 { none } else { draw_spell(edit rng) }
+    Runner { views, visit_time: time_per_visit(views, dangers), spell }
+  })
+
+  sightings = run(dangers, runners)
+  for runner in runners.filter(runner => runner.spell is none) {
+    for cell in runner.views.flat_map(cells => cells) {
+      expect_on_time(sightings[cell], dangers[cell], runner.visit_time * runner.views.size)
+    }
+  }
+}
+
+test "the cameras that are left share out more views than any one of them has the time for" (
+  seed: u32,
+) {
+  var rng = random.new(seed)
+  dangers = draw_dangers(edit rng, 40 + rng.below(60))
+  views = draw_views(edit rng, 30 + rng.below(30), dangers.size)
+  left = 2 + rng.below(3)
+  visit_time = time_per_visit(views, dangers, left)
+  var runners = List.filled(left, Runner { views, visit_time })
+  for _ in 0..1 + rng.below(2) {
+    runners.push(Runner { views, visit_time, spell: draw_spell(edit rng) })
+  }
+
+  rng.shuffle(edit runners)
+  sightings = run(dangers, runners)
+  for cell in views.flat_map(cells => cells) {
+    expect_on_time(sightings[cell], dangers[cell], visit_time * views.size.ceil_div(left))
+  }
+}
