@@ -1,4 +1,4 @@
-// Two cameras for the scenario tests.
+// Cameras for the scenario tests.
 import json
 import server/scenarios { FakeResponse, PeerRequest, Peers, peer_address }
 import ./danger { Danger }
@@ -41,6 +41,9 @@ fn camera_entry(name: Str, cells: [Int]) -> Text {
   "\"{name}\": \{\"url\": \"{peer_address(name)}\", \"views\": [{views.join(", ")}]}"
 }
 
+// A picture that was clear, up to date and taken while the camera was settled at a preset.
+pub data GoodPhoto { preset: Int, at: Moment }
+
 pub data FakeCamera {
   is_foggy: Bool = false,
   is_borrowed: Bool = false,  // a dispatcher has been told that it's theirs
@@ -55,8 +58,9 @@ pub data FakeCamera {
   preset: Int = 0,
   arrives_ms: Int = 0,
   shaky_photos: Int = 0,
-  moves: List<Int> = [],   // the preset of each move that it accepted
+  moves: List<Int> = [],   // the preset of each move that reached it in time
   photos: List<Int> = [],  // and of each picture
+  good_photos: List<GoodPhoto> = [],
 }
 
 pub shared type FakeCameras {
@@ -70,13 +74,16 @@ pub FakeCameras is Peers {
   }
 }
 
-fn FakeCamera.respond(edit self, request: PeerRequest) -> FakeResponse {
-  clock_ms = (request.at - 7h).ms()  // Its clock needn't agree with the patrol's.
+// A camera's clock needn't agree with the patrol's.
+fn camera_time(at: Moment) -> Int { (at - 7h).ms() }
+
+pub fn FakeCamera.respond(edit self, request: PeerRequest) -> FakeResponse {
+  clock_ms = camera_time(request.at)
   match request.route {
     ["GET", "status"] => FakeResponse { body: json.encode(@status(clock_ms)) }
     ["POST", "move"] if clock_ms > request.int_at("expires_ms") => FakeResponse { status: 409 }
     ["POST", "move"] => @move(request.int_at("preset"), clock_ms)
-    ["GET", "picture"] => @picture(clock_ms)
+    ["GET", "picture"] => @picture(request.at)
     else => FakeResponse { status: 404 }
   }
 }
@@ -96,6 +103,15 @@ fn FakeCamera.status(self, clock_ms: Int) -> Status {
 fn FakeCamera.move(edit self, preset: Int, clock_ms: Int) -> FakeResponse {
   expect not @is_borrowed  // The patrol never moves a camera that a dispatcher holds.
   @moves.push(preset)
+  if @is_held_at_controls { return FakeResponse { status: 409 } }
+  @turn(preset, clock_ms)
+  FakeResponse {}
+}
+
+// A dispatcher turns it.
+pub fn FakeCamera.steer(edit self, preset: Int, at: Moment) { @turn(preset, camera_time(at)) }
+
+fn FakeCamera.turn(edit self, preset: Int, clock_ms: Int) {
   if @moves_to_ignore > 0 {
     @moves_to_ignore -= 1
   } else if @jams_between_presets {
@@ -104,12 +120,16 @@ fn FakeCamera.move(edit self, preset: Int, clock_ms: Int) -> FakeResponse {
     @preset = preset
     @arrives_ms = clock_ms + @turn_ms
   }
-
-  FakeResponse {}
 }
 
-fn FakeCamera.picture(edit self, clock_ms: Int) -> FakeResponse {
-  if clock_ms < @arrives_ms + settle_ms { @shaky_photos += 1 }
+fn FakeCamera.picture(edit self, at: Moment) -> FakeResponse {
+  clock_ms = camera_time(at)
+  if clock_ms - settle_ms < @arrives_ms {
+    @shaky_photos += 1
+  } else if not @is_foggy and not @is_bumped_by_pictures and @picture_lag_ms == 0 {
+    @good_photos.push(GoodPhoto { preset: @preset, at })
+  }
+
   @photos.push(@preset)
   if @is_bumped_by_pictures { @arrives_ms = clock_ms }
   FakeResponse {

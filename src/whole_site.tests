@@ -1,0 +1,288 @@
+// Runs the real main on drawn sites, through a drawn mix of faults, holds and restarts, and
+// compares the table with what the fake cameras really did.
+import random
+import time
+import server/scenarios {
+  Behavior, FakeResponse, HostProcess, PeerRequest, Peers, peer_address, power_loss, run_command,
+  set_peer_behavior, start_command, wait, write_file,
+}
+import ./danger { Danger }
+import ./fake_cameras { FakeCamera }
+import ./main
+import ./samples { draw_views }
+
+type Peak = north | south | east
+
+shared type Mountains { cameras: List<FakeCamera> = List.filled(3, FakeCamera { turn_ms: 1000 }) }
+
+Mountains is Peers {
+  fn respond(edit self, request: PeerRequest) -> FakeResponse {
+    peak = Peak.from_name(request.peer) else panic("every peer is a camera")
+    @cameras[Int(peak)].respond(request)
+  }
+}
+
+with scenarios
+with Peers = Mountains {}
+
+// These are closer together than the defaults, so that every view is tried within a few minutes.
+table revisit_time(level: Danger) -> Duration {
+  :low       => 5m
+  :moderate  => 4m
+  :high      => 3m
+  :very_high => 150s
+  :extreme   => 2m
+}
+
+type Condition =
+  | sound
+  | fog
+  | old_pictures
+  | bumped
+  | no_pictures
+  | down
+  | silent
+  | flaky
+  | late_moves
+  | jammed
+  | jammed_between_presets
+  | bad_preset
+
+type Event =
+  | become(Peak, Condition)
+  | hold(Peak)
+  | release(Peak)
+  | take_controls(Peak)
+  | danger(Danger)
+  | crash
+  | power_cut
+
+// What's true of a camera, beside what its fake records.
+data Camera {
+  views: List<List<Size>>,  // the cells of presets 1, 2 and so on
+  condition: Condition = :sound,
+  disturbed: Moment,
+}
+
+data World {
+  rng: random.Rng,
+  dangers: List<Danger>,
+  cameras: List<Camera>,
+  process: HostProcess,
+  started: Moment,
+  shown: List<Moment?>,  // when the last table said that each cell was seen
+}
+
+fn site_file(dangers: [Danger], cameras: [Camera]) -> Text {
+  cells = List.filled_by(dangers.size, at => "\"c{at}\": \"{dangers[at].name}\"")
+  entries = Peak.all.map(peak => camera_entry(peak, cameras[Int(peak)].views))
+  times = Danger.all.map(level => "\"{level.name}\": {revisit_time(level).seconds()}")
+  """
+    \{
+      "cells": \{{cells.join(", ")}},
+      "cameras": \{{entries.join(", ")}},
+      "tuning": \{"revisit_seconds": \{{times.join(", ")}}}
+    }
+    """
+}
+
+fn camera_entry(peak: Peak, views: [List<Size>]) -> Text {
+  entries = List.filled_by(views.size, at => {
+    cells = views[at].map(cell => "\"c{cell}\"")
+    "\{\"preset\": {at + 1}, \"cells\": [{cells.join(", ")}]}"
+  })
+
+  "\"{peak.name}\": \{\"url\": \"{peer_address(peak.name)}\", \"views\": [{entries.join(", ")}]}"
+}
+
+fn World.start(seed: u32) -> World {
+  var rng = random.new(seed)
+  dangers = List.filled_by(4 + rng.below(8), _ => Danger.all[rng.below(5)])
+  cameras = Peak.all.map(_ => {
+    Camera { views: draw_views(edit rng, 1 + rng.below(5), dangers.size), disturbed: Clock.now() }
+  })
+
+  write_file("site.json", site_file(dangers, cameras))
+  process = start_command("run site.json")
+  World { rng, dangers, cameras, process, started: Clock.now(), shown: dangers.map(_ => none) }
+}
+
+fn World.draw_preset(edit self, peak: Peak) -> Int {
+  1 + @rng.below(@cameras[Int(peak)].views.size)
+}
+
+table network_of(condition: Condition) -> Behavior {
+  :no_pictures => Behavior { path: "/picture", response: :status(500) }
+  :down        => Behavior { response: :down }
+  :silent      => Behavior { response: :stall }
+  :flaky       => Behavior { response: :flaky(25) }
+  :late_moves  => Behavior { path: "/move", response: :late(8s) }
+  else         => Behavior {}
+}
+
+fn World.set_condition(edit self, peak: Peak, condition: Condition) {
+  at = Int(peak)
+  @cameras[at].condition = condition
+  set_peer_behavior(peak.name, network_of(condition), optional: true)
+  bad_preset = @draw_preset(peak)
+  fake = Peers.cameras[at]
+  Peers.cameras[at] = FakeCamera {
+    ..fake,
+    is_foggy: condition is :fog,
+    picture_lag_ms: if condition is :old_pictures { 3000 } else { 0 },
+    is_bumped_by_pictures: condition is :bumped,
+    jams_at: if condition is :jammed { fake.preset } else { none },
+    jams_between_presets: condition is :jammed_between_presets,
+    bad_presets: if condition is :bad_preset { [bad_preset] } else { [] },
+  }
+}
+
+fn World.steer(edit self, peak: Peak) {
+  preset = @draw_preset(peak)
+  Peers.cameras[Int(peak)].steer(preset, Clock.now())
+}
+
+fn World.restart(edit self) {
+  @process = start_command("run site.json")
+  @started = Clock.now()
+  @shown = @dangers.map(_ => none)
+}
+
+fn World.apply(edit self, event: Event) {
+  match event {
+    :become(peak, condition) => @set_condition(peak, condition)
+    :hold(peak) => {
+      expect run_command("hold {peak.name} --by Ann").exit_code == 0
+      Peers.cameras[Int(peak)].is_borrowed = true  // From now on, a move fails the test.
+      @steer(peak)
+    }
+    :take_controls(peak) => {
+      Peers.cameras[Int(peak)].is_held_at_controls = true
+      @steer(peak)
+    }
+    :release(peak) => {
+      Peers.cameras[Int(peak)].is_borrowed = false
+      Peers.cameras[Int(peak)].is_held_at_controls = false
+      expect run_command("release {peak.name} --by Ann").exit_code == 0
+    }
+    :danger(level) => {
+      cell = @rng.below(@dangers.size)
+      expect run_command("danger {level.name} c{cell}").exit_code == 0
+      @dangers[cell] = level
+    }
+    :crash => {
+      @process.signal(:kill)
+      @restart()
+    }
+    :power_cut => {
+      power_loss()
+      @restart()
+    }
+  }
+
+  if event is :become(peak, _) | :hold(peak) | :take_controls(peak) | :release(peak) {
+    @cameras[Int(peak)].disturbed = Clock.now()
+  }
+}
+
+// The table gives times in whole seconds, rounded down.
+data Row { danger: Text, seen: Moment?, is_overdue: Bool, is_uncovered: Bool }
+data Table { text: Text, at: Moment }
+
+fn Table.read() -> Table {
+  status = run_command("status")
+  expect status.exit_code == 0
+  Table { text: status.stdout, at: Clock.now() }
+}
+
+// Returns the rest of the line that starts with this name.
+fn Table.line(self, name: Str) -> Text {
+  line = @text.lines().first_where(line => line.starts_with("{name} ")) else panic("no {name}")
+  line[name.size..].trim()
+}
+
+fn Table.row(self, cell: Size) -> Row {
+  words = @line("c{cell}").words().list()
+  Row {
+    danger: words[0],
+    seen: if words[1] == "not" { none } else { time.parse("{words[1]}T{words[2]}Z") },
+    is_overdue: words.has("OVERDUE"),
+    is_uncovered: words.has("UNCOVERED"),
+  }
+}
+
+// Returns when a camera has taken good pictures of a cell, since the patrol last started.
+fn World.photos_of(self, cell: Size, peak: Peak) -> List<Moment> {
+  views = @cameras[Int(peak)].views
+  photos = Peers.cameras[Int(peak)].good_photos
+  photos
+    .filter(photo => photo.at >= @started and views[photo.preset - 1].has(cell))
+    .map(photo => photo.at)
+}
+
+// These rules hold at every moment.
+fn World.check_sightings(edit self, shown: Table) {
+  for cell, level in @dangers {
+    row = shown.row(cell)
+    expect row.danger == level.name
+
+    if row.seen is some(seen) {
+      // It's never shown as seen more lately than it was.
+      expect Peak.all.any(peak => @photos_of(cell, peak).any(taken => taken >= seen))
+      expect seen >= (@shown[cell] else @started - 1s)
+      expect if row.is_overdue {
+        shown.at - seen > revisit_time(level)
+      } else {
+        shown.at - seen <= revisit_time(level) + 1s
+      }
+    } else {
+      expect @shown[cell] is none and row.is_overdue
+    }
+
+    // A good picture counts, unless a lost call or a dispatcher may have spoiled its visit. It's
+    // dated from before the settling wait.
+    for peak in Peak.all {
+      camera = @cameras[Int(peak)]
+      if camera.condition is not :flaky
+          and @photos_of(cell, peak).last() is some(taken)
+          and camera.disturbed + 1m < taken < shown.at - 1s {
+        expect row.seen is some(seen) and seen >= taken - 4s
+      }
+    }
+  }
+
+  @shown = List.filled_by(@dangers.size, cell => shown.row(cell).seen)
+  for peak in Peak.all {
+    expect (shown.line(peak.name) == "held by Ann") == Peers.cameras[Int(peak)].is_borrowed
+  }
+}
+
+fn World.draw_event(edit self) -> Event {
+  peak = Peak.all[@rng.below(3)]
+  match @rng.below(16) {
+    0 | 1 => :hold(peak)
+    2 => :take_controls(peak)
+    3 | 4 | 5 => :release(peak)
+    6 => :danger(Danger.all[@rng.below(5)])
+    7 => :crash
+    8 => :power_cut
+    9 => :become(peak, :sound)
+    else => :become(peak, Condition.all[@rng.below(Condition.all.size)])
+  }
+}
+
+test "the table agrees with what the cameras did, through any mix of faults, holds and restarts" (
+  seed: u32,
+) {
+  scenarios.run(main.main, autostart: false, () => {
+    var world = World.start(seed)
+    wait(1s)
+    for _ in 0..12 {
+      world.apply(world.draw_event())
+      wait(100ms + 100ms * world.rng.below(if world.rng.below(2) == 0 { 50 } else { 1200 }))
+      world.check_sightings(Table.read())
+    }
+
+    world.process.signal(:kill)
+  })
+}
