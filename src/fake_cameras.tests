@@ -108,6 +108,8 @@ fn FakeCamera.move(edit self, preset: Int, clock_ms: Int) -> FakeResponse {
   FakeResponse {}
 }
 
+pub fn FakeCamera.is_resting(self, at: Moment) -> Bool { camera_time(at) >= @arrives_ms }
+
 // A dispatcher turns it.
 pub fn FakeCamera.steer(edit self, preset: Int, at: Moment) { @turn(preset, camera_time(at)) }
 

@@ -4,7 +4,7 @@ import random
 import time
 import server/scenarios {
   Behavior, FakeResponse, HostProcess, PeerRequest, Peers, peer_address, power_loss, run_command,
-  set_peer_behavior, start_command, wait, write_file,
+  set_peer, set_peer_behavior, start_command, wait, write_file,
 }
 import ./danger { Danger }
 import ./fake_cameras { FakeCamera }
@@ -123,6 +123,7 @@ table network_of(condition: Condition) -> Behavior {
 fn World.set_condition(edit self, peak: Peak, condition: Condition) {
   at = Int(peak)
   @cameras[at].condition = condition
+  set_peer(peak.name, :ok, optional: true)  // A behavior for one path would leave the others.
   set_peer_behavior(peak.name, network_of(condition), optional: true)
   bad_preset = @draw_preset(peak)
   fake = Peers.cameras[at]
@@ -252,8 +253,65 @@ fn World.check_sightings(edit self, shown: Table) {
   }
 
   @shown = List.filled_by(@dangers.size, cell => shown.row(cell).seen)
+}
+
+// Whether a camera would bring back a good picture of a preset, if the patrol sent it there now.
+fn World.can_photograph(self, peak: Peak, preset: Int) -> Bool {
+  fake = Peers.cameras[Int(peak)]
+  if fake.is_borrowed or fake.is_held_at_controls { return false }
+  is_there = fake.preset == preset and fake.is_resting(Clock.now())
+  match @cameras[Int(peak)].condition {
+    :sound | :flaky | :late_moves => true
+    :fog | :old_pictures | :bumped | :no_pictures | :down | :silent => false
+    :jammed | :jammed_between_presets => is_there
+    :bad_preset => is_there or not fake.bad_presets.has(preset)
+  }
+}
+
+fn World.usable_presets(self, peak: Peak) -> List<Int> {
+  presets = List.filled_by(@cameras[Int(peak)].views.size, at => at + 1)
+  presets.filter(preset => @can_photograph(peak, preset))
+}
+
+fn World.can_see(self, peak: Peak, cell: Size) -> Bool {
+  @usable_presets(peak).any(preset => @cameras[Int(peak)].views[preset - 1].has(cell))
+}
+
+// A camera with just one preset left covers its cells until it's known to be jammed, and the patrol
+// may have no cause to find that out.
+fn World.is_known_jammed(self, peak: Peak, shown: Table) -> Bool {
+  @cameras[Int(peak)].condition is :jammed | :jammed_between_presets | :bad_preset
+    and @usable_presets(peak).size == 1
+    and shown.line(peak.name) == "failed: stuck"
+}
+
+// Gives the patrol time to notice every fault and every repair. Then its table has to be exact.
+fn World.settle_and_check(edit self) {
+  for peak in Peak.all {
+    if @cameras[Int(peak)].condition is :flaky { @apply(:become(peak, :sound)) }
+  }
+
+  wait(8m)
+  shown = Table.read()
+  @check_sightings(shown)
+  for cell in 0..@dangers.size {
+    watchers = Peak.all.filter(peak => @can_see(peak, cell))
+    row = shown.row(cell)
+    expect row.is_uncovered == watchers.all(peak => @is_known_jammed(peak, shown))
+    expect row.is_overdue == watchers.is_empty()
+  }
+}
+
+// A hold needs no time to be noticed.
+fn World.check_holds(self, shown: Table) {
   for peak in Peak.all {
     expect (shown.line(peak.name) == "held by Ann") == Peers.cameras[Int(peak)].is_borrowed
+  }
+
+  free = Peak.all.filter(peak => not Peers.cameras[Int(peak)].is_borrowed)
+  for cell in 0..@dangers.size {
+    expect shown.row(cell).is_uncovered
+      or free.any(peak => @cameras[Int(peak)].views.any(cells => cells.has(cell)))
   }
 }
 
@@ -277,10 +335,16 @@ test "the table agrees with what the cameras did, through any mix of faults, hol
   scenarios.run(main.main, autostart: false, () => {
     var world = World.start(seed)
     wait(1s)
-    for _ in 0..12 {
-      world.apply(world.draw_event())
-      wait(100ms + 100ms * world.rng.below(if world.rng.below(2) == 0 { 50 } else { 1200 }))
-      world.check_sightings(Table.read())
+    for _ in 0..3 {
+      for _ in 0..4 {
+        world.apply(world.draw_event())
+        wait(100ms + 100ms * world.rng.below(if world.rng.below(2) == 0 { 50 } else { 1200 }))
+        shown = Table.read()
+        world.check_sightings(shown)
+        world.check_holds(shown)
+      }
+
+      world.settle_and_check()
     }
 
     world.process.signal(:kill)
