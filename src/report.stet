@@ -22,12 +22,19 @@ pub const cell_headings: List<Text> = ["CELL", "DANGER", "LAST SEEN (UTC)", "AGE
 pub const camera_headings: List<Text> = ["CAMERA", "CONDITION"]
 
 pub fn of(patrol: Patrol, now: MonotonicTime) -> Report {
+  claim result.cells == cell_rows(patrol, now)
+
   Report { cells: cell_rows(patrol, now), cameras: patrol.stations.map(camera_row) }
 }
 
 fn cell_rows(patrol: Patrol, now: MonotonicTime) -> List<CellRow> {
   claim result.size == patrol.cells.size
-  claim every cell, row in result { row.name == patrol.cells[cell].name }
+  claim every cell, row in result {
+    row.name == patrol.cells[cell].name
+      and row.danger == patrol.cells[cell].danger
+      and row.age == patrol.last_seen.times[cell].map(seen => now - seen)
+  }
+
   claim every cell, row in result {
     row.is_uncovered == not any station in patrol.stations { coverage.can_see(station, cell) }
   }
@@ -86,6 +93,8 @@ fn condition(station: Station) -> Text {
 
 // Puts what needs attention first, and otherwise keeps the site file's order.
 pub fn Report.worst_first(self) -> Report {
+  claim is_permutation(result.cells, @cells) and is_permutation(result.cameras, @cameras)
+
   Report {
     cells: @cells.sorted_by(row => (not row.is_uncovered, not row.is_overdue)),
     cameras: @cameras.sorted_by(row => row.is_available),
