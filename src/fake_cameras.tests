@@ -50,6 +50,7 @@ pub data FakeCamera {
   is_held_at_controls: Bool = false,
   is_bumped_by_pictures: Bool = false,  // it turns away and back as each picture is taken
   picture_lag_ms: Int = 0,
+  status_delay_ms: Int = 0,  // how long a status takes to come back
   moves_to_ignore: Int = 0,
   bad_presets: List<Int> = [],         // it ignores every move to these
   jams_at: Int? = none,                // once it's at this preset, it ignores every move
@@ -80,7 +81,10 @@ fn camera_time(at: Moment) -> Int { (at - 7h).ms() }
 pub fn FakeCamera.respond(edit self, request: PeerRequest) -> FakeResponse {
   clock_ms = camera_time(request.at)
   match request.route {
-    ["GET", "status"] => FakeResponse { body: json.encode(@status(clock_ms)) }
+    ["GET", "status"] => FakeResponse {
+      body: json.encode(@status(clock_ms)),
+      delay_ms: @status_delay_ms,
+    }
     ["POST", "move"] if clock_ms > request.int_at("expires_ms") => FakeResponse { status: 409 }
     ["POST", "move"] => @move(request.int_at("preset"), clock_ms)
     ["GET", "picture"] => @picture(request.at)

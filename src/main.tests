@@ -314,6 +314,20 @@ test "old pictures don't count" {
   })
 }
 
+test "a slow link doesn't make a sighting look newer than its picture" {
+  // So a picture is 9 seconds old by the time that the next status has confirmed it.
+  Peers.north.picture_lag_ms = 5000
+  Peers.north.status_delay_ms = 4000
+  with_site(numbered_site_file([:high]), _ => {
+    wait(2m)
+    for _ in 0..30 {
+      age = run_command("status").stdout.lines()[3].words().list()[4]
+      expect age.trim_suffix("s").to_int() is some(seconds) and seconds >= 9
+      wait(1s)
+    }
+  })
+}
+
 test "a camera that answers but sends no picture has failed" {
   with_patrol(process => {
     set_peer_behavior("north", Behavior { path: "/picture", response: each(:stall, :status(500)) })
@@ -498,6 +512,20 @@ test "holds, releases and danger that were ordered at once all survive a power l
       and state_of(process, "south") == "patrolling"
     expect run_command("status").stdout.contains("creek   moderate")
     process.signal(:kill)
+  })
+}
+
+test "a slow save doesn't overwrite a hold that came after it" {
+  with_patrol(_ => {
+    wait(15s)
+    set_disk_fault(:slow(5s))
+    earlier = start_command("danger moderate creek")
+    wait(1s)
+    set_disk_fault(:ok)
+    borrow_north()
+    expect earlier.wait_for_exit(20s) == 0
+    expect read_file("data/orders.json")
+      == `{"holds":{"north":"Ann"},"danger":{"creek":"moderate"}}`
   })
 }
 

@@ -122,6 +122,13 @@ pub fn Patrol.note_position(edit self, camera: Size, preset: Int?) {
     }
   }
 
+  // And then it does end.
+  claim if (old @stations)[camera].is_free()
+      and preset is not none
+      and preset == (old @stations)[camera].mobility.turning_to {
+    not @stations[camera].mobility.is_jammed
+  }
+
   // Wherever a held camera ends up may be the dispatcher's doing.
   edit station = @stations[camera]
   if not station.is_free() { station.mobility.forget_move() }
@@ -246,6 +253,9 @@ pub fn Patrol.permit_move(edit self, camera: Size, now: MonotonicTime) -> Bool {
 }
 
 pub fn Patrol.note_move(edit self, camera: Size, preset: Int) {
+  claim @stations[camera].mobility.turning_to == preset
+    or @stations[camera].mobility.resting_at == preset
+
   @stations[camera].mobility.note_move(preset)
 }
 

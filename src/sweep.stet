@@ -142,6 +142,10 @@ fn Sweeper.turn_to(self, preset: Int) -> Reading {
 // `latest` has to be read before the permit is given, or the move could outlive the permit.
 fn Sweeper.send_move(self, preset: Int, latest: Status) {
   claim before CameraApi.move(_, _, _) { last Live.permit_move(@camera, _) returned true }
+  claim before CameraApi.move(_, target, _) {
+    target == preset and Live.note_move(@camera, preset) called
+  }
+
   claim CameraApi.move.calls.size <= 1
   claim before Live.note_move_answered(_) { CameraApi.move returned true }
 
