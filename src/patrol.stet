@@ -434,11 +434,6 @@ pub proof fn more_danger_is_never_less_urgent(
 
   (lower, higher) = (calm.cells[calm_cell].danger, tense.cells[tense_cell].danger)
   waited = tense.waited(tense_cell, now)
-  planner.a_longer_wait_is_never_less_urgent(
-    calm.waited(calm_cell, now),
-    waited,
-    calm.tuning.revisit.at(lower),
-  )
   planner.more_danger_is_never_less_urgent(waited, calm.tuning.revisit, lower, higher)
 }
 

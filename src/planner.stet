@@ -23,15 +23,6 @@ pub proof fn more_danger_is_never_less_urgent(
   claim urgency(waited, intervals.at(lower)) <= urgency(waited, intervals.at(higher))
 }
 
-pub proof fn a_longer_wait_is_never_less_urgent(
-  shorter: Duration,
-  longer: Duration,
-  interval: Interval,
-) {
-  require 0s <= shorter <= longer
-  claim urgency(shorter, interval) <= urgency(longer, interval)
-}
-
 pub spec fn can_patrol(station: Station) -> Bool {
   station.link is :online
     and station.custody.holder is none
