@@ -36,10 +36,13 @@ pub type Patrol {
   claim every method except [set_link] {
     every at, was in old @stations { @stations[at].link == was.link }
   }
-  // Nothing changes which cells a preset covers.
-  claim every method { keeps_layout(old @stations, @stations) }
-  // Nothing but the end of a visit marks a cell as seen, or a view or a camera as failed or
-  // working.
+  // Nothing but an order changes a cell's danger.
+  claim every method except [set_danger, restore] { @cells == old @cells }
+  // Nothing changes the settings, or which cells a preset covers.
+  claim every method {
+    @tuning == old @tuning and keeps_layout(old @stations, @stations)
+  }
+  // Only the end of a visit marks a cell as seen, or a view or a camera as failed or working.
   claim every method except [end_visit] {
     @last_seen.times == old @last_seen.times and keeps_verdicts(old @stations, @stations)
   }
@@ -348,10 +351,11 @@ pub fn Patrol.end_visit(edit self, visit: Visit, outcome: Outcome, now: Monotoni
   }
 }
 
-// What a visit to one of its views does to all that decides which cells a camera covers.
+// What a visit does to its camera: which views work, how many have failed, and whether it's jammed.
 spec fn follows_visit(was: Station, station: Station, view: Size, outcome: Outcome) -> Bool {
   was_working = was.views[view].trouble is none
-  every at, other in was.views { at == view or station.views[at] == other } and match outcome {
+  keeps_others = every at, other in was.views { at == view or station.views[at] == other }
+  keeps_others and match outcome {
     :seen(_) => station.views[view].trouble is none
       and station.failures_in_a_row == 0
       and station.mobility == was.mobility
@@ -384,8 +388,7 @@ spec fn share_in(visit: Visit, stations: [Station], cell: Int) -> Int {
 }
 
 fn Patrol.urgency(self, cell: Size, now: MonotonicTime) -> i128 {
-  // A cell that has time in hand never outranks one that's due, unless a camera is on its way
-  // there.
+  // A cell with time in hand never outranks one that's due, unless a camera is turning to that one.
   claim if @has_time_in_hand(cell, now) {
     result < planner.due
   } else if now >= @started and @visits_under_way[cell] == 0 {

@@ -36,6 +36,7 @@ pub type Station {
   pub readonly rechecks_resume: MonotonicTime,
   pub readonly failures_in_a_row: Int = 0,  // of views that were working
 }
+  // A camera has failed exactly when two views have, with no success since.
   claim (@breakdown is none) == (@failures_in_a_row < 2)
 
 // A camera starts with the site file's views, and covers nothing until it has answered.
@@ -60,7 +61,12 @@ pub fn Station.new(camera: Camera, now: MonotonicTime) -> Station {
 }
 
 // Whether the patrol may use it. One that has broken down is still used, to find when it recovers.
-pub fn Station.is_free(self) -> Bool { @link is :online and @custody.holder is none }
+pub fn Station.is_free(self) -> Bool {
+  claim result
+    == not (@custody.holder is not none or @link is :unknown | :lost(_) | :held_at_controls)
+
+  @link is :online and @custody.holder is none
+}
 
 // Whether it counts as covering the cells of its working views.
 pub fn Station.is_available(self) -> Bool {
