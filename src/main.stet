@@ -10,6 +10,7 @@ import semaphore
 import settings
 import system
 import tasks
+import web
 import ./camera_api { CameraApi }
 import ./change_log
 import ./control
@@ -118,6 +119,10 @@ fn run(folder: Path, socket: Path) {
 }
 
 fn show_during(work: concurrent fn()) {
+  // Any other output, here or in `work`, would stop every camera while its reader is stalled.
+  claim never uses Log except [web.Http]  // Its pool is quiet.
+  claim never uses Stdout except [io.write_stdout, screen.show_during]
+
   if screen.is_possible() {
     screen.show_during(work)
   } else {
