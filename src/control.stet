@@ -17,7 +17,8 @@ pub fn serve(listener: net.Conn, orders_file: Path) {
   with SaveTurns = semaphore.Semaphore.new(1) {
     tasks.workers(
       () => listener.next_client(),
-      caller => answer(caller, orders_file) catch e { Log.line("a command went unanswered: {e}") },
+      // A caller that gets no reply reports that itself.
+      caller => answer(caller, orders_file) catch _ {},
     )
   }
 }

@@ -30,5 +30,6 @@ with running_patrol(stdout=log, stderr=log):
 
     # This waits out the same handover as the hold whose caller has gone.
     assert command("hold", "north", "--by", "Ann").returncode == 0
+    assert command("danger", "extreme", "lake-shore").returncode == 0
     moves = cameras["south"].moves
     wait_until(lambda: cameras["south"].moves > moves)
