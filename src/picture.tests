@@ -12,6 +12,16 @@ test "the noise of a dark picture isn't detail" {
   expect clarity(drawn(640, 480, (_, _) => rng.below(30))) == 0
 }
 
+test "nor is it in a small picture, and nor is static" {
+  (width, height, noise) = each((160, 120, 30), (64, 64, 30), (640, 480, 256))
+  var rng = random.new(2)
+  expect clarity(drawn(width, height, (_, _) => rng.below(noise))) is some(percent) and percent < 15
+}
+
+test "the bands in fog that has few shades aren't detail" {
+  expect clarity(drawn(64, 64, white: 15, (_, y) => 14 - y / 7)) == 0
+}
+
 test "a caption doesn't make fog clear" {
   captioned = drawn(100, 70, (x, y) => if 3 <= y < 7 and x % 7 < 3 { 0 } else { 200 })
   expect clarity(captioned) is some(percent) and percent < 15

@@ -1,8 +1,8 @@
 // Pictures for the tests.
 import random
 
-pub fn drawn(width: Int, height: Int, shade: fn(Int, Int) -> Int) -> List<u8> {
-  var file = concat(["P5\n{width} {height}\n255\n"])
+pub fn drawn(width: Int, height: Int, white: Int = 255, shade: fn(Int, Int) -> Int) -> List<u8> {
+  var file = concat(["P5\n{width} {height}\n{white}\n"])
   for y in 0..height {
     for x in 0..width { file.push(u8(shade(x, y))) }
   }
