@@ -1,5 +1,6 @@
 import random
 import ./sample_pictures { drawn, fog, ridge }
+import ./site { Tuning }
 
 test "ground shows detail, and sky and fog don't" {
   expect clarity(drawn(32, 32, (x, y) => (x + y) % 2 * 255)) == 100
@@ -20,6 +21,37 @@ test "nor is it in a small picture, and nor is static" {
 
 test "the bands in fog that has few shades aren't detail" {
   expect clarity(drawn(64, 64, white: 15, (_, y) => 14 - y / 7)) == 0
+}
+
+// Small pictures are drawn most often, since averaging does the least for them.
+fn draw_side(edit rng: random.Rng) -> Int { 32 + rng.below(1 << rng.below(9)) }
+
+test "a picture with no land in it isn't clear, whatever its size, shades, slope and noise" (
+  seed: u32,
+) {
+  var rng = random.new(seed)
+  (width, height) = (draw_side(edit rng), draw_side(edit rng))
+  white = 255 >> rng.below(8)
+  noise = rng.below(white + 1) >> rng.below(6)
+  (top, bottom) = (rng.below(white - noise + 1), rng.below(white - noise + 1))
+  file = drawn(width, height, white, (_, y) => {
+    top + (bottom - top) * y / height + rng.below(noise + 1)
+  })
+
+  expect clarity(file) is some(percent) and percent < Tuning {}.min_clarity
+}
+
+test "rough ground under a sky is clear at any size, through a little noise" (seed: u32) {
+  var rng = random.new(seed)
+  (width, height) = (draw_side(edit rng), draw_side(edit rng))
+  noise = rng.below(8)
+  ground = List.filled_by(32 * 32, _ => 40 + rng.below(100))
+  file = drawn(width, height, (x, y) => {
+    (column, row) = (x * 32 / width, y * 32 / height)
+    rng.below(noise + 1) + if row < 12 { 220 } else { ground[row * 32 + column] }
+  })
+
+  expect clarity(file) is some(percent) and percent >= 40
 }
 
 test "a caption doesn't make fog clear" {
