@@ -11,7 +11,8 @@ import time
 
 TURN_MS = 1000
 HEADER = b"P5 64 64 255\n"
-RIDGE = HEADER + random.Random(1).randbytes(64 * 64)
+SKY = bytes([220]) * (64 * 24)
+RIDGE = HEADER + SKY + random.Random(1).randbytes(64 * 40)
 FOG = HEADER + bytes([200]) * (64 * 64)
 
 

@@ -2,15 +2,18 @@
 //
 // Fog, darkness and an iced lens all leave a picture without detail. Its overall contrast is no
 // guide, since fog is often bright above and dark below, and nor are single pixels, since a dark
-// picture is noisy. So the picture is averaged into patches, which removes the noise, and a patch
-// shows detail if it breaks the smooth slope between its neighbors.
+// picture is noisy. So the picture is averaged into patches, and a patch shows detail if it breaks
+// the smooth slope between its neighbors by more than noise or banding could.
 
 pub type Clarity = Int where 0 <= it <= 100
 
 const patches_across = 32
 
-// How far a patch has to be from the mean of two opposite neighbors, in 255ths of white.
-const min_detail = 3
+// The least bend that counts as detail in any picture, in 255ths of white.
+const min_bend = 6
+
+// Noise seldom bends a patch by more than this many times its average.
+const noise_margin = 3
 
 type Picture { width: Int, height: Int, white: Int, pixels: [u8] }
 
@@ -22,21 +25,42 @@ pub fn clarity(file: [u8]) -> Clarity? {
     List.filled_by(patches_across, column => picture.patch_brightness(row, column))
   })
 
+  needed = picture.bend_for_detail()
   var detailed = 0
   for row in 1..patches_across - 1 {
     for column in 1..patches_across - 1 {
       patch = patches[row][column]
-      across = stands_out(patch, patches[row][column - 1], patches[row][column + 1])
-      down = stands_out(patch, patches[row - 1][column], patches[row + 1][column])
-      if across or down { detailed += 1 }
+      across = bend(patches[row][column - 1], patch, patches[row][column + 1])
+      down = bend(patches[row - 1][column], patch, patches[row + 1][column])
+      if max(across, down) >= needed { detailed += 1 }
     }
   }
 
   detailed * 100 / (patches_across - 2).pow(2)
 }
 
-fn stands_out(patch: Int, before: Int, after: Int) -> Bool {
-  (2 * patch - before - after).abs() >= 2 * min_detail
+// How much the slope changes at the middle of three evenly spaced shades.
+fn bend(before: Int, middle: Int, after: Int) -> Int { (2 * middle - before - after).abs() }
+
+fn Picture.bend_for_detail(self) -> Int {
+  // A smooth slope is drawn in bands, whose edges bend by less than two shades.
+  banding = 2 * 255 / @white
+
+  // Noise is everywhere, so it's gauged where there's little else: at the smoothest quarter of the
+  // rows. Averaging divides it by the square root of the number of pixels in a patch.
+  rows = List.filled_by(patches_across, row => @grain(@height * row / patches_across))
+  patch_size = (@width / patches_across) * (@height / patches_across)
+  noise = rows.sorted()[patches_across / 4] * noise_margin
+  max(min_bend, banding + (noise * noise / patch_size).isqrt())
+}
+
+// The average bend along a row of pixels, in 255ths of white. It skips adjacent pixels, which a
+// camera blends.
+fn Picture.grain(self, y: Int) -> Int {
+  row = @pixels[y * @width..(y + 1) * @width]
+  var total = 0
+  for x in 2..@width - 2 { total += bend(row[x - 2], row[x], row[x + 2]) }
+  total * 255 / ((@width - 4) * @white)
 }
 
 fn Picture.patch_brightness(self, row: Int, column: Int) -> Int {

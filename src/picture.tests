@@ -51,7 +51,7 @@ test "rough ground under a sky is clear at any size, through a little noise" (se
     rng.below(noise + 1) + if row < 12 { 220 } else { ground[row * 32 + column] }
   })
 
-  expect clarity(file) is some(percent) and percent >= 40
+  expect clarity(file) is some(percent) and percent >= Tuning {}.min_clarity
 }
 
 test "a caption doesn't make fog clear" {
