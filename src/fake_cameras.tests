@@ -46,6 +46,7 @@ pub data GoodPhoto { preset: Int, at: Moment }
 
 pub data FakeCamera {
   is_foggy: Bool = false,
+  foggy_presets: List<Int> = [],
   is_borrowed: Bool = false,  // a dispatcher has been told that it's theirs
   is_held_at_controls: Bool = false,
   is_bumped_by_pictures: Bool = false,  // it turns away and back as each picture is taken
@@ -130,9 +131,10 @@ fn FakeCamera.turn(edit self, preset: Int, clock_ms: Int) {
 
 fn FakeCamera.picture(edit self, at: Moment) -> FakeResponse {
   clock_ms = camera_time(at)
+  is_foggy = @is_foggy or @foggy_presets.has(@preset)
   if clock_ms - settle_ms < @arrives_ms {
     @shaky_photos += 1
-  } else if not @is_foggy and not @is_bumped_by_pictures and @picture_lag_ms == 0 {
+  } else if not is_foggy and not @is_bumped_by_pictures and @picture_lag_ms == 0 {
     @good_photos.push(GoodPhoto { preset: @preset, at })
   }
 
@@ -140,6 +142,6 @@ fn FakeCamera.picture(edit self, at: Moment) -> FakeResponse {
   if @is_bumped_by_pictures { @arrives_ms = clock_ms }
   FakeResponse {
     headers: [("Taken-Ms", "{clock_ms - @picture_lag_ms}")],
-    binary_body: if @is_foggy { fog_picture } else { ridge_picture },
+    binary_body: if is_foggy { fog_picture } else { ridge_picture },
   }
 }

@@ -66,6 +66,32 @@ test "a camera in fog sees nothing, and returns when the fog lifts" {
   })
 }
 
+const one_extreme_of_thirty =
+  List.filled_by(30, at => if at == 0 { Danger.extreme } else { Danger.low })
+
+test "after fog, an extreme cell doesn't wait while the low ones are rechecked" {
+  with_site(numbered_site_file(one_extreme_of_thirty), process => {
+    wait(4m)
+    Peers.north.is_foggy = true
+    wait(4m)
+    Peers.north.is_foggy = false
+    wait_until(4m, () => state_of(process, "c1") == "ok")
+    expect not log_during(process, 5m).contains("c1:")
+    expect summary().contains("overdue: 0, uncovered: 0.")
+  })
+}
+
+test "an extreme cell that had one bad picture doesn't queue behind low ones that are in fog" {
+  Peers.north.foggy_presets = List.filled_by(24, at => at + 2)
+  with_site(numbered_site_file(one_extreme_of_thirty), process => {
+    wait(12m)
+    Peers.north.foggy_presets.push(1)
+    wait_until(2m, () => state_of(process, "c1").contains("UNCOVERED"))
+    _ = Peers.north.foggy_presets.pop()
+    wait_until(150s, () => state_of(process, "c1") == "ok")
+  })
+}
+
 test "a stuck move is tried again" {
   Peers.north.moves_to_ignore = 2
   with_patrol(process => {
