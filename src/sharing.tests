@@ -143,3 +143,55 @@ test "the cameras that are left share out more views than any one of them has th
     expect_on_time(sightings[cell], dangers[cell], visit_time * views.size.ceil_div(left))
   }
 }
+
+test "a camera that has the time keeps up with each cell that it has seen since a fog" (seed: u32) {
+  var rng = random.new(seed)
+  dangers = draw_dangers(edit rng, 1 + rng.below(48))
+  views = draw_views(edit rng, 1 + rng.below(48), dangers.size)
+  visit_time = time_per_visit(views, dangers)
+
+  // It lasts until every view has failed.
+  from = 1s * rng.below(600)
+  until = from + visit_time * views.size * 2 + 1s * rng.below(300)
+  sightings =
+    run(dangers, [Runner { views, visit_time, spell: Spell { mishap: :fog, from, until } }])
+  for cell in views.flat_map(cells => cells) {
+    times = sightings[cell].filter(seen => seen >= until)
+    expect not times.is_empty()
+    for at, seen in times {
+      expect (times.get(at + 1) else run_time) - seen <= interval(dangers[cell])
+    }
+  }
+}
+
+test "of the views that stay in fog, those in more danger are tried more often, and all are tried" (
+  seed: u32,
+) {
+  var rng = random.new(seed)
+  dangers = draw_dangers(edit rng, 16 + rng.below(24))
+  clear_views = rng.below(4)
+  var now = Clock.monotonic()
+  var patrol =
+    patrol_of(dangers, [camera_with("north", List.filled_by(dangers.size, cell => [cell]))], now)
+  var tries = List.filled(dangers.size, 0)
+  for _ in 0..4000 {
+    visit = patrol.begin_visit(0, now)
+    now += 5s
+    if visit is some(made) {
+      tries[made.view] += 1
+      if made.view < clear_views {
+        succeed(edit patrol, made, now)
+      } else {
+        patrol.end_visit(made, :failed(:unclear), now)
+      }
+    }
+  }
+
+  // Rechecks get about a quarter of the visits, and no view under a sixth of an equal share.
+  for view in clear_views..dangers.size {
+    expect tries[view] >= 4000 / 4 / 6 / dangers.size
+    for other in clear_views..dangers.size {
+      expect Int(dangers[view]) <= Int(dangers[other]) or tries[view] > tries[other]
+    }
+  }
+}
