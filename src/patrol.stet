@@ -292,12 +292,33 @@ pub fn Patrol.begin_visit(edit self, camera: Size, now: MonotonicTime) -> Visit?
     }
   }
 
+  // While a cell of its working views is half due, a camera that isn't jammed makes three other
+  // visits between rechecks.
+  claim if result is some(visit) {
+    @stations[camera].visits_since_recheck
+      == if visit.is_recheck { 0 } else { (old @stations)[camera].visits_since_recheck + 1 }
+  }
+
+  claim if result is some(visit) and visit.is_recheck {
+    was = (old @stations)[camera]
+    was.mobility.is_jammed or was.visits_since_recheck >= 3 or every view in was.views {
+      view.trouble is not none
+        or every cell in view.cells { (old self).urgency(cell, now) < planner.due / 2 }
+    }
+  }
+
   claim every cell, count in @visits_under_way {
     added = if result is some(visit) { share_in(visit, old @stations, cell) } else { 0 }
     count == (old @visits_under_way)[cell] + added
   }
 
-  choice = planner.choose_view(@stations[camera], now, @tuning.recheck, cell => @urgency(cell, now))
+  choice = planner.choose_view(
+    @stations[camera],
+    now,
+    @tuning.recheck,
+    cell => @urgency(cell, now),
+    cell => @tuning.revisit.at(@cells[cell].danger),
+  )
   @stations[camera].last_choice = choice
   view = try choice
   station = @stations[camera]
@@ -308,6 +329,12 @@ pub fn Patrol.begin_visit(edit self, camera: Size, now: MonotonicTime) -> Visit?
     preset: chosen.preset,
     is_recheck: chosen.trouble is not none or station.mobility.is_jammed,
     began: now,
+  }
+
+  @stations[camera].visits_since_recheck = if visit.is_recheck {
+    0
+  } else {
+    station.visits_since_recheck + 1
   }
 
   @count_under_way(visit, 1)

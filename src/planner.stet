@@ -8,6 +8,9 @@ import ./station { Station, ViewState }
 // The urgency of a cell that has just fallen due.
 pub const due: i128 = 1_000_000
 
+// This leaves a camera's working views three quarters of its time while the others recover.
+const visits_between_rechecks = 3
+
 // How much of its interval a cell has waited, in millionths.
 pub fn urgency(waited: Duration, interval: Interval) -> i128 {
   due * waited.micros() / interval.micros()
@@ -36,12 +39,20 @@ pub fn choose_view(
   now: MonotonicTime,
   recheck: Duration,
   urgency_of: fn(Size) -> i128,
+  interval_of: fn(Size) -> Interval,
 ) -> Size? {
   if not station.is_free() { return none }
   if station.mobility.is_jammed { return view_while_jammed(station, now, recheck) }
   working = most_urgent_view(station, urgency_of)
-  if working is not none and now < station.rechecks_resume { return working }
-  view_to_recheck(station, now - recheck) else working
+  if working is some(view) {
+    if now < station.rechecks_resume { return view }
+
+    // Rechecks that succeed need no pause, but they make room for a cell that's half due.
+    is_pressing = station.views[view].cells.any(cell => urgency_of(cell) >= due / 2)
+    if is_pressing and station.visits_since_recheck < visits_between_rechecks { return view }
+  }
+
+  view_to_recheck(station, now, recheck, interval_of) else working
 }
 
 // A jammed camera photographs the view that it faces before each try at another, so that view waits
@@ -99,10 +110,23 @@ fn most_urgent_view(station: Station, urgency_of: fn(Size) -> i128) -> Size? {
   ranked.max_by(((_, rank)) => rank).map(((at, _)) => at)
 }
 
-// Returns the view that failed longest ago, if that was no later than `failed_by`.
-fn view_to_recheck(station: Station, failed_by: MonotonicTime) -> Size? {
-  oldest =
-    try station.views.find_min_by(view => view.trouble?.at else MonotonicTime.distant_future())
-  trouble = try station.views[oldest].trouble
-  if trouble.at <= failed_by { oldest } else { none }
+// Chooses among the views that have been left alone for `recheck`. Counting the wait twice gives an
+// extreme view about five tries to a low one's one, with the default settings. At thirty to one, a
+// few that stay in fog would keep a low one waiting until it was overdue.
+fn view_to_recheck(
+  station: Station,
+  now: MonotonicTime,
+  recheck: Duration,
+  interval_of: fn(Size) -> Interval,
+) -> Size? {
+  var ranked = List<(Size, F64)>()
+  for at, view in station.views {
+    trouble = view.trouble else continue
+    waited = now - trouble.at
+    if waited < recheck { continue }
+    interval = view.cells.map(cell => interval_of(cell)).min() else panic("every view has cells")
+    ranked.push((at, waited.float_seconds().powi(2) / interval.float_seconds()))
+  }
+
+  ranked.max_by(((_, rank)) => rank).map(((at, _)) => at)
 }

@@ -8,7 +8,7 @@ fn online_station(views: [List<Size>]) -> Station {
 }
 
 fn choose(station: Station, now: MonotonicTime, urgencies: [i128]) -> Size? {
-  choose_view(station, now, 30s, cell => urgencies[cell])
+  choose_view(station, now, 30s, cell => urgencies[cell], _ => 5m)
 }
 
 test "the most urgent cell wins, and the view that does the most besides" {

@@ -148,7 +148,7 @@ test "a camera that has the time keeps up with each cell that it has seen since 
   var rng = random.new(seed)
   dangers = draw_dangers(edit rng, 1 + rng.below(48))
   views = draw_views(edit rng, 1 + rng.below(48), dangers.size)
-  visit_time = time_per_visit(views, dangers)
+  visit_time = time_per_visit(views, dangers) * 3 / 4  // Rechecks may take a quarter of its time.
 
   // It lasts until every view has failed.
   from = 1s * rng.below(600)
@@ -157,7 +157,7 @@ test "a camera that has the time keeps up with each cell that it has seen since 
     run(dangers, [Runner { views, visit_time, spell: Spell { mishap: :fog, from, until } }])
   for cell in views.flat_map(cells => cells) {
     times = sightings[cell].filter(seen => seen >= until)
-    expect not times.is_empty()
+    expect times.first() is some(first) and first <= until + 30s + visit_time * 4 * (views.size + 1)
     for at, seen in times {
       expect (times.get(at + 1) else run_time) - seen <= interval(dangers[cell])
     }
@@ -190,6 +190,9 @@ test "of the views that stay in fog, those in more danger are tried more often, 
   // Rechecks get about a quarter of the visits, and no view under a sixth of an equal share.
   for view in clear_views..dangers.size {
     expect tries[view] >= 4000 / 4 / 6 / dangers.size
+
+    // A view rests for 30 seconds after each try, so it can't be tried much more often than this.
+    if tries[view] >= 4000 / 9 { continue }
     for other in clear_views..dangers.size {
       expect Int(dangers[view]) <= Int(dangers[other]) or tries[view] > tries[other]
     }

@@ -32,6 +32,7 @@ pub type Station {
   pub link: Link = :unknown,
   pub mobility: Mobility = Mobility(),
   pub last_choice: Size? = none,  // the view of its latest visit, or none if it has stood by since
+  pub visits_since_recheck: Int = 0,
   pub readonly breakdown: Fault? = none,
   pub readonly rechecks_resume: MonotonicTime,
   pub readonly failures_in_a_row: Int = 0,  // of views that were working
