@@ -291,7 +291,13 @@ fn World.settle_and_check(edit self) {
     if @cameras[Int(peak)].condition is :flaky { @apply(:become(peak, :sound)) }
   }
 
-  wait(8m)
+  // A camera that jams as it leaves a preset may do so at the very end of the wait.
+  loop {
+    usable = Peak.all.map(peak => @usable_presets(peak))
+    wait(8m)
+    if Peak.all.map(peak => @usable_presets(peak)) == usable { break }
+  }
+
   shown = Table.read()
   @check_sightings(shown)
   for cell in 0..@dangers.size {
@@ -332,6 +338,12 @@ fn World.draw_event(edit self) -> Event {
 test "the table agrees with what the cameras did, through any mix of faults, holds and restarts" (
   seed: u32,
 ) {
+  check_story(seed)
+}
+
+test "and when a camera jams seconds before the table would be read" { check_story(3811814452) }
+
+fn check_story(seed: u32) {
   scenarios.run(main.main, autostart: false, () => {
     var world = World.start(seed)
     wait(1s)
