@@ -204,6 +204,22 @@ test "a camera that jams among equal cells stays failed, and can still be held" 
   })
 }
 
+test "a jam doesn't end because a dispatcher cranked the camera round during an outage" {
+  with_site(numbered_site_file(List.filled(6, Danger.high)), process => {
+    jam_north(process, 1)
+    wait(4m)
+    set_peer("north", :down)
+    wait(10s)
+    borrow_north()
+    sent_to = Peers.north.moves.last() else panic("it has been sent moves")
+    Peers.north.preset = sent_to
+    Peers.north.jams_at = sent_to
+    return_north()
+    set_peer("north", :ok)
+    expect not log_during(process, 5m).contains("patrolling")
+  })
+}
+
 test "another camera keeps covering the cells that it shares with a jammed one" {
   with_site(numbered_site_file(one_extreme_of_twelve, south_cells: [5, 6]), process => {
     jam_north(process, 1)
