@@ -32,6 +32,14 @@ pub type Patrol {
   claim every method except [release] { keeps_holds(old @stations, @stations) }
   // Nothing but a camera's position ends its jam.
   claim every method except [note_position] { keeps_jams(old @stations, @stations) }
+  // No move stays on record through a hold, so a dispatcher's steering can't pass for that turn.
+  claim every method {
+    every at, was in old @stations {
+      was.custody.holder is none
+        or @stations[at].custody.holder is not none
+        or @stations[at].mobility.turning_to is none
+    }
+  }
   // Nothing but a status, or the lack of one, says whether a camera is answering.
   claim every method except [set_link] {
     every at, was in old @stations { @stations[at].link == was.link }
