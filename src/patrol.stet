@@ -187,7 +187,10 @@ pub fn Patrol.release(edit self, camera: Str, dispatcher: Str) fails UnknownName
     }
   }
 
-  @stations[@find_camera(camera)].custody.release(dispatcher)
+  edit station = @stations[@find_camera(camera)]
+  was_held = station.custody.holder is not none
+  station.custody.release(dispatcher)
+  if was_held { station.mobility.forget_move() }
 }
 
 // Changes nothing unless every name is known.
