@@ -47,3 +47,19 @@ test "a mistake in the site is named" {
     expect result.exit_code == 2 and result.stderr.contains(message)
   })
 }
+
+fn check_urls(north: Str, south: Str) -> CommandResult {
+  check(good_site.replace("http://north.example", north).replace("http://south.example", south))
+}
+
+const listed_twice = CommandResult {
+  exit_code: 2,
+  stderr: "patrol: SITE: camera south has the same URL as another camera\n",
+}
+
+test "a slash before the query doesn't make another camera" {
+  scenarios.run(main.main, autostart: false, () => {
+    expect check_urls("http://gate.example/cam?id=1", "http://gate.example/cam/?id=1")
+      == listed_twice
+  })
+}
