@@ -63,3 +63,20 @@ test "a slash before the query doesn't make another camera" {
       == listed_twice
   })
 }
+
+test "nor does any other spelling of a host, a port, a path or a query" {
+  host = each("gate.example", "Gate.Example.", "gate.example:80")
+  path = each("/peaks/north", "/peaks//north/", "/peaks/n%6Frth")
+  (usual_query, query) = each(("", ""), ("", "?"), ("?id=a", "?id=a"), ("?id=a", "?id=%61"))
+  scenarios.run(main.main, autostart: false, () => {
+    expect check_urls("http://gate.example/peaks/north{usual_query}", "http://{host}{path}{query}")
+      == listed_twice
+  })
+}
+
+test "cameras behind one gateway are told apart by their ports, paths and queries" {
+  other = each(":81/a/b?id=1", "/a/B?id=1", "/ab?id=1", "/a/b?id=2", "/a/b", "/a/b%3Fid=1")
+  scenarios.run(main.main, autostart: false, () => {
+    expect check_urls("http://gate.example/a/b?id=1", "http://gate.example{other}").exit_code == 0
+  })
+}
