@@ -58,13 +58,13 @@ pub fn read(path: Path) -> Site {
     cells.push(Cell { name, danger: level })
   }
 
-  var cameras = List<Camera>(), addresses = Set<Text>()
+  var cameras = List<Camera>(), places = Set<Place>()
   for name, entry in file.cameras {
     url = settings.parse_url(entry.url) else fail invalid(name, "needs an http or https URL")
     address = web.site(url) catch e { fail invalid(name, "has a bad URL: {e}") }
 
     // A camera that's listed twice could be held under one name and moved under the other.
-    if not addresses.add(usual_spelling(address)) {
+    if not places.add(place_of(address)) {
       fail invalid(name, "has the same URL as another camera")
     }
 
@@ -74,10 +74,21 @@ pub fn read(path: Path) -> Site {
   Site { cells, cameras, tuning: file.tuning }
 }
 
-fn usual_spelling(address: web.Site) -> Text {
+// A URL without the differences that are only spelling.
+data Place { host: Text, port: Int, path: List<Text>, query: Text }
+
+fn place_of(address: web.Site) -> Place {
   to = address.destination() else panic("a site that's made from a URL has a destination")
-  "{to.host.lower_ascii()}:{to.port.number()}{to.path_and_query.trim_suffix("/")}"
+  (path, query) = to.path_and_query.cut('?')
+  Place {
+    host: to.host.lower_ascii().trim_suffix("."),
+    port: to.port.number(),
+    path: path.split('/').filter(part => not part.is_empty()).map(part => unescaped(part)),
+    query: unescaped(query else ""),
+  }
 }
+
+fn unescaped(text: Str) -> Text { text.percent_decode() else text }
 
 fn resolve_views(camera: Str, entries: [ViewEntry], positions: Map<Text, Size>) -> List<View> {
   if entries.is_empty() { fail invalid(camera, "has no views") }
