@@ -639,3 +639,14 @@ test "a terminal gets a live table, until Ctrl-C" {
     expect process.wait_for_exit(1s) == 0
   })
 }
+
+test "a long name doesn't push a cell's state off the screen" {
+  scenarios.run(main, autostart: false, () => {
+    name = "gulch-on-the-east-slope-of-the-upper-north-fork"
+    write_file("site.json", fake_cameras.site_file().replace("gulch", name))
+    process = start_command("run site.json", has_terminal: true)
+    wait(2s)
+    expect screen_row(process, "gulch").contains("UNCOVERED OVERDUE")
+    process.signal(:kill)
+  })
+}
