@@ -612,8 +612,8 @@ test "the patrol doesn't start if it can't tell which cameras are held" {
   })
 }
 
-fn screen_row(process: HostProcess, name: Str) -> Text {
-  var pane = tui.Pane.new(80, 24, 0)
+fn screen_row(process: HostProcess, name: Str, columns: Size = 80) -> Text {
+  var pane = tui.Pane.new(columns, 24, 0)
   _ = pane.push(process.terminal_output().bytes)
   text = pane.frame(0).text()
   text.lines().first_where(line => line.contains(name)) else "not shown"
@@ -647,6 +647,26 @@ test "a long name doesn't push a cell's state off the screen" {
     process = start_command("run site.json", has_terminal: true)
     wait(2s)
     expect screen_row(process, "gulch").contains("UNCOVERED OVERDUE")
+    process.signal(:kill)
+  })
+}
+
+test "the live table shows every time and state in full, and as much of each name as then fits" {
+  (columns, tail) = (each(70, 80, 132), "x".repeat(each(0, 15, 40, 200)))
+  scenarios.run(main, autostart: false, () => {
+    site_file = fake_cameras.site_file().replace("ridge", "ridge{tail}")
+    write_file("site.json", site_file.replace(`"north":`, "\"north{tail}\":"))
+    process = start_command("run site.json", has_terminal: true)
+    wait(20s)
+    process.resize(columns, 24)
+    expect run_command("danger very_high ridge{tail}").exit_code == 0
+    Peers.north.is_foggy = true
+    wait(3m)
+
+    row = screen_row(process, "ridge", columns)
+    expect row.contains("very_high 2027-03-01 09:00:") and row.contains("UNCOVERED OVERDUE")
+    expect row.contains("ridge{tail}".first_bytes(columns - 60))
+    expect screen_row(process, "north", columns).contains("failed: no clear picture")
     process.signal(:kill)
   })
 }
