@@ -651,8 +651,8 @@ test "a long name doesn't push a cell's state off the screen" {
   })
 }
 
-test "the live table shows every time and state in full, and as much of each name as then fits" {
-  (columns, tail) = (each(70, 80, 132), "x".repeat(each(0, 15, 40, 200)))
+test "the live table shows every time and state in full, and both ends of each name" {
+  (columns, tail) = (each(70, 80, 132), "x".repeat(each(0, 15, 40, 200)) + "-17")
   scenarios.run(main, autostart: false, () => {
     site_file = fake_cameras.site_file().replace("ridge", "ridge{tail}")
     write_file("site.json", site_file.replace(`"north":`, "\"north{tail}\":"))
@@ -665,7 +665,7 @@ test "the live table shows every time and state in full, and as much of each nam
 
     row = screen_row(process, "ridge", columns)
     expect row.contains("very_high 2027-03-01 09:00:") and row.contains("UNCOVERED OVERDUE")
-    expect row.contains("ridge{tail}".first_bytes(columns - 60))
+    expect row.contains(if tail.size + 5 <= columns - 60 { "ridge{tail} " } else { "-17 " })
     expect screen_row(process, "north", columns).contains("failed: no clear picture")
     process.signal(:kill)
   })

@@ -10,6 +10,11 @@ import ./report { CellRow, Report, camera_headings, cell_headings }
 const refresh_interval = 1s
 const time_to_stop = 5s
 
+// What a row needs beside its name, which is cut short to leave that much.
+const cell_details_width = 57
+const camera_details_width = 32
+const min_name_width = 8
+
 const alarm = Style { color: :red, bold: true }
 const warning = Style { color: :yellow }
 
@@ -61,19 +66,48 @@ fn view(edit state: State) {
   )
 }
 
-fn columns(headings: [Text]) -> List<ui.TableColumn> {
-  var all = List<ui.TableColumn>()
-  for at, title in headings {
-    all.push(ui.TableColumn { title, width: if at == headings.size - 1 { :fill } else { :fit } })
-  }
+// Draws rows that each begin with a name, and returns the one that's selected.
+fn named_rows(
+  name: Str,
+  headings: [Text],
+  details_width: Size,
+  count: Size,
+  selected: Size,
+  row_at: fn(Size) -> (List<Text>, Style),
+) -> Size {
+  var chosen = selected
+  ui.with_size((width, _) => {
+    name_width: Size = max(width - details_width, min_name_width)
+    var columns = headings.map(title => ui.TableColumn { title, width: :fit })
+    columns[0].width = :at_most(name_width)
+    columns[headings.size - 1].width = :fill
+    chosen = ui.table_list(name, columns, count, selected, (row, column) => {
+      (texts, style) = row_at(row)
+      ui.label(
+        if column == 0 { shortened(texts[0], name_width) } else { texts[column] },
+        style: style,
+      )
+    })
+  })
 
-  all
+  chosen
+}
+
+// Keeps both ends, since long names often differ only in a final number.
+fn shortened(name: Str, width: Size) -> Text {
+  chars = name.char_list()
+  if chars.size <= width { return name }
+  var text = ""
+  for char in chars.first_items((width - 1) / 2) { text.push_char(char) }
+  text.add("…")
+  for char in chars.last_items(width / 2) { text.push_char(char) }
+  text
 }
 
 fn cell_table(snapshot: Snapshot, selected: Size) -> Size {
   rows = snapshot.latest.cells
-  ui.table_list("cells", columns(cell_headings), rows.size, selected, (row, column) => {
-    ui.label(rows[row].columns(snapshot.at)[column], style: cell_style(rows[row]))
+  named_rows("cells", cell_headings, cell_details_width, rows.size, selected, at => {
+    (rows[at].columns(snapshot.at), cell_style(rows[at]))
   })
 }
 
@@ -83,8 +117,7 @@ fn cell_style(row: CellRow) -> Style {
 
 fn camera_table(snapshot: Snapshot, selected: Size) -> Size {
   rows = snapshot.latest.cameras
-  ui.table_list("cameras", columns(camera_headings), rows.size, selected, (row, column) => {
-    style = if rows[row].is_available { Style {} } else { warning }
-    ui.label(rows[row].columns()[column], style: style)
+  named_rows("cameras", camera_headings, camera_details_width, rows.size, selected, at => {
+    (rows[at].columns(), if rows[at].is_available { Style {} } else { warning })
   })
 }
