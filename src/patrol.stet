@@ -30,6 +30,10 @@ pub type Patrol {
   }
   // Nothing but a release ends a hold.
   claim every method except [release] { keeps_holds(old @stations, @stations) }
+  // Nothing but the answer to a move brings a handover forward.
+  claim every method except [note_move_answered] {
+    every at, was in old @stations { @stations[at].custody.quiet_at() >= was.custody.quiet_at() }
+  }
   // Nothing but a camera's position ends its jam.
   claim every method except [note_position] { keeps_jams(old @stations, @stations) }
   // No move stays on record through a hold, so a dispatcher's steering can't pass for that turn.
@@ -274,6 +278,8 @@ pub fn Patrol.note_move(edit self, camera: Size, preset: Int) {
 }
 
 pub fn Patrol.note_move_answered(edit self, camera: Size) {
+  claim every at, was in old @stations { at == camera or identical(@stations[at], was) }
+
   @stations[camera].custody.note_move_answered()
 }
 

@@ -1,5 +1,6 @@
 // The task that drives one camera. Each camera has its own, so a slow one holds up no other.
 import tasks
+import web
 import ./camera_api { CameraApi }
 import ./live { Live }
 import ./patrol { Outcome, Visit }
@@ -142,12 +143,17 @@ fn Sweeper.turn_to(self, preset: Int) -> Reading {
 // `latest` has to be read before the permit is given, or the move could outlive the permit.
 fn Sweeper.send_move(self, preset: Int, latest: Status) {
   claim before CameraApi.move(_, _, _) { last Live.permit_move(@camera, _) returned true }
-  claim before CameraApi.move(_, target, _) {
-    target == preset and Live.note_move(@camera, preset) called
+  claim before Live.permit_move(_, asked_at) { last Clock.monotonic returned asked_at } except [
+    web.Http,
+  ]
+  claim before CameraApi.move(_, target, status) {
+    target == preset and status == latest and Live.note_move(@camera, preset) called
   }
 
   claim CameraApi.move.calls.size <= 1
-  claim before Live.note_move_answered(_) { CameraApi.move returned true }
+  claim before Live.note_move_answered(camera) {
+    camera == @camera and CameraApi.move returned true
+  }
 
   if not Live.permit_move(@camera, Clock.monotonic()) { fail Interrupted {} }
   Live.note_move(@camera, preset)
