@@ -23,8 +23,9 @@ import ./screen
 import ./site { Name, Site }
 import ./sweep { Sweeper }
 
-// Every move goes through the one function that asks for a permit.
+// Every move goes through the one function that asks for a permit, and notes the answer.
 claim never uses CameraApi.move except [Sweeper.send_move]
+claim never uses Live.note_move_answered except [Sweeper.send_move]
 
 // Only a dispatcher's request releases a camera, and only one function saves the orders.
 claim never uses Live.release except [dispatch.carry_out]

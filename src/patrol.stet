@@ -48,6 +48,12 @@ pub type Patrol {
   claim every method except [set_link] {
     every at, was in old @stations { @stations[at].link == was.link }
   }
+  // Nothing but the start of a visit counts toward the next recheck.
+  claim every method except [begin_visit] {
+    every at, was in old @stations {
+      @stations[at].visits_since_recheck == was.visits_since_recheck
+    }
+  }
   // Nothing but an order changes a cell's danger.
   claim every method except [set_danger, restore] { @cells == old @cells }
   // Nothing changes the settings, or which cells a preset covers.
@@ -311,9 +317,13 @@ pub fn Patrol.begin_visit(edit self, camera: Size, now: MonotonicTime) -> Visit?
 
   // While a cell of its working views is half due, a camera that isn't jammed makes three other
   // visits between rechecks.
-  claim if result is some(visit) {
-    @stations[camera].visits_since_recheck
-      == if visit.is_recheck { 0 } else { (old @stations)[camera].visits_since_recheck + 1 }
+  claim every at, was in old @stations {
+    @stations[at].visits_since_recheck
+      == if at == camera and result is some(visit) {
+        if visit.is_recheck { 0 } else { was.visits_since_recheck + 1 }
+      } else {
+        was.visits_since_recheck
+      }
   }
 
   claim if result is some(visit) and visit.is_recheck {
