@@ -4,18 +4,28 @@
 - **What do the cameras speak?** SPEC.md names no protocol, so the patrol uses a small HTTP API of
   its own, with no sign-in. Real cameras need a gateway that offers it.
 - **What is a clear picture?** The patrol measures how much of a picture shows detail. The default
-  threshold is a guess that needs tuning on the agency's own pictures.
+  threshold is a guess that needs tuning on the agency's own pictures. Noise is gauged from the
+  smoothest quarter of a picture's rows. So static between wide black bars can pass as detail, as
+  can blotchy noise, and a tiny picture of rough ground with no sky is taken for static.
 - **How often is often enough?** The default revisit time for each level of danger is a guess too.
 - **Who looks for the smoke?** SPEC.md asks only for the patrol, so pictures are judged and dropped.
 - **Should a hold halt a turn that has already started?** It doesn't. The camera finishes that turn
-  unless the dispatcher steers it elsewhere.
-- **Should a first look go ahead of a cell that's about to fall overdue?** It does, since a cell that
-  hasn't been seen is overdue already. So after a start, a camera whose whole sweep takes longer than
-  an extreme cell's minute can let that cell fall overdue again before the sweep is done.
+  unless the dispatcher steers it elsewhere, so it can still be moving after `hold` has succeeded.
+  Halting it would take a new call on the camera. Waiting for it would only delay the dispatcher.
+- **Should overdue cells in low danger go ahead of an extreme cell that's about to fall overdue?**
+  They do, until the extreme cell is as far past its time as they are. With 30 presets, it waits 73
+  seconds during the first sweep after a start, and nearly 3 minutes after a hold of two hours. The
+  alternative is to keep it on time, and catch up on the others more slowly.
 - **Should a jam be inferred from views that had already failed?** It isn't, since the rule asks for
   two that were working. So a camera with two presets, or one that jams before its views have
   recovered from fog or an earlier jam, can read "patrolling; stuck at preset …" and count as
   available. The cells of those presets are still uncovered.
+- **Should a camera with no working view count as available?** It does unless two views failed in a
+  row, so one with a single preset counts even in fog. Its cells are still uncovered.
+- **Can the patrol's machine be suspended?** Ages leave out the time that it was asleep, so after it
+  wakes, a cell looks more lately seen than it was until it's seen again.
+- **Is everyone who may write to the socket trusted?** They're taken to be. A request has no limit
+  on its size, so a runaway caller could use up the patrol's memory.
 
 ## Rules that must always hold
 1. A cell counts as seen only after a fresh, clear picture from a confirmed position.
@@ -36,7 +46,8 @@
 - An order that can't be saved still takes effect, but its command fails and says so.
 - The patrol won't start if its saved orders are damaged, or hold a camera that has left the site file.
 - A danger level that was set by a command overrides the site file's from then on.
-- The site file is read once, at the start. Two cameras can't share a URL.
+- The site file is read once, at the start. Two cameras can't share a URL, however it's spelled.
+  Two host names or addresses for one camera aren't noticed.
 - Sightings aren't saved, so after a start every cell is overdue until it's seen.
 - A sighting is dated from just before the settling wait, so it's never newer than its picture.
 - A view is taken to work until a visit to it fails, and then not until a visit succeeds.
@@ -46,7 +57,7 @@
 - A camera is jammed once visits to two views that were working have ended stuck, with no completed
   turn in between. It then reads "failed: stuck", even in fog, until it completes a turn.
 - A turn is completed when a camera reports resting at the preset that the patrol last sent it to,
-  however late. A picture isn't a turn, and nor is any movement that ends while the camera is held.
+  however late, unless it has been held since. A picture isn't a turn.
 - A jammed camera that rests at one of its presets goes on taking pictures there. They count as seen,
   though the cells stay uncovered. With the default settings, an extreme cell there isn't left to fall
   overdue while its pictures are good.
@@ -54,7 +65,13 @@
   try is a single attempt, and follows a picture of the view that it faces, if that view works.
 - Jams aren't saved, so after a restart a jam has to be found again.
 - A view that failed is rechecked with a single attempt. Rechecks that fail take at most about a
-  quarter of the time of a camera that still has working views.
+  quarter of the time of a camera that still has working views. While a cell of those has used half
+  its revisit time, rechecks get at most one visit in four, even if they succeed.
+- Of the views that failed, those in more danger are rechecked more often: by default, an extreme one
+  about five times as often as a low one.
 - A camera is lost when it gives no valid status, in at most two tries of 5 seconds. It's asked again
   every 2 seconds. Each try at a picture has 30 seconds.
-- The patrol goes on while nobody reads its log, but stops if the log can't be written.
+- The patrol goes on while nobody reads its log, but stops if the log can't be written. A command
+  that's malformed, or whose caller has gone, isn't logged.
+- The live table shortens a name that doesn't fit by leaving out its middle. `status` prints it
+  whole.
