@@ -45,6 +45,7 @@ fn camera_entry(name: Str, cells: [Int]) -> Text {
 pub data GoodPhoto { preset: Int, at: Moment }
 
 pub data FakeCamera {
+  scene: List<u8> = ridge_picture,  // what it sends unless there's fog
   is_foggy: Bool = false,
   foggy_presets: List<Int> = [],
   is_borrowed: Bool = false,  // a dispatcher has been told that it's theirs
@@ -142,6 +143,6 @@ fn FakeCamera.picture(edit self, at: Moment) -> FakeResponse {
   if @is_bumped_by_pictures { @arrives_ms = clock_ms }
   FakeResponse {
     headers: [("Taken-Ms", "{clock_ms - @picture_lag_ms}")],
-    binary_body: if is_foggy { fog_picture } else { ridge_picture },
+    binary_body: if is_foggy { fog_picture } else { @scene },
   }
 }

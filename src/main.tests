@@ -6,6 +6,7 @@ import server/scenarios {
   Peers, run_command, set_peer, start_command, wait, write_file,
 }
 import ./fake_cameras { FakeCameras, numbered_site_file }
+import ./sample_pictures
 
 with scenarios
 with Peers = FakeCameras {}
@@ -64,6 +65,44 @@ test "a camera in fog sees nothing, and returns when the fog lifts" {
     wait(1m)
     expect state_of(process, "north") == "patrolling" and state_of(process, "ridge") == "ok"
   })
+}
+
+test "a picture of nothing but night noise doesn't count" {
+  Peers.north.scene = sample_pictures.blotches()
+  with_site(numbered_site_file([:high]), process => {
+    wait(1m)
+    expect not Peers.north.photos.is_empty()
+    expect state_of(process, "c1") == "UNCOVERED OVERDUE" and not process.stdout().contains("ok")
+  })
+}
+
+// Returns whether a picture counts, once it has checked that one that doesn't is called unclear.
+fn is_accepted(scene: [u8], min_brightness: Int?) -> Bool {
+  Peers.north.scene = scene
+  var site_file = numbered_site_file([:high])
+  if min_brightness is some(percent) {
+    site_file.insert(1, "\"tuning\": \{\"min_brightness\": {percent}}, ")
+  }
+
+  var is_seen = false
+  with_site(site_file, process => {
+    wait(8s)
+    is_seen = state_of(process, "c1") == "ok"
+    expect is_seen or state_of(process, "north").contains("no clear picture")
+  })
+
+  is_seen
+}
+
+test "land that's too dark is unclear, whatever its detail" {
+  (average, min_brightness, expected) = each<(Int, Int?, Bool)>(
+    (38, none, false),
+    (39, none, true),
+    (50, 20, false),
+    (51, 20, true),
+    (38, 0, true),
+  )
+  expect is_accepted(sample_pictures.land(average), min_brightness) == expected
 }
 
 const one_extreme_of_thirty =

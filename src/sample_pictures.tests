@@ -17,3 +17,15 @@ pub fn ridge() -> List<u8> {
 }
 
 pub fn fog() -> List<u8> { drawn(32, 32, (_, y) => 240 - 5 * y) }
+
+// Night noise, in blotches 6 pixels wide whose shades run from 10 to 50.
+pub fn blotches() -> List<u8> {
+  var rng = random.new(1)
+  shades = List.filled_by(107 * 80, _ => 10 + rng.below(41))
+  drawn(640, 480, (x, y) => shades[y / 6 * 107 + x / 6])
+}
+
+// A sky above checkered ground, whose pixels average exactly this shade.
+pub fn land(average: Int) -> List<u8> {
+  drawn(32, 32, (x, y) => if y < 14 { average } else { average - 20 + (x + y) % 2 * 40 })
+}

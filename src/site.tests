@@ -48,6 +48,32 @@ test "a mistake in the site is named" {
   })
 }
 
+fn check_tuning(tuning: Str) -> CommandResult {
+  check("""
+    \{
+      "cells": \{"ridge": "extreme", "creek": "low"},
+      "cameras": \{"north": \{"url": "http://127.0.0.1:8700/north", "views": [
+        \{"preset": 1, "cells": ["ridge"]}, \{"preset": 2, "cells": ["creek"]}
+      ]}},
+      "tuning": \{{tuning}}
+    }
+    """)
+}
+
+test "min_brightness is a whole number from 0 to 100" {
+  scenarios.run(main.main, autostart: false, () => {
+    for tuning in [`"min_brightness": 0`, `"min_brightness": 100, "min_clarity": 40`] {
+      expect check_tuning(tuning) == CommandResult { stdout: "cameras: 1, views: 2, cells: 2\n" }
+    }
+
+    for value in ["101", "12.5", "-1", "null", `"15"`] {
+      result = check_tuning("\"min_brightness\": {value}")
+      expect result.exit_code == 2 and result.stdout == ""
+      expect result.stderr.contains("min_brightness")
+    }
+  })
+}
+
 fn check_urls(north: Str, south: Str) -> CommandResult {
   check(good_site.replace("http://north.example", north).replace("http://south.example", south))
 }
