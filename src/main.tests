@@ -1,4 +1,5 @@
 // These tests run the real main against fake cameras, on a simulated network, disk and clock.
+import random
 import tasks
 import extra/tui
 import server/scenarios {
@@ -6,6 +7,7 @@ import server/scenarios {
   Peers, run_command, set_peer, start_command, wait, write_file,
 }
 import ./fake_cameras { FakeCameras, numbered_site_file }
+import ./picture
 import ./sample_pictures
 
 with scenarios
@@ -103,6 +105,21 @@ test "land that's too dark is unclear, whatever its detail" {
     (38, 0, true),
   )
   expect is_accepted(sample_pictures.land(average), min_brightness) == expected
+}
+
+test "a detailed picture counts exactly when it's bright enough, whatever its size and white" (
+  seed: u32,
+) {
+  var rng = random.new(seed)
+  (width, height, white) = (32 + rng.below(40), 32 + rng.below(40), 255 - rng.below(240))
+  setting: Int? = if rng.below(2) == 0 { none } else { rng.below(101) }
+  all_white = width * height * white
+  enough = (all_white * (setting else 15)).ceil_div(100)
+  for total in [max(enough - 1, 0), enough, rng.below(all_white + 1)] {
+    scene = sample_pictures.land_with_total(width, height, white, total)
+    has_detail = picture.clarity(scene) is some(percent) and percent >= 25
+    expect is_accepted(scene, setting) == (has_detail and total >= enough)
+  }
 }
 
 const one_extreme_of_thirty =

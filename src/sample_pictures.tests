@@ -29,3 +29,26 @@ pub fn blotches() -> List<u8> {
 pub fn land(average: Int) -> List<u8> {
   drawn(32, 32, (x, y) => if y < 14 { average } else { average - 20 + (x + y) % 2 * 40 })
 }
+
+// Land like that at any size, whose pixels add up to `total`. It has as much contrast as will fit.
+pub fn land_with_total(width: Int, height: Int, white: Int, total: Int) -> List<u8> {
+  count = width * height
+  average = total / count
+  contrast = min(average, white - average)
+  var pixels = List.filled_by(count, at => {
+    (column, row) = (at % width * 32 / width, at / width * 32 / height)
+    if row < 14 { average } else { average - contrast + (column + row) % 2 * 2 * contrast }
+  })
+
+  var missing = total - pixels.sum()
+  while missing != 0 {
+    for edit pixel in pixels {
+      if 0 <= pixel + missing.sign() <= white {
+        pixel += missing.sign()
+        missing -= missing.sign()
+      }
+    }
+  }
+
+  drawn(width, height, white, (x, y) => pixels[y * width + x])
+}
