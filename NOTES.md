@@ -3,10 +3,6 @@
 ## Open questions
 - **What do the cameras speak?** SPEC.md names no protocol, so the patrol uses a small HTTP API of
   its own, with no sign-in. Real cameras need a gateway that offers it.
-- **What is a clear picture?** The patrol measures how much of a picture shows detail. The default
-  threshold is a guess that needs tuning on the agency's own pictures. Noise is gauged from the
-  smoothest quarter of a picture's rows. So static between wide black bars can pass as detail, as
-  can blotchy noise, and a tiny picture of rough ground with no sky is taken for static.
 - **How often is often enough?** The default revisit time for each level of danger is a guess too.
 - **Who looks for the smoke?** SPEC.md asks only for the patrol, so pictures are judged and dropped.
 - **Should a hold halt a turn that has already started?** It doesn't. The camera finishes that turn
@@ -36,6 +32,7 @@
 6. A camera that fails, fogs over or is borrowed doesn't stop the others, which take over its cells.
 7. A camera that's known to be jammed covers no cell until it has turned again, wherever it stopped
    and whatever the dangers are.
+8. A picture that's too dark never marks a cell as seen.
 
 ## Other rules
 - Cameras sweep without pause, even when nothing is due. Danger sets each cell's share of the visits.
@@ -50,6 +47,8 @@
   Two host names or addresses for one camera aren't noticed.
 - Sightings aren't saved, so after a start every cell is overdue until it's seen.
 - A sighting is dated from just before the settling wait, so it's never newer than its picture.
+- Noise is gauged from the smoothest quarter of a picture's rows, so a tiny picture of rough ground
+  with no sky is taken for static.
 - A view is taken to work until a visit to it fails, and then not until a visit succeeds.
 - A stuck move is tried three times in all. So is a visit during which the camera was moved.
 - When two working views fail with no success in between, the whole camera counts as failed until

@@ -43,8 +43,12 @@ pub fn CameraApi.photo(self) -> Photo {
   // A large picture would hold up the other cameras if it were judged on this core.
   file = response.full_body()
   judged =
-    cores.compute(() => picture.clarity(file)) else fail error.other("the patrol is stopping")
-  Photo { taken_ms, clarity: judged else fail error.other("the picture can't be read") }
+    cores.compute(() => judge(file, taken_ms)) else fail error.other("the patrol is stopping")
+  judged else fail error.other("the picture can't be read")
+}
+
+fn judge(file: [u8], taken_ms: CameraTime) -> Photo? {
+  Photo { taken_ms, clarity: try picture.clarity(file), brightness: try picture.brightness(file) }
 }
 
 fn time_taken(response: web.Response) -> CameraTime? {

@@ -1,9 +1,10 @@
-// Judges how clear a picture is.
+// Judges how clear and how bright a picture is.
 //
 // Fog, darkness and an iced lens all leave a picture without detail. Its overall contrast is no
 // guide, since fog is often bright above and dark below, and nor are single pixels, since a dark
 // picture is noisy. So the picture is averaged into patches, and a patch shows detail if it breaks
-// the smooth slope between its neighbors by more than noise or banding could.
+// the smooth slope between its neighbors by more than noise or banding could. Blotchy noise can
+// pass that test, so a picture has to be bright enough too.
 
 pub type Clarity = Int where 0 <= it <= 100
 
@@ -37,6 +38,21 @@ pub fn clarity(file: [u8]) -> Clarity? {
   }
 
   detailed * 100 / (patches_across - 2).pow(2)
+}
+
+// Returns the average of a picture's pixels as a percentage of its white, or none as `clarity`
+// does.
+pub fn brightness(file: [u8]) -> Int? {
+  // It's rounded down, so it meets a threshold exactly when the true average does.
+  claim if parse(file) is some(picture) {
+    result is some(percent) and every threshold in 0..=100 {
+      (percent >= threshold)
+        == (100 * picture.pixels.sum() >= threshold * picture.white * picture.pixels.size)
+    }
+  }
+
+  picture = try parse(file)
+  picture.pixels.sum(pixel => Int(pixel)) * 100 / (picture.pixels.size * picture.white)
 }
 
 // How much the slope changes at the middle of three evenly spaced shades.

@@ -9,7 +9,7 @@ import ./sighting { Evidence, Photo, Rest, Status }
 // Evidence that only just passes.
 pub fn good_evidence(preset: Int, asked_at: MonotonicTime) -> Evidence {
   before = Status { clock_ms: 1100, resting: Rest { preset, since_ms: 1000 }, held: false }
-  photo = Photo { taken_ms: 3000, clarity: 25 }
+  photo = Photo { taken_ms: 3000, clarity: 25, brightness: 15 }
   Evidence { preset, asked_at, before, photo, after: Status { ..before, clock_ms: 3000 } }
 }
 

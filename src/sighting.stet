@@ -17,7 +17,7 @@ pub data Status {
 pub Status is Json
 
 pub data Rest { preset: Int, since_ms: CameraTime }
-pub data Photo { taken_ms: CameraTime, clarity: Clarity }
+pub data Photo { taken_ms: CameraTime, clarity: Clarity, brightness: Int }
 
 pub data Evidence {
   preset: Int,              // where the camera was told to go
@@ -46,6 +46,7 @@ pub fn confirm(evidence: Evidence, tuning: Tuning) -> Sighting {
   if photo.taken_ms <= before.clock_ms or photo.taken_ms > after.clock_ms { fail Flaw.stale }
   if photo.taken_ms - rest.since_ms < tuning.settle.ms() { fail Flaw.stale }
   if photo.clarity < tuning.min_clarity { fail Flaw.unclear }
+  if photo.brightness < tuning.min_brightness { fail Flaw.unclear }
   Sighting { preset, at: asked_at }
 }
 
@@ -58,4 +59,5 @@ spec fn is_convincing(evidence: Evidence, tuning: Tuning) -> Bool {
     and second.since_ms + tuning.settle.ms() <= evidence.photo.taken_ms
     and evidence.before.clock_ms < evidence.photo.taken_ms <= evidence.after.clock_ms
     and evidence.photo.clarity >= tuning.min_clarity
+    and evidence.photo.brightness >= tuning.min_brightness
 }

@@ -25,6 +25,7 @@ test "a picture from before the visit, before it settled or the future is stale"
   expect confirm_after(evidence => evidence.photo.taken_ms = 3001) fails :stale
 }
 
-test "a picture with too little detail is unclear" {
+test "a picture with too little detail or light is unclear" {
   expect confirm_after(evidence => evidence.photo.clarity = 24) fails :unclear
+  expect confirm_after(evidence => evidence.photo.brightness = 14) fails :unclear
 }

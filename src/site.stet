@@ -8,6 +8,7 @@ import ./danger { Danger, Interval, Intervals }
 // Names are printed in tables and logs, so they can't hold control characters.
 pub type Name = Text where is_name(it), "must be printable text that isn't blank"
 pub type Percent = Int where 1 <= it <= 100
+pub type PercentOrZero = Int where 0 <= it <= 100
 
 pub data Tuning {
   revisit: Intervals = Intervals {},
@@ -15,6 +16,7 @@ pub data Tuning {
   move_timeout: Interval = 20s,  // a move that takes longer is stuck
   recheck: Interval = 30s,       // how long a view that failed is left alone
   min_clarity: Percent = 25,
+  min_brightness: PercentOrZero = 15,
 }
 
 Tuning is Json {
