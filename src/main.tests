@@ -137,6 +137,46 @@ test "after fog, an extreme cell doesn't wait while the low ones are rechecked" 
   })
 }
 
+// Call this just as north can patrol the thirty cells again.
+fn expect_to_catch_up(process: HostProcess) {
+  photos = Peers.north.good_photos.size
+  began = Clock.monotonic()
+  wait_until(15s, () => state_of(process, "c1") == "ok")
+  expect Peers.north.good_photos[photos].preset == 1
+  expect not log_during(process, began + 11m - Clock.monotonic()).contains("c1:")
+  expect summary().contains("overdue: 0, uncovered: 0.")
+}
+
+test "after a start, an extreme cell is seen first, and stays on time while the low ones are seen" {
+  Peers.north.turn_ms = 3000
+  with_site(numbered_site_file(one_extreme_of_thirty), process => expect_to_catch_up(process))
+}
+
+test "and so it does after a hold of two hours" {
+  Peers.north.turn_ms = 3000
+  with_site(numbered_site_file(one_extreme_of_thirty), process => {
+    wait(5m)
+    borrow_north()
+    wait(2h)
+    return_north()
+    expect_to_catch_up(process)
+  })
+}
+
+test "and after an outage of two hours, whichever visit it cut short" {
+  Peers.north.turn_ms = 3000
+  with_site(numbered_site_file(one_extreme_of_thirty), process => {
+    wait(5m)
+    preset = each(1, 9)
+    wait_until(10m, () => Peers.north.preset != preset)
+    wait_until(10m, () => Peers.north.preset == preset)
+    set_peer("north", :down)
+    wait(2h)
+    set_peer("north", :ok)
+    expect_to_catch_up(process)
+  })
+}
+
 test "an extreme cell that had one bad picture doesn't queue behind low ones that are in fog" {
   Peers.north.foggy_presets = List.filled_by(24, at => at + 2)
   with_site(numbered_site_file(one_extreme_of_thirty), process => {
