@@ -177,6 +177,21 @@ test "and after an outage of two hours, whichever visit it cut short" {
   })
 }
 
+test "a camera whose visits take a third of an extreme cell's time fits in one other at a time" {
+  (disturbance, phase) = (each(Disturbance.quiet, :fog, :outage, :hold), 20s * each(0..4))
+  Peers.north.turn_ms = 17_000
+  with_site(numbered_site_file([:extreme, :low, :low, :low]), process => {
+    if disturbance is not :quiet {
+      wait(phase + 1s)
+      disturb_north(disturbance, 4)
+    }
+
+    wait_until(2m, () => state_of(process, "c1") == "ok")
+    expect not log_during(process, 10m).contains("c1:")
+    expect summary().contains("overdue: 0, uncovered: 0.")
+  })
+}
+
 test "an extreme cell that had one bad picture doesn't queue behind low ones that are in fog" {
   Peers.north.foggy_presets = List.filled_by(24, at => at + 2)
   with_site(numbered_site_file(one_extreme_of_thirty), process => {

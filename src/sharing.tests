@@ -20,14 +20,20 @@ data Runner {
   spell: Spell? = none,
   visit: Visit? = none,
   busy_until: Duration = 0s,
+  pictures: List<Picture> = [],
 }
+
+data Picture { view: Size, at: Duration }
 
 fn interval(level: Danger) -> Duration { Intervals {}.at(level) }
 
+fn visits_per_hour(views: [List<Size>], dangers: [Danger]) -> Int {
+  views.sum(cells => cells.map(cell => 1h / interval(dangers[cell])).max() else 0)
+}
+
 // The longest that a visit may take, if this many cameras are to have the time for these views.
 fn time_per_visit(views: [List<Size>], dangers: [Danger], cameras: Int = 1) -> Duration {
-  per_hour = views.sum(cells => cells.map(cell => 1h / interval(dangers[cell])).max() else 0)
-  min(1h * cameras * busy_percent / 100 / per_hour, slowest_visit)
+  min(1h * cameras * busy_percent / 100 / visits_per_hour(views, dangers), slowest_visit)
 }
 
 // Most cells of a site have one danger, so that they tend to fall due together.
@@ -58,6 +64,7 @@ fn Runner.step(edit self, edit patrol: Patrol, camera: Size, start: MonotonicTim
         patrol.note_position(camera, visit.preset)
         succeed(edit patrol, visit, now)
         seen = @views[visit.view]
+        @pictures.push(Picture { view: visit.view, at: @busy_until })
       }
       some(:lost) => patrol.end_visit(visit, :failed(:no_answer), now)
       some(:borrowed) => patrol.end_visit(visit, :interrupted, now)
@@ -79,13 +86,17 @@ fn Runner.step(edit self, edit patrol: Patrol, camera: Size, start: MonotonicTim
 }
 
 // Returns the times at which each cell was seen.
-fn run(dangers: [Danger], take runners: List<Runner>) -> List<List<Duration>> {
+fn run(
+  dangers: [Danger],
+  edit runners: [Runner],
+  end: Duration = run_time,
+) -> List<List<Duration>> {
   start = Clock.monotonic()
   cameras = List.filled_by(runners.size, at => camera_with("{at}", runners[at].views))
   var patrol = patrol_of(dangers, cameras, start)
   var sightings = List.filled(dangers.size, List<Duration>())
   while runners.find_min_by(runner => runner.busy_until) is some(camera)
-      and runners[camera].busy_until < run_time {
+      and runners[camera].busy_until < end {
     at = runners[camera].busy_until
     for cell in runners[camera].step(edit patrol, camera, start) { sightings[cell].push(at) }
   }
@@ -110,13 +121,13 @@ test "a camera that has the time keeps up with all its cells, whatever becomes o
 ) {
   var rng = random.new(seed)
   dangers = draw_dangers(edit rng, 1 + rng.below(48))
-  runners = List.filled_by(1 + rng.below(4), camera => {
+  var runners = List.filled_by(1 + rng.below(4), camera => {
     views = draw_views(edit rng, 1 + rng.below(32), dangers.size)
     spell: Spell? = if camera == 0 or rng.below(4) == 0 { none } else { draw_spell(edit rng) }
     Runner { views, visit_time: time_per_visit(views, dangers), spell }
   })
 
-  sightings = run(dangers, runners)
+  sightings = run(dangers, edit runners)
   for runner in runners.filter(runner => runner.spell is none) {
     for cell in runner.views.flat_map(cells => cells) {
       expect_on_time(sightings[cell], dangers[cell], runner.visit_time * runner.views.size)
@@ -138,7 +149,7 @@ test "the cameras that are left share out more views than any one of them has th
   }
 
   rng.shuffle(edit runners)
-  sightings = run(dangers, runners)
+  sightings = run(dangers, edit runners)
   for cell in views.flat_map(cells => cells) {
     expect_on_time(sightings[cell], dangers[cell], visit_time * views.size.ceil_div(left))
   }
@@ -153,14 +164,75 @@ test "a camera that has the time keeps up with each cell that it has seen since 
   // It lasts until every view has failed.
   from = 1s * rng.below(600)
   until = from + visit_time * views.size * 2 + 1s * rng.below(300)
-  sightings =
-    run(dangers, [Runner { views, visit_time, spell: Spell { mishap: :fog, from, until } }])
+  var runners = [Runner { views, visit_time, spell: Spell { mishap: :fog, from, until } }]
+  sightings = run(dangers, edit runners)
   for cell in views.flat_map(cells => cells) {
     times = sightings[cell].filter(seen => seen >= until)
     expect times.first() is some(first) and first <= until + 30s + visit_time * 4 * (views.size + 1)
     for at, seen in times {
       expect (times.get(at + 1) else run_time) - seen <= interval(dangers[cell])
     }
+  }
+}
+
+// A few cells in great danger among many in less, since those are what a backlog can hold up.
+fn draw_uneven_dangers(edit rng: Rng) -> List<Danger> {
+  var dangers = draw_dangers(edit rng, 1 + rng.below(2 << rng.below(6)))
+  for _ in 0..rng.below(3) { dangers.push(Danger.all[3 + rng.below(2)]) }
+  dangers
+}
+
+// Runs a camera that needs this many eighths of its time, from a start and through any mishap. It
+// may have a neighbor, which has troubles of its own.
+fn check_catching_up(seed: u32, mishap: Mishap?, eighths: Int) {
+  var rng = random.new(seed)
+  dangers = draw_uneven_dangers(edit rng)
+  views = if rng.below(3) == 0 {
+    draw_views(edit rng, 1 + rng.below(dangers.size), dangers.size)
+  } else {
+    List<List<Size>>.filled_by(dangers.size, cell => [cell])
+  }
+
+  visit_time = 1h * eighths / 8 / visits_per_hour(views, dangers)
+  from = 1s * rng.below(2000 >> rng.below(6))
+  back = if mishap is none { 0s } else { from + visit_time + 1s * rng.below(8000 >> rng.below(8)) }
+  spell = mishap.map(kind => Spell { mishap: kind, from, until: back })
+  var runners: List<Runner> = [Runner { views, visit_time, spell }]
+  if rng.below(3) == 0 {
+    shared_views = draw_views(edit rng, 1 + rng.below(8), dangers.size)
+    runners.push(Runner { views: shared_views, visit_time: 5s, spell: draw_spell(edit rng) })
+  }
+
+  four_sweeps = visit_time * views.size * 4
+  end = back + four_sweeps + visit_time * 4 + 10m
+  sightings = run(dangers, edit runners, end)
+  pictures = runners[0].pictures.filter(picture => picture.at >= back)
+  var late_views = 0
+  for view, cells in views {
+    first = pictures.first_where(picture => picture.view == view)?.at else end
+    if first > back + four_sweeps { late_views += 1 }
+    if eighths > 3 { continue }
+    for cell in cells {
+      for at, seen in sightings[cell] {
+        expect seen < first
+          or (sightings[cell].get(at + 1) else end) - seen <= interval(dangers[cell])
+      }
+    }
+  }
+
+  // The view that an outage cut short isn't a working one, and nor are those that were in fog.
+  expect mishap == :fog or late_views <= if mishap == :lost { 1 } else { 0 }
+}
+
+test "a camera with time to spare keeps up with what it has seen again, and visits every view" (
+  seed: u32,
+) {
+  for mishap in [none, some(Mishap.lost), :borrowed, :fog] { check_catching_up(seed, mishap, 3) }
+}
+
+test "a busier camera leaves no view out either" (seed: u32) {
+  for mishap in [none, some(Mishap.lost), :borrowed] {
+    check_catching_up(seed, mishap, 4 + seed % 20)
   }
 }
 
