@@ -8,10 +8,6 @@
 - **Should a hold halt a turn that has already started?** It doesn't. The camera finishes that turn
   unless the dispatcher steers it elsewhere, so it can still be moving after `hold` has succeeded.
   Halting it would take a new call on the camera. Waiting for it would only delay the dispatcher.
-- **Should overdue cells in low danger go ahead of an extreme cell that's about to fall overdue?**
-  They do, until the extreme cell is as far past its time as they are. With 30 presets, it waits 73
-  seconds during the first sweep after a start, and nearly 3 minutes after a hold of two hours. The
-  alternative is to keep it on time, and catch up on the others more slowly.
 - **Should a jam be inferred from views that had already failed?** It isn't, since the rule asks for
   two that were working. So a camera with two presets, or one that jams before its views have
   recovered from fog or an earlier jam, can read "patrolling; stuck at preset …" and count as
@@ -33,9 +29,15 @@
 7. A camera that's known to be jammed covers no cell until it has turned again, wherever it stopped
    and whatever the dangers are.
 8. A picture that's too dark never marks a cell as seen.
+9. A camera with time to spare, which is one that needs at most three eighths of its time, never
+   lets a cell that it has seen again fall overdue while it catches up on others.
 
 ## Other rules
 - Cameras sweep without pause, even when nothing is due. Danger sets each cell's share of the visits.
+- A cell is pressing if it will be half due by the end of a visit as long as the camera's last good one.
+- A camera catches up after any hold or outage, however short, and even on views that other cameras
+  are covering. Pressing cells get at most three repeat visits in a row meanwhile, so a camera without time
+  to spare can fall behind. Its cells in most danger go first.
 - A hold stops new moves at once, but `hold` may take 11 seconds to succeed: it waits out any move
   that went unanswered, including one that may have been sent just before a restart.
 - A hold never expires. Anyone else's hold or release is refused, and names aren't verified.
@@ -64,8 +66,10 @@
   try is a single attempt, and follows a picture of the view that it faces, if that view works.
 - Jams aren't saved, so after a restart a jam has to be found again.
 - A view that failed is rechecked with a single attempt. Rechecks that fail take at most about a
-  quarter of the time of a camera that still has working views. While a cell of those has used half
-  its revisit time, rechecks get at most one visit in four, even if they succeed.
+  quarter of the time of a camera that still has working views. While a cell of those is pressing,
+  a recheck waits for up to three visits to such cells, even if it would succeed. While a camera is
+  catching up, a view that had failed before it came back takes its turn among the others, and one that
+  has failed since goes ahead only of views in less danger.
 - Of the views that failed, those in more danger are rechecked more often: by default, an extreme one
   about five times as often as a low one.
 - A camera is lost when it gives no valid status, in at most two tries of 5 seconds. It's asked again

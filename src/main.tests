@@ -571,9 +571,15 @@ test "a camera that's borrowed at any point of a visit stays put, and the other 
   })
 }
 
+// Its next move, back to the saddle, is then less than 5 seconds away.
+fn wait_for_north_to_face_the_ridge() {
+  wait(20s)
+  wait_until(1m, () => Peers.north.preset == 1)
+}
+
 test "a move that's delayed on its way doesn't turn a borrowed camera" {
   with_patrol(_ => {
-    wait(20s)
+    wait_for_north_to_face_the_ridge()
     set_peer_behavior("north", Behavior { path: "/move", response: :late(each(7s, 9s, 25s)) })
     wait(5s)
     borrow_north()
@@ -684,7 +690,7 @@ test "a slow save doesn't overwrite a hold that came after it" {
 
 test "a move from before a crash doesn't turn a borrowed camera" {
   with_patrol(first => {
-    wait(20s)
+    wait_for_north_to_face_the_ridge()
     set_peer_behavior("north", Behavior { path: "/move", response: :late(9s) })
     wait(5s)
     first.signal(:kill)

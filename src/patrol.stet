@@ -1,6 +1,6 @@
 // The state of the whole patrol. It's given the time, and doesn't wait or call anything outside.
 import ./custody { Custody, HeldByOther }
-import ./danger { Danger }
+import ./danger { Danger, Interval }
 import ./last_seen { LastSeen }
 import ./orders { Orders }
 import ./planner
@@ -48,11 +48,14 @@ pub type Patrol {
   claim every method except [set_link] {
     every at, was in old @stations { @stations[at].link == was.link }
   }
-  // Nothing but the start of a visit counts toward the next recheck.
+  // A camera that's held or isn't answering owes every view a visit.
+  claim every station in @stations {
+    station.is_free() or every view in station.views { view.absences > 0 }
+  }
+  // Nothing but the start of a visit counts as one, and nothing but a hold or an outage as an
+  // absence.
   claim every method except [begin_visit] {
-    every at, was in old @stations {
-      @stations[at].visits_since_recheck == was.visits_since_recheck
-    }
+    every at, was in old @stations { keeps_visits(was, @stations[at]) }
   }
   // Nothing but an order changes a cell's danger.
   claim every method except [set_danger, restore] { @cells == old @cells }
@@ -94,8 +97,25 @@ spec fn keeps_layout(before: [Station], after: [Station]) -> Bool {
 
 spec fn keeps_verdicts(before: [Station], after: [Station]) -> Bool {
   every at, was in before {
-    after[at].views == was.views and after[at].failures_in_a_row == was.failures_in_a_row
+    after[at].failures_in_a_row == was.failures_in_a_row
+      and every position, view in was.views { after[at].views[position].trouble == view.trouble }
   }
+}
+
+spec fn keeps_visits(was: Station, station: Station) -> Bool {
+  added = if was.is_free() and not station.is_free() { 1 } else { 0 }
+  station.deferrals == was.deferrals + added
+    and every at, view in was.views { station.views[at].absences == view.absences + added }
+}
+
+spec fn is_caught_up(station: Station) -> Bool {
+  every view in station.views { view.absences == 0 or view.trouble is not none }
+}
+
+spec fn is_owed_longest(station: Station, view: Size) -> Bool {
+  absences = station.views[view].absences
+  absences > 0
+    and every other in station.views { other.trouble is not none or other.absences <= absences }
 }
 
 // One camera's trip to one view. It's a recheck if the view has failed or the camera is jammed.
@@ -132,6 +152,7 @@ pub fn Patrol.set_link(edit self, camera: Size, link: Link) {
     @stations[at].link == if at == camera { link } else { was.link }
   }
 
+  if link is not :online { @stations[camera].note_absence() }
   @stations[camera].link = link
 }
 
@@ -185,7 +206,9 @@ pub fn Patrol.hold(edit self, camera: Str, dispatcher: Str) fails UnknownName | 
     }
   }
 
-  @stations[@find_camera(camera)].custody.hold(dispatcher)
+  edit station = @stations[@find_camera(camera)]
+  station.note_absence()
+  station.custody.hold(dispatcher)
 }
 
 pub fn Patrol.release(edit self, camera: Str, dispatcher: Str) fails UnknownName | HeldByOther {
@@ -303,8 +326,11 @@ pub fn Patrol.begin_visit(edit self, camera: Size, now: MonotonicTime) -> Visit?
         == (station.views[visit.view].trouble is not none or station.mobility.is_jammed)
   }
 
-  // Rechecks aside, it turns to the most urgent cell of its working views, whoever else can see it.
-  claim if result is some(visit) and not visit.is_recheck {
+  // Once it has caught up, and rechecks aside, it turns to the most urgent cell of its working
+  // views, whoever else can see it.
+  claim if result is some(visit)
+      and not visit.is_recheck
+      and is_caught_up((old @stations)[camera]) {
     views = (old @stations)[camera].views
     any chosen in views[visit.view].cells {
       every view in views {
@@ -315,22 +341,40 @@ pub fn Patrol.begin_visit(edit self, camera: Size, now: MonotonicTime) -> Visit?
     }
   }
 
-  // While a cell of its working views is half due, a camera that isn't jammed makes three other
-  // visits between rechecks.
-  claim every at, was in old @stations {
-    @stations[at].visits_since_recheck
-      == if at == camera and result is some(visit) {
-        if visit.is_recheck { 0 } else { was.visits_since_recheck + 1 }
+  // Until then, a half-due cell is passed over for one in less danger only once catching up has
+  // been deferred three times. That visit always goes to a view that it has owed one longest.
+  claim if result is some(visit) and planner.can_patrol((old @stations)[camera]) {
+    was = (old @stations)[camera]
+    chosen = was.views[visit.view]
+    is_caught_up(was)
+      or if was.deferrals >= 3 {
+        is_owed_longest(was, visit.view)
       } else {
-        was.visits_since_recheck
+        was.visit_time < 0s or every view in was.views {
+          view.trouble is not none or every cell in view.cells {
+            (old self).urgency(cell, now) < planner.due / 2 or any other in chosen.cells {
+              (old self).revisit_time(other) <= (old self).revisit_time(cell)
+            }
+          }
+        }
       }
   }
 
-  claim if result is some(visit) and visit.is_recheck {
+  // While a cell of its working views is half due, a camera that has caught up and isn't jammed
+  // makes three other visits between rechecks.
+  claim if result is some(visit) and visit.is_recheck and is_caught_up((old @stations)[camera]) {
     was = (old @stations)[camera]
-    was.mobility.is_jammed or was.visits_since_recheck >= 3 or every view in was.views {
+    was.mobility.is_jammed or was.deferrals >= 3 or was.visit_time < 0s or every view in was.views {
       view.trouble is not none
         or every cell in view.cells { (old self).urgency(cell, now) < planner.due / 2 }
+    }
+  }
+
+  claim every at, was in old @stations {
+    if at == camera and result is some(visit) {
+      counts_visit(was, @stations[at], visit)
+    } else {
+      keeps_visits(was, @stations[at])
     }
   }
 
@@ -344,7 +388,7 @@ pub fn Patrol.begin_visit(edit self, camera: Size, now: MonotonicTime) -> Visit?
     now,
     @tuning.recheck,
     cell => @urgency(cell, now),
-    cell => @tuning.revisit.at(@cells[cell].danger),
+    cell => @revisit_time(cell),
   )
   @stations[camera].last_choice = choice
   view = try choice
@@ -358,14 +402,28 @@ pub fn Patrol.begin_visit(edit self, camera: Size, now: MonotonicTime) -> Visit?
     began: now,
   }
 
-  @stations[camera].visits_since_recheck = if visit.is_recheck {
-    0
-  } else {
-    station.visits_since_recheck + 1
-  }
-
+  is_pressing = not visit.is_recheck
+    and planner.pressing_interval(station, cell => @urgency(cell, now), cell => @revisit_time(cell))
+      is not none
+  @stations[camera].note_visit(view, is_pressing)
   @count_under_way(visit, 1)
   visit
+}
+
+// Each repeat visit defers catching up, until the camera visits a view that it has owed one
+// longest. Once it has caught up, only other visits defer a recheck.
+spec fn counts_visit(was: Station, station: Station, visit: Visit) -> Bool {
+  count = station.deferrals
+  marks_view = every at, view in was.views {
+    station.views[at].absences == if at == visit.view { 0 } else { view.absences }
+  }
+
+  if is_caught_up(was) {
+    return marks_view and (count == 0 or (count == was.deferrals + 1 and not visit.is_recheck))
+  }
+
+  added = if was.views[visit.view].absences == 0 { 1 } else { 0 }
+  marks_view and count == if is_owed_longest(was, visit.view) { 0 } else { was.deferrals + added }
 }
 
 pub fn Patrol.end_visit(edit self, visit: Visit, outcome: Outcome, now: MonotonicTime) {
@@ -398,6 +456,7 @@ pub fn Patrol.end_visit(edit self, visit: Visit, outcome: Outcome, now: Monotoni
     :seen(sighting) => {
       @last_seen.record(station.views[visit.view], sighting)
       station.note_success(visit.view)
+      station.visit_time = now - visit.began
     }
     :failed(fault) =>
       station.note_failure(visit.view, Trouble { fault, at: now }, now - visit.began)
@@ -458,9 +517,15 @@ fn Patrol.urgency(self, cell: Size, now: MonotonicTime) -> i128 {
     none => planner.due + planner.urgency(now - @started, interval)
   }
 
+  if @visits_under_way[cell] <= 0 { return urgency }
+
   // A cell that another camera is turning to still counts for half, since it may never get there.
-  if @visits_under_way[cell] > 0 { urgency / 2 } else { urgency }
+  // From half due it makes up that loss, and has done so by three quarters, to be seen in time.
+  late = planner.due * 3 / 4
+  max(urgency / 2, min(2 * urgency - late, late))
 }
+
+fn Patrol.revisit_time(self, cell: Size) -> Interval { @tuning.revisit.at(@cells[cell].danger) }
 
 spec fn Patrol.interval(self, cell: Size) -> Duration { @tuning.revisit.at(@cells[cell].danger) }
 

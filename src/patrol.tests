@@ -1,3 +1,4 @@
+import random
 import ./danger { Danger }
 import ./samples { camera_with, patrol_of, succeed }
 
@@ -43,17 +44,27 @@ test "a cell is due until it's first seen, and counts for half while a camera tu
   expect patrol.urgency(0, now + 30s) == 100_000
 }
 
+test "and it counts in full again as it gets late, in case that camera never gets there" {
+  var now = Clock.monotonic()
+  var patrol = patrol_of([:extreme], [camera_with("north", [[0]])], now)
+  _ = patrol.sweep(edit now, 1)
+  _ = patrol.begin_visit(0, now)
+  expect patrol.urgency(0, now + 30s) == 250_000 and patrol.urgency(0, now + 45s) == 750_000
+}
+
 type FewDangers = List<Danger> where 1 <= it.size <= 8
 
 test "a camera that has the time lets no cell fall overdue" (dangers: FewDangers) {
   var now = Clock.monotonic()
   views = List<List<Size>>.filled_by(dangers.size, cell => [cell])
   var patrol = patrol_of(dangers, [camera_with("north", views)], now)
-  _ = patrol.sweep(edit now, dangers.size)
-  for _ in 0..400 {
+  for round in 0..400 + dangers.size {
     for cell, level in dangers {
-      expect patrol.last_seen.times[cell] is some(seen)
-        and now + visit_time - seen <= patrol.tuning.revisit.at(level)
+      if patrol.last_seen.times[cell] is some(seen) {
+        expect now + visit_time - seen <= patrol.tuning.revisit.at(level)
+      } else {
+        expect round < 4 * dangers.size
+      }
     }
 
     _ = patrol.sweep(edit now, 1)
@@ -71,11 +82,54 @@ test "a busy camera takes over a shared cell only while the other is lost" {
   var now = Clock.monotonic()
   cameras = [camera_with("north", [[0]]), camera_with("south", [[0], [1], [2]])]
   var patrol = patrol_of([:high, :high, :high], cameras, now)
-  for (link, expected) in [(Link.online, 0), (:lost("down"), 10), (:online, 0)] {
+
+  // After a start, it visits each of its views once.
+  for (link, expected) in [(Link.online, 1), (:online, 0), (:lost("down"), 10), (:online, 0)] {
     patrol.set_link(0, link)
     visits = patrol.sweep(edit now, 30)
     expect visits.count(visit => visit.camera == 1 and visit.view == 0) == expected
   }
+}
+
+test "a short hold or outage doesn't put an extreme cell behind the rest of a backlog" {
+  var now = Clock.monotonic()
+  dangers = [Danger.extreme] + List.filled(40, Danger.low)
+  views = List<List<Size>>.filled_by(dangers.size, cell => [cell])
+  var patrol = patrol_of(dangers, [camera_with("north", views)], now)
+  now += 2h
+  _ = patrol.sweep(edit now, 3)
+  if each(true, false) {
+    patrol.hold("north", "Ann")
+    patrol.release("north", "Ann")
+  } else {
+    patrol.set_link(0, :lost("down"))
+    patrol.set_link(0, :online)
+  }
+
+  for _ in 0..100 {
+    expect patrol.last_seen.times[0] is some(seen) and now + visit_time - seen <= 1m
+    _ = patrol.sweep(edit now, 1)
+  }
+}
+
+test "outages that keep interrupting a catch-up leave no view out, even one that they cut short" {
+  (extremes, most_between) = (each(1, 8), each(3, 8, 20))
+  var now = Clock.monotonic()
+  dangers = List.filled(extremes, Danger.extreme) + List.filled(29, Danger.low)
+  views = List<List<Size>>.filled_by(dangers.size, cell => [cell])
+  var patrol = patrol_of(dangers, [camera_with("north", views)], now)
+  var rng = random.new(1)
+  start = now
+  while now < start + 3h {
+    _ = patrol.sweep(edit now, 1 + rng.below(most_between))
+    visit = patrol.begin_visit(0, now) else panic("the camera is free")
+    patrol.set_link(0, :lost("down"))
+    patrol.end_visit(visit, :failed(:no_answer), now)
+    now += visit_time
+    patrol.set_link(0, :online)
+  }
+
+  expect patrol.last_seen.times.all(time => time is some(seen) and seen > start + 1h)
 }
 
 test "a visit that fails or is interrupted sees nothing" {

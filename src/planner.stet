@@ -1,15 +1,18 @@
 // Chooses a camera's next view.
 //
 // Cells aren't assigned to cameras. Each camera turns to the most urgent cell that it can see, so
-// when one drops out, its cells grow urgent and draw the others.
+// when one drops out, its cells grow urgent and draw the others. A camera that's catching up goes
+// by danger first, since its backlog would outrank every cell that's still on time.
 import ./danger { Danger, Interval, Intervals }
 import ./station { Station, ViewState }
 
 // The urgency of a cell that has just fallen due.
 pub const due: i128 = 1_000_000
 
-// This leaves a camera's working views three quarters of its time while the others recover.
-const visits_between_rechecks = 3
+// This leaves a camera three quarters of its visits for keeping up, and the rest for catching up or
+// for rechecks. Visiting each view when it's half due takes twice the time that it needs, so that's
+// enough for a camera that needs three eighths of its time.
+const max_deferrals = 3
 
 // How much of its interval a cell has waited, in millionths.
 pub fn urgency(waited: Duration, interval: Interval) -> i128 {
@@ -39,20 +42,145 @@ pub fn choose_view(
   now: MonotonicTime,
   recheck: Duration,
   urgency_of: fn(Size) -> i128,
-  interval_of: fn(Size) -> Interval,
+  interval_of: readonly fn(Size) -> Interval,
 ) -> Size? {
+  claim if result is some(best) and can_patrol(station) and not station.is_catching_up() {
+    best < station.views.size
+      and (station.views[best].trouble is not none or any chosen in station.views[best].cells {
+        every view in station.views {
+          view.trouble is not none
+            or every cell in view.cells { urgency_of(cell) <= urgency_of(chosen) }
+        }
+      })
+  }
+
   if not station.is_free() { return none }
   if station.mobility.is_jammed { return view_while_jammed(station, now, recheck) }
-  working = most_urgent_view(station, urgency_of)
+  if station.is_catching_up() {
+    return view_while_catching_up(station, now, recheck, urgency_of, interval_of)
+  }
+
+  working = most_urgent_view(station, view => view.trouble is none, urgency_of)
   if working is some(view) {
     if now < station.rechecks_resume { return view }
 
-    // Rechecks that succeed need no pause, but they make room for a cell that's half due.
-    is_pressing = station.views[view].cells.any(cell => urgency_of(cell) >= due / 2)
-    if is_pressing and station.visits_since_recheck < visits_between_rechecks { return view }
+    // Rechecks that succeed need no pause, but they make room for a cell that's pressing.
+    is_pressed = pressing_interval(station, urgency_of, interval_of) is not none
+    if is_pressed and station.deferrals < max_deferrals { return view }
   }
 
-  view_to_recheck(station, now, recheck, interval_of) else working
+  view_to_recheck(station, now, recheck, none, interval_of) else working
+}
+
+fn view_while_catching_up(
+  station: Station,
+  now: MonotonicTime,
+  recheck: Duration,
+  urgency_of: fn(Size) -> i128,
+  interval_of: readonly fn(Size) -> Interval,
+) -> Size {
+  claim result < station.views.size
+  claim if station.deferrals >= max_deferrals {
+    station.owes_longest(station.views[result])
+  } else if pressing_interval(station, urgency_of, interval_of) is some(interval) {
+    any cell in station.views[result].cells { interval_of(cell) <= interval }
+  }
+
+  owed = owed_view(station, now, recheck, urgency_of)
+  if station.deferrals >= max_deferrals { return owed }
+  view = most_pressing_view(station, urgency_of, interval_of) else owed
+  if now < station.rechecks_resume { return view }
+
+  // A view that has failed may also go ahead of one in less danger.
+  interval = shortest_interval(station.views[view], interval_of)
+  view_to_recheck(station, now, recheck, interval, interval_of) else view
+}
+
+// Of the views that may be tried now and have been owed a visit longest, this finds the most
+// urgent.
+fn owed_view(
+  station: Station,
+  now: MonotonicTime,
+  recheck: Duration,
+  urgency_of: fn(Size) -> i128,
+) -> Size {
+  require station.is_catching_up()
+  claim result < station.views.size and station.owes_longest(station.views[result])
+
+  var most = 0
+  for at, view in station.views {
+    invariant every done in station.views[..at] {
+      done.trouble is not none or done.absences <= most
+    }
+
+    if may_try(station, view, now, recheck) { most = max(most, view.absences) }
+  }
+
+  most_urgent_view(
+    station,
+    view => view.absences == most and may_try(station, view, now, recheck),
+    urgency_of,
+  ) else panic("a working view may be tried")
+}
+
+fn may_try(station: Station, view: ViewState, now: MonotonicTime, recheck: Duration) -> Bool {
+  trouble = view.trouble else return true
+  now >= station.rechecks_resume and now - trouble.at >= recheck
+}
+
+// Returns the interval of the pressing cell that's in most danger, if any working view has one. A
+// cell is pressing if it will be half due by the end of a visit that starts now.
+pub fn pressing_interval(
+  station: Station,
+  urgency_of: fn(Size) -> i128,
+  interval_of: readonly fn(Size) -> Interval,
+) -> Interval? {
+  claim every view in station.views {
+    view.trouble is not none or every cell in view.cells {
+      station.visit_time < 0s
+        or urgency_of(cell) < due / 2
+        or (result is some(found) and found <= interval_of(cell))
+    }
+  }
+
+  claim if result is some(found) {
+    any view in station.views {
+      view.trouble is none and any cell in view.cells { interval_of(cell) == found }
+    }
+  }
+
+  var shortest: Interval? = none
+  for view in station.views {
+    if view.trouble is not none { continue }
+    for cell in view.cells {
+      interval = interval_of(cell)
+      if urgency_of(cell) + urgency(station.visit_time, interval) >= due / 2 {
+        shortest = min(shortest else interval, interval)
+      }
+    }
+  }
+
+  shortest
+}
+
+// Of the pressing cells that are in most danger, this finds the most urgent.
+fn most_pressing_view(
+  station: Station,
+  urgency_of: fn(Size) -> i128,
+  interval_of: readonly fn(Size) -> Interval,
+) -> Size? {
+  claim if pressing_interval(station, urgency_of, interval_of) is some(shortest) {
+    result is some(best)
+      and best < station.views.size
+      and any cell in station.views[best].cells { interval_of(cell) == shortest }
+  }
+
+  interval = try pressing_interval(station, urgency_of, interval_of)
+  most_urgent_view(
+    station,
+    view => view.trouble is none and view.cells.any(cell => interval_of(cell) == interval),
+    cell => if interval_of(cell) == interval { urgency_of(cell) } else { 0 },
+  )
 }
 
 // A jammed camera photographs the view that it faces before each try at another, so that view waits
@@ -75,14 +203,18 @@ fn last_failure(view: ViewState) -> MonotonicTime {
 
 // A view is ranked by its most urgent cell, so a wide view can't keep a narrow one waiting. The
 // total only breaks ties.
-fn most_urgent_view(station: Station, urgency_of: fn(Size) -> i128) -> Size? {
-  claim (result is none) == every view in station.views { view.trouble is not none }
+fn most_urgent_view(
+  station: Station,
+  is_candidate: fn(ViewState) -> Bool,
+  urgency_of: fn(Size) -> i128,
+) -> Size? {
+  claim (result is none) == every view in station.views { not is_candidate(view) }
   claim if result is some(best) {
     best < station.views.size
-      and station.views[best].trouble is none
+      and is_candidate(station.views[best])
       and any chosen in station.views[best].cells {
         every view in station.views {
-          view.trouble is not none
+          not is_candidate(view)
             or every cell in view.cells { urgency_of(cell) <= urgency_of(chosen) }
         }
       }
@@ -92,17 +224,17 @@ fn most_urgent_view(station: Station, urgency_of: fn(Size) -> i128) -> Size? {
   for at, view in station.views {
     invariant every entry in ranked {
       entry.0 < at
-        and station.views[entry.0].trouble is none
+        and is_candidate(station.views[entry.0])
         and any cell in station.views[entry.0].cells { urgency_of(cell) == entry.1.0 }
     }
 
     invariant every done in station.views[..at] {
-      done.trouble is not none or any entry in ranked {
+      not is_candidate(done) or any entry in ranked {
         every cell in done.cells { urgency_of(cell) <= entry.1.0 }
       }
     }
 
-    if view.trouble is not none { continue }
+    if not is_candidate(view) { continue }
     urgencies = view.cells.map(cell => urgency_of(cell))
     ranked.push((at, (urgencies.max() else panic("every view has cells"), urgencies.sum())))
   }
@@ -117,16 +249,39 @@ fn view_to_recheck(
   station: Station,
   now: MonotonicTime,
   recheck: Duration,
-  interval_of: fn(Size) -> Interval,
+  shorter_than: Interval?,
+  interval_of: readonly fn(Size) -> Interval,
 ) -> Size? {
+  claim if result is some(best) { may_recheck(station, best, shorter_than, interval_of) }
+
   var ranked = List<(Size, F64)>()
   for at, view in station.views {
+    invariant every entry in ranked { may_recheck(station, entry.0, shorter_than, interval_of) }
+
     trouble = view.trouble else continue
     waited = now - trouble.at
     if waited < recheck { continue }
-    interval = view.cells.map(cell => interval_of(cell)).min() else panic("every view has cells")
+    interval = shortest_interval(view, interval_of)
+    if shorter_than is some(limit) and interval >= limit { continue }
     ranked.push((at, waited.float_seconds().powi(2) / interval.float_seconds()))
   }
 
   ranked.max_by(((_, rank)) => rank).map(((at, _)) => at)
+}
+
+spec fn may_recheck(
+  station: Station,
+  view: Size,
+  shorter_than: Interval?,
+  interval_of: readonly fn(Size) -> Interval,
+) -> Bool {
+  view < station.views.size
+    and station.views[view].trouble is not none
+    and if shorter_than is some(limit) {
+      any cell in station.views[view].cells { interval_of(cell) < limit }
+    }
+}
+
+fn shortest_interval(view: ViewState, interval_of: readonly fn(Size) -> Interval) -> Interval {
+  view.cells.map(cell => interval_of(cell)).min() else panic("every view has cells")
 }

@@ -1,9 +1,11 @@
 import ./samples { camera_with }
 import ./station { Trouble }
 
+// A camera that has caught up.
 fn online_station(views: [List<Size>]) -> Station {
   var station = Station(camera_with("north", views), Clock.monotonic())
   station.link = :online
+  for view in 0..views.size { station.note_visit(view, is_pressing: false) }
   station
 }
 
@@ -44,6 +46,18 @@ test "slow rechecks give way to working views, if there are any" {
   station.note_failure(1, Trouble { fault: :stuck, at: now + 1s }, 20s)
   expect choose(station, now + 29s, [1, 9]) is none
   expect choose(station, now + 31s, [1, 9]) == 0
+}
+
+test "while a camera catches up, a view that has just failed goes ahead only of those in less danger" {
+  now = Clock.monotonic()
+  var station = online_station([[0], [1]])
+  station.note_absence()
+  station.note_visit(0, is_pressing: false)
+  station.note_failure(0, Trouble { fault: :unclear, at: now }, 5s)
+  (failed_interval, expected) = each<(Interval, Size)>((1m, 0), (5m, 1), (30m, 1))
+  intervals: [Interval; 2] = [failed_interval, 5m]
+  expect choose_view(station, now + 29s, 30s, _ => due, cell => intervals[cell]) == 1
+  expect choose_view(station, now + 30s, 30s, _ => due, cell => intervals[cell]) == expected
 }
 
 // A camera with four views that has jammed on its way to the second and the third.

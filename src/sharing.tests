@@ -21,6 +21,7 @@ data Runner {
   visit: Visit? = none,
   busy_until: Duration = 0s,
   pictures: List<Picture> = [],
+  failed_views: List<Size> = [],
 }
 
 data Picture { view: Size, at: Duration }
@@ -58,6 +59,7 @@ fn Runner.step(edit self, edit patrol: Patrol, camera: Size, start: MonotonicTim
 
   var seen = List<Size>()
   if @visit is some(visit) {
+    if mishap is some(:lost | :fog | :jam) { @failed_views.push_unique(visit.view) }
     match mishap {
       none => {
         patrol.note_move(camera, visit.preset)
@@ -104,15 +106,21 @@ fn run(
   sightings
 }
 
-// `sweep` is how long it takes to visit every view once.
-fn expect_on_time(times: [Duration], level: Danger, sweep: Duration) {
-  expect times.first() is some(first) and first <= sweep * 2
-  for at, seen in times {
-    next = times.get(at + 1) else run_time
+// When it had visited each of its views. What fell behind meanwhile may take another sweep.
+fn Runner.caught_up_at(self) -> Duration {
+  firsts = List.filled_by(
+    @views.size,
+    view => @pictures.first_where(picture => picture.view == view)?.at else run_time,
+  )
+  firsts.max() else panic("it has views")
+}
 
-    // Cells that haven't been seen yet go first, so a long first sweep may keep this one waiting.
-    is_held_up = sweep >= interval(level) and next <= sweep * 2
-    expect next - seen <= if is_held_up { interval(level) * 2 } else { interval(level) }
+// `sweep` is how long it takes to visit every view once. Waits are judged once they begin at
+// `from`.
+fn expect_on_time(times: [Duration], level: Danger, sweep: Duration, from: Duration) {
+  expect times.first() is some(first) and first <= sweep * 4
+  for at, seen in times {
+    expect seen < from or (times.get(at + 1) else run_time) - seen <= interval(level)
   }
 }
 
@@ -129,8 +137,16 @@ test "a camera that has the time keeps up with all its cells, whatever becomes o
 
   sightings = run(dangers, edit runners)
   for runner in runners.filter(runner => runner.spell is none) {
+    // One that needs more than three eighths of its time may fall behind while it catches up.
+    sweep = runner.visit_time * runner.views.size
+    is_busy = runner.visit_time * visits_per_hour(runner.views, dangers) > 1h * 3 / 8
     for cell in runner.views.flat_map(cells => cells) {
-      expect_on_time(sightings[cell], dangers[cell], runner.visit_time * runner.views.size)
+      expect_on_time(
+        sightings[cell],
+        dangers[cell],
+        sweep,
+        if is_busy { runner.caught_up_at() + sweep } else { 0s },
+      )
     }
   }
 }
@@ -150,8 +166,11 @@ test "the cameras that are left share out more views than any one of them has th
 
   rng.shuffle(edit runners)
   sightings = run(dangers, edit runners)
+  caught_up = runners.filter(runner => runner.spell is none).map(runner => runner.caught_up_at())
+  sweep = visit_time * views.size.ceil_div(left)
+  from = (caught_up.max() else panic("some are left")) + sweep
   for cell in views.flat_map(cells => cells) {
-    expect_on_time(sightings[cell], dangers[cell], visit_time * views.size.ceil_div(left))
+    expect_on_time(sightings[cell], dangers[cell], sweep, from)
   }
 }
 
@@ -198,19 +217,22 @@ fn check_catching_up(seed: u32, mishap: Mishap?, eighths: Int) {
   back = if mishap is none { 0s } else { from + visit_time + 1s * rng.below(8000 >> rng.below(8)) }
   spell = mishap.map(kind => Spell { mishap: kind, from, until: back })
   var runners: List<Runner> = [Runner { views, visit_time, spell }]
-  if rng.below(3) == 0 {
-    shared_views = draw_views(edit rng, 1 + rng.below(8), dangers.size)
-    runners.push(Runner { views: shared_views, visit_time: 5s, spell: draw_spell(edit rng) })
+  four_sweeps = visit_time * views.size * 4
+  if rng.below(2) == 0 {
+    begins = back + four_sweeps * rng.below(50) / 100
+    runners.push(Runner {
+      views: draw_views(edit rng, 1 + rng.below(8), dangers.size),
+      visit_time: 5s,
+      spell: Spell { ..draw_spell(edit rng), from: begins, until: begins + 1s * rng.below(600) },
+    })
   }
 
-  four_sweeps = visit_time * views.size * 4
   end = back + four_sweeps + visit_time * 4 + 10m
   sightings = run(dangers, edit runners, end)
   pictures = runners[0].pictures.filter(picture => picture.at >= back)
-  var late_views = 0
   for view, cells in views {
     first = pictures.first_where(picture => picture.view == view)?.at else end
-    if first > back + four_sweeps { late_views += 1 }
+    expect first <= back + four_sweeps or mishap == :fog or runners[0].failed_views.has(view)
     if eighths > 3 { continue }
     for cell in cells {
       for at, seen in sightings[cell] {
@@ -219,14 +241,16 @@ fn check_catching_up(seed: u32, mishap: Mishap?, eighths: Int) {
       }
     }
   }
-
-  // The view that an outage cut short isn't a working one, and nor are those that were in fog.
-  expect mishap == :fog or late_views <= if mishap == :lost { 1 } else { 0 }
 }
 
 test "a camera with time to spare keeps up with what it has seen again, and visits every view" (
   seed: u32,
 ) {
+  for mishap in [none, some(Mishap.lost), :borrowed, :fog] { check_catching_up(seed, mishap, 3) }
+}
+
+test "and when its neighbor jams on the way to such a cell, or an outage interrupts a catch-up" {
+  seed = each<u32>(234881280, 3289852749, 423947764)
   for mishap in [none, some(Mishap.lost), :borrowed, :fog] { check_catching_up(seed, mishap, 3) }
 }
 

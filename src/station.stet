@@ -22,8 +22,12 @@ pub table Fault | description: Str {
 pub type Link = unknown | lost(reason: Text) | online | held_at_controls
 pub data Trouble { fault: Fault, at: MonotonicTime }
 
-// `trouble` is how the last visit failed, if it did.
-pub data ViewState { preset: Int, cells: List<Size>, trouble: Trouble? = none }
+pub data ViewState {
+  preset: Int,
+  cells: List<Size>,
+  trouble: Trouble? = none,  // how the last visit failed, if it did
+  absences: Size = 1,  // the camera's starts, holds and outages since it last visited this view
+}
 
 pub type Station {
   pub readonly name: Text,
@@ -32,7 +36,8 @@ pub type Station {
   pub link: Link = :unknown,
   pub mobility: Mobility = Mobility(),
   pub last_choice: Size? = none,  // the view of its latest visit, or none if it has stood by since
-  pub visits_since_recheck: Int = 0,
+  pub visit_time: Duration = 0s,  // how long its latest good visit took
+  pub readonly deferrals: Int = 0,  // in a row, of catching up or of a recheck
   pub readonly breakdown: Fault? = none,
   pub readonly rechecks_resume: MonotonicTime,
   pub readonly failures_in_a_row: Int = 0,  // of views that were working
@@ -45,12 +50,14 @@ pub spec fn is_new(station: Station, camera: Camera) -> Bool {
   station.name == camera.name
     and station.link is :unknown
     and station.failures_in_a_row == 0
+    and station.deferrals == 0
     and not station.mobility.is_jammed
     and station.views.size == camera.views.size
     and every at, view in camera.views {
       station.views[at].preset == view.preset
         and station.views[at].cells == view.cells
         and station.views[at].trouble is none
+        and station.views[at].absences == 1
     }
 }
 
@@ -72,6 +79,37 @@ pub fn Station.is_free(self) -> Bool {
 // Whether it counts as covering the cells of its working views.
 pub fn Station.is_available(self) -> Bool {
   @is_free() and @breakdown is none and not @mobility.is_jammed
+}
+
+pub fn Station.is_catching_up(self) -> Bool {
+  @views.any(view => view.trouble is none and view.absences > 0)
+}
+
+// Whether it owes this view a visit, and has owed no working view one for longer. Outages may come
+// so often that it never catches up, and then this is what gives each view its turn.
+pub fn Station.owes_longest(self, view: ViewState) -> Bool {
+  view.absences > 0
+    and @views.all(other => other.trouble is not none or other.absences <= view.absences)
+}
+
+// Call this just before it's held or stops answering.
+pub fn Station.note_absence(edit self) {
+  if not @is_free() { return }
+  for edit view in @views { view.absences += 1 }
+  @deferrals += 1
+}
+
+// `is_pressing` says whether a pressing cell is keeping any recheck waiting.
+pub fn Station.note_visit(edit self, view: Size, is_pressing: Bool) {
+  if not @is_catching_up() {
+    @deferrals = if is_pressing { @deferrals + 1 } else { 0 }
+  } else if @owes_longest(@views[view]) {
+    @deferrals = 0
+  } else if @views[view].absences == 0 {
+    @deferrals += 1
+  }
+
+  @views[view].absences = 0
 }
 
 pub fn Station.note_success(edit self, view: Size) {
