@@ -315,6 +315,31 @@ test "a camera that jams among equal cells stays failed, and can still be held" 
   })
 }
 
+test "a camera that jams in fog is reported once the fog lifts" {
+  Peers.north.turn_ms = 3000
+  with_site(numbered_site_file(List.filled(6, Danger.high)), process => {
+    wait(1m)
+    Peers.north.is_foggy = true
+    wait(2m)
+    Peers.north.jams_at = 4
+    wait_until(2m, () => Peers.north.preset == 4 and Peers.north.is_resting(Clock.now()))
+    Peers.north.is_foggy = false
+    wait(5m)
+    for _ in 0..15 {
+      expect state_of(process, "north") == "failed: stuck"
+        and state_of(process, "c4") == "UNCOVERED"
+      expect summary().ends_with("uncovered: 6. Cameras available: 0 of 1.")
+      log = log_during(process, 1m)
+      expect not log.contains("north") and not log.contains("c4")
+    }
+
+    Peers.north.jams_at = none
+    wait(4m)
+    expect state_of(process, "north") == "patrolling"
+    expect summary().ends_with("uncovered: 0. Cameras available: 1 of 1.")
+  })
+}
+
 test "a jam doesn't end because a dispatcher cranked the camera round during an outage" {
   with_site(numbered_site_file(List.filled(6, Danger.high)), process => {
     jam_north(process, 1)
