@@ -450,6 +450,37 @@ test "a camera that can't turn covers nothing, wherever it stopped and whatever 
   })
 }
 
+type BadPictures = fog | stale | missing
+
+test "and so does one that jams while its pictures are bad, whether or not they get better" (
+  dangers: SiteDangers,
+  bad_pictures: BadPictures,
+  seconds: u8,
+  do_get_better: Bool,
+) {
+  with_site(numbered_site_file(dangers), process => {
+    wait(1m)
+    match bad_pictures {
+      :fog => Peers.north.is_foggy = true
+      :stale => Peers.north.picture_lag_ms = 3000
+      :missing => set_peer_behavior("north", Behavior { path: "/picture", response: :status(500) })
+    }
+
+    wait(10s + 1s * seconds)
+    Peers.north.jams_at = Peers.north.preset
+    if do_get_better {
+      Peers.north.is_foggy = false
+      Peers.north.picture_lag_ms = 0
+      set_peer("north", :ok, optional: true)
+    }
+
+    wait(5m)
+    expect state_of(process, "north") == "failed: stuck"
+    expect not log_during(process, 5m).contains("camera north")
+    expect summary().ends_with("uncovered: {dangers.size}. Cameras available: 0 of 1.")
+  })
+}
+
 type Places = List<u8> where 1 <= it.size <= 3
 
 test "a jammed camera keeps up with the cell that it faces, and keeps trying every other preset" (

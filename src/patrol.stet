@@ -476,8 +476,8 @@ spec fn follows_visit(was: Station, station: Station, view: Size, outcome: Outco
       and station.failures_in_a_row == was.failures_in_a_row + (if was_working { 1 } else { 0 })
       and station.mobility.is_jammed
         == (was.mobility.is_jammed
-          or (was_working
-            and fault is :stuck
+          or (fault is :stuck
+            and was.views[view].trouble?.fault != :stuck
             and was.mobility.first_stuck is some(first)
             and first != was.views[view].preset))
     :interrupted => identical(station, was)

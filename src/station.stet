@@ -122,8 +122,8 @@ pub fn Station.note_success(edit self, view: Size) {
 }
 
 pub fn Station.note_failure(edit self, view: Size, trouble: Trouble, time_taken: Duration) {
-  // The second working view to end stuck since the camera last turned makes it jammed.
-  claim if trouble.fault is :stuck and (old @views)[view].trouble is none {
+  // The second view to become stuck since the camera last turned makes it jammed.
+  claim if trouble.fault is :stuck and (old @views)[view].trouble?.fault != :stuck {
     @mobility.first_stuck == (old @mobility.first_stuck else @views[view].preset)
       and @mobility.is_jammed
         == (old @mobility.is_jammed or @mobility.first_stuck != @views[view].preset)
