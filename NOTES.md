@@ -8,10 +8,6 @@
 - **Should a hold halt a turn that has already started?** It doesn't. The camera finishes that turn
   unless the dispatcher steers it elsewhere, so it can still be moving after `hold` has succeeded.
   Halting it would take a new call on the camera. Waiting for it would only delay the dispatcher.
-- **Should a jam be inferred from views that had already failed?** It isn't, since the rule asks for
-  two that were working. So a camera with two presets, or one that jams before its views have
-  recovered from fog or an earlier jam, can read "patrolling; stuck at preset …" and count as
-  available. The cells of those presets are still uncovered.
 - **Should a camera with no working view count as available?** It does unless two views failed in a
   row, so one with a single preset counts even in fog. Its cells are still uncovered.
 - **Can the patrol's machine be suspended?** Ages leave out the time that it was asleep, so after it
@@ -55,8 +51,13 @@
 - A stuck move is tried three times in all. So is a visit during which the camera was moved.
 - When two working views fail with no success in between, the whole camera counts as failed until
   any view works. Darkness is treated as fog is.
-- A camera is jammed once visits to two views that were working have ended stuck, with no completed
-  turn in between. It then reads "failed: stuck", even in fog, until it completes a turn.
+- A visit that ends stuck counts toward a jam, even if it's a recheck, unless that view's last visit
+  also ended stuck. One that a dispatcher interrupted doesn't count as the last.
+- A camera is jammed once two presets have counted, with no completed turn in between. It then reads
+  "failed: stuck", even in fog, until it completes a turn.
+- A camera with two presets can't be known to be jammed when only one of them is stuck. Nor can one
+  that jams again while all but one of its other views are still stuck from before. The cells of
+  the stuck presets are uncovered all the same.
 - A turn is completed when a camera reports resting at the preset that the patrol last sent it to,
   however late, unless it has been held since. A picture isn't a turn.
 - A jammed camera that rests at one of its presets goes on taking pictures there. They count as seen,

@@ -458,6 +458,19 @@ test "and so does one that jams while its pictures are bad, whether or not they 
   seconds: u8,
   do_get_better: Bool,
 ) {
+  check_jam_in_bad_pictures(dangers, bad_pictures, seconds, do_get_better)
+}
+
+test "even if the first view to stick is extreme, and the other is seldom rechecked" {
+  check_jam_in_bad_pictures([:low, :low, :extreme], :fog, 0, true)
+}
+
+fn check_jam_in_bad_pictures(
+  dangers: [Danger],
+  bad_pictures: BadPictures,
+  seconds: u8,
+  do_get_better: Bool,
+) {
   with_site(numbered_site_file(dangers), process => {
     wait(1m)
     match bad_pictures {
@@ -474,7 +487,7 @@ test "and so does one that jams while its pictures are bad, whether or not they 
       set_peer("north", :ok, optional: true)
     }
 
-    wait(5m)
+    wait(8m)  // A low view can wait over five minutes for its recheck, behind an extreme one.
     expect state_of(process, "north") == "failed: stuck"
     expect not log_during(process, 5m).contains("camera north")
     expect summary().ends_with("uncovered: {dangers.size}. Cameras available: 0 of 1.")

@@ -4,7 +4,7 @@
 pub type Mobility {
   pub readonly resting_at: Int? = none,   // the preset where its latest status had it
   pub readonly turning_to: Int? = none,   // the preset of its latest move, until it gets there
-  pub readonly first_stuck: Int? = none,  // the first working view to end stuck since it turned
+  pub readonly first_stuck: Int? = none,  // the first view to become stuck since it turned
   pub readonly is_jammed: Bool = false,
 }
   // Staying where it is never counts as a turn.
@@ -34,7 +34,7 @@ pub fn Mobility.note_position(edit self, preset: Int?) {
   @resting_at = preset
 }
 
-// Records that a visit to a view that was working has ended stuck.
+// Records that a visit has ended stuck, and that the one before it to that view didn't.
 pub fn Mobility.note_stuck(edit self, preset: Int) {
   if @first_stuck is none {
     @first_stuck = preset

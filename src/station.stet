@@ -131,9 +131,13 @@ pub fn Station.note_failure(edit self, view: Size, trouble: Trouble, time_taken:
     @mobility == old @mobility
   }
 
+  // A view that stays stuck may only be a bad preset.
+  if trouble.fault is :stuck and @views[view].trouble?.fault != :stuck {
+    @mobility.note_stuck(@views[view].preset)
+  }
+
   if @views[view].trouble is none {
     @failures_in_a_row += 1
-    if trouble.fault is :stuck { @mobility.note_stuck(@views[view].preset) }
   } else {
     @rechecks_resume = trouble.at + time_taken * recheck_pause_factor
   }
