@@ -69,6 +69,27 @@ test "a camera in fog sees nothing, and returns when the fog lifts" {
   })
 }
 
+test "a camera with one preset has failed for as long as it's in fog" {
+  with_site(numbered_site_file([:high]), process => {
+    wait(20s)
+    Peers.north.is_foggy = true
+    wait(5s)
+    for _ in 0..3 {
+      expect state_of(process, "north") == "failed: no clear picture"
+      expect state_of(process, "c1") == "UNCOVERED"
+      expect summary().ends_with("Cameras available: 0 of 1.")
+      wait(40s)
+    }
+
+    Peers.north.is_foggy = false
+    photos = Peers.north.good_photos.size
+    wait_until(40s, () => Peers.north.good_photos.size > photos)
+    wait(1s)
+    expect state_of(process, "north") == "patrolling"
+    expect summary().ends_with("uncovered: 0. Cameras available: 1 of 1.")
+  })
+}
+
 test "a picture of nothing but night noise doesn't count" {
   Peers.north.scene = sample_pictures.blotches()
   with_site(numbered_site_file([:high]), process => {
