@@ -24,6 +24,15 @@ pub const camera_headings: List<Text> = ["CAMERA", "CONDITION"]
 pub fn of(patrol: Patrol, now: MonotonicTime) -> Report {
   claim result.cells == cell_rows(patrol, now)
 
+  // A camera that's jammed, or has no working view, never counts as available.
+  claim result.cameras.size == patrol.stations.size and every at, station in patrol.stations {
+    result.cameras[at].is_available
+      == (station.is_free()
+        and station.failures_in_a_row < 2
+        and not station.mobility.is_jammed
+        and any view in station.views { view.trouble is none })
+  }
+
   Report { cells: cell_rows(patrol, now), cameras: patrol.stations.map(camera_row) }
 }
 

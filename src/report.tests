@@ -1,3 +1,4 @@
+import ./patrol { Visit }
 import ./samples { camera_with, patrol_of, succeed }
 
 expect [59s, 61s, 3599s, 26h + 5m].map(short_age) == ["59s", "1m01s", "59m59s", "26h05m"]
@@ -40,4 +41,32 @@ test "the tables put the worst first" {
     north   patrolling; no clear picture at preset 2
 
     """
+}
+
+type ViewCount = Int where 1 <= it <= 3
+
+test "a camera with no working view reads as failed, with its latest fault, until a visit succeeds" (
+  view_count: ViewCount,
+  visits: List<(u8, Fault?)>,
+) {
+  now = Clock.monotonic()
+  var patrol = patrol_of([:high], [camera_with("north", List.filled(view_count, [0]))], now)
+  var works = List.filled(view_count, true)
+  for (number, outcome) in visits {
+    view = number % view_count
+    visit = Visit { camera: 0, view, preset: view + 1, is_recheck: true, began: now }
+    patrol.note_move(0, visit.preset)
+    patrol.note_position(0, visit.preset)  // So it's never jammed.
+    works[view] = outcome is none
+    if outcome is some(fault) {
+      patrol.end_visit(visit, :failed(fault), now)
+      row = of(patrol, now).cameras[0]
+      expect works.has(true)
+        or (not row.is_available and row.condition == "failed: {fault.description}")
+    } else {
+      succeed(edit patrol, visit, now)
+      row = of(patrol, now).cameras[0]
+      expect row.is_available and row.condition.starts_with("patrolling")
+    }
+  }
 }
