@@ -8,8 +8,6 @@
 - **Should a hold halt a turn that has already started?** It doesn't. The camera finishes that turn
   unless the dispatcher steers it elsewhere, so it can still be moving after `hold` has succeeded.
   Halting it would take a new call on the camera. Waiting for it would only delay the dispatcher.
-- **Should a camera with no working view count as available?** It does unless two views failed in a
-  row, so one with a single preset counts even in fog. Its cells are still uncovered.
 - **Can the patrol's machine be suspended?** Ages leave out the time that it was asleep, so after it
   wakes, a cell looks more lately seen than it was until it's seen again.
 - **Is everyone who may write to the socket trusted?** They're taken to be. A request has no limit
@@ -27,6 +25,7 @@
 8. A picture that's too dark never marks a cell as seen.
 9. A camera with time to spare, which is one that needs at most three eighths of its time, never
    lets a cell that it has seen again fall overdue while it catches up on others.
+10. A camera that's known to be jammed, or has no working view, never counts as available.
 
 ## Other rules
 - Cameras sweep without pause, even when nothing is due. Danger sets each cell's share of the visits.
@@ -49,8 +48,9 @@
   with no sky is taken for static.
 - A view is taken to work until a visit to it fails, and then not until a visit succeeds.
 - A stuck move is tried three times in all. So is a visit during which the camera was moved.
-- When two working views fail with no success in between, the whole camera counts as failed until
-  any view works. Darkness is treated as fog is.
+- When two working views fail with no success in between, or none is left, the whole camera counts
+  as failed until any view works. It reads "failed: " and the fault of its latest failed visit,
+  unless it's held, lost or jammed. Darkness is treated as fog is.
 - A visit that ends stuck counts toward a jam, even if it's a recheck, unless that view's last visit
   also ended stuck. One that a dispatcher interrupted doesn't count as the last.
 - A camera is jammed once two presets have counted, with no completed turn in between. It then reads

@@ -32,7 +32,7 @@ pub data Site { cells: List<Cell>, cameras: List<Camera>, tuning: Tuning = Tunin
   }
 
 pub data Cell { name: Text, danger: Danger }
-pub data Camera { name: Text, address: web.Site, views: List<View> }
+pub data Camera { name: Text, address: web.Site, views: List<View> } where not views.is_empty()
 
 // `cells` holds positions in `Site.cells`.
 pub data View { preset: Int, cells: List<Size> }

@@ -42,8 +42,9 @@ pub type Station {
   pub readonly rechecks_resume: MonotonicTime,
   pub readonly failures_in_a_row: Int = 0,  // of views that were working
 }
-  // A camera has failed exactly when two views have, with no success since.
-  claim (@breakdown is none) == (@failures_in_a_row < 2)
+  // A camera has failed exactly when two views have, with no success since, or when all have.
+  claim (@breakdown is none)
+    == (@failures_in_a_row < 2 and any view in @views { view.trouble is none })
 
 // A camera starts with the site file's views, and covers nothing until it has answered.
 pub spec fn is_new(station: Station, camera: Camera) -> Bool {
@@ -143,5 +144,6 @@ pub fn Station.note_failure(edit self, view: Size, trouble: Trouble, time_taken:
   }
 
   @views[view].trouble = trouble
-  if @failures_in_a_row >= failures_for_breakdown { @breakdown = trouble.fault }
+  sees_nothing = @views.all(each => each.trouble is not none)
+  if sees_nothing or @failures_in_a_row >= failures_for_breakdown { @breakdown = trouble.fault }
 }
