@@ -1,17 +1,11 @@
 # Notes
 
 ## Open questions
-- **What do the cameras speak?** SPEC.md names no protocol, so the patrol uses a small HTTP API of
-  its own, with no sign-in. Real cameras need a gateway that offers it.
-- **How often is often enough?** The default revisit time for each level of danger is a guess too.
 - **Who looks for the smoke?** SPEC.md asks only for the patrol, so pictures are judged and dropped.
-- **Should a hold halt a turn that has already started?** It doesn't. The camera finishes that turn
-  unless the dispatcher steers it elsewhere, so it can still be moving after `hold` has succeeded.
-  Halting it would take a new call on the camera. Waiting for it would only delay the dispatcher.
-- **Can the patrol's machine be suspended?** Ages leave out the time that it was asleep, so after it
-  wakes, a cell looks more lately seen than it was until it's seen again.
-- **Is everyone who may write to the socket trusted?** They're taken to be. A request has no limit
-  on its size, so a runaway caller could use up the patrol's memory.
+- **Should a view that's still stuck from an earlier jam count toward a new one?** It doesn't, since
+  its last visit ended stuck. So a camera that makes one turn and jams again, before two of its other
+  views have recovered, reads "patrolling; stuck at preset …" and counts as available. The cells of
+  the stuck presets are still uncovered.
 
 ## Rules that must always hold
 1. A cell counts as seen only after a fresh, clear picture from a confirmed position.
@@ -29,16 +23,21 @@
 
 ## Other rules
 - Cameras sweep without pause, even when nothing is due. Danger sets each cell's share of the visits.
-- A cell is pressing if it will be half due by the end of a visit as long as the camera's last good one.
+- A cell is pressing if it will be half due by the end of a visit as long as the camera's last good
+  one.
 - A camera catches up after any hold or outage, however short, and even on views that other cameras
-  are covering. Pressing cells get at most three repeat visits in a row meanwhile, so a camera without time
-  to spare can fall behind. Its cells in most danger go first.
+  are covering. Pressing cells get at most three repeat visits in a row meanwhile, so a camera
+  without time to spare can fall behind. Its cells in most danger go first.
+- Time to spare is reckoned in ordinary visits. A stuck move or a slow picture can still make a cell
+  late.
 - A hold stops new moves at once, but `hold` may take 11 seconds to succeed: it waits out any move
   that went unanswered, including one that may have been sent just before a restart.
+- A hold doesn't halt a turn that has started, so a camera can still be moving after `hold` succeeds.
 - A hold never expires. Anyone else's hold or release is refused, and names aren't verified.
 - Repeating a hold, or releasing a camera that nobody holds, succeeds.
 - An order that can't be saved still takes effect, but its command fails and says so.
-- The patrol won't start if its saved orders are damaged, or hold a camera that has left the site file.
+- The patrol won't start if its saved orders are damaged, or hold a camera that has left the site
+  file.
 - A danger level that was set by a command overrides the site file's from then on.
 - The site file is read once, at the start. Two cameras can't share a URL, however it's spelled.
   Two host names or addresses for one camera aren't noticed.
@@ -55,22 +54,20 @@
   also ended stuck. One that a dispatcher interrupted doesn't count as the last.
 - A camera is jammed once two presets have counted, with no completed turn in between. It then reads
   "failed: stuck", even in fog, until it completes a turn.
-- A camera with two presets can't be known to be jammed when only one of them is stuck. Nor can one
-  that jams again while all but one of its other views are still stuck from before. The cells of
-  the stuck presets are uncovered all the same.
+- A camera with two presets can't be known to be jammed when only one of them is stuck.
 - A turn is completed when a camera reports resting at the preset that the patrol last sent it to,
   however late, unless it has been held since. A picture isn't a turn.
-- A jammed camera that rests at one of its presets goes on taking pictures there. They count as seen,
-  though the cells stay uncovered. With the default settings, an extreme cell there isn't left to fall
-  overdue while its pictures are good.
+- A jammed camera that rests at one of its presets goes on taking pictures there. They count as
+  seen, though the cells stay uncovered. With the default settings, an extreme cell there isn't left
+  to fall overdue while its pictures are good.
 - A jammed camera tries its other presets in rotation, starting with those that haven't failed. Each
   try is a single attempt, and follows a picture of the view that it faces, if that view works.
 - Jams aren't saved, so after a restart a jam has to be found again.
 - A view that failed is rechecked with a single attempt. Rechecks that fail take at most about a
-  quarter of the time of a camera that still has working views. While a cell of those is pressing,
-  a recheck waits for up to three visits to such cells, even if it would succeed. While a camera is
-  catching up, a view that had failed before it came back takes its turn among the others, and one that
-  has failed since goes ahead only of views in less danger.
+  quarter of the time of a camera that still has working views. While a cell of those is pressing, a
+  recheck waits for up to three visits to such cells, even if it would succeed. While a camera is
+  catching up, a view that had failed before it came back takes its turn among the others, and one
+  that has failed since goes ahead only of views in less danger.
 - Of the views that failed, those in more danger are rechecked more often: by default, an extreme one
   about five times as often as a low one.
 - A camera is lost when it gives no valid status, in at most two tries of 5 seconds. It's asked again
