@@ -28,6 +28,8 @@
 - A camera catches up after any hold or outage, however short, and even on views that other cameras
   are covering. Pressing cells get at most three repeat visits in a row meanwhile, so a camera
   without time to spare can fall behind. Its cells in most danger go first.
+- A cell that another camera is turning to counts for half, until it's half due and that visit has
+  outlasted the camera's last good one by the settling time.
 - Time to spare is reckoned in ordinary visits. A stuck move or a slow picture can still make a cell
   late.
 - A hold stops new moves at once, but `hold` may take 11 seconds to succeed: it waits out any move

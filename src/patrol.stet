@@ -18,8 +18,10 @@ pub type Patrol {
   cell_positions: Map<Text, Size>,
   danger_orders: Map<Text, Danger> = Map(),
   started: MonotonicTime,
-  visits_under_way: List<Int>,  // how many cameras are about to see each cell
+  visits_under_way: List<Int>,       // how many cameras are about to see each cell
+  expected_by: List<MonotonicTime>,  // and when the latest of them to set out should have
 }
+  claim @expected_by.size == @cells.size
   claim @last_seen.times.size == @cells.size and @visits_under_way.size == @cells.size
   claim has_distinct_names(@stations)
   claim every name, at in @cell_positions { at < @cells.size and @cells[at].name == name }
@@ -144,6 +146,7 @@ pub fn Patrol.new(site: Site, now: MonotonicTime) -> Patrol {
     cell_positions,
     started: now,
     visits_under_way: List.filled(site.cells.size, 0),
+    expected_by: List.filled(site.cells.size, now),
   }
 }
 
@@ -405,6 +408,12 @@ pub fn Patrol.begin_visit(edit self, camera: Size, now: MonotonicTime) -> Visit?
   is_pressing = not visit.is_recheck
     and planner.pressing_interval(station, cell => @urgency(cell, now), cell => @revisit_time(cell))
       is not none
+  if not visit.is_recheck {
+    for cell in chosen.cells {
+      @expected_by[cell] = now + station.visit_time + @tuning.settle
+    }
+  }
+
   @stations[camera].note_visit(view, is_pressing)
   @count_under_way(visit, 1)
   visit
@@ -517,12 +526,10 @@ fn Patrol.urgency(self, cell: Size, now: MonotonicTime) -> i128 {
     none => planner.due + planner.urgency(now - @started, interval)
   }
 
-  if @visits_under_way[cell] <= 0 { return urgency }
-
   // A cell that another camera is turning to still counts for half, since it may never get there.
-  // From half due it makes up that loss, and has done so by three quarters, to be seen in time.
-  late = planner.due * 3 / 4
-  max(urgency / 2, min(2 * urgency - late, late))
+  // Once that camera is late, a cell that's half due can't wait to find out.
+  is_let_down = now > @expected_by[cell] and urgency >= planner.due / 2
+  if @visits_under_way[cell] > 0 and not is_let_down { urgency / 2 } else { urgency }
 }
 
 fn Patrol.revisit_time(self, cell: Size) -> Interval { @tuning.revisit.at(@cells[cell].danger) }
@@ -552,6 +559,7 @@ pub proof fn more_danger_is_never_less_urgent(
   require 0s <= calm.waited(calm_cell, now) <= tense.waited(tense_cell, now)
   require calm.last_seen.times[calm_cell] is not none or tense.last_seen.times[tense_cell] is none
   require calm.visits_under_way[calm_cell] >= tense.visits_under_way[tense_cell]
+  require calm.expected_by[calm_cell] >= tense.expected_by[tense_cell]
   claim calm.urgency(calm_cell, now) <= tense.urgency(tense_cell, now)
 
   (lower, higher) = (calm.cells[calm_cell].danger, tense.cells[tense_cell].danger)

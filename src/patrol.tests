@@ -34,7 +34,7 @@ test "a cell is due until it's first seen, and counts for half while a camera tu
   var patrol = patrol_of([:extreme], [camera_with("north", [[0]])], now)
   expect patrol.urgency(0, now + 30s) == 1_500_000
 
-  visit = patrol.begin_visit(0, now) else panic("the camera is free")
+  visit = patrol.begin_visit(0, now + 30s) else panic("the camera is free")
   expect patrol.urgency(0, now + 30s) == 750_000
 
   succeed(edit patrol, visit, now)
@@ -44,12 +44,12 @@ test "a cell is due until it's first seen, and counts for half while a camera tu
   expect patrol.urgency(0, now + 30s) == 100_000
 }
 
-test "and it counts in full again as it gets late, in case that camera never gets there" {
+test "but one that's half due counts in full once that camera is late" {
   var now = Clock.monotonic()
   var patrol = patrol_of([:extreme], [camera_with("north", [[0]])], now)
   _ = patrol.sweep(edit now, 1)
-  _ = patrol.begin_visit(0, now)
-  expect patrol.urgency(0, now + 30s) == 250_000 and patrol.urgency(0, now + 45s) == 750_000
+  _ = patrol.begin_visit(0, now + 40s)
+  expect patrol.urgency(0, now + 45s) == 375_000 and patrol.urgency(0, now + 48s) == 800_000
 }
 
 type FewDangers = List<Danger> where 1 <= it.size <= 8

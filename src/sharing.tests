@@ -154,6 +154,12 @@ test "a camera that has the time keeps up with all its cells, whatever becomes o
 test "the cameras that are left share out more views than any one of them has the time for" (
   seed: u32,
 ) {
+  check_sharing(seed)
+}
+
+test "and they don't all turn to one cell because it's getting late" { check_sharing(1453439214) }
+
+fn check_sharing(seed: u32) {
   var rng = random.new(seed)
   dangers = draw_dangers(edit rng, 40 + rng.below(60))
   views = draw_views(edit rng, 30 + rng.below(30), dangers.size)
