@@ -1,14 +1,15 @@
 # Notes
 
 ## Open questions
-- **Who looks for the smoke?** SPEC.md asks only for the patrol, so pictures are judged and dropped.
-- **Should a view that's still stuck from an earlier jam count toward a new one?** It doesn't, since
-  its last visit ended stuck. So a camera that makes one turn and jams again, before two of its other
-  views have recovered, reads "patrolling; stuck at preset …" and counts as available. The cells of
-  the stuck presets are still uncovered.
+- **How long is "a second or two"?** I took it as up to five seconds between one visit and the next.
+  A camera that's away for longer catches up, and a busy one can then fall behind.
+- **What if the clock is set back while the patrol runs?** The picture behind a cell's row is then in
+  the future, so it isn't the cell's latest. It stays all the same until the cell is seen again, even
+  if that exceeds `keep_megabytes`, since rule 11 comes first.
 
 ## Rules that must always hold
-1. A cell counts as seen only after a fresh, clear picture from a confirmed position.
+1. A cell counts as seen only after a fresh, clear picture from a confirmed position has been safely
+   kept.
 2. The patrol never moves a camera that a dispatcher holds, jammed or not, even after a restart.
 3. Every cell that no available camera can see is listed as uncovered, and no other cell is.
 4. A cell that has waited longer than its fire danger allows is shown as overdue.
@@ -20,14 +21,19 @@
 9. A camera with time to spare, which is one that needs at most three eighths of its time, never
    lets a cell that it has seen again fall overdue while it catches up on others.
 10. A camera that's known to be jammed, or has no working view, never counts as available.
+11. Whenever the table says that a cell was seen, the picture behind it is kept and can be fetched
+    whole, even after a crash or a power cut.
+12. No number ever stands for two different pictures.
 
 ## Other rules
 - Cameras sweep without pause, even when nothing is due. Danger sets each cell's share of the visits.
 - A cell is pressing if it will be half due by the end of a visit as long as the camera's last good
   one.
-- A camera catches up after any hold or outage, however short, and even on views that other cameras
-  are covering. Pressing cells get at most three repeat visits in a row meanwhile, so a camera
-  without time to spare can fall behind. Its cells in most danger go first.
+- A camera is keeping up if it has caught up, and no cell of its working views was overdue when its
+  latest visit began. Such a camera goes on as before after a brief hold, outage or restart.
+- Otherwise it catches up, even on views that other cameras are covering. Pressing cells get at most
+  three repeat visits in a row meanwhile, so a camera without time to spare can fall behind. Its
+  cells in most danger go first.
 - A cell that another camera is turning to counts for half, until it's half due and that visit has
   outlasted the camera's last good one by the settling time.
 - Time to spare is reckoned in ordinary visits. A stuck move or a slow picture can still make a cell
@@ -43,7 +49,14 @@
 - A danger level that was set by a command overrides the site file's from then on.
 - The site file is read once, at the start. Two cameras can't share a URL, however it's spelled.
   Two host names or addresses for one camera aren't noticed.
-- Sightings aren't saved, so after a start every cell is overdue until it's seen.
+- After a start, each cell was last seen at the time of its latest picture. A picture that has gone
+  missing or been cut short isn't kept, and doesn't stop a start.
+- Pictures' times are compared in whole seconds, as they're shown. A cell's latest picture has the
+  latest time that isn't in the future, and the higher number breaks a tie.
+- Whenever the kept pictures exceed `keep_megabytes`, the lowest numbers go until they fit, apart
+  from the latest picture of each cell in the site file.
+- A good picture that can't be kept marks no cell as seen, but its view counts as working. The camera
+  then takes its views in rotation, and catches up once one of its pictures is kept.
 - A sighting is dated from just before the settling wait, so it's never newer than its picture.
 - Noise is gauged from the smoothest quarter of a picture's rows, so a tiny picture of rough ground
   with no sky is taken for static.
@@ -56,6 +69,8 @@
   also ended stuck. One that a dispatcher interrupted doesn't count as the last.
 - A camera is jammed once two presets have counted, with no completed turn in between. It then reads
   "failed: stuck", even in fog, until it completes a turn.
+- A camera with three or more presets is also jammed once a visit to each preset but the one where it
+  rests has ended stuck, with no completed turn in between, whatever came before.
 - A camera with two presets can't be known to be jammed when only one of them is stuck.
 - A turn is completed when a camera reports resting at the preset that the patrol last sent it to,
   however late, unless it has been held since. A picture isn't a turn.
