@@ -361,6 +361,21 @@ test "a camera that jams in fog is reported once the fog lifts" {
   })
 }
 
+test "a camera that completes one turn and jams again is reported again" {
+  with_site(numbered_site_file(List.filled(6, Danger.high)), process => {
+    jam_north(process, 3)
+    wait(10m)  // Its other five views are stuck by now.
+    Peers.north.jams_at = none
+    wait_until(2m, () => Peers.north.preset != 3)
+    Peers.north.jams_at = Peers.north.preset
+    wait_until(5s, () => state_of(process, "north").starts_with("patrolling"))
+
+    wait_until(8m, () => state_of(process, "north") == "failed: stuck")
+    expect not log_during(process, 15m).contains("camera north")
+    expect summary().ends_with("uncovered: 6. Cameras available: 0 of 1.")
+  })
+}
+
 test "a jam doesn't end because a dispatcher cranked the camera round during an outage" {
   with_site(numbered_site_file(List.filled(6, Danger.high)), process => {
     jam_north(process, 1)

@@ -7,7 +7,7 @@ import ./planner
 import ./report
 import ./sighting { Sighting }
 import ./site { Cell, Site, Tuning }
-import ./station { Fault, Link, Station, Trouble }
+import ./station { Fault, Link, Station, Trouble, is_stuck_everywhere }
 
 // Cameras and cells are known by their positions in the Site.
 pub type Patrol {
@@ -485,6 +485,7 @@ spec fn follows_visit(was: Station, station: Station, view: Size, outcome: Outco
       and station.failures_in_a_row == was.failures_in_a_row + (if was_working { 1 } else { 0 })
       and station.mobility.is_jammed
         == (was.mobility.is_jammed
+          or (fault is :stuck and is_stuck_everywhere(station))
           or (fault is :stuck
             and was.views[view].trouble?.fault != :stuck
             and was.mobility.first_stuck is some(first)

@@ -122,19 +122,35 @@ pub fn Station.note_success(edit self, view: Size) {
   @failures_in_a_row = 0
 }
 
+pub spec fn is_stuck_everywhere(station: Station) -> Bool {
+  station.views.size >= 3 and every view in station.views {
+    view.preset == station.mobility.resting_at or station.mobility.stuck_presets.has(view.preset)
+  }
+}
+
 pub fn Station.note_failure(edit self, view: Size, trouble: Trouble, time_taken: Duration) {
-  // The second view to become stuck since the camera last turned makes it jammed.
-  claim if trouble.fault is :stuck and (old @views)[view].trouble?.fault != :stuck {
-    @mobility.first_stuck == (old @mobility.first_stuck else @views[view].preset)
+  // The second view to become stuck since the camera last turned makes it jammed. So does the last
+  // of those that it would have to turn to.
+  claim if trouble.fault is :stuck {
+    preset = @views[view].preset
+    is_new = (old @views)[view].trouble?.fault != :stuck
+    @mobility.first_stuck
+        == (if is_new { old @mobility.first_stuck else preset } else { old @mobility.first_stuck })
+      and (every other: Int {
+        @mobility.stuck_presets.has(other)
+          == (other == preset or (old @mobility.stuck_presets).has(other))
+      })
       and @mobility.is_jammed
-        == (old @mobility.is_jammed or @mobility.first_stuck != @views[view].preset)
+        == (old @mobility.is_jammed
+          or (is_new and @mobility.first_stuck != preset)
+          or is_stuck_everywhere(self))
   } else {
     @mobility == old @mobility
   }
 
-  // A view that stays stuck may only be a bad preset.
-  if trouble.fault is :stuck and @views[view].trouble?.fault != :stuck {
-    @mobility.note_stuck(@views[view].preset)
+  if trouble.fault is :stuck {
+    was_stuck = @views[view].trouble?.fault == :stuck
+    @mobility.note_stuck(@views[view].preset, was_stuck, @views.map(each => each.preset))
   }
 
   if @views[view].trouble is none {

@@ -80,3 +80,33 @@ test "one view can't jam a camera, even if it works in between" {
 
   expect station.is_available()
 }
+
+fn Station.turn_to(edit self, preset: Int) {
+  @mobility.note_move(preset)
+  @mobility.note_position(preset)
+}
+
+test "views that were stuck before a turn jam a camera once all that it must turn to stick again" {
+  var station = online_station()
+  for view in 0..3 { station.stick(view) }
+  station.turn_to(1)
+  station.stick(1)
+  station.turn_to(2)  // So that one no longer counts.
+  station.turn_to(1)
+
+  rests_at_a_preset = each(true, false)
+  if not rests_at_a_preset { station.mobility.note_position(none) }
+  for view in if rests_at_a_preset { [2, 2, 1] } else { [2, 1, 0] } {
+    expect not station.mobility.is_jammed
+    station.stick(view)
+  }
+
+  expect station.mobility.is_jammed
+}
+
+test "but one stuck preset of two doesn't" {
+  var station = Station(camera_with("north", [[0], [1]]), Clock.monotonic())
+  station.turn_to(1)
+  for _ in 0..3 { station.stick(1) }
+  expect not station.mobility.is_jammed
+}
