@@ -1,0 +1,64 @@
+// The pictures that are kept in the data folder, and how to read them.
+//
+// Each is one file, pictures/NUMBER.kept, which has its label on a line of JSON and then the bytes
+// that the camera sent. A file gets that name only once it's whole, and never changes afterward.
+import io
+import json { Json }
+import streams
+import system
+import ./site { Name }
+
+pub data Archive { data_folder: Path }
+
+pub data Label {
+  time: Moment,
+  camera: Name,
+  preset: Int,
+  cells: List<Name>,
+  size: Size,  // of the picture, which shows whether the file has been cut short
+}
+
+pub Label is Json { is_saved = true }
+
+pub type Found = whole(Label) | damaged | missing
+
+pub fn Archive.folder(self) -> Path { "{@data_folder}/pictures" }
+
+pub fn Archive.file(self, number: Int) -> Path { "{@folder()}/{number}.kept" }
+
+pub fn Label.heading(self) -> Text { "{json.encode(self)}\n" }
+
+// Returns the number of each file, lowest first. One that comes or goes meanwhile may be left out.
+pub fn Archive.numbers(self) -> List<Int> {
+  names = io.list_names(@folder()) catch io.Error { reason: :missing | :not_folder, .. } { [] }
+  names.filter_map(number_in).sorted()
+}
+
+fn number_in(name: Text) -> Int? {
+  number = try name.trim_suffix(".kept").to_int()
+  if number >= 1 and name == "{number}.kept" { number } else { none }
+}
+
+pub fn Archive.find(self, number: Int) -> Found {
+  file = @open(number) else return :missing
+  if read_label(file) is some(label) { :whole(label) } else { :damaged }
+}
+
+// Returns a picture as it was sent, or none unless it's there and whole.
+pub fn Archive.fetch(self, number: Int) -> List<u8>? {
+  file = try @open(number)
+  label = try read_label(file)
+  file.read_exact(file.size() - label.size, label.size)
+}
+
+fn Archive.open(self, number: Int) -> io.File? {
+  io.open(@file(number)) catch io.Error { reason: :missing | :not_folder, .. } { none }
+}
+
+// Returns none unless the whole picture follows the label.
+fn read_label(file: io.File) -> Label? {
+  var lines = streams.LineReader.new(system.no_limit)
+  if not file.next_line(edit lines) { return none }
+  label = json.decode<Label>(lines.line()) catch _ { return none }
+  if file.size() - lines.line_with_ending().size == label.size { label } else { none }
+}

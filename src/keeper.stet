@@ -1,0 +1,49 @@
+// Adds pictures to the archive. Only the patrol does that, while it holds the data folder's lock.
+import io
+import semaphore
+import tasks
+import ./archive { Archive, Label }
+import ./numbering
+
+// A disk that has stopped answering mustn't stop the cameras.
+const disk_timeout = 30s
+
+// Pictures are numbered and named in turn, so that none appears before one with a lower number.
+pub shared port NamingTurns = semaphore.Semaphore
+
+// Returns the picture's number, once it would survive a power cut. Cameras write at the same time,
+// each to a draft of its own, so that a large picture holds up no other.
+pub fn keep(archive: Archive, camera: Size, label: Label, picture: [u8]) -> Int {
+  draft: Path = "{archive.folder()}/draft-{camera}"
+  var named: Path? = none
+  tasks.limit_waits(disk_timeout, () => {
+    write_draft(archive, draft, label, picture)
+    semaphore.with_permit(NamingTurns, () => {
+      number = numbering.take_number(archive.data_folder)
+      named = archive.file(number)
+      io.rename_new(draft, archive.file(number))
+      number
+    })
+  }) catch e {
+    // A rename that fails may still have been made.
+    _ = discard(draft)
+    if named is some(file) { _ = discard(file) }
+    fail e
+  }
+}
+
+fn write_draft(archive: Archive, draft: Path, label: Label, picture: [u8]) {
+  if not io.exists(archive.folder()) { io.make_folders(archive.folder()) }
+  io.remove(draft, durable: false)
+  file = io.create_new(draft, none)
+  heading = label.heading()
+  file.write_at(0, heading)
+  file.write_at_yielding(heading.size, picture)
+  file.sync()
+}
+
+// Returns whether the file has gone. A power cut may bring it back.
+fn discard(file: Path) -> Bool {
+  tasks.limit_waits(disk_timeout, () => io.remove(file, durable: false)) catch _ { return false }
+  true
+}

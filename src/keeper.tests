@@ -1,0 +1,82 @@
+import system { FakeDisk }
+import ./numbering { Numbering, Numbers }
+
+with Fs, Disk, FileInfo, FileControl = FakeDisk.new()
+
+const kept = Archive { data_folder: "data" }
+
+fn label_of(picture: Str) -> Label {
+  time = Moment.from_ms(1_800_000_000_123)
+  Label { time, camera: "north", preset: 2, cells: ["bald ridge", "creek"], size: picture.size }
+}
+
+// One run of the patrol, in which a camera for each picture keeps it at the same time.
+fn keep_all(pictures: [Text]) -> List<Int?> {
+  with NamingTurns = semaphore.Semaphore.new(1), Numbers = Numbering(0) {
+    tasks.map_index(pictures.size, at => {
+      some(keep(kept, at, label_of(pictures[at]), pictures[at])) catch _ { none }
+    })
+  }
+}
+
+test "pictures are numbered from 1, and read back as they were sent" {
+  pictures: List<Text> = ["P5\n# one\n", "\r\n\n"]
+  expect keep_all(pictures) == [1, 2] and kept.numbers() == [1, 2]
+  for at, picture in pictures {
+    expect kept.find(at + 1) == :whole(label_of(picture))
+    expect kept.fetch(at + 1) == picture.bytes
+  }
+
+  expect kept.find(3) is :missing and kept.fetch(3) is none
+}
+
+test "a file that's cut short anywhere gives no picture" {
+  _ = keep_all(["a\npicture"])
+  whole = copy Fs.files["data/pictures/1.kept"]
+  for size in 0..whole.size {
+    Fs.files["data/pictures/1.kept"] = whole[..size]
+    expect kept.find(1) is :damaged and kept.fetch(1) is none
+  }
+}
+
+test "a number isn't used again, even once every picture has gone" {
+  expect keep_all(["one"]) == [1]
+  io.remove_tree("data/pictures")
+  expect keep_all(["two"]) == [1001]
+}
+
+test "numbers go on from one block to the next, and across a restart" {
+  with NamingTurns = semaphore.Semaphore.new(1), Numbers = Numbering(0) {
+    for number in 1..=1002 { expect keep(kept, 0, label_of("x"), "x") == number }
+  }
+
+  expect keep_all(["next"]) == [2001]
+}
+
+test "no picture is kept while the record of the numbers is damaged" {
+  Fs.files["data/picture_numbers.json"] = `{"highest": 10`.bytes
+  expect keep_all(["one"]) == [none] and kept.numbers().is_empty()
+}
+
+test "whichever change fails, a picture is kept exactly when that's reported, and no draft is left" {
+  Fs.failing_changes = [each(0..30)]
+  numbers = keep_all(["one", "two"]).filter_map(number => number)
+  Fs.failing_changes = []
+  expect kept.numbers() == numbers.sorted()
+  expect io.list_names("data/pictures").size == numbers.size
+}
+
+test "wherever the power is cut, what was kept stays whole and no number is used twice" {
+  Disk.power_loss_after = each(0..40)
+  pictures: List<Text> = ["one", "two", "three"]
+  numbers = keep_all(pictures)
+  shown = kept.numbers() catch _ { [] }
+  Disk.restart(each(0..8))
+  for at, given in numbers {
+    if given is some(number) { expect kept.fetch(number) == pictures[at].bytes }
+  }
+
+  used = shown + numbers.filter_map(number => number) + kept.numbers()
+  Disk.power_loss_after = -1
+  expect keep_all(["four"]) is [some(next)] and used.all(number => number < next)
+}
