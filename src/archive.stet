@@ -6,19 +6,21 @@ import io
 import json { Json }
 import streams
 import system
-import ./site { Name }
 
 pub data Archive { data_folder: Path }
 
 pub data Label {
   time: Moment,
-  camera: Name,
+  camera: Text,
   preset: Int,
-  cells: List<Name>,
+  cells: List<Text>,
   size: Size,  // of the picture, which shows whether the file has been cut short
 }
 
 pub Label is Json { is_saved = true }
+
+// A picture that's safely in the archive.
+pub data Kept { number: Int, time: Moment, size: Size }
 
 pub type Found = whole(Label) | damaged | missing
 

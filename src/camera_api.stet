@@ -42,13 +42,13 @@ pub fn CameraApi.photo(self) -> Photo {
 
   // A large picture would hold up the other cameras if it were judged on this core.
   file = response.full_body()
-  judged =
-    cores.compute(() => judge(file, taken_ms)) else fail error.other("the patrol is stopping")
-  judged else fail error.other("the picture can't be read")
+  judged = cores.compute(() => judge(file)) else fail error.other("the patrol is stopping")
+  (clarity, brightness) = judged else fail error.other("the picture can't be read")
+  Photo { file: Frozen.of(take response.body), taken_ms, clarity, brightness }
 }
 
-fn judge(file: [u8], taken_ms: CameraTime) -> Photo? {
-  Photo { taken_ms, clarity: try picture.clarity(file), brightness: try picture.brightness(file) }
+fn judge(file: [u8]) -> (picture.Clarity, Int)? {
+  (try picture.clarity(file), try picture.brightness(file))
 }
 
 fn time_taken(response: web.Response) -> CameraTime? {

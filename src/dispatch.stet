@@ -72,7 +72,7 @@ fn carry_out(request: Request, orders_file: Path) -> Text {
   }
 
   match request {
-    :status => Live.report(Clock.monotonic()).worst_first().tables(Clock.now())
+    :status => Live.report(Clock.monotonic()).worst_first().tables()
     :hold(camera, dispatcher) => {
       Live.hold(camera, dispatcher)
       save_orders(orders_file)

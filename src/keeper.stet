@@ -2,7 +2,7 @@
 import io
 import semaphore
 import tasks
-import ./archive { Archive, Label }
+import ./archive { Archive, Kept, Label }
 import ./numbering
 
 // A disk that has stopped answering mustn't stop the cameras.
@@ -11,9 +11,9 @@ const disk_timeout = 30s
 // Pictures are numbered and named in turn, so that none appears before one with a lower number.
 pub shared port NamingTurns = semaphore.Semaphore
 
-// Returns the picture's number, once it would survive a power cut. Cameras write at the same time,
-// each to a draft of its own, so that a large picture holds up no other.
-pub fn keep(archive: Archive, camera: Size, label: Label, picture: [u8]) -> Int {
+// Returns once the picture would survive a power cut. Cameras write at the same time, each to a
+// draft of its own, so that a large picture holds up no other.
+pub fn keep(archive: Archive, camera: Size, label: Label, picture: [u8]) -> Kept {
   draft: Path = "{archive.folder()}/draft-{camera}"
   var named: Path? = none
   tasks.limit_waits(disk_timeout, () => {
@@ -22,7 +22,7 @@ pub fn keep(archive: Archive, camera: Size, label: Label, picture: [u8]) -> Int 
       number = numbering.take_number(archive.data_folder)
       named = archive.file(number)
       io.rename_new(draft, archive.file(number))
-      number
+      Kept { number, time: label.time, size: label.size }
     })
   }) catch e {
     // A rename that fails may still have been made.

@@ -14,7 +14,7 @@ fn label_of(picture: Str) -> Label {
 fn keep_all(pictures: [Text]) -> List<Int?> {
   with NamingTurns = semaphore.Semaphore.new(1), Numbers = Numbering(0) {
     tasks.map_index(pictures.size, at => {
-      some(keep(kept, at, label_of(pictures[at]), pictures[at])) catch _ { none }
+      some(keep(kept, at, label_of(pictures[at]), pictures[at]).number) catch _ { none }
     })
   }
 }
@@ -47,7 +47,7 @@ test "a number isn't used again, even once every picture has gone" {
 
 test "numbers go on from one block to the next, and across a restart" {
   with NamingTurns = semaphore.Semaphore.new(1), Numbers = Numbering(0) {
-    for number in 1..=1002 { expect keep(kept, 0, label_of("x"), "x") == number }
+    for number in 1..=1002 { expect keep(kept, 0, label_of("x"), "x").number == number }
   }
 
   expect keep_all(["next"]) == [2001]

@@ -1,16 +1,22 @@
-// When each cell was last seen. Only a Sighting can change that.
+// When each cell was last seen. Only a Sighting whose picture has been kept can change that.
+import ./archive { Kept }
 import ./sighting { Sighting }
 import ./station { ViewState }
 
-pub type LastSeen { pub readonly times: List<MonotonicTime?> }
+pub type LastSeen {
+  pub readonly times: List<MonotonicTime?>,
+  pub readonly pictures: List<Kept?>,  // the one behind each time
+}
+  claim @pictures.size == @times.size
+  claim every cell, time in @times { (time is none) == (@pictures[cell] is none) }
 
 pub fn LastSeen.new(cell_count: Size) -> LastSeen {
   claim result.times.size == cell_count and every time in result.times { time is none }
 
-  LastSeen { times: List.filled(cell_count, none) }
+  LastSeen { times: List.filled(cell_count, none), pictures: List.filled(cell_count, none) }
 }
 
-pub fn LastSeen.record(edit self, view: ViewState, sighting: Sighting) {
+pub fn LastSeen.record(edit self, view: ViewState, sighting: Sighting, kept: Kept) {
   require sighting.preset == view.preset
   claim @times.size == old @times.size
   claim every cell, time in @times {
@@ -23,7 +29,18 @@ pub fn LastSeen.record(edit self, view: ViewState, sighting: Sighting) {
 
   for cell in view.cells {
     // A slow camera's picture may arrive after a newer one from another camera.
-    @times[cell] = max(@times[cell] else sighting.at, sighting.at)
+    latest = max(@times[cell] else sighting.at, sighting.at)
+    @pictures[cell] = match @pictures[cell] {
+      some(shown) if shown.time.seconds() == kept.time.seconds() => if kept.number > shown.number {
+        kept
+      } else {
+        shown
+      }
+      some(shown) if sighting.at < latest => shown
+      else => kept
+    }
+
+    @times[cell] = latest
   }
 }
 

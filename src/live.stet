@@ -14,6 +14,7 @@ pub shared port Live = Patrol {
   note_move,
   note_move_answered,
   begin_visit,
+  label,
   end_visit,
   report,
 }

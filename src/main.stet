@@ -11,12 +11,15 @@ import settings
 import system
 import tasks
 import web
+import ./archive { Archive }
 import ./camera_api { CameraApi }
 import ./change_log
 import ./control
 import ./danger { Danger }
 import ./dispatch { Request }
+import ./keeper { NamingTurns }
 import ./live { Live }
+import ./numbering { Numbering, Numbers }
 import ./orders { Orders }
 import ./patrol { Patrol, UnknownName }
 import ./screen
@@ -27,9 +30,10 @@ import ./sweep { Sweeper }
 claim never uses CameraApi.move except [Sweeper.send_move]
 claim never uses Live.note_move_answered except [Sweeper.send_move]
 
-// Only a dispatcher's request releases a camera, and only one function saves the orders.
+// Only a dispatcher's request releases a camera, and only one function saves the orders. The other
+// saves the record of the pictures' numbers.
 claim never uses Live.release except [dispatch.carry_out]
-claim never uses io.save except [dispatch.save_orders]
+claim never uses io.save except [dispatch.save_orders, numbering.Reservation.save]
 
 // What's saved was read in the same turn, so older orders can't overwrite newer ones.
 claim before Orders.save(saved, _) inside semaphore.with_permit {
@@ -76,11 +80,11 @@ fn check() {
   Console.print("cameras: {cameras.size}, views: {views}, cells: {cells.size}")
 }
 
-fn sweep_all(layout: Site) {
-  with Http = client.new_pool(quiet: true) {
+fn sweep_all(layout: Site, pictures: Archive) {
+  with Http = client.new_pool(quiet: true), NamingTurns = semaphore.Semaphore.new(1) {
     tasks.each_index(layout.cameras.size, camera => {
       api = CameraApi(layout.cameras[camera].address)
-      Sweeper { camera, api, tuning: layout.tuning }.run()
+      Sweeper { camera, api, tuning: layout.tuning, archive: pictures }.run()
     })
   }
 }
@@ -111,10 +115,11 @@ fn run(folder: Path, socket: Path) {
 
   orders_file: Path = "{folder}/orders.json"
   state = resume(layout, orders_file)
+  pictures = Archive { data_folder: folder }
   listener = net.listen_at(socket)
-  with Live = state {
+  with Live = state, Numbers = Numbering(pictures.numbers().last() else 0) {
     show_during(() => {
-      _ = tasks.all(() => control.serve(listener, orders_file), () => sweep_all(layout))
+      _ = tasks.all(() => control.serve(listener, orders_file), () => sweep_all(layout, pictures))
     })
   }
 }

@@ -3,8 +3,8 @@ import random
 import tasks
 import extra/tui
 import server/scenarios {
-  Behavior, set_peer_behavior, CommandResult, power_loss, read_file, set_disk_fault, HostProcess,
-  Peers, run_command, set_peer, start_command, wait, write_file,
+  Behavior, read_file_bytes, set_peer_behavior, CommandResult, power_loss, read_file,
+  set_disk_fault, HostProcess, Peers, run_command, set_peer, start_command, wait, write_file,
 }
 import ./fake_cameras { FakeCameras, numbered_site_file }
 import ./picture
@@ -52,6 +52,34 @@ test "the cameras see every cell that they cover" {
     expect state_of(process, "gulch") == "UNCOVERED OVERDUE"
     expect state_of(process, "north") == "patrolling"
     expect Peers.north.shaky_photos == 0 and Peers.south.shaky_photos == 0
+  })
+}
+
+test "every good picture is kept, and no other" {
+  Peers.north.foggy_presets = [1]
+  with_site(numbered_site_file([:high, :high]), _ => {
+    wait(1m)
+    Peers.north.is_foggy = true
+    wait(1m)
+    count = Peers.north.good_photos.size
+    expect count > 0 and read_file_bytes("data/pictures/{count + 1}.kept") is none
+    for number in 1..=count {
+      expect read_file_bytes("data/pictures/{number}.kept") is some(file)
+        and file.ends_with(Peers.north.scene)
+    }
+  })
+}
+
+test "a cell isn't seen while its picture can't be kept, and no camera fails for that" {
+  with_site(numbered_site_file([:high, :high]), process => {
+    wait(1s)
+    set_disk_fault(each(:full, :error, :error_after(1)))
+    wait(2m)
+    expect state_of(process, "north") == "patrolling" and not process.stdout().contains(": ok")
+
+    set_disk_fault(:ok)
+    wait(15s)
+    expect summary().contains("overdue: 0, uncovered: 0.")
   })
 }
 

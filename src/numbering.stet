@@ -42,7 +42,10 @@ pub fn take_number(data_folder: Path) -> Int {
 }
 
 fn load(file: Path) -> Reservation {
-  saved = io.read(file) catch io.Error { reason: :missing, .. } { return Reservation { highest: 0 } }
+  saved = io.read(file) catch io.Error { reason: :missing, .. } {
+    return Reservation { highest: 0 }
+  }
+
   json.decode<Reservation>(saved) catch e { fail error.other("{file.display()} is damaged: {e}") }
 }
 

@@ -1,4 +1,5 @@
 // The state of the whole patrol. It's given the time, and doesn't wait or call anything outside.
+import ./archive { Kept, Label }
 import ./custody { Custody, HeldByOther }
 import ./danger { Danger, Interval }
 import ./last_seen { LastSeen }
@@ -7,7 +8,7 @@ import ./planner
 import ./report
 import ./sighting { Sighting }
 import ./site { Cell, Site, Tuning }
-import ./station { Fault, Link, Station, Trouble, is_stuck_everywhere }
+import ./station { Fault, Link, Station, Trouble, ViewState, is_stuck_everywhere }
 
 // Cameras and cells are known by their positions in the Site.
 pub type Patrol {
@@ -54,9 +55,9 @@ pub type Patrol {
   claim every station in @stations {
     station.is_free() or every view in station.views { view.absences > 0 }
   }
-  // Nothing but the start of a visit counts as one, and nothing but a hold or an outage as an
-  // absence.
-  claim every method except [begin_visit] {
+  // Nothing but the start of a visit counts as one, and nothing but a hold, an outage or a picture
+  // that can't be kept as an absence.
+  claim every method except [begin_visit, end_visit] {
     every at, was in old @stations { keeps_visits(was, @stations[at]) }
   }
   // Nothing but an order changes a cell's danger.
@@ -123,8 +124,9 @@ spec fn is_owed_longest(station: Station, view: Size) -> Bool {
 // One camera's trip to one view. It's a recheck if the view has failed or the camera is jammed.
 pub data Visit { camera: Size, view: Size, preset: Int, is_recheck: Bool, began: MonotonicTime }
 
-// A visit is interrupted when a dispatcher takes the camera, or the program stops.
-pub type Outcome = seen(Sighting) | failed(Fault) | interrupted
+// A visit is interrupted when a dispatcher takes the camera, or the program stops. One that's
+// unkept got a good picture, which couldn't be kept.
+pub type Outcome = seen(Sighting, Kept) | unkept(reason: Text) | failed(Fault) | interrupted
 
 pub type UnknownName = camera(Text) | cell(Text)
 
@@ -435,12 +437,20 @@ spec fn counts_visit(was: Station, station: Station, visit: Visit) -> Bool {
   marks_view and count == if is_owed_longest(was, visit.view) { 0 } else { was.deferrals + added }
 }
 
+// Describes a picture of `size` bytes that a visit has taken.
+pub fn Patrol.label(self, visit: Visit, time: Moment, size: Size) -> Label {
+  station = @stations[visit.camera]
+  view = station.views[visit.view]
+  cells = view.cells.map(cell => @cells[cell].name)
+  Label { time, camera: station.name, preset: view.preset, cells, size }
+}
+
 pub fn Patrol.end_visit(edit self, visit: Visit, outcome: Outcome, now: MonotonicTime) {
   require visit.view < @stations[visit.camera].views.size
-  claim outcome is :seen(_) or @last_seen.times == old @last_seen.times
+  claim outcome is :seen(_, _) or @last_seen.times == old @last_seen.times
 
   // A sighting marks all the cells of the view that it was taken at, and no others.
-  claim if outcome is :seen(sighting) {
+  claim if outcome is :seen(sighting, _) {
     view = (old @stations)[visit.camera].views[visit.view]
     sighting.preset == view.preset and every cell, time in @last_seen.times {
       if view.cells.has(cell) {
@@ -453,6 +463,16 @@ pub fn Patrol.end_visit(edit self, visit: Visit, outcome: Outcome, now: Monotoni
 
   claim every at, was in old @stations { at == visit.camera or identical(@stations[at], was) }
   claim follows_visit((old @stations)[visit.camera], @stations[visit.camera], visit.view, outcome)
+  claim {
+    (was, station) = ((old @stations)[visit.camera], @stations[visit.camera])
+    if outcome is :unkept(_) {
+      station.deferrals >= 3 and every at, view in was.views {
+        station.views[at].absences == view.absences + (if was.is_free() { 1 } else { 0 })
+      }
+    } else {
+      keeps_visits(was, station)
+    }
+  }
 
   // However it ends, no cell goes on waiting for it.
   claim every cell, count in @visits_under_way {
@@ -462,10 +482,14 @@ pub fn Patrol.end_visit(edit self, visit: Visit, outcome: Outcome, now: Monotoni
   @count_under_way(visit, -1)
   edit station = @stations[visit.camera]
   match outcome {
-    :seen(sighting) => {
-      @last_seen.record(station.views[visit.view], sighting)
+    :seen(sighting, kept) => {
+      @last_seen.record(station.views[visit.view], sighting, kept)
       station.note_success(visit.view)
       station.visit_time = now - visit.began
+    }
+    :unkept(_) => {
+      station.note_success(visit.view)
+      station.note_unkept()
     }
     :failed(fault) =>
       station.note_failure(visit.view, Trouble { fault, at: now }, now - visit.began)
@@ -476,9 +500,12 @@ pub fn Patrol.end_visit(edit self, visit: Visit, outcome: Outcome, now: Monotoni
 // What a visit does to its camera: which views work, how many have failed, and whether it's jammed.
 spec fn follows_visit(was: Station, station: Station, view: Size, outcome: Outcome) -> Bool {
   was_working = was.views[view].trouble is none
-  keeps_others = every at, other in was.views { at == view or station.views[at] == other }
+  keeps_others = every at, other in was.views {
+    at == view or station.views[at] == ViewState { ..other, absences: station.views[at].absences }
+  }
+
   keeps_others and match outcome {
-    :seen(_) => station.views[view].trouble is none
+    :seen(_, _) | :unkept(_) => station.views[view].trouble is none
       and station.failures_in_a_row == 0
       and station.mobility == was.mobility
     :failed(fault) => station.views[view].trouble?.fault == fault

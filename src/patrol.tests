@@ -179,3 +179,25 @@ test "saved danger is restored, apart from cells that have left the site" {
   expect patrol.cells.map(cell => cell.danger) == [:low, :extreme]
   expect patrol.orders().danger.keys() == ["c1"]
 }
+
+test "a camera whose pictures can't be kept takes its views in rotation, and then catches up" (
+  dangers: FewDangers,
+) {
+  var now = Clock.monotonic()
+  views = List<List<Size>>.filled_by(dangers.size, cell => [cell])
+  var patrol = patrol_of(dangers, [camera_with("north", views)], now)
+  _ = patrol.sweep(edit now, 100)
+  seen = copy patrol.last_seen.times
+  var visited = List<Size>()
+  for _ in 0..400 {
+    visit = patrol.begin_visit(0, now) else panic("the camera is free")
+    now += visit_time
+    patrol.end_visit(visit, :unkept("full"), now)
+    visited.push(visit.view)
+    expect patrol.last_seen.times == seen and patrol.stations[0].is_available()
+  }
+
+  for sweep in visited[4..].chunks(dangers.size) { expect Set.of(sweep).size == sweep.size }
+  _ = patrol.sweep(edit now, 4 * dangers.size)
+  expect patrol.report(now).cells.all(row => not row.is_overdue)
+}

@@ -4,15 +4,10 @@
 // when one drops out, its cells grow urgent and draw the others. A camera that's catching up goes
 // by danger first, since its backlog would outrank every cell that's still on time.
 import ./danger { Danger, Interval, Intervals }
-import ./station { Station, ViewState }
+import ./station { Station, ViewState, max_deferrals }
 
 // The urgency of a cell that has just fallen due.
 pub const due: i128 = 1_000_000
-
-// This leaves a camera three quarters of its visits for keeping up, and the rest for catching up or
-// for rechecks. Visiting each view when it's half due takes twice the time that it needs, so that's
-// enough for a camera that needs three eighths of its time.
-const max_deferrals = 3
 
 // How much of its interval a cell has waited, in millionths.
 pub fn urgency(waited: Duration, interval: Interval) -> i128 {

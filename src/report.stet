@@ -12,6 +12,7 @@ pub data CellRow {
   name: Text,
   danger: Danger,
   age: Duration?,  // none if it hasn't been seen yet
+  time: Moment?,   // of the picture behind that
   is_overdue: Bool,
   is_uncovered: Bool,
 }
@@ -42,6 +43,7 @@ fn cell_rows(patrol: Patrol, now: MonotonicTime) -> List<CellRow> {
     row.name == patrol.cells[cell].name
       and row.danger == patrol.cells[cell].danger
       and row.age == patrol.last_seen.times[cell].map(seen => now - seen)
+      and row.time == patrol.last_seen.pictures[cell]?.time
   }
 
   claim every cell, row in result {
@@ -64,7 +66,14 @@ fn cell_rows(patrol: Patrol, now: MonotonicTime) -> List<CellRow> {
       true
     }
 
-    CellRow { name: cell.name, danger: cell.danger, age, is_overdue, is_uncovered: uncovered[at] }
+    CellRow {
+      name: cell.name,
+      danger: cell.danger,
+      age,
+      time: patrol.last_seen.pictures[at]?.time,
+      is_overdue,
+      is_uncovered: uncovered[at],
+    }
   })
 }
 
@@ -118,8 +127,8 @@ pub fn Report.summary(self) -> Text {
     + "Cameras available: {available} of {@cameras.size}."
 }
 
-pub fn Report.tables(self, now: Moment) -> Text {
-  cells = unicode.format_table([cell_headings] + @cells.map(row => row.columns(now)), [
+pub fn Report.tables(self) -> Text {
+  cells = unicode.format_table([cell_headings] + @cells.map(row => row.columns()), [
     :left,
     :left,
     :left,
@@ -131,9 +140,10 @@ pub fn Report.tables(self, now: Moment) -> Text {
 
 pub fn CameraRow.columns(self) -> List<Text> { [@name, @condition] }
 
-pub fn CellRow.columns(self, now: Moment) -> List<Text> {
-  age = @age else return [@name, @danger.name, "not yet", "-", @state()]
-  [@name, @danger.name, date_and_time(now - age), short_age(age), @state()]
+pub fn CellRow.columns(self) -> List<Text> {
+  (some(age), some(seen)) =
+    (@age, @time) else return [@name, @danger.name, "not yet", "-", @state()]
+  [@name, @danger.name, date_and_time(seen), short_age(age), @state()]
 }
 
 pub fn CellRow.state(self) -> Text {

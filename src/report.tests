@@ -27,14 +27,14 @@ test "the tables put the worst first" {
   patrol.end_visit(foggy, :failed(:unclear), now)
   patrol.set_link(1, :lost("timed out"))
 
-  expect of(patrol, now + 90s).worst_first().tables(Moment.epoch() + 1h) == """
+  expect of(patrol, now + 90s).worst_first().tables() == """
     Cells: 4, overdue: 2, uncovered: 2. Cameras available: 1 of 2.
 
     CELL  DANGER    LAST SEEN (UTC)        AGE  STATE
     c3    moderate  not yet                  -  UNCOVERED OVERDUE
-    c2    high      1970-01-01 00:58:30  1m30s  UNCOVERED
-    c1    extreme   1970-01-01 00:58:30  1m30s  OVERDUE
-    c0    low       1970-01-01 00:58:30  1m30s  ok
+    c2    high      1970-01-01 01:00:00  1m30s  UNCOVERED
+    c1    extreme   1970-01-01 01:00:00  1m30s  OVERDUE
+    c0    low       1970-01-01 01:00:00  1m30s  ok
 
     CAMERA  CONDITION
     south   lost: timed out

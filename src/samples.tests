@@ -1,6 +1,7 @@
 // Values that the tests of several modules share.
 import random { Rng }
 import web
+import ./archive { Kept }
 import ./danger { Danger }
 import ./patrol { Patrol, Visit }
 import ./site { Camera, Cell, Site, Tuning, View }
@@ -9,7 +10,7 @@ import ./sighting { Evidence, Photo, Rest, Status }
 // Evidence that only just passes.
 pub fn good_evidence(preset: Int, asked_at: MonotonicTime) -> Evidence {
   before = Status { clock_ms: 1100, resting: Rest { preset, since_ms: 1000 }, held: false }
-  photo = Photo { taken_ms: 3000, clarity: 25, brightness: 15 }
+  photo = Photo { file: Frozen.of([]), taken_ms: 3000, clarity: 25, brightness: 15 }
   Evidence { preset, asked_at, before, photo, after: Status { ..before, clock_ms: 3000 } }
 }
 
@@ -30,9 +31,14 @@ pub fn patrol_of(dangers: [Danger], cameras: [Camera], now: MonotonicTime) -> Pa
   patrol
 }
 
-// Ends a visit with a good picture.
+// In these tests, it's now an hour into 1970.
+pub fn date_of(at: MonotonicTime) -> Moment { Moment.epoch() + 1h + (at - Clock.monotonic()) }
+
+// Ends a visit with a good picture, which has been kept.
 pub fn succeed(edit patrol: Patrol, visit: Visit, now: MonotonicTime) {
-  patrol.end_visit(visit, :seen(sighting.confirm(good_evidence(visit.preset, now), Tuning {})), now)
+  seen = sighting.confirm(good_evidence(visit.preset, now), Tuning {})
+  number = (now - MonotonicTime.distant_past()).micros()
+  patrol.end_visit(visit, :seen(seen, Kept { number, time: date_of(now), size: 0 }), now)
 }
 
 // Views of one to four cells each, which may overlap and needn't cover every cell.

@@ -107,7 +107,7 @@ fn shortened(name: Str, width: Size) -> Text {
 fn cell_table(snapshot: Snapshot, selected: Size) -> Size {
   rows = snapshot.latest.cells
   named_rows("cells", cell_headings, cell_details_width, rows.size, selected, at => {
-    (rows[at].columns(snapshot.at), cell_style(rows[at]))
+    (rows[at].columns(), cell_style(rows[at]))
   })
 }
 

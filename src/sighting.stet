@@ -17,7 +17,7 @@ pub data Status {
 pub Status is Json
 
 pub data Rest { preset: Int, since_ms: CameraTime }
-pub data Photo { taken_ms: CameraTime, clarity: Clarity, brightness: Int }
+pub data Photo { file: Frozen<List<u8>>, taken_ms: CameraTime, clarity: Clarity, brightness: Int }
 
 pub data Evidence {
   preset: Int,              // where the camera was told to go
@@ -30,12 +30,18 @@ pub data Evidence {
 pub type Flaw = unconfirmed | stale | unclear
 
 // Evidence that has passed. It's the only thing that can mark a cell as seen.
-pub type Sighting { pub readonly preset: Int, pub readonly at: MonotonicTime }
+pub type Sighting {
+  pub readonly preset: Int,
+  pub readonly at: MonotonicTime,
+  pub readonly file: Frozen<List<u8>>,
+}
 
 pub fn confirm(evidence: Evidence, tuning: Tuning) -> Sighting {
   claim succeeds == is_convincing(evidence, tuning)
   claim if succeeds {
-    result.preset == evidence.preset and result.at == evidence.asked_at
+    result.preset == evidence.preset
+      and result.at == evidence.asked_at
+      and result.file == evidence.photo.file
   }
 
   Evidence { preset, asked_at, before, photo, after } = evidence
@@ -47,7 +53,7 @@ pub fn confirm(evidence: Evidence, tuning: Tuning) -> Sighting {
   if photo.taken_ms - rest.since_ms < tuning.settle.ms() { fail Flaw.stale }
   if photo.clarity < tuning.min_clarity { fail Flaw.unclear }
   if photo.brightness < tuning.min_brightness { fail Flaw.unclear }
-  Sighting { preset, at: asked_at }
+  Sighting { preset, at: asked_at, file: photo.file }
 }
 
 spec fn is_convincing(evidence: Evidence, tuning: Tuning) -> Bool {

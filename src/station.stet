@@ -11,6 +11,11 @@ const failures_for_breakdown = 2
 // After a failed recheck, a camera's working views get this many times as long as it took.
 const recheck_pause_factor = 3
 
+// This leaves a camera three quarters of its visits for keeping up, and the rest for catching up or
+// for rechecks. Visiting each view when it's half due takes twice the time that it needs, so that's
+// enough for a camera that needs three eighths of its time.
+pub const max_deferrals = 3
+
 pub table Fault | description: Str {
   unclear       | "no clear picture"
   stuck         | "stuck"
@@ -98,6 +103,13 @@ pub fn Station.note_absence(edit self) {
   if not @is_free() { return }
   for edit view in @views { view.absences += 1 }
   @deferrals += 1
+}
+
+// While its pictures can't be kept, the same cell stays the most urgent. So each of those counts as
+// an absence, after which catching up can't be deferred, and that takes it round all its views.
+pub fn Station.note_unkept(edit self) {
+  @note_absence()
+  @deferrals = max(@deferrals, max_deferrals)
 }
 
 // `is_pressing` says whether a pressing cell is keeping any recheck waiting.

@@ -1,7 +1,11 @@
 // The task that drives one camera. Each camera has its own, so a slow one holds up no other.
+import error
+import io
 import tasks
 import web
+import ./archive { Archive }
 import ./camera_api { CameraApi }
+import ./keeper
 import ./live { Live }
 import ./patrol { Outcome, Visit }
 import ./sighting { Evidence, Flaw, Sighting, Status }
@@ -16,7 +20,7 @@ const idle_pause = 2s
 // camera that answers with the latest frame of its video.
 const settle_margin = 250ms
 
-pub data Sweeper { camera: Size, api: CameraApi, tuning: Tuning }
+pub data Sweeper { camera: Size, api: CameraApi, tuning: Tuning, archive: Archive }
 
 data Reading { status: Status, asked_at: MonotonicTime }
 data Interrupted {}
@@ -48,7 +52,7 @@ fn Sweeper.stand_by(self) {
 
 // A recheck gets a single attempt, so that a bad view takes little of the camera's time.
 fn Sweeper.make_visit(self, visit: Visit) -> Outcome {
-  claim before Sweeper.attempt(_, preset) { preset == visit.preset }
+  claim before Sweeper.attempt(_, attempted) { attempted == visit }
   claim last Sweeper.attempt returned outcome and outcome == result
 
   // Only a stuck visit is tried again, and it's given up only after three attempts in all.
@@ -60,28 +64,56 @@ fn Sweeper.make_visit(self, visit: Visit) -> Outcome {
   claim if result is :failed(:stuck) and not visit.is_recheck { Sweeper.attempt.calls.size == 3 }
 
   retries = if visit.is_recheck { 0 } else { max_retries }
-  var outcome = @attempt(visit.preset)
+  var outcome = @attempt(visit)
   for _ in 0..retries {
     if outcome is not :failed(:stuck) { break }
-    outcome = @attempt(visit.preset)
+    outcome = @attempt(visit)
   }
 
   outcome
 }
 
-fn Sweeper.attempt(self, preset: Int) -> Outcome {
-  claim if result is :seen(sighting) { Sweeper.photograph(self, preset) returned sighting }
-  claim every Sweeper.photograph(_, _) returned sighting { result == :seen(sighting) }
+fn Sweeper.attempt(self, visit: Visit) -> Outcome {
+  claim before Sweeper.photograph(_, preset) { preset == visit.preset }
+
+  // Every picture that's accepted is offered to the archive, and no other.
+  claim before Sweeper.keep(_, kept_for, sighting) {
+    kept_for == visit and Sweeper.photograph returned sighting
+  }
+
+  claim after Sweeper.photograph(_, _) returned sighting {
+    Sweeper.keep(self, visit, sighting) returned result
+  }
+
+  claim if result is :seen(_, _) | :unkept(_) { Sweeper.keep returned result }
   claim every Sweeper.photograph(_, _) failed problem {
     if problem is Fault(fault) { result == :failed(fault) } else { result is :interrupted }
   }
 
-  Outcome.seen(@photograph(preset)) catch e {
-    match e {
+  sighting = @photograph(visit.preset) catch e {
+    return match e {
       Interrupted(_) => :interrupted
       Fault(fault) => :failed(fault)
     }
   }
+
+  @keep(visit, sighting)
+}
+
+fn Sweeper.keep(self, visit: Visit, sighting: Sighting) -> Outcome {
+  time = Clock.now() - (Clock.monotonic() - sighting.at)
+  label = Live.label(visit, time, sighting.file.size)
+  kept = keeper.keep(@archive, @camera, label, sighting.file) catch e {
+    if tasks.is_canceled() { return :interrupted }
+    return :unkept(match e {
+      // Naming the file would give each camera a reason of its own.
+      io.Error(cause) => "{io.error(@archive.folder(), cause.reason)}"
+      tasks.CancelReason(_) => "{io.error(@archive.folder(), :busy)}"
+      error.Error(cause) => cause.operator_message()
+    })
+  }
+
+  :seen(sighting, kept)
 }
 
 fn Sweeper.photograph(self, preset: Int) -> Sighting {
