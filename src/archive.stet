@@ -22,11 +22,19 @@ pub Label is Json { is_saved = true }
 // A picture that's safely in the archive.
 pub data Kept { number: Int, time: Moment, size: Size }
 
+pub fn Kept.is_future(self, now: Moment) -> Bool { @time.seconds() > now.seconds() }
+
+// Of a cell's pictures that aren't in the future, the latest is the one that ranks highest. Times
+// are compared as they're shown, in whole seconds.
+pub fn Kept.rank(self) -> (Int, Int) { (@time.seconds(), @number) }
+
 pub type Found = whole(Label) | damaged | missing
 
 pub fn Archive.folder(self) -> Path { "{@data_folder}/pictures" }
 
 pub fn Archive.file(self, number: Int) -> Path { "{@folder()}/{number}.kept" }
+
+pub fn Label.kept_as(self, number: Int) -> Kept { Kept { number, time: @time, size: @size } }
 
 pub fn Label.heading(self) -> Text { "{json.encode(self)}\n" }
 

@@ -22,7 +22,7 @@ pub fn keep(archive: Archive, camera: Size, label: Label, picture: [u8]) -> Kept
       number = numbering.take_number(archive.data_folder)
       named = archive.file(number)
       io.rename_new(draft, archive.file(number))
-      Kept { number, time: label.time, size: label.size }
+      label.kept_as(number)
     })
   }) catch e {
     // A rename that fails may still have been made.

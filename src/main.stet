@@ -19,6 +19,7 @@ import ./danger { Danger }
 import ./dispatch { Request }
 import ./keeper { NamingTurns }
 import ./live { Live }
+import ./lookup { Number }
 import ./numbering { Numbering, Numbers }
 import ./orders { Orders }
 import ./patrol { Patrol, UnknownName }
@@ -42,7 +43,7 @@ claim before Orders.save(saved, _) inside semaphore.with_permit {
 
 // Keeps mountaintop cameras sweeping fire-prone land.
 data Options {
-  data: cli.File?,    // where run keeps its state (default: data)
+  data: cli.File?,    // where run keeps its state and pictures (default: data)
   socket: cli.File?,  // where the running patrol takes commands (default: patrol.sock)
   command: Command,
 }
@@ -54,6 +55,9 @@ type Command =
   | hold(camera: Name, Dispatcher)           // borrow a camera
   | release(camera: Name, Dispatcher)        // give it back
   | danger(level: Danger, cells: CellNames)  // set the fire danger of cells
+  | pictures(cell: Text?, Listing)           // list the kept pictures, or those of one cell
+  | picture(number: Number)                  // write a kept picture to standard output
+  | latest(cell: Text)                       // write a cell's latest picture to standard output
 
 type CellNames = List<Text> where it.size > 0
 
@@ -62,6 +66,12 @@ data Dispatcher {
 }
 
 Dispatcher is cli.Cli { name as "--by NAME" }
+
+data Listing {
+  after: Number?,  // list only those with a higher number
+}
+
+Listing is cli.Cli { after as "--after NUMBER" }
 
 Options is cli.Cli {
   data as "--data FOLDER", socket as "--socket PATH", command as "COMMAND"
@@ -145,13 +155,17 @@ fn ask(socket: Path, request: Request) {
 
 fn perform(options: Options) {
   socket = options.socket?.path() else "patrol.sock"
+  folder = options.data?.path() else "data"
   match options.command {
     :check(_) => check()
-    :run(_) => run(options.data?.path() else "data", socket)
+    :run(_) => run(folder, socket)
     :status => ask(socket, :status)
     :hold(camera, dispatcher) => ask(socket, :hold(camera, dispatcher.name))
     :release(camera, dispatcher) => ask(socket, :release(camera, dispatcher.name))
     :danger(level, cells) => ask(socket, :danger(level, cells))
+    :pictures(cell, listing) => lookup.list(lookup.open(folder), cell, listing.after)
+    :picture(number) => io.write_stdout(lookup.picture(lookup.open(folder), number))
+    :latest(cell) => io.write_stdout(lookup.latest(lookup.open(folder), cell))
   }
 }
 

@@ -1,0 +1,159 @@
+// These tests run the real main, and look at the pictures that it keeps through its commands.
+import server/scenarios {
+  CommandResult, HostProcess, Peers, move_clock, read_file_bytes, remove_file, run_command,
+  start_command, wait, write_file,
+}
+import ./archive { Label }
+import ./fake_cameras { FakeCameras, numbered_site_file }
+import ./main
+import ./sample_pictures
+
+with scenarios
+with Peers = FakeCameras {}
+
+fn without_patrol(story: fn()) { scenarios.run(main.main, autostart: false, story) }
+
+fn with_site(site_file: Str, story: fn(edit HostProcess)) {
+  without_patrol(() => {
+    write_file("site.json", site_file)
+    var process = start_command("run site.json")
+    story(edit process)
+    process.signal(:kill)
+  })
+}
+
+fn refusal(reason: Str) -> CommandResult {
+  CommandResult { exit_code: 1, stderr: "patrol: {reason}\n" }
+}
+
+fn succeed(command: Str) -> Text {
+  result = run_command(command)
+  expect result.exit_code == 0 and result.stderr == ""
+  result.stdout
+}
+
+fn fetch(command: Str) -> List<u8> {
+  process = start_command(command)
+  expect process.wait_for_exit(1s) == 0
+  process.stdout_bytes()
+}
+
+fn numbers(command: Str = "pictures") -> List<Int> {
+  succeed(command).lines().map(line => line.cut('\t').0.to_int() else panic("it has no number"))
+}
+
+test "a picture is listed with its time, camera, preset and cells, and comes back as it was sent" {
+  Peers.north.foggy_presets = [1]
+  Peers.north.scene = concat(["P5\n# north, 2 \u{b0}C\r", sample_pictures.ridge()[2..]])
+  site_file = `
+    {
+      "cells": {"bald ridge": "high", "dry-creek": "high", "pine-saddle": "high"},
+      "cameras": {"north": {"url": "URL", "views": [
+        {"preset": 1, "cells": ["bald ridge"]}, {"preset": 2, "cells": ["pine-saddle", "dry-creek"]}
+      ]}}
+    }
+    `
+  without_patrol(() => {
+    write_file("site.json", site_file.replace("URL", scenarios.peer_address("north")))
+    process = start_command("run site.json")
+    wait(1m)
+    _ = succeed("hold north --by Ann")
+    lines = succeed("pictures").lines().map(line => copy line)
+    expect lines[0] == "1\t2027-03-01 09:00:04\tnorth\t2\tpine-saddle\tdry-creek"
+    expect fetch("picture 1") == Peers.north.scene
+      and fetch("latest dry-creek") == Peers.north.scene
+    for command in ["pictures", "latest"] {
+      expect run_command("{command} 'bald ridge'") == refusal(`no picture of "bald ridge" is kept`)
+    }
+
+    expect succeed("pictures dry-creek --after {lines.size}") == ""
+    expect numbers("pictures --after {lines.size - 1}") == [lines.size]
+    last_time = lines[lines.size - 1].split('\t').list()[1]
+    expect succeed("status").count(last_time) == 2
+    process.signal(:kill)
+  })
+}
+
+test "a folder with no pictures lists none, and names the one that's asked for" {
+  without_patrol(() => {
+    write_file("store/notes.txt", "Nothing has been kept here yet.\n")
+    for number in ["0", "4711", "9".repeat(30)] {
+      expect succeed("--data store pictures --after {number}") == ""
+      expect run_command("--data store picture {number}") == refusal("picture {number} isn't kept")
+    }
+
+    expect run_command("--data store pictures creek --after 9")
+      == refusal("no picture of creek is kept")
+  })
+}
+
+test "each command names a folder that doesn't exist, and doesn't make it" {
+  without_patrol(() => {
+    for command in ["pictures", "picture 1", "latest creek", "pictures"] {
+      expect run_command("--data store {command}") == refusal("there's no folder named store")
+    }
+  })
+}
+
+test "a number is whole, and from 0 up" {
+  without_patrol(() => {
+    for number in ["-1", "1.5", "one", "''", "+1", "1e3"] {
+      expect run_command("picture {number}").exit_code == 2
+      expect run_command("pictures --after {number}").exit_code == 2
+    }
+  })
+}
+
+// Puts a picture in the archive by hand. Its bytes are its number.
+fn plant(number: Int, time: Moment, cells: [Text]) {
+  label = Label { time, camera: "north", preset: 1, cells, size: "{number}".size }
+  write_file("data/pictures/{number}.kept", "{label.heading()}{number}")
+}
+
+test "the latest picture has the latest time that isn't in the future, and then the higher number" {
+  without_patrol(() => {
+    now = Clock.now().round_down(1s)
+    plant(2, now - 9100ms, ["c1"])
+    plant(9, now - 9900ms, ["c2", "c1"])  // This is listed with the same time.
+    plant(10, now - 11s, ["c1"])
+    plant(11, now + 1h, ["c1", "c3"])
+    expect succeed("latest c1") == "9" and numbers("pictures c1") == [2, 9, 10, 11]
+    expect run_command("latest c3") == refusal("every picture of c3 has a time in the future")
+
+    move_clock(1h)
+    expect succeed("latest c1") == "11"
+  })
+}
+
+fn cut_short(number: Int) {
+  file = read_file_bytes("data/pictures/{number}.kept") else panic("it isn't there")
+  write_file("data/pictures/{number}.kept", file[..file.size - 1])
+}
+
+test "a picture that's missing or cut short is neither listed nor given" {
+  without_patrol(() => {
+    for number in 11..=13 { plant(number, Clock.now(), ["c1"]) }
+    cut_short(13)
+    remove_file("data/pictures/12.kept")
+    expect numbers() == [11] and succeed("latest c1") == "11"
+    for number in [12, 13] {
+      expect run_command("picture {number}") == refusal("picture {number} isn't kept")
+    }
+  })
+}
+
+test "someone who keeps asking for new pictures misses none, while two cameras keep them at once" {
+  with_site(numbered_site_file([:high, :high], south_cells: [1, 2]), _ => {
+    var followed = List<Int>()
+    wait(1s)
+    simulate(
+      only: [],
+      () => for _ in 0..40 {
+        followed.append(numbers("pictures --after {followed.last() else 0}"))
+        wait(250ms)
+      },
+    )
+
+    expect followed.size >= 2 and followed == numbers()[..followed.size]
+  })
+}
