@@ -1,6 +1,7 @@
-// Prints a line whenever the state of a camera or a cell changes.
+// Prints a line whenever the state of a camera, a cell or the keeping of pictures changes.
 import io
 import tasks
+import ./keeping { Keeping }
 import ./live { Live }
 import ./report { Report }
 
@@ -8,11 +9,13 @@ const check_interval = 1s
 
 // Runs until it's canceled, or fails if the output is lost.
 pub fn run() {
-  var previous = List<Text>()
+  var previous = List<Text>(), keeping = Keeping()
   while tasks.sleep(check_interval) is :woke {
-    current = states(Live.report(Clock.monotonic()))
+    latest = Live.report(Clock.monotonic())
+    current = states(latest)
     now = report.date_and_time(Clock.now())
     var changes = ""
+    for line in latest.keeping.news_since(keeping) { changes.add("{now} {line}\n") }
     for at, line in current {
       if previous.get(at) != line { changes.add("{now} {line}\n") }
     }
@@ -20,6 +23,7 @@ pub fn run() {
     // Unlike a print, this doesn't stop the cameras while nobody is reading.
     if not changes.is_empty() { io.write_stdout(changes) }
     previous = current
+    keeping = latest.keeping
   }
 }
 

@@ -890,6 +890,22 @@ test "a terminal gets a live table, until Ctrl-C" {
   })
 }
 
+test "the live table says so under its summary while pictures can't be kept" {
+  scenarios.run(main, autostart: false, () => {
+    write_file("site.json", fake_cameras.site_file())
+    process = start_command("run site.json", has_terminal: true)
+    wait(10s)
+    set_disk_fault(:full)
+    wait(10s)
+    expect screen_row(process, "Pictures").starts_with("Pictures can't be kept: ")
+
+    set_disk_fault(:ok)
+    wait(10s)
+    expect screen_row(process, "Pictures") == "not shown"
+    process.signal(:kill)
+  })
+}
+
 test "a long name doesn't push a cell's state off the screen" {
   scenarios.run(main, autostart: false, () => {
     name = "gulch-on-the-east-slope-of-the-upper-north-fork"

@@ -2,6 +2,7 @@
 import ./archive { Kept, Label }
 import ./custody { Custody, HeldByOther }
 import ./danger { Danger, Interval }
+import ./keeping { Keeping }
 import ./last_seen { LastSeen }
 import ./orders { Orders }
 import ./planner
@@ -16,6 +17,7 @@ pub type Patrol {
   pub readonly cells: List<Cell>,
   pub readonly last_seen: LastSeen,
   pub readonly stations: List<Station>,
+  pub readonly keeping: Keeping = Keeping(),
   cell_positions: Map<Text, Size>,
   danger_orders: Map<Text, Danger> = Map(),
   started: MonotonicTime,
@@ -448,6 +450,8 @@ pub fn Patrol.label(self, visit: Visit, time: Moment, size: Size) -> Label {
 pub fn Patrol.end_visit(edit self, visit: Visit, outcome: Outcome, now: MonotonicTime) {
   require visit.view < @stations[visit.camera].views.size
   claim outcome is :seen(_, _) or @last_seen.times == old @last_seen.times
+  claim @keeping.is_failing
+    == (outcome is :unkept(_) or (old @keeping.is_failing and outcome is not :seen(_, _)))
 
   // A sighting marks all the cells of the view that it was taken at, and no others.
   claim if outcome is :seen(sighting, _) {
@@ -486,10 +490,12 @@ pub fn Patrol.end_visit(edit self, visit: Visit, outcome: Outcome, now: Monotoni
       @last_seen.record(station.views[visit.view], sighting, kept)
       station.note_success(visit.view)
       station.visit_time = now - visit.began
+      @keeping.note_success()
     }
-    :unkept(_) => {
+    :unkept(reason) => {
       station.note_success(visit.view)
       station.note_unkept()
+      @keeping.note_failure(reason)
     }
     :failed(fault) =>
       station.note_failure(visit.view, Trouble { fault, at: now }, now - visit.began)

@@ -1,7 +1,7 @@
 // These tests run the real main, and look at the pictures that it keeps through its commands.
 import server/scenarios {
   CommandResult, HostProcess, Peers, move_clock, read_file_bytes, remove_file, run_command,
-  start_command, wait, write_file,
+  set_disk_fault, start_command, wait, write_file,
 }
 import ./archive { Label }
 import ./fake_cameras { FakeCameras, numbered_site_file }
@@ -155,5 +155,56 @@ test "someone who keeps asking for new pictures misses none, while two cameras k
     )
 
     expect followed.size >= 2 and followed == numbers()[..followed.size]
+  })
+}
+
+data Row { time: Text, age: Text, state: Text }
+
+fn row(cell: Str) -> Row {
+  text = succeed("status")
+  line = text.lines().first_where(line => line.starts_with("{cell} ")) else panic("no {cell}")
+  words = line.words().list()
+  Row { time: "{words[2]} {words[3]}", age: words[4], state: words[5..].join(" ") }
+}
+
+const three_cells: List<Text> = ["c1", "c2", "c3"]
+
+test "while the disk is full, a camera goes on sweeping, and its cells keep the times that they had" {
+  with_site(numbered_site_file([:extreme, :extreme, :extreme]), process => {
+    wait(1m)
+    set_disk_fault(:full)
+    wait(5s)
+    times = three_cells.map(cell => row(cell).time)
+    wait(2m)
+    recent = Peers.north.good_photos.last_items(6)
+    for preset in 1..=3 { expect recent.count(photo => photo.preset == preset) == 2 }
+
+    warning = `Pictures can't be kept: "data/pictures": the disk is full`
+    status = succeed("status")
+    expect status.lines()[1] == warning and status.ends_with("north   patrolling\n")
+    expect process.stdout().count(warning) == 1
+    for at, cell in three_cells {
+      expect row(cell).state == "OVERDUE" and row(cell).time == times[at]
+      expect fetch("latest {cell}") == Peers.north.scene
+    }
+
+    set_disk_fault(:ok)
+    wait(15s)
+    expect succeed("status").lines()[1] == "" and three_cells.all(cell => row(cell).state == "ok")
+  })
+}
+
+test "a patrol starts on a full disk, and its first picture is number 1 once there's room" {
+  without_patrol(() => {
+    write_file("site.json", numbered_site_file([:high, :low]))
+    set_disk_fault(:full)
+    process = start_command("run site.json")
+    wait(1m)
+    expect succeed("status").contains("Pictures can't be kept: ") and numbers().is_empty()
+
+    set_disk_fault(:ok)
+    wait(10s)
+    expect numbers()[0] == 1
+    process.signal(:kill)
   })
 }

@@ -3,10 +3,11 @@ import time
 import unicode
 import ./coverage
 import ./danger { Danger }
+import ./keeping { Keeping }
 import ./patrol { Patrol }
 import ./station { Fault, Station }
 
-pub data Report { cells: List<CellRow>, cameras: List<CameraRow> }
+pub data Report { cells: List<CellRow>, cameras: List<CameraRow>, keeping: Keeping }
 
 pub data CellRow {
   name: Text,
@@ -34,7 +35,11 @@ pub fn of(patrol: Patrol, now: MonotonicTime) -> Report {
         and any view in station.views { view.trouble is none })
   }
 
-  Report { cells: cell_rows(patrol, now), cameras: patrol.stations.map(camera_row) }
+  Report {
+    cells: cell_rows(patrol, now),
+    cameras: patrol.stations.map(camera_row),
+    keeping: patrol.keeping,
+  }
 }
 
 fn cell_rows(patrol: Patrol, now: MonotonicTime) -> List<CellRow> {
@@ -116,6 +121,7 @@ pub fn Report.worst_first(self) -> Report {
   Report {
     cells: @cells.sorted_by(row => (not row.is_uncovered, not row.is_overdue)),
     cameras: @cameras.sorted_by(row => row.is_available),
+    keeping: @keeping,
   }
 }
 
@@ -135,7 +141,8 @@ pub fn Report.tables(self) -> Text {
     :right,
   ])
   cameras = unicode.format_table([camera_headings] + @cameras.map(row => row.columns()), [])
-  "{@summary()}\n\n{cells}\n{cameras}"
+  warning = if @keeping.warning() is some(line) { "{line}\n" } else { "" }
+  "{@summary()}\n{warning}\n{cells}\n{cameras}"
 }
 
 pub fn CameraRow.columns(self) -> List<Text> { [@name, @condition] }
