@@ -38,11 +38,12 @@ pub fn Label.kept_as(self, number: Int) -> Kept { Kept { number, time: @time, si
 
 pub fn Label.heading(self) -> Text { "{json.encode(self)}\n" }
 
-// Returns the number of each file, lowest first. One that comes or goes meanwhile may be left out.
-pub fn Archive.numbers(self) -> List<Int> {
-  names = io.list_names(@folder()) catch io.Error { reason: :missing | :not_folder, .. } { [] }
-  names.filter_map(number_in).sorted()
+pub fn Archive.names(self) -> List<Text> {
+  io.list_names(@folder()) catch io.Error { reason: :missing | :not_folder, .. } { [] }
 }
+
+// Returns the number of each file, lowest first. One that comes or goes meanwhile may be left out.
+pub fn Archive.numbers(self) -> List<Int> { @names().filter_map(number_in).sorted() }
 
 fn number_in(name: Text) -> Int? {
   number = try name.trim_suffix(".kept").to_int()

@@ -4,12 +4,32 @@ import semaphore
 import tasks
 import ./archive { Archive, Kept, Label }
 import ./numbering
+import ./patrol { Patrol }
 
 // A disk that has stopped answering mustn't stop the cameras.
 const disk_timeout = 30s
 
 // Pictures are numbered and named in turn, so that none appears before one with a lower number.
 pub shared port NamingTurns = semaphore.Semaphore
+
+// Tells a new patrol what earlier runs have kept. Returns the highest number that any file has.
+pub fn take_stock(archive: Archive, edit patrol: Patrol) -> Int {
+  for name in archive.names() {
+    if name.starts_with("draft-") { _ = discard("{archive.folder()}/{name}") }
+  }
+
+  // A run that was killed may have named a picture, and not yet synced the name.
+  numbers = archive.numbers()
+  if not numbers.is_empty() { io.sync(archive.folder()) }
+  for number in numbers {
+    // One bad file is no reason to leave the land unwatched.
+    found = archive.find(number) catch _ { continue }
+    if found is :whole(label) { patrol.recall_picture(number, label) }
+  }
+
+  patrol.recall_sightings(Clock.monotonic(), Clock.now())
+  numbers.last() else 0
+}
 
 // Returns once the picture would survive a power cut. Cameras write at the same time, each to a
 // draft of its own, so that a large picture holds up no other.

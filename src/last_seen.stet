@@ -1,4 +1,5 @@
-// When each cell was last seen. Only a Sighting whose picture has been kept can change that.
+// When each cell was last seen. Only a Sighting whose picture has been kept can change that, once
+// the patrol has started.
 import ./archive { Kept }
 import ./sighting { Sighting }
 import ./station { ViewState }
@@ -14,6 +15,12 @@ pub fn LastSeen.new(cell_count: Size) -> LastSeen {
   claim result.times.size == cell_count and every time in result.times { time is none }
 
   LastSeen { times: List.filled(cell_count, none), pictures: List.filled(cell_count, none) }
+}
+
+// Each cell was last seen at the time of its picture. `date` is what the wall clock reads at `now`.
+pub fn LastSeen.from_pictures(pictures: [Kept?], now: MonotonicTime, date: Moment) -> LastSeen {
+  times = pictures.map(picture => picture.map(kept => now - max(date - kept.time, 0s)))
+  LastSeen { times, pictures }
 }
 
 pub fn LastSeen.record(edit self, view: ViewState, sighting: Sighting, kept: Kept) {

@@ -124,10 +124,13 @@ fn run(folder: Path, socket: Path) {
   }
 
   orders_file: Path = "{folder}/orders.json"
-  state = resume(layout, orders_file)
-  pictures = Archive { data_folder: folder }
+  var state = resume(layout, orders_file)
+
+  // Listening comes first, so that a command waits while a large archive is read, and doesn't fail.
   listener = net.listen_at(socket)
-  with Live = state, Numbers = Numbering(pictures.numbers().last() else 0) {
+  pictures = Archive { data_folder: folder }
+  highest = keeper.take_stock(pictures, edit state)
+  with Live = state, Numbers = Numbering(highest) {
     show_during(() => {
       _ = tasks.all(() => control.serve(listener, orders_file), () => sweep_all(layout, pictures))
     })

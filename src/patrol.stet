@@ -2,6 +2,7 @@
 import ./archive { Kept, Label }
 import ./custody { Custody, HeldByOther }
 import ./danger { Danger, Interval }
+import ./inventory { Inventory }
 import ./keeping { Keeping }
 import ./last_seen { LastSeen }
 import ./orders { Orders }
@@ -17,6 +18,7 @@ pub type Patrol {
   pub readonly cells: List<Cell>,
   pub readonly last_seen: LastSeen,
   pub readonly stations: List<Station>,
+  pub readonly inventory: Inventory,
   pub readonly keeping: Keeping = Keeping(),
   cell_positions: Map<Text, Size>,
   danger_orders: Map<Text, Danger> = Map(),
@@ -68,10 +70,10 @@ pub type Patrol {
   claim every method {
     @tuning == old @tuning and keeps_layout(old @stations, @stations)
   }
-  // Only the end of a visit marks a cell as seen, or a view or a camera as failed or working.
-  claim every method except [end_visit] {
-    @last_seen.times == old @last_seen.times and keeps_verdicts(old @stations, @stations)
-  }
+  // Only the end of a visit marks a view or a camera as failed or working.
+  claim every method except [end_visit] { keeps_verdicts(old @stations, @stations) }
+  // Only that, or the pictures that a start finds, marks a cell as seen.
+  claim every method except [end_visit, recall_sightings] { @last_seen == old @last_seen }
 
 spec fn has_distinct_names(stations: [Station]) -> Bool {
   every at, station in stations {
@@ -147,6 +149,7 @@ pub fn Patrol.new(site: Site, now: MonotonicTime) -> Patrol {
     cells: site.cells,
     last_seen: LastSeen(site.cells.size),
     stations: site.cameras.map(camera => Station(camera, now)),
+    inventory: Inventory(site.cells.size),
     cell_positions,
     started: now,
     visits_under_way: List.filled(site.cells.size, 0),
@@ -293,6 +296,18 @@ pub fn Patrol.restore(edit self, saved: Orders) {
   for cell, level in saved.danger {
     if @cell_positions.has(cell) { @set_danger(level, [cell]) }
   }
+}
+
+// Records a picture that an earlier run kept.
+pub fn Patrol.recall_picture(edit self, number: Int, label: Label) {
+  cells = label.cells.filter_map(name => @cell_positions.get(name))
+  @inventory.add(label.kept_as(number), cells)
+}
+
+// Call this once those are all recorded. `date` is what the wall clock reads at `now`.
+pub fn Patrol.recall_sightings(edit self, now: MonotonicTime, date: Moment) {
+  @inventory.check(date)
+  @last_seen = LastSeen.from_pictures(@inventory.latest, now, date)
 }
 
 // Asks to send one move to a camera now.
@@ -487,6 +502,7 @@ pub fn Patrol.end_visit(edit self, visit: Visit, outcome: Outcome, now: Monotoni
   edit station = @stations[visit.camera]
   match outcome {
     :seen(sighting, kept) => {
+      @inventory.add(kept, station.views[visit.view].cells)
       @last_seen.record(station.views[visit.view], sighting, kept)
       station.note_success(visit.view)
       station.visit_time = now - visit.began

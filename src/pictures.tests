@@ -1,7 +1,7 @@
 // These tests run the real main, and look at the pictures that it keeps through its commands.
 import server/scenarios {
-  CommandResult, HostProcess, Peers, move_clock, read_file_bytes, remove_file, run_command,
-  set_disk_fault, start_command, wait, write_file,
+  CommandResult, HostProcess, Peers, move_clock, power_loss, read_file_bytes, remove_file,
+  run_command, set_disk_fault, start_command, wait, write_file,
 }
 import ./archive { Label }
 import ./fake_cameras { FakeCameras, numbered_site_file }
@@ -205,6 +205,51 @@ test "a patrol starts on a full disk, and its first picture is number 1 once the
     set_disk_fault(:ok)
     wait(10s)
     expect numbers()[0] == 1
+    process.signal(:kill)
+  })
+}
+
+fn restart(edit process: HostProcess) {
+  process.signal(:kill)
+  process = start_command("run site.json")
+  wait(1s)
+}
+
+test "after a restart, a cell's age includes the time that the patrol was down" {
+  with_site(numbered_site_file([:extreme, :low]), process => {
+    wait(1m)
+    _ = succeed("hold north --by Ann")
+    times = [row("c1").time, row("c2").time]
+    if each(true, false) { power_loss() } else { process.signal(:kill) }
+    wait(90s)
+    restart(edit process)
+    expect [row("c1").time, row("c2").time] == times
+    expect row("c1").age.starts_with("1m3") and row("c1").state == "UNCOVERED OVERDUE"
+    expect row("c2").state == "UNCOVERED"
+  })
+}
+
+test "a start passes over pictures that are missing, cut short or in the future, and their numbers" {
+  without_patrol(() => {
+    write_file("site.json", numbered_site_file([:low, :low, :low]))
+    Peers.north.is_foggy = true
+    plant(11, Clock.now() - 10m, ["gone", "c1"])
+    plant(12, Clock.now() + 1h, ["c1", "c2"])
+    for number in [13, 5000] { plant(number, Clock.now() - 1m, ["c1", "c3"]) }
+    remove_file("data/pictures/13.kept")
+    cut_short(5000)
+    write_file("data/pictures/14.kept", "")
+    write_file("data/pictures/draft-7", "half a picture")
+    process = start_command("run site.json")
+    wait(1s)
+    expect row("c1").age.starts_with("10m")
+      and row("c2").time == "not yet"
+      and row("c3").time == "not yet"
+    expect read_file_bytes("data/pictures/draft-7") is none
+
+    Peers.north.is_foggy = false
+    wait(10s)
+    expect numbers()[..3] == [11, 12, 5001]
     process.signal(:kill)
   })
 }

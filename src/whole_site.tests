@@ -69,9 +69,11 @@ data World {
   dangers: List<Danger>,
   cameras: List<Camera>,
   process: HostProcess,
-  started: Moment,
   shown: List<Moment?>,  // when the last table said that each cell was seen
+  listed: List<Listed> = [],
 }
+
+data Listed { number: Int, time: Moment?, cells: List<Text> }
 
 fn site_file(dangers: [Danger], cameras: [Camera]) -> Text {
   cells = List.filled_by(dangers.size, at => "\"c{at}\": \"{dangers[at].name}\"")
@@ -104,7 +106,7 @@ fn World.start(seed: u32) -> World {
 
   write_file("site.json", site_file(dangers, cameras))
   process = start_command("run site.json")
-  World { rng, dangers, cameras, process, started: Clock.now(), shown: dangers.map(_ => none) }
+  World { rng, dangers, cameras, process, shown: dangers.map(_ => none) }
 }
 
 fn World.draw_preset(edit self, peak: Peak) -> Int {
@@ -143,11 +145,7 @@ fn World.steer(edit self, peak: Peak) {
   Peers.cameras[Int(peak)].steer(preset, Clock.now())
 }
 
-fn World.restart(edit self) {
-  @process = start_command("run site.json")
-  @started = Clock.now()
-  @shown = @dangers.map(_ => none)
-}
+fn World.restart(edit self) { @process = start_command("run site.json") }
 
 fn World.apply(edit self, event: Event) {
   match event {
@@ -202,27 +200,42 @@ fn Table.line(self, name: Str) -> Text {
   line[name.size..].trim()
 }
 
+fn parse_time(text: Str) -> Moment? { time.parse("{text.replace(" ", "T")}Z") }
+
 fn Table.row(self, cell: Size) -> Row {
   words = @line("c{cell}").words().list()
   Row {
     danger: words[0],
-    seen: if words[1] == "not" { none } else { time.parse("{words[1]}T{words[2]}Z") },
+    seen: if words[1] == "not" { none } else { parse_time("{words[1]} {words[2]}") },
     is_overdue: words.has("OVERDUE"),
     is_uncovered: words.has("UNCOVERED"),
   }
 }
 
-// Returns when a camera has taken good pictures of a cell, since the patrol last started.
+// Returns when a camera has taken good pictures of a cell.
 fn World.photos_of(self, cell: Size, peak: Peak) -> List<Moment> {
   views = @cameras[Int(peak)].views
   photos = Peers.cameras[Int(peak)].good_photos
-  photos
-    .filter(photo => photo.at >= @started and views[photo.preset - 1].has(cell))
-    .map(photo => photo.at)
+  photos.filter(photo => views[photo.preset - 1].has(cell)).map(photo => photo.at)
+}
+
+fn World.follow_pictures(edit self) {
+  after = @listed.last()?.number else 0
+  for line in run_command("pictures --after {after}").stdout.lines() {
+    fields = line.split('\t').map(field => Text(field))
+    number = fields[0].to_int() else panic("each line starts with a number")
+    @listed.push(Listed { number, time: parse_time(fields[1]), cells: fields[4..] })
+  }
+}
+
+fn is_whole(number: Int) -> Bool {
+  process = start_command("picture {number}")
+  process.wait_for_exit(1s) == 0 and process.stdout_bytes() == FakeCamera {}.scene
 }
 
 // These rules hold at every moment.
 fn World.check_sightings(edit self, shown: Table) {
+  @follow_pictures()
   for cell, level in @dangers {
     row = shown.row(cell)
     expect row.danger == level.name
@@ -230,7 +243,9 @@ fn World.check_sightings(edit self, shown: Table) {
     if row.seen is some(seen) {
       // It's never shown as seen more lately than it was.
       expect Peak.all.any(peak => @photos_of(cell, peak).any(taken => taken >= seen))
-      expect seen >= (@shown[cell] else @started - 1s)
+      expect seen >= (@shown[cell] else seen)  // even after a restart
+      behind = @listed.last_where(picture => picture.time == seen and picture.cells.has("c{cell}"))
+      expect behind is some(picture) and is_whole(picture.number)
       expect if row.is_overdue {
         shown.at - seen > revisit_time(level)
       } else {

@@ -1,0 +1,50 @@
+import random { Rng }
+
+const cell_count = 4
+
+// A picture, as the ticket's rules see it.
+data Model { number: Int, second: Int, size: Size, cells: List<Size> }
+
+fn latest_of(pictures: [Model], cell: Size, second: Int) -> Int? {
+  var best: Model? = none
+  for picture in pictures {
+    if not picture.cells.has(cell) or picture.second > second { continue }
+    if best is some(other)
+        and (other.second > picture.second
+          or (other.second == picture.second and other.number > picture.number)) {
+      continue
+    }
+
+    best = picture
+  }
+
+  best?.number
+}
+
+// Times are drawn close together, so that there are ties, and some are in the future.
+fn add_drawn(edit rng: Rng, edit inventory: Inventory, number: Int, second: Int) -> Model {
+  cells = List<Size>.filled_by(rng.below(3), _ => rng.below(cell_count))
+  picture = Model { number, second: second + 2 - rng.below(6), size: 1 + rng.below(9), cells }
+  time = Moment.from_ms(picture.second * 1000 + rng.below(1000))
+  inventory.add(Kept { number, time, size: picture.size }, cells)
+  picture
+}
+
+test "each cell's latest picture agrees with a plain search, however the clock moves" (seed: u32) {
+  var rng = random.new(seed), inventory = Inventory(cell_count), pictures = List<Model>()
+  var second = 1000
+  for step in 1..=40 {
+    // Each pair of numbers arrives in the wrong order.
+    number = if step % 2 == 0 { step - 1 } else { step + 1 }
+    pictures.push(add_drawn(edit rng, edit inventory, number, second))
+    second += if rng.below(6) == 0 { -rng.below(9) } else { rng.below(3) }
+    if rng.below(3) == 0 { continue }
+
+    inventory.check(Moment.from_ms(second * 1000 + rng.below(1000)))
+    for cell in 0..cell_count {
+      expect inventory.latest[cell]?.number == latest_of(pictures, cell, second)
+    }
+  }
+
+  expect inventory.entries.map(entry => entry.kept.number).is_sorted()
+}
