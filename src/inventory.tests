@@ -30,9 +30,23 @@ fn add_drawn(edit rng: Rng, edit inventory: Inventory, number: Int, second: Int)
   picture
 }
 
-test "each cell's latest picture agrees with a plain search, however the clock moves" (seed: u32) {
+// Returns the numbers that go.
+fn make_room(edit pictures: List<Model>, room: Int, second: Int) -> List<Int> {
+  staying = List.filled_by(cell_count, cell => latest_of(pictures, cell, second))
+  var gone = List<Int>()
+  for number in pictures.map(picture => picture.number).sorted() {
+    if pictures.sum(picture => picture.size) <= room or staying.has(number) { continue }
+    pictures.retain(picture => picture.number != number)
+    gone.push(number)
+  }
+
+  gone
+}
+
+test "what's latest and what goes agree with a plain search, however the clock moves" (seed: u32) {
   var rng = random.new(seed), inventory = Inventory(cell_count), pictures = List<Model>()
   var second = 1000
+  room = rng.below(100)
   for step in 1..=40 {
     // Each pair of numbers arrives in the wrong order.
     number = if step % 2 == 0 { step - 1 } else { step + 1 }
@@ -40,7 +54,9 @@ test "each cell's latest picture agrees with a plain search, however the clock m
     second += if rng.below(6) == 0 { -rng.below(9) } else { rng.below(3) }
     if rng.below(3) == 0 { continue }
 
-    inventory.check(Moment.from_ms(second * 1000 + rng.below(1000)))
+    now = Moment.from_ms(second * 1000 + rng.below(1000))
+    surplus = inventory.take_surplus(room, now, shown: List.filled(cell_count, none))
+    expect surplus.keys() == make_room(edit pictures, room, second)
     for cell in 0..cell_count {
       expect inventory.latest[cell]?.number == latest_of(pictures, cell, second)
     }

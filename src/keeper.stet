@@ -1,8 +1,10 @@
-// Adds pictures to the archive. Only the patrol does that, while it holds the data folder's lock.
+// Adds pictures to the archive, and removes them. Only the patrol does that, while it holds the
+// data folder's lock.
 import io
 import semaphore
 import tasks
 import ./archive { Archive, Kept, Label }
+import ./live { Live }
 import ./numbering
 import ./patrol { Patrol }
 
@@ -24,7 +26,11 @@ pub fn take_stock(archive: Archive, edit patrol: Patrol) -> Int {
   for number in numbers {
     // One bad file is no reason to leave the land unwatched.
     found = archive.find(number) catch _ { continue }
-    if found is :whole(label) { patrol.recall_picture(number, label) }
+    match found {
+      :whole(label) => patrol.recall_picture(number, label)
+      :damaged => patrol.note_unwanted_file(number)
+      :missing => {}
+    }
   }
 
   patrol.recall_sightings(Clock.monotonic(), Clock.now())
@@ -60,6 +66,13 @@ fn write_draft(archive: Archive, draft: Path, label: Label, picture: [u8]) {
   file.write_at(0, heading)
   file.write_at_yielding(heading.size, picture)
   file.sync()
+}
+
+// A file that can't be removed is tried again the next time.
+pub fn make_room(archive: Archive) {
+  for number in Live.make_room(Clock.now()) {
+    if not discard(archive.file(number)) { Live.note_unwanted_file(number) }
+  }
 }
 
 // Returns whether the file has gone. A power cut may bring it back.

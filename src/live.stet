@@ -16,5 +16,7 @@ pub shared port Live = Patrol {
   begin_visit,
   label,
   end_visit,
+  make_room,
+  note_unwanted_file,
   report,
 }

@@ -132,7 +132,11 @@ fn run(folder: Path, socket: Path) {
   highest = keeper.take_stock(pictures, edit state)
   with Live = state, Numbers = Numbering(highest) {
     show_during(() => {
-      _ = tasks.all(() => control.serve(listener, orders_file), () => sweep_all(layout, pictures))
+      _ = tasks.all(
+        () => control.serve(listener, orders_file),
+        () => sweep_all(layout, pictures),
+        () => keeper.make_room(pictures),
+      )
     })
   }
 }

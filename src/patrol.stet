@@ -12,6 +12,8 @@ import ./sighting { Sighting }
 import ./site { Cell, Site, Tuning }
 import ./station { Fault, Link, Station, Trouble, ViewState, is_stuck_everywhere }
 
+const megabyte = 1_000_000
+
 // Cameras and cells are known by their positions in the Site.
 pub type Patrol {
   pub readonly tuning: Tuning,
@@ -22,6 +24,7 @@ pub type Patrol {
   pub readonly keeping: Keeping = Keeping(),
   cell_positions: Map<Text, Size>,
   danger_orders: Map<Text, Danger> = Map(),
+  unwanted_files: List<Int> = [],  // the numbers of those that are damaged, or couldn't be removed
   started: MonotonicTime,
   visits_under_way: List<Int>,       // how many cameras are about to see each cell
   expected_by: List<MonotonicTime>,  // and when the latest of them to set out should have
@@ -308,6 +311,14 @@ pub fn Patrol.recall_picture(edit self, number: Int, label: Label) {
 pub fn Patrol.recall_sightings(edit self, now: MonotonicTime, date: Moment) {
   @inventory.check(date)
   @last_seen = LastSeen.from_pictures(@inventory.latest, now, date)
+}
+
+pub fn Patrol.note_unwanted_file(edit self, number: Int) { @unwanted_files.push(number) }
+
+// Returns the numbers of the files that the caller has to remove.
+pub fn Patrol.make_room(edit self, date: Moment) -> List<Int> {
+  surplus = @inventory.take_surplus(@tuning.keep_megabytes * megabyte, date, @last_seen.pictures)
+  replace(edit @unwanted_files, []) + surplus.keys()
 }
 
 // Asks to send one move to a camera now.

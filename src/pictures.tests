@@ -1,7 +1,8 @@
 // These tests run the real main, and look at the pictures that it keeps through its commands.
 import server/scenarios {
-  CommandResult, HostProcess, Peers, move_clock, power_loss, read_file_bytes, remove_file,
-  run_command, set_disk_fault, start_command, wait, write_file,
+  CommandResult, HostProcess, Peers, becomes_true, main_host, move_clock, power_loss,
+  read_file_bytes, remove_file, run_command, set_disk_fault, start_command, wait, wait_for,
+  write_file,
 }
 import ./archive { Label }
 import ./fake_cameras { FakeCameras, numbered_site_file }
@@ -251,5 +252,133 @@ test "a start passes over pictures that are missing, cut short or in the future,
     wait(10s)
     expect numbers()[..3] == [11, 12, 5001]
     process.signal(:kill)
+  })
+}
+
+// North sees c1, and south sees `south_cell`, each at its one preset. There's a megabyte of room.
+fn tight_site(picture_size: Int, south_cell: Int = 2) -> Text {
+  Peers.north.scene = sample_pictures.of_size(picture_size)
+  Peers.south.scene = Peers.north.scene
+  var site_file = numbered_site_file([:extreme], south_cells: [south_cell])
+  site_file.insert(1, `"tuning": {"keep_megabytes": 1}, `)
+  site_file.replace(`"c1": "extreme"`, `"c1": "extreme", "c2": "low"`)
+}
+
+fn last_number(cell: Str) -> Int { numbers("pictures {cell}").last() else panic("it has none") }
+
+test "the lowest numbers go until the rest fit, but each cell's latest stays" {
+  (size, south_keeps) = each((300_000, 2), (600_000, 1), (250_000, 3), (250_001, 2))
+  with_site(tight_site(size), process => {
+    wait(15s)
+    _ = succeed("hold north --by Ann")
+    wait(1s)
+    north_last = last_number("c1")
+    photos = Peers.south.photos.size
+    wait_for(1m, () => Peers.south.photos.size >= photos + 20)
+    _ = succeed("hold south --by Ann")
+    wait(1s)
+    south_last = last_number("c2")
+    expect south_last >= north_last + 19
+    expect numbers()
+      == [north_last] + List.filled_by(south_keeps, at => south_last + 1 - south_keeps + at)
+
+    times = [row("c1").time, row("c2").time]
+    process.signal(:kill)
+    wait(90s)
+    restart(edit process)
+    expect [row("c1").time, row("c2").time] == times
+    expect row("c1").age.starts_with("2m") and row("c1").state == "UNCOVERED OVERDUE"
+    expect row("c2").age.starts_with("1m3") and row("c2").state == "UNCOVERED"
+
+    _ = succeed("release north --by Ann")
+    wait(10s)
+    expect last_number("c1") > south_last
+  })
+}
+
+test "two cameras that see one cell in the same second leave just the one picture" {
+  with_site(tight_site(600_000, south_cell: 1), _ => {
+    Peers.south.status_delay_ms = each(0, 150, 400)
+    wait(8s)
+    for _ in 0..20 {
+      wait(700ms)
+      expect becomes_true(100ms, () => numbers().size == 1)
+      expect becomes_true(100ms, () => succeed("pictures").contains(row("c1").time))
+    }
+  })
+}
+
+test "a start makes room too, and spares no picture of a cell that has left the site" {
+  without_patrol(() => {
+    write_file("site.json", tight_site(2000))
+    for number, cell in ["c1", "gone", "c1", "c2", "gone"] {
+      label = Label { time: Clock.now(), camera: "north", preset: 1, cells: [cell], size: 600_000 }
+      write_file("data/pictures/{number + 1}.kept", label.heading() + "x".repeat(600_000))
+    }
+
+    process = start_command("run site.json")
+    wait(1s)
+    expect numbers() == [3, 4]
+    process.signal(:kill)
+  })
+}
+
+test "the picture behind the table stays when the clock is set back" {
+  with_site(tight_site(600_000), _ => {
+    wait(15s)
+    _ = succeed("hold north --by Ann")
+    move_clock(-1h)
+    wait(30s)
+    expect succeed("pictures c1").contains(row("c1").time)
+    expect succeed("pictures c2").contains(row("c2").time) and numbers().size == 2
+  })
+}
+
+test "latest always finds a picture, though each is removed as soon as there's another" {
+  with_site(tight_site(600_000, south_cell: 1), _ => {
+    wait(8s)
+    photos = Peers.north.photos.size
+    wait_for(5s, () => Peers.north.photos.size > photos)
+    wait(2200ms)
+    for _ in 0..60 {
+      expect fetch("latest c1").size == 600_000
+      expect succeed("pictures c1 --after 999") == ""
+    }
+
+    expect Peers.north.photos.size > photos + 1
+  })
+}
+
+test "whatever fails as pictures are kept and removed, the table's are there and numbers hold" {
+  without_patrol(() => {
+    write_file("site.json", tight_site(600_000))
+    main_host().start_service("run site.json")
+    wait(8s)
+    var lines = Map<Int, Text>()
+    simulate(
+      () => for _ in 0..4 {
+        wait(1s)
+        for line in run_command("pictures").stdout.lines() {
+          number = line.cut('\t').0.to_int() else continue
+          expect lines.get_or_insert(number, line) == line
+        }
+      }
+    )
+
+    Peers.north.is_foggy = true
+    Peers.south.is_foggy = true
+    wait(5s)
+    times = [row("c1").time, row("c2").time]
+    power_loss()
+    main_host().start()
+    wait(1s)
+    for at, cell in ["c1", "c2"] {
+      expect row(cell).time == times[at] and succeed("pictures {cell}").contains(times[at])
+      expect fetch("latest {cell}") == Peers.north.scene
+    }
+
+    Peers.north.is_foggy = false
+    wait(40s)
+    expect lines.all((number, _) => number < last_number("c1"))
   })
 }

@@ -52,3 +52,9 @@ pub fn land_with_total(width: Int, height: Int, white: Int, total: Int) -> List<
 
   drawn(width, height, white, (x, y) => pixels[y * width + x])
 }
+
+// The ridge, with a comment in its header that brings it to this many bytes.
+pub fn of_size(size: Int) -> List<u8> {
+  plain = ridge()
+  concat(["P5\n#", "x".repeat(size - plain.size - 2), plain[2..]])
+}

@@ -9,6 +9,7 @@ import ./danger { Danger, Interval, Intervals }
 pub type Name = Text where is_name(it), "must be printable text that isn't blank"
 pub type Percent = Int where 1 <= it <= 100
 pub type PercentOrZero = Int where 0 <= it <= 100
+pub type Megabytes = Int where 1 <= it <= 10_000_000
 
 pub data Tuning {
   revisit: Intervals = Intervals {},
@@ -17,6 +18,7 @@ pub data Tuning {
   recheck: Interval = 30s,       // how long a view that failed is left alone
   min_clarity: Percent = 25,
   min_brightness: PercentOrZero = 15,
+  keep_megabytes: Megabytes = 1000,
 }
 
 Tuning is Json {

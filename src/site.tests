@@ -74,6 +74,23 @@ test "min_brightness is a whole number from 0 to 100" {
   })
 }
 
+test "keep_megabytes is a whole number from 1 to 10,000,000" {
+  scenarios.run(main.main, autostart: false, () => {
+    for value in ["1", "10000000"] {
+      expect check_tuning("\"keep_megabytes\": {value}")
+        == CommandResult { stdout: "cameras: 1, views: 2, cells: 2\n" }
+    }
+
+    for value in ["0", "10000001", "1.5", "-1", "null", `"15"`] {
+      result = check_tuning("\"keep_megabytes\": {value}")
+      expect result.exit_code == 2 and result.stdout == ""
+      expect result.stderr.contains("keep_megabytes")
+    }
+  })
+}
+
+expect Tuning {}.keep_megabytes == 1000
+
 fn check_urls(north: Str, south: Str) -> CommandResult {
   check(good_site.replace("http://north.example", north).replace("http://south.example", south))
 }

@@ -39,6 +39,7 @@ pub fn Sweeper.run(self) {
     if Live.begin_visit(@camera, Clock.monotonic()) is some(visit) {
       outcome = @make_visit(visit)
       Live.end_visit(visit, outcome, Clock.monotonic())
+      if outcome is :seen(_, _) { keeper.make_room(@archive) }
     } else {
       @stand_by()
     }

@@ -83,7 +83,7 @@ fn site_file(dangers: [Danger], cameras: [Camera]) -> Text {
     \{
       "cells": \{{cells.join(", ")}},
       "cameras": \{{entries.join(", ")}},
-      "tuning": \{"revisit_seconds": \{{times.join(", ")}}}
+      "tuning": \{"keep_megabytes": 1, "revisit_seconds": \{{times.join(", ")}}}
     }
     """
 }
