@@ -81,6 +81,7 @@ fn carry_out(request: Request, orders_file: Path) -> Text {
     }
     :release(camera, dispatcher) => {
       Live.release(camera, dispatcher)
+      live.camera_released.wake_all()
       save_orders(orders_file)
       "{camera} is released\n"
     }

@@ -1,5 +1,8 @@
 // The patrol's state, as all the tasks share it.
+import tasks
 import ./patrol { Patrol }
+
+pub const camera_released = tasks.Notify.new()
 
 pub shared port Live = Patrol {
   set_link,
@@ -13,6 +16,7 @@ pub shared port Live = Patrol {
   permit_move,
   note_move,
   note_move_answered,
+  excuse_brief_absence,
   begin_visit,
   label,
   end_visit,

@@ -10,7 +10,9 @@ import ./planner
 import ./report
 import ./sighting { Sighting }
 import ./site { Cell, Site, Tuning }
-import ./station { Fault, Link, Station, Trouble, ViewState, is_stuck_everywhere }
+import ./station {
+  Fault, Grace, Link, Station, Trouble, ViewState, brief_absence, is_stuck_everywhere,
+}
 
 const megabyte = 1_000_000
 
@@ -64,7 +66,7 @@ pub type Patrol {
   }
   // Nothing but the start of a visit counts as one, and nothing but a hold, an outage or a picture
   // that can't be kept as an absence.
-  claim every method except [begin_visit, end_visit] {
+  claim every method except [begin_visit, end_visit, excuse_brief_absence] {
     every at, was in old @stations { keeps_visits(was, @stations[at]) }
   }
   // Nothing but an order changes a cell's danger.
@@ -129,7 +131,15 @@ spec fn is_owed_longest(station: Station, view: Size) -> Bool {
 }
 
 // One camera's trip to one view. It's a recheck if the view has failed or the camera is jammed.
-pub data Visit { camera: Size, view: Size, preset: Int, is_recheck: Bool, began: MonotonicTime }
+pub data Visit {
+  camera: Size,
+  view: Size,
+  preset: Int,
+  is_recheck: Bool,
+  began: MonotonicTime,
+  // the camera had caught up, and no cell of its working views was overdue
+  is_keeping_up: Bool = false,
+}
 
 // A visit is interrupted when a dispatcher takes the camera, or the program stops. One that's
 // unkept got a good picture, which couldn't be kept.
@@ -345,6 +355,23 @@ pub fn Patrol.note_move_answered(edit self, camera: Size) {
   @stations[camera].custody.note_move_answered()
 }
 
+// Call this before each visit. Catching up would put a busy camera behind, so one that was keeping
+// up and is back soon enough owes no visit to a view that was on time.
+pub fn Patrol.excuse_brief_absence(edit self, camera: Size, now: MonotonicTime) {
+  grace = @stations[camera].grace else return
+  if now > grace.ends or not @stations[camera].is_free() { return }
+  for at in 0..@stations[camera].views.size {
+    view = @stations[camera].views[at]
+    if view.absences > 0 and @is_on_time(view, grace.on_time_at) {
+      @stations[camera].excuse_visit(at)
+    }
+  }
+}
+
+fn Patrol.is_on_time(self, view: ViewState, now: MonotonicTime) -> Bool {
+  view.cells.all(cell => @last_seen.times[cell] is some(seen) and now - seen <= @revisit_time(cell))
+}
+
 // Chooses a camera's next visit, which has to be passed to `end_visit` when it's over.
 pub fn Patrol.begin_visit(edit self, camera: Size, now: MonotonicTime) -> Visit? {
   // A camera that's free to patrol never stands idle, and one that isn't is left alone.
@@ -433,6 +460,8 @@ pub fn Patrol.begin_visit(edit self, camera: Size, now: MonotonicTime) -> Visit?
     preset: chosen.preset,
     is_recheck: chosen.trouble is not none or station.mobility.is_jammed,
     began: now,
+    is_keeping_up: not station.is_catching_up()
+      and station.views.all(each => each.trouble is not none or @is_on_time(each, now)),
   }
 
   is_pressing = not visit.is_recheck
@@ -511,6 +540,10 @@ pub fn Patrol.end_visit(edit self, visit: Visit, outcome: Outcome, now: Monotoni
 
   @count_under_way(visit, -1)
   edit station = @stations[visit.camera]
+  if visit.is_keeping_up and outcome is not :unkept(_) {
+    station.grace = Grace { on_time_at: visit.began, ends: now + brief_absence }
+  }
+
   match outcome {
     :seen(sighting, kept) => {
       @inventory.add(kept, station.views[visit.view].cells)
@@ -550,7 +583,7 @@ spec fn follows_visit(was: Station, station: Station, view: Size, outcome: Outco
             and was.views[view].trouble?.fault != :stuck
             and was.mobility.first_stuck is some(first)
             and first != was.views[view].preset))
-    :interrupted => identical(station, was)
+    :interrupted => station.differs_only_in_grace(was)
   }
 }
 

@@ -10,6 +10,7 @@ fn Patrol.sweep(edit self, edit now: MonotonicTime, rounds: Int) -> List<Visit> 
   for _ in 0..rounds {
     var visits = List<Visit>()
     for camera in 0..@stations.size {
+      @excuse_brief_absence(camera, now)
       if @begin_visit(camera, now) is some(visit) { visits.push(visit) }
     }
 
@@ -132,6 +133,25 @@ test "outages that keep interrupting a catch-up leave no view out, even one that
   expect patrol.last_seen.times.all(time => time is some(seen) and seen > start + 1h)
 }
 
+test "a camera is let off catching up only if it was keeping up, and is back within five seconds" {
+  (rounds, extremes, away, is_excused) = each(
+    (200, 1, 5s, true),
+    (200, 1, 5001ms, false),
+    (3, 1, 0s, false),     // It hasn't caught up since the start.
+    (200, 14, 0s, false),  // It hasn't the time for so many.
+  )
+  var now = Clock.monotonic()
+  dangers = List.filled(extremes, Danger.extreme) + List.filled(20, Danger.low)
+  views = List<List<Size>>.filled_by(dangers.size, cell => [cell])
+  var patrol = patrol_of(dangers, [camera_with("north", views)], now)
+  _ = patrol.sweep(edit now, rounds)
+  patrol.hold("north", "Ann")
+  patrol.excuse_brief_absence(0, now)
+  patrol.release("north", "Ann")
+  patrol.excuse_brief_absence(0, now + away)
+  expect patrol.stations[0].views.all(view => (view.absences == 0) == is_excused)
+}
+
 test "a visit that fails or is interrupted sees nothing" {
   now = Clock.monotonic()
   var patrol = patrol_of([:high], [camera_with("north", [[0]])], now)
@@ -190,6 +210,7 @@ test "a camera whose pictures can't be kept takes its views in rotation, and the
   seen = copy patrol.last_seen.times
   var visited = List<Size>()
   for _ in 0..400 {
+    patrol.excuse_brief_absence(0, now)
     visit = patrol.begin_visit(0, now) else panic("the camera is free")
     now += visit_time
     patrol.end_visit(visit, :unkept("full"), now)

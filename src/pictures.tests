@@ -60,7 +60,7 @@ test "a picture is listed with its time, camera, preset and cells, and comes bac
     wait(1m)
     _ = succeed("hold north --by Ann")
     lines = succeed("pictures").lines().map(line => copy line)
-    expect lines[0] == "1\t2027-03-01 09:00:04\tnorth\t2\tpine-saddle\tdry-creek"
+    expect lines[0] == "1\t2027-03-01 09:00:02\tnorth\t2\tpine-saddle\tdry-creek"
     expect fetch("picture 1") == Peers.north.scene
       and fetch("latest dry-creek") == Peers.north.scene
     for command in ["pictures", "latest"] {

@@ -82,6 +82,7 @@ fn Runner.step(edit self, edit patrol: Patrol, camera: Size, start: MonotonicTim
     patrol.release("{camera}", "Ann")
   }
 
+  patrol.excuse_brief_absence(camera, now)
   @visit = patrol.begin_visit(camera, now)
   @busy_until += if mishap == :jam { stuck_visit } else { @visit_time }
   seen
@@ -200,6 +201,17 @@ test "a camera that has the time keeps up with each cell that it has seen since 
   }
 }
 
+// The longest time between two sightings, of those that end after `from`.
+fn longest_wait(times: [Duration], from: Duration, end: Duration) -> Duration {
+  var previous = 0s, longest = 0s
+  for seen in times + [end] {
+    if seen > from { longest = max(longest, seen - previous) }
+    previous = seen
+  }
+
+  longest
+}
+
 // A few cells in great danger among many in less, since those are what a backlog can hold up.
 fn draw_uneven_dangers(edit rng: Rng) -> List<Danger> {
   var dangers = draw_dangers(edit rng, 1 + rng.below(2 << rng.below(6)))
@@ -238,7 +250,12 @@ fn check_catching_up(seed: u32, mishap: Mishap?, eighths: Int) {
   pictures = runners[0].pictures.filter(picture => picture.at >= back)
   for view, cells in views {
     first = pictures.first_where(picture => picture.view == view)?.at else end
-    expect first <= back + four_sweeps or mishap == :fog or runners[0].failed_views.has(view)
+    is_excused = back - from <= visit_time * 2 + 5s
+      and cells.all(cell => longest_wait(sightings[cell], from, end) <= interval(dangers[cell]))
+    expect first <= back + four_sweeps
+      or mishap == :fog
+      or runners[0].failed_views.has(view)
+      or is_excused
     if eighths > 3 { continue }
     for cell in cells {
       for at, seen in sightings[cell] {
@@ -258,6 +275,58 @@ test "a camera with time to spare keeps up with what it has seen again, and visi
 test "and when its neighbor jams on the way to such a cell, or an outage interrupts a catch-up" {
   seed = each<u32>(234881280, 3289852749, 423947764)
   for mishap in [none, some(Mishap.lost), :borrowed, :fog] { check_catching_up(seed, mishap, 3) }
+}
+
+test "but it needn't visit a view that stays on time through a brief absence" {
+  for mishap in [Mishap.lost, :borrowed] { check_catching_up(1349651287, mishap, 3) }
+}
+
+// Runs one camera until `end`, with a hold between two visits. Returns when each cell was seen.
+fn run_with_hold(
+  dangers: [Danger],
+  visit_time: Duration,
+  at: Duration,
+  length: Duration,
+  end: Duration,
+) -> List<List<Duration>> {
+  start = Clock.monotonic()
+  views = List<List<Size>>.filled_by(dangers.size, cell => [cell])
+  var patrol = patrol_of(dangers, [camera_with("north", views)], start)
+  var sightings = List.filled(dangers.size, List<Duration>()), time = 0s, has_held = length == 0s
+  while time < end {
+    if not has_held and time >= at {
+      has_held = true
+      patrol.hold("north", "Ann")
+      time += length
+      patrol.release("north", "Ann")
+    }
+
+    patrol.excuse_brief_absence(0, start + time)
+    visit = patrol.begin_visit(0, start + time) else panic("the camera is free")
+    time += visit_time
+    succeed(edit patrol, visit, start + time)
+    sightings[visit.view].push(time)
+  }
+
+  sightings
+}
+
+test "a brief hold sets back no camera that's keeping up, however busy it is" (seed: u32) {
+  var rng = random.new(seed)
+  dangers = draw_uneven_dangers(edit rng)
+  views = List<List<Size>>.filled_by(dangers.size, cell => [cell])
+  visit_time = 1h * (30 + rng.below(60)) / 100 / visits_per_hour(views, dangers)
+  (at, length) = (1h + 1s * rng.below(1800), 1s + 1ms * rng.below(4001))
+  end = at + 40m
+  undisturbed = run_with_hold(dangers, visit_time, at, 0s, end)
+  for cell, level in dangers {
+    if longest_wait(undisturbed[cell], at - 30m, end) > interval(level) { return }
+  }
+
+  // The hold shifts its visits, so a cell may be late by that and by one visit.
+  for cell, times in run_with_hold(dangers, visit_time, at, length, end) {
+    expect longest_wait(times, at, end) <= interval(dangers[cell]) + length + visit_time
+  }
 }
 
 test "a busier camera leaves no view out either" (seed: u32) {

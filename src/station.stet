@@ -16,6 +16,9 @@ const recheck_pause_factor = 3
 // enough for a camera that needs three eighths of its time.
 pub const max_deferrals = 3
 
+// Being away for up to this long between two visits doesn't set back a camera that's keeping up.
+pub const brief_absence = 5s
+
 pub table Fault | description: Str {
   unclear       | "no clear picture"
   stuck         | "stuck"
@@ -26,6 +29,9 @@ pub table Fault | description: Str {
 
 pub type Link = unknown | lost(reason: Text) | online | held_at_controls
 pub data Trouble { fault: Fault, at: MonotonicTime }
+
+// A camera was keeping up at `on_time_at`, and needn't catch up if it's back by `ends`.
+pub data Grace { on_time_at: MonotonicTime, ends: MonotonicTime }
 
 pub data ViewState {
   preset: Int,
@@ -42,6 +48,7 @@ pub type Station {
   pub mobility: Mobility = Mobility(),
   pub last_choice: Size? = none,  // the view of its latest visit, or none if it has stood by since
   pub visit_time: Duration = 0s,  // how long its latest good visit took
+  pub grace: Grace? = none,
   pub readonly deferrals: Int = 0,  // in a row, of catching up or of a recheck
   pub readonly breakdown: Fault? = none,
   pub readonly rechecks_resume: MonotonicTime,
@@ -65,6 +72,10 @@ pub spec fn is_new(station: Station, camera: Camera) -> Bool {
         and station.views[at].trouble is none
         and station.views[at].absences == 1
     }
+}
+
+pub spec fn Station.differs_only_in_grace(self, other: Station) -> Bool {
+  identical(self, Station { ..other, grace: @grace })
 }
 
 pub fn Station.new(camera: Camera, now: MonotonicTime) -> Station {
@@ -104,6 +115,8 @@ pub fn Station.note_absence(edit self) {
   for edit view in @views { view.absences += 1 }
   @deferrals += 1
 }
+
+pub fn Station.excuse_visit(edit self, view: Size) { @views[view].absences = 0 }
 
 // While its pictures can't be kept, the same cell stays the most urgent. So each of those counts as
 // an absence, after which catching up can't be deferred, and that takes it round all its views.

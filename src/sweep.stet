@@ -36,6 +36,7 @@ pub fn Sweeper.run(self) {
   }
 
   while not tasks.is_canceled() {
+    Live.excuse_brief_absence(@camera, Clock.monotonic())
     if Live.begin_visit(@camera, Clock.monotonic()) is some(visit) {
       outcome = @make_visit(visit)
       Live.end_visit(visit, outcome, Clock.monotonic())
@@ -46,9 +47,11 @@ pub fn Sweeper.run(self) {
   }
 }
 
+// A camera that comes back doesn't wait out the pause.
 fn Sweeper.stand_by(self) {
+  was_away = not Live.is_free(@camera)
   _ = @read_status() catch _ {}  // It has recorded why the camera can't be used.
-  _ = tasks.sleep(idle_pause)
+  _ = live.camera_released.wait_until(idle_pause, () => was_away and Live.is_free(@camera))
 }
 
 // A recheck gets a single attempt, so that a bad view takes little of the camera's time.

@@ -1,0 +1,66 @@
+// These tests run the real main with a camera that needs two thirds of its time, and so would fall
+// behind if it had to catch up.
+import server/scenarios {
+  HostProcess, Peers, run_command, set_peer, start_command, wait, write_file,
+}
+import ./danger { Danger }
+import ./fake_cameras { FakeCameras, numbered_site_file }
+import ./main
+
+with scenarios
+with Peers = FakeCameras {}
+
+const dangers =
+  List.filled(4, Danger.extreme) + List.filled(6, Danger.high) + List.filled(20, Danger.low)
+
+const tuning = `"tuning": {"settle_seconds": 1, "revisit_seconds": {"extreme": 15, "very_high": 30, "high": 75, "moderate": 225, "low": 450}}, `
+
+// A visit takes about 1.75 seconds. The story begins once the camera has long been keeping up.
+fn with_busy_camera(after: Duration, story: fn(edit HostProcess)) {
+  Peers.north.turn_ms = 400
+  var site_file = numbered_site_file(dangers)
+  site_file.insert(1, tuning)
+  scenarios.run(main.main, autostart: false, () => {
+    write_file("site.json", site_file)
+    var process = start_command("run site.json")
+    wait(after)
+    story(edit process)
+    process.signal(:kill)
+  })
+}
+
+fn overdue_during(process: HostProcess, duration: Duration) -> List<Text> {
+  start = process.stdout().size
+  wait(duration)
+  process.stdout()[start..].lines().filter(line => line.contains("OVERDUE")).map(line => Text(line))
+}
+
+fn hold_for(duration: Duration) {
+  expect run_command("hold north --by Ann").exit_code == 0
+  wait(duration)
+  expect run_command("release north --by Ann").exit_code == 0
+}
+
+test "a camera that's held and at once released lets no cell fall overdue" {
+  with_busy_camera(320s + 650ms * each(0..6), process => {
+    hold_for(0s)
+    expect overdue_during(process, 4m) == []
+  })
+}
+
+// An extreme cell has little time in hand, so it may be late by about as long as the camera was
+// away.
+fn expect_no_setback(process: HostProcess) {
+  for line in overdue_during(process, 15s) {
+    expect [1, 2, 3, 4].any(cell => line.contains(" c{cell}: "))
+  }
+
+  expect overdue_during(process, 225s) == []
+}
+
+test "nor is it set back by a hold of a second or two" {
+  with_busy_camera(320s + 1100ms * each(0..4), process => {
+    hold_for(each(1s, 2s))
+    expect_no_setback(process)
+  })
+}
