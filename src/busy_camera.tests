@@ -64,3 +64,12 @@ test "nor is it set back by a hold of a second or two" {
     expect_no_setback(process)
   })
 }
+
+test "nor by an outage, whichever part of a visit it falls on" {
+  with_busy_camera(320s + 450ms * each(0..4), process => {
+    set_peer("north", each(:down, :status(500)), optional: true)
+    wait(each(1s, 2s))
+    set_peer("north", :ok)
+    expect_no_setback(process)
+  })
+}

@@ -22,7 +22,10 @@ pub fn CameraApi.new(address: web.Site) -> CameraApi {
   CameraApi { client: web.Client { site: address, timeout: call_timeout, retry } }
 }
 
-pub fn CameraApi.status(self) -> Status { @client.get_json<Status>("/status") }
+pub fn CameraApi.status(self, may_retry: Bool = true) -> Status {
+  if may_retry { return @client.get_json<Status>("/status") }
+  web.Client { ..@client, retry: web.Retry { max_attempts: 1 } }.get_json<Status>("/status")
+}
 
 // Returns true if the camera has started the move. After false it still may, until the move
 // expires.

@@ -646,6 +646,36 @@ test "a lost camera's cells go to the other, until it's back" {
   })
 }
 
+test "a brief outage fails no view, even if it ends just after it has lost a picture" {
+  with_site(numbered_site_file([:high]), process => {
+    wait(10s)
+    photos = Peers.north.photos.size
+    while Peers.north.photos.size == photos { wait(10ms) }
+    wait(1s)
+    set_peer("north", each(:down, :status(503)), optional: true)
+    wait(1200ms + 40ms * each(0..10))
+    set_peer("north", :ok)
+    expect not log_during(process, 40s).contains("failed")
+  })
+}
+
+test "a view that keeps bringing on an outage fails, and holds up no other" {
+  with_site(numbered_site_file([:extreme, :high]), process => {
+    for _ in 0..300 {
+      wait(1s)
+      if Peers.north.preset == 1 {
+        set_peer("north", :down, optional: true)
+        wait(1s)
+        Peers.north.preset = 0
+        set_peer("north", :ok)
+      }
+    }
+
+    expect process.stdout().contains("stopped answering at preset 1")
+    expect Peers.north.photos.count(preset => preset == 2) > 50
+  })
+}
+
 test "a camera that's taken at its own controls is left alone" {
   with_patrol(process => {
     wait(30s)

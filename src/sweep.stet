@@ -10,7 +10,7 @@ import ./live { Live }
 import ./patrol { Outcome, Visit }
 import ./sighting { Evidence, Flaw, Sighting, Status }
 import ./site { Tuning }
-import ./station { Fault }
+import ./station { Fault, brief_absence }
 
 const max_retries = 2
 const poll_interval = 500ms
@@ -59,9 +59,13 @@ fn Sweeper.make_visit(self, visit: Visit) -> Outcome {
   claim before Sweeper.attempt(_, attempted) { attempted == visit }
   claim last Sweeper.attempt returned outcome and outcome == result
 
-  // Only a stuck visit is tried again, and it's given up only after three attempts in all.
+  // A visit is tried again only if it was stuck or a brief outage cut it short. One that's stuck is
+  // given up only after three attempts in all.
   claim before Sweeper.attempt(_, _) {
-    Sweeper.attempt never called or last Sweeper.attempt returned :failed(:stuck)
+    Sweeper.attempt never called
+      or last Sweeper.attempt returned :failed(:stuck)
+      or (last Sweeper.attempt returned :failed(:no_answer)
+        and last Sweeper.answers_soon returned true)
   }
 
   claim Sweeper.attempt.calls.size <= if visit.is_recheck { 1 } else { 3 }
@@ -70,11 +74,26 @@ fn Sweeper.make_visit(self, visit: Visit) -> Outcome {
   retries = if visit.is_recheck { 0 } else { max_retries }
   var outcome = @attempt(visit)
   for _ in 0..retries {
-    if outcome is not :failed(:stuck) { break }
+    is_back = outcome is :failed(:no_answer) and @answers_soon()
+    if not is_back and outcome is not :failed(:stuck) { break }
     outcome = @attempt(visit)
   }
 
   outcome
+}
+
+// Waits out a brief outage, which would otherwise leave a good view unvisited until its recheck.
+fn Sweeper.answers_soon(self) -> Bool {
+  deadline = Clock.monotonic() + brief_absence
+  while Clock.monotonic() < deadline and tasks.sleep(poll_interval) is :woke {
+    _ = @read_status() catch e {
+      if e is Fault(_) { continue }
+    }
+
+    return true
+  }
+
+  false
 }
 
 fn Sweeper.attempt(self, visit: Visit) -> Outcome {
@@ -144,7 +163,8 @@ fn Sweeper.photograph(self, preset: Int) -> Sighting {
   picture: sighting.Photo? = @api.photo() catch _ { none }
 
   // This comes before any verdict on the picture, so that a takeover isn't counted as a fault.
-  after = @read_status().status
+  // Nor is an outage that lost the picture, which a second try might not notice.
+  after = @read_status(may_retry: picture is not none).status
   photo = picture else fail Fault.no_picture
   evidence = Evidence { preset, asked_at: arrival.asked_at, before: arrival.status, photo, after }
   sighting.confirm(evidence, @tuning) catch flaw { fail fault_for(flaw) }
@@ -197,7 +217,7 @@ fn Sweeper.send_move(self, preset: Int, latest: Status) {
 }
 
 // Records what the camera says, and fails unless the patrol may go on using it.
-fn Sweeper.read_status(self) -> Reading {
+fn Sweeper.read_status(self, may_retry: Bool = true) -> Reading {
   claim if succeeds {
     last CameraApi.status(@api) returned status and status == result.status
   }
@@ -215,7 +235,7 @@ fn Sweeper.read_status(self) -> Reading {
   claim Live.set_link.calls.size <= 1 and Live.note_position.calls.size <= 1
 
   asked_at = Clock.monotonic()
-  status = @api.status() catch e {
+  status = @api.status(may_retry) catch e {
     if tasks.is_canceled() { fail Interrupted {} }
     Live.set_link(@camera, :lost(e.operator_message()))
     fail Fault.no_answer
