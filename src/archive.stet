@@ -6,6 +6,7 @@ import io
 import json { Json }
 import streams
 import system
+import time
 
 pub data Archive { data_folder: Path }
 
@@ -14,7 +15,8 @@ pub data Label {
   camera: Text,
   preset: Int,
   cells: List<Text>,
-  size: Size,  // of the picture, which shows whether the file has been cut short
+  size: Size,                  // of the picture, which shows whether the file has been cut short
+  pace: time.Seconds? = none,  // how long the visit took, if the camera was keeping up
 }
 
 pub Label is Json { is_saved = true }

@@ -73,3 +73,39 @@ test "nor by an outage, whichever part of a visit it falls on" {
     expect_no_setback(process)
   })
 }
+
+fn restart_after(downtime: Duration, edit process: HostProcess) {
+  process.signal(:kill)
+  wait(downtime)
+  process = start_command("run site.json")
+}
+
+test "nor by a restart" {
+  with_busy_camera(320s + 450ms * each(0..4), process => {
+    restart_after(each(0s, 2s), edit process)
+    expect_no_setback(process)
+  })
+}
+
+test "but it catches up after a longer one, or if it was still catching up" {
+  (after, downtime) = each((320s, 10s), (60s, 0s))
+  with_busy_camera(after, process => {
+    restart_after(downtime, edit process)
+    photos = Peers.north.photos.size
+    wait(1800ms * 30 * 4)
+    expect Set.of(Peers.north.photos[photos..]).size == 30
+  })
+}
+
+test "and views that were added to the site file meanwhile don't hold up an extreme cell" {
+  scenarios.run(main.main, autostart: false, () => {
+    write_file("site.json", numbered_site_file([:extreme, :low]))
+    var process = start_command("run site.json")
+    wait(2m)
+    write_file("site.json", numbered_site_file([Danger.extreme] + List.filled(29, Danger.low)))
+    restart_after(1s, edit process)
+    expect overdue_during(process, 11m).all(line => not line.contains(" c1: "))
+    expect run_command("status").stdout.contains("overdue: 0,")
+    process.signal(:kill)
+  })
+}

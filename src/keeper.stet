@@ -23,17 +23,21 @@ pub fn take_stock(archive: Archive, edit patrol: Patrol) -> Int {
   // A run that was killed may have named a picture, and not yet synced the name.
   numbers = archive.numbers()
   if not numbers.is_empty() { io.sync(archive.folder()) }
+  var last_labels = Map<Text, Label>()
   for number in numbers {
     // One bad file is no reason to leave the land unwatched.
     found = archive.find(number) catch _ { continue }
-    match found {
-      :whole(label) => patrol.recall_picture(number, label)
+    match take found {
+      :whole(label) => {
+        patrol.recall_picture(number, label)
+        last_labels[copy label.camera] = label
+      }
       :damaged => patrol.note_unwanted_file(number)
       :missing => {}
     }
   }
 
-  patrol.recall_sightings(Clock.monotonic(), Clock.now())
+  patrol.recall_sightings(last_labels, Clock.monotonic(), Clock.now())
   numbers.last() else 0
 }
 

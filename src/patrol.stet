@@ -317,10 +317,24 @@ pub fn Patrol.recall_picture(edit self, number: Int, label: Label) {
   @inventory.add(label.kept_as(number), cells)
 }
 
-// Call this once those are all recorded. `date` is what the wall clock reads at `now`.
-pub fn Patrol.recall_sightings(edit self, now: MonotonicTime, date: Moment) {
+// Call this once those are all recorded, with the label of each camera's last picture. `date` is
+// what the wall clock reads at `now`.
+pub fn Patrol.recall_sightings(
+  edit self,
+  last_labels: Map<Text, Label>,
+  now: MonotonicTime,
+  date: Moment,
+) {
   @inventory.check(date)
   @last_seen = LastSeen.from_pictures(@inventory.latest, now, date)
+  for edit station in @stations {
+    label = last_labels.get(station.name) else continue
+    if label.pace is some(pace) and label.time <= date {
+      // The earlier run may have finished that visit, and nearly all of the next.
+      at = now - (date - label.time)
+      station.grace = Grace { on_time_at: at, ends: at + pace * 2 + brief_absence }
+    }
+  }
 }
 
 pub fn Patrol.note_unwanted_file(edit self, number: Int) { @unwanted_files.push(number) }
@@ -495,11 +509,12 @@ spec fn counts_visit(was: Station, station: Station, visit: Visit) -> Bool {
 }
 
 // Describes a picture of `size` bytes that a visit has taken.
-pub fn Patrol.label(self, visit: Visit, time: Moment, size: Size) -> Label {
+pub fn Patrol.label(self, visit: Visit, time: Moment, size: Size, now: MonotonicTime) -> Label {
   station = @stations[visit.camera]
   view = station.views[visit.view]
   cells = view.cells.map(cell => @cells[cell].name)
-  Label { time, camera: station.name, preset: view.preset, cells, size }
+  pace: Duration? = if visit.is_keeping_up { now - visit.began } else { none }
+  Label { time, camera: station.name, preset: view.preset, cells, size, pace }
 }
 
 pub fn Patrol.end_visit(edit self, visit: Visit, outcome: Outcome, now: MonotonicTime) {

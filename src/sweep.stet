@@ -124,8 +124,8 @@ fn Sweeper.attempt(self, visit: Visit) -> Outcome {
 }
 
 fn Sweeper.keep(self, visit: Visit, sighting: Sighting) -> Outcome {
-  time = Clock.now() - (Clock.monotonic() - sighting.at)
-  label = Live.label(visit, time, sighting.file.size)
+  now = Clock.monotonic()
+  label = Live.label(visit, Clock.now() - (now - sighting.at), sighting.file.size, now)
   kept = keeper.keep(@archive, @camera, label, sighting.file) catch e {
     if tasks.is_canceled() { return :interrupted }
     return :unkept(match e {
