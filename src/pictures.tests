@@ -308,12 +308,16 @@ test "two cameras that see one cell in the same second leave just the one pictur
   })
 }
 
+fn plant_large(number: Int, cell: Str, size: Size) {
+  label = Label { time: Clock.now(), camera: "north", preset: 1, cells: [cell], size }
+  write_file("data/pictures/{number}.kept", label.heading() + "x".repeat(size))
+}
+
 test "a start makes room too, and spares no picture of a cell that has left the site" {
   without_patrol(() => {
     write_file("site.json", tight_site(2000))
     for number, cell in ["c1", "gone", "c1", "c2", "gone"] {
-      label = Label { time: Clock.now(), camera: "north", preset: 1, cells: [cell], size: 600_000 }
-      write_file("data/pictures/{number + 1}.kept", label.heading() + "x".repeat(600_000))
+      plant_large(number + 1, cell, 600_000)
     }
 
     process = start_command("run site.json")
@@ -351,7 +355,9 @@ test "latest always finds a picture, though each is removed as soon as there's a
 
 test "whatever fails as pictures are kept and removed, the table's are there and numbers hold" {
   without_patrol(() => {
-    write_file("site.json", tight_site(600_000))
+    // One old picture fills the room, so the cameras' can be small, which makes each run quicker.
+    write_file("site.json", tight_site(2000).replace(`"c2": "low"`, `"c2": "low", "c3": "low"`))
+    plant_large(1, "c3", 1_000_000)
     main_host().start_service("run site.json")
     wait(8s)
     var lines = Map<Int, Text>()
