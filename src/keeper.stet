@@ -55,9 +55,12 @@ pub fn keep(archive: Archive, camera: Size, label: Label, picture: [u8]) -> Kept
       label.kept_as(number)
     })
   }) catch e {
-    // A rename that fails may still have been made.
+    // A rename that fails may still have been made, unless another picture was in its way.
     _ = discard(draft)
-    if named is some(file) { _ = discard(file) }
+    if named is some(file) and e is not io.Error(io.Error { reason: :exists, .. }) {
+      _ = discard(file)
+    }
+
     fail e
   }
 }

@@ -58,6 +58,11 @@ test "no picture is kept while the record of the numbers is damaged" {
   expect keep_all(["one"]) == [none] and kept.numbers().is_empty()
 }
 
+test "a picture that someone has put back from a copy isn't replaced or removed" {
+  Fs.files["data/pictures/1.kept"] = "{label_of("old").heading()}old".bytes
+  expect keep_all(["new", "new"]) == [none, 2] and kept.fetch(1) == "old".bytes
+}
+
 test "whichever change fails, a picture is kept exactly when that's reported, and no draft is left" {
   Fs.failing_changes = [each(0..30)]
   numbers = keep_all(["one", "two"]).filter_map(number => number)
