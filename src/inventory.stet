@@ -13,12 +13,38 @@ pub type Inventory {
   uncounted: List<Entry> = [],  // those that were added since, or were in the future then
   shared_cells: Map<List<Size>, Frozen<List<Size>>> = Map(),  // so a view's cells are stored once
 }
+  claim @total_size == @entries.map(entry => entry.kept.size).sum()
+  claim every cells, stored in @shared_cells { stored.value == cells }
+  claim every entry in @uncounted { @entries.has(entry) }
+  // A cell's latest picture is kept and isn't in the future, and no other that counts outranks it.
+  claim every cell, picture in @latest {
+    if picture is some(best) {
+      not best.is_future(@checked) and has_picture(@entries, best, cell)
+    }
+  }
+  claim every entry in @entries {
+    @uncounted.has(entry) or (not entry.kept.is_future(@checked) and is_counted(entry, @latest))
+  }
+
+pub spec fn has_picture(entries: Deque<Entry>, kept: Kept, cell: Int) -> Bool {
+  any entry in entries { entry.kept == kept and entry.cells.value.has(cell) }
+}
+
+spec fn is_counted(entry: Entry, latest: [Kept?]) -> Bool {
+  every cell in entry.cells.value {
+    latest.get(cell) is some(some(best)) and best.rank() >= entry.kept.rank()
+  }
+}
 
 pub fn Inventory.new(cell_count: Size) -> Inventory {
   Inventory { latest: List.filled(cell_count, none) }
 }
 
 pub fn Inventory.add(edit self, kept: Kept, cells: [Size]) {
+  claim every entry in old @entries { @entries.has(entry) }
+  claim every cell in cells { has_picture(@entries, kept, cell) }
+  claim @latest == old @latest
+
   entry = Entry { kept, cells: @shared_cells.get_or_insert_by(cells, () => Frozen.of(copy cells)) }
   var at = @entries.size
   while at > 0 and @entries[at - 1].kept.number > kept.number { at -= 1 }
@@ -29,13 +55,26 @@ pub fn Inventory.add(edit self, kept: Kept, cells: [Size]) {
 
 // Brings `latest` up to date.
 pub fn Inventory.check(edit self, now: Moment) {
+  claim @entries == old @entries and @checked == now and @latest.size == old @latest.size
+  claim every entry in @entries { entry.kept.is_future(now) or is_counted(entry, @latest) }
+
   if now.seconds() < @checked.seconds() {
     // The clock has been set back, so a picture that counted may now be in the future.
     @latest = List.filled(@latest.size, none)
     @uncounted = @entries.map(entry => entry)
   }
 
-  for entry in @uncounted {
+  for at, entry in @uncounted {
+    invariant every cell, picture in @latest {
+      if picture is some(best) {
+        not best.is_future(now) and has_picture(@entries, best, cell)
+      }
+    }
+
+    invariant every other in @entries {
+      @uncounted[at..].has(other) or other.kept.is_future(now) or is_counted(other, @latest)
+    }
+
     if not entry.kept.is_future(now) { count(entry, edit @latest) }
   }
 
@@ -44,6 +83,18 @@ pub fn Inventory.check(edit self, now: Moment) {
 }
 
 fn count(entry: Entry, edit latest: [Kept?]) {
+  claim is_counted(entry, latest)
+  claim every other: Entry {
+    if is_counted(other, old latest) { is_counted(other, latest) }
+  }
+
+  claim every cell, picture in latest {
+    picture == (old latest)[cell]
+      or (picture == entry.kept
+        and entry.cells.value.has(cell)
+        and if (old latest)[cell] is some(was) { was.rank() < entry.kept.rank() })
+  }
+
   for cell in entry.cells {
     if latest[cell] is some(best) and best.rank() >= entry.kept.rank() { continue }
     latest[cell] = entry.kept
@@ -54,9 +105,37 @@ fn count(entry: Entry, edit latest: [Kept?]) {
 // latest picture stays, and so does the one that's `shown` for it, which differs if the clock has
 // been set.
 pub fn Inventory.take_surplus(edit self, room: Int, now: Moment, shown: [Kept?]) -> Set<Int> {
+  claim @checked == now and @latest.size == old @latest.size
+  claim every entry in @entries { entry.kept.is_future(now) or is_counted(entry, @latest) }
+
+  // What has to stay does, and nothing goes while the pictures fit.
+  claim every entry in old @entries {
+    @entries.has(entry) or (result.has(entry.kept.number) and not is_needed(entry, @latest, shown))
+  }
+
+  claim every number in result {
+    any entry in old @entries {
+      entry.kept.number == number and not is_needed(entry, @latest, shown)
+    }
+  }
+
+  claim if old @total_size <= room { result.is_empty() }
+
+  // What's left fits, unless all of it has to stay.
+  claim @total_size <= room or every entry in @entries { is_needed(entry, @latest, shown) }
+
   @check(now)
   var surplus = Set<Int>(), at = 0
   while @total_size > room and at < @entries.size {
+    invariant at <= @entries.size
+      and every done in 0..at { is_needed(@entries[done], @latest, shown) }
+    invariant every entry in @entries { (old @entries).has(entry) }
+    invariant every number in surplus {
+      any entry in old @entries {
+        entry.kept.number == number and not is_needed(entry, @latest, shown)
+      }
+    }
+
     kept = @entries[at].kept
     if @entries[at].cells.any(cell => @latest[cell] == kept or shown[cell] == kept) {
       at += 1
@@ -67,6 +146,15 @@ pub fn Inventory.take_surplus(edit self, room: Int, now: Moment, shown: [Kept?])
     }
   }
 
-  @uncounted.retain(entry => not surplus.has(entry.kept.number))
+  if not @uncounted.is_empty() {
+    @uncounted = @entries.filter(entry => entry.kept.is_future(now)).into_list()
+  }
+
   surplus
+}
+
+spec fn is_needed(entry: Entry, latest: [Kept?], shown: [Kept?]) -> Bool {
+  any cell in entry.cells.value {
+    latest.get(cell) == some(some(entry.kept)) or shown.get(cell) == some(some(entry.kept))
+  }
 }

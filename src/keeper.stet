@@ -44,6 +44,17 @@ pub fn take_stock(archive: Archive, edit patrol: Patrol) -> Int {
 // Returns once the picture would survive a power cut. Cameras write at the same time, each to a
 // draft of its own, so that a large picture holds up no other.
 pub fn keep(archive: Archive, camera: Size, label: Label, picture: [u8]) -> Kept {
+  claim if succeeds {
+    result == label.kept_as(result.number)
+      and last numbering.take_number returned number
+      and number == result.number
+      and last io.rename_new(_, to, durable) returned _
+      and to == archive.file(number)
+      and durable
+  }
+
+  claim before io.rename_new(from, _, _) { write_draft(archive, from, label, picture) returned _ }
+
   draft: Path = "{archive.folder()}/draft-{camera}"
   var named: Path? = none
   tasks.limit_waits(disk_timeout, () => {
@@ -66,6 +77,8 @@ pub fn keep(archive: Archive, camera: Size, label: Label, picture: [u8]) -> Kept
 }
 
 fn write_draft(archive: Archive, draft: Path, label: Label, picture: [u8]) {
+  claim if succeeds { io.File.sync returned _ }
+
   if not io.exists(archive.folder()) { io.make_folders(archive.folder()) }
   io.remove(draft, durable: false)
   file = io.create_new(draft, none)
@@ -77,6 +90,11 @@ fn write_draft(archive: Archive, draft: Path, label: Label, picture: [u8]) {
 
 // A file that can't be removed is tried again the next time.
 pub fn make_room(archive: Archive) {
+  claim before io.remove(file, _) {
+    last Live.make_room returned unwanted
+      and any number in unwanted { file == archive.file(number) }
+  }
+
   for number in Live.make_room(Clock.now()) {
     if not discard(archive.file(number)) { Live.note_unwanted_file(number) }
   }

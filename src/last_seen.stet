@@ -19,6 +19,11 @@ pub fn LastSeen.new(cell_count: Size) -> LastSeen {
 
 // Each cell was last seen at the time of its picture. `date` is what the wall clock reads at `now`.
 pub fn LastSeen.from_pictures(pictures: [Kept?], now: MonotonicTime, date: Moment) -> LastSeen {
+  claim result.pictures == pictures
+  claim every cell, picture in pictures {
+    if picture is some(kept) { result.times[cell] == now - max(date - kept.time, 0s) }
+  }
+
   times = pictures.map(picture => picture.map(kept => now - max(date - kept.time, 0s)))
   LastSeen { times, pictures }
 }
@@ -32,6 +37,10 @@ pub fn LastSeen.record(edit self, view: ViewState, sighting: Sighting, kept: Kep
     } else {
       time == (old @times)[cell]
     }
+  }
+
+  claim every cell, picture in @pictures {
+    picture == (old @pictures)[cell] or (view.cells.has(cell) and picture == kept)
   }
 
   for cell in view.cells {

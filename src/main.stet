@@ -36,6 +36,9 @@ claim never uses Live.note_move_answered except [Sweeper.send_move]
 claim never uses Live.release except [dispatch.carry_out]
 claim never uses io.save except [dispatch.save_orders, numbering.Reservation.save]
 
+// Only a visit's accepted picture is kept.
+claim never uses keeper.keep except [Sweeper.attempt]
+
 // What's saved was read in the same turn, so older orders can't overwrite newer ones.
 claim before Orders.save(saved, _) inside semaphore.with_permit {
   any Patrol.orders(_) returned current { identical(current, saved) }

@@ -12,6 +12,7 @@ data Reservation { highest: Size }
 Reservation is Json { is_saved = true }
 
 pub type Numbering { pub readonly latest: Int, pub readonly reserved: Int }
+  claim @latest <= @reserved
 
 pub shared port Numbers = Numbering { next, highest, use_block }
 
@@ -19,6 +20,13 @@ pub shared port Numbers = Numbering { next, highest, use_block }
 pub fn Numbering.new(highest: Int) -> Numbering { Numbering { latest: highest, reserved: highest } }
 
 pub fn Numbering.next(edit self) -> Int? {
+  claim @reserved == old @reserved
+  claim if result is some(number) {
+    old @latest < number and number == @latest
+  } else {
+    @latest == old @latest
+  }
+
   if @latest >= @reserved { return none }
   @latest += 1
   @latest
@@ -27,11 +35,27 @@ pub fn Numbering.next(edit self) -> Int? {
 pub fn Numbering.highest(self) -> Int { @reserved }
 
 pub fn Numbering.use_block(edit self, first: Int, last: Int) {
+  require @reserved < first <= last
+  claim @latest == first and @reserved == last
+
   self = Numbering { latest: first, reserved: last }
 }
 
 // Calls have to take turns.
 pub fn take_number(data_folder: Path) -> Int {
+  // A block is used only once it's safely on record, and it's above the block that was before.
+  claim before Numbers.use_block(first, end) {
+    last load returned earlier
+      and earlier.highest < first
+      and any io.save(_, contents, durable) returned _ {
+        durable and json.spells(contents, Reservation { highest: end })
+      }
+  }
+
+  claim if succeeds {
+    Numbers.next returned some(result) or Numbers.use_block(result, _) returned _
+  }
+
   if Numbers.next() is some(number) { return number }
 
   file: Path = "{data_folder}/picture_numbers.json"

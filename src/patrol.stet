@@ -33,6 +33,11 @@ pub type Patrol {
 }
   claim @expected_by.size == @cells.size
   claim @last_seen.times.size == @cells.size and @visits_under_way.size == @cells.size
+  claim @inventory.latest.size == @cells.size
+  // The picture behind each cell's time is among those that are kept.
+  claim every cell, picture in @last_seen.pictures {
+    if picture is some(kept) { inventory.has_picture(@inventory.entries, kept, cell) }
+  }
   claim has_distinct_names(@stations)
   claim every name, at in @cell_positions { at < @cells.size and @cells[at].name == name }
   claim every cell in @cells { @cell_positions.has(cell.name) }
@@ -372,14 +377,20 @@ pub fn Patrol.note_move_answered(edit self, camera: Size) {
 // Call this before each visit. Catching up would put a busy camera behind, so one that was keeping
 // up and is back soon enough owes no visit to a view that was on time.
 pub fn Patrol.excuse_brief_absence(edit self, camera: Size, now: MonotonicTime) {
-  grace = @stations[camera].grace else return
-  if now > grace.ends or not @stations[camera].is_free() { return }
-  for at in 0..@stations[camera].views.size {
-    view = @stations[camera].views[at]
-    if view.absences > 0 and @is_on_time(view, grace.on_time_at) {
-      @stations[camera].excuse_visit(at)
+  claim every at, was in old @stations {
+    is_back_soon = at == camera and was.is_free() and was.grace is some(grace) and now <= grace.ends
+    @stations[at].deferrals == was.deferrals and every position, view in was.views {
+      is_excused =
+        is_back_soon and was.grace is some(grace) and (old self).is_on_time(view, grace.on_time_at)
+      @stations[at].views[position].absences == if is_excused { 0 } else { view.absences }
     }
   }
+
+  grace = @stations[camera].grace else return
+  if now > grace.ends or not @stations[camera].is_free() { return }
+  if @stations[camera].views.all(view => view.absences == 0) { return }
+  on_time = @stations[camera].views.map(view => @is_on_time(view, grace.on_time_at))
+  @stations[camera].excuse_visits(on_time)
 }
 
 fn Patrol.is_on_time(self, view: ViewState, now: MonotonicTime) -> Bool {
@@ -510,6 +521,15 @@ spec fn counts_visit(was: Station, station: Station, visit: Visit) -> Bool {
 
 // Describes a picture of `size` bytes that a visit has taken.
 pub fn Patrol.label(self, visit: Visit, time: Moment, size: Size, now: MonotonicTime) -> Label {
+  claim {
+    view = @stations[visit.camera].views[visit.view]
+    result.camera == @stations[visit.camera].name
+      and result.preset == view.preset
+      and result.cells == view.cells.map(cell => @cells[cell].name)
+      and result.time == time
+      and result.size == size
+  }
+
   station = @stations[visit.camera]
   view = station.views[visit.view]
   cells = view.cells.map(cell => @cells[cell].name)

@@ -116,7 +116,12 @@ pub fn Station.note_absence(edit self) {
   @deferrals += 1
 }
 
-pub fn Station.excuse_visit(edit self, view: Size) { @views[view].absences = 0 }
+// `is_excused` has a flag for each view.
+pub fn Station.excuse_visits(edit self, is_excused: [Bool]) {
+  for at, edit view in @views {
+    if is_excused[at] { view.absences = 0 }
+  }
+}
 
 // While its pictures can't be kept, the same cell stays the most urgent. So each of those counts as
 // an absence, after which catching up can't be deferred, and that takes it round all its views.

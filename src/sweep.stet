@@ -124,6 +124,16 @@ fn Sweeper.attempt(self, visit: Visit) -> Outcome {
 }
 
 fn Sweeper.keep(self, visit: Visit, sighting: Sighting) -> Outcome {
+  // A visit counts as seen exactly when the very picture that was judged has been kept.
+  claim (result is :seen(_, _)) == keeper.keep returned _
+  claim if result is :seen(seen, kept) { seen == sighting and keeper.keep returned kept }
+  claim before keeper.keep(_, _, label, picture) {
+    picture == sighting.file.value and Live.label(visit, _, picture.size, _) returned label
+  }
+
+  // No view or camera fails because it can't be.
+  claim result is not :failed(_)
+
   now = Clock.monotonic()
   label = Live.label(visit, Clock.now() - (now - sighting.at), sighting.file.size, now)
   kept = keeper.keep(@archive, @camera, label, sighting.file) catch e {
