@@ -7,7 +7,7 @@ import ./report { Report }
 
 const check_interval = 1s
 
-// Runs until it's canceled, or fails if the output is lost.
+// Runs until it's canceled, or fails if the output is lost for any reason but a full disk.
 pub fn run() {
   var previous = List<Text>(), keeping = Keeping()
   while tasks.sleep(check_interval) is :woke {
@@ -21,7 +21,11 @@ pub fn run() {
     }
 
     // Unlike a print, this doesn't stop the cameras while nobody is reading.
-    if not changes.is_empty() { io.write_stdout(changes) }
+    if not changes.is_empty() {
+      // The pictures may have filled the log's disk, and the cameras have to go on even then.
+      io.write_stdout(changes) catch io.Error { reason: :full, .. } { continue }
+    }
+
     previous = current
     keeping = latest.keeping
   }

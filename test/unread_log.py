@@ -33,3 +33,8 @@ with running_patrol(stdout=log, stderr=log):
     assert command("danger", "extreme", "lake-shore").returncode == 0
     moves = cameras["south"].moves
     wait_until(lambda: cameras["south"].moves > moves)
+
+# A log on a full disk doesn't stop the cameras either.
+with open("/dev/full", "wb") as full, running_patrol(stdout=full):
+    moves = cameras["south"].moves
+    wait_until(lambda: cameras["south"].moves > moves + 1)
