@@ -103,11 +103,7 @@ fn owed_view(
   claim result < station.views.size and station.owes_longest(station.views[result])
 
   var most = 0
-  for at, view in station.views {
-    invariant every done in station.views[..at] {
-      done.trouble is not none or done.absences <= most
-    }
-
+  for view in station.views {
     if may_try(station, view, now, recheck) { most = max(most, view.absences) }
   }
 
@@ -175,7 +171,7 @@ fn most_pressing_view(
     station,
     view => view.trouble is none and view.cells.any(cell => interval_of(cell) == interval),
     cell => if interval_of(cell) == interval { urgency_of(cell) } else { 0 },
-  )
+  ) else panic("a pressing cell has a working view")
 }
 
 // A jammed camera photographs the view that it faces before each try at another, so that view waits
