@@ -2,10 +2,11 @@
 
 ## Open questions
 - **How long is "a second or two"?** I took it as up to five seconds between one visit and the next.
-  A camera that's away for longer catches up, and a busy one can then fall behind.
-- **What if the clock is set back while the patrol runs?** The picture behind a cell's row is then in
-  the future, so it isn't the cell's latest. It stays all the same until the cell is seen again, even
-  if that exceeds `keep_megabytes`, since rule 11 comes first.
+  A camera that's away for longer catches up, and a busy one can then fall behind. A cell with less
+  time in hand than the absence still reads "OVERDUE" for a moment.
+- **What if the clock is set back while the patrol runs?** The picture behind a cell's row is then
+  in the future, so it isn't the cell's latest. It stays all the same until the cell is seen again,
+  even if that exceeds `keep_megabytes`, since rule 11 comes first.
 
 ## Rules that must always hold
 1. A cell counts as seen only after a fresh, clear picture from a confirmed position has been safely
@@ -26,11 +27,14 @@
 12. No number ever stands for two different pictures.
 
 ## Other rules
-- Cameras sweep without pause, even when nothing is due. Danger sets each cell's share of the visits.
+- Cameras sweep without pause, even when nothing is due. Danger sets each cell's share of the
+  visits.
 - A cell is pressing if it will be half due by the end of a visit as long as the camera's last good
   one.
 - A camera is keeping up if it has caught up, and no cell of its working views was overdue when its
-  latest visit began. Such a camera goes on as before after a brief hold, outage or restart.
+  latest visit began. Such a camera goes on as before if it's back within five seconds of that
+  visit's end. After a restart it has two visits and five seconds from the time of its last picture,
+  and still owes a visit to any view that wasn't on time then.
 - Otherwise it catches up, even on views that other cameras are covering. Pressing cells get at most
   three repeat visits in a row meanwhile, so a camera without time to spare can fall behind. Its
   cells in most danger go first.
@@ -40,7 +44,8 @@
   late.
 - A hold stops new moves at once, but `hold` may take 11 seconds to succeed: it waits out any move
   that went unanswered, including one that may have been sent just before a restart.
-- A hold doesn't halt a turn that has started, so a camera can still be moving after `hold` succeeds.
+- A hold doesn't halt a turn that has started, so a camera can still be moving after `hold`
+  succeeds.
 - A hold never expires. Anyone else's hold or release is refused, and names aren't verified.
 - Repeating a hold, or releasing a camera that nobody holds, succeeds.
 - An order that can't be saved still takes effect, but its command fails and says so.
@@ -55,13 +60,24 @@
   latest time that isn't in the future, and the higher number breaks a tie.
 - Whenever the kept pictures exceed `keep_megabytes`, the lowest numbers go until they fit, apart
   from the latest picture of each cell in the site file.
-- A good picture that can't be kept marks no cell as seen, but its view counts as working. The camera
-  then takes its views in rotation, and catches up once one of its pictures is kept.
+- The table shows the time of the picture behind each row, which stays as it is if the clock is set.
+- A picture that's sent compressed is kept, and counted, as the PGM that it unpacks to.
+- `latest` fails for a cell whose pictures are all in the future. `pictures` lists those.
+- A start removes the files of pictures that were cut short, and passes over any that it can't read.
+  The commands that look fail at a file that they can't read, so that nobody misses it.
+- A picture that someone removes or damages while the patrol runs still counts toward the room, and
+  for the table, until it's replaced or the patrol restarts.
+- A file that can't be removed is tried again after the next picture, and isn't reported.
+- A picture can't be kept if the disk takes over 30 seconds, or while `picture_numbers.json` is
+  damaged. The log says "Pictures are being kept again" once one is.
+- A good picture that can't be kept marks no cell as seen, but its view counts as working. The
+  camera then takes its views in rotation, and catches up once one of its pictures is kept.
 - A sighting is dated from just before the settling wait, so it's never newer than its picture.
 - Noise is gauged from the smoothest quarter of a picture's rows, so a tiny picture of rough ground
   with no sky is taken for static.
 - A view is taken to work until a visit to it fails, and then not until a visit succeeds.
-- A stuck move is tried three times in all. So is a visit during which the camera was moved.
+- A stuck move is tried three times in all. So is a visit during which the camera was moved, or
+  stopped answering and was back within five seconds.
 - When two working views fail with no success in between, or none is left, the whole camera counts
   as failed until any view works. It reads "failed: " and the fault of its latest failed visit,
   unless it's held, lost or jammed. Darkness is treated as fog is.
@@ -69,8 +85,8 @@
   also ended stuck. One that a dispatcher interrupted doesn't count as the last.
 - A camera is jammed once two presets have counted, with no completed turn in between. It then reads
   "failed: stuck", even in fog, until it completes a turn.
-- A camera with three or more presets is also jammed once a visit to each preset but the one where it
-  rests has ended stuck, with no completed turn in between, whatever came before.
+- A camera with three or more presets is also jammed once a visit to each preset but the one where
+  it rests has ended stuck, with no completed turn in between, whatever came before.
 - A camera with two presets can't be known to be jammed when only one of them is stuck.
 - A turn is completed when a camera reports resting at the preset that the patrol last sent it to,
   however late, unless it has been held since. A picture isn't a turn.
@@ -85,11 +101,13 @@
   recheck waits for up to three visits to such cells, even if it would succeed. While a camera is
   catching up, a view that had failed before it came back takes its turn among the others, and one
   that has failed since goes ahead only of views in less danger.
-- Of the views that failed, those in more danger are rechecked more often: by default, an extreme one
-  about five times as often as a low one.
-- A camera is lost when it gives no valid status, in at most two tries of 5 seconds. It's asked again
-  every 2 seconds. Each try at a picture has 30 seconds.
-- The patrol goes on while nobody reads its log, but stops if the log can't be written. A command
-  that's malformed, or whose caller has gone, isn't logged.
+- Of the views that failed, those in more danger are rechecked more often: by default, an extreme
+  one about five times as often as a low one.
+- A camera is lost when it gives no valid status, in at most two tries of 5 seconds. After a picture
+  that failed it gets one try. It's asked again every 2 seconds, or at first every half second if
+  that cut a visit short. Each try at a picture has 30 seconds.
+- The patrol goes on while nobody reads its log, or the log's disk is full, but stops if the log
+  can't be written for any other reason. A command that's malformed, or whose caller has gone, isn't
+  logged.
 - The live table shortens a name that doesn't fit by leaving out its middle. `status` prints it
   whole.
