@@ -394,6 +394,10 @@ pub fn Patrol.excuse_brief_absence(edit self, camera: Size, now: MonotonicTime) 
 }
 
 fn Patrol.is_on_time(self, view: ViewState, now: MonotonicTime) -> Bool {
+  claim not result or every cell in view.cells {
+    @last_seen.times[cell] is not none and @waited(cell, now) <= @interval(cell)
+  }
+
   view.cells.all(cell => @last_seen.times[cell] is some(seen) and now - seen <= @revisit_time(cell))
 }
 
@@ -539,7 +543,7 @@ pub fn Patrol.label(self, visit: Visit, time: Moment, size: Size, now: Monotonic
 
 pub fn Patrol.end_visit(edit self, visit: Visit, outcome: Outcome, now: MonotonicTime) {
   require visit.view < @stations[visit.camera].views.size
-  claim outcome is :seen(_, _) or @last_seen.times == old @last_seen.times
+  claim outcome is :seen(_, _) or @last_seen == old @last_seen
   claim @keeping.is_failing
     == (outcome is :unkept(_) or (old @keeping.is_failing and outcome is not :seen(_, _)))
 
