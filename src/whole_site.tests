@@ -71,6 +71,7 @@ data World {
   process: HostProcess,
   shown: List<Moment?>,  // when the last table said that each cell was seen
   listed: List<Listed> = [],
+  restarts: List<Moment> = [],
 }
 
 data Listed { number: Int, time: Moment?, cells: List<Text> }
@@ -145,7 +146,15 @@ fn World.steer(edit self, peak: Peak) {
   Peers.cameras[Int(peak)].steer(preset, Clock.now())
 }
 
-fn World.restart(edit self) { @process = start_command("run site.json") }
+fn World.restart(edit self) {
+  @restarts.push(Clock.now())
+  @process = start_command("run site.json")
+}
+
+// A picture takes a moment to be confirmed and kept.
+fn World.was_cut_off(self, taken: Moment) -> Bool {
+  @restarts.any(restart => taken <= restart < taken + 1s)
+}
 
 fn World.apply(edit self, event: Event) {
   match event {
@@ -255,12 +264,12 @@ fn World.check_sightings(edit self, shown: Table) {
       expect @shown[cell] is none and row.is_overdue
     }
 
-    // A good picture counts, unless a lost call or a dispatcher may have spoiled its visit. It's
-    // dated from before the settling wait.
+    // A good picture counts, unless a lost call, a crash or a dispatcher may have spoiled its
+    // visit. It's dated from before the settling wait.
     for peak in Peak.all {
       camera = @cameras[Int(peak)]
       if camera.condition is not :flaky
-          and @photos_of(cell, peak).last() is some(taken)
+          and @photos_of(cell, peak).last_where(at => not @was_cut_off(at)) is some(taken)
           and camera.disturbed + 1m < taken < shown.at - 1s {
         expect row.seen is some(seen) and seen >= taken - 4s
       }
