@@ -1,12 +1,10 @@
 # Notes
 
 ## Open questions
-- **How long is "a second or two"?** I took it as up to five seconds between one visit and the next.
-  A camera that's away for longer catches up, and a busy one can then fall behind. A cell with less
-  time in hand than the absence still reads "OVERDUE" for a moment.
-- **What if the clock is set back while the patrol runs?** The picture behind a cell's row is then
-  in the future, so it isn't the cell's latest. It stays all the same until the cell is seen again,
-  even if that exceeds `keep_megabytes`, since rule 11 comes first.
+- **What should the table say once the picture behind a row is discarded?** The ticket doesn't say,
+  and rule 11 forbids leaving the row as it is. I took it that the picture goes all the same, and the
+  row goes back to the cell's latest remaining picture, or to "not yet". So a discard can make cells
+  overdue.
 
 ## Rules that must always hold
 1. A cell counts as seen only after a fresh, clear picture from a confirmed position has been safely
@@ -25,6 +23,9 @@
 11. Whenever the table says that a cell was seen, the picture behind it is kept and can be fetched
     whole, even after a crash or a power cut.
 12. No number ever stands for two different pictures.
+13. Once `discard` has succeeded, no picture that it discarded comes back, even after a crash or a
+    power cut.
+14. `discard` never removes another camera's picture, or one outside its range.
 
 ## Other rules
 - Cameras sweep without pause, even when nothing is due. Danger sets each cell's share of the
@@ -34,7 +35,8 @@
 - A camera is keeping up if it has caught up, and no cell of its working views was overdue when its
   latest visit began. Such a camera goes on as before if it's back within five seconds of that
   visit's end. After a restart it has two visits and five seconds from the time of its last picture,
-  and still owes a visit to any view that wasn't on time then.
+  and still owes a visit to any view that wasn't on time then. A cell with less time in hand than
+  the absence still reads "OVERDUE" for a moment.
 - Otherwise it catches up, even on views that other cameras are covering. Pressing cells get at most
   three repeat visits in a row meanwhile, so a camera without time to spare can fall behind. Its
   cells in most danger go first.
@@ -61,13 +63,23 @@
 - Whenever the kept pictures exceed `keep_megabytes`, the lowest numbers go until they fit, apart
   from the latest picture of each cell in the site file.
 - The table shows the time of the picture behind each row, which stays as it is if the clock is set.
+  If that puts the picture in the future, it stays until the cell is seen again or it's discarded,
+  even beyond `keep_megabytes`.
+- When the picture behind a row is discarded, the row goes back to the cell's latest remaining
+  picture, or to "not yet", and its age never falls. Every camera then catches up on its views of
+  that cell, even if it was keeping up.
+- `discard` covers whatever `pictures` would list. It leaves a file that has been cut short for the
+  next start to remove. Discards take turns, so no picture is counted twice.
+- `discard` goes on past a file in its range that it can't read or remove, and then fails with the
+  first reason. One that it can't read stays, since it may be another camera's. One that it can't
+  remove no longer counts toward the room, or for the table.
 - A picture that's sent compressed is kept, and counted, as the PGM that it unpacks to.
 - `latest` fails for a cell whose pictures are all in the future. `pictures` lists those.
 - A start removes the files of pictures that were cut short, and passes over any that it can't read.
   The commands that look fail at a file that they can't read, so that nobody misses it.
 - A picture that someone removes or damages while the patrol runs still counts toward the room, and
   for the table, until it's replaced or the patrol restarts.
-- A file that can't be removed is tried again after the next picture, and isn't reported.
+- A file that can't be removed is tried again after the next picture. Only `discard` reports it.
 - A picture can't be kept if the disk takes over 30 seconds, or while `picture_numbers.json` is
   damaged. The log says "Pictures are being kept again" once one is.
 - A good picture that can't be kept marks no cell as seen, but its view counts as working. The
