@@ -55,7 +55,7 @@ pub fn choose_view(
     return view_while_catching_up(station, now, recheck, urgency_of, interval_of)
   }
 
-  working = most_urgent_view(station, view => view.trouble is none, urgency_of)
+  working = most_urgent_view(station, station.views.map(view => view.trouble is none), urgency_of)
   if working is some(view) {
     if now < station.rechecks_resume { return view }
 
@@ -107,11 +107,9 @@ fn owed_view(
     if may_try(station, view, now, recheck) { most = max(most, view.absences) }
   }
 
-  most_urgent_view(
-    station,
-    view => view.absences == most and may_try(station, view, now, recheck),
-    urgency_of,
-  ) else panic("a working view may be tried")
+  is_candidate =
+    station.views.map(view => view.absences == most and may_try(station, view, now, recheck))
+  most_urgent_view(station, is_candidate, urgency_of) else panic("a working view may be tried")
 }
 
 fn may_try(station: Station, view: ViewState, now: MonotonicTime, recheck: Duration) -> Bool {
@@ -160,18 +158,21 @@ fn most_pressing_view(
   urgency_of: fn(Size) -> i128,
   interval_of: readonly fn(Size) -> Interval,
 ) -> Size? {
+  // A pressing cell has a working view, and one is found.
   claim if pressing_interval(station, urgency_of, interval_of) is some(shortest) {
     result is some(best)
       and best < station.views.size
+      and station.views[best].trouble is none
       and any cell in station.views[best].cells { interval_of(cell) == shortest }
   }
 
   interval = try pressing_interval(station, urgency_of, interval_of)
-  most_urgent_view(
-    station,
-    view => view.trouble is none and view.cells.any(cell => interval_of(cell) == interval),
-    cell => if interval_of(cell) == interval { urgency_of(cell) } else { 0 },
-  ) else panic("a pressing cell has a working view")
+  is_candidate = station.views.map(
+    view => view.trouble is none and view.cells.any(cell => interval_of(cell) == interval)
+  )
+  most_urgent_view(station, is_candidate, cell => {
+    if interval_of(cell) == interval { urgency_of(cell) } else { 0 }
+  })
 }
 
 // A jammed camera photographs the view that it faces before each try at another, so that view waits
@@ -193,39 +194,34 @@ fn last_failure(view: ViewState) -> MonotonicTime {
 }
 
 // A view is ranked by its most urgent cell, so a wide view can't keep a narrow one waiting. The
-// total only breaks ties.
-fn most_urgent_view(
-  station: Station,
-  is_candidate: fn(ViewState) -> Bool,
-  urgency_of: fn(Size) -> i128,
-) -> Size? {
-  claim (result is none) == every view in station.views { not is_candidate(view) }
+// total only breaks ties. `is_candidate` has a flag for each view. If it were a function, a proof
+// that some view is found would have to show that no call of it panics.
+fn most_urgent_view(station: Station, is_candidate: [Bool], urgency_of: fn(Size) -> i128) -> Size? {
+  proved require is_candidate.size == station.views.size
+  claim (result is none) == not is_candidate.has(true)
   claim if result is some(best) {
-    best < station.views.size
-      and is_candidate(station.views[best])
-      and any chosen in station.views[best].cells {
-        every view in station.views {
-          not is_candidate(view)
-            or every cell in view.cells { urgency_of(cell) <= urgency_of(chosen) }
-        }
+    best < station.views.size and is_candidate[best] and any chosen in station.views[best].cells {
+      every at, view in station.views {
+        not is_candidate[at] or every cell in view.cells { urgency_of(cell) <= urgency_of(chosen) }
       }
+    }
   }
 
   var ranked = List<(Size, (i128, i128))>()
   for at, view in station.views {
     invariant every entry in ranked {
       entry.0 < at
-        and is_candidate(station.views[entry.0])
+        and is_candidate[entry.0]
         and any cell in station.views[entry.0].cells { urgency_of(cell) == entry.1.0 }
     }
 
-    invariant every done in station.views[..at] {
-      not is_candidate(done) or any entry in ranked {
-        every cell in done.cells { urgency_of(cell) <= entry.1.0 }
+    invariant every done in 0..at {
+      not is_candidate[done] or any entry in ranked {
+        every cell in station.views[done].cells { urgency_of(cell) <= entry.1.0 }
       }
     }
 
-    if not is_candidate(view) { continue }
+    if not is_candidate[at] { continue }
     urgencies = view.cells.map(cell => urgency_of(cell))
     ranked.push((at, (urgencies.max() else panic("every view has cells"), urgencies.sum())))
   }
