@@ -3,7 +3,11 @@
 import ./archive { Kept }
 
 // `cells` holds positions in `Site.cells`, and leaves out those that have left the site.
-pub data Entry { kept: Kept, cells: Frozen<List<Size>> }
+pub data Entry {
+  kept: Kept,
+  cells: Frozen<List<Size>>,
+  sighted: MonotonicTime?,  // none if an earlier run kept it
+}
 
 pub type Inventory {
   pub readonly entries: Deque<Entry> = Deque(),  // lowest number first
@@ -40,12 +44,17 @@ pub fn Inventory.new(cell_count: Size) -> Inventory {
   Inventory { latest: List.filled(cell_count, none) }
 }
 
-pub fn Inventory.add(edit self, kept: Kept, cells: [Size]) {
+pub fn Inventory.add(edit self, kept: Kept, cells: [Size], sighted: MonotonicTime? = none) {
   claim every entry in old @entries { @entries.has(entry) }
   claim every cell in cells { has_picture(@entries, kept, cell) }
   claim @latest == old @latest
 
-  entry = Entry { kept, cells: @shared_cells.get_or_insert_by(cells, () => Frozen.of(copy cells)) }
+  entry = Entry {
+    kept,
+    cells: @shared_cells.get_or_insert_by(cells, () => Frozen.of(copy cells)),
+    sighted,
+  }
+
   var at = @entries.size
   while at > 0 and @entries[at - 1].kept.number > kept.number { at -= 1 }
   @entries.insert(at, entry)
@@ -99,6 +108,29 @@ fn count(entry: Entry, edit latest: [Kept?]) {
     if latest[cell] is some(best) and best.rank() >= entry.kept.rank() { continue }
     latest[cell] = entry.kept
   }
+}
+
+// Forgets the pictures that have these numbers, even if they're a cell's latest.
+pub fn Inventory.forget(edit self, numbers: Set<Int>, now: Moment) {
+  claim @entries == (old @entries).filter(entry => not numbers.has(entry.kept.number))
+  claim @checked == now and @latest.size == old @latest.size
+  claim every entry in @entries { entry.kept.is_future(now) or is_counted(entry, @latest) }
+
+  @entries.retain(entry => not numbers.has(entry.kept.number))
+  @total_size = @entries.map(entry => entry.kept.size).sum()
+  @latest = List.filled(@latest.size, none)
+  @uncounted = @entries.map(entry => entry)
+  @check(now)
+}
+
+// Returns when each picture of this run was sighted, by its number.
+pub fn Inventory.sightings(self) -> Map<Int, MonotonicTime> {
+  var times = Map<Int, MonotonicTime>()
+  for entry in @entries {
+    if entry.sighted is some(at) { times[entry.kept.number] = at }
+  }
+
+  times
 }
 
 // Forgets the lowest numbers until the rest fit in `room` bytes, and returns them. Each cell's

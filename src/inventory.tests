@@ -64,3 +64,19 @@ test "what's latest and what goes agree with a plain search, however the clock m
 
   expect inventory.entries.map(entry => entry.kept.number).is_sorted()
 }
+
+test "and so do what's latest and what's left, as pictures are forgotten" (seed: u32) {
+  var rng = random.new(seed), inventory = Inventory(cell_count), pictures = List<Model>()
+  for number in 1..=40 {
+    second = 1000 + rng.below(9)
+    pictures.push(add_drawn(edit rng, edit inventory, number, second))
+    gone = Set.of(List<Int>.filled_by(rng.below(3), _ => rng.below(number + 3)))
+    pictures.retain(picture => not gone.has(picture.number))
+    inventory.forget(gone, Moment.from_seconds(second))
+    expect inventory.entries.map(entry => entry.kept.number) == pictures.map(each => each.number)
+    expect inventory.total_size == pictures.sum(picture => picture.size)
+    for cell in 0..cell_count {
+      expect inventory.latest[cell]?.number == latest_of(pictures, cell, second)
+    }
+  }
+}

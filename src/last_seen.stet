@@ -1,5 +1,5 @@
-// When each cell was last seen. Only a Sighting whose picture has been kept can change that, once
-// the patrol has started.
+// When each cell was last seen. Only a Sighting whose picture has been kept can make that later,
+// once the patrol has started.
 import ./archive { Kept }
 import ./sighting { Sighting }
 import ./station { ViewState }
@@ -57,6 +57,21 @@ pub fn LastSeen.record(edit self, view: ViewState, sighting: Sighting, kept: Kep
     }
 
     @times[cell] = latest
+  }
+}
+
+// Each cell whose picture's number is in `gone` goes back to its picture in `remaining`.
+pub fn LastSeen.fall_back(
+  edit self,
+  gone: Set<Int>,
+  remaining: [Kept?],
+  time_of: fn(Kept) -> MonotonicTime,
+) {
+  for cell in 0..@times.size {
+    (some(shown), some(seen)) = (@pictures[cell], @times[cell]) else continue
+    if not gone.has(shown.number) { continue }
+    @times[cell] = remaining[cell].map(kept => min(time_of(kept), seen))
+    @pictures[cell] = remaining[cell]
   }
 }
 

@@ -82,8 +82,10 @@ pub type Patrol {
   }
   // Only the end of a visit marks a view or a camera as failed or working.
   claim every method except [end_visit] { keeps_verdicts(old @stations, @stations) }
-  // Only that, or the pictures that a start finds, marks a cell as seen.
-  claim every method except [end_visit, recall_sightings] { @last_seen == old @last_seen }
+  // Only that, or the pictures that a start finds, marks a cell as seen. Only a discard undoes it.
+  claim every method except [end_visit, recall_sightings, forget_pictures] {
+    @last_seen == old @last_seen
+  }
 
 spec fn has_distinct_names(stations: [Station]) -> Bool {
   every at, station in stations {
@@ -350,6 +352,18 @@ pub fn Patrol.make_room(edit self, date: Moment) -> List<Int> {
   replace(edit @unwanted_files, []) + surplus.keys()
 }
 
+// Call this before their files are removed, so that the table never shows one that has gone. `date`
+// is what the wall clock reads at `now`.
+pub fn Patrol.forget_pictures(edit self, numbers: Set<Int>, now: MonotonicTime, date: Moment) {
+  @inventory.forget(numbers, date)
+
+  // The wall clock may have been set, so it only dates the pictures of earlier runs.
+  sightings = @inventory.sightings()
+  @last_seen.fall_back(numbers, @inventory.latest, kept => {
+    sightings.get(kept.number) else min(now - (date - kept.time), @started)
+  })
+}
+
 // Asks to send one move to a camera now.
 pub fn Patrol.permit_move(edit self, camera: Size, now: MonotonicTime) -> Bool {
   claim result == (@stations[camera].custody.holder is none and @stations[camera].link is :online)
@@ -585,7 +599,7 @@ pub fn Patrol.end_visit(edit self, visit: Visit, outcome: Outcome, now: Monotoni
 
   match outcome {
     :seen(sighting, kept) => {
-      @inventory.add(kept, station.views[visit.view].cells)
+      @inventory.add(kept, station.views[visit.view].cells, sighting.at)
       @last_seen.record(station.views[visit.view], sighting, kept)
       station.note_success(visit.view)
       station.visit_time = now - visit.began

@@ -1,6 +1,6 @@
 import random
 import ./danger { Danger }
-import ./samples { camera_with, patrol_of, succeed }
+import ./samples { camera_with, date_of, patrol_of, succeed }
 
 const visit_time = 5s
 
@@ -221,4 +221,41 @@ test "a camera whose pictures can't be kept takes its views in rotation, and the
   for sweep in visited[4..].chunks(dangers.size) { expect Set.of(sweep).size == sweep.size }
   _ = patrol.sweep(edit now, 4 * dangers.size)
   expect patrol.report(now).cells.all(row => not row.is_overdue)
+}
+
+fn Patrol.shown_number(self, cell: Size) -> Int {
+  @last_seen.pictures[cell]?.number else panic("it hasn't been seen")
+}
+
+test "a cell whose picture is forgotten gets the true age of the one before, though the clock is set" {
+  var now = Clock.monotonic()
+  var patrol =
+    patrol_of([:extreme, :extreme], [camera_with("north", [[0]]), camera_with("south", [[1]])], now)
+  _ = patrol.sweep(edit now, 1)
+  first = now
+  now += 10m
+  _ = patrol.sweep(edit now, 1)
+  date = date_of(now) + each(0s, -10m, 1h)
+  patrol.forget_pictures(Set.of([patrol.shown_number(0)]), now, date)
+  expect patrol.last_seen.times == [first, now]
+  expect patrol.report(now).cells.map(row => row.is_overdue) == [true, false]
+
+  patrol.forget_pictures(Set.of([patrol.shown_number(0)]), now, date)
+  expect patrol.last_seen.times == [none, now]
+}
+
+test "a cell gets no younger by going back to a picture that was in the future at the start" {
+  start = Clock.monotonic()
+  var patrol = patrol_of([:extreme], [camera_with("north", [[0]])], start)
+  for at, time in [start - 9m, start + 5m, start - 2m] {
+    label = Label { time: date_of(time), camera: "north", preset: 1, cells: ["c0"], size: 1 }
+    patrol.recall_picture(at + 1, label)
+  }
+
+  patrol.recall_sightings(Map(), start, date_of(start))
+  patrol.forget_pictures(Set.of([3]), start + 5m, date_of(start + 5m))
+  expect patrol.shown_number(0) == 2 and patrol.last_seen.times == [start - 2m]
+
+  patrol.forget_pictures(Set.of([2]), start + 5m, date_of(start + 5m))
+  expect patrol.shown_number(0) == 1 and patrol.last_seen.times == [start - 9m]
 }
