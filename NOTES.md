@@ -70,9 +70,9 @@
   that cell, even if it was keeping up.
 - `discard` covers whatever `pictures` would list. It leaves a file that has been cut short for the
   next start to remove. Discards take turns, so no picture is counted twice.
-- `discard` goes on past a file in its range that it can't read or remove, and then fails with the
-  first reason. One that it can't read stays, since it may be another camera's. One that it can't
-  remove no longer counts toward the room, or for the table.
+- `discard` goes on past a file in its range that it can't read or remove, and then fails. One that
+  it can't read stays, since it may be another camera's. One that it can't remove no longer counts
+  toward the room, or for the table.
 - A picture that's sent compressed is kept, and counted, as the PGM that it unpacks to.
 - `latest` fails for a cell whose pictures are all in the future. `pictures` lists those.
 - A start removes the files of pictures that were cut short, and passes over any that it can't read.

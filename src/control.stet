@@ -7,25 +7,27 @@ import semaphore
 import streams
 import system
 import tasks
+import ./archive { Archive }
 import ./dispatch { Reply, Request, SaveTurns }
+import ./keeper { DiscardTurns }
 
 const client_timeout = 10s
 const reply_timeout = 1m
 
 // Answers requests until it's canceled.
-pub fn serve(listener: net.Conn, orders_file: Path) {
-  with SaveTurns = semaphore.Semaphore.new(1) {
+pub fn serve(listener: net.Conn, orders_file: Path, archive: Archive) {
+  with SaveTurns = semaphore.Semaphore.new(1), DiscardTurns = semaphore.Semaphore.new(1) {
     tasks.workers(
       () => listener.next_client(),
       // A caller that gets no reply reports that itself.
-      caller => answer(caller, orders_file) catch _ {},
+      caller => answer(caller, orders_file, archive) catch _ {},
     )
   }
 }
 
-fn answer(caller: net.Conn, orders_file: Path) {
+fn answer(caller: net.Conn, orders_file: Path, archive: Archive) {
   request = tasks.limit_waits(client_timeout, () => receive<Request>(caller))
-  reply = dispatch.handle(request, orders_file)
+  reply = dispatch.handle(request, orders_file, archive)
   tasks.limit_waits(client_timeout, () => caller.add("{json.encode(reply)}\n"))
 }
 

@@ -3,10 +3,13 @@ import io
 import json { Json }
 import semaphore
 import tasks
+import ./archive { Archive }
 import ./custody { HeldByOther }
 import ./danger { Danger }
+import ./keeper
 import ./live { Live }
 import ./patrol { UnknownName }
+import ./picture_number { NumberRange }
 import ./site { Name }
 
 const handover_poll_interval = 50ms
@@ -16,6 +19,7 @@ pub type Request =
   | hold(camera: Name, dispatcher: Name)
   | release(camera: Name, dispatcher: Name)
   | danger(level: Danger, cells: List<Text>)
+  | discard(camera: Name, range: NumberRange)
 
 pub Request is Json
 
@@ -23,14 +27,15 @@ pub type Reply = done(output: Text) | failed(reason: Text)
 pub Reply is Json
 
 data HoldEnded {}
+data NotDiscarded { cause: io.Error }
 
 // Saves take turns, so that older orders can't overwrite newer ones.
 pub shared port SaveTurns = semaphore.Semaphore
 
-pub fn handle(request: Request, orders_file: Path) -> Reply {
-  claim (result is :done(_)) == carry_out(request, orders_file) returned _
+pub fn handle(request: Request, orders_file: Path, archive: Archive) -> Reply {
+  claim (result is :done(_)) == carry_out(request, orders_file, archive) returned _
 
-  output = carry_out(request, orders_file) catch e {
+  output = carry_out(request, orders_file, archive) catch e {
     return :failed(match e {
       UnknownName(:camera(name)) => "there's no camera named {name}"
       UnknownName(:cell(name)) => "there's no cell named {name}"
@@ -38,14 +43,15 @@ pub fn handle(request: Request, orders_file: Path) -> Reply {
       io.Error(cause) => "that has taken effect, but a restart may undo it, so try again: {cause}"
       NoAnswer(_) | tasks.CancelReason(_) => "the patrol is stopping"
       HoldEnded(_) => "the hold was released before the camera could be handed over"
+      NotDiscarded(problem) => "some of those pictures may be left, so try again: {problem.cause}"
     })
   }
 
   :done(output)
 }
 
-fn carry_out(request: Request, orders_file: Path) -> Text {
-  claim if succeeds and request is not :status { io.save returned _ }
+fn carry_out(request: Request, orders_file: Path, archive: Archive) -> Text {
+  claim if succeeds and request is not :status | :discard(_, _) { io.save returned _ }
 
   // It gives the order that was asked for, and no other.
   claim before Live.hold(camera, dispatcher) { request == :hold(camera, dispatcher) }
@@ -54,7 +60,7 @@ fn carry_out(request: Request, orders_file: Path) -> Text {
     request is :danger(asked, named) and level == asked and cells == named
   }
 
-  claim if succeeds and request is not :status {
+  claim if succeeds and request is not :status | :discard(_, _) {
     Live.hold returned _ or Live.release returned _ or Live.set_danger returned _
   }
 
@@ -89,6 +95,14 @@ fn carry_out(request: Request, orders_file: Path) -> Text {
       Live.set_danger(level, cells)
       save_orders(orders_file)
       "danger is {level.name} in {cells.size.with_noun("cell", "cells")}\n"
+    }
+    :discard(camera, range) => {
+      _ = Live.find_camera(camera)
+      count = keeper.discard(archive, camera, range) catch io.Error(cause) {
+        fail NotDiscarded { cause }
+      }
+
+      "discarded {count.with_noun("picture")}\n"
     }
   }
 }

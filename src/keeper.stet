@@ -7,6 +7,7 @@ import ./archive { Archive, Kept, Label }
 import ./live { Live }
 import ./numbering
 import ./patrol { Patrol }
+import ./picture_number { NumberRange }
 
 // A disk that has stopped answering mustn't stop the cameras.
 const disk_timeout = 30s
@@ -14,10 +15,13 @@ const disk_timeout = 30s
 // Pictures are numbered and named in turn, so that none appears before one with a lower number.
 pub shared port NamingTurns = semaphore.Semaphore
 
+// Discards take turns, so that no picture is counted by two of them.
+pub shared port DiscardTurns = semaphore.Semaphore
+
 // Tells a new patrol what earlier runs have kept. Returns the highest number that any file has.
 pub fn take_stock(archive: Archive, edit patrol: Patrol) -> Int {
   for name in archive.names() {
-    if name.starts_with("draft-") { _ = discard("{archive.folder()}/{name}") }
+    if name.starts_with("draft-") { _ = try_remove("{archive.folder()}/{name}") }
   }
 
   // A run that was killed may have named a picture, and not yet synced the name.
@@ -67,9 +71,9 @@ pub fn keep(archive: Archive, camera: Size, label: Label, picture: [u8]) -> Kept
     })
   }) catch e {
     // A rename that fails may still have been made, unless another picture was in its way.
-    _ = discard(draft)
+    _ = try_remove(draft)
     if named is some(file) and e is not io.Error(io.Error { reason: :exists, .. }) {
-      _ = discard(file)
+      _ = try_remove(file)
     }
 
     fail e
@@ -96,12 +100,60 @@ pub fn make_room(archive: Archive) {
   }
 
   for number in Live.make_room(Clock.now()) {
-    if not discard(archive.file(number)) { Live.note_unwanted_file(number) }
+    if not try_remove(archive.file(number)) { Live.note_unwanted_file(number) }
   }
 }
 
-// Returns whether the file has gone. A power cut may bring it back.
-fn discard(file: Path) -> Bool {
-  tasks.limit_waits(disk_timeout, () => io.remove(file, durable: false)) catch _ { return false }
+// Removes a camera's pictures in `range`, and returns how many once no power cut can bring them
+// back. It goes by the folder, which may have files that the patrol couldn't read or remove before.
+// One that fails doesn't spare the others.
+pub fn discard(archive: Archive, camera: Str, range: NumberRange) -> Int {
+  // Between two turns, no file has been named that the patrol has yet to hear of.
+  listed = semaphore.with_permit(NamingTurns, () => {
+    tasks.limit_waits(disk_timeout, () => archive.numbers())
+  })
+
+  semaphore.with_permit(DiscardTurns, () => {
+    var chosen = Set<Int>(), failure: io.Error? = none
+    for number in listed {
+      if not range.has(number) { continue }
+      give_way()
+      found = tasks.limit_waits(disk_timeout, () => archive.find(number)) catch e {
+        failure = failure else e
+        continue
+      }
+
+      if found is :whole(label) and label.camera == camera { chosen.add(number) }
+    }
+
+    Live.forget_pictures(chosen, Clock.monotonic(), Clock.now())
+    for number in chosen {
+      give_way()
+      remove(archive.file(number)) catch e {
+        failure = failure else e
+        Live.note_unwanted_file(number)
+      }
+    }
+
+    // This is needed even if none was chosen, since an earlier removal may not have been synced.
+    tasks.limit_waits(disk_timeout, () => io.sync(archive.folder()))
+    if failure is some(cause) { fail cause }
+    chosen.size
+  })
+}
+
+// Calls on files let no other task run, and a long discard mustn't hold up a camera or a hold.
+fn give_way() {
+  if not tasks.yield_now() { fail NoAnswer {} }
+}
+
+// Returns whether the file has gone.
+fn try_remove(file: Path) -> Bool {
+  remove(file) catch _ { return false }
   true
+}
+
+// A power cut may bring the file back, until its folder is synced.
+fn remove(file: Path) {
+  tasks.limit_waits(disk_timeout, () => io.remove(file, durable: false))
 }

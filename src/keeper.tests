@@ -1,5 +1,7 @@
 import system { FakeDisk }
 import ./numbering { Numbering, Numbers }
+import ./picture_number { Number }
+import ./samples { camera_with, patrol_of }
 
 with Fs, Disk, FileInfo, FileControl = FakeDisk.new()
 
@@ -84,4 +86,58 @@ test "wherever the power is cut, what was kept stays whole and no number is used
   used = shown + numbers.filter_map(number => number) + kept.numbers()
   Disk.power_loss_after = -1
   expect keep_all(["four"]) is [some(next)] and used.all(number => number < next)
+}
+
+// Keeps six pictures of one cell, and starts a patrol on them. The odd ones are north's.
+fn patrol_with_six() -> Patrol {
+  with NamingTurns = semaphore.Semaphore.new(1), Numbers = Numbering(0) {
+    for camera in ["north", "south", "north", "south", "north", "south"] {
+      _ = keep(kept, 0, Label { ..label_of("x"), time: Clock.now(), camera, cells: ["c0"] }, "x")
+    }
+  }
+
+  var patrol = patrol_of([:high], [camera_with("north", [[0]])], Clock.monotonic())
+  _ = take_stock(kept, edit patrol)
+  patrol
+}
+
+// Returns whether it succeeded.
+fn discard_south(first: Str, last: Str) -> Bool {
+  (some(low), some(high)) = (Number.read(first), Number.read(last)) else panic("they're numbers")
+  with NamingTurns = semaphore.Semaphore.new(1), DiscardTurns = semaphore.Semaphore.new(1) {
+    _ = discard(kept, "south", NumberRange { first: low, last: high }) catch _ { return false }
+  }
+
+  true
+}
+
+test "whichever call fails, a discard succeeds only once its pictures have gone for good" {
+  with Live = patrol_with_six() {
+    Fs.failing_calls = [each(0..60)]
+    has_succeeded = discard_south("3", "6")
+    Fs.failing_calls = []
+    expect has_succeeded or discard_south("3", "6")
+  }
+
+  Disk.restart(each(0..4))
+  expect kept.numbers() == [1, 2, 3, 5]
+}
+
+test "wherever the power is cut, a discard that succeeded holds, and no other picture is lost" {
+  with Live = patrol_with_six() {
+    Disk.power_loss_after = each(0..6)
+    has_succeeded = discard_south("3", "6")
+    Disk.restart(each(0..8))
+    expect kept.numbers().filter(number => has_succeeded or number is not 4 | 6) == [1, 2, 3, 5]
+  }
+}
+
+test "a picture that went just before a discard, to make room, doesn't come back either" {
+  with Live = patrol_with_six() {
+    remove(kept.file(2))
+    expect discard_south("1", "3")
+  }
+
+  Disk.restart(each(0..8))
+  expect kept.numbers() == [1, 3, 4, 5, 6]
 }

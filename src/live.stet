@@ -8,6 +8,7 @@ pub shared port Live = Patrol {
   set_link,
   note_position,
   is_free,
+  find_camera,
   custody_of,
   hold,
   release,
@@ -21,6 +22,7 @@ pub shared port Live = Patrol {
   label,
   end_visit,
   make_room,
+  forget_pictures,
   note_unwanted_file,
   report,
 }

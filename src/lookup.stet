@@ -3,26 +3,8 @@
 import error
 import io
 import ./archive { Archive, Kept, Label }
+import ./picture_number { Number }
 import ./report
-
-// A whole number from 0 up, of any size.
-pub type Number { digits: Text }
-
-pub Number is Shown {
-  fn text(self) -> Text { @digits }
-}
-
-pub Number is FromText {
-  misfit = "must be a whole number from 0 up"
-
-  fn read(text: Str) -> Number? {
-    if text.is_empty() or not text.bytes.all(byte => byte.is_digit()) { return none }
-    Number { digits: text }
-  }
-}
-
-// Returns none if it's higher than any picture's number can be.
-fn Number.value(self) -> Int? { @digits.to_int() }
 
 pub fn open(data_folder: Path) -> Archive {
   if io.stat(data_folder)?.kind != :folder {
@@ -72,7 +54,7 @@ pub fn latest(archive: Archive, cell: Str) -> List<u8> {
     best = pictures.filter(kept => not kept.is_future(now)).max_by(kept => kept.rank())
       else fail error.other("every picture of {cell} has a time in the future")
 
-    // If it has just gone, a later one has taken its place.
+    // If it has just gone, another may have taken its place.
     if archive.fetch(best.number) is some(found) { return found }
   }
 }

@@ -19,10 +19,11 @@ import ./danger { Danger }
 import ./dispatch { Request }
 import ./keeper { NamingTurns }
 import ./live { Live }
-import ./lookup { Number }
+import ./lookup
 import ./numbering { Numbering, Numbers }
 import ./orders { Orders }
 import ./patrol { Patrol, UnknownName }
+import ./picture_number { Number, NumberRange }
 import ./screen
 import ./site { Name, Site }
 import ./sweep { Sweeper }
@@ -61,6 +62,7 @@ type Command =
   | pictures(cell: Text?, Listing)           // list the kept pictures, or those of one cell
   | picture(number: Number)                  // write a kept picture to standard output
   | latest(cell: Text)                       // write a cell's latest picture to standard output
+  | discard(camera: Name, NumberRange)       // remove a camera's pictures from FIRST to LAST
 
 type CellNames = List<Text> where it.size > 0
 
@@ -94,7 +96,7 @@ fn check() {
 }
 
 fn sweep_all(layout: Site, pictures: Archive) {
-  with Http = client.new_pool(quiet: true), NamingTurns = semaphore.Semaphore.new(1) {
+  with Http = client.new_pool(quiet: true) {
     tasks.each_index(layout.cameras.size, camera => {
       api = CameraApi(layout.cameras[camera].address)
       Sweeper { camera, api, tuning: layout.tuning, archive: pictures }.run()
@@ -133,10 +135,10 @@ fn run(folder: Path, socket: Path) {
   listener = net.listen_at(socket)
   pictures = Archive { data_folder: folder }
   highest = keeper.take_stock(pictures, edit state)
-  with Live = state, Numbers = Numbering(highest) {
+  with Live = state, Numbers = Numbering(highest), NamingTurns = semaphore.Semaphore.new(1) {
     show_during(() => {
       _ = tasks.all(
-        () => control.serve(listener, orders_file),
+        () => control.serve(listener, orders_file, pictures),
         () => sweep_all(layout, pictures),
         () => keeper.make_room(pictures),
       )
@@ -176,6 +178,7 @@ fn perform(options: Options) {
     :pictures(cell, listing) => lookup.list(lookup.open(folder), cell, listing.after)
     :picture(number) => io.write_stdout(lookup.picture(lookup.open(folder), number))
     :latest(cell) => io.write_stdout(lookup.latest(lookup.open(folder), cell))
+    :discard(camera, range) => ask(socket, :discard(camera, range))
   }
 }
 

@@ -209,7 +209,7 @@ pub fn Patrol.note_position(edit self, camera: Size, preset: Int?) {
 
 pub fn Patrol.is_free(self, camera: Size) -> Bool { @stations[camera].is_free() }
 
-fn Patrol.find_camera(self, name: Str) -> Size {
+pub fn Patrol.find_camera(self, name: Str) -> Size fails UnknownName {
   @stations.find_where(station => station.name == name) else fail UnknownName.camera(name)
 }
 

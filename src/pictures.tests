@@ -1,4 +1,5 @@
 // These tests run the real main, and look at the pictures that it keeps through its commands.
+import file_details
 import server/scenarios {
   CommandResult, HostProcess, Peers, becomes_true, main_host, move_clock, power_loss,
   read_file_bytes, remove_file, run_command, set_disk_fault, start_command, wait, wait_for,
@@ -106,8 +107,8 @@ test "a number is whole, and from 0 up" {
 }
 
 // Puts a picture in the archive by hand. Its bytes are its number.
-fn plant(number: Int, time: Moment, cells: [Text]) {
-  label = Label { time, camera: "north", preset: 1, cells, size: "{number}".size }
+fn plant(number: Int, time: Moment, cells: [Text], camera: Str = "north") {
+  label = Label { time, camera, preset: 1, cells, size: "{number}".size }
   write_file("data/pictures/{number}.kept", "{label.heading()}{number}")
 }
 
@@ -386,5 +387,177 @@ test "whatever fails as pictures are kept and removed, the table's are there and
     Peers.north.is_foggy = false
     wait(40s)
     expect lines.all((number, _) => number < last_number("c1"))
+  })
+}
+
+test "a discard needs a running patrol, and two numbers of any size in order" {
+  without_patrol(() => {
+    huge = "9".repeat(30)
+    for range in ["9 10", "0 0", "007 8", "1 {huge}", "{huge} {huge}"] {
+      result = run_command("--socket nobody.sock discard north {range}")
+      expect result.exit_code == 1 and result.stdout == "" and result.stderr.contains("nobody.sock")
+    }
+
+    for range in ["10 9", "8 007", "{huge}1 {huge}0", "1 2.5", "-1 2", "7", "1 2 3"] {
+      result = run_command("--socket nobody.sock discard north {range}")
+      expect result.exit_code == 2 and result.stdout == ""
+    }
+
+    expect run_command("discard north 1 2.5").stderr.contains("whole")
+  })
+}
+
+const ten: List<Int> = [1, 2, 3, 4, 5, 6, 7, 8, 9, 10]
+
+// Both cameras are held. The odd pictures are north's, of c1, and the even ones south's, of c2.
+fn plant_ten() {
+  write_file("site.json", tight_site(2000))
+  write_file("data/orders.json", `{"holds": {"north": "Ann", "south": "Ann"}, "danger": {}}`)
+  for number in ten {
+    time = Clock.now() - 1m * (10 - number)
+    if number % 2 == 1 { plant(number, time, ["c1"]) } else { plant(number, time, ["c2"], "south") }
+  }
+}
+
+fn with_ten(story: fn(edit HostProcess)) {
+  without_patrol(() => {
+    plant_ten()
+    var process = start_command("run site.json")
+    wait(1s)
+    story(edit process)
+    process.signal(:kill)
+  })
+}
+
+test "a discard removes one camera's pictures in a range, and a power cut brings none back" {
+  with_ten(process => {
+    expect succeed("discard north 3 7") == "discarded 3 pictures\n"
+    expect numbers() == [1, 2, 4, 6, 8, 9, 10] and succeed("picture 4") == "4"
+    expect run_command("picture 5") == refusal("picture 5 isn't kept")
+    expect read_file_bytes("data/pictures/5.kept") is none
+    expect succeed("discard north 3 7") == "discarded 0 pictures\n"
+    expect run_command("discard west 1 2") == refusal("there's no camera named west")
+    expect numbers() == [1, 2, 4, 6, 8, 9, 10]
+
+    expect succeed("discard south 0 2") == "discarded 1 picture\n"
+    power_loss()
+    restart(edit process)
+    expect numbers() == [1, 4, 6, 8, 9, 10]
+  })
+}
+
+test "a row goes back to the latest picture that's left, as it would at a start" {
+  with_ten(process => {
+    other = row("c2").time
+    huge = "9".repeat(30)
+    expect succeed("discard north {huge} {huge}") == "discarded 0 pictures\n"
+    expect succeed("discard north {"0".repeat(30)}7 {huge}") == "discarded 2 pictures\n"
+    if each(false, true) { restart(edit process) }
+    expect row("c1").age.starts_with("5m") and succeed("latest c1") == "5"
+    expect succeed("pictures c1 --after 4").contains(row("c1").time)
+
+    _ = succeed("discard north 0 5")
+    expect row("c1").time == "not yet" and row("c2").time == other
+  })
+}
+
+// Lets north keep pictures up to that number, and then holds it.
+fn keep_up_to(number: Int) {
+  _ = succeed("release north --by Ann")
+  wait_for(1m, () => read_file_bytes("data/pictures/{number}.kept") is not none)
+  _ = succeed("hold north --by Ann")
+  wait(1s)
+}
+
+test "discarded pictures free their room, and later ones in the range are kept" {
+  Peers.south.is_foggy = true
+  with_site(tight_site(250_000), process => {
+    wait(1s)
+    keep_up_to(8)
+    expect numbers() == [5, 6, 7, 8]
+    expect succeed("discard north 6 7") == "discarded 2 pictures\n"
+    expect succeed("discard north 9 99") == "discarded 0 pictures\n"
+    keep_up_to(10)
+    expect numbers() == [5, 8, 9, 10]
+    keep_up_to(11)
+    expect numbers() == [8, 9, 10, 11]
+
+    // Their numbers aren't used again.
+    expect succeed("discard north 0 9999") == "discarded 4 pictures\n"
+    restart(edit process)
+    keep_up_to(1001)
+    expect numbers() == [1001]
+  })
+}
+
+fn denial(number: Int) -> CommandResult {
+  reason = "\"data/pictures/{number}.kept\": access is denied"
+  refusal("some of those pictures may be left, so try again: {reason}")
+}
+
+fn set_folder_mode(mode: Int) {
+  main_host().run_function(() => file_details.chmod("data/pictures", mode) catch e { panic("{e}") })
+}
+
+test "a discard that can't remove a picture says why, and can be given again" {
+  with_ten(process => {
+    set_folder_mode(0o555)
+    expect run_command("discard north 7 9") == denial(7) and numbers() == ten
+
+    set_folder_mode(0o755)
+    expect succeed("discard north 7 9") == "discarded 2 pictures\n"
+    power_loss()
+    restart(edit process)
+    expect numbers() == [1, 2, 3, 4, 5, 6, 8, 10]
+  })
+}
+
+test "a discard doesn't miss a picture that the start couldn't read" {
+  with_ten(process => {
+    main_host().edit_disk(disk => { disk.denied = ["data/pictures/5.kept"] })
+    restart(edit process)
+    expect succeed("discard north 9 9") == "discarded 1 picture\n"
+    expect run_command("discard north 3 7") == denial(5)
+
+    main_host().edit_disk(disk => { disk.denied = [] })
+    expect numbers("pictures c1") == [1, 5]
+    expect succeed("discard north 3 7") == "discarded 1 picture\n"
+  })
+}
+
+test "discards that are given at once count each picture once" {
+  with_ten(_ => simulate(only: [], () => {
+    commands =
+      ["north 1 7", "north 3 9", "south 4 8"].map(words => start_command("discard {words}"))
+    var total = 0
+    for command in commands {
+      expect command.wait_for_exit(10s) == 0
+      total += command.stdout().words().list()[1].to_int() else panic("it has no count")
+    }
+
+    expect total == 8 and numbers() == [2, 10] and row("c1").time == "not yet"
+  }))
+}
+
+test "a discard that comes as a picture is being kept takes all that were listed, and no row's" {
+  Peers.south.is_foggy = true
+  with_site(tight_site(2000), _ => {
+    wait(8s)
+    photos = Peers.north.photos.size
+    set_disk_fault(:slow(400ms))
+    wait_for(1m, () => Peers.north.photos.size > photos)
+    Peers.north.is_foggy = true
+    wait(200ms * each(0..16))
+    listed =
+      main_host().edit_disk(disk => disk.files.keys().filter(name => name.ends_with(".kept")))
+    _ = succeed("discard north 0 99")
+    wait(10s)
+    set_disk_fault(:ok)
+    expect listed.size >= photos and listed.all(name => read_file_bytes(name) is none)
+    expect if numbers().is_empty() {
+      row("c1").time == "not yet"
+    } else {
+      succeed("pictures").contains(row("c1").time)
+    }
   })
 }

@@ -38,6 +38,7 @@ pub fn Sweeper.run(self) {
   while not tasks.is_canceled() {
     Live.excuse_brief_absence(@camera, Clock.monotonic())
     if Live.begin_visit(@camera, Clock.monotonic()) is some(visit) {
+      // Nothing may wait between keeping a picture and recording it, or a discard could miss it.
       outcome = @make_visit(visit)
       Live.end_visit(visit, outcome, Clock.monotonic())
       if outcome is :seen(_, _) { keeper.make_room(@archive) }
