@@ -60,19 +60,24 @@ pub fn LastSeen.record(edit self, view: ViewState, sighting: Sighting, kept: Kep
   }
 }
 
-// Each cell whose picture's number is in `gone` goes back to its picture in `remaining`.
+// Each cell whose picture's number is in `gone` goes back to its picture in `remaining`. Returns
+// those cells.
 pub fn LastSeen.fall_back(
   edit self,
   gone: Set<Int>,
   remaining: [Kept?],
   time_of: fn(Kept) -> MonotonicTime,
-) {
+) -> Set<Size> {
+  var set_back = Set<Size>()
   for cell in 0..@times.size {
     (some(shown), some(seen)) = (@pictures[cell], @times[cell]) else continue
     if not gone.has(shown.number) { continue }
     @times[cell] = remaining[cell].map(kept => min(time_of(kept), seen))
     @pictures[cell] = remaining[cell]
+    set_back.add(cell)
   }
+
+  set_back
 }
 
 pub spec fn is_later_of(

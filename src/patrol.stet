@@ -70,8 +70,8 @@ pub type Patrol {
     station.is_free() or every view in station.views { view.absences > 0 }
   }
   // Nothing but the start of a visit counts as one, and nothing but a hold, an outage or a picture
-  // that can't be kept as an absence.
-  claim every method except [begin_visit, end_visit, excuse_brief_absence] {
+  // that's discarded or can't be kept as an absence.
+  claim every method except [begin_visit, end_visit, excuse_brief_absence, forget_pictures] {
     every at, was in old @stations { keeps_visits(was, @stations[at]) }
   }
   // Nothing but an order changes a cell's danger.
@@ -359,9 +359,11 @@ pub fn Patrol.forget_pictures(edit self, numbers: Set<Int>, now: MonotonicTime, 
 
   // The wall clock may have been set, so it only dates the pictures of earlier runs.
   sightings = @inventory.sightings()
-  @last_seen.fall_back(numbers, @inventory.latest, kept => {
+  set_back = @last_seen.fall_back(numbers, @inventory.latest, kept => {
     sightings.get(kept.number) else min(now - (date - kept.time), @started)
   })
+
+  for edit station in @stations { station.note_setback(set_back, now) }
 }
 
 // Asks to send one move to a camera now.
@@ -593,7 +595,7 @@ pub fn Patrol.end_visit(edit self, visit: Visit, outcome: Outcome, now: Monotoni
 
   @count_under_way(visit, -1)
   edit station = @stations[visit.camera]
-  if visit.is_keeping_up and outcome is not :unkept(_) {
+  if visit.is_keeping_up and visit.began > station.set_back_at and outcome is not :unkept(_) {
     station.grace = Grace { on_time_at: visit.began, ends: now + brief_absence }
   }
 

@@ -259,3 +259,27 @@ test "a cell gets no younger by going back to a picture that was in the future a
   patrol.forget_pictures(Set.of([2]), start + 5m, date_of(start + 5m))
   expect patrol.shown_number(0) == 1 and patrol.last_seen.times == [start - 9m]
 }
+
+test "a camera with time to spare keeps up with an extreme cell while it makes up for a discard" {
+  var now = Clock.monotonic()
+  dangers = List<Danger>.filled_by(40, cell => if cell == 0 { :extreme } else { :low })
+  views = List<List<Size>>.filled_by(dangers.size, cell => [cell])
+  var patrol = patrol_of(dangers, [camera_with("north", views)], now)
+  _ = patrol.sweep(edit now, 720)
+
+  // The cells are left nearly due, overdue or unseen, while a visit is under way.
+  visit = patrol.begin_visit(0, now) else panic("the camera is free")
+  since = date_of(now) - 10s * each(0..400)
+  recent = patrol.inventory.entries.filter(entry => entry.kept.time > since)
+  patrol.forget_pictures(Set.of(recent.map(entry => entry.kept.number)), now, date_of(now))
+  now += visit_time
+  succeed(edit patrol, visit, now)
+
+  var is_seen_again = false
+  for _ in 0..4 * views.size {
+    if patrol.sweep(edit now, 1)[0].view == 0 { is_seen_again = true }
+    expect not (is_seen_again and patrol.report(now).cells[0].is_overdue)
+  }
+
+  expect patrol.report(now).cells.all(row => not row.is_overdue)
+}

@@ -49,6 +49,7 @@ pub type Station {
   pub last_choice: Size? = none,  // the view of its latest visit, or none if it has stood by since
   pub visit_time: Duration = 0s,  // how long its latest good visit took
   pub grace: Grace? = none,
+  pub readonly set_back_at: MonotonicTime = MonotonicTime.distant_past(),  // by a discard
   pub readonly deferrals: Int = 0,  // in a row, of catching up or of a recheck
   pub readonly breakdown: Fault? = none,
   pub readonly rechecks_resume: MonotonicTime,
@@ -128,6 +129,18 @@ pub fn Station.excuse_visits(edit self, is_excused: [Bool]) {
 pub fn Station.note_unkept(edit self) {
   @note_absence()
   @deferrals = max(@deferrals, max_deferrals)
+}
+
+// A discard has made these cells older. They're a backlog like that of an absence, which would keep
+// cells in more danger waiting unless it's caught up on. That's so even if they're not quite due,
+// so no grace lets the camera off.
+pub fn Station.note_setback(edit self, cells: Set<Size>, now: MonotonicTime) {
+  for edit view in @views {
+    if not view.cells.any(cell => cells.has(cell)) { continue }
+    view.absences += 1
+    @grace = none
+    @set_back_at = now
+  }
 }
 
 // `is_pressing` says whether a pressing cell is keeping any recheck waiting.
