@@ -70,6 +70,8 @@
   that cell, even if it was keeping up.
 - `discard` covers whatever `pictures` would list. It leaves a file that has been cut short for the
   next start to remove. Discards take turns, so no picture is counted twice.
+- `discard` waits for as long as the patrol takes, where other commands give up after a minute. Its
+  count has commas, as in "discarded 1,200 pictures".
 - `discard` goes on past a file in its range that it can't read or remove, and then fails. One that
   it can't read stays, since it may be another camera's. One that it can't remove no longer counts
   toward the room, or for the table.

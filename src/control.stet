@@ -36,7 +36,9 @@ pub fn ask(socket: Path, request: Request) -> Reply {
     fail error.other("can't reach a running patrol: {e}")
   }
 
-  tasks.limit_waits(reply_timeout, () => {
+  // A discard takes as long as its pictures need, and there may be millions.
+  timeout = if request is :discard(_, _) { forever } else { reply_timeout }
+  tasks.limit_waits(timeout, () => {
     connection.add("{json.encode(request)}\n")
     receive<Reply>(connection)
   }) catch e {

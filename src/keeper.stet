@@ -101,6 +101,9 @@ pub fn make_room(archive: Archive) {
 
   for number in Live.make_room(Clock.now()) {
     if not try_remove(archive.file(number)) { Live.note_unwanted_file(number) }
+
+    // A discard that failed may have left a great many.
+    if not tasks.yield_now() { return }
   }
 }
 
@@ -109,16 +112,14 @@ pub fn make_room(archive: Archive) {
 // One that fails doesn't spare the others.
 pub fn discard(archive: Archive, camera: Str, range: NumberRange) -> Int {
   // Between two turns, no file has been named that the patrol has yet to hear of.
-  listed = semaphore.with_permit(NamingTurns, () => {
-    tasks.limit_waits(disk_timeout, () => archive.numbers())
-  })
+  listed = semaphore.with_permit(NamingTurns, () => archive.numbers())
 
   semaphore.with_permit(DiscardTurns, () => {
     var chosen = Set<Int>(), failure: io.Error? = none
     for number in listed {
       if not range.has(number) { continue }
       give_way()
-      found = tasks.limit_waits(disk_timeout, () => archive.find(number)) catch e {
+      found = archive.find(number) catch e {
         failure = failure else e
         continue
       }
@@ -136,7 +137,7 @@ pub fn discard(archive: Archive, camera: Str, range: NumberRange) -> Int {
     }
 
     // This is needed even if none was chosen, since an earlier removal may not have been synced.
-    tasks.limit_waits(disk_timeout, () => io.sync(archive.folder()))
+    io.sync(archive.folder())
     if failure is some(cause) { fail cause }
     chosen.size
   })

@@ -26,7 +26,7 @@ pub type Patrol {
   pub readonly keeping: Keeping = Keeping(),
   cell_positions: Map<Text, Size>,
   danger_orders: Map<Text, Danger> = Map(),
-  unwanted_files: List<Int> = [],  // the numbers of those that are damaged, or couldn't be removed
+  unwanted_files: Set<Int> = Set(),  // by number: those that are damaged, or couldn't be removed
   started: MonotonicTime,
   visits_under_way: List<Int>,       // how many cameras are about to see each cell
   expected_by: List<MonotonicTime>,  // and when the latest of them to set out should have
@@ -344,12 +344,12 @@ pub fn Patrol.recall_sightings(
   }
 }
 
-pub fn Patrol.note_unwanted_file(edit self, number: Int) { @unwanted_files.push(number) }
+pub fn Patrol.note_unwanted_file(edit self, number: Int) { @unwanted_files.add(number) }
 
 // Returns the numbers of the files that the caller has to remove.
 pub fn Patrol.make_room(edit self, date: Moment) -> List<Int> {
   surplus = @inventory.take_surplus(@tuning.keep_megabytes * megabyte, date, @last_seen.pictures)
-  replace(edit @unwanted_files, []) + surplus.keys()
+  replace(edit @unwanted_files, Set()).keys() + surplus.keys()
 }
 
 // Call this before their files are removed, so that the table never shows one that has gone. `date`

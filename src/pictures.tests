@@ -561,3 +561,11 @@ test "a discard that comes as a picture is being kept takes all that were listed
     }
   })
 }
+
+test "a discard may take over a minute" {
+  with_ten(_ => {
+    set_disk_fault(:slow(90s))
+    command = start_command("discard north 1 3")
+    expect command.wait_for_exit(5m) == 0 and command.stdout() == "discarded 2 pictures\n"
+  })
+}
