@@ -64,6 +64,13 @@ fn carry_out(request: Request, orders_file: Path, archive: Archive) -> Text {
     Live.hold returned _ or Live.release returned _ or Live.set_danger returned _
   }
 
+  // It discards just what was asked for, and succeeds only if that did.
+  claim before keeper.discard(from, camera, range) {
+    from == archive and request is :discard(named, asked) and camera == named and range == asked
+  }
+
+  claim if succeeds and request is :discard(_, _) { keeper.discard returned _ }
+
   // It succeeds only once the orders have been read again, after this one, and saved.
   claim if succeeds {
     (after Live.hold(_, _) returned _ { has_saved_orders(orders_file) })

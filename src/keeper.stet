@@ -109,38 +109,102 @@ pub fn make_room(archive: Archive) {
 
 // Removes a camera's pictures in `range`, and returns how many once no power cut can bring them
 // back. It goes by the folder, which may have files that the patrol couldn't read or remove before.
-// One that fails doesn't spare the others.
 pub fn discard(archive: Archive, camera: Str, range: NumberRange) -> Int {
+  // A file goes only if it's in range, its own label names the camera, and the table can't show it.
+  claim before io.remove(file, _) {
+    any Live.forget_pictures(forgotten, _, _) returned _ {
+      any number in forgotten {
+        file == archive.file(number) and range.has(number) and is_labeled(archive, number, camera)
+      }
+    }
+  }
+
+  claim never uses files except [Archive.numbers, Archive.find, io.remove, io.sync]
+
+  // It succeeds only once every such file that it listed has gone, and the folder is then synced.
+  claim if succeeds {
+    last Archive.numbers(archive) returned numbers and every number in numbers {
+      not range.has(number) or is_spared(archive, number, camera) or is_removed(archive, number)
+    }
+  }
+
+  claim if succeeds {
+    any io.sync(folder) returned _ { folder == archive.folder() }
+  }
+
+  claim before io.remove(_, _) { io.sync never called }
+
   // Between two turns, no file has been named that the patrol has yet to hear of.
   listed = semaphore.with_permit(NamingTurns, () => archive.numbers())
 
-  semaphore.with_permit(DiscardTurns, () => {
-    var chosen = Set<Int>(), failure: io.Error? = none
-    for number in listed {
-      if not range.has(number) { continue }
-      give_way()
-      found = archive.find(number) catch e {
-        failure = failure else e
-        continue
-      }
+  semaphore.with_permit(DiscardTurns, () => discard_among(listed, archive, camera, range))
+}
 
-      if found is :whole(label) and label.camera == camera { chosen.add(number) }
+// A file that can't be read or removed doesn't spare the others.
+fn discard_among(listed: [Int], archive: Archive, camera: Str, range: NumberRange) -> Int {
+  claim if succeeds {
+    every number in listed {
+      not range.has(number) or is_spared(archive, number, camera) or is_removed(archive, number)
+    }
+  }
+
+  var chosen = Set<Int>(), failure: io.Error? = none
+  for at, number in listed {
+    invariant every each in chosen { range.has(each) and is_labeled(archive, each, camera) }
+    invariant failure is not none or every done in listed[..at] {
+      not range.has(done) or is_spared(archive, done, camera) or chosen.has(done)
     }
 
-    Live.forget_pictures(chosen, Clock.monotonic(), Clock.now())
-    for number in chosen {
-      give_way()
-      remove(archive.file(number)) catch e {
-        failure = failure else e
-        Live.note_unwanted_file(number)
-      }
+    if not range.has(number) { continue }
+    give_way()
+    found = archive.find(number) catch e {
+      failure = failure else e
+      continue
     }
 
-    // This is needed even if none was chosen, since an earlier removal may not have been synced.
-    io.sync(archive.folder())
-    if failure is some(cause) { fail cause }
-    chosen.size
-  })
+    if found is :whole(label) and label.camera == camera { chosen.add(number) }
+  }
+
+  Live.forget_pictures(chosen, Clock.monotonic(), Clock.now())
+  for number in chosen {
+    invariant failure is not none
+      or every each in chosen { _rest.has(each) or is_removed(archive, each) }
+
+    give_way()
+    remove(archive.file(number)) catch e {
+      failure = failure else e
+      Live.note_unwanted_file(number)
+    }
+  }
+
+  // This is needed even if none was chosen, since an earlier removal may not have been synced.
+  io.sync(archive.folder())
+  if failure is some(cause) { fail cause }
+  prove every number in chosen { is_removed(archive, number) }
+  prove every number in listed {
+    not range.has(number) or is_spared(archive, number, camera) or chosen.has(number)
+  }
+
+  chosen.size
+}
+
+spec fn is_labeled(archive: Archive, number: Int, camera: Str) -> Bool {
+  any Archive.find(searched, sought) returned found {
+    searched == archive and sought == number and found is :whole(label) and label.camera == camera
+  }
+}
+
+// The file has been found to be another camera's, or no picture.
+spec fn is_spared(archive: Archive, number: Int, camera: Str) -> Bool {
+  any Archive.find(searched, sought) returned found {
+    searched == archive
+      and sought == number
+      and if found is :whole(label) { label.camera != camera }
+  }
+}
+
+spec fn is_removed(archive: Archive, number: Int) -> Bool {
+  any io.remove(file, _) returned _ { file == archive.file(number) }
 }
 
 // Calls on files let no other task run, and a long discard mustn't hold up a camera or a hold.

@@ -68,6 +68,18 @@ pub fn LastSeen.fall_back(
   remaining: [Kept?],
   time_of: fn(Kept) -> MonotonicTime,
 ) -> Set<Size> {
+  proved require remaining.size == @times.size
+  claim @times.size == old @times.size
+  claim every cell: Size { result.has(cell) == (old self).rests_on(cell, gone) }
+  claim every cell, was in old @times {
+    if (old self).rests_on(cell, gone) {
+      @pictures[cell] == remaining[cell]
+        and if @times[cell] is some(seen) { was is some(before) and seen <= before }
+    } else {
+      @pictures[cell] == (old @pictures)[cell] and @times[cell] == was
+    }
+  }
+
   var set_back = Set<Size>()
   for cell in 0..@times.size {
     (some(shown), some(seen)) = (@pictures[cell], @times[cell]) else continue
@@ -78,6 +90,10 @@ pub fn LastSeen.fall_back(
   }
 
   set_back
+}
+
+pub spec fn LastSeen.rests_on(self, cell: Int, numbers: Set<Int>) -> Bool {
+  @pictures.get(cell) is some(some(shown)) and numbers.has(shown.number)
 }
 
 pub spec fn is_later_of(

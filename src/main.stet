@@ -40,6 +40,10 @@ claim never uses io.save except [dispatch.save_orders, numbering.Reservation.sav
 // Only a visit's accepted picture is kept.
 claim never uses keeper.keep except [Sweeper.attempt]
 
+// Only a request discards pictures.
+claim never uses keeper.discard except [dispatch.carry_out]
+claim never uses Live.forget_pictures except [keeper.discard]
+
 // What's saved was read in the same turn, so older orders can't overwrite newer ones.
 claim before Orders.save(saved, _) inside semaphore.with_permit {
   any Patrol.orders(_) returned current { identical(current, saved) }

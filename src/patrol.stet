@@ -355,6 +355,35 @@ pub fn Patrol.make_room(edit self, date: Moment) -> List<Int> {
 // Call this before their files are removed, so that the table never shows one that has gone. `date`
 // is what the wall clock reads at `now`.
 pub fn Patrol.forget_pictures(edit self, numbers: Set<Int>, now: MonotonicTime, date: Moment) {
+  claim @inventory.entries
+    == (old @inventory.entries).filter(entry => not numbers.has(entry.kept.number))
+
+  // A cell whose picture goes gets its latest one that's left, and no other cell changes.
+  claim every cell, was in old @last_seen.pictures {
+    if (old @last_seen).rests_on(cell, numbers) {
+      @last_seen.pictures[cell] == @inventory.latest[cell]
+    } else {
+      @last_seen.pictures[cell] == was and @last_seen.times[cell] == (old @last_seen.times)[cell]
+    }
+  }
+
+  // No cell is left with a picture that has gone, or looks more recently seen than it did.
+  claim every picture in @last_seen.pictures {
+    if picture is some(kept) { not numbers.has(kept.number) }
+  }
+
+  claim every cell, time in @last_seen.times {
+    if time is some(seen) { (old @last_seen.times)[cell] is some(was) and seen <= was }
+  }
+
+  // Each camera owes a visit to its views of those cells, and to no more views than that.
+  claim every at, was in old @stations {
+    @stations[at].deferrals == was.deferrals and every position, view in was.views {
+      is_set_back = any cell in view.cells { (old @last_seen).rests_on(cell, numbers) }
+      @stations[at].views[position].absences == view.absences + (if is_set_back { 1 } else { 0 })
+    }
+  }
+
   @inventory.forget(numbers, date)
 
   // The wall clock may have been set, so it only dates the pictures of earlier runs.

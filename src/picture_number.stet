@@ -36,5 +36,9 @@ pub NumberRange is cli.Cli { first as "FIRST", last as "LAST" }
 pub NumberRange is Json
 
 pub fn NumberRange.has(self, number: Int) -> Bool {
+  claim if @first.value() is some(first) and @last.value() is some(last) {
+    result == not (number < first or number > last)
+  }
+
   @first.value() is some(first) and first <= number <= (@last.value() else Int.max_value())
 }
