@@ -569,3 +569,24 @@ test "a discard may take over a minute" {
     expect command.wait_for_exit(5m) == 0 and command.stdout() == "discarded 2 pictures\n"
   })
 }
+
+test "whatever fails during a discard, the table's pictures are there, and one that succeeded holds" {
+  without_patrol(() => {
+    plant_ten()
+    main_host().start_service("run site.json")
+    wait(1s)
+    var has_succeeded = false
+    simulate(() => {
+      has_succeeded = run_command("discard north 5 10").exit_code == 0
+    })
+
+    wait(1m)
+    expect succeed("pictures c1").contains(row("c1").time)
+    if not has_succeeded { _ = succeed("discard north 5 10") }
+    power_loss()
+    main_host().start()
+    wait(1s)
+    expect numbers() == [1, 2, 3, 4, 6, 8, 10]
+    expect succeed("pictures c1 --after 2").contains(row("c1").time)
+  })
+}
