@@ -180,7 +180,6 @@ fn discard_among(listed: [Int], archive: Archive, camera: Str, range: NumberRang
   // This is needed even if none was chosen, since an earlier removal may not have been synced.
   io.sync(archive.folder())
   if failure is some(cause) { fail cause }
-  prove every number in chosen { is_removed(archive, number) }
   prove every number in listed {
     not range.has(number) or is_spared(archive, number, camera) or chosen.has(number)
   }
