@@ -51,3 +51,64 @@ Each of these is allowed by the ticket or named in the notes, but could hurt som
 6. **One camera can be listed twice, and is then moved while it's held.** I saw that with
    `localhost` and `127.0.0.1`. `check` also passes `?a=1&b=2` beside `?b=2&a=1`, though NOTES.md
    says "however it's spelled".
+
+## 2027-01-09, a second review, of 05a3da7
+
+The code hasn't changed, so the findings above stand. I read it, and ran the built program against
+pretend cameras where that review didn't look:
+- Slow, stalled and failing disks, imitated with `strace`, with up to 200 cameras.
+- Two dozen odd answers from cameras: extra and repeated fields, control characters, redirects, cut
+  and oversized gzip, malformed PGMs, and connections that close. None upset another camera.
+- The live table from 80 by 24 down to 1 by 1, with wide letters, stray keys and Ctrl-Z.
+- Odd names, malformed requests, commands that were given up on, a socket that's taken, damaged
+  orders and numbers, and a data folder that's moved while in use.
+- Eight minutes of stuck presets and hung pictures, at the default settings.
+
+I didn't try a power cut or a full disk, or set the machine's clock.
+
+### Bugs
+1. **A stalled disk can freeze the whole patrol, while its table says that all is well.** Run three
+   cameras, each with two extreme cells at two presets, and the default settings. Once all six cells
+   are "ok", stall the pictures folder's syncs, or else the writes:
+
+       strace -f -p PID -P "$PWD/data/pictures" -e trace=fsync -e inject=fsync:delay_enter=180s
+       strace -f -p PID -e trace=pwrite64 -e inject=pwrite64:delay_enter=180s
+
+   NOTES.md gives the disk 30 seconds, and README.md says that "the cameras go on sweeping, and the
+   log and the table say why". By rule 4, all six cells should be overdue after a minute. But for
+   the whole three minutes no camera swept, and neither the table nor the log gave a warning. The
+   table froze, after about 30 seconds in the first case and at once in the second, and went on
+   showing "overdue: 0" and "ok". Only its stopped clock and ages gave that away. `status` and
+   `hold` each failed after a minute. In runs where the disk came back, so did the patrol. When it
+   was the new picture's own sync that stalled, the cameras, table and log did as README.md says.
+2. **The live table cuts the end off a name in wide letters, so two cells look alike.** Name two
+   cells `北部山岳地帯第三監視区域東側尾根01` and `北部山岳地帯第三監視区域東側尾根02`, and run on
+   a terminal of 80 columns. NOTES.md says that the middle is left out, so the numbers should show,
+   as in `north-fork…-sector-01`. Both rows read `北部山岳地帯第三監視…`.
+
+### For the owner to decide
+Each of these is allowed by README.md or the notes, but could hurt someone. Worst first:
+
+1. **A picture of a fire at night is thrown away.** A drawn picture of dark land with one bright
+   glow made its camera read "failed: no clear picture". It wasn't kept, and `latest` gave the
+   earlier picture with no fire, and exited with 0. Drawn smoke by day was kept, even across 80% of
+   the view. Should a rejected picture be kept for someone to look at?
+2. **An old `danger` command silently overrides a raised level in the site file.** After `danger low
+   a`, I restarted with `a` as "extreme" in the file. It stayed low, which allows 30 minutes in
+   place of one, and neither `check` nor the log said so. No command hands a cell back to the file.
+   Should a start say which levels are overridden?
+3. **Moving the data folder while the patrol runs loses its holds.** After `hold north --by Ann` and
+   `mv data data.old`, the patrol made a new `data` without a word, and still showed the hold. After
+   a restart it moved north. A second patrol with its own socket could also start on the new folder.
+   Should the patrol report a folder that has gone?
+4. **A command that was given up on is still carried out.** I gave `discard north 0 999` to a
+   suspended patrol, and pressed Ctrl-C. When the patrol went on, it removed the pictures. A `hold`
+   that had failed with a timeout took effect later too. Should it drop those whose caller has gone?
+5. **A slow disk can leave whole cameras unseen.** With 200 cameras of two presets and 100 ms for
+   each sync, five pictures a second were kept, and about a fifth were lost. When all turns took the
+   same time, 55 of 400 cells were still "not yet" after nine minutes, and one camera had none of
+   its 17 pictures kept. It read "patrolling", and the table's warning came and went. With turns of
+   varied length, or 50 ms, every cell was seen. Should README.md say what disk a large site needs?
+6. **One bad preset makes an extreme cell late.** With a low cell's picture hanging, the same
+   camera's extreme cell waited 67 seconds, three times in eight minutes. A stuck preset made it
+   wait 62 seconds, once. The default timeouts alone use up its minute. Should they be shorter?
