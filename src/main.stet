@@ -155,6 +155,9 @@ fn show_during(work: concurrent fn()) {
   claim never uses Log except [web.Http]  // Its pool is quiet.
   claim never uses Stdout except [io.write_stdout, screen.show_during]
 
+  // So would any call on a file, while its disk is stalled.
+  claim never uses files
+
   if screen.is_possible() {
     screen.show_during(work)
   } else {

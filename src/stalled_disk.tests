@@ -1,11 +1,14 @@
 // These tests run the real main while its data folder stops answering.
+import random
 import extra/tui
 import server/scenarios {
-  DiskFault, FakeResponse, HostProcess, PeerRequest, Peers, peer_address, set_disk_fault,
-  start_command, wait, write_file,
+  DiskFault, main_host, power_loss, read_file, run_command, FakeResponse, HostProcess, PeerRequest,
+  Peers, peer_address, set_disk_fault, start_command, wait, write_file,
 }
 import ./fake_cameras { FakeCamera }
 import ./main
+import ./report
+import ./sample_pictures
 
 type Peak = north | south | east
 
@@ -23,7 +26,7 @@ with Peers = Mountains {}
 
 const warning = "Pictures can't be kept: "
 
-// Each camera has two presets, with an extreme cell at each.
+// Each camera has two presets, with an extreme cell at each. There's a megabyte of room.
 fn site_file() -> Text {
   cells = Peak.all.map(peak => "\"{peak.name}1\": \"extreme\", \"{peak.name}2\": \"extreme\"")
   cameras = Peak.all.map(peak => {
@@ -31,7 +34,8 @@ fn site_file() -> Text {
     "\"{peak.name}\": \{\"url\": \"{peer_address(peak.name)}\", \"views\": [{views.join(", ")}]}"
   })
 
-  "\{\"cells\": \{{cells.join(", ")}}, \"cameras\": \{{cameras.join(", ")}}}"
+  tuning = `"tuning": {"keep_megabytes": 1}`
+  "\{\"cells\": \{{cells.join(", ")}}, \"cameras\": \{{cameras.join(", ")}}, {tuning}}"
 }
 
 // The story begins once all six cells are "ok".
@@ -80,5 +84,138 @@ test "while the disk stalls, the cameras go on, the tables say so, and afterward
     set_disk_fault(:ok)
     wait(1m)
     expect is_well(status()) and is_well(screen(process))
+  })
+}
+
+fn names_among_pictures() -> List<Text> {
+  paths = main_host().edit_disk(disk => disk.files.keys())
+  paths.filter_map(path => path.strip_prefix("data/pictures/").map(name => Text(name)))
+}
+
+// Any one place in the data folder, or every sync.
+fn draw_stall(edit rng: random.Rng, duration: Duration) -> DiskFault {
+  match rng.below(7) {
+    0 => :stalled("data")
+    1 => :stalled("data/pictures")
+    2 => :stalled("data/orders.json")
+    3 => :stalled("data/pictures/draft-{rng.below(3)}")
+    4 | 5 => :stalled("data/pictures/{1 + rng.below(20)}.kept")
+    else => :slow(duration)
+  }
+}
+
+// South is left alone, so that it has to keep moving.
+const commands: List<Text> = [
+  "hold north --by Ann",
+  "release north --by Ann",
+  "hold east --by Bob",
+  "danger very_high north1",
+  "discard north 0 999",
+  "discard south 0 999",
+]
+
+fn expect_to_be_awake(process: HostProcess) {
+  _ = status()
+  shown = screen(process)
+  expect [0s, 1s, 2s].any(lag => shown.contains("{report.date_and_time(Clock.now() - lag)} UTC"))
+}
+
+// Stops the pictures, and checks that the folder has just the whole ones that the patrol knows of.
+fn expect_folder_in_order() {
+  for at in 0..3 { Peers.cameras[at].is_foggy = true }
+  wait(5s)
+  listed = run_command("pictures").stdout
+  expect listed.lines().size == names_among_pictures().size
+  expect listed.lines().size * Peers.cameras[0].scene.size <= 1_000_000
+  for row in status().lines()[3..9] {
+    words = row.words().list()
+    expect words[2] == "not" or listed.lines().any(line => {
+      line.contains("{words[2]} {words[3]}") and line.ends_with(words[0])
+    })
+  }
+}
+
+test "whatever stalls, whenever, and whatever is asked meanwhile, the patrol goes on and recovers" (
+  seed: u32,
+) {
+  var rng = random.new(seed)
+  scene = sample_pictures.of_size(100_000)
+  for at in 0..3 { Peers.cameras[at].scene = scene }
+  with_patrol(has_terminal: true, process => {
+    wait(10ms * rng.below(500))
+    rounds = 1 + rng.below(4)
+    set_disk_fault(draw_stall(edit rng, 40s * rounds - 1s * rng.below(20)), optional: true)
+    var given = List<HostProcess>()
+    for _ in 0..rounds {
+      moves = move_counts()[Int(Peak.south)]
+      for _ in 0..4 {
+        if rng.below(3) == 0 {
+          given.push(start_command(commands[rng.below(commands.size)]))
+        }
+
+        wait(10s)
+        expect_to_be_awake(process)
+      }
+
+      expect move_counts()[Int(Peak.south)] > moves
+    }
+
+    set_disk_fault(:ok)
+    wait(3m)  // A slow sync that has begun takes all its time.
+    expect given.all(command => command.exit_code() is not none)
+    shown = status()
+    expect not shown.contains(warning)
+    expect shown.lines().all(line => line.contains("UNCOVERED") or not line.contains("OVERDUE"))
+    expect_folder_in_order()
+
+    power_loss()
+    saved = read_file("data/orders.json") else ""
+    for word in ["Ann", "Bob", "very_high"] { expect saved.contains(word) == shown.contains(word) }
+  })
+}
+
+test "a hold stops moves at once while the disk stalls, and fails, but is saved once it's back" {
+  with_patrol(has_terminal: false, process => {
+    set_disk_fault(:stalled("data"))
+    holds = [start_command("hold north --by Ann"), start_command("hold east --by Bob")]
+    wait(1s)
+    moves = move_counts()
+    for hold in holds {
+      expect hold.wait_for_exit(30s) == 1 and hold.stderr().contains("a restart may undo it")
+    }
+
+    wait(2m)
+    expect move_counts()[0] == moves[0] and move_counts()[2] == moves[2]
+    expect process.stdout().count(warning) == 1
+
+    set_disk_fault(:ok)
+    wait(10s)
+    expect process.stdout().contains("Pictures are being kept again")
+    power_loss()
+    expect read_file("data/orders.json") is some(saved)
+      and saved.contains(`{"north":"Ann","east":"Bob"}`)
+  })
+}
+
+test "a discard that's waiting for the disk holds up nothing else" {
+  with_patrol(has_terminal: false, process => {
+    set_disk_fault(:stalled("data/pictures/1.kept"))
+    discard = start_command("discard north 1 3")
+    wait(2m)
+    expect run_command("danger extreme north1").exit_code == 0
+    expect is_well(status()) and not process.stdout().contains(warning)
+    expect discard.exit_code() is none
+
+    set_disk_fault(:ok)
+    expect discard.wait_for_exit(5s) == 0 and discard.stdout() == "discarded 1 picture\n"
+  })
+}
+
+test "Ctrl-C stops the patrol while the disk stalls" {
+  with_patrol(has_terminal: true, process => {
+    set_disk_fault(:stalled("data"))
+    wait(10s)
+    process.type_bytes([3])
+    expect process.wait_for_exit(10s) == 0
   })
 }

@@ -1,0 +1,100 @@
+#!/usr/bin/env python3
+"""Stalls each kind of system call on the data folder, in a patrol of its own, by using strace.
+
+The simulated disk can't stall a rename or a write to the log, and only imitates the threads.
+"""
+import concurrent.futures
+import json
+import os
+import pathlib
+import shutil
+import subprocess
+import sys
+import time
+
+from harness import PORT, PROGRAM, start_cameras
+
+# The calls to stall, the paths that they're limited to, and whether that stops pictures being kept.
+STALLS = {
+    "write": ("pwrite64", [], True),
+    "sync": ("fsync,fdatasync", [], True),
+    "folder-sync": ("fsync,fdatasync", ["data/pictures"], True),
+    "rename": ("/^rename", [], True),
+    "remove": ("/^unlink", [], True),
+    "open": ("/^open", [], True),
+    "list": ("getdents64", [], False),
+    "log": ("write,writev", ["data/log"], False),
+}
+WARNING = "Pictures can't be kept: "
+
+if not shutil.which("strace") or subprocess.run(["strace", "-o", os.devnull, "true"]).returncode:
+    pathlib.Path(os.environ["SKIP_FILE"]).write_text("strace can't be used here")
+    sys.exit()
+
+cameras = start_cameras()
+
+
+def wait_until(name, condition, seconds):
+    deadline = time.monotonic() + seconds
+    while not condition():
+        assert time.monotonic() < deadline, name
+        time.sleep(0.5)
+
+
+def check(name):
+    calls, paths, stops_pictures = STALLS[name]
+    home = pathlib.Path(name).resolve()
+    (home / "data").mkdir(parents=True)
+    views = [{"preset": 1, "cells": ["a"]}, {"preset": 2, "cells": ["b"]}]
+    site = {
+        "cells": {"a": "extreme", "b": "extreme"},
+        "cameras": {"north": {"url": f"http://127.0.0.1:{PORT}/{name}", "views": views}},
+        "tuning": {"settle_seconds": 1},
+    }
+    (home / "site.json").write_text(json.dumps(site))
+    started = []
+
+    def start(*arguments, stdout=subprocess.DEVNULL):
+        started.append(subprocess.Popen(arguments, cwd=home, stdout=stdout, stderr=stdout))
+        return started[-1]
+
+    def status():
+        answer = subprocess.run([PROGRAM, "status"], cwd=home, capture_output=True, timeout=20)
+        return answer.stdout.decode()
+
+    try:
+        with open(home / "data/log", "wb") as log:
+            patrol = start(PROGRAM, "run", "site.json", stdout=log)
+        wait_until(name, lambda: "overdue: 0," in status(), 60)
+
+        limits = [word for path in paths for word in ["-P", home / path]]
+        delay = f"inject={calls}:delay_enter=300s"
+        stall = start("strace", "-f", "-p", str(patrol.pid), *limits, "-e", calls, "-e", delay)
+        time.sleep(3)
+        if stall.poll() is not None:
+            pathlib.Path(os.environ["SKIP_FILE"]).write_text("strace may not attach here")
+            return
+
+        # This sets the cells back, which gives the log something to say.
+        discard = start(PROGRAM, "discard", "north", "0", "9999")
+        start(PROGRAM, "danger", "extreme", "a")
+        time.sleep(5)
+        moves = cameras[name].moves
+        wait_until(name, lambda: status() and cameras[name].moves > moves, 45)
+        if not stops_pictures:
+            wait_until(name, lambda: cameras[name].moves > moves + 3, 25)
+        assert (WARNING in status()) == stops_pictures, name
+
+        stall.kill()
+        assert discard.wait(30) == 0, name
+        wait_until(name, lambda: "overdue: 0," in (shown := status()) and WARNING not in shown, 30)
+    finally:
+        for process in reversed(started):
+            process.kill()
+            process.wait()
+
+
+with concurrent.futures.ThreadPoolExecutor(len(STALLS)) as pool:
+    results = {name: pool.submit(check, name) for name in STALLS}
+failures = {name: result.exception() for name, result in results.items() if result.exception()}
+assert not failures, failures
