@@ -36,6 +36,9 @@ pub fn Archive.folder(self) -> Path { "{@data_folder}/pictures" }
 
 pub fn Archive.file(self, number: Int) -> Path { "{@folder()}/{number}.kept" }
 
+// Says why a picture can't be kept. Naming the file would give each camera a reason of its own.
+pub fn Archive.complaint(self, reason: system.FsError) -> Text { "{io.error(@folder(), reason)}" }
+
 pub fn Label.kept_as(self, number: Int) -> Kept { Kept { number, time: @time, size: @size } }
 
 pub fn Label.heading(self) -> Text { "{json.encode(self)}\n" }

@@ -3,31 +3,26 @@
 import error
 import json { Json }
 import net
-import semaphore
 import streams
 import system
 import tasks
-import ./archive { Archive }
-import ./dispatch { Reply, Request, SaveTurns }
-import ./keeper { DiscardTurns }
+import ./dispatch { Reply, Request }
 
 const client_timeout = 10s
 const reply_timeout = 1m
 
 // Answers requests until it's canceled.
-pub fn serve(listener: net.Conn, orders_file: Path, archive: Archive) {
-  with SaveTurns = semaphore.Semaphore.new(1), DiscardTurns = semaphore.Semaphore.new(1) {
-    tasks.workers(
-      () => listener.next_client(),
-      // A caller that gets no reply reports that itself.
-      caller => answer(caller, orders_file, archive) catch _ {},
-    )
-  }
+pub fn serve(listener: net.Conn) {
+  tasks.workers(
+    () => listener.next_client(),
+    // A caller that gets no reply reports that itself.
+    caller => answer(caller) catch _ {},
+  )
 }
 
-fn answer(caller: net.Conn, orders_file: Path, archive: Archive) {
+fn answer(caller: net.Conn) {
   request = tasks.limit_waits(client_timeout, () => receive<Request>(caller))
-  reply = dispatch.handle(request, orders_file, archive)
+  reply = dispatch.handle(request)
   tasks.limit_waits(client_timeout, () => caller.add("{json.encode(reply)}\n"))
 }
 

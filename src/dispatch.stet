@@ -1,15 +1,14 @@
 // What dispatchers can ask of a running patrol.
 import io
 import json { Json }
-import semaphore
 import tasks
-import ./archive { Archive }
 import ./custody { HeldByOther }
 import ./danger { Danger }
-import ./keeper
+import ./discards { Discard }
 import ./live { Live }
 import ./patrol { UnknownName }
 import ./picture_number { NumberRange }
+import ./saver { DiskStalled }
 import ./site { Name }
 
 const handover_poll_interval = 50ms
@@ -29,19 +28,17 @@ pub Reply is Json
 data HoldEnded {}
 data NotDiscarded { cause: io.Error }
 
-// Saves take turns, so that older orders can't overwrite newer ones.
-pub shared port SaveTurns = semaphore.Semaphore
+pub fn handle(request: Request) -> Reply {
+  claim (result is :done(_)) == carry_out(request) returned _
 
-pub fn handle(request: Request, orders_file: Path, archive: Archive) -> Reply {
-  claim (result is :done(_)) == carry_out(request, orders_file, archive) returned _
-
-  output = carry_out(request, orders_file, archive) catch e {
+  output = carry_out(request) catch e {
     return :failed(match e {
       UnknownName(:camera(name)) => "there's no camera named {name}"
       UnknownName(:cell(name)) => "there's no cell named {name}"
       HeldByOther(held) => "that camera is held by {held.holder}"
-      io.Error(cause) => "that has taken effect, but a restart may undo it, so try again: {cause}"
-      NoAnswer(_) | tasks.CancelReason(_) => "the patrol is stopping"
+      io.Error(cause) => not_saved("{cause}")
+      DiskStalled(_) => not_saved("the disk isn't answering")
+      NoAnswer(_) => "the patrol is stopping"
       HoldEnded(_) => "the hold was released before the camera could be handed over"
       NotDiscarded(problem) => "some of those pictures may be left, so try again: {problem.cause}"
     })
@@ -50,8 +47,12 @@ pub fn handle(request: Request, orders_file: Path, archive: Archive) -> Reply {
   :done(output)
 }
 
-fn carry_out(request: Request, orders_file: Path, archive: Archive) -> Text {
-  claim if succeeds and request is not :status | :discard(_, _) { io.save returned _ }
+fn not_saved(reason: Str) -> Text {
+  "that has taken effect, but a restart may undo it, so try again: {reason}"
+}
+
+fn carry_out(request: Request) -> Text {
+  claim if succeeds and request is not :status | :discard(_, _) { saver.save_orders returned _ }
 
   // It gives the order that was asked for, and no other.
   claim before Live.hold(camera, dispatcher) { request == :hold(camera, dispatcher) }
@@ -65,17 +66,17 @@ fn carry_out(request: Request, orders_file: Path, archive: Archive) -> Text {
   }
 
   // It discards just what was asked for, and succeeds only if that did.
-  claim before keeper.discard(from, camera, range) {
-    from == archive and request is :discard(named, asked) and camera == named and range == asked
+  claim before discards.ask(discard) {
+    request is :discard(camera, range) and discard.camera == camera and discard.range == range
   }
 
-  claim if succeeds and request is :discard(_, _) { keeper.discard returned _ }
+  claim if succeeds and request is :discard(_, _) { discards.ask returned :discarded(_) }
 
-  // It succeeds only once the orders have been read again, after this one, and saved.
+  // It succeeds only once the orders have been saved, after this one.
   claim if succeeds {
-    (after Live.hold(_, _) returned _ { has_saved_orders(orders_file) })
-      and (after Live.release(_, _) returned _ { has_saved_orders(orders_file) })
-      and (after Live.set_danger(_, _) returned _ { has_saved_orders(orders_file) })
+    (after Live.hold(_, _) returned _ { saver.save_orders returned _ })
+      and (after Live.release(_, _) returned _ { saver.save_orders returned _ })
+      and (after Live.set_danger(_, _) returned _ { saver.save_orders returned _ })
   }
 
   claim if succeeds {
@@ -88,42 +89,28 @@ fn carry_out(request: Request, orders_file: Path, archive: Archive) -> Text {
     :status => Live.report(Clock.monotonic()).worst_first().tables()
     :hold(camera, dispatcher) => {
       Live.hold(camera, dispatcher)
-      save_orders(orders_file)
+      saver.save_orders()
       wait_for_handover(camera, dispatcher)
       "{camera} is held by {dispatcher}\n"
     }
     :release(camera, dispatcher) => {
       Live.release(camera, dispatcher)
       live.camera_released.wake_all()
-      save_orders(orders_file)
+      saver.save_orders()
       "{camera} is released\n"
     }
     :danger(level, cells) => {
       Live.set_danger(level, cells)
-      save_orders(orders_file)
+      saver.save_orders()
       "danger is {level.name} in {cells.size.with_noun("cell", "cells")}\n"
     }
-    :discard(camera, range) => {
-      _ = Live.find_camera(camera)
-      count = keeper.discard(archive, camera, range) catch io.Error(cause) {
-        fail NotDiscarded { cause }
-      }
-
-      "discarded {count.with_noun("picture")}\n"
+    :discard(camera, range) => match discards.ask(Discard { camera, range }) {
+      :discarded(count) => "discarded {count.with_noun("picture")}\n"
+      :unknown_camera => fail UnknownName.camera(camera)
+      :failed(cause) => fail NotDiscarded { cause }
+      :stopped => fail NoAnswer {}
     }
   }
-}
-
-spec fn has_saved_orders(file: Path) -> Bool {
-  any Live.orders() returned current {
-    any io.save(path, contents, durable) returned _ {
-      path == file and durable and json.spells(contents, current)
-    }
-  }
-}
-
-fn save_orders(file: Path) {
-  semaphore.with_permit(SaveTurns, () => Live.orders().save(file))
 }
 
 // Waits until no move that the patrol has sent can still start.

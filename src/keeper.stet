@@ -1,5 +1,9 @@
 // Adds pictures to the archive, and removes them. Only the patrol does that, while it holds the
 // data folder's lock.
+//
+// No call on a file has a time limit here. One that was abandoned could still act much later, on
+// what had by then become another picture's draft.
+import error
 import io
 import semaphore
 import tasks
@@ -8,15 +12,13 @@ import ./live { Live }
 import ./numbering
 import ./patrol { Patrol }
 import ./picture_number { NumberRange }
-
-// A disk that has stopped answering mustn't stop the cameras.
-const disk_timeout = 30s
+import ./trays { Offer, Trays }
 
 // Pictures are numbered and named in turn, so that none appears before one with a lower number.
-pub shared port NamingTurns = semaphore.Semaphore
+pub locked port NamingTurns = semaphore.Semaphore
 
 // Discards take turns, so that no picture is counted by two of them.
-pub shared port DiscardTurns = semaphore.Semaphore
+pub locked port DiscardTurns = semaphore.Semaphore
 
 // Tells a new patrol what earlier runs have kept. Returns the highest number that any file has.
 pub fn take_stock(archive: Archive, edit patrol: Patrol) -> Int {
@@ -45,9 +47,53 @@ pub fn take_stock(archive: Archive, edit patrol: Patrol) -> Int {
   numbers.last() else 0
 }
 
+// Keeps one camera's pictures, one at a time, until it's canceled.
+pub fn keep_offers(archive: Archive, camera: Size) {
+  while trays.next_offer(camera) is :ok(offer) { keep_offer(archive, camera, offer) }
+}
+
+fn keep_offer(archive: Archive, camera: Size, offer: Offer) {
+  // A camera is told that its picture is kept only once that very picture is.
+  claim before Trays.deliver(tray, verdict) {
+    tray == camera
+      and if verdict is :kept(kept) {
+        keep(archive, camera, offer.label, offer.picture.value, _) returned kept
+      }
+  }
+
+  // No picture is removed here unless it's that one, and came too late.
+  claim before dispose_of(_, number) {
+    last keep returned kept and kept.number == number and Trays.deliver returned false
+  }
+
+  kept = keep(archive, camera, offer.label, offer.picture, offer.deadline) catch e {
+    // Its camera's later pictures needn't wait either, while the disk is stuck on another's turn.
+    if e is tasks.CancelReason(_) {
+      semaphore.with_permit(NamingTurns, () => {}) catch _ {}
+    }
+
+    _ = Trays.deliver(camera, :unkept(match e {
+      io.Error(cause) => archive.complaint(cause.reason)
+      tasks.CancelReason(_) => archive.complaint(:busy)
+      error.Error(cause) => cause.operator_message()
+    }))
+
+    return
+  }
+
+  // The patrol won't hear of a picture that its camera has stopped waiting for.
+  if not Trays.deliver(camera, :kept(kept)) { dispose_of(archive, kept.number) }
+}
+
 // Returns once the picture would survive a power cut. Cameras write at the same time, each to a
 // draft of its own, so that a large picture holds up no other.
-pub fn keep(archive: Archive, camera: Size, label: Label, picture: [u8]) -> Kept {
+pub fn keep(
+  archive: Archive,
+  camera: Size,
+  label: Label,
+  picture: [u8],
+  deadline: MonotonicTime,
+) -> Kept {
   claim if succeeds {
     result == label.kept_as(result.number)
       and last numbering.take_number returned number
@@ -61,15 +107,15 @@ pub fn keep(archive: Archive, camera: Size, label: Label, picture: [u8]) -> Kept
 
   draft: Path = "{archive.folder()}/draft-{camera}"
   var named: Path? = none
-  tasks.limit_waits(disk_timeout, () => {
+  {
     write_draft(archive, draft, label, picture)
-    semaphore.with_permit(NamingTurns, () => {
+    in_naming_turn(deadline, () => {
       number = numbering.take_number(archive.data_folder)
       named = archive.file(number)
       io.rename_new(draft, archive.file(number))
       label.kept_as(number)
     })
-  }) catch e {
+  } catch e {
     // A rename that fails may still have been made, unless another picture was in its way.
     _ = try_remove(draft)
     if named is some(file) and e is not io.Error(io.Error { reason: :exists, .. }) {
@@ -78,6 +124,16 @@ pub fn keep(archive: Archive, camera: Size, label: Label, picture: [u8]) -> Kept
 
     fail e
   }
+}
+
+// Fails unless the turn comes by the deadline. Once it has come, `name` may take any time.
+fn in_naming_turn<E>(
+  deadline: MonotonicTime,
+  name: fn() -> Kept fails E | tasks.CancelReason,
+) -> Kept {
+  tasks.limit_waits(deadline - Clock.monotonic(), () => {
+    semaphore.with_permit(NamingTurns, () => tasks.uncanceled(forever, name))
+  })
 }
 
 fn write_draft(archive: Archive, draft: Path, label: Label, picture: [u8]) {
@@ -92,19 +148,24 @@ fn write_draft(archive: Archive, draft: Path, label: Label, picture: [u8]) {
   file.sync()
 }
 
-// A file that can't be removed is tried again the next time.
-pub fn make_room(archive: Archive) {
+// Makes room at the start and after each new picture, until it's canceled.
+pub fn keep_making_room(archive: Archive) {
+  make_room(archive)
+  while trays.wait_for_new_pictures() { make_room(archive) }
+}
+
+fn make_room(archive: Archive) {
   claim before io.remove(file, _) {
     last Live.make_room returned unwanted
       and any number in unwanted { file == archive.file(number) }
   }
 
-  for number in Live.make_room(Clock.now()) {
-    if not try_remove(archive.file(number)) { Live.note_unwanted_file(number) }
+  for number in Live.make_room(Clock.now()) { dispose_of(archive, number) }
+}
 
-    // A discard that failed may have left a great many.
-    if not tasks.yield_now() { return }
-  }
+// A file that can't be removed is tried again when room is next made.
+fn dispose_of(archive: Archive, number: Int) {
+  if not try_remove(archive.file(number)) { Live.note_unwanted_file(number) }
 }
 
 // Removes a camera's pictures in `range`, and returns how many once no power cut can bring them
@@ -117,6 +178,12 @@ pub fn discard(archive: Archive, camera: Str, range: NumberRange) -> Int {
         file == archive.file(number) and range.has(number) and is_labeled(archive, number, camera)
       }
     }
+  }
+
+  // That waits until the patrol has heard of whatever was listed.
+  claim before Live.forget_pictures(_, _, _) {
+    last Live.find_camera(camera) returned position
+      and after Archive.numbers(_) returned _ { trays.wait_until_recorded(position) returned _ }
   }
 
   claim never uses files except [Archive.numbers, Archive.find, io.remove, io.sync]
@@ -134,8 +201,9 @@ pub fn discard(archive: Archive, camera: Str, range: NumberRange) -> Int {
 
   claim before io.remove(_, _) { io.sync never called }
 
-  // Between two turns, no file has been named that the patrol has yet to hear of.
-  listed = semaphore.with_permit(NamingTurns, () => archive.numbers())
+  position = Live.find_camera(camera)
+  listed = archive.numbers()
+  trays.wait_until_recorded(position)
 
   semaphore.with_permit(DiscardTurns, () => discard_among(listed, archive, camera, range))
 }
@@ -156,7 +224,6 @@ fn discard_among(listed: [Int], archive: Archive, camera: Str, range: NumberRang
     }
 
     if not range.has(number) { continue }
-    give_way()
     found = archive.find(number) catch e {
       failure = failure else e
       continue
@@ -170,7 +237,6 @@ fn discard_among(listed: [Int], archive: Archive, camera: Str, range: NumberRang
     invariant failure is not none
       or every each in chosen { _rest.has(each) or is_removed(archive, each) }
 
-    give_way()
     remove(archive.file(number)) catch e {
       failure = failure else e
       Live.note_unwanted_file(number)
@@ -206,11 +272,6 @@ spec fn is_removed(archive: Archive, number: Int) -> Bool {
   any io.remove(file, _) returned _ { file == archive.file(number) }
 }
 
-// Calls on files let no other task run, and a long discard mustn't hold up a camera or a hold.
-fn give_way() {
-  if not tasks.yield_now() { fail NoAnswer {} }
-}
-
 // Returns whether the file has gone.
 fn try_remove(file: Path) -> Bool {
   remove(file) catch _ { return false }
@@ -218,6 +279,4 @@ fn try_remove(file: Path) -> Bool {
 }
 
 // A power cut may bring the file back, until its folder is synced.
-fn remove(file: Path) {
-  tasks.limit_waits(disk_timeout, () => io.remove(file, durable: false))
-}
+fn remove(file: Path) { io.remove(file, durable: false) }

@@ -12,11 +12,13 @@ fn label_of(picture: Str) -> Label {
   Label { time, camera: "north", preset: 2, cells: ["bald ridge", "creek"], size: picture.size }
 }
 
+fn deadline() -> MonotonicTime { Clock.monotonic() + trays.disk_timeout }
+
 // One run of the patrol, in which a camera for each picture keeps it at the same time.
 fn keep_all(pictures: [Text]) -> List<Int?> {
   with NamingTurns = semaphore.Semaphore.new(1), Numbers = Numbering(0) {
     tasks.map_index(pictures.size, at => {
-      some(keep(kept, at, label_of(pictures[at]), pictures[at]).number) catch _ { none }
+      some(keep(kept, at, label_of(pictures[at]), pictures[at], deadline()).number) catch _ { none }
     })
   }
 }
@@ -49,7 +51,9 @@ test "a number isn't used again, even once every picture has gone" {
 
 test "numbers go on from one block to the next, and across a restart" {
   with NamingTurns = semaphore.Semaphore.new(1), Numbers = Numbering(0) {
-    for number in 1..=1002 { expect keep(kept, 0, label_of("x"), "x").number == number }
+    for number in 1..=1002 {
+      expect keep(kept, 0, label_of("x"), "x", deadline()).number == number
+    }
   }
 
   expect keep_all(["next"]) == [2001]
@@ -92,20 +96,31 @@ test "wherever the power is cut, what was kept stays whole and no number is used
 fn patrol_with_six() -> Patrol {
   with NamingTurns = semaphore.Semaphore.new(1), Numbers = Numbering(0) {
     for camera in ["north", "south", "north", "south", "north", "south"] {
-      _ = keep(kept, 0, Label { ..label_of("x"), time: Clock.now(), camera, cells: ["c0"] }, "x")
+      _ = keep(
+        kept,
+        0,
+        Label { ..label_of("x"), time: Clock.now(), camera, cells: ["c0"] },
+        "x",
+        deadline(),
+      )
     }
   }
 
-  var patrol = patrol_of([:high], [camera_with("north", [[0]])], Clock.monotonic())
+  cameras = [camera_with("north", [[0]]), camera_with("south", [[0]])]
+  var patrol = patrol_of([:high], cameras, Clock.monotonic())
   _ = take_stock(kept, edit patrol)
   patrol
 }
 
+fn range_of(first: Str, last: Str) -> NumberRange {
+  (some(low), some(high)) = (Number.read(first), Number.read(last)) else panic("they're numbers")
+  NumberRange { first: low, last: high }
+}
+
 // Returns whether it succeeded.
 fn discard_south(first: Str, last: Str) -> Bool {
-  (some(low), some(high)) = (Number.read(first), Number.read(last)) else panic("they're numbers")
-  with NamingTurns = semaphore.Semaphore.new(1), DiscardTurns = semaphore.Semaphore.new(1) {
-    _ = discard(kept, "south", NumberRange { first: low, last: high }) catch _ { return false }
+  with Trays = trays.new(2), DiscardTurns = semaphore.Semaphore.new(1) {
+    _ = discard(kept, "south", range_of(first, last)) catch _ { return false }
   }
 
   true
@@ -140,4 +155,44 @@ test "a picture that went just before a discard, to make room, doesn't come back
 
   Disk.restart(each(0..8))
   expect kept.numbers() == [1, 3, 4, 5, 6]
+}
+
+fn offer_of(camera: Str) -> Offer {
+  label = Label { ..label_of("x"), camera }
+  Offer { label, picture: Frozen.of(copy "x".bytes), deadline: deadline() }
+}
+
+test "a picture that's named after its camera has stopped waiting is removed" {
+  with Live = patrol_with_six(), Trays = trays.new(1) {
+    expect Trays.offer(0, offer_of("north"))
+    offer = Trays.take_offer(0) else panic("it was offered")
+    expect Trays.collect(0) is none and not Trays.offer(0, offer)
+    with NamingTurns = semaphore.Semaphore.new(1), Numbers = Numbering(6) {
+      keep_offer(kept, 0, offer)
+    }
+
+    expect kept.numbers() == [1, 2, 3, 4, 5, 6]
+    expect Trays.take_offer(0) is none and Trays.offer(0, offer)
+  }
+}
+
+test "a discard waits until the patrol has heard of a picture that has just been named" {
+  range = range_of("7", "9999")
+  with Live = patrol_with_six(), Trays = trays.new(2), DiscardTurns = semaphore.Semaphore.new(1) {
+    expect Trays.offer(1, offer_of("south"))
+    with NamingTurns = semaphore.Semaphore.new(1), Numbers = Numbering(6) {
+      keep_offer(kept, 1, Trays.take_offer(1) else panic("it was offered"))
+    }
+
+    (count, _) = tasks.all(
+      () => discard(kept, "south", range),
+      () => {
+        _ = tasks.sleep(1m)
+        expect Trays.collect(1) is some(:kept(picture)) and kept.numbers().has(picture.number)
+        Trays.clear(1)
+      },
+    )
+
+    expect count == 1 and kept.numbers() == [1, 2, 3, 4, 5, 6]
+  }
 }

@@ -1,10 +1,10 @@
-// The patrol's state, as all the tasks share it.
+// The patrol's state, as all the tasks and threads share it.
 import tasks
 import ./patrol { Patrol }
 
 pub const camera_released = tasks.Notify.new()
 
-pub shared port Live = Patrol {
+pub locked port Live = Patrol {
   set_link,
   note_position,
   is_free,

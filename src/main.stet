@@ -6,27 +6,31 @@ import client
 import error
 import io
 import net
-import semaphore
 import settings
 import system
 import tasks
 import web
+import server/mailbox
 import ./archive { Archive }
 import ./camera_api { CameraApi }
 import ./change_log
 import ./control
 import ./danger { Danger }
+import ./discards { Discards }
 import ./dispatch { Request }
-import ./keeper { NamingTurns }
+import ./helpers { Duties }
+import ./keeper
 import ./live { Live }
 import ./lookup
-import ./numbering { Numbering, Numbers }
+import ./numbering
 import ./orders { Orders }
 import ./patrol { Patrol, UnknownName }
 import ./picture_number { Number, NumberRange }
+import ./saver { Saves }
 import ./screen
 import ./site { Name, Site }
 import ./sweep { Sweeper }
+import ./trays { Trays }
 
 // Every move goes through the one function that asks for a permit, and notes the answer.
 claim never uses CameraApi.move except [Sweeper.send_move]
@@ -35,17 +39,22 @@ claim never uses Live.note_move_answered except [Sweeper.send_move]
 // Only a dispatcher's request releases a camera, and only one function saves the orders. The other
 // saves the record of the pictures' numbers.
 claim never uses Live.release except [dispatch.carry_out]
-claim never uses io.save except [dispatch.save_orders, numbering.Reservation.save]
+claim never uses io.save except [saver.save_latest, numbering.Reservation.save]
 
 // Only a visit's accepted picture is kept.
-claim never uses keeper.keep except [Sweeper.attempt]
+claim never uses Trays.offer except [Sweeper.attempt]
+claim never uses keeper.keep except [keeper.keep_offers]
+claim never uses Trays.deliver except [keeper.keep_offers]
 
 // Only a request discards pictures.
-claim never uses keeper.discard except [dispatch.carry_out]
+claim never uses discards.ask except [dispatch.carry_out]
+claim never uses keeper.discard except [discards.serve]
 claim never uses Live.forget_pictures except [keeper.discard]
 
-// What's saved was read in the same turn, so older orders can't overwrite newer ones.
-claim before Orders.save(saved, _) inside semaphore.with_permit {
+// What's saved was read for that save, so older orders can't overwrite newer ones.
+claim never uses Saves.note_saved except [saver.save_latest]
+
+claim before Orders.save(saved, _) inside saver.save_latest {
   any Patrol.orders(_) returned current { identical(current, saved) }
 }
 
@@ -138,30 +147,31 @@ fn run(folder: Path, socket: Path) {
   // Listening comes first, so that a command waits while a large archive is read, and doesn't fail.
   listener = net.listen_at(socket)
   pictures = Archive { data_folder: folder }
-  highest = keeper.take_stock(pictures, edit state)
-  with Live = state, Numbers = Numbering(highest), NamingTurns = semaphore.Semaphore.new(1) {
-    show_during(() => {
-      _ = tasks.all(
-        () => control.serve(listener, orders_file, pictures),
-        () => sweep_all(layout, pictures),
-        () => keeper.make_room(pictures),
-      )
+  highest_number = keeper.take_stock(pictures, edit state)
+  camera_count = layout.cameras.size
+  with Live = state,
+      Trays = trays.new(camera_count),
+      Saves = saver.new(),
+      Discards = mailbox.new() {
+    duties = Duties { archive: pictures, orders_file, camera_count, highest_number }
+    show_during(duties, () => {
+      _ = tasks.all(() => control.serve(listener), () => sweep_all(layout, pictures))
     })
   }
 }
 
-fn show_during(work: concurrent fn()) {
+fn show_during(duties: Duties, work: concurrent fn()) {
   // Any other output, here or in `work`, would stop every camera while its reader is stalled.
   claim never uses Log except [web.Http]  // Its pool is quiet.
   claim never uses Stdout except [io.write_stdout, screen.show_during]
 
-  // So would any call on a file, while its disk is stalled.
-  claim never uses files
+  // So would any call on a file, while its disk is stalled, unless a helper's thread makes it.
+  claim never uses files except [helpers.use_disk]
 
   if screen.is_possible() {
-    screen.show_during(work)
+    screen.show_during(() => tasks.cancel_when(() => helpers.run(duties), work))
   } else {
-    tasks.cancel_when(change_log.run, work)
+    _ = tasks.all(() => helpers.run(duties), change_log.run, work)
   }
 }
 

@@ -14,7 +14,7 @@ Reservation is Json { is_saved = true }
 pub type Numbering { pub readonly latest: Int, pub readonly reserved: Int }
   claim @latest <= @reserved
 
-pub shared port Numbers = Numbering { next, highest, use_block }
+pub locked port Numbers = Numbering { next, highest, use_block }
 
 // `highest` is the highest number that's known to have been used.
 pub fn Numbering.new(highest: Int) -> Numbering { Numbering { latest: highest, reserved: highest } }

@@ -1,5 +1,6 @@
 // The live table, on a terminal.
 import screen_io { ScreenIo }
+import system
 import tasks
 import terminal
 import extra/term_ui as ui
@@ -26,22 +27,23 @@ pub fn is_possible() -> Bool {
   Terminal.is_terminal(:input) and Terminal.is_terminal(:output)
 }
 
-// Shows the table while `work` runs, and cancels it at Ctrl-C or a signal.
-pub fn show_during(work: concurrent fn()) {
-  var state = State { snapshot: take_snapshot() }
-  (_, received) = terminal.full_screen(
-    time_to_stop,
-    screen => tasks.cancel_when(
-      () => with ScreenIo = screen.io() {
-        ui.run(edit state, (edit draft, edit provider) => with ui.View = edit provider {
-          view(edit draft)
-        })
-      },
-      work,
-    ),
-  )
-
+// Shows the table while `work` runs in this task. A signal cancels it, and Ctrl-C ends the program.
+pub fn show_during<E: Copy>(work: fn() fails E | system.FsError | terminal.NoTerminal) {
+  (_, received) =
+    terminal.full_screen(time_to_stop, screen => tasks.cancel_when(work, () => show(screen)))
   if received is some(signal) { Signals.exit_with_signal(signal) }
+}
+
+fn show(screen: terminal.Screen) {
+  var state = State { snapshot: take_snapshot() }
+  with ScreenIo = screen.io() {
+    _ = ui.run(edit state, (edit draft, edit provider) => with ui.View = edit provider {
+      view(edit draft)
+    })
+  }
+
+  // Returning would wait for any thread that's stuck on the disk.
+  if not tasks.is_canceled() { tasks.quit(0) }
 }
 
 fn take_snapshot() -> Snapshot {

@@ -78,7 +78,7 @@ test "while the disk stalls, the cameras go on, the tables say so, and afterward
     moves = move_counts()
     wait(60s)
     expect is_alarming(status()) and is_alarming(screen(process))
-    for at, count in move_counts() { expect count > moves[at] }
+    for at, count in move_counts() { expect count >= moves[at] + 5 }
 
     wait(80s)
     set_disk_fault(:ok)
@@ -94,12 +94,12 @@ fn names_among_pictures() -> List<Text> {
 
 // Any one place in the data folder, or every sync.
 fn draw_stall(edit rng: random.Rng, duration: Duration) -> DiskFault {
-  match rng.below(7) {
+  names = names_among_pictures()
+  match rng.below(6) {
     0 => :stalled("data")
     1 => :stalled("data/pictures")
     2 => :stalled("data/orders.json")
-    3 => :stalled("data/pictures/draft-{rng.below(3)}")
-    4 | 5 => :stalled("data/pictures/{1 + rng.below(20)}.kept")
+    3 | 4 => :stalled("data/pictures/{names[rng.below(names.size)]}")
     else => :slow(duration)
   }
 }
@@ -142,6 +142,7 @@ test "whatever stalls, whenever, and whatever is asked meanwhile, the patrol goe
   scene = sample_pictures.of_size(100_000)
   for at in 0..3 { Peers.cameras[at].scene = scene }
   with_patrol(has_terminal: true, process => {
+    expect run_command("danger extreme north1").exit_code == 0  // Now there are saved orders.
     wait(10ms * rng.below(500))
     rounds = 1 + rng.below(4)
     set_disk_fault(draw_stall(edit rng, 40s * rounds - 1s * rng.below(20)), optional: true)
@@ -208,6 +209,26 @@ test "a discard that's waiting for the disk holds up nothing else" {
 
     set_disk_fault(:ok)
     expect discard.wait_for_exit(5s) == 0 and discard.stdout() == "discarded 1 picture\n"
+  })
+}
+
+test "the cameras go on while only the record of the numbers stalls" {
+  with_patrol(has_terminal: false, process => {
+    // The first picture after a start has to put more numbers on record.
+    process.signal(:kill)
+    set_disk_fault(:stalled("data/picture_numbers.json"))
+    restarted = start_command("run site.json")
+    wait(10s)
+    moves = move_counts()
+    wait(60s)
+    expect is_alarming(status())
+    for at, count in move_counts() { expect count > moves[at] }
+
+    set_disk_fault(:ok)
+    wait(15s)
+    expect is_well(status())
+    expect_folder_in_order()
+    restarted.signal(:kill)
   })
 }
 

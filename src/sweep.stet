@@ -1,16 +1,14 @@
 // The task that drives one camera. Each camera has its own, so a slow one holds up no other.
-import error
-import io
 import tasks
 import web
 import ./archive { Archive }
 import ./camera_api { CameraApi }
-import ./keeper
 import ./live { Live }
 import ./patrol { Outcome, Visit }
 import ./sighting { Evidence, Flaw, Sighting, Status }
 import ./site { Tuning }
 import ./station { Fault, brief_absence }
+import ./trays { Trays }
 
 const max_retries = 2
 const poll_interval = 500ms
@@ -38,10 +36,9 @@ pub fn Sweeper.run(self) {
   while not tasks.is_canceled() {
     Live.excuse_brief_absence(@camera, Clock.monotonic())
     if Live.begin_visit(@camera, Clock.monotonic()) is some(visit) {
-      // Nothing may wait between keeping a picture and recording it, or a discard could miss it.
       outcome = @make_visit(visit)
       Live.end_visit(visit, outcome, Clock.monotonic())
-      if outcome is :seen(_, _) { keeper.make_room(@archive) }
+      Trays.clear(@camera)
     } else {
       @stand_by()
     }
@@ -126,10 +123,15 @@ fn Sweeper.attempt(self, visit: Visit) -> Outcome {
 
 fn Sweeper.keep(self, visit: Visit, sighting: Sighting) -> Outcome {
   // A visit counts as seen exactly when the very picture that was judged has been kept.
-  claim (result is :seen(_, _)) == keeper.keep returned _
-  claim if result is :seen(seen, kept) { seen == sighting and keeper.keep returned kept }
-  claim before keeper.keep(_, _, label, picture) {
-    picture == sighting.file.value and Live.label(visit, _, picture.size, _) returned label
+  claim (result is :seen(_, _)) == trays.hand_in returned some(:kept(_))
+  claim if result is :seen(seen, kept) {
+    seen == sighting and trays.hand_in returned some(:kept(kept))
+  }
+
+  claim before trays.hand_in(camera, label, picture) {
+    camera == @camera
+      and picture == sighting.file
+      and Live.label(visit, _, picture.size, _) returned label
   }
 
   // No view or camera fails because it can't be.
@@ -137,17 +139,12 @@ fn Sweeper.keep(self, visit: Visit, sighting: Sighting) -> Outcome {
 
   now = Clock.monotonic()
   label = Live.label(visit, Clock.now() - (now - sighting.at), sighting.file.size, now)
-  kept = keeper.keep(@archive, @camera, label, sighting.file) catch e {
-    if tasks.is_canceled() { return :interrupted }
-    return :unkept(match e {
-      // Naming the file would give each camera a reason of its own.
-      io.Error(cause) => "{io.error(@archive.folder(), cause.reason)}"
-      tasks.CancelReason(_) => "{io.error(@archive.folder(), :busy)}"
-      error.Error(cause) => cause.operator_message()
-    })
+  match trays.hand_in(@camera, label, sighting.file) {
+    some(:kept(kept)) => :seen(sighting, kept)
+    some(:unkept(reason)) => :unkept(reason)
+    none if tasks.is_canceled() => :interrupted
+    none => :unkept(@archive.complaint(:busy))
   }
-
-  :seen(sighting, kept)
 }
 
 fn Sweeper.photograph(self, preset: Int) -> Sighting {

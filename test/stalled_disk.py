@@ -11,6 +11,7 @@ import shutil
 import subprocess
 import sys
 import time
+import traceback
 
 from harness import PORT, PROGRAM, start_cameras
 
@@ -34,10 +35,10 @@ if not shutil.which("strace") or subprocess.run(["strace", "-o", os.devnull, "tr
 cameras = start_cameras()
 
 
-def wait_until(name, condition, seconds):
-    deadline = time.monotonic() + seconds
+def wait_until(condition):
+    deadline = time.monotonic() + 50
     while not condition():
-        assert time.monotonic() < deadline, name
+        assert time.monotonic() < deadline
         time.sleep(0.5)
 
 
@@ -45,10 +46,16 @@ def check(name):
     calls, paths, stops_pictures = STALLS[name]
     home = pathlib.Path(name).resolve()
     (home / "data").mkdir(parents=True)
-    views = [{"preset": 1, "cells": ["a"]}, {"preset": 2, "cells": ["b"]}]
+    peaks = ["north", "south", "east"]
     site = {
-        "cells": {"a": "extreme", "b": "extreme"},
-        "cameras": {"north": {"url": f"http://127.0.0.1:{PORT}/{name}", "views": views}},
+        "cells": {f"{peak}{preset}": "extreme" for peak in peaks for preset in [1, 2]},
+        "cameras": {
+            peak: {
+                "url": f"http://127.0.0.1:{PORT}/{name}-{peak}",
+                "views": [{"preset": preset, "cells": [f"{peak}{preset}"]} for preset in [1, 2]],
+            }
+            for peak in peaks
+        },
         "tuning": {"settle_seconds": 1},
     }
     (home / "site.json").write_text(json.dumps(site))
@@ -65,7 +72,7 @@ def check(name):
     try:
         with open(home / "data/log", "wb") as log:
             patrol = start(PROGRAM, "run", "site.json", stdout=log)
-        wait_until(name, lambda: "overdue: 0," in status(), 60)
+        wait_until(lambda: "overdue: 0," in status())
 
         limits = [word for path in paths for word in ["-P", home / path]]
         delay = f"inject={calls}:delay_enter=300s"
@@ -77,17 +84,15 @@ def check(name):
 
         # This sets the cells back, which gives the log something to say.
         discard = start(PROGRAM, "discard", "north", "0", "9999")
-        start(PROGRAM, "danger", "extreme", "a")
+        start(PROGRAM, "danger", "extreme", "north1")
         time.sleep(5)
-        moves = cameras[name].moves
-        wait_until(name, lambda: status() and cameras[name].moves > moves, 45)
-        if not stops_pictures:
-            wait_until(name, lambda: cameras[name].moves > moves + 3, 25)
-        assert (WARNING in status()) == stops_pictures, name
+        moves = {f"{name}-{peak}": cameras[f"{name}-{peak}"].moves for peak in peaks}
+        wait_until(lambda: status() and all(cameras[each].moves > moves[each] + 1 for each in moves))
+        assert (WARNING in status()) == stops_pictures
 
         stall.kill()
-        assert discard.wait(30) == 0, name
-        wait_until(name, lambda: "overdue: 0," in (shown := status()) and WARNING not in shown, 30)
+        assert discard.wait(30) == 0
+        wait_until(lambda: "overdue: 0," in (shown := status()) and WARNING not in shown)
     finally:
         for process in reversed(started):
             process.kill()
@@ -96,5 +101,7 @@ def check(name):
 
 with concurrent.futures.ThreadPoolExecutor(len(STALLS)) as pool:
     results = {name: pool.submit(check, name) for name in STALLS}
-failures = {name: result.exception() for name, result in results.items() if result.exception()}
+failures = [name for name, result in results.items() if result.exception()]
+for name in failures:
+    traceback.print_exception(results[name].exception())
 assert not failures, failures
