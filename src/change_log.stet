@@ -20,7 +20,6 @@ pub fn run() {
       if previous.get(at) != line { changes.add("{now} {line}\n") }
     }
 
-    // Unlike a print, this doesn't stop the cameras while nobody is reading.
     if not changes.is_empty() {
       // The pictures may have filled the log's disk, and the cameras have to go on even then.
       io.write_stdout(changes) catch io.Error { reason: :full, .. } { continue }

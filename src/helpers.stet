@@ -1,19 +1,21 @@
-// The work that waits for the disk, on a thread of its own.
+// The threads that wait for the disk: one for the data folder, and one for the log.
 //
 // A stalled disk blocks any thread that calls it, whatever the time limit. `without_blocking` keeps
-// one task here from holding up the others, but a rename blocks even then. So none of this may
-// share a thread with the cameras.
+// one task here from holding up the others, but a rename or a write to the log blocks even then. So
+// none of this may share a thread with the cameras.
 import cores
 import error
+import io
 import semaphore
 import tasks
 import ./archive { Archive }
+import ./change_log
 import ./discards
 import ./keeper { DiscardTurns, NamingTurns }
 import ./numbering { Numbering, Numbers }
 import ./saver
 
-type Helper = disk
+pub type Helper = disk | log
 
 locked port Threads = cores.Crew<Helper>
 
@@ -25,16 +27,29 @@ pub data Duties {
 }
 
 // Runs until it's canceled and every helper has ended. Only main's own task can call it.
-pub fn run(duties: Duties) {
+pub fn run(helpers: [Helper], duties: Duties) {
   with NamingTurns = semaphore.Semaphore.new(1), DiscardTurns = semaphore.Semaphore.new(1) {
     with Numbers = Numbering(duties.highest_number), Threads = cores.Crew<Helper>.new() {
-      cores.with_threads(Threads, () => start(:disk), _ => use_disk(duties))
+      cores.with_threads(
+        Threads,
+        () => start(helpers),
+        helper => match helper {
+          :disk => use_disk(duties)
+          :log => write_log()
+        },
+      )
     }
   }
 }
 
-fn start(helper: Helper) {
-  if not Threads.start(helper) { fail error.other("the system refused a thread") }
+fn start(helpers: [Helper]) {
+  for helper in helpers {
+    if not Threads.start(helper) { fail error.other("the system refused a thread") }
+  }
+}
+
+fn write_log() {
+  change_log.run() catch e { tasks.quit(io.report(1, "patrol: {e}")) }
 }
 
 fn use_disk(duties: Duties) {

@@ -13,7 +13,6 @@ import web
 import server/mailbox
 import ./archive { Archive }
 import ./camera_api { CameraApi }
-import ./change_log
 import ./control
 import ./danger { Danger }
 import ./discards { Discards }
@@ -162,16 +161,16 @@ fn run(folder: Path, socket: Path) {
 
 fn show_during(duties: Duties, work: concurrent fn()) {
   // Any other output, here or in `work`, would stop every camera while its reader is stalled.
-  claim never uses Log except [web.Http]  // Its pool is quiet.
-  claim never uses Stdout except [io.write_stdout, screen.show_during]
+  claim never uses Log except [web.Http, helpers.write_log]  // Http's pool is quiet.
+  claim never uses Stdout except [helpers.write_log, screen.show_during]
 
   // So would any call on a file, while its disk is stalled, unless a helper's thread makes it.
   claim never uses files except [helpers.use_disk]
 
   if screen.is_possible() {
-    screen.show_during(() => tasks.cancel_when(() => helpers.run(duties), work))
+    screen.show_during(() => tasks.cancel_when(() => helpers.run([:disk], duties), work))
   } else {
-    _ = tasks.all(() => helpers.run(duties), change_log.run, work)
+    tasks.cancel_when(() => helpers.run([:disk, :log], duties), work)
   }
 }
 

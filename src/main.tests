@@ -899,6 +899,15 @@ fn screen_row(process: HostProcess, name: Str, columns: Size = 80) -> Text {
   text.lines().first_where(line => line.contains(name)) else "not shown"
 }
 
+test "the patrol stops if its log's reader has gone" {
+  scenarios.run(main, autostart: false, () => {
+    write_file("site.json", fake_cameras.site_file())
+    process = start_command("run site.json", has_piped_output: true)
+    process.close_output()
+    expect process.wait_for_exit(5s) == 1 and process.stderr().starts_with("patrol: ")
+  })
+}
+
 test "a terminal gets a live table, until Ctrl-C" {
   scenarios.run(main, autostart: false, () => {
     write_file("site.json", fake_cameras.site_file())
