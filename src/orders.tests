@@ -1,0 +1,59 @@
+// These tests run the real main, and restart it with other levels of danger in its site file.
+import server/scenarios {
+  HostProcess, Peers, power_loss, run_command, start_command, wait, write_file,
+}
+import ./fake_cameras { FakeCameras, numbered_site_file }
+import ./main
+
+with scenarios
+with Peers = FakeCameras {}
+
+fn start_with(levels: [Danger]) -> HostProcess {
+  write_file("site.json", numbered_site_file(levels))
+  process = start_command("run site.json")
+  wait(1s)
+  process
+}
+
+fn restart_with(levels: [Danger]) -> HostProcess {
+  power_loss()
+  start_with(levels)
+}
+
+fn order(words: Str) { expect run_command("danger {words}").exit_code == 0 }
+
+// Of c1, c2 and so on.
+fn levels_in_force() -> List<Danger> {
+  status = run_command("status").stdout
+  status.lines().sorted().filter_map(line => Danger.from_name(try line.words().get(1)))
+}
+
+test "a level that's raised in the site file overrides an older and lower command, for good" {
+  scenarios.run(main.main, autostart: false, () => {
+    _ = start_with([:low, :high, :low, :high])
+    for words in ["high c1", "low c2", "very_high c3 c4"] { order(words) }
+
+    _ = restart_with([:extreme, :high, :high, :low])
+    expect levels_in_force() == [:extreme, :low, :very_high, :very_high]
+
+    process = restart_with([:moderate, :high, :high, :low])
+    expect levels_in_force() == [:moderate, :low, :very_high, :very_high]
+    process.signal(:kill)
+  })
+}
+
+test "a level that was saved without the site file's gives way whenever that's higher" {
+  scenarios.run(main.main, autostart: false, () => {
+    write_file(
+      "data/orders.json",
+      `{"holds":{"north":"Ann"},"danger":{"c1":"low","c4":"very_high"}}`,
+    )
+    _ = start_with([:moderate, :high, :high, :low])
+    expect levels_in_force() == [:moderate, :high, :high, :very_high]
+
+    process = restart_with([:low, :high, :high, :extreme])
+    expect levels_in_force() == [:low, :high, :high, :extreme]
+    expect run_command("status").stdout.ends_with("north   held by Ann\n")
+    process.signal(:kill)
+  })
+}
