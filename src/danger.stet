@@ -5,6 +5,8 @@ import time
 pub type Danger = low | moderate | high | very_high | extreme
 pub Danger is Json
 
+pub fn Danger.is_above(self, other: Danger) -> Bool { Int(self) > Int(other) }
+
 pub type Interval = time.Seconds where it >= 1s, "must be at least 1 second"
 
 pub data Intervals {

@@ -147,11 +147,13 @@ fn run(folder: Path, socket: Path) {
   listener = net.listen_at(socket)
   pictures = Archive { data_folder: folder }
   highest_number = keeper.take_stock(pictures, edit state)
+  has_forgotten_orders = state.has_forgotten_orders
   camera_count = layout.cameras.size
   with Live = state,
       Trays = trays.new(camera_count),
       Saves = saver.new(),
       Discards = mailbox.new() {
+    if has_forgotten_orders { saver.save_at_start(orders_file) }
     duties = Duties { archive: pictures, orders_file, camera_count, highest_number }
     show_during(duties, () => {
       _ = tasks.all(() => control.serve(listener), () => sweep_all(layout, pictures))

@@ -847,7 +847,7 @@ test "a slow save doesn't overwrite a hold that came after it" {
     borrow_north()
     expect earlier.wait_for_exit(20s) == 0
     expect read_file("data/orders.json")
-      == `{"holds":{"north":"Ann"},"danger":{"creek":"moderate"}}`
+      == `{"holds":{"north":"Ann"},"danger":{"creek":"moderate"},"site_danger":{"creek":"high"}}`
   })
 }
 

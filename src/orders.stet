@@ -6,11 +6,15 @@ import ./danger { Danger }
 import ./site { Name }
 
 pub data Orders {
-  holds: Map<Text, Name>,     // the dispatcher of each camera that's held
-  danger: Map<Text, Danger>,  // the level of each cell that was set by a command
+  holds: Map<Text, Name>,                  // the dispatcher of each camera that's held
+  danger: Map<Text, Danger>,               // the level of each cell that was set by a command
+  site_danger: Map<Text, Danger> = Map(),  // and what the site file had for it then
 }
 
 Orders is Json { is_saved = true }
+
+// Older programs didn't save this, and then the site file wins whenever it's above the command.
+pub fn Orders.site_danger_of(self, cell: Str) -> Danger { @site_danger.get(cell) else :low }
 
 pub fn load(file: Path) -> Orders {
   // What was saved reads back the same.

@@ -24,14 +24,18 @@ pub type Patrol {
   pub readonly stations: List<Station>,
   pub readonly inventory: Inventory,
   pub readonly keeping: Keeping = Keeping(),
+  // that were saved, since the site file overrode them
+  pub readonly has_forgotten_orders: Bool = false,
   cell_positions: Map<Text, Size>,
+  site_danger: List<Danger>,  // of each cell, as the site file had it at the start
   danger_orders: Map<Text, Danger> = Map(),
+  site_danger_when_ordered: Map<Text, Danger> = Map(),
   unwanted_files: Set<Int> = Set(),  // by number: those that are damaged, or couldn't be removed
   started: MonotonicTime,
   visits_under_way: List<Int>,       // how many cameras are about to see each cell
   expected_by: List<MonotonicTime>,  // and when the latest of them to set out should have
 }
-  claim @expected_by.size == @cells.size
+  claim @expected_by.size == @cells.size and @site_danger.size == @cells.size
   claim @last_seen.times.size == @cells.size and @visits_under_way.size == @cells.size
   claim @inventory.latest.size == @cells.size
   // The picture behind each cell's time is among those that are kept.
@@ -44,6 +48,11 @@ pub type Patrol {
   // The danger that's saved for a cell is the one in force.
   claim every name, level in @danger_orders {
     @cell_positions.get(name) is some(at) and @cells[at].danger == level
+  }
+  // No command holds down a cell that the site file now rates higher than it did then.
+  claim every name, at in @cell_positions {
+    Int(@cells[at].danger) >= Int(@site_danger[at])
+      or (@site_danger_when_ordered.get(name) is some(was) and Int(was) >= Int(@site_danger[at]))
   }
   // Nothing but a release ends a hold.
   claim every method except [release] { keeps_holds(old @stations, @stations) }
@@ -75,10 +84,14 @@ pub type Patrol {
     every at, was in old @stations { keeps_visits(was, @stations[at]) }
   }
   // Nothing but an order changes a cell's danger.
-  claim every method except [set_danger, restore] { @cells == old @cells }
-  // Nothing changes the settings, or which cells a preset covers.
+  claim every method except [set_danger, restore] {
+    @cells == old @cells and @site_danger_when_ordered == old @site_danger_when_ordered
+  }
+  // Nothing changes the settings, the site file's levels, or which cells a preset covers.
   claim every method {
-    @tuning == old @tuning and keeps_layout(old @stations, @stations)
+    @tuning == old @tuning
+      and @site_danger == old @site_danger
+      and keeps_layout(old @stations, @stations)
   }
   // Only the end of a visit marks a view or a camera as failed or working.
   claim every method except [end_visit] { keeps_verdicts(old @stations, @stations) }
@@ -156,6 +169,7 @@ pub type UnknownName = camera(Text) | cell(Text)
 
 pub fn Patrol.new(site: Site, now: MonotonicTime) -> Patrol {
   claim result.cells == site.cells and result.tuning == site.tuning
+  claim result.site_danger == site.cells.map(cell => cell.danger)
   claim every time in result.last_seen.times { time is none }
   claim every count in result.visits_under_way { count == 0 }
   claim result.stations.size == site.cameras.size
@@ -171,6 +185,7 @@ pub fn Patrol.new(site: Site, now: MonotonicTime) -> Patrol {
     stations: site.cameras.map(camera => Station(camera, now)),
     inventory: Inventory(site.cells.size),
     cell_positions,
+    site_danger: site.cells.map(cell => cell.danger),
     started: now,
     visits_under_way: List.filled(site.cells.size, 0),
     expected_by: List.filled(site.cells.size, now),
@@ -264,11 +279,17 @@ pub fn Patrol.set_danger(edit self, level: Danger, names: [Text]) fails UnknownN
 
   claim if fails { identical(self, old self) }
   claim if succeeds {
-    every name in names { @danger_orders.get(name) == level }
+    every name in names {
+      @danger_orders.get(name) == level
+        and @cell_positions.get(name) is some(at)
+        and @site_danger_when_ordered.get(name) == @site_danger[at]
+    }
   }
 
   claim every name: Text {
-    names.has(name) or @danger_orders.get(name) == (old @danger_orders).get(name)
+    names.has(name)
+      or (@danger_orders.get(name) == (old @danger_orders).get(name)
+        and @site_danger_when_ordered.get(name) == (old @site_danger_when_ordered).get(name))
   }
 
   claim every at, was in old @cells { names.has(was.name) or @cells[at] == was }
@@ -277,6 +298,7 @@ pub fn Patrol.set_danger(edit self, level: Danger, names: [Text]) fails UnknownN
   for at, name in names {
     @cells[positions[at]].danger = level
     @danger_orders[name] = level
+    @site_danger_when_ordered[name] = @site_danger[positions[at]]
   }
 }
 
@@ -286,9 +308,14 @@ pub fn Patrol.orders(self) -> Orders {
     any station in @stations { station.name == name }
   }
 
-  claim result.danger == @danger_orders
+  claim result.danger == @danger_orders and result.site_danger == @site_danger_when_ordered
 
-  var current = Orders { holds: Map(), danger: @danger_orders }
+  var current = Orders {
+    holds: Map(),
+    danger: @danger_orders,
+    site_danger: @site_danger_when_ordered,
+  }
+
   for station in @stations {
     if station.custody.holder is some(holder) { current.holds[station.name] = holder }
   }
@@ -306,15 +333,30 @@ pub fn Patrol.restore(edit self, saved: Orders) {
     }
   }
 
+  // A saved level stands unless the site file is above both it and what the file had then.
   claim if succeeds {
     every cell, level in saved.danger {
-      not @cell_positions.has(cell) or @danger_orders.get(cell) == level
+      if @cell_positions.get(cell) is some(at) {
+        was = saved.site_danger.get(cell) else :low
+        if Int(@site_danger[at]) > max(Int(level), Int(was)) {
+          @has_forgotten_orders and @danger_orders.get(cell) == (old @danger_orders).get(cell)
+        } else {
+          @danger_orders.get(cell) == level and @site_danger_when_ordered.get(cell) == was
+        }
+      }
     }
   }
 
   for camera, dispatcher in saved.holds { @hold(camera, dispatcher) }
   for cell, level in saved.danger {
-    if @cell_positions.has(cell) { @set_danger(level, [cell]) }
+    at = @cell_positions.get(cell) else continue
+    was = saved.site_danger_of(cell)
+    if @site_danger[at].is_above(level) and @site_danger[at].is_above(was) {
+      @has_forgotten_orders = true
+    } else {
+      @set_danger(level, [cell])
+      @site_danger_when_ordered[cell] = was
+    }
   }
 }
 

@@ -72,6 +72,12 @@ pub fn save_orders() {
   fail DiskStalled {}
 }
 
+// Saves the orders in this task, before `run` has begun. If it can't, `run` will try again.
+pub fn save_at_start(file: Path) {
+  _ = Saves.ask()
+  _ = save_latest(file)
+}
+
 // Runs until it's canceled.
 pub fn run(file: Path) {
   while not tasks.is_canceled()
