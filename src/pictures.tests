@@ -407,6 +407,45 @@ test "a discard needs a running patrol, and two numbers of any size in order" {
   })
 }
 
+fn make_link(target: Path, at: Path) {
+  main_host().run_function(() => file_details.make_symlink(target, at) catch e { panic("{e}") })
+}
+
+// North is held, with pictures 1 to 3 in `store`, and `data` is a copy of that.
+fn plant_store_and_copy() {
+  write_file("site.json", numbered_site_file([:high]))
+  for folder in ["store", "data"] {
+    write_file("{folder}/orders.json", `{"holds": {"north": "Ann"}, "danger": {}}`)
+    for number in 1..=3 {
+      label = Label { time: Clock.now(), camera: "north", preset: 1, cells: ["c1"], size: 1 }
+      write_file("{folder}/pictures/{number}.kept", "{label.heading()}{number}")
+    }
+  }
+
+  make_link("store", "link")
+}
+
+test "a discard acts only on the folder that it was given, however that's spelled" {
+  without_patrol(() => {
+    plant_store_and_copy()
+    unheard = run_command("--data store --socket nobody.sock discard north 1 2")
+    expect unheard.exit_code == 1 and unheard.stderr.contains("nobody.sock")
+
+    process = start_command("--data store run site.json")
+    wait(1s)
+    for options in ["", "--data nowhere "] {
+      refused = run_command("{options}discard north 1 1")
+      expect refused.exit_code == 1 and refused.stdout == "" and refused.stderr.contains("store")
+      expect numbers("--data store pictures") == [1, 2, 3] and numbers() == [1, 2, 3]
+    }
+
+    expect succeed("--data ./store/ discard north 1 1") == "discarded 1 picture\n"
+    expect succeed("--data link discard north 2 2") == "discarded 1 picture\n"
+    expect numbers("--data store pictures") == [3] and numbers() == [1, 2, 3]
+    process.signal(:kill)
+  })
+}
+
 const ten: List<Int> = [1, 2, 3, 4, 5, 6, 7, 8, 9, 10]
 
 // Both cameras are held. The odd pictures are north's, of c1, and the even ones south's, of c2.
