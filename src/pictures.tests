@@ -1,5 +1,6 @@
 // These tests run the real main, and look at the pictures that it keeps through its commands.
 import file_details
+import io
 import server/scenarios {
   CommandResult, HostProcess, Peers, becomes_true, main_host, move_clock, power_loss,
   read_file_bytes, remove_file, run_command, set_disk_fault, start_command, wait, wait_for,
@@ -442,6 +443,64 @@ test "a discard acts only on the folder that it was given, however that's spelle
     expect succeed("--data ./store/ discard north 1 1") == "discarded 1 picture\n"
     expect succeed("--data link discard north 2 2") == "discarded 1 picture\n"
     expect numbers("--data store pictures") == [3] and numbers() == [1, 2, 3]
+    process.signal(:kill)
+  })
+}
+
+// Each is an option, and the folder that it leads to.
+const folder_options: List<(Text, Text)> = [
+  ("", "data"),
+  ("--data data", "data"),
+  ("--data store/../data/.", "data"),
+  ("--data store", "store"),
+  ("--data /here/store//", "store"),
+  ("--data link", "store"),
+]
+
+const other_options: List<(Text, Text)> = [
+  ("--data .", ""),
+  ("--data store/pictures", ""),
+  ("--data store/orders.json", ""),
+  ("--data stor", ""),
+]
+
+fn all_files() -> List<Text> { main_host().edit_disk(disk => disk.files.keys()).sorted() }
+
+test "wherever the patrol and a discard are pointed, no other folder loses a file" {
+  (patrol_option, used) = each(folder_options)
+  (discard_option, given) = each(folder_options + other_options)
+  without_patrol(() => {
+    plant_store_and_copy()
+    process = start_command("{patrol_option} run site.json")
+    wait(1s)
+    before = all_files()
+    result = run_command("{discard_option} discard north 2 2")
+    if given == used {
+      expect result.exit_code == 0 and numbers("{discard_option} pictures") == [1, 3]
+      expect all_files() == before.filter(file => file != "{given}/pictures/2.kept")
+    } else {
+      expect result.exit_code == 1 and result.stderr.contains(used) and all_files() == before
+    }
+
+    process.signal(:kill)
+  })
+}
+
+test "nor does one that's put in the patrol's place while a discard is waiting for the disk" {
+  without_patrol(() => {
+    plant_store_and_copy()
+    process = start_command("--data store run site.json")
+    wait(1s)
+    set_disk_fault(:stalled("store/pictures/{each(1, 3)}.kept"))
+    discard = start_command("--data store discard north 1 3")
+    wait(5s)
+    main_host().run_function(() => {
+      io.rename("store", "moved") catch e { panic("{e}") }
+      io.rename("data", "store") catch e { panic("{e}") }
+    })
+
+    set_disk_fault(:ok)
+    expect discard.wait_for_exit(5s) == 1 and numbers("--data store pictures") == [1, 2, 3]
     process.signal(:kill)
   })
 }
