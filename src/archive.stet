@@ -10,6 +10,10 @@ import time
 
 pub data Archive { data_folder: Path }
 
+// Tells a folder from every other on the machine, however its path is spelled.
+pub data FolderId { device: Int, inode: Int }
+pub FolderId is Json
+
 pub data Label {
   time: Moment,
   camera: Text,
@@ -42,6 +46,11 @@ pub fn Archive.complaint(self, reason: system.FsError) -> Text { "{io.error(@fol
 pub fn Label.kept_as(self, number: Int) -> Kept { Kept { number, time: @time, size: @size } }
 
 pub fn Label.heading(self) -> Text { "{json.encode(self)}\n" }
+
+// Returns none if the data folder isn't there.
+pub fn Archive.id(self) -> FolderId? {
+  io.stat(@data_folder).map(stat => FolderId { device: stat.device, inode: stat.inode })
+}
 
 pub fn Archive.names(self) -> List<Text> {
   io.list_names(@folder()) catch io.Error { reason: :missing | :not_folder, .. } { [] }

@@ -3,13 +3,19 @@ import cores
 import io
 import tasks
 import server/mailbox
-import ./archive { Archive }
-import ./keeper
+import ./archive { Archive, FolderId }
+import ./keeper { OtherFolder }
 import ./patrol { UnknownName }
 import ./picture_number { NumberRange }
 
-pub data Discard { camera: Text, range: NumberRange }
-pub type Answer = discarded(count: Int) | unknown_camera | failed(cause: io.Error) | stopped
+pub data Discard { folder: FolderId?, camera: Text, range: NumberRange }
+
+pub type Answer =
+  | discarded(count: Int)
+  | other_folder(in_use: Text)
+  | unknown_camera
+  | failed(cause: io.Error)
+  | stopped
 
 pub locked port Discards = mailbox.Mailbox<Discard, Answer>
 
@@ -27,17 +33,27 @@ pub fn serve(archive: Archive) {
 
 fn carry_out(discard: Discard, archive: Archive) -> Answer {
   // It discards just what was asked for, and succeeds only if that did.
-  claim before keeper.discard(from, camera, range) {
-    from == archive and camera == discard.camera and range == discard.range
+  claim before keeper.discard(from, folder, camera, range) {
+    from == archive
+      and folder == discard.folder
+      and camera == discard.camera
+      and range == discard.range
   }
 
   claim if result is :discarded(count) { keeper.discard returned count }
 
-  :discarded(keeper.discard(archive, discard.camera, discard.range)) catch e {
+  :discarded(keeper.discard(archive, discard.folder, discard.camera, discard.range)) catch e {
     match e {
+      OtherFolder(_) => :other_folder(describe(archive.data_folder))
       UnknownName(_) => :unknown_camera
       io.Error(cause) => :failed(cause)
       NoAnswer(_) | tasks.CancelReason(_) => :stopped
     }
   }
+}
+
+// The caller may be in another working folder, where the same name means something else.
+fn describe(folder: Path) -> Text {
+  whole = io.real_path(folder) catch _ { return folder.display() }
+  if whole == folder.display() { whole } else { "{folder.display()} ({whole})" }
 }

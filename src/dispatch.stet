@@ -2,6 +2,7 @@
 import io
 import json { Json }
 import tasks
+import ./archive { FolderId }
 import ./custody { HeldByOther }
 import ./danger { Danger }
 import ./discards { Discard }
@@ -18,7 +19,7 @@ pub type Request =
   | hold(camera: Name, dispatcher: Name)
   | release(camera: Name, dispatcher: Name)
   | danger(level: Danger, cells: List<Text>)
-  | discard(camera: Name, range: NumberRange)
+  | discard(folder: FolderId?, camera: Name, range: NumberRange)
 
 pub Request is Json
 
@@ -26,6 +27,7 @@ pub type Reply = done(output: Text) | failed(reason: Text)
 pub Reply is Json
 
 data HoldEnded {}
+data WrongFolder { in_use: Text }
 data NotDiscarded { cause: io.Error }
 
 pub fn handle(request: Request) -> Reply {
@@ -40,6 +42,7 @@ pub fn handle(request: Request) -> Reply {
       DiskStalled(_) => not_saved("the disk isn't answering")
       NoAnswer(_) => "the patrol is stopping"
       HoldEnded(_) => "the hold was released before the camera could be handed over"
+      WrongFolder(wrong) => "the patrol is using another data folder: {wrong.in_use}"
       NotDiscarded(problem) => "some of those pictures may be left, so try again: {problem.cause}"
     })
   }
@@ -52,7 +55,7 @@ fn not_saved(reason: Str) -> Text {
 }
 
 fn carry_out(request: Request) -> Text {
-  claim if succeeds and request is not :status | :discard(_, _) { saver.save_orders returned _ }
+  claim if succeeds and request is not :status | :discard(_, _, _) { saver.save_orders returned _ }
 
   // It gives the order that was asked for, and no other.
   claim before Live.hold(camera, dispatcher) { request == :hold(camera, dispatcher) }
@@ -61,16 +64,19 @@ fn carry_out(request: Request) -> Text {
     request is :danger(asked, named) and level == asked and cells == named
   }
 
-  claim if succeeds and request is not :status | :discard(_, _) {
+  claim if succeeds and request is not :status | :discard(_, _, _) {
     Live.hold returned _ or Live.release returned _ or Live.set_danger returned _
   }
 
   // It discards just what was asked for, and succeeds only if that did.
   claim before discards.ask(discard) {
-    request is :discard(camera, range) and discard.camera == camera and discard.range == range
+    request is :discard(folder, camera, range)
+      and discard.folder == folder
+      and discard.camera == camera
+      and discard.range == range
   }
 
-  claim if succeeds and request is :discard(_, _) { discards.ask returned :discarded(_) }
+  claim if succeeds and request is :discard(_, _, _) { discards.ask returned :discarded(_) }
 
   // It succeeds only once the orders have been saved, after this one.
   claim if succeeds {
@@ -104,8 +110,9 @@ fn carry_out(request: Request) -> Text {
       saver.save_orders()
       "danger is {level.name} in {cells.size.with_noun("cell", "cells")}\n"
     }
-    :discard(camera, range) => match discards.ask(Discard { camera, range }) {
+    :discard(folder, camera, range) => match discards.ask(Discard { folder, camera, range }) {
       :discarded(count) => "discarded {count.with_noun("picture")}\n"
+      :other_folder(in_use) => fail WrongFolder { in_use }
       :unknown_camera => fail UnknownName.camera(camera)
       :failed(cause) => fail NotDiscarded { cause }
       :stopped => fail NoAnswer {}

@@ -7,7 +7,7 @@ import error
 import io
 import semaphore
 import tasks
-import ./archive { Archive, Kept, Label }
+import ./archive { Archive, FolderId, Kept, Label }
 import ./live { Live }
 import ./numbering
 import ./patrol { Patrol }
@@ -19,6 +19,9 @@ pub locked port NamingTurns = semaphore.Semaphore
 
 // Discards take turns, so that no picture is counted by two of them.
 pub locked port DiscardTurns = semaphore.Semaphore
+
+// The patrol's data folder isn't the one that a discard was given.
+pub data OtherFolder {}
 
 // Tells a new patrol what earlier runs have kept. Returns the highest number that any file has.
 pub fn take_stock(archive: Archive, edit patrol: Patrol) -> Int {
@@ -170,7 +173,14 @@ fn dispose_of(archive: Archive, number: Int) {
 
 // Removes a camera's pictures in `range`, and returns how many once no power cut can bring them
 // back. It goes by the folder, which may have files that the patrol couldn't read or remove before.
-pub fn discard(archive: Archive, camera: Str, range: NumberRange) -> Int {
+pub fn discard(archive: Archive, folder: FolderId?, camera: Str, range: NumberRange) -> Int {
+  // Before each file goes, the archive is again found to be the folder that was given.
+  claim before io.remove(_, _) {
+    last Archive.id(archive) returned some(found)
+      and found == folder
+      and Archive.id.calls.size > io.remove.calls.size
+  }
+
   // A file goes only if it's in range, its own label names the camera, and the table can't show it.
   claim before io.remove(file, _) {
     any Live.forget_pictures(forgotten, _, _) returned _ {
@@ -186,7 +196,7 @@ pub fn discard(archive: Archive, camera: Str, range: NumberRange) -> Int {
       and after Archive.numbers(_) returned _ { trays.wait_until_recorded(position) returned _ }
   }
 
-  claim never uses files except [Archive.numbers, Archive.find, io.remove, io.sync]
+  claim never uses files except [Archive.id, Archive.numbers, Archive.find, io.remove, io.sync]
 
   // It succeeds only once every such file that it listed has gone, and the folder is then synced.
   claim if succeeds {
@@ -196,20 +206,27 @@ pub fn discard(archive: Archive, camera: Str, range: NumberRange) -> Int {
   }
 
   claim if succeeds {
-    any io.sync(folder) returned _ { folder == archive.folder() }
+    any io.sync(synced) returned _ { synced == archive.folder() }
   }
 
   claim before io.remove(_, _) { io.sync never called }
 
+  check_folder(archive, folder)
   position = Live.find_camera(camera)
   listed = archive.numbers()
   trays.wait_until_recorded(position)
 
-  semaphore.with_permit(DiscardTurns, () => discard_among(listed, archive, camera, range))
+  semaphore.with_permit(DiscardTurns, () => discard_among(listed, archive, folder, camera, range))
 }
 
 // A file that can't be read or removed doesn't spare the others.
-fn discard_among(listed: [Int], archive: Archive, camera: Str, range: NumberRange) -> Int {
+fn discard_among(
+  listed: [Int],
+  archive: Archive,
+  folder: FolderId?,
+  camera: Str,
+  range: NumberRange,
+) -> Int {
   claim if succeeds {
     every number in listed {
       not range.has(number) or is_spared(archive, number, camera) or is_removed(archive, number)
@@ -232,11 +249,14 @@ fn discard_among(listed: [Int], archive: Archive, camera: Str, range: NumberRang
     if found is :whole(label) and label.camera == camera { chosen.add(number) }
   }
 
+  // That may have taken so long that another folder has been put in its place.
+  check_folder(archive, folder)
   Live.forget_pictures(chosen, Clock.monotonic(), Clock.now())
   for number in chosen {
     invariant failure is not none
       or every each in chosen { _rest.has(each) or is_removed(archive, each) }
 
+    check_folder(archive, folder)
     remove(archive.file(number)) catch e {
       failure = failure else e
       Live.note_unwanted_file(number)
@@ -251,6 +271,10 @@ fn discard_among(listed: [Int], archive: Archive, camera: Str, range: NumberRang
   }
 
   chosen.size
+}
+
+fn check_folder(archive: Archive, given: FolderId?) {
+  if given is none or archive.id() != given { fail OtherFolder {} }
 }
 
 spec fn is_labeled(archive: Archive, number: Int, camera: Str) -> Bool {

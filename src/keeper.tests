@@ -119,8 +119,9 @@ fn range_of(first: Str, last: Str) -> NumberRange {
 
 // Returns whether it succeeded.
 fn discard_south(first: Str, last: Str) -> Bool {
+  id = kept.id() catch _ { return false }
   with Trays = trays.new(2), DiscardTurns = semaphore.Semaphore.new(1) {
-    _ = discard(kept, "south", range_of(first, last)) catch _ { return false }
+    _ = discard(kept, id, "south", range_of(first, last)) catch _ { return false }
   }
 
   true
@@ -184,8 +185,9 @@ test "a discard waits until the patrol has heard of a picture that has just been
       keep_offer(kept, 1, Trays.take_offer(1) else panic("it was offered"))
     }
 
+    id = kept.id()
     (count, _) = tasks.all(
-      () => discard(kept, "south", range),
+      () => discard(kept, id, "south", range),
       () => {
         _ = tasks.sleep(1m)
         expect Trays.collect(1) is some(:kept(picture)) and kept.numbers().has(picture.number)

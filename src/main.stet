@@ -196,7 +196,11 @@ fn perform(options: Options) {
     :pictures(cell, listing) => lookup.list(lookup.open(folder), cell, listing.after)
     :picture(number) => io.write_stdout(lookup.picture(lookup.open(folder), number))
     :latest(cell) => io.write_stdout(lookup.latest(lookup.open(folder), cell))
-    :discard(camera, range) => ask(socket, :discard(camera, range))
+    :discard(camera, range) => {
+      // The patrol refuses a folder that can't be identified, and names its own.
+      id = Archive { data_folder: folder }.id() catch _ { none }
+      ask(socket, :discard(id, camera, range))
+    }
   }
 }
 

@@ -451,13 +451,15 @@ test "a discard acts only on the folder that it was given, however that's spelle
 const folder_options: List<(Text, Text)> = [
   ("", "data"),
   ("--data data", "data"),
-  ("--data store/../data/.", "data"),
+  ("--data store/../data", "data"),
   ("--data store", "store"),
   ("--data /here/store//", "store"),
   ("--data link", "store"),
 ]
 
+// These are only given to the discard.
 const other_options: List<(Text, Text)> = [
+  ("--data store/../data/.", "data"),
   ("--data .", ""),
   ("--data store/pictures", ""),
   ("--data store/orders.json", ""),
