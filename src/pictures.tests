@@ -257,6 +257,23 @@ test "a start passes over pictures that are missing, cut short or in the future,
   })
 }
 
+test "a start clears away an unfinished picture, and leaves copies whose names begin like one" {
+  without_patrol(() => {
+    write_file("site.json", numbered_site_file([:high]))
+    copies: List<Text> = ["draft-smoke-report.pgm", "draft-0.pgm"]
+    for name in copies { write_file("data/pictures/{name}", Peers.north.scene) }
+    write_file("data/pictures/draft-1", `{"time":"2027-03-01T08:59:`)
+    process = start_command("run site.json")
+    wait(10s)
+    expect numbers().size > 1 and read_file_bytes("data/pictures/draft-1") is none
+    for name in copies {
+      expect read_file_bytes("data/pictures/{name}") == Peers.north.scene
+    }
+
+    process.signal(:kill)
+  })
+}
+
 // North sees c1, and south sees `south_cell`, each at its one preset. There's a megabyte of room.
 fn tight_site(picture_size: Int, south_cell: Int = 2) -> Text {
   Peers.north.scene = sample_pictures.of_size(picture_size)
