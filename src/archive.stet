@@ -40,6 +40,9 @@ pub fn Archive.folder(self) -> Path { "{@data_folder}/pictures" }
 
 pub fn Archive.file(self, number: Int) -> Path { "{@folder()}/{number}.kept" }
 
+// Where a camera's picture is written, until it's whole. `camera` is its position in the site.
+pub fn Archive.draft(self, camera: Int) -> Path { "{@folder()}/draft-{camera}" }
+
 // Says why a picture can't be kept. Naming the file would give each camera a reason of its own.
 pub fn Archive.complaint(self, reason: system.FsError) -> Text { "{io.error(@folder(), reason)}" }
 

@@ -25,6 +25,11 @@ pub data OtherFolder {}
 
 // Tells a new patrol what earlier runs have kept. Returns the highest number that any file has.
 pub fn take_stock(archive: Archive, edit patrol: Patrol) -> Int {
+  // It removes nothing but files with the very names that drafts are given.
+  claim before io.remove(file, _) {
+    any camera: Size { file == archive.draft(camera) }
+  }
+
   for name in archive.names() {
     if name.starts_with("draft-") { _ = try_remove("{archive.folder()}/{name}") }
   }
@@ -108,7 +113,7 @@ pub fn keep(
 
   claim before io.rename_new(from, _, _) { write_draft(archive, from, label, picture) returned _ }
 
-  draft: Path = "{archive.folder()}/draft-{camera}"
+  draft = archive.draft(camera)
   var named: Path? = none
   {
     write_draft(archive, draft, label, picture)

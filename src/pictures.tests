@@ -408,6 +408,45 @@ test "whatever fails as pictures are kept and removed, the table's are there and
   })
 }
 
+// The names that README.md reserves.
+fn is_reserved(name: Str) -> Bool {
+  digits = name.strip_prefix("draft-") else name.strip_suffix(".kept") else return false
+  is_plain = not digits.is_empty() and digits.bytes.all(byte => byte.is_digit())
+  name == "draft-0" or (is_plain and not digits.starts_with("0") and digits.size <= 18)
+}
+
+test "of all the names that are like the patrol's, only the reserved ones are ever touched" {
+  var names = List<Text>()
+  for start in ["", "draft-", "draft", "Draft-", ".draft-", "draft-draft-", "x"] {
+    for middle in ["", "0", "1", "7", "911", "00", "01", "-1", "+1", "1 ", "1e1", "9".repeat(30)] {
+      for end in ["", ".kept", ".pgm", ".KEPT", ".kept.kept", ".kept~"] {
+        names.push("{start}{middle}{end}")
+      }
+    }
+  }
+
+  names.retain(name => not name.is_empty())
+  without_patrol(() => {
+    write_file("site.json", tight_site(300_000))
+
+    // Each looks like a whole picture of north's, or like one that was cut short.
+    label = Label { time: Clock.now(), camera: "north", preset: 1, cells: ["c1"], size: 4 }
+    contents = label.heading() + each("mine", "mi")
+    for name in names { write_file("data/pictures/{name}", contents) }
+
+    var process = start_command("run site.json")
+    wait(20s)
+    _ = succeed("discard north 0 {"9".repeat(40)}")
+    restart(edit process)
+    wait(10s)
+    for name in names {
+      expect (read_file_bytes("data/pictures/{name}") == contents.bytes) != is_reserved(name)
+    }
+
+    process.signal(:kill)
+  })
+}
+
 test "a discard needs a running patrol, and two numbers of any size in order" {
   without_patrol(() => {
     huge = "9".repeat(30)
