@@ -41,7 +41,7 @@ pub fn Archive.folder(self) -> Path { "{@data_folder}/pictures" }
 pub fn Archive.file(self, number: Int) -> Path { "{@folder()}/{number}.kept" }
 
 // Where a camera's picture is written, until it's whole. `camera` is its position in the site.
-pub fn Archive.draft(self, camera: Int) -> Path { "{@folder()}/draft-{camera}" }
+pub fn Archive.draft(self, camera: Size) -> Path { "{@folder()}/draft-{camera}" }
 
 // Says why a picture can't be kept. Naming the file would give each camera a reason of its own.
 pub fn Archive.complaint(self, reason: system.FsError) -> Text { "{io.error(@folder(), reason)}" }
@@ -55,7 +55,7 @@ pub fn Archive.id(self) -> FolderId? {
   io.stat(@data_folder).map(stat => FolderId { device: stat.device, inode: stat.inode })
 }
 
-pub fn Archive.names(self) -> List<Text> {
+fn Archive.names(self) -> List<Text> {
   io.list_names(@folder()) catch io.Error { reason: :missing | :not_folder, .. } { [] }
 }
 
@@ -65,6 +65,14 @@ pub fn Archive.numbers(self) -> List<Int> { @names().filter_map(number_in).sorte
 fn number_in(name: Text) -> Int? {
   number = try name.trim_suffix(".kept").to_int()
   if number >= 1 and name == "{number}.kept" { number } else { none }
+}
+
+// Returns the camera of each draft. An earlier run may have had more cameras than this one.
+pub fn Archive.drafts(self) -> List<Size> { @names().filter_map(camera_in) }
+
+fn camera_in(name: Text) -> Size? {
+  camera = try Size.of(try name.trim_prefix("draft-").to_int())
+  if name == "draft-{camera}" { camera } else { none }
 }
 
 pub fn Archive.find(self, number: Int) -> Found {

@@ -30,9 +30,7 @@ pub fn take_stock(archive: Archive, edit patrol: Patrol) -> Int {
     any camera: Size { file == archive.draft(camera) }
   }
 
-  for name in archive.names() {
-    if name.starts_with("draft-") { _ = try_remove("{archive.folder()}/{name}") }
-  }
+  for camera in archive.drafts() { _ = try_remove(archive.draft(camera)) }
 
   // A run that was killed may have named a picture, and not yet synced the name.
   numbers = archive.numbers()
