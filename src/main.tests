@@ -975,3 +975,24 @@ test "the live table shows every time and state in full, and both ends of each n
     process.signal(:kill)
   })
 }
+
+test "names in wide letters lose their middles too, and keep their endings" {
+  scenarios.run(main, autostart: false, () => {
+    stem = "北部山岳地帯第三監視区域東側尾根"
+    site_file = numbered_site_file([:extreme, :extreme])
+      .replace("\"c1\"", "\"{stem}01\"")
+      .replace("\"c2\"", "\"{stem}02\"")
+      .replace(`"north":`, "\"{stem}{stem}07\":")
+    write_file("site.json", site_file)
+    expect run_command("check site.json").stdout == "cameras: 1, views: 2, cells: 2\n"
+
+    process = start_command("run site.json", has_terminal: true)
+    wait(20s)
+    for ending in ["尾根01 ", "尾根02 ", "尾根07 "] {
+      row = screen_row(process, ending)
+      expect row.contains("北部山岳地") and row.count("…") == 1
+    }
+
+    process.signal(:kill)
+  })
+}
