@@ -3,6 +3,7 @@ import screen_io { ScreenIo }
 import system
 import tasks
 import terminal
+import unicode
 import extra/term_ui as ui
 import extra/tui { Style }
 import ./live { Live }
@@ -98,14 +99,28 @@ fn named_rows(
 
 // Keeps both ends, since long names often differ only in a final number.
 fn shortened(name: Str, width: Size) -> Text {
-  chars = name.char_list()
-  if chars.size <= width { return name }
-  var text = ""
-  for char in chars.first_items((width - 1) / 2) { text.push_char(char) }
-  text.add("…")
-  for char in chars.last_items(width / 2) { text.push_char(char) }
-  text
+  if unicode.display_width(name) <= width { return name }
+  start = unicode.truncate(name, (width - 1) / 2, ellipsis: "")
+  start + unicode.truncate_start(name, width - unicode.display_width(start))
 }
+
+test "a name fits its columns and keeps both ends, whatever the width of its letters" {
+  (letter, width) = (each("x", "é", "e\u{301}", "尾", "🔥", "👩\u{200d}🚒", "x尾"), each(8..=30))
+  name = "A{letter.repeat(each(0..=30))}-01"
+  shown = shortened(name, width)
+  if unicode.display_width(name) <= width {
+    expect shown == name
+  } else {
+    expect width - 1 <= unicode.display_width(shown) <= width
+    expect shown.split_text("…").list() is [start, end]
+      and start.starts_with("A")
+      and name.starts_with(start)
+      and end.ends_with("-01")
+      and name.ends_with(end)
+  }
+}
+
+expect shortened("north-fork-upper-sector-01", 21) == "north-fork…-sector-01"
 
 fn cell_table(snapshot: Snapshot, selected: Size) -> Size {
   rows = snapshot.latest.cells
