@@ -45,6 +45,28 @@ claim never uses Trays.offer except [Sweeper.attempt]
 claim never uses keeper.keep except [keeper.keep_offers]
 claim never uses Trays.deliver except [keeper.keep_offers]
 
+// No file is removed unless it's named as a picture or a draft, and no rename replaces one.
+claim before io.remove(file, _) {
+  any pictures: Archive, number: Int {
+    file == pictures.file(number)
+      or (Size.of(number) is some(camera) and file == pictures.draft(camera))
+  }
+}
+
+claim never uses files except [
+  files.read,
+  io.make_folders,
+  io.lock,
+  io.save,
+  io.create_new,
+  io.File.write_at,
+  io.File.write_at_yielding,
+  io.File.sync,
+  io.rename_new,
+  io.remove,
+  io.sync,
+]
+
 // Only a request discards pictures.
 claim never uses discards.ask except [dispatch.carry_out]
 claim never uses keeper.discard except [discards.serve]

@@ -33,6 +33,9 @@ pub fn Sweeper.run(self) {
       and made == outcome
   }
 
+  // A discard waits for the tray, so it's cleared only once the visit is on record.
+  claim before Trays.clear(_) { Live.end_visit.calls.size > Trays.clear.calls.size }
+
   while not tasks.is_canceled() {
     Live.excuse_brief_absence(@camera, Clock.monotonic())
     if Live.begin_visit(@camera, Clock.monotonic()) is some(visit) {
