@@ -1,10 +1,7 @@
 # Notes
 
 ## Open questions
-- **What should the table say once the picture behind a row is discarded?** The ticket doesn't say,
-  and rule 11 forbids leaving the row as it is. I took it that the picture goes all the same, and the
-  row goes back to the cell's latest remaining picture, or to "not yet". So a discard can make cells
-  overdue.
+None.
 
 ## Rules that must always hold
 1. A cell counts as seen only after a fresh, clear picture from a confirmed position has been safely
@@ -26,6 +23,10 @@
 13. Once `discard` has succeeded, no picture that it discarded comes back, even after a crash or a
     power cut.
 14. `discard` never removes another camera's picture, or one outside its range.
+15. A data folder that stops answering never stops the running patrol's cameras or its table.
+16. A command never holds down a cell that the site file now rates higher than it did then.
+17. `discard` removes nothing from any folder but the one it was given, and no file among the
+    pictures is removed or overwritten unless its name is reserved.
 
 ## Other rules
 - Cameras sweep without pause, even when nothing is due. Danger sets each cell's share of the
@@ -50,12 +51,14 @@
   succeeds.
 - A hold never expires. Anyone else's hold or release is refused, and names aren't verified.
 - Repeating a hold, or releasing a camera that nobody holds, succeeds.
-- An order that can't be saved still takes effect, but its command fails and says so.
+- An order that can't be saved, or isn't within 30 seconds, still takes effect, but its command
+  fails and says so. The patrol keeps trying to save it, every five seconds.
 - The patrol won't start if its saved orders are damaged, or hold a camera that has left the site
   file.
-- A danger level that was set by a command overrides the site file's from then on.
-- The site file is read once, at the start. Two cameras can't share a URL, however it's spelled.
-  Two host names or addresses for one camera aren't noticed.
+- A start that forgets a `danger` command saves that at once. If it can't, it starts all the same
+  and keeps trying, and until then a restart with a lower level in the file brings the command back.
+- The site file is read once, at the start. Two cameras can't share a URL, even with different
+  slashes, escapes or capitals in the host.
 - After a start, each cell was last seen at the time of its latest picture. A picture that has gone
   missing or been cut short isn't kept, and doesn't stop a start.
 - Pictures' times are compared in whole seconds, as they're shown. A cell's latest picture has the
@@ -70,6 +73,8 @@
   that cell, even if it was keeping up.
 - `discard` covers whatever `pictures` would list. It leaves a file that has been cut short for the
   next start to remove. Discards take turns, so no picture is counted twice.
+- `discard` stops, and fails, if another folder takes the patrol's place while it's at work. A wrong
+  folder is reported before an unknown camera.
 - `discard` waits for as long as the patrol takes, where other commands give up after a minute. Its
   count has commas, as in "discarded 1,200 pictures".
 - `discard` goes on past a file in its range that it can't read or remove, and then fails. One that
@@ -84,6 +89,8 @@
 - A file that can't be removed is tried again after the next picture. Only `discard` reports it.
 - A picture can't be kept if the disk takes over 30 seconds, or while `picture_numbers.json` is
   damaged. The log says "Pictures are being kept again" once one is.
+- A picture that took too long may be listed until the disk lets the patrol remove it. While the
+  disk is still stuck on it, that camera's later pictures are dropped without a wait.
 - A good picture that can't be kept marks no cell as seen, but its view counts as working. The
   camera then takes its views in rotation, and catches up once one of its pictures is kept.
 - A sighting is dated from just before the settling wait, so it's never newer than its picture.
@@ -123,5 +130,6 @@
 - The patrol goes on while nobody reads its log, or the log's disk is full, but stops if the log
   can't be written for any other reason. A command that's malformed, or whose caller has gone, isn't
   logged.
-- The live table shortens a name that doesn't fit by leaving out its middle. `status` prints it
-  whole.
+- The live table shortens a name that doesn't fit, in narrow letters or wide, by leaving out its
+  middle. `status` prints it whole.
+- Ctrl-C doesn't wait for the disk, so it may leave a draft for the next start to clear away.

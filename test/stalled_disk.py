@@ -87,7 +87,7 @@ def check(name):
         start(PROGRAM, "danger", "extreme", "north1")
         time.sleep(5)
         moves = {f"{name}-{peak}": cameras[f"{name}-{peak}"].moves for peak in peaks}
-        wait_until(lambda: status() and all(cameras[each].moves > moves[each] + 1 for each in moves))
+        wait_until(lambda: status() and all(cameras[key].moves > moves[key] + 1 for key in moves))
         assert (WARNING in status()) == stops_pictures
 
         stall.kill()
