@@ -362,6 +362,7 @@ fn World.draw_event(edit self) -> Event {
 test "the table agrees with what the cameras did, through any mix of faults, holds and restarts" (
   seed: u32,
 ) {
+  set_time_limit(120s)
   check_story(seed)
 }
 

@@ -4,6 +4,7 @@
 The simulated disk can't stall a rename or a write to the log, and only imitates the threads.
 """
 import concurrent.futures
+import contextlib
 import json
 import os
 import pathlib
@@ -42,6 +43,12 @@ def wait_until(condition):
         time.sleep(0.5)
 
 
+def is_traced(process):
+    threads = pathlib.Path(f"/proc/{process.pid}/task").glob("*/status")
+    with contextlib.suppress(OSError):  # A thread may end meanwhile.
+        return not any("TracerPid:\t0\n" in thread.read_text() for thread in threads)
+
+
 def check(name):
     calls, paths, stops_pictures = STALLS[name]
     home = pathlib.Path(name).resolve()
@@ -77,7 +84,7 @@ def check(name):
         limits = [word for path in paths for word in ["-P", home / path]]
         delay = f"inject={calls}:delay_enter=300s"
         stall = start("strace", "-f", "-p", str(patrol.pid), *limits, "-e", calls, "-e", delay)
-        time.sleep(3)
+        wait_until(lambda: stall.poll() is not None or is_traced(patrol))
         if stall.poll() is not None:
             pathlib.Path(os.environ["SKIP_FILE"]).write_text("strace may not attach here")
             return
