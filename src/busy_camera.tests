@@ -4,8 +4,9 @@ import server/scenarios {
   HostProcess, Peers, run_command, set_peer, start_command, wait, write_file,
 }
 import ./danger { Danger }
-import ./fake_cameras { FakeCameras, numbered_site_file }
+import ./fake_cameras { FakeCameras }
 import ./main
+import ./site_files { Settings, numbered_site, revisit_seconds }
 
 with scenarios
 with Peers = FakeCameras {}
@@ -13,15 +14,20 @@ with Peers = FakeCameras {}
 const dangers =
   List.filled(4, Danger.extreme) + List.filled(6, Danger.high) + List.filled(20, Danger.low)
 
-const tuning = `"tuning": {"settle_seconds": 1, "revisit_seconds": {"extreme": 15, "very_high": 30, "high": 75, "moderate": 225, "low": 450}}, `
+table revisit_time(level: Danger) -> Duration {
+  :low       => 450s
+  :moderate  => 225s
+  :high      => 75s
+  :very_high => 30s
+  :extreme   => 15s
+}
 
 // A visit takes about 1.75 seconds. The story begins once the camera has long been keeping up.
 fn with_busy_camera(after: Duration, story: fn(edit HostProcess)) {
   Peers.north.turn_ms = 400
-  var site_file = numbered_site_file(dangers)
-  site_file.insert(1, tuning)
+  tuning = Settings { settle_seconds: 1, revisit_seconds: revisit_seconds(revisit_time) }
   scenarios.run(main.main, autostart: false, () => {
-    write_file("site.json", site_file)
+    write_file("site.json", numbered_site(dangers, tuning: tuning))
     var process = start_command("run site.json")
     wait(after)
     story(edit process)
@@ -99,10 +105,10 @@ test "but it catches up after a longer one, or if it was still catching up" {
 
 test "and views that were added to the site file meanwhile don't hold up an extreme cell" {
   scenarios.run(main.main, autostart: false, () => {
-    write_file("site.json", numbered_site_file([:extreme, :low]))
+    write_file("site.json", numbered_site([:extreme, :low]))
     var process = start_command("run site.json")
     wait(2m)
-    write_file("site.json", numbered_site_file([Danger.extreme] + List.filled(29, Danger.low)))
+    write_file("site.json", numbered_site([Danger.extreme] + List.filled(29, Danger.low)))
     restart_after(1s, edit process)
     expect overdue_during(process, 11m).all(line => not line.contains(" c1: "))
     expect run_command("status").stdout.contains("overdue: 0,")

@@ -1,45 +1,12 @@
 // Cameras for the scenario tests.
 import json
-import server/scenarios { FakeResponse, PeerRequest, Peers, peer_address }
-import ./danger { Danger }
+import server/scenarios { FakeResponse, PeerRequest, Peers }
 import ./sample_pictures
 import ./sighting { Rest, Status }
 
 const settle_ms = 2000
 const ridge_picture = sample_pictures.ridge()
 const fog_picture = sample_pictures.fog()
-
-// Both cameras can see the saddle, and neither can see the gulch.
-pub fn site_file() -> Text {
-  """
-    \{
-      "cells": \{"ridge": "high", "saddle": "extreme", "creek": "high", "flats": "high", "gulch": "low"},
-      "cameras": \{
-        "north": \{"url": "{peer_address("north")}", "views": [
-          \{"preset": 1, "cells": ["ridge"]}, \{"preset": 2, "cells": ["saddle"]}
-        ]},
-        "south": \{"url": "{peer_address("south")}", "views": [
-          \{"preset": 3, "cells": ["saddle"]}, \{"preset": 4, "cells": ["creek"]},
-          \{"preset": 5, "cells": ["flats"]}
-        ]}
-      }
-    }
-    """
-}
-
-// North's presets 1, 2 and so on cover c1, c2 and so on. South is left out unless it's given cells.
-pub fn numbered_site_file(dangers: [Danger], south_cells: [Int] = []) -> Text {
-  numbers = List.filled_by(dangers.size, at => at + 1)
-  cells = numbers.map(number => "\"c{number}\": \"{dangers[number - 1].name}\"")
-  var cameras: List<Text> = [camera_entry("north", numbers)]
-  if not south_cells.is_empty() { cameras.push(camera_entry("south", south_cells)) }
-  "\{\"cells\": \{{cells.join(", ")}}, \"cameras\": \{{cameras.join(", ")}}}"
-}
-
-fn camera_entry(name: Str, cells: [Int]) -> Text {
-  views = List.filled_by(cells.size, at => "\{\"preset\": {at + 1}, \"cells\": [\"c{cells[at]}\"]}")
-  "\"{name}\": \{\"url\": \"{peer_address(name)}\", \"views\": [{views.join(", ")}]}"
-}
 
 // A picture that was clear, up to date and taken while the camera was settled at a preset.
 pub data GoodPhoto { preset: Int, at: Moment }

@@ -6,14 +6,15 @@ import server/scenarios {
   Behavior, read_file_bytes, set_peer_behavior, CommandResult, power_loss, read_file,
   set_disk_fault, HostProcess, Peers, run_command, set_peer, start_command, wait, write_file,
 }
-import ./fake_cameras { FakeCameras, numbered_site_file }
+import ./fake_cameras { FakeCameras }
 import ./picture
 import ./sample_pictures
+import ./site_files { Settings, numbered_site, valley_site }
 
 with scenarios
 with Peers = FakeCameras {}
 
-fn with_patrol(story: fn(HostProcess)) { with_site(fake_cameras.site_file(), story) }
+fn with_patrol(story: fn(HostProcess)) { with_site(valley_site(), story) }
 
 fn with_site(site_file: Str, story: fn(HostProcess)) {
   scenarios.run(main, autostart: false, () => {
@@ -57,7 +58,7 @@ test "the cameras see every cell that they cover" {
 
 test "every good picture is kept, and no other" {
   Peers.north.foggy_presets = [1]
-  with_site(numbered_site_file([:high, :high]), _ => {
+  with_site(numbered_site([:high, :high]), _ => {
     wait(1m)
     Peers.north.is_foggy = true
     wait(1m)
@@ -71,7 +72,7 @@ test "every good picture is kept, and no other" {
 }
 
 test "a cell isn't seen while its picture can't be kept, and no camera fails for that" {
-  with_site(numbered_site_file([:high, :high]), process => {
+  with_site(numbered_site([:high, :high]), process => {
     wait(1s)
     set_disk_fault(each(:full, :error, :error_after(1)))
     wait(2m)
@@ -98,7 +99,7 @@ test "a camera in fog sees nothing, and returns when the fog lifts" {
 }
 
 test "a camera with one preset has failed for as long as it's in fog" {
-  with_site(numbered_site_file([:high]), process => {
+  with_site(numbered_site([:high]), process => {
     wait(20s)
     Peers.north.is_foggy = true
     wait(5s)
@@ -120,7 +121,7 @@ test "a camera with one preset has failed for as long as it's in fog" {
 
 test "a picture of nothing but night noise doesn't count" {
   Peers.north.scene = sample_pictures.blotches()
-  with_site(numbered_site_file([:high]), process => {
+  with_site(numbered_site([:high]), process => {
     wait(1m)
     expect not Peers.north.photos.is_empty()
     expect state_of(process, "c1") == "UNCOVERED OVERDUE" and not process.stdout().contains("ok")
@@ -130,13 +131,8 @@ test "a picture of nothing but night noise doesn't count" {
 // Returns whether a picture counts, once it has checked that one that doesn't is called unclear.
 fn is_accepted(scene: [u8], min_brightness: Int?) -> Bool {
   Peers.north.scene = scene
-  var site_file = numbered_site_file([:high])
-  if min_brightness is some(percent) {
-    site_file.insert(1, "\"tuning\": \{\"min_brightness\": {percent}}, ")
-  }
-
   var is_seen = false
-  with_site(site_file, process => {
+  with_site(numbered_site([:high], tuning: Settings { min_brightness }), process => {
     wait(8s)
     is_seen = state_of(process, "c1") == "ok"
     expect is_seen or state_of(process, "north").contains("no clear picture")
@@ -175,7 +171,7 @@ const one_extreme_of_thirty =
   List.filled_by(30, at => if at == 0 { Danger.extreme } else { Danger.low })
 
 test "after fog, an extreme cell doesn't wait while the low ones are rechecked" {
-  with_site(numbered_site_file(one_extreme_of_thirty), process => {
+  with_site(numbered_site(one_extreme_of_thirty), process => {
     wait(4m)
     Peers.north.is_foggy = true
     wait(4m)
@@ -198,12 +194,12 @@ fn expect_to_catch_up(process: HostProcess) {
 
 test "after a start, an extreme cell is seen first, and stays on time while the low ones are seen" {
   Peers.north.turn_ms = 3000
-  with_site(numbered_site_file(one_extreme_of_thirty), process => expect_to_catch_up(process))
+  with_site(numbered_site(one_extreme_of_thirty), process => expect_to_catch_up(process))
 }
 
 test "and so it does after a hold of two hours" {
   Peers.north.turn_ms = 3000
-  with_site(numbered_site_file(one_extreme_of_thirty), process => {
+  with_site(numbered_site(one_extreme_of_thirty), process => {
     wait(5m)
     borrow_north()
     wait(2h)
@@ -214,7 +210,7 @@ test "and so it does after a hold of two hours" {
 
 test "and after an outage of two hours, whichever visit it cut short" {
   Peers.north.turn_ms = 3000
-  with_site(numbered_site_file(one_extreme_of_thirty), process => {
+  with_site(numbered_site(one_extreme_of_thirty), process => {
     wait(5m)
     preset = each(1, 9)
     wait_until(10m, () => Peers.north.preset != preset)
@@ -229,7 +225,7 @@ test "and after an outage of two hours, whichever visit it cut short" {
 test "a camera whose visits take a third of an extreme cell's time fits in one other at a time" {
   (disturbance, phase) = (each(Disturbance.quiet, :fog, :outage, :hold), 20s * each(0..4))
   Peers.north.turn_ms = 17_000
-  with_site(numbered_site_file([:extreme, :low, :low, :low]), process => {
+  with_site(numbered_site([:extreme, :low, :low, :low]), process => {
     if disturbance is not :quiet {
       wait(phase + 1s)
       disturb_north(disturbance, 4)
@@ -243,7 +239,7 @@ test "a camera whose visits take a third of an extreme cell's time fits in one o
 
 test "an extreme cell that had one bad picture doesn't queue behind low ones that are in fog" {
   Peers.north.foggy_presets = List.filled_by(24, at => at + 2)
-  with_site(numbered_site_file(one_extreme_of_thirty), process => {
+  with_site(numbered_site(one_extreme_of_thirty), process => {
     wait(12m)
     Peers.north.foggy_presets.push(1)
     wait_until(2m, () => state_of(process, "c1").contains("UNCOVERED"))
@@ -308,10 +304,10 @@ const one_extreme_of_twelve =
 
 test "check accepts the sites where cameras jam" {
   (site_file, stdout) = each(
-    (numbered_site_file(one_extreme_of_twelve), "cameras: 1, views: 12, cells: 12\n"),
-    (numbered_site_file(List.filled(12, Danger.high)), "cameras: 1, views: 12, cells: 12\n"),
-    (numbered_site_file(one_extreme_of_twelve, [5, 6]), "cameras: 2, views: 14, cells: 12\n"),
-    (numbered_site_file(List.filled(6, Danger.high)), "cameras: 1, views: 6, cells: 6\n"),
+    (numbered_site(one_extreme_of_twelve), "cameras: 1, views: 12, cells: 12\n"),
+    (numbered_site(List.filled(12, Danger.high)), "cameras: 1, views: 12, cells: 12\n"),
+    (numbered_site(one_extreme_of_twelve, [5, 6]), "cameras: 2, views: 14, cells: 12\n"),
+    (numbered_site(List.filled(6, Danger.high)), "cameras: 1, views: 6, cells: 6\n"),
   )
   scenarios.run(main, autostart: false, () => {
     write_file("site.json", site_file)
@@ -320,7 +316,7 @@ test "check accepts the sites where cameras jam" {
 }
 
 test "a camera that jams at its most urgent cell covers nothing until it turns again" {
-  with_site(numbered_site_file(one_extreme_of_twelve), process => {
+  with_site(numbered_site(one_extreme_of_twelve), process => {
     jam_north(process, 1)
     wait_until(3m, () => state_of(process, "north") == "failed: stuck")
     for _ in 0..30 {
@@ -337,7 +333,7 @@ test "a camera that jams at its most urgent cell covers nothing until it turns a
 }
 
 test "a jammed camera keeps the extreme cell in front of it from falling overdue" {
-  with_site(numbered_site_file(one_extreme_of_twelve), process => {
+  with_site(numbered_site(one_extreme_of_twelve), process => {
     jam_north(process, 1)
     wait_until(3m, () => state_of(process, "north") == "failed: stuck")
     wait(1m)
@@ -347,7 +343,7 @@ test "a jammed camera keeps the extreme cell in front of it from falling overdue
 }
 
 test "a camera that jams among equal cells stays failed, and can still be held" {
-  with_site(numbered_site_file(List.filled(12, Danger.high)), process => {
+  with_site(numbered_site(List.filled(12, Danger.high)), process => {
     jam_north(process, 1)
     wait_until(3m, () => state_of(process, "north") == "failed: stuck")
     expect not log_during(process, 30m).contains("camera north")
@@ -366,7 +362,7 @@ test "a camera that jams among equal cells stays failed, and can still be held" 
 
 test "a camera that jams in fog is reported once the fog lifts" {
   Peers.north.turn_ms = 3000
-  with_site(numbered_site_file(List.filled(6, Danger.high)), process => {
+  with_site(numbered_site(List.filled(6, Danger.high)), process => {
     wait(1m)
     Peers.north.is_foggy = true
     wait(2m)
@@ -390,7 +386,7 @@ test "a camera that jams in fog is reported once the fog lifts" {
 }
 
 test "a camera that completes one turn and jams again is reported again" {
-  with_site(numbered_site_file(List.filled(6, Danger.high)), process => {
+  with_site(numbered_site(List.filled(6, Danger.high)), process => {
     jam_north(process, 3)
     wait(10m)  // Its other five views are stuck by now.
     Peers.north.jams_at = none
@@ -405,7 +401,7 @@ test "a camera that completes one turn and jams again is reported again" {
 }
 
 test "a jam doesn't end because a dispatcher cranked the camera round during an outage" {
-  with_site(numbered_site_file(List.filled(6, Danger.high)), process => {
+  with_site(numbered_site(List.filled(6, Danger.high)), process => {
     jam_north(process, 1)
     wait(4m)
     set_peer("north", :down)
@@ -421,7 +417,7 @@ test "a jam doesn't end because a dispatcher cranked the camera round during an 
 }
 
 test "another camera keeps covering the cells that it shares with a jammed one" {
-  with_site(numbered_site_file(one_extreme_of_twelve, south_cells: [5, 6]), process => {
+  with_site(numbered_site(one_extreme_of_twelve, south_cells: [5, 6]), process => {
     jam_north(process, 1)
     wait(3m)
     expect summary().ends_with("uncovered: 10. Cameras available: 1 of 2.")
@@ -434,7 +430,7 @@ test "another camera keeps covering the cells that it shares with a jammed one" 
 test "two bad presets don't condemn a camera that makes every other turn" {
   Peers.north.turn_ms = 1000
   Peers.north.bad_presets = [2, 3]
-  with_site(numbered_site_file(List.filled(6, Danger.high)), process => {
+  with_site(numbered_site(List.filled(6, Danger.high)), process => {
     wait(10m)
     expect state_of(process, "north") == "patrolling; stuck at preset 2, 3"
     for cell in 1..=6 {
@@ -485,7 +481,7 @@ test "a camera that can't turn covers nothing, wherever it stopped and whatever 
   place: u8?,
   disturbances: Disturbances,
 ) {
-  with_site(numbered_site_file(dangers), process => {
+  with_site(numbered_site(dangers), process => {
     if place is some(number) {
       jam_north(process, number % dangers.size + 1)
     } else {
@@ -535,7 +531,7 @@ fn check_jam_in_bad_pictures(
   seconds: u8,
   do_get_better: Bool,
 ) {
-  with_site(numbered_site_file(dangers), process => {
+  with_site(numbered_site(dangers), process => {
     wait(1m)
     match bad_pictures {
       :fog => Peers.north.is_foggy = true
@@ -565,7 +561,7 @@ test "a jammed camera keeps up with the cell that it faces, and keeps trying eve
   places: Places,
 ) {
   presets = places.map(number => number % dangers.size + 1)
-  with_site(numbered_site_file(dangers), process => {
+  with_site(numbered_site(dangers), process => {
     jam_north(process, presets[0])
     wait_until(4m, () => state_of(process, "north") == "failed: stuck")
     for preset in presets {
@@ -604,7 +600,7 @@ test "a slow link doesn't make a sighting look newer than its picture" {
   // So a picture is 9 seconds old by the time that the next status has confirmed it.
   Peers.north.picture_lag_ms = 5000
   Peers.north.status_delay_ms = 4000
-  with_site(numbered_site_file([:high]), _ => {
+  with_site(numbered_site([:high]), _ => {
     wait(2m)
     for _ in 0..30 {
       age = run_command("status").stdout.lines()[3].words().list()[4]
@@ -647,7 +643,7 @@ test "a lost camera's cells go to the other, until it's back" {
 }
 
 test "a brief outage fails no view, even if it ends just after it has lost a picture" {
-  with_site(numbered_site_file([:high]), process => {
+  with_site(numbered_site([:high]), process => {
     wait(10s)
     photos = Peers.north.photos.size
     while Peers.north.photos.size == photos { wait(10ms) }
@@ -660,7 +656,7 @@ test "a brief outage fails no view, even if it ends just after it has lost a pic
 }
 
 test "a view that keeps bringing on an outage fails, and holds up no other" {
-  with_site(numbered_site_file([:extreme, :high]), process => {
+  with_site(numbered_site([:extreme, :high]), process => {
     for _ in 0..300 {
       wait(1s)
       if Peers.north.preset == 1 {
@@ -885,7 +881,7 @@ test "the patrol doesn't start if it can't tell which cameras are held" {
     (`{"holds": {"east": "Ann"}, "danger": {}}`, "camera east is held"),
   )
   scenarios.run(main, autostart: false, files: [("data/orders.json", saved.bytes)], () => {
-    write_file("site.json", fake_cameras.site_file())
+    write_file("site.json", valley_site())
     result = run_command("run site.json")
     expect result.exit_code == 1 and result.stderr.contains(message)
     expect Peers.north.moves.is_empty()
@@ -901,7 +897,7 @@ fn screen_row(process: HostProcess, name: Str, columns: Size = 80) -> Text {
 
 test "the patrol stops if its log's reader has gone" {
   scenarios.run(main, autostart: false, () => {
-    write_file("site.json", fake_cameras.site_file())
+    write_file("site.json", valley_site())
     process = start_command("run site.json", has_piped_output: true)
     process.close_output()
     expect process.wait_for_exit(5s) == 1 and process.stderr().starts_with("patrol: ")
@@ -910,7 +906,7 @@ test "the patrol stops if its log's reader has gone" {
 
 test "a terminal gets a live table, until Ctrl-C" {
   scenarios.run(main, autostart: false, () => {
-    write_file("site.json", fake_cameras.site_file())
+    write_file("site.json", valley_site())
     process = start_command("run site.json", has_terminal: true)
     wait(2s)
     expect screen_row(process, "ridge").contains("not yet")
@@ -931,7 +927,7 @@ test "a terminal gets a live table, until Ctrl-C" {
 
 test "the live table says so under its summary while pictures can't be kept" {
   scenarios.run(main, autostart: false, () => {
-    write_file("site.json", fake_cameras.site_file())
+    write_file("site.json", valley_site())
     process = start_command("run site.json", has_terminal: true)
     wait(10s)
     set_disk_fault(:full)
@@ -948,7 +944,7 @@ test "the live table says so under its summary while pictures can't be kept" {
 test "a long name doesn't push a cell's state off the screen" {
   scenarios.run(main, autostart: false, () => {
     name = "gulch-on-the-east-slope-of-the-upper-north-fork"
-    write_file("site.json", fake_cameras.site_file().replace("gulch", name))
+    write_file("site.json", valley_site().replace("gulch", name))
     process = start_command("run site.json", has_terminal: true)
     wait(2s)
     expect screen_row(process, "gulch").contains("UNCOVERED OVERDUE")
@@ -959,7 +955,7 @@ test "a long name doesn't push a cell's state off the screen" {
 test "the live table shows every time and state in full, and both ends of each name" {
   (columns, tail) = (each(70, 80, 132), "x".repeat(each(0, 15, 40, 200)) + "-17")
   scenarios.run(main, autostart: false, () => {
-    site_file = fake_cameras.site_file().replace("ridge", "ridge{tail}")
+    site_file = valley_site().replace("ridge", "ridge{tail}")
     write_file("site.json", site_file.replace(`"north":`, "\"north{tail}\":"))
     process = start_command("run site.json", has_terminal: true)
     wait(20s)
@@ -979,7 +975,7 @@ test "the live table shows every time and state in full, and both ends of each n
 test "names in wide letters lose their middles too, and keep their endings" {
   scenarios.run(main, autostart: false, () => {
     stem = "北部山岳地帯第三監視区域東側尾根"
-    site_file = numbered_site_file([:extreme, :extreme])
+    site_file = numbered_site([:extreme, :extreme])
       .replace("\"c1\"", "\"{stem}01\"")
       .replace("\"c2\"", "\"{stem}02\"")
       .replace(`"north":`, "\"{stem}{stem}07\":")

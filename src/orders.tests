@@ -2,14 +2,15 @@
 import server/scenarios {
   HostProcess, Peers, power_loss, run_command, set_disk_fault, start_command, wait, write_file,
 }
-import ./fake_cameras { FakeCameras, numbered_site_file }
+import ./fake_cameras { FakeCameras }
 import ./main
+import ./site_files { numbered_site }
 
 with scenarios
 with Peers = FakeCameras {}
 
 fn start_with(levels: [Danger]) -> HostProcess {
-  write_file("site.json", numbered_site_file(levels))
+  write_file("site.json", numbered_site(levels))
   process = start_command("run site.json")
   wait(1s)
   process
@@ -97,7 +98,7 @@ test "through any commands, edits and restarts, no command holds down a cell tha
         }
         :edit_file(cell, level) => {
           file[cell] = level
-          write_file("site.json", numbered_site_file(file))
+          write_file("site.json", numbered_site(file))
         }
         :restart(cell, level) => {
           file[cell] = level

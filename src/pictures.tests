@@ -7,18 +7,20 @@ import server/scenarios {
   write_file,
 }
 import ./archive { Label }
-import ./fake_cameras { FakeCameras, numbered_site_file }
+import ./danger { Danger }
+import ./fake_cameras { FakeCameras }
 import ./main
 import ./sample_pictures
+import ./site_files { Settings, camera_entry, numbered_cells, numbered_site, site_file }
 
 with scenarios
 with Peers = FakeCameras {}
 
 fn without_patrol(story: fn()) { scenarios.run(main.main, autostart: false, story) }
 
-fn with_site(site_file: Str, story: fn(edit HostProcess)) {
+fn with_site(site: Str, story: fn(edit HostProcess)) {
   without_patrol(() => {
-    write_file("site.json", site_file)
+    write_file("site.json", site)
     var process = start_command("run site.json")
     story(edit process)
     process.signal(:kill)
@@ -48,16 +50,14 @@ fn numbers(command: Str = "pictures") -> List<Int> {
 test "a picture is listed with its time, camera, preset and cells, and comes back as it was sent" {
   Peers.north.foggy_presets = [1]
   Peers.north.scene = concat(["P5\n# north, 2 \u{b0}C\r", sample_pictures.ridge()[2..]])
-  site_file = `
-    {
-      "cells": {"bald ridge": "high", "dry-creek": "high", "pine-saddle": "high"},
-      "cameras": {"north": {"url": "URL", "views": [
-        {"preset": 1, "cells": ["bald ridge"]}, {"preset": 2, "cells": ["pine-saddle", "dry-creek"]}
-      ]}}
-    }
-    `
+  cells: List<(Text, Danger)> = [
+    ("bald ridge", :high),
+    ("dry-creek", :high),
+    ("pine-saddle", :high),
+  ]
+  north = camera_entry("north", [["bald ridge"], ["pine-saddle", "dry-creek"]])
   without_patrol(() => {
-    write_file("site.json", site_file.replace("URL", scenarios.peer_address("north")))
+    write_file("site.json", site_file(cells, [north]))
     process = start_command("run site.json")
     wait(1m)
     _ = succeed("hold north --by Ann")
@@ -146,7 +146,7 @@ test "a picture that's missing or cut short is neither listed nor given" {
 }
 
 test "someone who keeps asking for new pictures misses none, while two cameras keep them at once" {
-  with_site(numbered_site_file([:high, :high], south_cells: [1, 2]), _ => {
+  with_site(numbered_site([:high, :high], south_cells: [1, 2]), _ => {
     var followed = List<Int>()
     wait(1s)
     simulate(
@@ -173,7 +173,7 @@ fn row(cell: Str) -> Row {
 const three_cells: List<Text> = ["c1", "c2", "c3"]
 
 test "while the disk is full, a camera goes on sweeping, and its cells keep the times that they had" {
-  with_site(numbered_site_file([:extreme, :extreme, :extreme]), process => {
+  with_site(numbered_site([:extreme, :extreme, :extreme]), process => {
     wait(1m)
     set_disk_fault(:full)
     wait(5s)
@@ -199,7 +199,7 @@ test "while the disk is full, a camera goes on sweeping, and its cells keep the 
 
 test "a patrol starts on a full disk, and its first picture is number 1 once there's room" {
   without_patrol(() => {
-    write_file("site.json", numbered_site_file([:high, :low]))
+    write_file("site.json", numbered_site([:high, :low]))
     set_disk_fault(:full)
     process = start_command("run site.json")
     wait(1m)
@@ -219,7 +219,7 @@ fn restart(edit process: HostProcess) {
 }
 
 test "after a restart, a cell's age includes the time that the patrol was down" {
-  with_site(numbered_site_file([:extreme, :low]), process => {
+  with_site(numbered_site([:extreme, :low]), process => {
     wait(1m)
     _ = succeed("hold north --by Ann")
     times = [row("c1").time, row("c2").time]
@@ -234,7 +234,7 @@ test "after a restart, a cell's age includes the time that the patrol was down" 
 
 test "a start passes over pictures that are missing, cut short or in the future, and their numbers" {
   without_patrol(() => {
-    write_file("site.json", numbered_site_file([:low, :low, :low]))
+    write_file("site.json", numbered_site([:low, :low, :low]))
     Peers.north.is_foggy = true
     plant(11, Clock.now() - 10m, ["gone", "c1"])
     plant(12, Clock.now() + 1h, ["c1", "c2"])
@@ -259,7 +259,7 @@ test "a start passes over pictures that are missing, cut short or in the future,
 
 test "a start clears away an unfinished picture, and leaves copies whose names begin like one" {
   without_patrol(() => {
-    write_file("site.json", numbered_site_file([:high]))
+    write_file("site.json", numbered_site([:high]))
     copies: List<Text> = ["draft-smoke-report.pgm", "draft-0.pgm"]
     for name in copies { write_file("data/pictures/{name}", Peers.north.scene) }
     write_file("data/pictures/draft-1", `{"time":"2027-03-01T08:59:`)
@@ -275,12 +275,12 @@ test "a start clears away an unfinished picture, and leaves copies whose names b
 }
 
 // North sees c1, and south sees `south_cell`, each at its one preset. There's a megabyte of room.
-fn tight_site(picture_size: Int, south_cell: Int = 2) -> Text {
+fn tight_site(picture_size: Int, south_cell: Int = 2, cell_count: Size = 2) -> Text {
   Peers.north.scene = sample_pictures.of_size(picture_size)
   Peers.south.scene = Peers.north.scene
-  var site_file = numbered_site_file([:extreme], south_cells: [south_cell])
-  site_file.insert(1, `"tuning": {"keep_megabytes": 1}, `)
-  site_file.replace(`"c1": "extreme"`, `"c1": "extreme", "c2": "low"`)
+  cells = numbered_cells([Danger.extreme] + List.filled(cell_count - 1, Danger.low))
+  cameras = [camera_entry("north", [["c1"]]), camera_entry("south", [["c{south_cell}"]])]
+  site_file(cells, cameras, Settings { keep_megabytes: 1 })
 }
 
 fn last_number(cell: Str) -> Int { numbers("pictures {cell}").last() else panic("it has none") }
@@ -375,7 +375,7 @@ test "latest always finds a picture, though each is removed as soon as there's a
 test "whatever fails as pictures are kept and removed, the table's are there and numbers hold" {
   without_patrol(() => {
     // One old picture fills the room, so the cameras' can be small, which makes each run quicker.
-    write_file("site.json", tight_site(2000).replace(`"c2": "low"`, `"c2": "low", "c3": "low"`))
+    write_file("site.json", tight_site(2000, cell_count: 3))
     plant_large(1, "c3", 1_000_000)
     main_host().start_service("run site.json")
     wait(8s)
@@ -470,7 +470,7 @@ fn make_link(target: Path, at: Path) {
 
 // North is held, with pictures 1 to 3 in `store`, and `data` is a copy of that.
 fn plant_store_and_copy() {
-  write_file("site.json", numbered_site_file([:high]))
+  write_file("site.json", numbered_site([:high]))
   for folder in ["store", "data"] {
     write_file("{folder}/orders.json", `{"holds": {"north": "Ann"}, "danger": {}}`)
     for number in 1..=3 {

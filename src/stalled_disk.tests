@@ -3,12 +3,14 @@ import random
 import extra/tui
 import server/scenarios {
   DiskFault, main_host, power_loss, read_file, run_command, FakeResponse, HostProcess, PeerRequest,
-  Peers, peer_address, set_disk_fault, start_command, wait, write_file,
+  Peers, set_disk_fault, start_command, wait, write_file,
 }
+import ./danger { Danger }
 import ./fake_cameras { FakeCamera }
 import ./main
 import ./report
 import ./sample_pictures
+import ./site_files { Settings, camera_entry, site_file }
 
 type Peak = north | south | east
 
@@ -27,21 +29,16 @@ with Peers = Mountains {}
 const warning = "Pictures can't be kept: "
 
 // Each camera has two presets, with an extreme cell at each. There's a megabyte of room.
-fn site_file() -> Text {
-  cells = Peak.all.map(peak => "\"{peak.name}1\": \"extreme\", \"{peak.name}2\": \"extreme\"")
-  cameras = Peak.all.map(peak => {
-    views = [1, 2].map(preset => "\{\"preset\": {preset}, \"cells\": [\"{peak.name}{preset}\"]}")
-    "\"{peak.name}\": \{\"url\": \"{peer_address(peak.name)}\", \"views\": [{views.join(", ")}]}"
-  })
-
-  tuning = `"tuning": {"keep_megabytes": 1}`
-  "\{\"cells\": \{{cells.join(", ")}}, \"cameras\": \{{cameras.join(", ")}}, {tuning}}"
+fn extreme_site() -> Text {
+  cells = Peak.all.flat_map(peak => [1, 2].map(preset => ("{peak.name}{preset}", Danger.extreme)))
+  cameras = Peak.all.map(peak => camera_entry(peak.name, [["{peak.name}1"], ["{peak.name}2"]]))
+  site_file(cells, cameras, Settings { keep_megabytes: 1 })
 }
 
 // The story begins once all six cells are "ok".
 fn with_patrol(has_terminal: Bool, story: fn(HostProcess)) {
   scenarios.run(main.main, autostart: false, () => {
-    write_file("site.json", site_file())
+    write_file("site.json", extreme_site())
     process = start_command("run site.json", has_terminal: has_terminal)
     wait(20s)
     expect is_well(status())

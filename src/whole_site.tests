@@ -3,13 +3,14 @@
 import random
 import time
 import server/scenarios {
-  Behavior, FakeResponse, HostProcess, PeerRequest, Peers, peer_address, power_loss, run_command,
-  set_peer, set_peer_behavior, start_command, wait, write_file,
+  Behavior, FakeResponse, HostProcess, PeerRequest, Peers, power_loss, run_command, set_peer,
+  set_peer_behavior, start_command, wait, write_file,
 }
 import ./danger { Danger }
 import ./fake_cameras { FakeCamera }
 import ./main
 import ./samples { draw_views }
+import ./site_files { Settings, camera_entry, revisit_seconds, site_file }
 
 type Peak = north | south | east
 
@@ -76,26 +77,14 @@ data World {
 
 data Listed { number: Int, time: Moment?, cells: List<Text> }
 
-fn site_file(dangers: [Danger], cameras: [Camera]) -> Text {
-  cells = List.filled_by(dangers.size, at => "\"c{at}\": \"{dangers[at].name}\"")
-  entries = Peak.all.map(peak => camera_entry(peak, cameras[Int(peak)].views))
-  times = Danger.all.map(level => "\"{level.name}\": {revisit_time(level).seconds()}")
-  """
-    \{
-      "cells": \{{cells.join(", ")}},
-      "cameras": \{{entries.join(", ")}},
-      "tuning": \{"keep_megabytes": 1, "revisit_seconds": \{{times.join(", ")}}}
-    }
-    """
-}
-
-fn camera_entry(peak: Peak, views: [List<Size>]) -> Text {
-  entries = List.filled_by(views.size, at => {
-    cells = views[at].map(cell => "\"c{cell}\"")
-    "\{\"preset\": {at + 1}, \"cells\": [{cells.join(", ")}]}"
+fn drawn_site(dangers: [Danger], cameras: [Camera]) -> Text {
+  cells = List.filled_by(dangers.size, at => ("c{at}", dangers[at]))
+  entries = Peak.all.map(peak => {
+    camera_entry(peak.name, cameras[Int(peak)].views.map(view => view.map(cell => "c{cell}")))
   })
 
-  "\"{peak.name}\": \{\"url\": \"{peer_address(peak.name)}\", \"views\": [{entries.join(", ")}]}"
+  tuning = Settings { keep_megabytes: 1, revisit_seconds: revisit_seconds(revisit_time) }
+  site_file(cells, entries, tuning)
 }
 
 fn World.start(seed: u32) -> World {
@@ -105,7 +94,7 @@ fn World.start(seed: u32) -> World {
     Camera { views: draw_views(edit rng, 1 + rng.below(5), dangers.size), disturbed: Clock.now() }
   })
 
-  write_file("site.json", site_file(dangers, cameras))
+  write_file("site.json", drawn_site(dangers, cameras))
   process = start_command("run site.json")
   World { rng, dangers, cameras, process, shown: dangers.map(_ => none) }
 }
