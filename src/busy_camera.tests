@@ -1,11 +1,10 @@
 // These tests run the real main with a camera that needs two thirds of its time, and so would fall
 // behind if it had to catch up.
-import server/scenarios {
-  HostProcess, Peers, run_command, set_peer, start_command, wait, write_file,
-}
+import server/scenarios { HostProcess, Peers, run_command, set_peer, wait, write_file }
 import ./danger { Danger }
 import ./fake_cameras { FakeCameras }
-import ./main
+import ./harness { restart, with_site }
+import ./readouts { log_during, summary }
 import ./site_files { Settings, numbered_site, revisit_seconds }
 
 with scenarios
@@ -26,19 +25,15 @@ table revisit_time(level: Danger) -> Duration {
 fn with_busy_camera(after: Duration, story: fn(edit HostProcess)) {
   Peers.north.turn_ms = 400
   tuning = Settings { settle_seconds: 1, revisit_seconds: revisit_seconds(revisit_time) }
-  scenarios.run(main.main, autostart: false, () => {
-    write_file("site.json", numbered_site(dangers, tuning: tuning))
-    var process = start_command("run site.json")
+  with_site(numbered_site(dangers, tuning: tuning), process => {
     wait(after)
     story(edit process)
-    process.signal(:kill)
   })
 }
 
 fn overdue_during(process: HostProcess, duration: Duration) -> List<Text> {
-  start = process.stdout().size
-  wait(duration)
-  process.stdout()[start..].lines().filter(line => line.contains("OVERDUE")).map(line => Text(line))
+  log = log_during(process, duration)
+  log.lines().filter(line => line.contains("OVERDUE")).map(line => Text(line))
 }
 
 fn hold_for(duration: Duration) {
@@ -80,15 +75,9 @@ test "nor by an outage, whichever part of a visit it falls on" {
   })
 }
 
-fn restart_after(downtime: Duration, edit process: HostProcess) {
-  process.signal(:kill)
-  wait(downtime)
-  process = start_command("run site.json")
-}
-
 test "nor by a restart" {
   with_busy_camera(320s + 450ms * each(0..4), process => {
-    restart_after(each(0s, 2s), edit process)
+    restart(edit process, downtime: each(0s, 2s))
     expect_no_setback(process)
   })
 }
@@ -96,7 +85,7 @@ test "nor by a restart" {
 test "but it catches up after a longer one, or if it was still catching up" {
   (after, downtime) = each((320s, 10s), (60s, 0s))
   with_busy_camera(after, process => {
-    restart_after(downtime, edit process)
+    restart(edit process, downtime: downtime)
     photos = Peers.north.photos.size
     wait(1800ms * 30 * 4)
     expect Set.of(Peers.north.photos[photos..]).size == 30
@@ -104,14 +93,11 @@ test "but it catches up after a longer one, or if it was still catching up" {
 }
 
 test "and views that were added to the site file meanwhile don't hold up an extreme cell" {
-  scenarios.run(main.main, autostart: false, () => {
-    write_file("site.json", numbered_site([:extreme, :low]))
-    var process = start_command("run site.json")
+  with_site(numbered_site([:extreme, :low]), process => {
     wait(2m)
     write_file("site.json", numbered_site([Danger.extreme] + List.filled(29, Danger.low)))
-    restart_after(1s, edit process)
+    restart(edit process, downtime: 1s)
     expect overdue_during(process, 11m).all(line => not line.contains(" c1: "))
-    expect run_command("status").stdout.contains("overdue: 0,")
-    process.signal(:kill)
+    expect summary().contains("overdue: 0,")
   })
 }

@@ -44,10 +44,22 @@ pub FakeCameras is Peers {
   }
 }
 
+pub type Peak = north | south | east
+
+// Three cameras, for the tests that choose among them as they run. Each is at its Peak's position.
+pub shared type Mountains { pub cameras: List<FakeCamera> = List.filled(3, FakeCamera {}) }
+
+pub Mountains is Peers {
+  fn respond(edit self, request: PeerRequest) -> FakeResponse {
+    peak = Peak.from_name(request.peer) else panic("every peer is a camera")
+    @cameras[Int(peak)].respond(request)
+  }
+}
+
 // A camera's clock needn't agree with the patrol's.
 fn camera_time(at: Moment) -> Int { (at - 7h).ms() }
 
-pub fn FakeCamera.respond(edit self, request: PeerRequest) -> FakeResponse {
+fn FakeCamera.respond(edit self, request: PeerRequest) -> FakeResponse {
   clock_ms = camera_time(request.at)
   match request.route {
     ["GET", "status"] => FakeResponse {

@@ -1,40 +1,20 @@
 // These tests run the real main against fake cameras, on a simulated network, disk and clock.
 import random
 import tasks
-import extra/tui
 import server/scenarios {
-  Behavior, read_file_bytes, set_peer_behavior, CommandResult, power_loss, read_file,
-  set_disk_fault, HostProcess, Peers, run_command, set_peer, start_command, wait, write_file,
+  Behavior, CommandResult, HostProcess, Peers, power_loss, read_file, read_file_bytes, run_command,
+  set_disk_fault, set_peer, set_peer_behavior, start_command, wait, write_file,
 }
+import ./danger { Danger }
 import ./fake_cameras { FakeCameras }
+import ./harness { refusal, restart, wait_until, with_site, without_patrol }
 import ./picture
+import ./readouts { log_during, row, screen_row, state_of, status, summary }
 import ./sample_pictures
 import ./site_files { Settings, numbered_site, valley_site }
 
 with scenarios
 with Peers = FakeCameras {}
-
-fn with_patrol(story: fn(HostProcess)) { with_site(valley_site(), story) }
-
-fn with_site(site_file: Str, story: fn(HostProcess)) {
-  scenarios.run(main, autostart: false, () => {
-    write_file("site.json", site_file)
-    process = start_command("run site.json")
-    story(process)
-    process.signal(:kill)
-  })
-}
-
-// Returns what the log said last about a camera or a cell.
-fn state_of(process: HostProcess, name: Str) -> Text {
-  lines = process.stdout()
-  line = lines.lines().last_where(line => line.contains(" {name}: ")) else return "not logged"
-  line.cut_text(" {name}: ").1 else panic("the line has the name")
-}
-
-fn refusal(reason: Str) -> CommandResult {
-  CommandResult { exit_code: 1, stderr: "patrol: {reason}\n" }
-}
 
 fn borrow_north() {
   expect run_command("hold north --by Ann") == CommandResult { stdout: "north is held by Ann\n" }
@@ -47,7 +27,7 @@ fn return_north() {
 }
 
 test "the cameras see every cell that they cover" {
-  with_patrol(process => {
+  with_site(valley_site(), process => {
     wait(30s)
     for cell in ["ridge", "saddle", "creek", "flats"] { expect state_of(process, cell) == "ok" }
     expect state_of(process, "gulch") == "UNCOVERED OVERDUE"
@@ -86,7 +66,7 @@ test "a cell isn't seen while its picture can't be kept, and no camera fails for
 
 test "a camera in fog sees nothing, and returns when the fog lifts" {
   Peers.north.is_foggy = true
-  with_patrol(process => {
+  with_site(valley_site(), process => {
     wait(1m)
     expect state_of(process, "north") == "failed: no clear picture"
     expect state_of(process, "ridge") == "UNCOVERED OVERDUE"
@@ -250,7 +230,7 @@ test "an extreme cell that had one bad picture doesn't queue behind low ones tha
 
 test "a stuck move is tried again" {
   Peers.north.moves_to_ignore = 2
-  with_patrol(process => {
+  with_site(valley_site(), process => {
     wait(1m)
     expect Peers.north.moves[..4] == [2, 2, 2, 1]
     expect not process.stdout().contains("stuck")
@@ -259,7 +239,7 @@ test "a stuck move is tried again" {
 
 test "a jammed camera's cells are uncovered until it turns again" {
   Peers.north.moves_to_ignore = 100
-  with_patrol(process => {
+  with_site(valley_site(), process => {
     wait(3m)
     expect state_of(process, "north") == "failed: stuck"
     expect state_of(process, "ridge") == "UNCOVERED OVERDUE"
@@ -269,23 +249,6 @@ test "a jammed camera's cells are uncovered until it turns again" {
     wait(1m)
     expect state_of(process, "ridge") == "ok"
   })
-}
-
-fn summary() -> Text { run_command("status").stdout.cut('\n').0 }
-
-fn wait_until(limit: Duration, condition: fn() -> Bool) {
-  deadline = Clock.monotonic() + limit
-  while not condition() {
-    wait(1s)
-    expect Clock.monotonic() <= deadline
-  }
-}
-
-// Waits, and returns what the log said meanwhile.
-fn log_during(process: HostProcess, duration: Duration) -> Text {
-  start = process.stdout().size
-  wait(duration)
-  process.stdout()[start..]
 }
 
 // Lets north see every cell, and returns as it reaches the preset where it jams.
@@ -303,14 +266,14 @@ const one_extreme_of_twelve =
   List.filled_by(12, at => if at == 0 { Danger.extreme } else { Danger.moderate })
 
 test "check accepts the sites where cameras jam" {
-  (site_file, stdout) = each(
+  (site, stdout) = each(
     (numbered_site(one_extreme_of_twelve), "cameras: 1, views: 12, cells: 12\n"),
     (numbered_site(List.filled(12, Danger.high)), "cameras: 1, views: 12, cells: 12\n"),
     (numbered_site(one_extreme_of_twelve, [5, 6]), "cameras: 2, views: 14, cells: 12\n"),
     (numbered_site(List.filled(6, Danger.high)), "cameras: 1, views: 6, cells: 6\n"),
   )
-  scenarios.run(main, autostart: false, () => {
-    write_file("site.json", site_file)
+  without_patrol(() => {
+    write_file("site.json", site)
     expect run_command("check site.json") == CommandResult { stdout }
   })
 }
@@ -589,7 +552,7 @@ test "a jammed camera keeps up with the cell that it faces, and keeps trying eve
 
 test "old pictures don't count" {
   Peers.north.picture_lag_ms = 3000
-  with_patrol(process => {
+  with_site(valley_site(), process => {
     wait(30s)
     expect state_of(process, "north") == "failed: stale picture"
     expect state_of(process, "ridge") == "UNCOVERED OVERDUE"
@@ -603,15 +566,14 @@ test "a slow link doesn't make a sighting look newer than its picture" {
   with_site(numbered_site([:high]), _ => {
     wait(2m)
     for _ in 0..30 {
-      age = run_command("status").stdout.lines()[3].words().list()[4]
-      expect age.trim_suffix("s").to_int() is some(seconds) and seconds >= 9
+      expect row("c1").age.trim_suffix("s").to_int() is some(seconds) and seconds >= 9
       wait(1s)
     }
   })
 }
 
 test "a camera that answers but sends no picture has failed" {
-  with_patrol(process => {
+  with_site(valley_site(), process => {
     set_peer_behavior("north", Behavior { path: "/picture", response: each(:stall, :status(500)) })
     wait(3m)
     expect state_of(process, "north") == "failed: no readable picture"
@@ -621,14 +583,14 @@ test "a camera that answers but sends no picture has failed" {
 
 test "a picture doesn't count if the camera moved meanwhile" {
   Peers.north.is_bumped_by_pictures = true
-  with_patrol(process => {
+  with_site(valley_site(), process => {
     wait(1m)
     expect Peers.north.photos.has(1) and state_of(process, "ridge") == "UNCOVERED OVERDUE"
   })
 }
 
 test "a lost camera's cells go to the other, until it's back" {
-  with_patrol(process => {
+  with_site(valley_site(), process => {
     wait(30s)
     set_peer("north", each(:down, :stall, :status(500)))
     wait(2m)
@@ -673,7 +635,7 @@ test "a view that keeps bringing on an outage fails, and holds up no other" {
 }
 
 test "a camera that's taken at its own controls is left alone" {
-  with_patrol(process => {
+  with_site(valley_site(), process => {
     wait(30s)
     Peers.north.is_held_at_controls = true
     moves = Peers.north.moves.size
@@ -689,7 +651,7 @@ test "a camera that's taken at its own controls is left alone" {
 }
 
 test "status prints the tables of the running patrol" {
-  with_patrol(_ => {
+  with_site(valley_site(), _ => {
     wait(30s)
     result = run_command("status")
     lines = result.stdout.lines()
@@ -700,21 +662,21 @@ test "status prints the tables of the running patrol" {
 }
 
 test "status fails when no patrol is running" {
-  scenarios.run(main, autostart: false, () => {
+  without_patrol(() => {
     result = run_command("status")
     expect result.exit_code == 1 and result.stderr.contains("can't reach a running patrol")
   })
 }
 
 test "a second patrol can't use the same folder" {
-  with_patrol(_ => {
+  with_site(valley_site(), _ => {
     wait(1s)
     expect run_command("run site.json") == refusal("another patrol is using data")
   })
 }
 
 test "a camera that's borrowed at any point of a visit stays put, and the other covers for it" {
-  with_patrol(process => {
+  with_site(valley_site(), process => {
     wait(20s + 700ms * each(0..7))
     asked = Clock.monotonic()
     borrow_north()
@@ -737,7 +699,7 @@ fn wait_for_north_to_face_the_ridge() {
 }
 
 test "a move that's delayed on its way doesn't turn a borrowed camera" {
-  with_patrol(_ => {
+  with_site(valley_site(), _ => {
     wait_for_north_to_face_the_ridge()
     set_peer_behavior("north", Behavior { path: "/move", response: :late(each(7s, 9s, 25s)) })
     wait(5s)
@@ -747,7 +709,7 @@ test "a move that's delayed on its way doesn't turn a borrowed camera" {
 }
 
 test "a borrowed camera stays put however its calls fail" {
-  with_patrol(process => {
+  with_site(valley_site(), process => {
     wait(12s)
     set_peer("north", :flaky(20))
     for _ in 0..10 {
@@ -764,7 +726,7 @@ test "a borrowed camera stays put however its calls fail" {
 }
 
 test "of several dispatchers who ask at once, one gets the camera" {
-  with_patrol(_ => {
+  with_site(valley_site(), _ => {
     wait(1s)
     names = ["Ann", "Bob", "Cy"]
     results = tasks.map(names, name => run_command("hold north --by {name}"))
@@ -774,7 +736,7 @@ test "of several dispatchers who ask at once, one gets the camera" {
 }
 
 test "a hold or a release that can't be granted says why" {
-  with_patrol(_ => {
+  with_site(valley_site(), _ => {
     wait(1s)
     waiting = start_command("hold north --by Ann")
     wait(1s)
@@ -791,7 +753,7 @@ fn recent_photos_of_creek() -> Int {
 }
 
 test "raising a cell's danger brings the camera back more often" {
-  with_patrol(_ => {
+  with_site(valley_site(), _ => {
     wait(2m)
     before = recent_photos_of_creek()
     expect run_command("danger extreme creek")
@@ -802,16 +764,16 @@ test "raising a cell's danger brings the camera back more often" {
 }
 
 test "a misspelled cell leaves the danger of the others alone" {
-  with_patrol(_ => {
+  with_site(valley_site(), _ => {
     wait(1s)
     expect run_command("danger moderate creek flatts") == refusal("there's no cell named flatts")
-    expect not run_command("status").stdout.contains("moderate")
+    expect not status().contains("moderate")
     expect run_command("danger severe creek").exit_code == 2
   })
 }
 
 test "holds, releases and danger that were ordered at once all survive a power loss" {
-  with_patrol(_ => {
+  with_site(valley_site(), process => {
     wait(15s)
     expect run_command("hold south --by Bob").exit_code == 0
     _ = simulate(
@@ -824,17 +786,16 @@ test "holds, releases and danger that were ordered at once all survive a power l
     )
 
     power_loss()
-    process = start_command("run site.json")
+    restart(edit process)
     wait(10s)
     expect state_of(process, "north") == "held by Ann"
       and state_of(process, "south") == "patrolling"
-    expect run_command("status").stdout.contains("creek   moderate")
-    process.signal(:kill)
+    expect status().contains("creek   moderate")
   })
 }
 
 test "a slow save doesn't overwrite a hold that came after it" {
-  with_patrol(_ => {
+  with_site(valley_site(), _ => {
     wait(15s)
     set_disk_fault(:slow(5s))
     earlier = start_command("danger moderate creek")
@@ -848,23 +809,22 @@ test "a slow save doesn't overwrite a hold that came after it" {
 }
 
 test "a move from before a crash doesn't turn a borrowed camera" {
-  with_patrol(first => {
+  with_site(valley_site(), process => {
     wait_for_north_to_face_the_ridge()
     set_peer_behavior("north", Behavior { path: "/move", response: :late(9s) })
     wait(5s)
-    first.signal(:kill)
+    process.signal(:kill)
     set_peer("north", :ok)
 
-    second = start_command("run site.json")
+    restart(edit process)
     wait(1s)
     borrow_north()
     wait(20s)
-    second.signal(:kill)
   })
 }
 
 test "a hold that can't be saved says so, and still stops the patrol's moves" {
-  with_patrol(process => {
+  with_site(valley_site(), process => {
     wait(15s)
     set_disk_fault(:full)
     result = run_command("hold north --by Ann")
@@ -880,7 +840,8 @@ test "the patrol doesn't start if it can't tell which cameras are held" {
     (`{}`, "is damaged"),
     (`{"holds": {"east": "Ann"}, "danger": {}}`, "camera east is held"),
   )
-  scenarios.run(main, autostart: false, files: [("data/orders.json", saved.bytes)], () => {
+  without_patrol(() => {
+    write_file("data/orders.json", saved)
     write_file("site.json", valley_site())
     result = run_command("run site.json")
     expect result.exit_code == 1 and result.stderr.contains(message)
@@ -888,15 +849,8 @@ test "the patrol doesn't start if it can't tell which cameras are held" {
   })
 }
 
-fn screen_row(process: HostProcess, name: Str, columns: Size = 80) -> Text {
-  var pane = tui.Pane.new(columns, 24, 0)
-  _ = pane.push(process.terminal_output().bytes)
-  text = pane.frame(0).text()
-  text.lines().first_where(line => line.contains(name)) else "not shown"
-}
-
 test "the patrol stops if its log's reader has gone" {
-  scenarios.run(main, autostart: false, () => {
+  without_patrol(() => {
     write_file("site.json", valley_site())
     process = start_command("run site.json", has_piped_output: true)
     process.close_output()
@@ -905,9 +859,7 @@ test "the patrol stops if its log's reader has gone" {
 }
 
 test "a terminal gets a live table, until Ctrl-C" {
-  scenarios.run(main, autostart: false, () => {
-    write_file("site.json", valley_site())
-    process = start_command("run site.json", has_terminal: true)
+  with_site(valley_site(), has_terminal: true, process => {
     wait(2s)
     expect screen_row(process, "ridge").contains("not yet")
 
@@ -926,9 +878,7 @@ test "a terminal gets a live table, until Ctrl-C" {
 }
 
 test "the live table says so under its summary while pictures can't be kept" {
-  scenarios.run(main, autostart: false, () => {
-    write_file("site.json", valley_site())
-    process = start_command("run site.json", has_terminal: true)
+  with_site(valley_site(), has_terminal: true, process => {
     wait(10s)
     set_disk_fault(:full)
     wait(10s)
@@ -937,58 +887,47 @@ test "the live table says so under its summary while pictures can't be kept" {
     set_disk_fault(:ok)
     wait(10s)
     expect screen_row(process, "Pictures") == "not shown"
-    process.signal(:kill)
   })
 }
 
 test "a long name doesn't push a cell's state off the screen" {
-  scenarios.run(main, autostart: false, () => {
-    name = "gulch-on-the-east-slope-of-the-upper-north-fork"
-    write_file("site.json", valley_site().replace("gulch", name))
-    process = start_command("run site.json", has_terminal: true)
+  name = "gulch-on-the-east-slope-of-the-upper-north-fork"
+  with_site(valley_site().replace("gulch", name), has_terminal: true, process => {
     wait(2s)
     expect screen_row(process, "gulch").contains("UNCOVERED OVERDUE")
-    process.signal(:kill)
   })
 }
 
 test "the live table shows every time and state in full, and both ends of each name" {
   (columns, tail) = (each(70, 80, 132), "x".repeat(each(0, 15, 40, 200)) + "-17")
-  scenarios.run(main, autostart: false, () => {
-    site_file = valley_site().replace("ridge", "ridge{tail}")
-    write_file("site.json", site_file.replace(`"north":`, "\"north{tail}\":"))
-    process = start_command("run site.json", has_terminal: true)
+  site = valley_site().replace("ridge", "ridge{tail}").replace(`"north":`, "\"north{tail}\":")
+  with_site(site, has_terminal: true, process => {
     wait(20s)
     process.resize(columns, 24)
     expect run_command("danger very_high ridge{tail}").exit_code == 0
     Peers.north.is_foggy = true
     wait(3m)
 
-    row = screen_row(process, "ridge", columns)
-    expect row.contains("very_high 2027-03-01 09:00:") and row.contains("UNCOVERED OVERDUE")
-    expect row.contains(if tail.size + 5 <= columns - 60 { "ridge{tail} " } else { "-17 " })
+    line = screen_row(process, "ridge", columns)
+    expect line.contains("very_high 2027-03-01 09:00:") and line.contains("UNCOVERED OVERDUE")
+    expect line.contains(if tail.size + 5 <= columns - 60 { "ridge{tail} " } else { "-17 " })
     expect screen_row(process, "north", columns).contains("failed: no clear picture")
-    process.signal(:kill)
   })
 }
 
 test "names in wide letters lose their middles too, and keep their endings" {
-  scenarios.run(main, autostart: false, () => {
-    stem = "北部山岳地帯第三監視区域東側尾根"
-    site_file = numbered_site([:extreme, :extreme])
-      .replace("\"c1\"", "\"{stem}01\"")
-      .replace("\"c2\"", "\"{stem}02\"")
-      .replace(`"north":`, "\"{stem}{stem}07\":")
-    write_file("site.json", site_file)
+  stem = "北部山岳地帯第三監視区域東側尾根"
+  site = numbered_site([:extreme, :extreme])
+    .replace("\"c1\"", "\"{stem}01\"")
+    .replace("\"c2\"", "\"{stem}02\"")
+    .replace(`"north":`, "\"{stem}{stem}07\":")
+  with_site(site, has_terminal: true, process => {
     expect run_command("check site.json").stdout == "cameras: 1, views: 2, cells: 2\n"
 
-    process = start_command("run site.json", has_terminal: true)
     wait(20s)
     for ending in ["尾根01 ", "尾根02 ", "尾根07 "] {
-      row = screen_row(process, ending)
-      expect row.contains("北部山岳地") and row.count("…") == 1
+      line = screen_row(process, ending)
+      expect line.contains("北部山岳地") and line.count("…") == 1
     }
-
-    process.signal(:kill)
   })
 }

@@ -1,77 +1,80 @@
 // These tests run the real main, and restart it with other levels of danger in its site file.
 import server/scenarios {
-  HostProcess, Peers, power_loss, run_command, set_disk_fault, start_command, wait, write_file,
+  HostProcess, Peers, power_loss, run_command, set_disk_fault, wait, write_file,
 }
+import ./danger { Danger }
 import ./fake_cameras { FakeCameras }
-import ./main
+import ./harness { restart, with_patrol, with_site, without_patrol }
+import ./readouts { Table, status }
 import ./site_files { numbered_site }
 
 with scenarios
 with Peers = FakeCameras {}
 
-fn start_with(levels: [Danger]) -> HostProcess {
-  write_file("site.json", numbered_site(levels))
-  process = start_command("run site.json")
-  wait(1s)
-  process
+fn with_levels(levels: [Danger], story: fn(edit HostProcess)) {
+  with_site(numbered_site(levels), process => {
+    wait(1s)
+    story(edit process)
+  })
 }
 
-fn restart_with(levels: [Danger]) -> HostProcess {
+// The power is cut, so only what was safely saved is left.
+fn restart_with(levels: [Danger], edit process: HostProcess) {
   power_loss()
-  start_with(levels)
+  write_file("site.json", numbered_site(levels))
+  restart(edit process)
+  wait(1s)
 }
 
 fn order(words: Str) { expect run_command("danger {words}").exit_code == 0 }
 
 // Of c1, c2 and so on.
 fn levels_in_force() -> List<Danger> {
-  status = run_command("status").stdout
-  status.lines().sorted().filter_map(line => Danger.from_name(try line.words().get(1)))
+  rows = Table.read().rows().sorted_by(each => each.name[..])
+  rows.map(each => Danger.from_name(each.danger) else panic("{each.danger} isn't a level"))
 }
 
 test "a level that's raised in the site file overrides an older and lower command, for good" {
-  scenarios.run(main.main, autostart: false, () => {
-    _ = start_with([:low, :high, :low, :high])
+  with_levels([:low, :high, :low, :high], process => {
     for words in ["high c1", "low c2", "very_high c3 c4"] { order(words) }
 
-    _ = restart_with([:extreme, :high, :high, :low])
+    restart_with([:extreme, :high, :high, :low], edit process)
     expect levels_in_force() == [:extreme, :low, :very_high, :very_high]
 
-    process = restart_with([:moderate, :high, :high, :low])
+    restart_with([:moderate, :high, :high, :low], edit process)
     expect levels_in_force() == [:moderate, :low, :very_high, :very_high]
-    process.signal(:kill)
   })
 }
 
 test "a level that was saved without the site file's gives way whenever that's higher" {
-  scenarios.run(main.main, autostart: false, () => {
+  without_patrol(() => {
+    write_file("site.json", numbered_site([:moderate, :high, :high, :low]))
     write_file(
       "data/orders.json",
       `{"holds":{"north":"Ann"},"danger":{"c1":"low","c4":"very_high"}}`,
     )
-    _ = start_with([:moderate, :high, :high, :low])
-    expect levels_in_force() == [:moderate, :high, :high, :very_high]
+    with_patrol(process => {
+      wait(1s)
+      expect levels_in_force() == [:moderate, :high, :high, :very_high]
 
-    process = restart_with([:low, :high, :high, :extreme])
-    expect levels_in_force() == [:low, :high, :high, :extreme]
-    expect run_command("status").stdout.ends_with("north   held by Ann\n")
-    process.signal(:kill)
+      restart_with([:low, :high, :high, :extreme], edit process)
+      expect levels_in_force() == [:low, :high, :high, :extreme]
+      expect status().ends_with("north   held by Ann\n")
+    })
   })
 }
 
 test "a patrol that starts on a full disk still forgets such a command, once there's room" {
-  scenarios.run(main.main, autostart: false, () => {
-    _ = start_with([:low])
+  with_levels([:low], process => {
     order("low c1")
     set_disk_fault(:full)
-    _ = restart_with([:extreme])
+    restart_with([:extreme], edit process)
     expect levels_in_force() == [:extreme]
 
     set_disk_fault(:ok)
     wait(10s)
-    process = restart_with([:moderate])
+    restart_with([:moderate], edit process)
     expect levels_in_force() == [:moderate]
-    process.signal(:kill)
   })
 }
 
@@ -87,9 +90,9 @@ test "through any commands, edits and restarts, no command holds down a cell tha
   first: Danger,
   steps: Steps,
 ) {
-  scenarios.run(main.main, autostart: false, () => {
+  with_levels([first, :high], process => {
     var file: List<Danger> = [first, :high], standing = Map<Int, Command>()
-    var loaded = copy file, process = start_with(file)
+    var loaded = copy file
     for step in steps {
       match step {
         :command(cell, level) => {
@@ -103,7 +106,7 @@ test "through any commands, edits and restarts, no command holds down a cell tha
         :restart(cell, level) => {
           file[cell] = level
           loaded = file
-          process = restart_with(file)
+          restart_with(file, edit process)
           standing.retain((at, command) => {
             Int(file[at]) <= Int(command.level) or Int(file[at]) <= Int(command.file_level)
           })
@@ -116,7 +119,5 @@ test "through any commands, edits and restarts, no command holds down a cell tha
           or (standing.get(cell) is some(command) and Int(loaded[cell]) <= Int(command.file_level))
       }
     }
-
-    process.signal(:kill)
   })
 }

@@ -9,42 +9,16 @@ import server/scenarios {
 import ./archive { Label }
 import ./danger { Danger }
 import ./fake_cameras { FakeCameras }
-import ./main
+import ./harness { bytes_of, output_of, refusal, restart, with_patrol, with_site, without_patrol }
+import ./readouts { row, status }
 import ./sample_pictures
 import ./site_files { Settings, camera_entry, numbered_cells, numbered_site, site_file }
 
 with scenarios
 with Peers = FakeCameras {}
 
-fn without_patrol(story: fn()) { scenarios.run(main.main, autostart: false, story) }
-
-fn with_site(site: Str, story: fn(edit HostProcess)) {
-  without_patrol(() => {
-    write_file("site.json", site)
-    var process = start_command("run site.json")
-    story(edit process)
-    process.signal(:kill)
-  })
-}
-
-fn refusal(reason: Str) -> CommandResult {
-  CommandResult { exit_code: 1, stderr: "patrol: {reason}\n" }
-}
-
-fn succeed(command: Str) -> Text {
-  result = run_command(command)
-  expect result.exit_code == 0 and result.stderr == ""
-  result.stdout
-}
-
-fn fetch(command: Str) -> List<u8> {
-  process = start_command(command)
-  expect process.wait_for_exit(1s) == 0
-  process.stdout_bytes()
-}
-
 fn numbers(command: Str = "pictures") -> List<Int> {
-  succeed(command).lines().map(line => line.cut('\t').0.to_int() else panic("it has no number"))
+  output_of(command).lines().map(line => line.cut('\t').0.to_int() else panic("it has no number"))
 }
 
 test "a picture is listed with its time, camera, preset and cells, and comes back as it was sent" {
@@ -56,24 +30,21 @@ test "a picture is listed with its time, camera, preset and cells, and comes bac
     ("pine-saddle", :high),
   ]
   north = camera_entry("north", [["bald ridge"], ["pine-saddle", "dry-creek"]])
-  without_patrol(() => {
-    write_file("site.json", site_file(cells, [north]))
-    process = start_command("run site.json")
+  with_site(site_file(cells, [north]), _ => {
     wait(1m)
-    _ = succeed("hold north --by Ann")
-    lines = succeed("pictures").lines().map(line => copy line)
+    _ = output_of("hold north --by Ann")
+    lines = output_of("pictures").lines().map(line => copy line)
     expect lines[0] == "1\t2027-03-01 09:00:02\tnorth\t2\tpine-saddle\tdry-creek"
-    expect fetch("picture 1") == Peers.north.scene
-      and fetch("latest dry-creek") == Peers.north.scene
+    expect bytes_of("picture 1") == Peers.north.scene
+      and bytes_of("latest dry-creek") == Peers.north.scene
     for command in ["pictures", "latest"] {
       expect run_command("{command} 'bald ridge'") == refusal(`no picture of "bald ridge" is kept`)
     }
 
-    expect succeed("pictures dry-creek --after {lines.size}") == ""
+    expect output_of("pictures dry-creek --after {lines.size}") == ""
     expect numbers("pictures --after {lines.size - 1}") == [lines.size]
     last_time = lines[lines.size - 1].split('\t').list()[1]
-    expect succeed("status").count(last_time) == 2
-    process.signal(:kill)
+    expect status().count(last_time) == 2
   })
 }
 
@@ -81,7 +52,7 @@ test "a folder with no pictures lists none, and names the one that's asked for" 
   without_patrol(() => {
     write_file("store/notes.txt", "Nothing has been kept here yet.\n")
     for number in ["0", "4711", "9".repeat(30)] {
-      expect succeed("--data store pictures --after {number}") == ""
+      expect output_of("--data store pictures --after {number}") == ""
       expect run_command("--data store picture {number}") == refusal("picture {number} isn't kept")
     }
 
@@ -120,11 +91,11 @@ test "the latest picture has the latest time that isn't in the future, and then 
     plant(9, now - 9900ms, ["c2", "c1"])  // This is listed with the same time.
     plant(10, now - 11s, ["c1"])
     plant(11, now + 1h, ["c1", "c3"])
-    expect succeed("latest c1") == "9" and numbers("pictures c1") == [2, 9, 10, 11]
+    expect output_of("latest c1") == "9" and numbers("pictures c1") == [2, 9, 10, 11]
     expect run_command("latest c3") == refusal("every picture of c3 has a time in the future")
 
     move_clock(1h)
-    expect succeed("latest c1") == "11"
+    expect output_of("latest c1") == "11"
   })
 }
 
@@ -138,7 +109,7 @@ test "a picture that's missing or cut short is neither listed nor given" {
     for number in 11..=13 { plant(number, Clock.now(), ["c1"]) }
     cut_short(13)
     remove_file("data/pictures/12.kept")
-    expect numbers() == [11] and succeed("latest c1") == "11"
+    expect numbers() == [11] and output_of("latest c1") == "11"
     for number in [12, 13] {
       expect run_command("picture {number}") == refusal("picture {number} isn't kept")
     }
@@ -161,15 +132,6 @@ test "someone who keeps asking for new pictures misses none, while two cameras k
   })
 }
 
-data Row { time: Text, age: Text, state: Text }
-
-fn row(cell: Str) -> Row {
-  text = succeed("status")
-  line = text.lines().first_where(line => line.starts_with("{cell} ")) else panic("no {cell}")
-  words = line.words().list()
-  Row { time: "{words[2]} {words[3]}", age: words[4], state: words[5..].join(" ") }
-}
-
 const three_cells: List<Text> = ["c1", "c2", "c3"]
 
 test "while the disk is full, a camera goes on sweeping, and its cells keep the times that they had" {
@@ -183,17 +145,17 @@ test "while the disk is full, a camera goes on sweeping, and its cells keep the 
     for preset in 1..=3 { expect recent.count(photo => photo.preset == preset) == 2 }
 
     warning = `Pictures can't be kept: "data/pictures": the disk is full`
-    status = succeed("status")
-    expect status.lines()[1] == warning and status.ends_with("north   patrolling\n")
+    shown = status()
+    expect shown.lines()[1] == warning and shown.ends_with("north   patrolling\n")
     expect process.stdout().count(warning) == 1
     for at, cell in three_cells {
       expect row(cell).state == "OVERDUE" and row(cell).time == times[at]
-      expect fetch("latest {cell}") == Peers.north.scene
+      expect bytes_of("latest {cell}") == Peers.north.scene
     }
 
     set_disk_fault(:ok)
     wait(15s)
-    expect succeed("status").lines()[1] == "" and three_cells.all(cell => row(cell).state == "ok")
+    expect status().lines()[1] == "" and three_cells.all(cell => row(cell).state == "ok")
   })
 }
 
@@ -201,31 +163,25 @@ test "a patrol starts on a full disk, and its first picture is number 1 once the
   without_patrol(() => {
     write_file("site.json", numbered_site([:high, :low]))
     set_disk_fault(:full)
-    process = start_command("run site.json")
-    wait(1m)
-    expect succeed("status").contains("Pictures can't be kept: ") and numbers().is_empty()
+    with_patrol(_ => {
+      wait(1m)
+      expect status().contains("Pictures can't be kept: ") and numbers().is_empty()
 
-    set_disk_fault(:ok)
-    wait(10s)
-    expect numbers()[0] == 1
-    process.signal(:kill)
+      set_disk_fault(:ok)
+      wait(10s)
+      expect numbers()[0] == 1
+    })
   })
-}
-
-fn restart(edit process: HostProcess) {
-  process.signal(:kill)
-  process = start_command("run site.json")
-  wait(1s)
 }
 
 test "after a restart, a cell's age includes the time that the patrol was down" {
   with_site(numbered_site([:extreme, :low]), process => {
     wait(1m)
-    _ = succeed("hold north --by Ann")
+    _ = output_of("hold north --by Ann")
     times = [row("c1").time, row("c2").time]
-    if each(true, false) { power_loss() } else { process.signal(:kill) }
-    wait(90s)
-    restart(edit process)
+    if each(true, false) { power_loss() }
+    restart(edit process, downtime: 90s)
+    wait(1s)
     expect [row("c1").time, row("c2").time] == times
     expect row("c1").age.starts_with("1m3") and row("c1").state == "UNCOVERED OVERDUE"
     expect row("c2").state == "UNCOVERED"
@@ -243,17 +199,17 @@ test "a start passes over pictures that are missing, cut short or in the future,
     cut_short(5000)
     write_file("data/pictures/14.kept", "")
     write_file("data/pictures/draft-7", "half a picture")
-    process = start_command("run site.json")
-    wait(1s)
-    expect row("c1").age.starts_with("10m")
-      and row("c2").time == "not yet"
-      and row("c3").time == "not yet"
-    expect read_file_bytes("data/pictures/draft-7") is none
+    with_patrol(_ => {
+      wait(1s)
+      expect row("c1").age.starts_with("10m")
+        and row("c2").time == "not yet"
+        and row("c3").time == "not yet"
+      expect read_file_bytes("data/pictures/draft-7") is none
 
-    Peers.north.is_foggy = false
-    wait(10s)
-    expect numbers()[..3] == [11, 12, 5001]
-    process.signal(:kill)
+      Peers.north.is_foggy = false
+      wait(10s)
+      expect numbers()[..3] == [11, 12, 5001]
+    })
   })
 }
 
@@ -263,14 +219,13 @@ test "a start clears away an unfinished picture, and leaves copies whose names b
     copies: List<Text> = ["draft-smoke-report.pgm", "draft-0.pgm"]
     for name in copies { write_file("data/pictures/{name}", Peers.north.scene) }
     write_file("data/pictures/draft-1", `{"time":"2027-03-01T08:59:`)
-    process = start_command("run site.json")
-    wait(10s)
-    expect numbers().size > 1 and read_file_bytes("data/pictures/draft-1") is none
-    for name in copies {
-      expect read_file_bytes("data/pictures/{name}") == Peers.north.scene
-    }
-
-    process.signal(:kill)
+    with_patrol(_ => {
+      wait(10s)
+      expect numbers().size > 1 and read_file_bytes("data/pictures/draft-1") is none
+      for name in copies {
+        expect read_file_bytes("data/pictures/{name}") == Peers.north.scene
+      }
+    })
   })
 }
 
@@ -289,12 +244,12 @@ test "the lowest numbers go until the rest fit, but each cell's latest stays" {
   (size, south_keeps) = each((300_000, 2), (600_000, 1), (250_000, 3), (250_001, 2))
   with_site(tight_site(size), process => {
     wait(15s)
-    _ = succeed("hold north --by Ann")
+    _ = output_of("hold north --by Ann")
     wait(1s)
     north_last = last_number("c1")
     photos = Peers.south.photos.size
     wait_for(1m, () => Peers.south.photos.size >= photos + 20)
-    _ = succeed("hold south --by Ann")
+    _ = output_of("hold south --by Ann")
     wait(1s)
     south_last = last_number("c2")
     expect south_last >= north_last + 19
@@ -302,14 +257,13 @@ test "the lowest numbers go until the rest fit, but each cell's latest stays" {
       == [north_last] + List.filled_by(south_keeps, at => south_last + 1 - south_keeps + at)
 
     times = [row("c1").time, row("c2").time]
-    process.signal(:kill)
-    wait(90s)
-    restart(edit process)
+    restart(edit process, downtime: 90s)
+    wait(1s)
     expect [row("c1").time, row("c2").time] == times
     expect row("c1").age.starts_with("2m") and row("c1").state == "UNCOVERED OVERDUE"
     expect row("c2").age.starts_with("1m3") and row("c2").state == "UNCOVERED"
 
-    _ = succeed("release north --by Ann")
+    _ = output_of("release north --by Ann")
     wait(10s)
     expect last_number("c1") > south_last
   })
@@ -322,7 +276,7 @@ test "two cameras that see one cell in the same second leave just the one pictur
     for _ in 0..20 {
       wait(700ms)
       expect becomes_true(100ms, () => numbers().size == 1)
-      expect becomes_true(100ms, () => succeed("pictures").contains(row("c1").time))
+      expect becomes_true(100ms, () => output_of("pictures").contains(row("c1").time))
     }
   })
 }
@@ -339,21 +293,21 @@ test "a start makes room too, and spares no picture of a cell that has left the 
       plant_large(number + 1, cell, 600_000)
     }
 
-    process = start_command("run site.json")
-    wait(1s)
-    expect numbers() == [3, 4]
-    process.signal(:kill)
+    with_patrol(_ => {
+      wait(1s)
+      expect numbers() == [3, 4]
+    })
   })
 }
 
 test "the picture behind the table stays when the clock is set back" {
   with_site(tight_site(600_000), _ => {
     wait(15s)
-    _ = succeed("hold north --by Ann")
+    _ = output_of("hold north --by Ann")
     move_clock(-1h)
     wait(30s)
-    expect succeed("pictures c1").contains(row("c1").time)
-    expect succeed("pictures c2").contains(row("c2").time) and numbers().size == 2
+    expect output_of("pictures c1").contains(row("c1").time)
+    expect output_of("pictures c2").contains(row("c2").time) and numbers().size == 2
   })
 }
 
@@ -364,8 +318,8 @@ test "latest always finds a picture, though each is removed as soon as there's a
     wait_for(5s, () => Peers.north.photos.size > photos)
     wait(2200ms)
     for _ in 0..60 {
-      expect fetch("latest c1").size == 600_000
-      expect succeed("pictures c1 --after 999") == ""
+      expect bytes_of("latest c1").size == 600_000
+      expect output_of("pictures c1 --after 999") == ""
     }
 
     expect Peers.north.photos.size > photos + 1
@@ -398,8 +352,8 @@ test "whatever fails as pictures are kept and removed, the table's are there and
     main_host().start()
     wait(1s)
     for at, cell in ["c1", "c2"] {
-      expect row(cell).time == times[at] and succeed("pictures {cell}").contains(times[at])
-      expect fetch("latest {cell}") == Peers.north.scene
+      expect row(cell).time == times[at] and output_of("pictures {cell}").contains(times[at])
+      expect bytes_of("latest {cell}") == Peers.north.scene
     }
 
     Peers.north.is_foggy = false
@@ -434,16 +388,15 @@ test "of all the names that are like the patrol's, only the reserved ones are ev
     contents = label.heading() + each("mine", "mi")
     for name in names { write_file("data/pictures/{name}", contents) }
 
-    var process = start_command("run site.json")
-    wait(20s)
-    _ = succeed("discard north 0 {"9".repeat(40)}")
-    restart(edit process)
-    wait(10s)
-    for name in names {
-      expect (read_file_bytes("data/pictures/{name}") == contents.bytes) != is_reserved(name)
-    }
-
-    process.signal(:kill)
+    with_patrol(process => {
+      wait(20s)
+      _ = output_of("discard north 0 {"9".repeat(40)}")
+      restart(edit process)
+      wait(11s)
+      for name in names {
+        expect (read_file_bytes("data/pictures/{name}") == contents.bytes) != is_reserved(name)
+      }
+    })
   })
 }
 
@@ -488,18 +441,18 @@ test "a discard acts only on the folder that it was given, however that's spelle
     unheard = run_command("--data store --socket nobody.sock discard north 1 2")
     expect unheard.exit_code == 1 and unheard.stderr.contains("nobody.sock")
 
-    process = start_command("--data store run site.json")
-    wait(1s)
-    for options in ["", "--data nowhere "] {
-      refused = run_command("{options}discard north 1 1")
-      expect refused.exit_code == 1 and refused.stdout == "" and refused.stderr.contains("store")
-      expect numbers("--data store pictures") == [1, 2, 3] and numbers() == [1, 2, 3]
-    }
+    with_patrol("--data store", _ => {
+      wait(1s)
+      for options in ["", "--data nowhere "] {
+        refused = run_command("{options}discard north 1 1")
+        expect refused.exit_code == 1 and refused.stdout == "" and refused.stderr.contains("store")
+        expect numbers("--data store pictures") == [1, 2, 3] and numbers() == [1, 2, 3]
+      }
 
-    expect succeed("--data ./store/ discard north 1 1") == "discarded 1 picture\n"
-    expect succeed("--data link discard north 2 2") == "discarded 1 picture\n"
-    expect numbers("--data store pictures") == [3] and numbers() == [1, 2, 3]
-    process.signal(:kill)
+      expect output_of("--data ./store/ discard north 1 1") == "discarded 1 picture\n"
+      expect output_of("--data link discard north 2 2") == "discarded 1 picture\n"
+      expect numbers("--data store pictures") == [3] and numbers() == [1, 2, 3]
+    })
   })
 }
 
@@ -529,37 +482,36 @@ test "wherever the patrol and a discard are pointed, no other folder loses a fil
   (discard_option, given) = each(folder_options + other_options)
   without_patrol(() => {
     plant_store_and_copy()
-    process = start_command("{patrol_option} run site.json")
-    wait(1s)
-    before = all_files()
-    result = run_command("{discard_option} discard north 2 2")
-    if given == used {
-      expect result.exit_code == 0 and numbers("{discard_option} pictures") == [1, 3]
-      expect all_files() == before.filter(file => file != "{given}/pictures/2.kept")
-    } else {
-      expect result.exit_code == 1 and result.stderr.contains(used) and all_files() == before
-    }
-
-    process.signal(:kill)
+    with_patrol(patrol_option, _ => {
+      wait(1s)
+      before = all_files()
+      result = run_command("{discard_option} discard north 2 2")
+      if given == used {
+        expect result.exit_code == 0 and numbers("{discard_option} pictures") == [1, 3]
+        expect all_files() == before.filter(file => file != "{given}/pictures/2.kept")
+      } else {
+        expect result.exit_code == 1 and result.stderr.contains(used) and all_files() == before
+      }
+    })
   })
 }
 
 test "nor does one that's put in the patrol's place while a discard is waiting for the disk" {
   without_patrol(() => {
     plant_store_and_copy()
-    process = start_command("--data store run site.json")
-    wait(1s)
-    set_disk_fault(:stalled("store/pictures/{each(1, 3)}.kept"))
-    discard = start_command("--data store discard north 1 3")
-    wait(5s)
-    main_host().run_function(() => {
-      io.rename("store", "moved") catch e { panic("{e}") }
-      io.rename("data", "store") catch e { panic("{e}") }
-    })
+    with_patrol("--data store", _ => {
+      wait(1s)
+      set_disk_fault(:stalled("store/pictures/{each(1, 3)}.kept"))
+      discard = start_command("--data store discard north 1 3")
+      wait(5s)
+      main_host().run_function(() => {
+        io.rename("store", "moved") catch e { panic("{e}") }
+        io.rename("data", "store") catch e { panic("{e}") }
+      })
 
-    set_disk_fault(:ok)
-    expect discard.wait_for_exit(5s) == 1 and numbers("--data store pictures") == [1, 2, 3]
-    process.signal(:kill)
+      set_disk_fault(:ok)
+      expect discard.wait_for_exit(5s) == 1 and numbers("--data store pictures") == [1, 2, 3]
+    })
   })
 }
 
@@ -578,26 +530,27 @@ fn plant_ten() {
 fn with_ten(story: fn(edit HostProcess)) {
   without_patrol(() => {
     plant_ten()
-    var process = start_command("run site.json")
-    wait(1s)
-    story(edit process)
-    process.signal(:kill)
+    with_patrol(process => {
+      wait(1s)
+      story(edit process)
+    })
   })
 }
 
 test "a discard removes one camera's pictures in a range, and a power cut brings none back" {
   with_ten(process => {
-    expect succeed("discard north 3 7") == "discarded 3 pictures\n"
-    expect numbers() == [1, 2, 4, 6, 8, 9, 10] and succeed("picture 4") == "4"
+    expect output_of("discard north 3 7") == "discarded 3 pictures\n"
+    expect numbers() == [1, 2, 4, 6, 8, 9, 10] and output_of("picture 4") == "4"
     expect run_command("picture 5") == refusal("picture 5 isn't kept")
     expect read_file_bytes("data/pictures/5.kept") is none
-    expect succeed("discard north 3 7") == "discarded 0 pictures\n"
+    expect output_of("discard north 3 7") == "discarded 0 pictures\n"
     expect run_command("discard west 1 2") == refusal("there's no camera named west")
     expect numbers() == [1, 2, 4, 6, 8, 9, 10]
 
-    expect succeed("discard south 0 2") == "discarded 1 picture\n"
+    expect output_of("discard south 0 2") == "discarded 1 picture\n"
     power_loss()
     restart(edit process)
+    wait(1s)
     expect numbers() == [1, 4, 6, 8, 9, 10]
   })
 }
@@ -606,22 +559,26 @@ test "a row goes back to the latest picture that's left, as it would at a start"
   with_ten(process => {
     other = row("c2").time
     huge = "9".repeat(30)
-    expect succeed("discard north {huge} {huge}") == "discarded 0 pictures\n"
-    expect succeed("discard north {"0".repeat(30)}7 {huge}") == "discarded 2 pictures\n"
-    if each(false, true) { restart(edit process) }
-    expect row("c1").age.starts_with("5m") and succeed("latest c1") == "5"
-    expect succeed("pictures c1 --after 4").contains(row("c1").time)
+    expect output_of("discard north {huge} {huge}") == "discarded 0 pictures\n"
+    expect output_of("discard north {"0".repeat(30)}7 {huge}") == "discarded 2 pictures\n"
+    if each(false, true) {
+      restart(edit process)
+      wait(1s)
+    }
 
-    _ = succeed("discard north 0 5")
+    expect row("c1").age.starts_with("5m") and output_of("latest c1") == "5"
+    expect output_of("pictures c1 --after 4").contains(row("c1").time)
+
+    _ = output_of("discard north 0 5")
     expect row("c1").time == "not yet" and row("c2").time == other
   })
 }
 
 // Lets north keep pictures up to that number, and then holds it.
 fn keep_up_to(number: Int) {
-  _ = succeed("release north --by Ann")
+  _ = output_of("release north --by Ann")
   wait_for(1m, () => read_file_bytes("data/pictures/{number}.kept") is not none)
-  _ = succeed("hold north --by Ann")
+  _ = output_of("hold north --by Ann")
   wait(1s)
 }
 
@@ -631,16 +588,17 @@ test "discarded pictures free their room, and later ones in the range are kept" 
     wait(1s)
     keep_up_to(8)
     expect numbers() == [5, 6, 7, 8]
-    expect succeed("discard north 6 7") == "discarded 2 pictures\n"
-    expect succeed("discard north 9 99") == "discarded 0 pictures\n"
+    expect output_of("discard north 6 7") == "discarded 2 pictures\n"
+    expect output_of("discard north 9 99") == "discarded 0 pictures\n"
     keep_up_to(10)
     expect numbers() == [5, 8, 9, 10]
     keep_up_to(11)
     expect numbers() == [8, 9, 10, 11]
 
     // Their numbers aren't used again.
-    expect succeed("discard north 0 9999") == "discarded 4 pictures\n"
+    expect output_of("discard north 0 9999") == "discarded 4 pictures\n"
     restart(edit process)
+    wait(1s)
     keep_up_to(1001)
     expect numbers() == [1001]
   })
@@ -661,9 +619,10 @@ test "a discard that can't remove a picture says why, and can be given again" {
     expect run_command("discard north 7 9") == denial(7) and numbers() == ten
 
     set_folder_mode(0o755)
-    expect succeed("discard north 7 9") == "discarded 2 pictures\n"
+    expect output_of("discard north 7 9") == "discarded 2 pictures\n"
     power_loss()
     restart(edit process)
+    wait(1s)
     expect numbers() == [1, 2, 3, 4, 5, 6, 8, 10]
   })
 }
@@ -672,12 +631,13 @@ test "a discard doesn't miss a picture that the start couldn't read" {
   with_ten(process => {
     main_host().edit_disk(disk => { disk.denied = ["data/pictures/5.kept"] })
     restart(edit process)
-    expect succeed("discard north 9 9") == "discarded 1 picture\n"
+    wait(1s)
+    expect output_of("discard north 9 9") == "discarded 1 picture\n"
     expect run_command("discard north 3 7") == denial(5)
 
     main_host().edit_disk(disk => { disk.denied = [] })
     expect numbers("pictures c1") == [1, 5]
-    expect succeed("discard north 3 7") == "discarded 1 picture\n"
+    expect output_of("discard north 3 7") == "discarded 1 picture\n"
   })
 }
 
@@ -706,14 +666,14 @@ test "a discard that comes as a picture is being kept takes all that were listed
     wait(200ms * each(0..16))
     listed =
       main_host().edit_disk(disk => disk.files.keys().filter(name => name.ends_with(".kept")))
-    _ = succeed("discard north 0 99")
+    _ = output_of("discard north 0 99")
     wait(10s)
     set_disk_fault(:ok)
     expect listed.size >= photos and listed.all(name => read_file_bytes(name) is none)
     expect if numbers().is_empty() {
       row("c1").time == "not yet"
     } else {
-      succeed("pictures").contains(row("c1").time)
+      output_of("pictures").contains(row("c1").time)
     }
   })
 }
@@ -737,12 +697,12 @@ test "whatever fails during a discard, the table's pictures are there, and one t
     })
 
     wait(1m)
-    expect succeed("pictures c1").contains(row("c1").time)
-    if not has_succeeded { _ = succeed("discard north 5 10") }
+    expect output_of("pictures c1").contains(row("c1").time)
+    if not has_succeeded { _ = output_of("discard north 5 10") }
     power_loss()
     main_host().start()
     wait(1s)
     expect numbers() == [1, 2, 3, 4, 6, 8, 10]
-    expect succeed("pictures c1 --after 2").contains(row("c1").time)
+    expect output_of("pictures c1 --after 2").contains(row("c1").time)
   })
 }

@@ -1,5 +1,5 @@
 import server/scenarios { CommandResult, run_command, write_file }
-import ./main
+import ./harness { without_patrol }
 
 with scenarios
 
@@ -22,7 +22,7 @@ fn check(text: Str) -> CommandResult {
 }
 
 test "a good site is summed up" {
-  scenarios.run(main.main, autostart: false, () => {
+  without_patrol(() => {
     expect check(good_site) == CommandResult { stdout: "cameras: 2, views: 3, cells: 2\n" }
   })
 }
@@ -42,7 +42,7 @@ test "a mistake in the site is named" {
     ("30", "121", "can't grow as the danger rises"),
     ("settle_seconds", "setle_seconds", "setle_seconds"),
   )
-  scenarios.run(main.main, autostart: false, () => {
+  without_patrol(() => {
     result = check(good_site.replace(right, wrong))
     expect result.exit_code == 2 and result.stderr.contains(message)
   })
@@ -61,7 +61,7 @@ fn check_tuning(tuning: Str) -> CommandResult {
 }
 
 test "min_brightness is a whole number from 0 to 100" {
-  scenarios.run(main.main, autostart: false, () => {
+  without_patrol(() => {
     for tuning in [`"min_brightness": 0`, `"min_brightness": 100, "min_clarity": 40`] {
       expect check_tuning(tuning) == CommandResult { stdout: "cameras: 1, views: 2, cells: 2\n" }
     }
@@ -75,7 +75,7 @@ test "min_brightness is a whole number from 0 to 100" {
 }
 
 test "keep_megabytes is a whole number from 1 to 10,000,000" {
-  scenarios.run(main.main, autostart: false, () => {
+  without_patrol(() => {
     for value in ["1", "10000000"] {
       expect check_tuning("\"keep_megabytes\": {value}")
         == CommandResult { stdout: "cameras: 1, views: 2, cells: 2\n" }
@@ -101,7 +101,7 @@ const listed_twice = CommandResult {
 }
 
 test "a slash before the query doesn't make another camera" {
-  scenarios.run(main.main, autostart: false, () => {
+  without_patrol(() => {
     expect check_urls("http://gate.example/cam?id=1", "http://gate.example/cam/?id=1")
       == listed_twice
   })
@@ -111,7 +111,7 @@ test "nor does any other spelling of a host, a port, a path or a query" {
   host = each("gate.example", "Gate.Example.", "gate.example:80")
   path = each("/peaks/north", "/peaks//north/", "/peaks/n%6Frth")
   (usual_query, query) = each(("", ""), ("", "?"), ("?id=a", "?id=a"), ("?id=a", "?id=%61"))
-  scenarios.run(main.main, autostart: false, () => {
+  without_patrol(() => {
     expect check_urls("http://gate.example/peaks/north{usual_query}", "http://{host}{path}{query}")
       == listed_twice
   })
@@ -119,7 +119,7 @@ test "nor does any other spelling of a host, a port, a path or a query" {
 
 test "cameras behind one gateway are told apart by their ports, paths and queries" {
   other = each(":81/a/b?id=1", "/a/B?id=1", "/ab?id=1", "/a/b?id=2", "/a/b", "/a/b%3Fid=1")
-  scenarios.run(main.main, autostart: false, () => {
+  without_patrol(() => {
     expect check_urls("http://gate.example/a/b?id=1", "http://gate.example{other}").exit_code == 0
   })
 }

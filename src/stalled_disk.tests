@@ -1,27 +1,16 @@
 // These tests run the real main while its data folder stops answering.
 import random
-import extra/tui
 import server/scenarios {
-  DiskFault, main_host, power_loss, read_file, run_command, FakeResponse, HostProcess, PeerRequest,
-  Peers, set_disk_fault, start_command, wait, write_file,
+  DiskFault, HostProcess, Peers, main_host, power_loss, read_file, run_command, set_disk_fault,
+  start_command, wait,
 }
 import ./danger { Danger }
-import ./fake_cameras { FakeCamera }
-import ./main
+import ./fake_cameras { Mountains, Peak }
+import ./harness { restart, with_site }
+import ./readouts { Table, screen, status }
 import ./report
 import ./sample_pictures
 import ./site_files { Settings, camera_entry, site_file }
-
-type Peak = north | south | east
-
-shared type Mountains { cameras: List<FakeCamera> = List.filled(3, FakeCamera {}) }
-
-Mountains is Peers {
-  fn respond(edit self, request: PeerRequest) -> FakeResponse {
-    peak = Peak.from_name(request.peer) else panic("every peer is a camera")
-    @cameras[Int(peak)].respond(request)
-  }
-}
 
 with scenarios
 with Peers = Mountains {}
@@ -36,27 +25,12 @@ fn extreme_site() -> Text {
 }
 
 // The story begins once all six cells are "ok".
-fn with_patrol(has_terminal: Bool, story: fn(HostProcess)) {
-  scenarios.run(main.main, autostart: false, () => {
-    write_file("site.json", extreme_site())
-    process = start_command("run site.json", has_terminal: has_terminal)
+fn with_healthy_patrol(has_terminal: Bool, story: fn(edit HostProcess)) {
+  with_site(extreme_site(), has_terminal, process => {
     wait(20s)
     expect is_well(status())
-    story(process)
-    process.signal(:kill)
+    story(edit process)
   })
-}
-
-fn status() -> Text {
-  command = start_command("status")
-  expect command.wait_for_exit(2s) == 0
-  command.stdout()
-}
-
-fn screen(process: HostProcess) -> Text {
-  var pane = tui.Pane.new(80, 24, 0)
-  _ = pane.push(process.terminal_output().bytes)
-  pane.frame(0).text()
 }
 
 fn is_well(shown: Str) -> Bool {
@@ -69,7 +43,7 @@ fn move_counts() -> List<Int> { Peers.cameras.map(camera => camera.moves.size) }
 
 test "while the disk stalls, the cameras go on, the tables say so, and afterward all is well" {
   fault = each(DiskFault.stalled("data"), :stalled("data/pictures"), :slow(150s))
-  with_patrol(has_terminal: true, process => {
+  with_healthy_patrol(has_terminal: true, process => {
     set_disk_fault(fault)
     wait(10s)
     moves = move_counts()
@@ -124,11 +98,11 @@ fn expect_folder_in_order() {
   listed = run_command("pictures").stdout
   expect listed.lines().size == names_among_pictures().size
   expect listed.lines().size * Peers.cameras[0].scene.size <= 1_000_000
-  for row in status().lines()[3..9] {
-    words = row.words().list()
-    expect words[2] == "not" or listed.lines().any(line => {
-      line.contains("{words[2]} {words[3]}") and line.ends_with(words[0])
-    })
+  rows = Table.read().rows()
+  expect rows.size == 6
+  for row in rows {
+    expect row.time == "not yet"
+      or listed.lines().any(line => line.contains(row.time) and line.ends_with(row.name))
   }
 }
 
@@ -138,7 +112,7 @@ test "whatever stalls, whenever, and whatever is asked meanwhile, the patrol goe
   var rng = random.new(seed)
   scene = sample_pictures.of_size(100_000)
   for at in 0..3 { Peers.cameras[at].scene = scene }
-  with_patrol(has_terminal: true, process => {
+  with_healthy_patrol(has_terminal: true, process => {
     expect run_command("danger extreme north1").exit_code == 0  // Now there are saved orders.
     wait(10ms * rng.below(500))
     rounds = 1 + rng.below(4)
@@ -173,7 +147,7 @@ test "whatever stalls, whenever, and whatever is asked meanwhile, the patrol goe
 }
 
 test "a hold stops moves at once while the disk stalls, and fails, but is saved once it's back" {
-  with_patrol(has_terminal: false, process => {
+  with_healthy_patrol(has_terminal: false, process => {
     set_disk_fault(:stalled("data"))
     holds = [start_command("hold north --by Ann"), start_command("hold east --by Bob")]
     wait(1s)
@@ -196,7 +170,7 @@ test "a hold stops moves at once while the disk stalls, and fails, but is saved 
 }
 
 test "a discard that's waiting for the disk holds up nothing else" {
-  with_patrol(has_terminal: false, process => {
+  with_healthy_patrol(has_terminal: false, process => {
     set_disk_fault(:stalled("data/pictures/1.kept"))
     discard = start_command("discard north 1 3")
     wait(2m)
@@ -210,11 +184,11 @@ test "a discard that's waiting for the disk holds up nothing else" {
 }
 
 test "the cameras go on while only the record of the numbers stalls" {
-  with_patrol(has_terminal: false, process => {
+  with_healthy_patrol(has_terminal: false, process => {
     // The first picture after a start has to put more numbers on record.
     process.signal(:kill)
     set_disk_fault(:stalled("data/picture_numbers.json"))
-    restarted = start_command("run site.json")
+    restart(edit process)
     wait(10s)
     moves = move_counts()
     wait(60s)
@@ -225,12 +199,11 @@ test "the cameras go on while only the record of the numbers stalls" {
     wait(15s)
     expect is_well(status())
     expect_folder_in_order()
-    restarted.signal(:kill)
   })
 }
 
 test "Ctrl-C stops the patrol while the disk stalls" {
-  with_patrol(has_terminal: true, process => {
+  with_healthy_patrol(has_terminal: true, process => {
     set_disk_fault(:stalled("data"))
     wait(10s)
     process.type_bytes([3])

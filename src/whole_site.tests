@@ -3,25 +3,14 @@
 import random
 import time
 import server/scenarios {
-  Behavior, FakeResponse, HostProcess, PeerRequest, Peers, power_loss, run_command, set_peer,
-  set_peer_behavior, start_command, wait, write_file,
+  Behavior, HostProcess, Peers, power_loss, run_command, set_peer, set_peer_behavior, wait,
 }
 import ./danger { Danger }
-import ./fake_cameras { FakeCamera }
-import ./main
+import ./fake_cameras { FakeCamera, Mountains, Peak }
+import ./harness { bytes_of, restart, with_site }
+import ./readouts { Row, Table }
 import ./samples { draw_views }
 import ./site_files { Settings, camera_entry, revisit_seconds, site_file }
-
-type Peak = north | south | east
-
-shared type Mountains { cameras: List<FakeCamera> = List.filled(3, FakeCamera { turn_ms: 1000 }) }
-
-Mountains is Peers {
-  fn respond(edit self, request: PeerRequest) -> FakeResponse {
-    peak = Peak.from_name(request.peer) else panic("every peer is a camera")
-    @cameras[Int(peak)].respond(request)
-  }
-}
 
 with scenarios
 with Peers = Mountains {}
@@ -69,7 +58,6 @@ data World {
   rng: random.Rng,
   dangers: List<Danger>,
   cameras: List<Camera>,
-  process: HostProcess,
   shown: List<Moment?>,  // when the last table said that each cell was seen
   listed: List<Listed> = [],
   restarts: List<Moment> = [],
@@ -87,16 +75,14 @@ fn drawn_site(dangers: [Danger], cameras: [Camera]) -> Text {
   site_file(cells, entries, tuning)
 }
 
-fn World.start(seed: u32) -> World {
+fn World.draw(seed: u32) -> World {
   var rng = random.new(seed)
   dangers = List.filled_by(4 + rng.below(8), _ => Danger.all[rng.below(5)])
   cameras = Peak.all.map(_ => {
     Camera { views: draw_views(edit rng, 1 + rng.below(5), dangers.size), disturbed: Clock.now() }
   })
 
-  write_file("site.json", drawn_site(dangers, cameras))
-  process = start_command("run site.json")
-  World { rng, dangers, cameras, process, shown: dangers.map(_ => none) }
+  World { rng, dangers, cameras, shown: dangers.map(_ => none) }
 }
 
 fn World.draw_preset(edit self, peak: Peak) -> Int {
@@ -135,17 +121,10 @@ fn World.steer(edit self, peak: Peak) {
   Peers.cameras[Int(peak)].steer(preset, Clock.now())
 }
 
-fn World.restart(edit self) {
-  @restarts.push(Clock.now())
-  @process = start_command("run site.json")
-}
-
 // A picture takes a moment to be confirmed and kept.
-fn World.was_cut_off(self, taken: Moment) -> Bool {
-  @restarts.any(restart => taken <= restart < taken + 1s)
-}
+fn World.was_cut_off(self, taken: Moment) -> Bool { @restarts.any(at => taken <= at < taken + 1s) }
 
-fn World.apply(edit self, event: Event) {
+fn World.apply(edit self, event: Event, edit process: HostProcess) {
   match event {
     :become(peak, condition) => @set_condition(peak, condition)
     :hold(peak) => {
@@ -167,13 +146,10 @@ fn World.apply(edit self, event: Event) {
       expect run_command("danger {level.name} c{cell}").exit_code == 0
       @dangers[cell] = level
     }
-    :crash => {
-      @process.signal(:kill)
-      @restart()
-    }
-    :power_cut => {
-      power_loss()
-      @restart()
+    :crash | :power_cut => {
+      if event is :power_cut { power_loss() }
+      restart(edit process)
+      @restarts.push(Clock.now())
     }
   }
 
@@ -182,33 +158,14 @@ fn World.apply(edit self, event: Event) {
   }
 }
 
-// The table gives times in whole seconds, rounded down.
-data Row { danger: Text, seen: Moment?, is_overdue: Bool, is_uncovered: Bool }
-data Table { text: Text, at: Moment }
-
-fn Table.read() -> Table {
-  status = run_command("status")
-  expect status.exit_code == 0
-  Table { text: status.stdout, at: Clock.now() }
-}
-
-// Returns the rest of the line that starts with this name.
-fn Table.line(self, name: Str) -> Text {
-  line = @text.lines().first_where(line => line.starts_with("{name} ")) else panic("no {name}")
-  line[name.size..].trim()
-}
-
+// The table gives times in whole seconds, rounded down, or "not yet".
 fn parse_time(text: Str) -> Moment? { time.parse("{text.replace(" ", "T")}Z") }
 
-fn Table.row(self, cell: Size) -> Row {
-  words = @line("c{cell}").words().list()
-  Row {
-    danger: words[0],
-    seen: if words[1] == "not" { none } else { parse_time("{words[1]} {words[2]}") },
-    is_overdue: words.has("OVERDUE"),
-    is_uncovered: words.has("UNCOVERED"),
-  }
-}
+fn row_of(shown: Table, cell: Size) -> Row { shown.row("c{cell}") }
+
+fn is_overdue(row: Row) -> Bool { row.state.contains("OVERDUE") }
+
+fn is_uncovered(row: Row) -> Bool { row.state.contains("UNCOVERED") }
 
 // Returns when a camera has taken good pictures of a cell.
 fn World.photos_of(self, cell: Size, peak: Peak) -> List<Moment> {
@@ -226,31 +183,26 @@ fn World.follow_pictures(edit self) {
   }
 }
 
-fn is_whole(number: Int) -> Bool {
-  process = start_command("picture {number}")
-  process.wait_for_exit(1s) == 0 and process.stdout_bytes() == FakeCamera {}.scene
-}
-
 // These rules hold at every moment.
 fn World.check_sightings(edit self, shown: Table) {
   @follow_pictures()
   for cell, level in @dangers {
-    row = shown.row(cell)
+    row = row_of(shown, cell)
     expect row.danger == level.name
 
-    if row.seen is some(seen) {
+    if parse_time(row.time) is some(seen) {
       // It's never shown as seen more lately than it was.
       expect Peak.all.any(peak => @photos_of(cell, peak).any(taken => taken >= seen))
       expect seen >= (@shown[cell] else seen)  // even after a restart
       behind = @listed.last_where(picture => picture.time == seen and picture.cells.has("c{cell}"))
-      expect behind is some(picture) and is_whole(picture.number)
-      expect if row.is_overdue {
+      expect behind is some(picture) and bytes_of("picture {picture.number}") == FakeCamera {}.scene
+      expect if is_overdue(row) {
         shown.at - seen > revisit_time(level)
       } else {
         shown.at - seen <= revisit_time(level) + 1s
       }
     } else {
-      expect @shown[cell] is none and row.is_overdue
+      expect @shown[cell] is none and is_overdue(row)
     }
 
     // A good picture counts, unless a lost call, a crash or a dispatcher may have spoiled its
@@ -260,12 +212,12 @@ fn World.check_sightings(edit self, shown: Table) {
       if camera.condition is not :flaky
           and @photos_of(cell, peak).last_where(at => not @was_cut_off(at)) is some(taken)
           and camera.disturbed + 1m < taken < shown.at - 1s {
-        expect row.seen is some(seen) and seen >= taken - 4s
+        expect parse_time(row.time) is some(seen) and seen >= taken - 4s
       }
     }
   }
 
-  @shown = List.filled_by(@dangers.size, cell => shown.row(cell).seen)
+  @shown = List.filled_by(@dangers.size, cell => parse_time(row_of(shown, cell).time))
 }
 
 // Whether a camera would bring back a good picture of a preset, if the patrol sent it there now.
@@ -295,13 +247,13 @@ fn World.can_see(self, peak: Peak, cell: Size) -> Bool {
 fn World.is_known_jammed(self, peak: Peak, shown: Table) -> Bool {
   @cameras[Int(peak)].condition is :jammed | :jammed_between_presets | :bad_preset
     and @usable_presets(peak).size == 1
-    and shown.line(peak.name) == "failed: stuck"
+    and shown.condition(peak.name) == "failed: stuck"
 }
 
 // Gives the patrol time to notice every fault and every repair. Then its table has to be exact.
-fn World.settle_and_check(edit self) {
+fn World.settle_and_check(edit self, edit process: HostProcess) {
   for peak in Peak.all {
-    if @cameras[Int(peak)].condition is :flaky { @apply(:become(peak, :sound)) }
+    if @cameras[Int(peak)].condition is :flaky { @apply(:become(peak, :sound), edit process) }
   }
 
   // A camera that jams as it leaves a preset may do so at the very end of the wait.
@@ -315,21 +267,21 @@ fn World.settle_and_check(edit self) {
   @check_sightings(shown)
   for cell in 0..@dangers.size {
     watchers = Peak.all.filter(peak => @can_see(peak, cell))
-    row = shown.row(cell)
-    expect row.is_uncovered == watchers.all(peak => @is_known_jammed(peak, shown))
-    expect row.is_overdue == watchers.is_empty()
+    row = row_of(shown, cell)
+    expect is_uncovered(row) == watchers.all(peak => @is_known_jammed(peak, shown))
+    expect is_overdue(row) == watchers.is_empty()
   }
 }
 
 // A hold needs no time to be noticed.
 fn World.check_holds(self, shown: Table) {
   for peak in Peak.all {
-    expect (shown.line(peak.name) == "held by Ann") == Peers.cameras[Int(peak)].is_borrowed
+    expect (shown.condition(peak.name) == "held by Ann") == Peers.cameras[Int(peak)].is_borrowed
   }
 
   free = Peak.all.filter(peak => not Peers.cameras[Int(peak)].is_borrowed)
   for cell in 0..@dangers.size {
-    expect shown.row(cell).is_uncovered
+    expect is_uncovered(row_of(shown, cell))
       or free.any(peak => @cameras[Int(peak)].views.any(cells => cells.has(cell)))
   }
 }
@@ -358,21 +310,20 @@ test "the table agrees with what the cameras did, through any mix of faults, hol
 test "and when a camera jams seconds before the table would be read" { check_story(3811814452) }
 
 fn check_story(seed: u32) {
-  scenarios.run(main.main, autostart: false, () => {
-    var world = World.start(seed)
+  for at in 0..3 { Peers.cameras[at].turn_ms = 1000 }
+  var world = World.draw(seed)
+  with_site(drawn_site(world.dangers, world.cameras), process => {
     wait(1s)
     for _ in 0..3 {
       for _ in 0..4 {
-        world.apply(world.draw_event())
+        world.apply(world.draw_event(), edit process)
         wait(100ms + 100ms * world.rng.below(if world.rng.below(2) == 0 { 50 } else { 1200 }))
         shown = Table.read()
         world.check_sightings(shown)
         world.check_holds(shown)
       }
 
-      world.settle_and_check()
+      world.settle_and_check(edit process)
     }
-
-    world.process.signal(:kill)
   })
 }
