@@ -1,6 +1,6 @@
 import random
 import ./danger { Danger }
-import ./samples { camera_with, date_of, patrol_of, succeed }
+import ./samples { camera_with, date_of, end_with_picture, patrol_of }
 
 const visit_time = 5s
 
@@ -15,7 +15,7 @@ fn Patrol.sweep(edit self, edit now: MonotonicTime, rounds: Int) -> List<Visit> 
     }
 
     now += visit_time
-    for visit in visits { succeed(edit self, visit, now) }
+    for visit in visits { end_with_picture(edit self, visit, now) }
     made.append(visits)
   }
 
@@ -38,7 +38,7 @@ test "a cell is due until it's first seen, and counts for half while a camera tu
   visit = patrol.begin_visit(0, now + 30s) else panic("the camera is free")
   expect patrol.urgency(0, now + 30s) == 750_000
 
-  succeed(edit patrol, visit, now)
+  end_with_picture(edit patrol, visit, now)
   expect patrol.urgency(0, now + 30s) == 500_000
 
   patrol.set_danger(:high, ["c0"])
@@ -165,8 +165,8 @@ test "a picture that arrives late doesn't hide a newer one" {
   var patrol = patrol_of([:high], [camera_with("north", [[0]]), camera_with("south", [[0]])], now)
   slow = patrol.begin_visit(0, now) else panic("the camera is free")
   quick = patrol.begin_visit(1, now) else panic("the camera is free")
-  succeed(edit patrol, quick, now + 9s)
-  succeed(edit patrol, slow, now + 3s)
+  end_with_picture(edit patrol, quick, now + 9s)
+  end_with_picture(edit patrol, slow, now + 3s)
   expect patrol.last_seen.times[0] == now + 9s
 }
 
@@ -273,7 +273,7 @@ test "a camera with time to spare keeps up with an extreme cell while it makes u
   recent = patrol.inventory.entries.filter(entry => entry.kept.time > since)
   patrol.forget_pictures(Set.of(recent.map(entry => entry.kept.number)), now, date_of(now))
   now += visit_time
-  succeed(edit patrol, visit, now)
+  end_with_picture(edit patrol, visit, now)
 
   var is_seen_again = false
   for _ in 0..4 * views.size {

@@ -1,5 +1,5 @@
 import ./patrol { Visit }
-import ./samples { camera_with, patrol_of, succeed }
+import ./samples { camera_with, end_with_picture, patrol_of }
 
 expect [59s, 61s, 3599s, 26h + 5m].map(short_age) == ["59s", "1m01s", "59m59s", "26h05m"]
 
@@ -9,7 +9,7 @@ test "a cell is overdue until it's seen, and again just after its interval" {
   expect of(patrol, now).cells[0].is_overdue
 
   visit = patrol.begin_visit(0, now) else panic("the camera is free")
-  succeed(edit patrol, visit, now)
+  end_with_picture(edit patrol, visit, now)
   expect not of(patrol, now + 1m).cells[0].is_overdue
   expect of(patrol, now + 1m + 1ms).cells[0].is_overdue
 }
@@ -20,7 +20,7 @@ test "the tables put the worst first" {
   var patrol = patrol_of([:low, :extreme, :high, :moderate], cameras, now)
   for camera in 0..2 {
     visit = patrol.begin_visit(camera, now) else panic("the camera is free")
-    succeed(edit patrol, visit, now)
+    end_with_picture(edit patrol, visit, now)
   }
 
   foggy = patrol.begin_visit(0, now) else panic("the camera is free")
@@ -64,7 +64,7 @@ test "a camera with no working view reads as failed, with its latest fault, unti
       expect works.has(true)
         or (not row.is_available and row.condition == "failed: {fault.description}")
     } else {
-      succeed(edit patrol, visit, now)
+      end_with_picture(edit patrol, visit, now)
       row = of(patrol, now).cameras[0]
       expect row.is_available and row.condition.starts_with("patrolling")
     }

@@ -35,7 +35,7 @@ pub fn patrol_of(dangers: [Danger], cameras: [Camera], now: MonotonicTime) -> Pa
 pub fn date_of(at: MonotonicTime) -> Moment { Moment.epoch() + 1h + (at - Clock.monotonic()) }
 
 // Ends a visit with a good picture, which has been kept.
-pub fn succeed(edit patrol: Patrol, visit: Visit, now: MonotonicTime) {
+pub fn end_with_picture(edit patrol: Patrol, visit: Visit, now: MonotonicTime) {
   seen = sighting.confirm(good_evidence(visit.preset, now), Tuning {})
   number = (now - MonotonicTime.distant_past()).micros() + visit.camera
   patrol.end_visit(visit, :seen(seen, Kept { number, time: date_of(now), size: 0 }), now)

@@ -3,7 +3,7 @@
 import random { Rng }
 import ./danger { Danger, Intervals }
 import ./patrol { Patrol, Visit }
-import ./samples { camera_with, draw_views, patrol_of, succeed }
+import ./samples { camera_with, draw_views, end_with_picture, patrol_of }
 
 // A camera has the time if it could visit each view as often as its cells need in this share of it.
 const busy_percent = 50
@@ -64,7 +64,7 @@ fn Runner.step(edit self, edit patrol: Patrol, camera: Size, start: MonotonicTim
       none => {
         patrol.note_move(camera, visit.preset)
         patrol.note_position(camera, visit.preset)
-        succeed(edit patrol, visit, now)
+        end_with_picture(edit patrol, visit, now)
         seen = @views[visit.view]
         @pictures.push(Picture { view: visit.view, at: @busy_until })
       }
@@ -304,7 +304,7 @@ fn run_with_hold(
     patrol.excuse_brief_absence(0, start + time)
     visit = patrol.begin_visit(0, start + time) else panic("the camera is free")
     time += visit_time
-    succeed(edit patrol, visit, start + time)
+    end_with_picture(edit patrol, visit, start + time)
     sightings[visit.view].push(time)
   }
 
@@ -351,7 +351,7 @@ test "of the views that stay in fog, those in more danger are tried more often, 
     if visit is some(made) {
       tries[made.view] += 1
       if made.view < clear_views {
-        succeed(edit patrol, made, now)
+        end_with_picture(edit patrol, made, now)
       } else {
         patrol.end_visit(made, :failed(:unclear), now)
       }
