@@ -1,5 +1,5 @@
 import server/scenarios { CommandResult, run_command, write_file }
-import ./harness { without_patrol }
+import ./scenario/harness { without_patrol }
 
 with scenarios
 

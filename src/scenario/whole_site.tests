@@ -5,11 +5,11 @@ import time
 import server/scenarios {
   Behavior, HostProcess, Peers, power_loss, run_command, set_peer, set_peer_behavior, wait,
 }
-import ./danger { Danger }
+import /src/danger { Danger }
+import /src/samples { draw_views }
 import ./fake_cameras { FakeCamera, Mountains, Peak }
 import ./harness { bytes_of, restart, with_site }
 import ./readouts { Row, Table }
-import ./samples { draw_views }
 import ./site_files { Settings, camera_entry, revisit_seconds, site_file }
 
 with scenarios

@@ -1,8 +1,8 @@
 // Cameras for the scenario tests.
 import json
 import server/scenarios { FakeResponse, PeerRequest, Peers }
-import ./sample_pictures
-import ./sighting { Rest, Status }
+import /src/sample_pictures
+import /src/sighting { Rest, Status }
 
 const settle_ms = 2000
 const ridge_picture = sample_pictures.ridge()

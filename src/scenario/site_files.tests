@@ -2,7 +2,7 @@
 // slip in site.stet can't change both the writer and the reader.
 import json { Json }
 import server/scenarios { peer_address }
-import ./danger { Danger }
+import /src/danger { Danger }
 
 // A setting that's none is left out of the file.
 pub data Settings {

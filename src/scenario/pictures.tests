@@ -6,12 +6,12 @@ import server/scenarios {
   read_file_bytes, remove_file, run_command, set_disk_fault, start_command, wait, wait_for,
   write_file,
 }
-import ./archive { Label }
-import ./danger { Danger }
+import /src/archive { Label }
+import /src/danger { Danger }
+import /src/sample_pictures
 import ./fake_cameras { FakeCameras }
 import ./harness { bytes_of, output_of, refusal, restart, with_patrol, with_site, without_patrol }
 import ./readouts { row, status }
-import ./sample_pictures
 import ./site_files { Settings, camera_entry, numbered_cells, numbered_site, site_file }
 
 with scenarios

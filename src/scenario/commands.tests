@@ -5,12 +5,12 @@ import server/scenarios {
   Behavior, CommandResult, HostProcess, Peers, power_loss, read_file, read_file_bytes, run_command,
   set_disk_fault, set_peer, set_peer_behavior, start_command, wait, write_file,
 }
-import ./danger { Danger }
+import /src/danger { Danger }
+import /src/picture
+import /src/sample_pictures
 import ./fake_cameras { FakeCameras }
 import ./harness { refusal, restart, wait_until, with_site, without_patrol }
-import ./picture
 import ./readouts { log_during, row, screen_row, state_of, status, summary }
-import ./sample_pictures
 import ./site_files { Settings, numbered_site, valley_site }
 
 with scenarios

@@ -1,6 +1,6 @@
 // What every scenario test shares. It runs the real main on a simulated network, disk and clock.
 import server/scenarios { CommandResult, HostProcess, run_command, start_command, wait, write_file }
-import ./main
+import /src/main
 
 // Runs a story on an empty machine, where the program is installed.
 pub fn without_patrol(story: fn()) { scenarios.run(main.main, autostart: false, story) }

@@ -4,12 +4,12 @@ import server/scenarios {
   DiskFault, HostProcess, Peers, main_host, power_loss, read_file, run_command, set_disk_fault,
   start_command, wait,
 }
-import ./danger { Danger }
+import /src/danger { Danger }
+import /src/report
+import /src/sample_pictures
 import ./fake_cameras { Mountains, Peak }
 import ./harness { restart, with_site }
 import ./readouts { Table, screen, status }
-import ./report
-import ./sample_pictures
 import ./site_files { Settings, camera_entry, site_file }
 
 with scenarios

@@ -2,7 +2,7 @@
 import server/scenarios {
   HostProcess, Peers, power_loss, run_command, set_disk_fault, wait, write_file,
 }
-import ./danger { Danger }
+import /src/danger { Danger }
 import ./fake_cameras { FakeCameras }
 import ./harness { restart, with_patrol, with_site, without_patrol }
 import ./readouts { Table, status }

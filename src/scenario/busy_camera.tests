@@ -1,7 +1,7 @@
 // These tests run the real main with a camera that needs two thirds of its time, and so would fall
 // behind if it had to catch up.
 import server/scenarios { HostProcess, Peers, run_command, set_peer, wait, write_file }
-import ./danger { Danger }
+import /src/danger { Danger }
 import ./fake_cameras { FakeCameras }
 import ./harness { restart, with_site }
 import ./readouts { log_during, summary }
