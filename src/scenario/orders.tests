@@ -1,12 +1,15 @@
-// These tests run the real main, and restart it with other levels of danger in its site file.
+// Commands that set the danger, and which orders outlast a restart or an edit of the site file.
+import tasks
 import server/scenarios {
-  HostProcess, Peers, power_loss, run_command, set_disk_fault, wait, write_file,
+  CommandResult, HostProcess, Peers, power_loss, read_file, run_command, set_disk_fault,
+  start_command, wait, write_file,
 }
 import /src/danger { Danger }
+import ./disturbances { borrow_north }
 import ./fake_cameras { FakeCameras }
-import ./harness { restart, with_patrol, with_site, without_patrol }
-import ./readouts { Table, status }
-import ./site_files { numbered_site }
+import ./harness { refusal, restart, with_patrol, with_site, without_patrol }
+import ./readouts { Table, state_of, status }
+import ./site_files { numbered_site, valley_site }
 
 with scenarios
 with Peers = FakeCameras {}
@@ -119,5 +122,65 @@ test "through any commands, edits and restarts, no command holds down a cell tha
           or (standing.get(cell) is some(command) and Int(loaded[cell]) <= Int(command.file_level))
       }
     }
+  })
+}
+
+fn recent_photos_of_creek() -> Int {
+  Peers.south.photos.last_items(20).count(preset => preset == 4)
+}
+
+test "raising a cell's danger brings the camera back more often" {
+  with_site(valley_site(), _ => {
+    wait(2m)
+    before = recent_photos_of_creek()
+    expect run_command("danger extreme creek")
+      == CommandResult { stdout: "danger is extreme in 1 cell\n" }
+    wait(2m)
+    expect recent_photos_of_creek() > before
+  })
+}
+
+test "a misspelled cell leaves the danger of the others alone" {
+  with_site(valley_site(), _ => {
+    wait(1s)
+    expect run_command("danger moderate creek flatts") == refusal("there's no cell named flatts")
+    expect not status().contains("moderate")
+    expect run_command("danger severe creek").exit_code == 2
+  })
+}
+
+test "holds, releases and danger that were ordered at once all survive a power loss" {
+  with_site(valley_site(), process => {
+    wait(15s)
+    expect run_command("hold south --by Bob").exit_code == 0
+    _ = simulate(
+      only: [],
+      () => tasks.all(
+        borrow_north,
+        () => run_command("release south --by Bob"),
+        () => run_command("danger moderate creek"),
+      ),
+    )
+
+    power_loss()
+    restart(edit process)
+    wait(10s)
+    expect state_of(process, "north") == "held by Ann"
+      and state_of(process, "south") == "patrolling"
+    expect status().contains("creek   moderate")
+  })
+}
+
+test "a slow save doesn't overwrite a hold that came after it" {
+  with_site(valley_site(), _ => {
+    wait(15s)
+    set_disk_fault(:slow(5s))
+    earlier = start_command("danger moderate creek")
+    wait(1s)
+    set_disk_fault(:ok)
+    borrow_north()
+    expect earlier.wait_for_exit(20s) == 0
+    expect read_file("data/orders.json")
+      == `{"holds":{"north":"Ann"},"danger":{"creek":"moderate"},"site_danger":{"creek":"high"}}`
   })
 }
