@@ -65,7 +65,9 @@ test "what's latest and what goes agree with a plain search, however the clock m
   expect inventory.entries.map(entry => entry.kept.number).is_sorted()
 }
 
-test "and so do what's latest and what's left, as pictures are forgotten" (seed: u32) {
+test "what's latest and what's left agree with a plain search, as pictures are forgotten" (
+  seed: u32,
+) {
   var rng = random.new(seed), inventory = Inventory(cell_count), pictures = List<Model>()
   for number in 1..=40 {
     second = 1000 + rng.below(9)

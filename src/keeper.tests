@@ -148,7 +148,7 @@ test "wherever the power is cut, a discard that succeeded holds, and no other pi
   }
 }
 
-test "a picture that went just before a discard, to make room, doesn't come back either" {
+test "a picture that went just before a discard, to make room, doesn't come back" {
   with Live = patrol_with_six() {
     remove(kept.file(2))
     expect discard_south("1", "3")

@@ -45,7 +45,7 @@ test "a cell is due until it's first seen, and counts for half while a camera tu
   expect patrol.urgency(0, now + 30s) == 100_000
 }
 
-test "but one that's half due counts in full once that camera is late" {
+test "a cell that's half due counts in full once the camera that's turning to it is late" {
   var now = Clock.monotonic()
   var patrol = patrol_of([:extreme], [camera_with("north", [[0]])], now)
   _ = patrol.sweep(edit now, 1)

@@ -13,7 +13,7 @@ test "the noise of a dark picture isn't detail" {
   expect clarity(drawn(640, 480, (_, _) => rng.below(30))) == 0
 }
 
-test "nor is it in a small picture, and nor is static" {
+test "neither the noise of a small, dark picture nor static is detail" {
   (width, height, noise) = each((160, 120, 30), (64, 64, 30), (640, 480, 256))
   var rng = random.new(2)
   expect clarity(drawn(width, height, (_, _) => rng.below(noise))) is some(percent) and percent < 15

@@ -158,7 +158,9 @@ test "the cameras that are left share out more views than any one of them has th
   check_sharing(seed)
 }
 
-test "and they don't all turn to one cell because it's getting late" { check_sharing(1453439214) }
+test "cameras that share their views don't all turn to one cell because it's getting late" {
+  check_sharing(1453439214)
+}
 
 fn check_sharing(seed: u32) {
   var rng = random.new(seed)
@@ -272,12 +274,12 @@ test "a camera with time to spare keeps up with what it has seen again, and visi
   for mishap in [none, some(Mishap.lost), :borrowed, :fog] { check_catching_up(seed, mishap, 3) }
 }
 
-test "and when its neighbor jams on the way to such a cell, or an outage interrupts a catch-up" {
+test "a camera with time to spare keeps up though its neighbor jams, or its catch-up is interrupted" {
   seed = each<u32>(234881280, 3289852749, 423947764)
   for mishap in [none, some(Mishap.lost), :borrowed, :fog] { check_catching_up(seed, mishap, 3) }
 }
 
-test "but it needn't visit a view that stays on time through a brief absence" {
+test "a camera needn't catch up on a view that stays on time through a brief absence" {
   for mishap in [Mishap.lost, :borrowed] { check_catching_up(1349651287, mishap, 3) }
 }
 
@@ -329,7 +331,7 @@ test "a brief hold sets back no camera that's keeping up, however busy it is" (s
   }
 }
 
-test "a busier camera leaves no view out either" (seed: u32) {
+test "a camera with no time to spare still visits every view as it catches up" (seed: u32) {
   for mishap in [none, some(Mishap.lost), :borrowed] {
     check_catching_up(seed, mishap, 4 + seed % 20)
   }

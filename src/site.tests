@@ -107,7 +107,7 @@ test "a slash before the query doesn't make another camera" {
   })
 }
 
-test "nor does any other spelling of a host, a port, a path or a query" {
+test "no other spelling of a host, a port, a path or a query makes another camera" {
   host = each("gate.example", "Gate.Example.", "gate.example:80")
   path = each("/peaks/north", "/peaks//north/", "/peaks/n%6Frth")
   (usual_query, query) = each(("", ""), ("", "?"), ("?id=a", "?id=a"), ("?id=a", "?id=%61"))

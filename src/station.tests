@@ -27,7 +27,7 @@ test "one view that keeps failing doesn't condemn the camera" {
   expect station.is_available()
 }
 
-test "two views that fail in a row do, until any view works" {
+test "two views that fail in a row condemn the camera, until any view works" {
   var station = online_station()
   station.fog(0)
   station.fog(1)
@@ -104,7 +104,7 @@ test "views that were stuck before a turn jam a camera once all that it must tur
   expect station.mobility.is_jammed
 }
 
-test "but one stuck preset of two doesn't" {
+test "one stuck preset of two doesn't jam a camera" {
   var station = Station(camera_with("north", [[0], [1]]), Clock.monotonic())
   station.turn_to(1)
   for _ in 0..3 { station.stick(1) }

@@ -59,14 +59,14 @@ fn expect_no_setback(process: HostProcess) {
   expect overdue_during(process, 225s) == []
 }
 
-test "nor is it set back by a hold of a second or two" {
+test "a busy camera isn't set back by a hold of a second or two" {
   with_busy_camera(320s + 1100ms * each(0..4), process => {
     hold_for(each(1s, 2s))
     expect_no_setback(process)
   })
 }
 
-test "nor by an outage, whichever part of a visit it falls on" {
+test "a busy camera isn't set back by a brief outage, whichever part of a visit it falls on" {
   with_busy_camera(320s + 450ms * each(0..4), process => {
     set_peer("north", each(:down, :status(500)), optional: true)
     wait(each(1s, 2s))
@@ -75,14 +75,14 @@ test "nor by an outage, whichever part of a visit it falls on" {
   })
 }
 
-test "nor by a restart" {
+test "a busy camera isn't set back by a quick restart" {
   with_busy_camera(320s + 450ms * each(0..4), process => {
     restart(edit process, downtime: each(0s, 2s))
     expect_no_setback(process)
   })
 }
 
-test "but it catches up after a longer one, or if it was still catching up" {
+test "a busy camera catches up after a slow restart, or one that came while it was catching up" {
   (after, downtime) = each((320s, 10s), (60s, 0s))
   with_busy_camera(after, process => {
     restart(edit process, downtime: downtime)
@@ -92,7 +92,7 @@ test "but it catches up after a longer one, or if it was still catching up" {
   })
 }
 
-test "and views that were added to the site file meanwhile don't hold up an extreme cell" {
+test "views that were added to the site file during a quick restart don't hold up an extreme cell" {
   with_site(numbered_site([:extreme, :low]), process => {
     wait(2m)
     write_file("site.json", numbered_site([Danger.extreme] + List.filled(29, Danger.low)))

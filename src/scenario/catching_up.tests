@@ -40,7 +40,7 @@ test "after a start, an extreme cell is seen first, and stays on time while the 
   with_site(numbered_site(one_extreme_of_thirty), process => expect_to_catch_up(process))
 }
 
-test "and so it does after a hold of two hours" {
+test "after a hold of two hours, an extreme cell is seen first, and stays on time" {
   Peers.north.turn_ms = 3000
   with_site(numbered_site(one_extreme_of_thirty), process => {
     wait(5m)
@@ -51,7 +51,7 @@ test "and so it does after a hold of two hours" {
   })
 }
 
-test "and after an outage of two hours, whichever visit it cut short" {
+test "after a long outage that cut any visit short, an extreme cell is seen first, and stays on time" {
   Peers.north.turn_ms = 3000
   with_site(numbered_site(one_extreme_of_thirty), process => {
     wait(5m)

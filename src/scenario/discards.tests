@@ -107,7 +107,7 @@ test "wherever the patrol and a discard are pointed, no other folder loses a fil
   })
 }
 
-test "nor does one that's put in the patrol's place while a discard is waiting for the disk" {
+test "a folder that's put in the patrol's place while a discard waits for the disk loses no file" {
   without_patrol(() => {
     plant_store_and_copy()
     with_patrol("--data store", _ => {

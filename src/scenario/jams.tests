@@ -229,7 +229,7 @@ test "a camera that can't turn covers nothing, wherever it stopped and whatever 
 
 type BadPictures = fog | stale | missing
 
-test "and so does one that jams while its pictures are bad, whether or not they get better" (
+test "a camera that jams while its pictures are bad covers nothing, even if they get better" (
   dangers: SiteDangers,
   bad_pictures: BadPictures,
   seconds: u8,
@@ -238,7 +238,7 @@ test "and so does one that jams while its pictures are bad, whether or not they 
   check_jam_in_bad_pictures(dangers, bad_pictures, seconds, do_get_better)
 }
 
-test "even if the first view to stick is extreme, and the other is seldom rechecked" {
+test "a jam in fog is found when one stuck view is extreme, and the other is seldom rechecked" {
   check_jam_in_bad_pictures([:low, :low, :extreme], :fog, 0, true)
 }
 

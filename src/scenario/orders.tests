@@ -67,7 +67,7 @@ test "a level that was saved without the site file's gives way whenever that's h
   })
 }
 
-test "a patrol that starts on a full disk still forgets such a command, once there's room" {
+test "a patrol that starts on a full disk forgets an overridden command, once there's room" {
   with_levels([:low], process => {
     order("low c1")
     set_disk_fault(:full)

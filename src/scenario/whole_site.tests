@@ -307,7 +307,9 @@ test "the table agrees with what the cameras did, through any mix of faults, hol
   check_story(seed)
 }
 
-test "and when a camera jams seconds before the table would be read" { check_story(3811814452) }
+test "the table agrees with a camera that jams seconds before it would be read" {
+  check_story(3811814452)
+}
 
 fn check_story(seed: u32) {
   for at in 0..3 { Peers.cameras[at].turn_ms = 1000 }
