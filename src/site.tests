@@ -117,6 +117,13 @@ test "no other spelling of a host, a port, a path or a query makes another camer
   })
 }
 
+test "a URL that's respelled in several ways at once doesn't make another camera" {
+  without_patrol(() => {
+    expect check_urls("http://gate.example/peaks/north", "http://Gate.Example:80/peaks//n%6Frth/")
+      == listed_twice
+  })
+}
+
 test "cameras behind one gateway are told apart by their ports, paths and queries" {
   other = each(":81/a/b?id=1", "/a/B?id=1", "/ab?id=1", "/a/b?id=2", "/a/b", "/a/b%3Fid=1")
   without_patrol(() => {

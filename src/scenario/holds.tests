@@ -131,6 +131,7 @@ test "a hold that can't be saved says so, and still stops the patrol's moves" {
 test "the patrol doesn't start if it can't tell which cameras are held" {
   (saved, message) = each(
     (`{"holds": {"no`, "is damaged"),
+    (`{"holds":{"north":"An`, "is damaged"),
     (`{}`, "is damaged"),
     (`{"holds": {"east": "Ann"}, "danger": {}}`, "camera east is held"),
   )

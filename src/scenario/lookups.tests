@@ -125,3 +125,45 @@ test "latest always finds a picture, though each is removed as soon as there's a
     expect Peers.north.photos.size > photos + 1
   })
 }
+
+fn striped(letter: Str) -> Text { "P5 32 32 255\n" + "{letter.repeat(4)}zzzz".repeat(128) }
+
+// These are spelled out, as a folder that's already in use has them. Picture 12 has been cut short.
+fn plant_existing_folder() {
+  north = `"camera":"north","preset":2,"cells":["pine saddle","creek"]`
+  south = `"camera":"south","preset":7,"cells":["creek"]`
+  for (name, time, view, letter) in [
+    ("2", "2027-01-05T14:03:09.900000Z", north, "A"),
+    ("9", "2027-01-05T14:03:09.100000Z", south, "B"),
+    ("10", "2027-01-05T14:03:08.000000Z", north, "C"),
+    ("11", "2027-01-05T14:04:00.000000Z", `"camera":"north","preset":1,"cells":["ridge"]`, "D"),
+    ("12", "2027-01-05T14:05:00.000000Z", south, "E"),
+    (
+      "13",
+      "2099-06-01T00:00:00.000000Z",
+      `"camera":"west","preset":3,"cells":["gulch","creek"]`,
+      "F",
+    ),
+    ("014", "2027-01-05T14:06:00.000000Z", south, "G"),
+  ] {
+    label = "\{\"time\":\"{time}\",{view},\"size\":1037}"
+    write_file("data/pictures/{name}.kept", "{label}\n{striped(letter)}")
+  }
+
+  cut_short(12)
+}
+
+test "a folder that an earlier version wrote is listed and read, apart from what isn't a picture" {
+  without_patrol(() => {
+    plant_existing_folder()
+    expect output_of("pictures creek --after 2") == """
+      9\t2027-01-05 14:03:09\tsouth\t7\tcreek
+      10\t2027-01-05 14:03:08\tnorth\t2\tpine saddle\tcreek
+      13\t2099-06-01 00:00:00\twest\t3\tgulch\tcreek
+
+      """
+    expect output_of("latest creek") == striped("B") and output_of("picture 010") == striped("C")
+    expect run_command("latest gulch") == refusal("every picture of gulch has a time in the future")
+    expect run_command("picture 12") == refusal("picture 12 isn't kept")
+  })
+}
