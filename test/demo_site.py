@@ -1,12 +1,11 @@
 #!/usr/bin/env python3
 """Takes the demo site through fog, a hold and a crash."""
-import pathlib
 import subprocess
 
-from harness import DEMO, PORT, command, row, running_patrol, start_cameras, wait_until
+from harness import command, row, running_patrol, start_cameras, wait_until, write_demo_site
 
 cameras = start_cameras()
-pathlib.Path("site.json").write_text((DEMO / "site.json").read_text().replace("8700", str(PORT)))
+write_demo_site()
 
 with running_patrol(stdin=subprocess.DEVNULL):
     wait_until(lambda: "overdue: 1, uncovered: 1." in row("Cells"))

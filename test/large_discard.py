@@ -1,35 +1,22 @@
 #!/usr/bin/env python3
 """Discards most of 100,000 kept pictures, while the patrol goes on answering."""
-import json
 import os
-import pathlib
 import subprocess
-import time
 
-from harness import PORT, PROGRAM, command, row, running_patrol
+from harness import PROGRAM, camera_entry, command, plant_pictures, row, running_patrol, write_site
 
-PICTURES, SIZE = 100_000, 2000
+PICTURES = 100_000
 
-site = {
-    "cells": {"north-yard": "low", "south-yard": "low"},
-    "cameras": {
-        name: {
-            "url": f"http://127.0.0.1:{PORT}/{name}",
-            "views": [{"preset": 1, "cells": [f"{name}-yard"]}],
-        }
-        for name in ["north", "south"]
-    },
-}
-pathlib.Path("site.json").write_text(json.dumps(site))
 
-# Every tenth picture is south's.
-folder = pathlib.Path("data/pictures")
-folder.mkdir(parents=True)
-now = time.strftime("%Y-%m-%dT%H:%M:%SZ", time.gmtime())
-for number in range(1, PICTURES + 1):
+def view_of(number):
+    """Every tenth picture is south's."""
     camera = "north" if number % 10 else "south"
-    label = {"time": now, "camera": camera, "preset": 1, "cells": [f"{camera}-yard"], "size": SIZE}
-    (folder / f"{number}.kept").write_text(f"{json.dumps(label)}\n{number:{SIZE}}")
+    return camera, 1, f"{camera}-yard"
+
+
+cameras = {name: camera_entry(name, {1: [f"{name}-yard"]}) for name in ["north", "south"]}
+write_site({"north-yard": "low", "south-yard": "low"}, cameras)
+folder = plant_pictures(PICTURES, view_of)
 
 with running_patrol(stdin=subprocess.DEVNULL):
     arguments = [PROGRAM, "discard", "north", "0", "9" * 30]

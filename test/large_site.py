@@ -1,32 +1,26 @@
 #!/usr/bin/env python3
 """Patrols 100,000 cells with 200 cameras, some of them 4K, while nobody reads the log."""
-import json
-import pathlib
 import subprocess
 
-from harness import PORT, command, row, running_patrol, start_cameras, wait_until
+from harness import (
+    camera_entry, command, row, running_patrol, start_cameras, wait_until, write_site,
+)
 
 CAMERAS, VIEWS, STEP = 200, 5, 100
 CELLS = CAMERAS * VIEWS * STEP
 
 
-def view(camera, preset):
+def cells_at(camera, preset):
     """Each view shares half of its cells with the next."""
     first = (camera * VIEWS + preset) * STEP
-    return {"preset": preset, "cells": [f"cell{(first + n) % CELLS}" for n in range(2 * STEP)]}
+    return [f"cell{(first + n) % CELLS}" for n in range(2 * STEP)]
 
 
-site = {
-    "cells": {f"cell{n}": "high" for n in range(CELLS)},
-    "cameras": {
-        f"camera{n}": {
-            "url": f"http://127.0.0.1:{PORT}/camera{n}",
-            "views": [view(n, preset) for preset in range(VIEWS)],
-        }
-        for n in range(CAMERAS)
-    },
+entries = {
+    f"camera{n}": camera_entry(f"camera{n}", {at: cells_at(n, at) for at in range(VIEWS)})
+    for n in range(CAMERAS)
 }
-pathlib.Path("site.json").write_text(json.dumps(site))
+write_site({f"cell{n}": "high" for n in range(CELLS)}, entries)
 
 cameras = start_cameras()
 stripes = b"P5 3840 2160 255\n" + (bytes([60]) * 120 + bytes([160]) * 120) * 16 * 2160

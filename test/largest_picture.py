@@ -1,23 +1,15 @@
 #!/usr/bin/env python3
 """Keeps pictures of 64 MiB in a megabyte of room, through a spell when they can't be written."""
-import json
 import pathlib
 import resource
 import subprocess
 
-from harness import PORT, PROGRAM, command, row, running_patrol, start_cameras, wait_until
+from harness import (
+    PROGRAM, camera_entry, command, row, running_patrol, start_cameras, wait_until, write_site,
+)
 
-site = {
-    "cells": {"ridge": "extreme"},
-    "cameras": {
-        "north": {
-            "url": f"http://127.0.0.1:{PORT}/north",
-            "views": [{"preset": 1, "cells": ["ridge"]}],
-        }
-    },
-    "tuning": {"settle_seconds": 1, "keep_megabytes": 1},
-}
-pathlib.Path("site.json").write_text(json.dumps(site))
+north = camera_entry("north", {1: ["ridge"]})
+write_site({"ridge": "extreme"}, {"north": north}, settle_seconds=1, keep_megabytes=1)
 
 pixels = (bytes([60]) * 256 + bytes([160]) * 256) * 16 * 8191
 picture = b"P5 #".ljust((64 << 20) - len(pixels) - 15, b"x") + b"\n8192 8191 255\n" + pixels

@@ -5,7 +5,6 @@ The simulated disk can't stall a rename or a write to the log, and only imitates
 """
 import concurrent.futures
 import contextlib
-import json
 import os
 import pathlib
 import shutil
@@ -14,7 +13,7 @@ import sys
 import time
 import traceback
 
-from harness import PORT, PROGRAM, start_cameras
+from harness import PROGRAM, camera_entry, start_cameras, write_site
 
 # The calls to stall, the paths that they're limited to, and whether that stops pictures being kept.
 STALLS = {
@@ -54,18 +53,11 @@ def check(name):
     home = pathlib.Path(name).resolve()
     (home / "data").mkdir(parents=True)
     peaks = ["north", "south", "east"]
-    site = {
-        "cells": {f"{peak}{preset}": "extreme" for peak in peaks for preset in [1, 2]},
-        "cameras": {
-            peak: {
-                "url": f"http://127.0.0.1:{PORT}/{name}-{peak}",
-                "views": [{"preset": preset, "cells": [f"{peak}{preset}"]} for preset in [1, 2]],
-            }
-            for peak in peaks
-        },
-        "tuning": {"settle_seconds": 1},
+    cells = {f"{peak}{preset}": "extreme" for peak in peaks for preset in [1, 2]}
+    entries = {
+        peak: camera_entry(f"{name}-{peak}", {1: [f"{peak}1"], 2: [f"{peak}2"]}) for peak in peaks
     }
-    (home / "site.json").write_text(json.dumps(site))
+    write_site(cells, entries, home, settle_seconds=1)
     started = []
 
     def start(*arguments, stdout=subprocess.DEVNULL):

@@ -2,10 +2,9 @@
 """Callers hang up or talk nonsense, while nobody reads the patrol's output or its errors."""
 import contextlib
 import os
-import pathlib
 import socket
 
-from harness import DEMO, PORT, command, running_patrol, start_cameras, wait_until
+from harness import command, running_patrol, start_cameras, wait_until, write_demo_site
 
 
 def full_pipe():
@@ -19,7 +18,7 @@ def full_pipe():
 
 
 cameras = start_cameras()
-pathlib.Path("site.json").write_text((DEMO / "site.json").read_text().replace("8700", str(PORT)))
+write_demo_site()
 
 log = full_pipe()
 with running_patrol(stdout=log, stderr=log):
