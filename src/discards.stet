@@ -5,8 +5,8 @@ import tasks
 import server/mailbox
 import ./archive { Archive, FolderId }
 import ./keeper { OtherFolder }
-import ./patrol { UnknownName }
 import ./picture_number { NumberRange }
+import ./site { UnknownName }
 
 pub data Discard { folder: FolderId?, camera: Text, range: NumberRange }
 

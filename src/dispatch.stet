@@ -7,10 +7,9 @@ import ./custody { HeldByOther }
 import ./danger { Danger }
 import ./discards { Discard }
 import ./live { Live }
-import ./patrol { UnknownName }
 import ./picture_number { NumberRange }
 import ./saver { DiskStalled }
-import ./site { Name }
+import ./site { Name, UnknownName }
 
 const handover_poll_interval = 50ms
 

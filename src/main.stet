@@ -23,11 +23,11 @@ import ./live { Live }
 import ./lookup
 import ./numbering
 import ./orders { Orders }
-import ./patrol { Patrol, UnknownName }
+import ./patrol { Patrol }
 import ./picture_number { Number, NumberRange }
 import ./saver { Saves }
 import ./screen
-import ./site { Name, Site }
+import ./site { Name, Site, UnknownName }
 import ./sweep { Sweeper }
 import ./trays { Trays }
 
@@ -138,21 +138,19 @@ fn sweep_all(layout: Site, pictures: Archive) {
   }
 }
 
-fn resume(layout: Site, orders_file: Path) -> Patrol {
+// Returns whether the site file overrode any of them.
+fn restore_orders(edit state: Patrol, orders_file: Path) -> Bool {
   claim if succeeds {
     last orders.load(orders_file) returned saved and every camera, dispatcher in saved.holds {
-      any station in result.stations {
+      any station in state.stations {
         station.name == camera and station.custody.holder == dispatcher
       }
     }
   }
 
-  var state = Patrol(layout, Clock.monotonic())
   state.restore(orders.load(orders_file)) catch UnknownName(:camera(name)) {
     fail error.other("camera {name} is held, so put it back in the site file until it's released")
   }
-
-  state
 }
 
 fn run(folder: Path, socket: Path) {
@@ -163,19 +161,19 @@ fn run(folder: Path, socket: Path) {
   }
 
   orders_file: Path = "{folder}/orders.json"
-  var state = resume(layout, orders_file)
+  var state = Patrol(layout, Clock.monotonic())
+  has_overridden_orders = restore_orders(edit state, orders_file)
 
   // Listening comes first, so that a command waits while a large archive is read, and doesn't fail.
   listener = net.listen_at(socket)
   pictures = Archive { data_folder: folder }
   highest_number = keeper.take_stock(pictures, edit state)
-  has_forgotten_orders = state.has_forgotten_orders
   camera_count = layout.cameras.size
   with Live = state,
       Trays = trays.new(camera_count),
       Saves = saver.new(),
       Discards = mailbox.new() {
-    if has_forgotten_orders { saver.save_at_start(orders_file) }
+    if has_overridden_orders { saver.save_at_start(orders_file) }
     duties = Duties { archive: pictures, orders_file, camera_count, highest_number }
     show_during(duties, () => {
       _ = tasks.all(() => control.serve(listener), () => sweep_all(layout, pictures))

@@ -5,16 +5,33 @@ import json { Json }
 import ./danger { Danger }
 import ./site { Name }
 
-pub data Orders {
-  holds: Map<Text, Name>,                  // the dispatcher of each camera that's held
-  danger: Map<Text, Danger>,               // the level of each cell that was set by a command
-  site_danger: Map<Text, Danger> = Map(),  // and what the site file had for it then
+// A `danger` command, as it applies to one cell.
+pub data DangerOrder {
+  level: Danger,
+  site_level_then: Danger,  // what the site file had for the cell when the command was given
 }
 
-Orders is Json { is_saved = true }
+// Whether the site file has overridden the command, by being raised above it since.
+pub fn DangerOrder.yields_to(self, site_level: Danger) -> Bool {
+  site_level.is_above(@level) and site_level.is_above(@site_level_then)
+}
 
-// Older programs didn't save this, and then the site file wins whenever it's above the command.
-pub fn Orders.site_danger_of(self, cell: Str) -> Danger { @site_danger.get(cell) else :low }
+// The file has each DangerOrder in two parts, since older programs saved only the first.
+pub data Orders {
+  holds: Map<Text, Name>,     // the dispatcher of each camera that's held
+  danger: Map<Text, Danger>,  // the level of each cell that was set by a command
+  site_danger_when_ordered: Map<Text, Danger> = Map(),
+}
+
+Orders is Json {
+  is_saved = true
+  site_danger_when_ordered as "site_danger"
+}
+
+// If that wasn't saved, the site file wins whenever it's above the command.
+pub fn Orders.site_level_when_ordered(self, cell: Str) -> Danger {
+  @site_danger_when_ordered.get(cell) else :low
+}
 
 pub fn load(file: Path) -> Orders {
   // What was saved reads back the same.

@@ -9,51 +9,36 @@ import ./orders { Orders }
 import ./planner
 import ./report
 import ./sighting { Sighting }
-import ./site { Cell, Site, Tuning }
+import ./site { Site, Tuning, UnknownName }
 import ./station {
   Fault, Grace, Link, Station, Trouble, ViewState, brief_absence, is_stuck_everywhere,
 }
+import ./terrain { Terrain }
 
 const megabyte = 1_000_000
 
 // Cameras and cells are known by their positions in the Site.
 pub type Patrol {
   pub readonly tuning: Tuning,
-  pub readonly cells: List<Cell>,
+  pub readonly terrain: Terrain,
   pub readonly last_seen: LastSeen,
   pub readonly stations: List<Station>,
   pub readonly inventory: Inventory,
   pub readonly keeping: Keeping = Keeping(),
-  // that were saved, since the site file overrode them
-  pub readonly has_forgotten_orders: Bool = false,
-  cell_positions: Map<Text, Size>,
-  site_danger: List<Danger>,  // of each cell, as the site file had it at the start
-  danger_orders: Map<Text, Danger> = Map(),
-  site_danger_when_ordered: Map<Text, Danger> = Map(),
   unwanted_files: Set<Int> = Set(),  // by number: those that are damaged, or couldn't be removed
   started: MonotonicTime,
   visits_under_way: List<Int>,       // how many cameras are about to see each cell
   expected_by: List<MonotonicTime>,  // and when the latest of them to set out should have
 }
-  claim @expected_by.size == @cells.size and @site_danger.size == @cells.size
-  claim @last_seen.times.size == @cells.size and @visits_under_way.size == @cells.size
-  claim @inventory.latest.size == @cells.size
+  claim @expected_by.size == @terrain.cells.size
+  claim @last_seen.times.size == @terrain.cells.size
+    and @visits_under_way.size == @terrain.cells.size
+  claim @inventory.latest.size == @terrain.cells.size
   // The picture behind each cell's time is among those that are kept.
   claim every cell, picture in @last_seen.pictures {
     if picture is some(kept) { inventory.has_picture(@inventory.entries, kept, cell) }
   }
   claim has_distinct_names(@stations)
-  claim every name, at in @cell_positions { at < @cells.size and @cells[at].name == name }
-  claim every cell in @cells { @cell_positions.has(cell.name) }
-  // The danger that's saved for a cell is the one in force.
-  claim every name, level in @danger_orders {
-    @cell_positions.get(name) is some(at) and @cells[at].danger == level
-  }
-  // No command holds down a cell that the site file now rates higher than it did then.
-  claim every name, at in @cell_positions {
-    Int(@cells[at].danger) >= Int(@site_danger[at])
-      or (@site_danger_when_ordered.get(name) is some(was) and Int(was) >= Int(@site_danger[at]))
-  }
   // Nothing but a release ends a hold.
   claim every method except [release] { keeps_holds(old @stations, @stations) }
   // Nothing but the answer to a move brings a handover forward.
@@ -84,13 +69,11 @@ pub type Patrol {
     every at, was in old @stations { keeps_visits(was, @stations[at]) }
   }
   // Nothing but an order changes a cell's danger.
-  claim every method except [set_danger, restore] {
-    @cells == old @cells and @site_danger_when_ordered == old @site_danger_when_ordered
-  }
+  claim every method except [set_danger, restore] { @terrain == old @terrain }
   // Nothing changes the settings, the site file's levels, or which cells a preset covers.
   claim every method {
     @tuning == old @tuning
-      and @site_danger == old @site_danger
+      and @terrain.site_levels == old @terrain.site_levels
       and keeps_layout(old @stations, @stations)
   }
   // Only the end of a visit marks a view or a camera as failed or working.
@@ -165,27 +148,20 @@ pub data Visit {
 // unkept got a good picture, which couldn't be kept.
 pub type Outcome = seen(Sighting, Kept) | unkept(reason: Text) | failed(Fault) | interrupted
 
-pub type UnknownName = camera(Text) | cell(Text)
-
 pub fn Patrol.new(site: Site, now: MonotonicTime) -> Patrol {
-  claim result.cells == site.cells and result.tuning == site.tuning
-  claim result.site_danger == site.cells.map(cell => cell.danger)
+  claim result.terrain.cells == site.cells and result.tuning == site.tuning
+  claim result.terrain.site_levels == site.cells.map(cell => cell.danger)
   claim every time in result.last_seen.times { time is none }
   claim every count in result.visits_under_way { count == 0 }
   claim result.stations.size == site.cameras.size
   claim every at, camera in site.cameras { station.is_new(result.stations[at], camera) }
 
-  var cell_positions = Map<Text, Size>()
-  for at, cell in site.cells { cell_positions[cell.name] = at }
-
   Patrol {
     tuning: site.tuning,
-    cells: site.cells,
+    terrain: Terrain(site.cells),
     last_seen: LastSeen(site.cells.size),
     stations: site.cameras.map(camera => Station(camera, now)),
     inventory: Inventory(site.cells.size),
-    cell_positions,
-    site_danger: site.cells.map(cell => cell.danger),
     started: now,
     visits_under_way: List.filled(site.cells.size, 0),
     expected_by: List.filled(site.cells.size, now),
@@ -271,35 +247,15 @@ pub fn Patrol.release(edit self, camera: Str, dispatcher: Str) fails UnknownName
   if was_held { station.mobility.forget_move() }
 }
 
-// Changes nothing unless every name is known.
 pub fn Patrol.set_danger(edit self, level: Danger, names: [Text]) fails UnknownName {
-  claim succeeds == every name in names {
-    any cell in old @cells { cell.name == name }
-  }
-
-  claim if fails { identical(self, old self) }
+  claim succeeds == terrain.has_cells(old @terrain, names)
   claim if succeeds {
-    every name in names {
-      @danger_orders.get(name) == level
-        and @cell_positions.get(name) is some(at)
-        and @site_danger_when_ordered.get(name) == @site_danger[at]
-    }
+    terrain.obeys(old @terrain, @terrain, level, names)
+  } else {
+    identical(self, old self)
   }
 
-  claim every name: Text {
-    names.has(name)
-      or (@danger_orders.get(name) == (old @danger_orders).get(name)
-        and @site_danger_when_ordered.get(name) == (old @site_danger_when_ordered).get(name))
-  }
-
-  claim every at, was in old @cells { names.has(was.name) or @cells[at] == was }
-
-  positions = names.map(name => @cell_positions.get(name) else fail UnknownName.cell(name))
-  for at, name in names {
-    @cells[positions[at]].danger = level
-    @danger_orders[name] = level
-    @site_danger_when_ordered[name] = @site_danger[positions[at]]
-  }
+  @terrain.set_danger(level, names)
 }
 
 pub fn Patrol.orders(self) -> Orders {
@@ -308,12 +264,16 @@ pub fn Patrol.orders(self) -> Orders {
     any station in @stations { station.name == name }
   }
 
-  claim result.danger == @danger_orders and result.site_danger == @site_danger_when_ordered
+  claim every name: Text {
+    order = @terrain.orders.get(name)
+    result.danger.get(name) == order?.level
+      and result.site_danger_when_ordered.get(name) == order?.site_level_then
+  }
 
-  var current = Orders {
-    holds: Map(),
-    danger: @danger_orders,
-    site_danger: @site_danger_when_ordered,
+  var current = Orders { holds: Map(), danger: Map() }
+  for name, order in @terrain.orders {
+    current.danger[name] = order.level
+    current.site_danger_when_ordered[name] = order.site_level_then
   }
 
   for station in @stations {
@@ -323,8 +283,9 @@ pub fn Patrol.orders(self) -> Orders {
   current
 }
 
-// Fails if a held camera has left the site, since it may only have been renamed.
-pub fn Patrol.restore(edit self, saved: Orders) {
+// Returns whether the site file overrode any danger that was saved. Fails if a held camera has left
+// the site, since it may only have been renamed.
+pub fn Patrol.restore(edit self, saved: Orders) -> Bool {
   claim if succeeds {
     every camera, dispatcher in saved.holds {
       any station in @stations {
@@ -333,36 +294,15 @@ pub fn Patrol.restore(edit self, saved: Orders) {
     }
   }
 
-  // A saved level stands unless the site file is above both it and what the file had then.
-  claim if succeeds {
-    every cell, level in saved.danger {
-      if @cell_positions.get(cell) is some(at) {
-        was = saved.site_danger.get(cell) else :low
-        if Int(@site_danger[at]) > max(Int(level), Int(was)) {
-          @has_forgotten_orders and @danger_orders.get(cell) == (old @danger_orders).get(cell)
-        } else {
-          @danger_orders.get(cell) == level and @site_danger_when_ordered.get(cell) == was
-        }
-      }
-    }
-  }
+  claim if succeeds { terrain.restores(old @terrain, @terrain, saved, result) }
 
   for camera, dispatcher in saved.holds { @hold(camera, dispatcher) }
-  for cell, level in saved.danger {
-    at = @cell_positions.get(cell) else continue
-    was = saved.site_danger_of(cell)
-    if @site_danger[at].is_above(level) and @site_danger[at].is_above(was) {
-      @has_forgotten_orders = true
-    } else {
-      @set_danger(level, [cell])
-      @site_danger_when_ordered[cell] = was
-    }
-  }
+  @terrain.restore(saved)
 }
 
 // Records a picture that an earlier run kept.
 pub fn Patrol.recall_picture(edit self, number: Int, label: Label) {
-  cells = label.cells.filter_map(name => @cell_positions.get(name))
+  cells = label.cells.filter_map(name => @terrain.positions.get(name))
   @inventory.add(label.kept_as(number), cells)
 }
 
@@ -616,14 +556,14 @@ pub fn Patrol.label(self, visit: Visit, time: Moment, size: Size, now: Monotonic
     view = @stations[visit.camera].views[visit.view]
     result.camera == @stations[visit.camera].name
       and result.preset == view.preset
-      and result.cells == view.cells.map(cell => @cells[cell].name)
+      and result.cells == view.cells.map(cell => @terrain.cells[cell].name)
       and result.time == time
       and result.size == size
   }
 
   station = @stations[visit.camera]
   view = station.views[visit.view]
-  cells = view.cells.map(cell => @cells[cell].name)
+  cells = view.cells.map(cell => @terrain.cells[cell].name)
   pace: Duration? = if visit.is_keeping_up { now - visit.began } else { none }
   Label { time, camera: station.name, preset: view.preset, cells, size, pace }
 }
@@ -740,7 +680,7 @@ fn Patrol.urgency(self, cell: Size, now: MonotonicTime) -> i128 {
   // A camera that's on its way, and never gets there, can't keep the others off for ever.
   claim if @waited(cell, now).micros() >= 2 * @interval(cell).micros() { result >= planner.due }
 
-  interval = @tuning.revisit.at(@cells[cell].danger)
+  interval = @revisit_time(cell)
   urgency = match @last_seen.times[cell] {
     some(seen) => planner.urgency(now - seen, interval)
     none => planner.due + planner.urgency(now - @started, interval)
@@ -752,9 +692,13 @@ fn Patrol.urgency(self, cell: Size, now: MonotonicTime) -> i128 {
   if @visits_under_way[cell] > 0 and not is_let_down { urgency / 2 } else { urgency }
 }
 
-fn Patrol.revisit_time(self, cell: Size) -> Interval { @tuning.revisit.at(@cells[cell].danger) }
+pub fn Patrol.revisit_time(self, cell: Size) -> Interval {
+  @tuning.revisit.at(@terrain.cells[cell].danger)
+}
 
-spec fn Patrol.interval(self, cell: Size) -> Duration { @tuning.revisit.at(@cells[cell].danger) }
+spec fn Patrol.interval(self, cell: Size) -> Duration {
+  @tuning.revisit.at(@terrain.cells[cell].danger)
+}
 
 spec fn Patrol.waited(self, cell: Size, now: MonotonicTime) -> Duration {
   now - (@last_seen.times[cell] else @started)
@@ -774,15 +718,15 @@ pub proof fn more_danger_is_never_less_urgent(
   now: MonotonicTime,
 ) {
   require calm.tuning == tense.tuning
-  require calm_cell < calm.cells.size and tense_cell < tense.cells.size
-  require Int(calm.cells[calm_cell].danger) <= Int(tense.cells[tense_cell].danger)
+  require calm_cell < calm.terrain.cells.size and tense_cell < tense.terrain.cells.size
+  require Int(calm.terrain.cells[calm_cell].danger) <= Int(tense.terrain.cells[tense_cell].danger)
   require 0s <= calm.waited(calm_cell, now) <= tense.waited(tense_cell, now)
   require calm.last_seen.times[calm_cell] is not none or tense.last_seen.times[tense_cell] is none
   require calm.visits_under_way[calm_cell] >= tense.visits_under_way[tense_cell]
   require calm.expected_by[calm_cell] >= tense.expected_by[tense_cell]
   claim calm.urgency(calm_cell, now) <= tense.urgency(tense_cell, now)
 
-  (lower, higher) = (calm.cells[calm_cell].danger, tense.cells[tense_cell].danger)
+  (lower, higher) = (calm.terrain.cells[calm_cell].danger, tense.terrain.cells[tense_cell].danger)
   waited = tense.waited(tense_cell, now)
   planner.more_danger_is_never_less_urgent(waited, calm.tuning.revisit, lower, higher)
 }

@@ -195,8 +195,9 @@ test "a jam doesn't end because a dispatcher steers the camera to where it was l
 
 test "saved danger is restored, apart from cells that have left the site" {
   var patrol = patrol_of([:low, :low], [], Clock.monotonic())
-  patrol.restore(Orders { holds: Map(), danger: Map.of_pairs([("gone", :high), ("c1", :extreme)]) })
-  expect patrol.cells.map(cell => cell.danger) == [:low, :extreme]
+  saved = Orders { holds: Map(), danger: Map.of_pairs([("gone", :high), ("c1", :extreme)]) }
+  expect not patrol.restore(saved)
+  expect patrol.terrain.cells.map(cell => cell.danger) == [:low, :extreme]
   expect patrol.orders().danger.keys() == ["c1"]
 }
 

@@ -43,10 +43,10 @@ pub fn of(patrol: Patrol, now: MonotonicTime) -> Report {
 }
 
 fn cell_rows(patrol: Patrol, now: MonotonicTime) -> List<CellRow> {
-  claim result.size == patrol.cells.size
+  claim result.size == patrol.terrain.cells.size
   claim every cell, row in result {
-    row.name == patrol.cells[cell].name
-      and row.danger == patrol.cells[cell].danger
+    row.name == patrol.terrain.cells[cell].name
+      and row.danger == patrol.terrain.cells[cell].danger
       and row.age == patrol.last_seen.times[cell].map(seen => now - seen)
       and row.time == patrol.last_seen.pictures[cell]?.time
   }
@@ -58,19 +58,14 @@ fn cell_rows(patrol: Patrol, now: MonotonicTime) -> List<CellRow> {
   claim every cell, row in result {
     row.is_overdue
       != (patrol.last_seen.times[cell] is some(seen)
-        and now - seen <= patrol.tuning.revisit.at(patrol.cells[cell].danger))
+        and now - seen <= patrol.tuning.revisit.at(patrol.terrain.cells[cell].danger))
   }
 
-  uncovered = coverage.find_uncovered(patrol.stations, patrol.cells.size)
-  List.filled_by(patrol.cells.size, at => {
-    cell = patrol.cells[at]
+  uncovered = coverage.find_uncovered(patrol.stations, patrol.terrain.cells.size)
+  List.filled_by(patrol.terrain.cells.size, at => {
+    cell = patrol.terrain.cells[at]
     age = patrol.last_seen.times[at].map(seen => now - seen)
-    is_overdue = if age is some(waited) {
-      waited > patrol.tuning.revisit.at(cell.danger)
-    } else {
-      true
-    }
-
+    is_overdue = if age is some(waited) { waited > patrol.revisit_time(at) } else { true }
     CellRow {
       name: cell.name,
       danger: cell.danger,

@@ -39,6 +39,9 @@ pub data Camera { name: Text, address: web.Site, views: List<View> } where not v
 // `cells` holds positions in `Site.cells`.
 pub data View { preset: Int, cells: List<Size> }
 
+// A command names a camera or a cell that the site doesn't have.
+pub type UnknownName = camera(Text) | cell(Text)
+
 // The file itself refers to cells by name.
 data SiteFile is Json {
   cells: Map<Name, Danger>,
