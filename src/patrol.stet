@@ -11,7 +11,8 @@ import ./report
 import ./sighting { Sighting }
 import ./site { Site, Tuning, UnknownName }
 import ./station {
-  Fault, Grace, Link, Station, Trouble, ViewState, brief_absence, is_stuck_everywhere,
+  Fault, Link, Station, Trouble, ViewState, counts_visit, has_chore_due, is_caught_up,
+  is_owed_longest, is_stuck_everywhere, keeps_backlog,
 }
 import ./terrain { Terrain }
 
@@ -61,12 +62,12 @@ pub type Patrol {
   }
   // A camera that's held or isn't answering owes every view a visit.
   claim every station in @stations {
-    station.is_free() or every view in station.views { view.absences > 0 }
+    station.is_free() or every view in station.views { view.setbacks > 0 }
   }
   // Nothing but the start of a visit counts as one, and nothing but a hold, an outage or a picture
-  // that's discarded or can't be kept as an absence.
+  // that's discarded or can't be kept as a setback.
   claim every method except [begin_visit, end_visit, excuse_brief_absence, forget_pictures] {
-    every at, was in old @stations { keeps_visits(was, @stations[at]) }
+    every at, was in old @stations { keeps_backlog(was, @stations[at]) }
   }
   // Nothing but an order changes a cell's danger.
   claim every method except [set_danger, restore] { @terrain == old @terrain }
@@ -115,22 +116,6 @@ spec fn keeps_verdicts(before: [Station], after: [Station]) -> Bool {
     after[at].failures_in_a_row == was.failures_in_a_row
       and every position, view in was.views { after[at].views[position].trouble == view.trouble }
   }
-}
-
-spec fn keeps_visits(was: Station, station: Station) -> Bool {
-  added = if was.is_free() and not station.is_free() { 1 } else { 0 }
-  station.deferrals == was.deferrals + added
-    and every at, view in was.views { station.views[at].absences == view.absences + added }
-}
-
-spec fn is_caught_up(station: Station) -> Bool {
-  every view in station.views { view.absences == 0 or view.trouble is not none }
-}
-
-spec fn is_owed_longest(station: Station, view: Size) -> Bool {
-  absences = station.views[view].absences
-  absences > 0
-    and every other in station.views { other.trouble is not none or other.absences <= absences }
 }
 
 // One camera's trip to one view. It's a recheck if the view has failed or the camera is jammed.
@@ -319,9 +304,7 @@ pub fn Patrol.recall_sightings(
   for edit station in @stations {
     label = last_labels.get(station.name) else continue
     if label.pace is some(pace) and label.time <= date {
-      // The earlier run may have finished that visit, and nearly all of the next.
-      at = now - (date - label.time)
-      station.grace = Grace { on_time_at: at, ends: at + pace * 2 + brief_absence }
+      station.recall_keeping_up(now - (date - label.time), pace)
     }
   }
 }
@@ -360,9 +343,9 @@ pub fn Patrol.forget_pictures(edit self, numbers: Set<Int>, now: MonotonicTime, 
 
   // Each camera owes a visit to its views of those cells, and to no more views than that.
   claim every at, was in old @stations {
-    @stations[at].deferrals == was.deferrals and every position, view in was.views {
+    @stations[at].chore_delay == was.chore_delay and every position, view in was.views {
       is_set_back = any cell in view.cells { (old @last_seen).rests_on(cell, numbers) }
-      @stations[at].views[position].absences == view.absences + (if is_set_back { 1 } else { 0 })
+      @stations[at].views[position].setbacks == view.setbacks + (if is_set_back { 1 } else { 0 })
     }
   }
 
@@ -374,7 +357,7 @@ pub fn Patrol.forget_pictures(edit self, numbers: Set<Int>, now: MonotonicTime, 
     sightings.get(kept.number) else min(now - (date - kept.time), @started)
   })
 
-  for edit station in @stations { station.note_setback(set_back, now) }
+  for edit station in @stations { station.note_discard(set_back, now) }
 }
 
 // Asks to send one move to a camera now.
@@ -401,22 +384,25 @@ pub fn Patrol.note_move_answered(edit self, camera: Size) {
   @stations[camera].custody.note_move_answered()
 }
 
-// Call this before each visit. Catching up would put a busy camera behind, so one that was keeping
-// up and is back soon enough owes no visit to a view that was on time.
+// Call this before each visit. A camera that was keeping up, and is back soon enough with no
+// discard in between, owes no visit to a view that was on time.
 pub fn Patrol.excuse_brief_absence(edit self, camera: Size, now: MonotonicTime) {
   claim every at, was in old @stations {
-    is_back_soon = at == camera and was.is_free() and was.grace is some(grace) and now <= grace.ends
-    @stations[at].deferrals == was.deferrals and every position, view in was.views {
+    is_back_soon = at == camera
+      and was.is_free()
+      and was.grace is some(grace)
+      and now <= grace.ends
+      and grace.on_time_at > was.last_discard
+    @stations[at].chore_delay == was.chore_delay and every position, view in was.views {
       is_excused =
         is_back_soon and was.grace is some(grace) and (old self).is_on_time(view, grace.on_time_at)
-      @stations[at].views[position].absences == if is_excused { 0 } else { view.absences }
+      @stations[at].views[position].setbacks == if is_excused { 0 } else { view.setbacks }
     }
   }
 
-  grace = @stations[camera].grace else return
-  if now > grace.ends or not @stations[camera].is_free() { return }
-  if @stations[camera].views.all(view => view.absences == 0) { return }
-  on_time = @stations[camera].views.map(view => @is_on_time(view, grace.on_time_at))
+  since = @stations[camera].excusable_since(now) else return
+  if not @stations[camera].views.any(view => view.is_owed()) { return }
+  on_time = @stations[camera].views.map(view => @is_on_time(view, since))
   @stations[camera].excuse_visits(on_time)
 }
 
@@ -458,12 +444,12 @@ pub fn Patrol.begin_visit(edit self, camera: Size, now: MonotonicTime) -> Visit?
   }
 
   // Until then, a half-due cell is passed over for one in less danger only once catching up has
-  // been deferred three times. That visit always goes to a view that it has owed one longest.
+  // been put off three times. That visit always goes to a view that it has owed one longest.
   claim if result is some(visit) and planner.can_patrol((old @stations)[camera]) {
     was = (old @stations)[camera]
     chosen = was.views[visit.view]
     is_caught_up(was)
-      or if was.deferrals >= 3 {
+      or if has_chore_due(was) {
         is_owed_longest(was, visit.view)
       } else {
         was.visit_time < 0s or every view in was.views {
@@ -480,7 +466,7 @@ pub fn Patrol.begin_visit(edit self, camera: Size, now: MonotonicTime) -> Visit?
   // makes three other visits between rechecks.
   claim if result is some(visit) and visit.is_recheck and is_caught_up((old @stations)[camera]) {
     was = (old @stations)[camera]
-    was.mobility.is_jammed or was.deferrals >= 3 or was.visit_time < 0s or every view in was.views {
+    was.mobility.is_jammed or has_chore_due(was) or was.visit_time < 0s or every view in was.views {
       view.trouble is not none
         or every cell in view.cells { (old self).urgency(cell, now) < planner.due / 2 }
     }
@@ -488,9 +474,9 @@ pub fn Patrol.begin_visit(edit self, camera: Size, now: MonotonicTime) -> Visit?
 
   claim every at, was in old @stations {
     if at == camera and result is some(visit) {
-      counts_visit(was, @stations[at], visit)
+      counts_visit(was, @stations[at], visit.view, visit.is_recheck)
     } else {
-      keeps_visits(was, @stations[at])
+      keeps_backlog(was, @stations[at])
     }
   }
 
@@ -534,22 +520,6 @@ pub fn Patrol.begin_visit(edit self, camera: Size, now: MonotonicTime) -> Visit?
   visit
 }
 
-// Each repeat visit defers catching up, until the camera visits a view that it has owed one
-// longest. Once it has caught up, only other visits defer a recheck.
-spec fn counts_visit(was: Station, station: Station, visit: Visit) -> Bool {
-  count = station.deferrals
-  marks_view = every at, view in was.views {
-    station.views[at].absences == if at == visit.view { 0 } else { view.absences }
-  }
-
-  if is_caught_up(was) {
-    return marks_view and (count == 0 or (count == was.deferrals + 1 and not visit.is_recheck))
-  }
-
-  added = if was.views[visit.view].absences == 0 { 1 } else { 0 }
-  marks_view and count == if is_owed_longest(was, visit.view) { 0 } else { was.deferrals + added }
-}
-
 // Describes a picture of `size` bytes that a visit has taken.
 pub fn Patrol.label(self, visit: Visit, time: Moment, size: Size, now: MonotonicTime) -> Label {
   claim {
@@ -591,11 +561,11 @@ pub fn Patrol.end_visit(edit self, visit: Visit, outcome: Outcome, now: Monotoni
   claim {
     (was, station) = ((old @stations)[visit.camera], @stations[visit.camera])
     if outcome is :unkept(_) {
-      station.deferrals >= 3 and every at, view in was.views {
-        station.views[at].absences == view.absences + (if was.is_free() { 1 } else { 0 })
+      has_chore_due(station) and every at, view in was.views {
+        station.views[at].setbacks == view.setbacks + (if was.is_free() { 1 } else { 0 })
       }
     } else {
-      keeps_visits(was, station)
+      keeps_backlog(was, station)
     }
   }
 
@@ -606,9 +576,7 @@ pub fn Patrol.end_visit(edit self, visit: Visit, outcome: Outcome, now: Monotoni
 
   @count_under_way(visit, -1)
   edit station = @stations[visit.camera]
-  if visit.is_keeping_up and visit.began > station.set_back_at and outcome is not :unkept(_) {
-    station.grace = Grace { on_time_at: visit.began, ends: now + brief_absence }
-  }
+  if visit.is_keeping_up and outcome is not :unkept(_) { station.note_keeping_up(visit.began, now) }
 
   match outcome {
     :seen(sighting, kept) => {
@@ -633,7 +601,7 @@ pub fn Patrol.end_visit(edit self, visit: Visit, outcome: Outcome, now: Monotoni
 spec fn follows_visit(was: Station, station: Station, view: Size, outcome: Outcome) -> Bool {
   was_working = was.views[view].trouble is none
   keeps_others = every at, other in was.views {
-    at == view or station.views[at] == ViewState { ..other, absences: station.views[at].absences }
+    at == view or station.views[at] == ViewState { ..other, setbacks: station.views[at].setbacks }
   }
 
   keeps_others and match outcome {

@@ -149,7 +149,7 @@ test "a camera is let off catching up only if it was keeping up, and is back wit
   patrol.excuse_brief_absence(0, now)
   patrol.release("north", "Ann")
   patrol.excuse_brief_absence(0, now + away)
-  expect patrol.stations[0].views.all(view => (view.absences == 0) == is_excused)
+  expect patrol.stations[0].views.all(view => (view.setbacks == 0) == is_excused)
 }
 
 test "a visit that fails or is interrupted sees nothing" {

@@ -4,7 +4,7 @@
 // when one drops out, its cells grow urgent and draw the others. A camera that's catching up goes
 // by danger first, since its backlog would outrank every cell that's still on time.
 import ./danger { Danger, Interval, Intervals }
-import ./station { Station, ViewState, max_deferrals }
+import ./station { Station, ViewState }
 
 // The urgency of a cell that has just fallen due.
 pub const due: i128 = 1_000_000
@@ -61,7 +61,7 @@ pub fn choose_view(
 
     // Rechecks that succeed need no pause, but they make room for a cell that's pressing.
     is_pressed = pressing_interval(station, urgency_of, interval_of) is not none
-    if is_pressed and station.deferrals < max_deferrals { return view }
+    if is_pressed and not station.is_chore_due() { return view }
   }
 
   view_to_recheck(station, now, recheck, none, interval_of) else working
@@ -75,14 +75,14 @@ fn view_while_catching_up(
   interval_of: readonly fn(Size) -> Interval,
 ) -> Size {
   claim result < station.views.size
-  claim if station.deferrals >= max_deferrals {
+  claim if station.is_chore_due() {
     station.owes_longest(station.views[result])
   } else if pressing_interval(station, urgency_of, interval_of) is some(interval) {
     any cell in station.views[result].cells { interval_of(cell) <= interval }
   }
 
   owed = owed_view(station, now, recheck, urgency_of)
-  if station.deferrals >= max_deferrals { return owed }
+  if station.is_chore_due() { return owed }
   view = most_pressing_view(station, urgency_of, interval_of) else owed
   if now < station.rechecks_resume { return view }
 
@@ -102,13 +102,7 @@ fn owed_view(
   require station.is_catching_up()
   claim result < station.views.size and station.owes_longest(station.views[result])
 
-  var most = 0
-  for view in station.views {
-    if may_try(station, view, now, recheck) { most = max(most, view.absences) }
-  }
-
-  is_candidate =
-    station.views.map(view => view.absences == most and may_try(station, view, now, recheck))
+  is_candidate = station.longest_owed_among(view => may_try(station, view, now, recheck))
   most_urgent_view(station, is_candidate, urgency_of) else panic("a working view may be tried")
 }
 

@@ -60,6 +60,18 @@ test "while a camera catches up, a view that has just failed goes ahead only of 
   expect choose_view(station, now + 30s, 30s, _ => due, cell => intervals[cell]) == expected
 }
 
+test "the turns that a recheck has waited count toward the first owed visit after an absence" {
+  (waited, expected) = each((1, 0), (2, 1))
+  var station = online_station([[0], [1]])
+  for _ in 0..waited { station.note_visit(0, is_pressing: true) }
+
+  // View 0 is pressing, and view 1 has been owed a visit for longer.
+  station.note_discard(Set.of([1]), Clock.monotonic())
+  station.note_absence()
+  intervals: [Interval; 2] = [1m, 30m]
+  expect choose_view(station, Clock.monotonic(), 30s, _ => due, cell => intervals[cell]) == expected
+}
+
 // A camera with four views that has jammed on its way to the second and the third.
 fn jammed_station(resting_at: Int?, now: MonotonicTime) -> Station {
   var station = online_station([[0], [1], [2], [3]])

@@ -1,5 +1,7 @@
 // What the patrol knows about one camera: who has it, whether it answers and turns, and which views
-// work.
+// work. What it owes those views is in catching_up.stet.
+part catching_up
+
 import ./custody { Custody }
 import ./mobility { Mobility }
 import ./site { Camera }
@@ -10,14 +12,6 @@ const failures_for_breakdown = 2
 
 // After a failed recheck, a camera's working views get this many times as long as it took.
 const recheck_pause_factor = 3
-
-// This leaves a camera three quarters of its visits for keeping up, and the rest for catching up or
-// for rechecks. Visiting each view when it's half due takes twice the time that it needs, so that's
-// enough for a camera that needs three eighths of its time.
-pub const max_deferrals = 3
-
-// Being away for up to this long between two visits doesn't set back a camera that's keeping up.
-pub const brief_absence = 5s
 
 pub table Fault | description: Str {
   unclear       | "no clear picture"
@@ -30,14 +24,11 @@ pub table Fault | description: Str {
 pub type Link = unknown | lost(reason: Text) | online | held_at_controls
 pub data Trouble { fault: Fault, at: MonotonicTime }
 
-// A camera was keeping up at `on_time_at`, and needn't catch up if it's back by `ends`.
-pub data Grace { on_time_at: MonotonicTime, ends: MonotonicTime }
-
 pub data ViewState {
   preset: Int,
   cells: List<Size>,
   trouble: Trouble? = none,  // how the last visit failed, if it did
-  absences: Size = 1,  // the camera's starts, holds and outages since it last visited this view
+  setbacks: Size = 1,        // since its last visit, counting the start as one
 }
 
 pub type Station {
@@ -48,9 +39,9 @@ pub type Station {
   pub mobility: Mobility = Mobility(),
   pub last_choice: Size? = none,  // the view of its latest visit, or none if it has stood by since
   pub visit_time: Duration = 0s,  // how long its latest good visit took
-  pub grace: Grace? = none,
-  pub readonly set_back_at: MonotonicTime = MonotonicTime.distant_past(),  // by a discard
-  pub readonly deferrals: Int = 0,  // in a row, of catching up or of a recheck
+  pub readonly chore_delay: ChoreDelay = ChoreDelay {},
+  pub readonly grace: Grace? = none,
+  pub readonly last_discard: MonotonicTime = MonotonicTime.distant_past(),  // that set a view back
   pub readonly breakdown: Fault? = none,
   pub readonly rechecks_resume: MonotonicTime,
   pub readonly failures_in_a_row: Int = 0,  // of views that were working
@@ -64,19 +55,15 @@ pub spec fn is_new(station: Station, camera: Camera) -> Bool {
   station.name == camera.name
     and station.link is :unknown
     and station.failures_in_a_row == 0
-    and station.deferrals == 0
+    and station.chore_delay == ChoreDelay { turns: 0, must_rotate: false }
     and not station.mobility.is_jammed
     and station.views.size == camera.views.size
     and every at, view in camera.views {
       station.views[at].preset == view.preset
         and station.views[at].cells == view.cells
         and station.views[at].trouble is none
-        and station.views[at].absences == 1
+        and station.views[at].setbacks == 1
     }
-}
-
-pub spec fn Station.differs_only_in_grace(self, other: Station) -> Bool {
-  identical(self, Station { ..other, grace: @grace })
 }
 
 pub fn Station.new(camera: Camera, now: MonotonicTime) -> Station {
@@ -97,63 +84,6 @@ pub fn Station.is_free(self) -> Bool {
 // Whether it counts as covering the cells of its working views.
 pub fn Station.is_available(self) -> Bool {
   @is_free() and @breakdown is none and not @mobility.is_jammed
-}
-
-pub fn Station.is_catching_up(self) -> Bool {
-  @views.any(view => view.trouble is none and view.absences > 0)
-}
-
-// Whether it owes this view a visit, and has owed no working view one for longer. Outages may come
-// so often that it never catches up, and then this is what gives each view its turn.
-pub fn Station.owes_longest(self, view: ViewState) -> Bool {
-  view.absences > 0
-    and @views.all(other => other.trouble is not none or other.absences <= view.absences)
-}
-
-// Call this just before it's held or stops answering.
-pub fn Station.note_absence(edit self) {
-  if not @is_free() { return }
-  for edit view in @views { view.absences += 1 }
-  @deferrals += 1
-}
-
-// `is_excused` has a flag for each view.
-pub fn Station.excuse_visits(edit self, is_excused: [Bool]) {
-  for at, edit view in @views {
-    if is_excused[at] { view.absences = 0 }
-  }
-}
-
-// While its pictures can't be kept, the same cell stays the most urgent. So each of those counts as
-// an absence, after which catching up can't be deferred, and that takes it round all its views.
-pub fn Station.note_unkept(edit self) {
-  @note_absence()
-  @deferrals = max(@deferrals, max_deferrals)
-}
-
-// A discard has made these cells older. They're a backlog like that of an absence, which would keep
-// cells in more danger waiting unless it's caught up on. That's so even if they're not quite due,
-// so no grace lets the camera off.
-pub fn Station.note_setback(edit self, cells: Set<Size>, now: MonotonicTime) {
-  for edit view in @views {
-    if not view.cells.any(cell => cells.has(cell)) { continue }
-    view.absences += 1
-    @grace = none
-    @set_back_at = now
-  }
-}
-
-// `is_pressing` says whether a pressing cell is keeping any recheck waiting.
-pub fn Station.note_visit(edit self, view: Size, is_pressing: Bool) {
-  if not @is_catching_up() {
-    @deferrals = if is_pressing { @deferrals + 1 } else { 0 }
-  } else if @owes_longest(@views[view]) {
-    @deferrals = 0
-  } else if @views[view].absences == 0 {
-    @deferrals += 1
-  }
-
-  @views[view].absences = 0
 }
 
 pub fn Station.note_success(edit self, view: Size) {
