@@ -1,4 +1,5 @@
 // The state of the whole patrol. It's given the time, and doesn't wait or call anything outside.
+import ./approaches { Approaches }
 import ./archive { Kept, Label }
 import ./custody { Custody, HeldByOther }
 import ./danger { Danger, Interval }
@@ -28,12 +29,10 @@ pub type Patrol {
   pub readonly keeping: Keeping = Keeping(),
   unwanted_files: Set<Int> = Set(),  // by number: those that are damaged, or couldn't be removed
   started: MonotonicTime,
-  visits_under_way: List<Int>,       // how many cameras are about to see each cell
-  expected_by: List<MonotonicTime>,  // and when the latest of them to set out should have
+  approaches: Approaches,
 }
-  claim @expected_by.size == @terrain.cells.size
+  claim @approaches.counts.size == @terrain.cells.size
   claim @last_seen.times.size == @terrain.cells.size
-    and @visits_under_way.size == @terrain.cells.size
   claim @inventory.latest.size == @terrain.cells.size
   // The picture behind each cell's time is among those that are kept.
   claim every cell, picture in @last_seen.pictures {
@@ -137,7 +136,7 @@ pub fn Patrol.new(site: Site, now: MonotonicTime) -> Patrol {
   claim result.terrain.cells == site.cells and result.tuning == site.tuning
   claim result.terrain.site_levels == site.cells.map(cell => cell.danger)
   claim every time in result.last_seen.times { time is none }
-  claim every count in result.visits_under_way { count == 0 }
+  claim every count in result.approaches.counts { count == 0 }
   claim result.stations.size == site.cameras.size
   claim every at, camera in site.cameras { station.is_new(result.stations[at], camera) }
 
@@ -148,8 +147,7 @@ pub fn Patrol.new(site: Site, now: MonotonicTime) -> Patrol {
     stations: site.cameras.map(camera => Station(camera, now)),
     inventory: Inventory(site.cells.size),
     started: now,
-    visits_under_way: List.filled(site.cells.size, 0),
-    expected_by: List.filled(site.cells.size, now),
+    approaches: Approaches(site.cells.size, now),
   }
 }
 
@@ -480,9 +478,9 @@ pub fn Patrol.begin_visit(edit self, camera: Size, now: MonotonicTime) -> Visit?
     }
   }
 
-  claim every cell, count in @visits_under_way {
+  claim every cell, count in @approaches.counts {
     added = if result is some(visit) { share_in(visit, old @stations, cell) } else { 0 }
-    count == (old @visits_under_way)[cell] + added
+    count == (old @approaches.counts)[cell] + added
   }
 
   choice = planner.choose_view(
@@ -509,14 +507,13 @@ pub fn Patrol.begin_visit(edit self, camera: Size, now: MonotonicTime) -> Visit?
   is_pressing = not visit.is_recheck
     and planner.pressing_interval(station, cell => @urgency(cell, now), cell => @revisit_time(cell))
       is not none
+
+  // A recheck is likely to fail, so other cameras don't count on it.
   if not visit.is_recheck {
-    for cell in chosen.cells {
-      @expected_by[cell] = now + station.visit_time + @tuning.settle
-    }
+    @approaches.begin(chosen.cells, now + station.visit_time + @tuning.settle)
   }
 
   @stations[camera].note_visit(view, is_pressing)
-  @count_under_way(visit, 1)
   visit
 }
 
@@ -570,12 +567,12 @@ pub fn Patrol.end_visit(edit self, visit: Visit, outcome: Outcome, now: Monotoni
   }
 
   // However it ends, no cell goes on waiting for it.
-  claim every cell, count in @visits_under_way {
-    count == (old @visits_under_way)[cell] - share_in(visit, old @stations, cell)
+  claim every cell, count in @approaches.counts {
+    count == (old @approaches.counts)[cell] - share_in(visit, old @stations, cell)
   }
 
-  @count_under_way(visit, -1)
   edit station = @stations[visit.camera]
+  if not visit.is_recheck { @approaches.end(station.views[visit.view].cells) }
   if visit.is_keeping_up and outcome is not :unkept(_) { station.note_keeping_up(visit.began, now) }
 
   match outcome {
@@ -621,16 +618,6 @@ spec fn follows_visit(was: Station, station: Station, view: Size, outcome: Outco
   }
 }
 
-// A recheck is likely to fail, so other cameras don't count on it.
-fn Patrol.count_under_way(edit self, visit: Visit, change: Int) {
-  claim every cell, count in @visits_under_way {
-    count == (old @visits_under_way)[cell] + change * share_in(visit, @stations, cell)
-  }
-
-  if visit.is_recheck { return }
-  for cell in @stations[visit.camera].views[visit.view].cells { @visits_under_way[cell] += change }
-}
-
 // What a visit adds to a cell's count of the visits under way.
 spec fn share_in(visit: Visit, stations: [Station], cell: Int) -> Int {
   if visit.is_recheck { return 0 }
@@ -641,7 +628,7 @@ fn Patrol.urgency(self, cell: Size, now: MonotonicTime) -> i128 {
   // A cell with time in hand never outranks one that's due, unless a camera is turning to that one.
   claim if @has_time_in_hand(cell, now) {
     result < planner.due
-  } else if now >= @started and @visits_under_way[cell] == 0 {
+  } else if now >= @started and @approaches.counts[cell] == 0 {
     result >= planner.due
   }
 
@@ -654,10 +641,7 @@ fn Patrol.urgency(self, cell: Size, now: MonotonicTime) -> i128 {
     none => planner.due + planner.urgency(now - @started, interval)
   }
 
-  // A cell that another camera is turning to still counts for half, since it may never get there.
-  // Once that camera is late, a cell that's half due can't wait to find out.
-  is_let_down = now > @expected_by[cell] and urgency >= planner.due / 2
-  if @visits_under_way[cell] > 0 and not is_let_down { urgency / 2 } else { urgency }
+  @approaches.discount(cell, urgency, now)
 }
 
 pub fn Patrol.revisit_time(self, cell: Size) -> Interval {
@@ -690,8 +674,8 @@ pub proof fn more_danger_is_never_less_urgent(
   require Int(calm.terrain.cells[calm_cell].danger) <= Int(tense.terrain.cells[tense_cell].danger)
   require 0s <= calm.waited(calm_cell, now) <= tense.waited(tense_cell, now)
   require calm.last_seen.times[calm_cell] is not none or tense.last_seen.times[tense_cell] is none
-  require calm.visits_under_way[calm_cell] >= tense.visits_under_way[tense_cell]
-  require calm.expected_by[calm_cell] >= tense.expected_by[tense_cell]
+  require calm.approaches.counts[calm_cell] >= tense.approaches.counts[tense_cell]
+  require calm.approaches.expected_by[calm_cell] >= tense.approaches.expected_by[tense_cell]
   claim calm.urgency(calm_cell, now) <= tense.urgency(tense_cell, now)
 
   (lower, higher) = (calm.terrain.cells[calm_cell].danger, tense.terrain.cells[tense_cell].danger)

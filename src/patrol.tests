@@ -157,7 +157,7 @@ test "a visit that fails or is interrupted sees nothing" {
   var patrol = patrol_of([:high], [camera_with("north", [[0]])], now)
   visit = patrol.begin_visit(0, now) else panic("the camera is free")
   patrol.end_visit(visit, each(:failed(:unclear), :interrupted), now)
-  expect patrol.last_seen.times == [none] and patrol.visits_under_way == [0]
+  expect patrol.last_seen.times == [none] and patrol.approaches.counts == [0]
 }
 
 test "a picture that arrives late doesn't hide a newer one" {
