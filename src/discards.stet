@@ -1,12 +1,16 @@
-// Passes each discard from its command's task to the thread that carries them out.
+// The `discard` command's work. Its task passes the request to the disk's thread, which removes the
+// pictures and passes back the answer.
 import cores
 import io
+import semaphore
 import tasks
 import server/mailbox
 import ./archive { Archive, FolderId }
-import ./keeper { OtherFolder }
+import ./disk { remove }
+import ./live { Live }
 import ./picture_number { NumberRange }
 import ./site { UnknownName }
+import ./trays
 
 pub data Discard { folder: FolderId?, camera: Text, range: NumberRange }
 
@@ -19,30 +23,36 @@ pub type Answer =
 
 pub locked port Discards = mailbox.Mailbox<Discard, Answer>
 
+// Discards take turns, so that no picture is counted by two of them.
+pub locked port DiscardTurns = semaphore.Semaphore
+
+// The patrol's data folder isn't the one that a discard was given.
+data OtherFolder {}
+
 // Waits for as long as the disk takes.
-pub fn ask(discard: Discard) -> Answer {
-  mailbox.call(Discards, discard) catch _ { :stopped }
+pub fn ask(request: Discard) -> Answer {
+  mailbox.call(Discards, request) catch _ { :stopped }
 }
 
 // Runs until it's canceled.
 pub fn serve(archive: Archive) {
-  mailbox.serve_each(Discards, discard => {
-    cores.without_blocking(() => carry_out(discard, archive)) catch _ { :stopped }
+  mailbox.serve_each(Discards, request => {
+    cores.without_blocking(() => carry_out(request, archive)) catch _ { :stopped }
   })
 }
 
-fn carry_out(discard: Discard, archive: Archive) -> Answer {
+fn carry_out(request: Discard, archive: Archive) -> Answer {
   // It discards just what was asked for, and succeeds only if that did.
-  claim before keeper.discard(from, folder, camera, range) {
+  claim before discard(from, folder, camera, range) {
     from == archive
-      and folder == discard.folder
-      and camera == discard.camera
-      and range == discard.range
+      and folder == request.folder
+      and camera == request.camera
+      and range == request.range
   }
 
-  claim if result is :discarded(count) { keeper.discard returned count }
+  claim if result is :discarded(count) { discard returned count }
 
-  :discarded(keeper.discard(archive, discard.folder, discard.camera, discard.range)) catch e {
+  :discarded(discard(archive, request.folder, request.camera, request.range)) catch e {
     match e {
       OtherFolder(_) => :other_folder(describe(archive.data_folder))
       UnknownName(_) => :unknown_camera
@@ -56,4 +66,129 @@ fn carry_out(discard: Discard, archive: Archive) -> Answer {
 fn describe(folder: Path) -> Text {
   whole = io.real_path(folder) catch _ { return folder.display() }
   if whole == folder.display() { whole } else { "{folder.display()} ({whole})" }
+}
+
+// Removes a camera's pictures in `range`, and returns how many once no power cut can bring them
+// back. It goes by the folder, which may have files that the patrol couldn't read or remove before.
+pub fn discard(archive: Archive, folder: FolderId?, camera: Str, range: NumberRange) -> Int {
+  // Before each file goes, the archive is again found to be the folder that was given.
+  claim before io.remove(_, _) {
+    last Archive.id(archive) returned some(found)
+      and found == folder
+      and Archive.id.calls.size > io.remove.calls.size
+  }
+
+  // A file goes only if it's in range, its own label names the camera, and the table can't show it.
+  claim before io.remove(file, _) {
+    any Live.forget_pictures(forgotten, _, _) returned _ {
+      any number in forgotten {
+        file == archive.file(number) and range.has(number) and is_labeled(archive, number, camera)
+      }
+    }
+  }
+
+  // That waits until the patrol has heard of whatever was listed.
+  claim before Live.forget_pictures(_, _, _) {
+    last Live.find_camera(camera) returned position
+      and after Archive.numbers(_) returned _ { trays.wait_until_recorded(position) returned _ }
+  }
+
+  claim never uses files except [Archive.id, Archive.numbers, Archive.find, io.remove, io.sync]
+
+  // It succeeds only once every such file that it listed has gone, and the folder is then synced.
+  claim if succeeds {
+    last Archive.numbers(archive) returned numbers and every number in numbers {
+      not range.has(number) or is_spared(archive, number, camera) or is_removed(archive, number)
+    }
+  }
+
+  claim if succeeds {
+    any io.sync(synced) returned _ { synced == archive.folder() }
+  }
+
+  claim before io.remove(_, _) { io.sync never called }
+
+  check_folder(archive, folder)
+  position = Live.find_camera(camera)
+  listed = archive.numbers()
+  trays.wait_until_recorded(position)
+
+  semaphore.with_permit(DiscardTurns, () => discard_among(listed, archive, folder, camera, range))
+}
+
+// A file that can't be read or removed doesn't spare the others.
+fn discard_among(
+  listed: [Int],
+  archive: Archive,
+  folder: FolderId?,
+  camera: Str,
+  range: NumberRange,
+) -> Int {
+  claim if succeeds {
+    every number in listed {
+      not range.has(number) or is_spared(archive, number, camera) or is_removed(archive, number)
+    }
+  }
+
+  var chosen = Set<Int>(), failure: io.Error? = none
+  for at, number in listed {
+    invariant every each in chosen { range.has(each) and is_labeled(archive, each, camera) }
+    invariant failure is not none or every done in listed[..at] {
+      not range.has(done) or is_spared(archive, done, camera) or chosen.has(done)
+    }
+
+    if not range.has(number) { continue }
+    found = archive.find(number) catch e {
+      failure = failure else e
+      continue
+    }
+
+    if found is :whole(label) and label.camera == camera { chosen.add(number) }
+  }
+
+  // That may have taken so long that another folder has been put in its place.
+  check_folder(archive, folder)
+  Live.forget_pictures(chosen, Clock.monotonic(), Clock.now())
+  for number in chosen {
+    invariant failure is not none
+      or every each in chosen { _rest.has(each) or is_removed(archive, each) }
+
+    check_folder(archive, folder)
+    remove(archive.file(number)) catch e {
+      failure = failure else e
+      Live.note_unwanted_file(number)
+    }
+  }
+
+  // This is needed even if none was chosen, since an earlier removal may not have been synced.
+  io.sync(archive.folder())
+  if failure is some(cause) { fail cause }
+  prove every number in listed {
+    not range.has(number) or is_spared(archive, number, camera) or chosen.has(number)
+  }
+
+  chosen.size
+}
+
+fn check_folder(archive: Archive, given: FolderId?) {
+  if given is none or archive.id() != given { fail OtherFolder {} }
+}
+
+spec fn is_labeled(archive: Archive, number: Int, camera: Str) -> Bool {
+  any Archive.find(searched, sought) returned found {
+    searched == archive and sought == number and found is :whole(label) and label.camera == camera
+  }
+}
+
+// The file has been found to be another camera's, or no picture.
+spec fn is_spared(archive: Archive, number: Int, camera: Str) -> Bool {
+  any Archive.find(searched, sought) returned found {
+    searched == archive
+      and sought == number
+      and if found is :whole(label) { label.camera != camera }
+  }
+}
+
+spec fn is_removed(archive: Archive, number: Int) -> Bool {
+  any io.remove(file, _) returned _ { file == archive.file(number) }
 }

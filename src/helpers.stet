@@ -10,9 +10,10 @@ import semaphore
 import tasks
 import ./archive { Archive }
 import ./change_log
-import ./discards
-import ./keeper { DiscardTurns, NamingTurns }
+import ./discards { DiscardTurns }
 import ./numbering { Numbering, Numbers }
+import ./picture_writer { NamingTurns }
+import ./room
 import ./saver
 
 pub type Helper = disk | log
@@ -55,9 +56,9 @@ fn write_log() {
 fn use_disk(duties: Duties) {
   _ = tasks.all(
     () => tasks.each_index(duties.camera_count, camera => {
-      until_canceled(() => keeper.keep_offers(duties.archive, camera))
+      until_canceled(() => picture_writer.keep_offers(duties.archive, camera))
     }),
-    () => until_canceled(() => keeper.keep_making_room(duties.archive)),
+    () => until_canceled(() => room.keep_making_room(duties.archive)),
     () => until_canceled(() => saver.run(duties.orders_file)),
     () => discards.serve(duties.archive),
   )

@@ -18,16 +18,17 @@ import ./danger { Danger }
 import ./discards { Discards }
 import ./dispatch { Request }
 import ./helpers { Duties }
-import ./keeper
 import ./live { Live }
 import ./lookup
 import ./numbering
 import ./orders { Orders }
 import ./patrol { Patrol }
 import ./picture_number { Number, NumberRange }
+import ./picture_writer
 import ./saver { Saves }
 import ./screen
 import ./site { Name, Site, UnknownName }
+import ./stocktaking
 import ./sweep { Sweeper }
 import ./trays { Trays }
 
@@ -42,8 +43,8 @@ claim never uses io.save except [saver.save_latest, numbering.Reservation.save]
 
 // Only a visit's accepted picture is kept.
 claim never uses Trays.offer except [Sweeper.attempt]
-claim never uses keeper.keep except [keeper.keep_offers]
-claim never uses Trays.deliver except [keeper.keep_offers]
+claim never uses picture_writer.keep except [picture_writer.keep_offers]
+claim never uses Trays.deliver except [picture_writer.keep_offers]
 
 // No file is removed unless it's named as a picture or a draft, and no rename replaces one.
 claim before io.remove(file, _) {
@@ -69,8 +70,8 @@ claim never uses files except [
 
 // Only a request discards pictures.
 claim never uses discards.ask except [dispatch.carry_out]
-claim never uses keeper.discard except [discards.serve]
-claim never uses Live.forget_pictures except [keeper.discard]
+claim never uses discards.discard except [discards.serve]
+claim never uses Live.forget_pictures except [discards.discard]
 
 // What's saved was read for that save, so older orders can't overwrite newer ones.
 claim never uses Saves.note_saved except [saver.save_latest]
@@ -167,7 +168,7 @@ fn run(folder: Path, socket: Path) {
   // Listening comes first, so that a command waits while a large archive is read, and doesn't fail.
   listener = net.listen_at(socket)
   pictures = Archive { data_folder: folder }
-  highest_number = keeper.take_stock(pictures, edit state)
+  highest_number = stocktaking.take_stock(pictures, edit state)
   camera_count = layout.cameras.size
   with Live = state,
       Trays = trays.new(camera_count),

@@ -2,8 +2,8 @@
 import io
 import json
 import tasks
+import ./disk { disk_timeout }
 import ./live { Live }
-import ./trays { disk_timeout }
 
 const retry_pause = 5s
 

@@ -2,9 +2,7 @@
 // Each camera has a tray, and stops waiting in time however long the disk takes.
 import tasks
 import ./archive { Kept, Label }
-
-// How long a camera or a command waits for the disk.
-pub const disk_timeout = 30s
+import ./disk { disk_timeout }
 
 const changed = tasks.Notify.new()
 const picture_recorded = tasks.Notify.new()

@@ -1,18 +1,10 @@
 import system { FakeDisk }
+import ./discards { DiscardTurns, discard }
+import ./live { Live }
 import ./numbering { Numbering, Numbers }
-import ./picture_number { Number }
-import ./samples { camera_with, patrol_of }
+import ./sample_archive { deadline, kept, label_of, patrol_with_six, range_of }
 
 with Fs, Disk, FileInfo, FileControl = FakeDisk.new()
-
-const kept = Archive { data_folder: "data" }
-
-fn label_of(picture: Str) -> Label {
-  time = Moment.from_ms(1_800_000_000_123)
-  Label { time, camera: "north", preset: 2, cells: ["bald ridge", "creek"], size: picture.size }
-}
-
-fn deadline() -> MonotonicTime { Clock.monotonic() + trays.disk_timeout }
 
 // One run of the patrol, in which a camera for each picture keeps it at the same time.
 fn keep_all(pictures: [Text]) -> List<Int?> {
@@ -90,72 +82,6 @@ test "wherever the power is cut, what was kept stays whole and no number is used
   used = shown + numbers.filter_map(number => number) + kept.numbers()
   Disk.power_loss_after = -1
   expect keep_all(["four"]) is [some(next)] and used.all(number => number < next)
-}
-
-// Keeps six pictures of one cell, and starts a patrol on them. The odd ones are north's.
-fn patrol_with_six() -> Patrol {
-  with NamingTurns = semaphore.Semaphore.new(1), Numbers = Numbering(0) {
-    for camera in ["north", "south", "north", "south", "north", "south"] {
-      _ = keep(
-        kept,
-        0,
-        Label { ..label_of("x"), time: Clock.now(), camera, cells: ["c0"] },
-        "x",
-        deadline(),
-      )
-    }
-  }
-
-  cameras = [camera_with("north", [[0]]), camera_with("south", [[0]])]
-  var patrol = patrol_of([:high], cameras, Clock.monotonic())
-  _ = take_stock(kept, edit patrol)
-  patrol
-}
-
-fn range_of(first: Str, last: Str) -> NumberRange {
-  (some(low), some(high)) = (Number.read(first), Number.read(last)) else panic("they're numbers")
-  NumberRange { first: low, last: high }
-}
-
-// Returns whether it succeeded.
-fn discard_south(first: Str, last: Str) -> Bool {
-  id = kept.id() catch _ { return false }
-  with Trays = trays.new(2), DiscardTurns = semaphore.Semaphore.new(1) {
-    _ = discard(kept, id, "south", range_of(first, last)) catch _ { return false }
-  }
-
-  true
-}
-
-test "whichever call fails, a discard succeeds only once its pictures have gone for good" {
-  with Live = patrol_with_six() {
-    Fs.failing_calls = [each(0..60)]
-    has_succeeded = discard_south("3", "6")
-    Fs.failing_calls = []
-    expect has_succeeded or discard_south("3", "6")
-  }
-
-  Disk.restart(each(0..4))
-  expect kept.numbers() == [1, 2, 3, 5]
-}
-
-test "wherever the power is cut, a discard that succeeded holds, and no other picture is lost" {
-  with Live = patrol_with_six() {
-    Disk.power_loss_after = each(0..6)
-    has_succeeded = discard_south("3", "6")
-    Disk.restart(each(0..8))
-    expect kept.numbers().filter(number => has_succeeded or number is not 4 | 6) == [1, 2, 3, 5]
-  }
-}
-
-test "a picture that went just before a discard, to make room, doesn't come back" {
-  with Live = patrol_with_six() {
-    remove(kept.file(2))
-    expect discard_south("1", "3")
-  }
-
-  Disk.restart(each(0..8))
-  expect kept.numbers() == [1, 3, 4, 5, 6]
 }
 
 fn offer_of(camera: Str) -> Offer {
