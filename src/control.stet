@@ -32,7 +32,7 @@ pub fn ask(socket: Path, request: Request) -> Reply {
   }
 
   // A discard takes as long as its pictures need, and there may be millions.
-  timeout = if request is :discard(_, _, _) { forever } else { reply_timeout }
+  timeout = if request is :discard(_) { forever } else { reply_timeout }
   tasks.limit_waits(timeout, () => {
     connection.add("{json.encode(request)}\n")
     receive<Reply>(connection)

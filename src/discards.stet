@@ -9,17 +9,22 @@ import ./archive { Archive, FolderId }
 import ./disk { remove }
 import ./live { Live }
 import ./picture_number { NumberRange }
-import ./site { UnknownName }
+import ./site { Name, UnknownName }
 import ./trays
 
-pub data Discard { folder: FolderId?, camera: Text, range: NumberRange }
+// `folder` is the data folder that the command was given, or none if it couldn't be identified.
+pub data Discard { folder: FolderId?, camera: Name, range: NumberRange }
 
-pub type Answer =
-  | discarded(count: Int)
-  | other_folder(in_use: Text)
-  | unknown_camera
-  | failed(cause: io.Error)
-  | stopped
+// It crosses the socket as a list of three, which a patrol of an earlier version understands too.
+pub Discard is StandIn {
+  fn stand_in(self) -> (FolderId?, Name, NumberRange) { (@folder, @camera, @range) }
+
+  fn from_stand_in(take parts: (FolderId?, Name, NumberRange)) -> Discard? {
+    Discard { folder: parts.0, camera: parts.1, range: parts.2 }
+  }
+}
+
+pub type Answer = discarded(count: Int) | failed(reason: Text) | stopped
 
 pub locked port Discards = mailbox.Mailbox<Discard, Answer>
 
@@ -27,7 +32,7 @@ pub locked port Discards = mailbox.Mailbox<Discard, Answer>
 pub locked port DiscardTurns = semaphore.Semaphore
 
 // The patrol's data folder isn't the one that a discard was given.
-data OtherFolder {}
+data WrongFolder {}
 
 // Waits for as long as the disk takes.
 pub fn ask(request: Discard) -> Answer {
@@ -43,20 +48,15 @@ pub fn serve(archive: Archive) {
 
 fn carry_out(request: Discard, archive: Archive) -> Answer {
   // It discards just what was asked for, and succeeds only if that did.
-  claim before discard(from, folder, camera, range) {
-    from == archive
-      and folder == request.folder
-      and camera == request.camera
-      and range == request.range
-  }
-
+  claim before discard(from, asked) { from == archive and asked == request }
   claim if result is :discarded(count) { discard returned count }
 
-  :discarded(discard(archive, request.folder, request.camera, request.range)) catch e {
+  :discarded(discard(archive, request)) catch e {
     match e {
-      OtherFolder(_) => :other_folder(describe(archive.data_folder))
-      UnknownName(_) => :unknown_camera
-      io.Error(cause) => :failed(cause)
+      WrongFolder(_) =>
+        :failed("the patrol is using another data folder: {describe(archive.data_folder)}")
+      UnknownName(unknown) => :failed(unknown.message())
+      io.Error(cause) => :failed("some of those pictures may be left, so try again: {cause}")
       NoAnswer(_) | tasks.CancelReason(_) => :stopped
     }
   }
@@ -70,11 +70,11 @@ fn describe(folder: Path) -> Text {
 
 // Removes a camera's pictures in `range`, and returns how many once no power cut can bring them
 // back. It goes by the folder, which may have files that the patrol couldn't read or remove before.
-pub fn discard(archive: Archive, folder: FolderId?, camera: Str, range: NumberRange) -> Int {
+pub fn discard(archive: Archive, request: Discard) -> Int {
   // Before each file goes, the archive is again found to be the folder that was given.
   claim before io.remove(_, _) {
     last Archive.id(archive) returned some(found)
-      and found == folder
+      and found == request.folder
       and Archive.id.calls.size > io.remove.calls.size
   }
 
@@ -82,14 +82,16 @@ pub fn discard(archive: Archive, folder: FolderId?, camera: Str, range: NumberRa
   claim before io.remove(file, _) {
     any Live.forget_pictures(forgotten, _, _) returned _ {
       any number in forgotten {
-        file == archive.file(number) and range.has(number) and is_labeled(archive, number, camera)
+        file == archive.file(number)
+          and request.range.has(number)
+          and is_labeled(archive, number, request.camera)
       }
     }
   }
 
   // That waits until the patrol has heard of whatever was listed.
   claim before Live.forget_pictures(_, _, _) {
-    last Live.find_camera(camera) returned position
+    last Live.find_camera(request.camera) returned position
       and after Archive.numbers(_) returned _ { trays.wait_until_recorded(position) returned _ }
   }
 
@@ -98,7 +100,9 @@ pub fn discard(archive: Archive, folder: FolderId?, camera: Str, range: NumberRa
   // It succeeds only once every such file that it listed has gone, and the folder is then synced.
   claim if succeeds {
     last Archive.numbers(archive) returned numbers and every number in numbers {
-      not range.has(number) or is_spared(archive, number, camera) or is_removed(archive, number)
+      not request.range.has(number)
+        or is_spared(archive, number, request.camera)
+        or is_removed(archive, number)
     }
   }
 
@@ -108,52 +112,51 @@ pub fn discard(archive: Archive, folder: FolderId?, camera: Str, range: NumberRa
 
   claim before io.remove(_, _) { io.sync never called }
 
-  check_folder(archive, folder)
-  position = Live.find_camera(camera)
+  check_folder(archive, request.folder)
+  position = Live.find_camera(request.camera)
   listed = archive.numbers()
   trays.wait_until_recorded(position)
 
-  semaphore.with_permit(DiscardTurns, () => discard_among(listed, archive, folder, camera, range))
+  semaphore.with_permit(DiscardTurns, () => discard_among(listed, archive, request))
 }
 
 // A file that can't be read or removed doesn't spare the others.
-fn discard_among(
-  listed: [Int],
-  archive: Archive,
-  folder: FolderId?,
-  camera: Str,
-  range: NumberRange,
-) -> Int {
+fn discard_among(listed: [Int], archive: Archive, request: Discard) -> Int {
   claim if succeeds {
     every number in listed {
-      not range.has(number) or is_spared(archive, number, camera) or is_removed(archive, number)
+      not request.range.has(number)
+        or is_spared(archive, number, request.camera)
+        or is_removed(archive, number)
     }
   }
 
   var chosen = Set<Int>(), failure: io.Error? = none
   for at, number in listed {
-    invariant every each in chosen { range.has(each) and is_labeled(archive, each, camera) }
-    invariant failure is not none or every done in listed[..at] {
-      not range.has(done) or is_spared(archive, done, camera) or chosen.has(done)
+    invariant every each in chosen {
+      request.range.has(each) and is_labeled(archive, each, request.camera)
     }
 
-    if not range.has(number) { continue }
+    invariant failure is not none or every done in listed[..at] {
+      not request.range.has(done) or is_spared(archive, done, request.camera) or chosen.has(done)
+    }
+
+    if not request.range.has(number) { continue }
     found = archive.find(number) catch e {
       failure = failure else e
       continue
     }
 
-    if found is :whole(label) and label.camera == camera { chosen.add(number) }
+    if found is :whole(label) and label.camera == request.camera { chosen.add(number) }
   }
 
   // That may have taken so long that another folder has been put in its place.
-  check_folder(archive, folder)
+  check_folder(archive, request.folder)
   Live.forget_pictures(chosen, Clock.monotonic(), Clock.now())
   for number in chosen {
     invariant failure is not none
       or every each in chosen { _rest.has(each) or is_removed(archive, each) }
 
-    check_folder(archive, folder)
+    check_folder(archive, request.folder)
     remove(archive.file(number)) catch e {
       failure = failure else e
       Live.note_unwanted_file(number)
@@ -164,14 +167,16 @@ fn discard_among(
   io.sync(archive.folder())
   if failure is some(cause) { fail cause }
   prove every number in listed {
-    not range.has(number) or is_spared(archive, number, camera) or chosen.has(number)
+    not request.range.has(number)
+      or is_spared(archive, number, request.camera)
+      or chosen.has(number)
   }
 
   chosen.size
 }
 
 fn check_folder(archive: Archive, given: FolderId?) {
-  if given is none or archive.id() != given { fail OtherFolder {} }
+  if given is none or archive.id() != given { fail WrongFolder {} }
 }
 
 spec fn is_labeled(archive: Archive, number: Int, camera: Str) -> Bool {

@@ -8,7 +8,8 @@ with Fs, Disk, FileInfo, FileControl = FakeDisk.new()
 fn discard_south(first: Str, last: Str) -> Bool {
   id = kept.id() catch _ { return false }
   with Trays = trays.new(2), DiscardTurns = semaphore.Semaphore.new(1) {
-    _ = discard(kept, id, "south", range_of(first, last)) catch _ { return false }
+    request = Discard { folder: id, camera: "south", range: range_of(first, last) }
+    _ = discard(kept, request) catch _ { return false }
   }
 
   true

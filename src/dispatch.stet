@@ -2,12 +2,10 @@
 import io
 import json { Json }
 import tasks
-import ./archive { FolderId }
 import ./custody { HeldByOther }
 import ./danger { Danger }
 import ./discards { Discard }
 import ./live { Live }
-import ./picture_number { NumberRange }
 import ./saver { DiskStalled }
 import ./site { Name, UnknownName }
 
@@ -18,31 +16,36 @@ pub type Request =
   | hold(camera: Name, dispatcher: Name)
   | release(camera: Name, dispatcher: Name)
   | danger(level: Danger, cells: List<Text>)
-  | discard(folder: FolderId?, camera: Name, range: NumberRange)
+  | discard(Discard)
 
 pub Request is Json
+
+test "a discard crosses the socket in the form that earlier versions use" {
+  folder = each(`{"device":65024,"inode":99}`, "null")
+  line = `{"discard":[FOLDER,"north",{"first":"1","last":"20"}]}`.replace("FOLDER", folder)
+  request = json.decode<Request>(line)
+  expect request is :discard(discard) and discard.camera == "north" and discard.range.has(20)
+  expect json.encode(request) == line
+}
 
 pub type Reply = done(output: Text) | failed(reason: Text)
 pub Reply is Json
 
 data HoldEnded {}
-data WrongFolder { in_use: Text }
-data NotDiscarded { cause: io.Error }
+data NotDiscarded { reason: Text }
 
 pub fn handle(request: Request) -> Reply {
   claim (result is :done(_)) == carry_out(request) returned _
 
   output = carry_out(request) catch e {
     return :failed(match e {
-      UnknownName(:camera(name)) => "there's no camera named {name}"
-      UnknownName(:cell(name)) => "there's no cell named {name}"
+      UnknownName(unknown) => unknown.message()
       HeldByOther(held) => "that camera is held by {held.holder}"
       io.Error(cause) => not_saved("{cause}")
       DiskStalled(_) => not_saved("the disk isn't answering")
       NoAnswer(_) => "the patrol is stopping"
       HoldEnded(_) => "the hold was released before the camera could be handed over"
-      WrongFolder(wrong) => "the patrol is using another data folder: {wrong.in_use}"
-      NotDiscarded(problem) => "some of those pictures may be left, so try again: {problem.cause}"
+      NotDiscarded(problem) => problem.reason
     })
   }
 
@@ -54,7 +57,7 @@ fn not_saved(reason: Str) -> Text {
 }
 
 fn carry_out(request: Request) -> Text {
-  claim if succeeds and request is not :status | :discard(_, _, _) { saver.save_orders returned _ }
+  claim if succeeds and request is not :status | :discard(_) { saver.save_orders returned _ }
 
   // It gives the order that was asked for, and no other.
   claim before Live.hold(camera, dispatcher) { request == :hold(camera, dispatcher) }
@@ -63,19 +66,13 @@ fn carry_out(request: Request) -> Text {
     request is :danger(asked, named) and level == asked and cells == named
   }
 
-  claim if succeeds and request is not :status | :discard(_, _, _) {
+  claim if succeeds and request is not :status | :discard(_) {
     Live.hold returned _ or Live.release returned _ or Live.set_danger returned _
   }
 
   // It discards just what was asked for, and succeeds only if that did.
-  claim before discards.ask(discard) {
-    request is :discard(folder, camera, range)
-      and discard.folder == folder
-      and discard.camera == camera
-      and discard.range == range
-  }
-
-  claim if succeeds and request is :discard(_, _, _) { discards.ask returned :discarded(_) }
+  claim before discards.ask(discard) { request == :discard(discard) }
+  claim if succeeds and request is :discard(_) { discards.ask returned :discarded(_) }
 
   // It succeeds only once the orders have been saved, after this one.
   claim if succeeds {
@@ -109,11 +106,9 @@ fn carry_out(request: Request) -> Text {
       saver.save_orders()
       "danger is {level.name} in {cells.size.with_noun("cell", "cells")}\n"
     }
-    :discard(folder, camera, range) => match discards.ask(Discard { folder, camera, range }) {
+    :discard(discard) => match discards.ask(discard) {
       :discarded(count) => "discarded {count.with_noun("picture")}\n"
-      :other_folder(in_use) => fail WrongFolder { in_use }
-      :unknown_camera => fail UnknownName.camera(camera)
-      :failed(cause) => fail NotDiscarded { cause }
+      :failed(reason) => fail NotDiscarded { reason }
       :stopped => fail NoAnswer {}
     }
   }

@@ -15,7 +15,7 @@ import ./archive { Archive }
 import ./camera_api { CameraApi }
 import ./control
 import ./danger { Danger }
-import ./discards { Discards }
+import ./discards { Discard, Discards }
 import ./dispatch { Request }
 import ./helpers { Duties }
 import ./live { Live }
@@ -220,7 +220,7 @@ fn perform(options: Options) {
     :discard(camera, range) => {
       // The patrol refuses a folder that can't be identified, and names its own.
       id = Archive { data_folder: folder }.id() catch _ { none }
-      ask(socket, :discard(id, camera, range))
+      ask(socket, :discard(Discard { folder: id, camera, range }))
     }
   }
 }

@@ -1,5 +1,5 @@
 import system { FakeDisk }
-import ./discards { DiscardTurns, discard }
+import ./discards { Discard, DiscardTurns, discard }
 import ./live { Live }
 import ./numbering { Numbering, Numbers }
 import ./sample_archive { deadline, kept, label_of, patrol_with_six, range_of }
@@ -111,9 +111,9 @@ test "a discard waits until the patrol has heard of a picture that has just been
       keep_offer(kept, 1, Trays.take_offer(1) else panic("it was offered"))
     }
 
-    id = kept.id()
+    request = Discard { folder: kept.id(), camera: "south", range }
     (count, _) = tasks.all(
-      () => discard(kept, id, "south", range),
+      () => discard(kept, request),
       () => {
         _ = tasks.sleep(1m)
         expect Trays.collect(1) is some(:kept(picture)) and kept.numbers().has(picture.number)

@@ -42,6 +42,13 @@ pub data View { preset: Int, cells: List<Size> }
 // A command names a camera or a cell that the site doesn't have.
 pub type UnknownName = camera(Text) | cell(Text)
 
+pub fn UnknownName.message(self) -> Text {
+  match self {
+    :camera(name) => "there's no camera named {name}"
+    :cell(name) => "there's no cell named {name}"
+  }
+}
+
 // The file itself refers to cells by name.
 data SiteFile is Json {
   cells: Map<Name, Danger>,
