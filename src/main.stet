@@ -130,11 +130,11 @@ fn check() {
   Console.print("cameras: {cameras.size}, views: {views}, cells: {cells.size}")
 }
 
-fn sweep_all(layout: Site, pictures: Archive) {
+fn sweep_all(layout: Site, stall_reason: Str) {
   with Http = client.new_pool(quiet: true) {
     tasks.each_index(layout.cameras.size, camera => {
       api = CameraApi(layout.cameras[camera].address)
-      Sweeper { camera, api, tuning: layout.tuning, archive: pictures }.run()
+      Sweeper { camera, api, tuning: layout.tuning, stall_reason }.run()
     })
   }
 }
@@ -176,8 +176,9 @@ fn run(folder: Path, socket: Path) {
       Discards = mailbox.new() {
     if has_overridden_orders { saver.save_at_start(orders_file) }
     duties = Duties { archive: pictures, orders_file, camera_count, highest_number }
+    stall_reason = pictures.complaint(:busy)
     show_during(duties, () => {
-      _ = tasks.all(() => control.serve(listener), () => sweep_all(layout, pictures))
+      _ = tasks.all(() => control.serve(listener), () => sweep_all(layout, stall_reason))
     })
   }
 }

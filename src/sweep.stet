@@ -1,7 +1,6 @@
 // The task that drives one camera. Each camera has its own, so a slow one holds up no other.
 import tasks
 import web
-import ./archive { Archive }
 import ./camera_api { CameraApi }
 import ./live { Live }
 import ./patrol { Outcome, Visit }
@@ -18,7 +17,12 @@ const idle_pause = 2s
 // camera that answers with the latest frame of its video.
 const settle_margin = 250ms
 
-pub data Sweeper { camera: Size, api: CameraApi, tuning: Tuning, archive: Archive }
+pub data Sweeper {
+  camera: Size,
+  api: CameraApi,
+  tuning: Tuning,
+  stall_reason: Text,  // what to report of a picture that the disk takes too long over
+}
 
 data Reading { status: Status, asked_at: MonotonicTime }
 data Interrupted {}
@@ -146,7 +150,7 @@ fn Sweeper.keep(self, visit: Visit, sighting: Sighting) -> Outcome {
     some(:kept(kept)) => :seen(sighting, kept)
     some(:unkept(reason)) => :unkept(reason)
     none if tasks.is_canceled() => :interrupted
-    none => :unkept(@archive.complaint(:busy))
+    none => :unkept(@stall_reason)
   }
 }
 
