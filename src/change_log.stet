@@ -1,21 +1,21 @@
 // Prints a line whenever the state of a camera, a cell or the keeping of pictures changes.
 import io
 import tasks
-import ./keeping { Keeping }
 import ./live { Live }
 import ./report { Report }
+import ./storage_health { StorageHealth }
 
 const check_interval = 1s
 
 // Runs until it's canceled, or fails if the output is lost for any reason but a full disk.
 pub fn run() {
-  var previous = List<Text>(), keeping = Keeping()
+  var previous = List<Text>(), storage = StorageHealth()
   while tasks.sleep(check_interval) is :woke {
     latest = Live.report(Clock.monotonic())
     current = states(latest)
     now = report.date_and_time(Clock.now())
     var changes = ""
-    for line in latest.keeping.news_since(keeping) { changes.add("{now} {line}\n") }
+    for line in latest.storage.news_since(storage) { changes.add("{now} {line}\n") }
     for at, line in current {
       if previous.get(at) != line { changes.add("{now} {line}\n") }
     }
@@ -26,7 +26,7 @@ pub fn run() {
     }
 
     previous = current
-    keeping = latest.keeping
+    storage = latest.storage
   }
 }
 

@@ -16,8 +16,8 @@ import ./camera_api { CameraApi }
 import ./control
 import ./danger { Danger }
 import ./discards { Discard, Discards }
+import ./disk_threads { Duties }
 import ./dispatch { Request }
-import ./helpers { Duties }
 import ./live { Live }
 import ./lookup
 import ./numbering
@@ -185,16 +185,16 @@ fn run(folder: Path, socket: Path) {
 
 fn show_during(duties: Duties, work: concurrent fn()) {
   // Any other output, here or in `work`, would stop every camera while its reader is stalled.
-  claim never uses Log except [web.Http, helpers.write_log]  // Http's pool is quiet.
-  claim never uses Stdout except [helpers.write_log, screen.show_during]
+  claim never uses Log except [web.Http, disk_threads.write_log]  // Http's pool is quiet.
+  claim never uses Stdout except [disk_threads.write_log, screen.show_during]
 
-  // So would any call on a file, while its disk is stalled, unless a helper's thread makes it.
-  claim never uses files except [helpers.use_disk]
+  // So would any call on a file, while its disk is stalled, unless the disk's thread makes it.
+  claim never uses files except [disk_threads.use_disk]
 
   if screen.is_possible() {
-    screen.show_during(() => tasks.cancel_when(() => helpers.run([:disk], duties), work))
+    screen.show_during(() => tasks.cancel_when(() => disk_threads.run([:disk], duties), work))
   } else {
-    tasks.cancel_when(() => helpers.run([:disk, :log], duties), work)
+    tasks.cancel_when(() => disk_threads.run([:disk, :log], duties), work)
   }
 }
 

@@ -9,7 +9,6 @@ import ./archive { Kept, Label }
 import ./custody { Custody, HeldByOther }
 import ./danger { Danger, Interval }
 import ./inventory { Inventory }
-import ./keeping { Keeping }
 import ./last_seen { LastSeen }
 import ./orders { Orders }
 import ./planner
@@ -20,6 +19,7 @@ import ./station {
   Fault, Link, Station, Trouble, ViewState, counts_visit, has_chore_due, is_caught_up,
   is_owed_longest, is_stuck_everywhere, keeps_backlog,
 }
+import ./storage_health { StorageHealth }
 import ./terrain { Terrain }
 
 // Cameras and cells are known by their positions in the Site.
@@ -29,7 +29,7 @@ pub type Patrol {
   pub readonly last_seen: LastSeen,
   pub readonly stations: List<Station>,
   pub readonly inventory: Inventory,
-  pub readonly keeping: Keeping = Keeping(),
+  pub readonly storage: StorageHealth = StorageHealth(),
   unwanted_files: Set<Int> = Set(),  // by number: those that are damaged, or couldn't be removed
   started: MonotonicTime,
   approaches: Approaches,

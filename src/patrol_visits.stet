@@ -164,8 +164,8 @@ pub fn Patrol.label(self, visit: Visit, time: Moment, size: Size, now: Monotonic
 pub fn Patrol.end_visit(edit self, visit: Visit, outcome: Outcome, now: MonotonicTime) {
   require visit.view < @stations[visit.camera].views.size
   claim outcome is :seen(_, _) or @last_seen == old @last_seen
-  claim @keeping.is_failing
-    == (outcome is :unkept(_) or (old @keeping.is_failing and outcome is not :seen(_, _)))
+  claim @storage.is_failing
+    == (outcome is :unkept(_) or (old @storage.is_failing and outcome is not :seen(_, _)))
 
   // A sighting marks all the cells of the view that it was taken at, and no others.
   claim if outcome is :seen(sighting, _) {
@@ -207,12 +207,12 @@ pub fn Patrol.end_visit(edit self, visit: Visit, outcome: Outcome, now: Monotoni
       @last_seen.record(station.views[visit.view], sighting, kept)
       station.note_success(visit.view)
       station.visit_time = now - visit.began
-      @keeping.note_success()
+      @storage.note_success()
     }
     :unkept(reason) => {
       station.note_success(visit.view)
       station.note_unkept()
-      @keeping.note_failure(reason)
+      @storage.note_failure(reason)
     }
     :failed(fault) =>
       station.note_failure(visit.view, Trouble { fault, at: now }, now - visit.began)

@@ -3,11 +3,11 @@ import time
 import unicode
 import ./coverage
 import ./danger { Danger }
-import ./keeping { Keeping }
 import ./patrol { Patrol }
 import ./station { Fault, Station }
+import ./storage_health { StorageHealth }
 
-pub data Report { cells: List<CellRow>, cameras: List<CameraRow>, keeping: Keeping }
+pub data Report { cells: List<CellRow>, cameras: List<CameraRow>, storage: StorageHealth }
 
 pub data CellRow {
   name: Text,
@@ -38,7 +38,7 @@ pub fn of(patrol: Patrol, now: MonotonicTime) -> Report {
   Report {
     cells: cell_rows(patrol, now),
     cameras: patrol.stations.map(camera_row),
-    keeping: patrol.keeping,
+    storage: patrol.storage,
   }
 }
 
@@ -116,7 +116,7 @@ pub fn Report.worst_first(self) -> Report {
   Report {
     cells: @cells.sorted_by(row => (not row.is_uncovered, not row.is_overdue)),
     cameras: @cameras.sorted_by(row => row.is_available),
-    keeping: @keeping,
+    storage: @storage,
   }
 }
 
@@ -136,7 +136,7 @@ pub fn Report.tables(self) -> Text {
     :right,
   ])
   cameras = unicode.format_table([camera_headings] + @cameras.map(row => row.columns()), [])
-  warning = if @keeping.warning() is some(line) { "{line}\n" } else { "" }
+  warning = if @storage.warning() is some(line) { "{line}\n" } else { "" }
   "{@summary()}\n{warning}\n{cells}\n{cameras}"
 }
 

@@ -54,7 +54,7 @@ fn take_snapshot() -> Snapshot {
 fn view(edit state: State) {
   if ui.every("refresh", refresh_interval) { state.snapshot = take_snapshot() }
   ui.label(state.snapshot.latest.summary(), style: Style { bold: true })
-  if state.snapshot.latest.keeping.warning() is some(line) { ui.label(line, style: alarm) }
+  if state.snapshot.latest.storage.warning() is some(line) { ui.label(line, style: alarm) }
   ui.panel("Cells", () => state.cell = cell_table(state.snapshot, state.cell))
 
   // The border and the headings take three rows.

@@ -16,9 +16,9 @@ import ./picture_writer { NamingTurns }
 import ./room
 import ./saver
 
-pub type Helper = disk | log
+pub type Thread = disk | log
 
-locked port Threads = cores.Crew<Helper>
+locked port Crew = cores.Crew<Thread>
 
 pub data Duties {
   archive: Archive,
@@ -27,14 +27,14 @@ pub data Duties {
   highest_number: Int,  // that any picture's file has
 }
 
-// Runs until it's canceled and every helper has ended. Only main's own task can call it.
-pub fn run(helpers: [Helper], duties: Duties) {
+// Runs until it's canceled and every thread has ended. Only main's own task can call it.
+pub fn run(threads: [Thread], duties: Duties) {
   with NamingTurns = semaphore.Semaphore.new(1), DiscardTurns = semaphore.Semaphore.new(1) {
-    with Numbers = Numbering(duties.highest_number), Threads = cores.Crew<Helper>.new() {
+    with Numbers = Numbering(duties.highest_number), Crew = cores.Crew<Thread>.new() {
       cores.with_threads(
-        Threads,
-        () => start(helpers),
-        helper => match helper {
+        Crew,
+        () => start(threads),
+        thread => match thread {
           :disk => use_disk(duties)
           :log => write_log()
         },
@@ -43,9 +43,9 @@ pub fn run(helpers: [Helper], duties: Duties) {
   }
 }
 
-fn start(helpers: [Helper]) {
-  for helper in helpers {
-    if not Threads.start(helper) { fail error.other("the system refused a thread") }
+fn start(threads: [Thread]) {
+  for thread in threads {
+    if not Crew.start(thread) { fail error.other("the system refused a thread") }
   }
 }
 
