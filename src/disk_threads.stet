@@ -56,14 +56,16 @@ fn write_log() {
 fn use_disk(duties: Duties) {
   _ = tasks.all(
     () => tasks.each_index(duties.camera_count, camera => {
-      until_canceled(() => picture_writer.keep_offers(duties.archive, camera))
+      without_blocking_others(() => picture_writer.keep_offers(duties.archive, camera))
     }),
-    () => until_canceled(() => room.keep_making_room(duties.archive)),
-    () => until_canceled(() => saver.run(duties.orders_file)),
+    () => without_blocking_others(() => room.keep_making_room(duties.archive)),
+    () => without_blocking_others(() => saver.run(duties.orders_file)),
     () => discards.serve(duties.archive),
   )
 }
 
-fn until_canceled(work: concurrent fn()) {
+// A call on a file would otherwise stop every task of this thread until the disk answered. `work`
+// is interrupted only when the patrol stops, so that isn't a failure.
+fn without_blocking_others(work: concurrent fn()) {
   cores.without_blocking(work) catch cores.Interrupted(_) {}
 }

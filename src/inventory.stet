@@ -12,8 +12,8 @@ pub data Entry {
 pub type Inventory {
   pub readonly entries: Deque<Entry> = Deque(),  // lowest number first
   pub readonly total_size: Int = 0,
-  pub readonly latest: List<Kept?>,  // of each cell, as of `checked`
-  pub readonly checked: Moment = Moment.epoch(),
+  pub readonly latest: List<Kept?>,  // of each cell
+  pub readonly latest_as_of: Moment = Moment.epoch(),
   uncounted: List<Entry> = [],  // those that were added since, or were in the future then
   shared_cells: Map<List<Size>, Frozen<List<Size>>> = Map(),  // so a view's cells are stored once
 }
@@ -23,11 +23,12 @@ pub type Inventory {
   // A cell's latest picture is kept and isn't in the future, and no other that counts outranks it.
   claim every cell, picture in @latest {
     if picture is some(best) {
-      not best.is_future(@checked) and has_picture(@entries, best, cell)
+      not best.is_future(@latest_as_of) and has_picture(@entries, best, cell)
     }
   }
   claim every entry in @entries {
-    @uncounted.has(entry) or (not entry.kept.is_future(@checked) and is_counted(entry, @latest))
+    @uncounted.has(entry)
+      or (not entry.kept.is_future(@latest_as_of) and is_counted(entry, @latest))
   }
 
 pub spec fn has_picture(entries: Deque<Entry>, kept: Kept, cell: Int) -> Bool {
@@ -62,12 +63,11 @@ pub fn Inventory.add(edit self, kept: Kept, cells: [Size], sighted: MonotonicTim
   @uncounted.push(entry)
 }
 
-// Brings `latest` up to date.
-pub fn Inventory.check(edit self, now: Moment) {
-  claim @entries == old @entries and @checked == now and @latest.size == old @latest.size
+pub fn Inventory.update_latest(edit self, now: Moment) {
+  claim @entries == old @entries and @latest_as_of == now and @latest.size == old @latest.size
   claim every entry in @entries { entry.kept.is_future(now) or is_counted(entry, @latest) }
 
-  if now.seconds() < @checked.seconds() {
+  if now.seconds() < @latest_as_of.seconds() {
     // The clock has been set back, so a picture that counted may now be in the future.
     @latest = List.filled(@latest.size, none)
     @uncounted = @entries.map(entry => entry)
@@ -88,7 +88,7 @@ pub fn Inventory.check(edit self, now: Moment) {
   }
 
   @uncounted.retain(entry => entry.kept.is_future(now))
-  @checked = now
+  @latest_as_of = now
 }
 
 fn count(entry: Entry, edit latest: [Kept?]) {
@@ -113,14 +113,14 @@ fn count(entry: Entry, edit latest: [Kept?]) {
 // Forgets the pictures that have these numbers, even if they're a cell's latest.
 pub fn Inventory.forget(edit self, numbers: Set<Int>, now: Moment) {
   claim @entries == (old @entries).filter(entry => not numbers.has(entry.kept.number))
-  claim @checked == now and @latest.size == old @latest.size
+  claim @latest_as_of == now and @latest.size == old @latest.size
   claim every entry in @entries { entry.kept.is_future(now) or is_counted(entry, @latest) }
 
   @entries.retain(entry => not numbers.has(entry.kept.number))
   @total_size = @entries.map(entry => entry.kept.size).sum()
   @latest = List.filled(@latest.size, none)
   @uncounted = @entries.map(entry => entry)
-  @check(now)
+  @update_latest(now)
 }
 
 // Returns when each picture of this run was sighted, by its number.
@@ -137,7 +137,7 @@ pub fn Inventory.sightings(self) -> Map<Int, MonotonicTime> {
 // latest picture stays, and so does the one that's `shown` for it, which differs if the clock has
 // been set.
 pub fn Inventory.take_surplus(edit self, room: Int, now: Moment, shown: [Kept?]) -> Set<Int> {
-  claim @checked == now and @latest.size == old @latest.size
+  claim @latest_as_of == now and @latest.size == old @latest.size
   claim every entry in @entries { entry.kept.is_future(now) or is_counted(entry, @latest) }
 
   // What has to stay does, and nothing goes while the pictures fit.
@@ -156,7 +156,7 @@ pub fn Inventory.take_surplus(edit self, room: Int, now: Moment, shown: [Kept?])
   // What's left fits, unless all of it has to stay.
   claim @total_size <= room or every entry in @entries { is_needed(entry, @latest, shown) }
 
-  @check(now)
+  @update_latest(now)
   var surplus = Set<Int>(), at = 0
   while @total_size > room and at < @entries.size {
     invariant at <= @entries.size

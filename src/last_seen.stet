@@ -44,14 +44,16 @@ pub fn LastSeen.record(edit self, view: ViewState, sighting: Sighting, kept: Kep
   }
 
   for cell in view.cells {
-    // A slow camera's picture may arrive after a newer one from another camera.
     latest = max(@times[cell] else sighting.at, sighting.at)
     @pictures[cell] = match @pictures[cell] {
+      // Within one second, the cell's latest picture is the one with the higher number, whichever
+      // was taken first. If the row showed the other, both would have to stay when room is made.
       some(shown) if shown.time.seconds() == kept.time.seconds() => if kept.number > shown.number {
         kept
       } else {
         shown
       }
+      // A slow camera's picture may arrive after a newer one from another camera.
       some(shown) if sighting.at < latest => shown
       else => kept
     }

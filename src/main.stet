@@ -157,6 +157,9 @@ fn restore_orders(edit state: Patrol, orders_file: Path) -> Bool {
 fn run(folder: Path, socket: Path) {
   layout = load_site()
   io.make_folders(folder)
+
+  // The slash says that it's a folder. Without it, a folder that had just gone would be replaced by
+  // an empty file to lock.
   _lock = io.lock("{folder}/", 0s) catch io.Error { reason: :busy, .. } {
     fail error.other("another patrol is using {folder.display()}")
   }
@@ -177,13 +180,14 @@ fn run(folder: Path, socket: Path) {
     if has_overridden_orders { saver.save_at_start(orders_file) }
     duties = Duties { archive: pictures, orders_file, camera_count, highest_number }
     stall_reason = pictures.complaint(:busy)
-    show_during(duties, () => {
+    with_disk_and_display(duties, () => {
       _ = tasks.all(() => control.serve(listener), () => sweep_all(layout, stall_reason))
     })
   }
 }
 
-fn show_during(duties: Duties, work: concurrent fn()) {
+// Runs `work` beside the disk's thread, and shows the live table or else writes the log.
+fn with_disk_and_display(duties: Duties, work: concurrent fn()) {
   // Any other output, here or in `work`, would stop every camera while its reader is stalled.
   claim never uses Log except [web.Http, disk_threads.write_log]  // Http's pool is quiet.
   claim never uses Stdout except [disk_threads.write_log, screen.show_during]

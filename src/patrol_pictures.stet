@@ -17,7 +17,7 @@ pub fn Patrol.recall_sightings(
   now: MonotonicTime,
   date: Moment,
 ) {
-  @inventory.check(date)
+  @inventory.update_latest(date)
   @last_seen = LastSeen.from_pictures(@inventory.latest, now, date)
   for edit station in @stations {
     label = last_labels.get(station.name) else continue
