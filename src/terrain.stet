@@ -69,6 +69,15 @@ pub fn Terrain.restore(edit self, saved: Orders) -> Bool {
 
   var has_overridden = false
   for name, level in saved.danger {
+    invariant identical(@positions, old @positions) and @site_levels == old @site_levels
+    invariant every each, saved_level in saved.danger {
+      if _rest.has(each) {
+        @orders.get(each) == (old @orders).get(each)
+      } else {
+        restores_cell(old self, self, saved, each, saved_level, has_overridden)
+      }
+    }
+
     at = @positions.get(name) else continue
     order = DangerOrder { level, site_level_then: saved.site_level_when_ordered(name) }
     if order.yields_to(@site_levels[at]) {
@@ -81,17 +90,29 @@ pub fn Terrain.restore(edit self, saved: Orders) -> Bool {
   has_overridden
 }
 
-// A saved level stands unless the site file is above both it and what the file had then.
 pub spec fn restores(was: Terrain, terrain: Terrain, saved: Orders, has_overridden: Bool) -> Bool {
   every name, level in saved.danger {
-    if terrain.positions.get(name) is some(at) {
-      then = saved.site_danger_when_ordered.get(name) else :low
-      if Int(terrain.site_levels[at]) > max(Int(level), Int(then)) {
-        has_overridden and terrain.orders.get(name) == was.orders.get(name)
-      } else {
-        terrain.orders.get(name) == DangerOrder { level, site_level_then: then }
-      }
-    }
+    restores_cell(was, terrain, saved, name, level, has_overridden)
+  }
+}
+
+// A saved level stands unless the site file is above both it and what the file had then.
+spec fn restores_cell(
+  was: Terrain,
+  terrain: Terrain,
+  saved: Orders,
+  name: Text,
+  level: Danger,
+  has_overridden: Bool,
+) -> Bool {
+  at = terrain.positions.get(name) else return true
+  then = saved.site_danger_when_ordered.get(name) else :low
+  if Int(terrain.site_levels[at]) > max(Int(level), Int(then)) {
+    has_overridden and terrain.orders.get(name) == was.orders.get(name)
+  } else {
+    terrain.orders.get(name) is some(order)
+      and order.level == level
+      and order.site_level_then == then
   }
 }
 
