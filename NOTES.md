@@ -36,8 +36,8 @@ None.
 
 ### Catching up
 - A camera catches up even on views that other cameras are covering. Pressing cells go first
-  meanwhile, starting with those in most danger, but get at most three repeat visits in a row. So a
-  camera without time to spare can fall behind.
+  meanwhile, starting with those in most danger, but get at most three repeat visits in a row. A
+  hold or an outage counts as one of those. So a camera without time to spare can fall behind.
 - Time to spare is reckoned in ordinary visits. A stuck move or a slow picture can still make a cell
   late.
 - A camera is keeping up if it has caught up, and no cell of its working views was overdue when its
@@ -45,7 +45,8 @@ None.
   after a restart, within two visits and five seconds of the time of its last picture. It then owes
   a visit only to views that weren't on time. A cell with less time in hand than the absence still
   reads "OVERDUE" for a moment.
-- No camera is let off catching up after a discard, even if it was keeping up.
+- After a discard, every camera catches up on its views of the cells that were set back, even if it
+  was keeping up.
 - While a camera's pictures can't be kept, it takes its views in rotation, and they count as
   working. It catches up once one of its pictures is kept.
 
@@ -55,6 +56,9 @@ None.
   that cut a visit short. Each try at a picture has 30 seconds.
 - A stuck move is tried three times in all. So is a visit during which the camera was moved, or
   stopped answering and was back within five seconds. A recheck gets a single attempt.
+- A view is taken to work until a visit to it fails, and then not until one gets a good picture. A
+  camera has failed once two working views have, with no success in between, or none is left. It
+  recovers when any view works. It's available while it answers, and isn't held, failed or jammed.
 - A camera that has failed reads "failed: " and the fault of its latest failed visit, unless it's
   held, lost or jammed. Darkness is treated as fog is.
 - Noise is gauged from the smoothest quarter of a picture's rows, so a tiny picture of rough ground
@@ -85,6 +89,9 @@ None.
 - A hold never expires. Anyone else's hold or release is refused, and names aren't verified.
   Repeating a hold, or releasing a camera that nobody holds, succeeds.
 - The patrol tries again every five seconds to save an order that it couldn't.
+- A start forgets a cell's `danger` command, for good, if the site file's level is above both the
+  command's and the one that the patrol had read from the file when it was given. A level that was
+  saved before the patrol kept track of this gives way whenever the file's is higher.
 - A start that forgets a `danger` command saves that at once. If it can't, it starts all the same
   and keeps trying, and until then a restart with a lower level in the file brings the command back.
 
@@ -99,7 +106,8 @@ None.
 
 ### Pictures
 - A sighting is dated from just before the settling wait, so it's never newer than its picture.
-  Pictures' times are compared in whole seconds, as they're shown.
+- A cell's latest picture has the latest time that isn't in the future. Times are compared in whole
+  seconds, as they're shown, and the higher number breaks a tie.
 - A picture that's sent compressed is kept, and counted, as the PGM that it unpacks to.
 - A picture can't be kept while `picture_numbers.json` is damaged. After any failure, the log says
   "Pictures are being kept again" once one is.
@@ -117,6 +125,9 @@ None.
 ### Discards
 - `discard` covers whatever `pictures` would list. Discards take turns, so no picture is counted
   twice, and the count has commas, as in "discarded 1,200 pictures".
+- A row whose picture is discarded goes back to the cell's latest remaining one, or to "not yet".
+  Its age never falls, and it may be overdue until a camera catches up on it. Later pictures in the
+  range are kept as usual.
 - `discard` waits for as long as the patrol takes, where other commands give up after a minute.
 - `discard` stops, and fails, if another folder takes the patrol's place while it's at work. A wrong
   folder is reported before an unknown camera.

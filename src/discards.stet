@@ -68,7 +68,7 @@ fn describe(folder: Path) -> Text {
   if whole == folder.display() { whole } else { "{folder.display()} ({whole})" }
 }
 
-// Removes a camera's pictures in `range`, and returns how many once no power cut can bring them
+// Removes the pictures that were asked for, and returns how many once no power cut can bring them
 // back. It goes by the folder, which may have files that the patrol couldn't read or remove before.
 pub fn discard(archive: Archive, request: Discard) -> Int {
   // Before each file goes, the archive is again found to be the folder that was given.
